@@ -1,0 +1,84 @@
+// These tests run the real server on a simulated network, disk and clock. Each starts on Monday
+// 2027-03-01.
+import server/access_test { Customer }
+import server/request_search
+import server/scenarios { Reply, TestClient, anonymous, as_user, kill, start }
+
+fn token_of(name: Str) -> Text { "{name}-0123456789abcdef" }
+
+fn with_server(scene: fn()) {
+  var pairs = ["desk:{token_of("desk")}"].list()
+  for name in access_test.names { pairs.push("{name}:{token_of(name)}") }
+
+  scenarios.run(main, settings: ["COORDINATOR_TOKENS={pairs.join(",")}"], scene)
+}
+
+fn coordinator(name: Str) -> TestClient {
+  as_user(name).with_header("authorization", "Bearer {token_of(name)}")
+}
+
+fn desk() -> TestClient { coordinator("desk") }
+
+fn define(step: Str, body: Str) { expect desk().put("/steps/{step}", body).status() == 200 }
+
+fn is_refused(reply: Reply, status: Int, code: Str) -> Bool {
+  reply.status() == status and reply.text_at("error") == code
+}
+
+test "a step is saved, and survives a crash" with scenarios {
+  with_server(() => {
+    define("photo", `{"result_days":1,"valid_days":180}`)
+    define("visa", `{"needs":["photo"],"result_days":5,"passport":"kept"}`)
+    kill()
+    start([])
+    expect desk().get("/steps").json_at("steps.visa")
+      == `{"needs":["photo"],"result_days":5,"passport":"kept"}`
+  })
+}
+
+test "a step that makes no sense is refused" with scenarios {
+  with_server(() => {
+    define("photo", `{"result_days":0}`)
+    for body in [
+      `{}`,
+      `{"result_days":-1}`,
+      `{"result_days":1,"valid_days":0}`,
+      `{"result_days":0,"passport":"kept"}`,
+      `{"result_days":1,"pasport":"kept"}`,
+    ] {
+      expect desk().put("/steps/visa", body).status() == 400
+    }
+
+    needs_photo = `{"needs":["photo"],"result_days":1}`
+    expect is_refused(desk().put("/steps/photo", needs_photo), 409, "circular_needs")
+    needs_x_ray = `{"needs":["x-ray"],"result_days":1}`
+    expect is_refused(desk().put("/steps/visa", needs_x_ray), 400, "unknown_step")
+  })
+}
+
+test "a stranger can't read or write" with scenarios {
+  with_server(() => {
+    for stranger in [anonymous(), coordinator("impostor")] {
+      expect stranger.get("/steps").status() == 401
+      expect stranger.put("/steps/photo", `{"result_days":0}`).status() == 401
+    }
+  })
+}
+
+// The next two tests find each route by themselves, starting from the requests that are made here.
+fn set_up_coordinator(name: Str) -> Customer {
+  client = coordinator(name)
+  _ = client.put("/steps/photo", `{"result_days":1,"valid_days":10}`)
+  _ = client.put("/steps/visa", `{"needs":["photo"],"result_days":3,"passport":"kept"}`)
+  Customer { people: [client] }
+}
+
+test "every route is for coordinators only, who share everything" with scenarios {
+  set_time_limit(5m)
+  access_test.run(with_server, set_up_coordinator, [:shared("/*")])
+}
+
+test "no sequence of requests breaks a rule" (seed: request_search.Seed) with scenarios {
+  set_time_limit(5m)
+  request_search.run(with_server, seed, set_up_coordinator)
+}

@@ -1,0 +1,68 @@
+// The steps that coordinators define. Each is an appointment whose result is a document, and the
+// two go by the same id.
+import error
+import json { Json }
+
+pub const max_steps = 200
+pub const max_needs = 10
+
+pub type StepId = Text
+  where 1 <= it.size <= 40 and it.bytes.all(c => c is 'a'..='z' | '0'..='9' | '-' | '_'),
+    "must be 1 to 40 lower-case letters, digits, hyphens or underscores"
+
+// A passport that's `shown` is only needed at the appointment. One that's `kept` comes back with
+// the result.
+pub type PassportUse = not_needed | shown | kept
+pub PassportUse is Json
+
+pub type Needs = List<StepId> where it.size <= max_needs
+pub type ResultDays = Int where 0 <= it <= 365
+pub type ValidDays = Int where 1 <= it <= 36_600
+
+// `valid_days` counts the day that the result is ready, and is none if it never expires.
+pub data Step {
+  needs: Needs = [],
+  result_days: ResultDays,
+  valid_days: ValidDays? = none,
+  passport: PassportUse = :not_needed,
+} where passport is not :kept or result_days >= 1, "a passport is kept for at least one day"
+
+pub Step is Json
+
+// In a saved catalog, every need is a step, and no step needs itself, even through others.
+pub type Catalog = Map<StepId, Step>
+
+// Returns `wanted` and all that they need, once each, with every step after its needs.
+pub fn in_working_order(catalog: Catalog, wanted: [StepId]) -> List<StepId> {
+  var seen = Set<StepId>(), order = List<StepId>()
+  for id in wanted { add_after_needs(catalog, id, edit seen, edit order) }
+
+  order
+}
+
+fn add_after_needs(catalog: Catalog, id: StepId, edit seen: Set<StepId>, edit order: List<StepId>) {
+  if seen.has(id) { return }
+  seen.add(id)
+  for need in catalog[id].needs { add_after_needs(catalog, need, edit seen, edit order) }
+
+  order.push(id)
+}
+
+// Fails with 400, naming the request's `field`, unless all of these steps are defined.
+pub fn check_known(catalog: Catalog, ids: [StepId], field: Str) {
+  if not ids.all(id => catalog.has(id)) {
+    fail error.with_field(error.bad_request("names an undefined step", code: "unknown_step"), field)
+  }
+}
+
+// Fails unless the catalog can take this as a new step, or as a new definition of an old one.
+pub fn check_definition(catalog: Catalog, id: StepId, step: Step) {
+  check_known(catalog, step.needs, "needs")
+  if in_working_order(catalog, step.needs).has(id) {
+    fail error.conflict("the step would need its own result", code: "circular_needs")
+  }
+
+  if not catalog.has(id) and catalog.size >= max_steps {
+    fail error.conflict("there can be at most {max_steps} steps", code: "too_many_steps")
+  }
+}
