@@ -1,8 +1,9 @@
 // These tests run the real server on a simulated network, disk and clock. Each starts on Monday
 // 2027-03-01.
+import json
 import server/access_test { Customer }
 import server/request_search
-import server/scenarios { Reply, TestClient, anonymous, as_user, kill, start }
+import server/scenarios { Reply, TestClient, anonymous, as_user, day, kill, move_clock, start }
 
 fn token_of(name: Str) -> Text { "{name}-0123456789abcdef" }
 
@@ -20,6 +21,20 @@ fn coordinator(name: Str) -> TestClient {
 fn desk() -> TestClient { coordinator("desk") }
 
 fn define(step: Str, body: Str) { expect desk().put("/steps/{step}", body).status() == 200 }
+
+fn march(n: Int) -> Text { "2027-03-{n.zero_pad(2)}" }
+
+// Gives each of these days in March that many places.
+fn slots_body(days: [Int], places: Int) -> Text {
+  slots = days.map(n => json.object().put("on", march(n)).put("places", places).finish())
+  `{"slots":[` + slots.join(",") + "]}"
+}
+
+fn set_places(step: Str, days: [Int], places: Int) -> Reply {
+  desk().put("/steps/{step}/slots", slots_body(days, places))
+}
+
+fn open(step: Str, days: [Int]) { expect set_places(step, days, 1).status() == 204 }
 
 fn is_refused(reply: Reply, status: Int, code: Str) -> Bool {
   reply.status() == status and reply.text_at("error") == code
@@ -56,6 +71,26 @@ test "a step that makes no sense is refused" with scenarios {
   })
 }
 
+test "places are set for the days that are listed, from tomorrow on" with scenarios {
+  with_server(() => {
+    expect set_places("photo", [2], 1).status() == 404
+    define("photo", `{"result_days":0}`)
+    open("photo", [4, 2, 3])
+    _ = set_places("photo", [3], 0)
+    expect is_refused(set_places("photo", [5, 1], 1), 400, "day_out_of_range")
+    expect is_refused(set_places("photo", [5, 5], 1), 400, "repeated_day")
+    too_far = `{"slots":[{"on":"2029-03-01","places":1}]}`
+    expect is_refused(desk().put("/steps/photo/slots", too_far), 400, "day_out_of_range")
+
+    listed = desk().get("/steps/photo/slots")
+    expect listed.int_at("slots.size") == 2
+    expect listed.text_at("slots.0.on") == march(2) and listed.text_at("slots.1.on") == march(4)
+
+    move_clock(day)
+    expect desk().get("/steps/photo/slots").int_at("slots.size") == 1
+  })
+}
+
 test "a stranger can't read or write" with scenarios {
   with_server(() => {
     for stranger in [anonymous(), coordinator("impostor")] {
@@ -70,6 +105,10 @@ fn set_up_coordinator(name: Str) -> Customer {
   client = coordinator(name)
   _ = client.put("/steps/photo", `{"result_days":1,"valid_days":10}`)
   _ = client.put("/steps/visa", `{"needs":["photo"],"result_days":3,"passport":"kept"}`)
+  for step in ["photo", "visa"] {
+    _ = client.put("/steps/{step}/slots", slots_body([2, 3, 5, 8, 9, 12], 1))
+  }
+
   Customer { people: [client] }
 }
 

@@ -1,9 +1,18 @@
 // The stored data, and the rules that every change to it has to pass.
 import server/saved_state { Tx }
 import server/store
+import ./days { Day }
 import ./steps { Catalog, Step, StepId }
 
-pub type State { pub steps: store.Table<StepId, Step> = store.Table() }
+pub type Places = Int where 0 <= it <= 10_000
+
+pub type State {
+  pub steps: store.Table<StepId, Step> = store.Table(),
+
+  // How many recruits a step can see on a day. A day with no places has no row.
+  pub slots: store.Table<(StepId, Day), Places> = store.Table(),
+}
+
 pub State is store.Tables
 
 pub const database = saved_state.Database<State>.new()

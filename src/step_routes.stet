@@ -1,8 +1,11 @@
 // The routes by which coordinators define steps.
+import error
 import json { Json }
+import time
 import server/http { Request, Response, SignedIn }
 import server/verbs { Verbs }
-import ./state { database }
+import ./days { Day, date_of }
+import ./state { database, Places, State }
 import ./steps { Catalog, Step, StepId }
 
 pub fn add_routes(edit router: http.Router<Text>) {
@@ -10,6 +13,8 @@ pub fn add_routes(edit router: http.Router<Text>) {
 
   // allow(mass-assignment): a coordinator sets every field of a step.
   router.write("PUT /steps/:step", define_step)
+  router.read("GET /steps/:step/slots", list_slots)
+  router.write("PUT /steps/:step/slots", set_slots)
 }
 
 data StepsReply is Json { steps: Catalog }
@@ -24,4 +29,52 @@ fn define_step(caller: SignedIn<Text>, request: Request, step: StepId, new: Step
     state.steps.put(step, new)
     http.json_of(200, new)
   })
+}
+
+data SlotView is Json { on: time.Date, places: Int }
+data SlotsReply is Json { slots: List<SlotView> }
+
+fn list_slots(_: SignedIn<Text>, request: Request, step: StepId) -> SlotsReply {
+  first = days.first_bookable(days.day_of(Clock.now()))
+  database.read(request, state => {
+    _ = error.found(state.steps.get(step))
+    slots = state.slots.all().under(step).from((step, first)).to_list()
+    SlotsReply { slots: slots.map((((_, day), places)) => SlotView { on: date_of(day), places }) }
+  })
+}
+
+data NewSlot { on: time.Date, places: Places }
+data NewSlots is Json { slots: List<NewSlot> }
+
+fn set_slots(caller: SignedIn<Text>, request: Request, step: StepId, new: NewSlots) -> Response {
+  database.write(request, caller, (state, tx) => {
+    _ = error.found(state.steps.get(step))
+    save_slots(edit state, step, new.slots, days.day_of(tx.now))
+    http.empty(204)
+  })
+}
+
+// Days that aren't listed keep their places.
+fn save_slots(edit state: State, step: StepId, slots: [NewSlot], today: Day) {
+  var seen = Set<Day>()
+  for slot in slots {
+    day = slot.on.day_number()
+    if not (days.first_bookable(today) <= day <= today + days.horizon_days) {
+      fail error.bad_request(
+        "a slot has to be from tomorrow to {days.horizon_days} days ahead",
+        code: "day_out_of_range",
+      )
+    }
+
+    if seen.has(day) {
+      fail error.bad_request("a day is listed twice", code: "repeated_day")
+    }
+
+    seen.add(day)
+    if slot.places == 0 {
+      state.slots.remove((step, day))
+    } else {
+      state.slots.put((step, day), slot.places)
+    }
+  }
 }
