@@ -1,0 +1,115 @@
+// One recruit's visits and departure date. Only this module can make a Schedule, so its claims hold
+// for every recruit, whatever the planner or a route proposes.
+import server/store
+import ./days { Day }
+import ./steps { StepId }
+import ./visits { Visit }
+
+pub type Schedule {
+  pub readonly requires: List<StepId>,
+  pub readonly visits: List<Visit>,
+  pub readonly departure: Day?,
+}
+  // A booked appointment has all of its documents, valid on its day.
+  // allow(slow-guard): a recruit has few visits.
+  claim every visit in @visits {
+    visit.is_confirmed or every need in visit.needs { has_valid(@visits, need, visit.on) }
+  }
+
+  // Nothing that needs the passport falls on a day when another step has it.
+  // allow(slow-guard): a recruit has few visits.
+  claim every i in 0..@visits.size {
+    every j in 0..@visits.size { i == j or not clashes(@visits[i], @visits[j]) }
+  }
+
+  // On departure day every result is back, and both the required documents and those that they
+  // needed are valid.
+  // allow(slow-guard): a recruit has few visits.
+  claim if @departure is some(day) { is_ready_on(@requires, @visits, day) }
+
+pub Schedule is store.Row
+
+// The claims' terms are written apart from the code's, so that a slip in either fails the proof.
+spec fn has_valid(visits: [Visit], step: StepId, day: Int) -> Bool {
+  any visit in visits {
+    visit.step == step and visit.ready_on <= day and day <= (visit.valid_until else day)
+  }
+}
+
+spec fn is_away(visit: Visit, day: Int) -> Bool {
+  visit.passport is :kept and visit.on <= day and day < visit.ready_on
+}
+
+spec fn clashes(holder: Visit, other: Visit) -> Bool {
+  is_away(holder, other.on) and (other.passport is :shown or is_away(other, other.on))
+}
+
+spec fn is_ready_on(requires: [StepId], visits: [Visit], day: Int) -> Bool {
+  (every step in requires { has_valid(visits, step, day) }) and every visit in visits {
+    visit.ready_on <= day and every need in visit.needs { has_valid(visits, need, day) }
+  }
+}
+
+// The harm that the claims are there to prevent: the passport is never at two embassies, and
+// nobody is due to fly without it or before an appointment.
+pub proof fn passport_is_in_one_place(schedule: Schedule, day: Int, i: Size, j: Size) {
+  require i < schedule.visits.size and j < schedule.visits.size
+
+  claim if is_away(schedule.visits[i], day) and is_away(schedule.visits[j], day) { i == j }
+  claim if schedule.departure is some(departure) {
+    not is_away(schedule.visits[i], departure) and schedule.visits[i].on <= departure
+  }
+}
+
+// Returns none unless these visits can all be attended, and lead to that departure.
+pub fn Schedule.of(requires: [StepId], visits: [Visit], departure: Day?) -> Schedule? {
+  claim if result is some(made) {
+    made.requires == requires and made.visits == visits and made.departure == departure
+  }
+
+  if not every at in 0..visits.size { can_attend(visits, at) } { return none }
+  if departure is some(day) and not can_depart(requires, visits, day) { return none }
+  Schedule { requires, visits, departure }
+}
+
+// Returns what's left of a schedule after its visits were edited. Appointments that can no longer
+// be attended are dropped, and so is the departure if it no longer works. Returns none if the facts
+// themselves put the passport in two places.
+pub fn Schedule.salvage(self, take visits: List<Visit>) -> Schedule? {
+  // The earliest goes first, since dropping it may free the passport for the rest.
+  visits.sort_by(visit => visit.on)
+  while first_to_drop(visits) is some(at) { _ = visits.remove(at) }
+
+  still_works = @departure is some(day) and can_depart(@requires, visits, day)
+  Schedule.of(@requires, visits, if still_works { @departure } else { none })
+}
+
+fn first_to_drop(visits: [Visit]) -> Size? {
+  for at, visit in visits {
+    if not visit.is_confirmed and not can_attend(visits, at) { return at }
+  }
+
+  none
+}
+
+fn can_attend(visits: [Visit], at: Size) -> Bool {
+  require at < visits.size
+
+  visit = visits[at]
+  if not visit.is_confirmed and not are_valid(visits, visit.needs, visit.on) { return false }
+  if not visit.needs_passport() { return true }
+  for other_at, other in visits {
+    if other_at != at and other.holds_passport_on(visit.on) { return false }
+  }
+
+  true
+}
+
+fn can_depart(requires: [StepId], visits: [Visit], day: Day) -> Bool {
+  are_valid(visits, requires, day)
+    and visits.all(visit => visit.ready_on <= day and are_valid(visits, visit.needs, day))
+}
+
+fn are_valid(visits: [Visit], documents: [StepId], day: Day) -> Bool {
+  documents.all(step => visits.any(visit => visit.step == step and visit.is_valid_on(day)))
+}

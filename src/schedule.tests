@@ -1,0 +1,62 @@
+import ./steps { Step }
+
+// Ready the next day, and valid for ten.
+fn photo(on: Day) -> Visit {
+  Visit.booked("photo", Step { result_days: 1, valid_days: 10 }, on)
+}
+
+// Keeps the passport for five days.
+fn visa(id: StepId, on: Day) -> Visit {
+  Visit.booked(id, Step { needs: ["photo"], result_days: 5, passport: :kept }, on)
+}
+
+fn id_check(on: Day) -> Visit {
+  Visit.booked("check", Step { result_days: 0, passport: :shown }, on)
+}
+
+fn confirmed(visit: Visit) -> Visit { Visit { ..visit, is_confirmed: true } }
+
+fn works(visits: [Visit], departure: Day?) -> Bool {
+  Schedule.of(["photo"], visits, departure) is not none
+}
+
+test "a document can be used from the day it's ready through its last valid day" {
+  day = each(0..14)
+  expect works([photo(0), visa("a", day)], none) == (1 <= day <= 10)
+  expect works([photo(0)], day) == (1 <= day <= 10)
+}
+
+test "a document that a step needed has to last until departure too" {
+  expect Schedule.of(["a"], [photo(0), visa("a", 1)], 10) is not none
+  expect Schedule.of(["a"], [photo(0), visa("a", 1)], 11) is none
+  expect Schedule.of(["a"], [photo(0), visa("a", 1), photo(9)], 11) is not none
+  expect Schedule.of(["a", "b"], [photo(0), visa("a", 1)], 10) is none
+}
+
+test "the passport can't be used from the day it's handed in until the day it's back" {
+  day = each(1..11)
+  expect works([photo(0), visa("a", 3), id_check(day)], none) == (day < 3 or day >= 8)
+  expect works([photo(0), visa("a", 1), visa("b", day)], none) == (day >= 6)
+  expect works([photo(0), visa("a", 3)], day) == (day >= 8)
+}
+
+fn two_visas() -> Schedule {
+  Schedule.of(["a", "b"], [photo(0), visa("a", 1), visa("b", 6)], none) else panic("it works")
+}
+
+test "salvage drops what a late passport rules out, and keeps the rest" {
+  late = Visit { ..confirmed(visa("a", 1)), ready_on: 7 }
+  left = two_visas().salvage([id_check(7), visa("b", 6), late, photo(0)])
+  expect left?.visits == [photo(0), late, id_check(7)]
+}
+
+test "salvage keeps the departure only if it still works" {
+  schedule = Schedule.of(["photo"], [photo(0)], 3) else panic("it works")
+  expect schedule.salvage([photo(2)]) is some(kept) and kept.departure == 3
+  expect schedule.salvage([photo(3)]) is some(lost) and lost.departure is none
+}
+
+test "salvage never drops a confirmed visit" {
+  expect two_visas().salvage([confirmed(visa("a", 1))])?.visits == [confirmed(visa("a", 1))]
+  expect two_visas().salvage([confirmed(visa("a", 1)), confirmed(visa("b", 2))]) is none
+}

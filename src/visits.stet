@@ -1,0 +1,62 @@
+// A visit is one appointment, and the document that comes of it.
+import ./days { Day }
+import ./steps { PassportUse, Step, StepId }
+
+// The document can be used from `ready_on` through `valid_until`, which is none if it never
+// expires. A kept passport is away from `on`, and can be used again on `ready_on`.
+//
+// A visit has its own copy of the step's terms, so that editing a step doesn't rewrite the past.
+// It's confirmed once a coordinator has reported on it, and is then a fact that no rebooking
+// undoes.
+pub data Visit {
+  step: StepId,
+  on: Day,
+  ready_on: Day,
+  valid_until: Day?,
+  needs: List<StepId>,
+  passport: PassportUse,
+  is_confirmed: Bool,
+} where on <= ready_on
+
+// One of a step's places on a day.
+pub type Place = (StepId, Day)
+
+pub fn Visit.booked(id: StepId, step: Step, on: Day) -> Visit {
+  claim result.step == id and result.on == on and not result.is_confirmed
+  claim result.needs == step.needs and result.passport == step.passport
+  claim result.ready_on - on == step.result_days
+  claim match (result.valid_until, step.valid_days) {
+    (some(last), some(count)) => last - result.ready_on + 1 == count
+    (none, none) => true
+    else => false
+  }
+
+  ready_on = on + step.result_days
+  Visit {
+    step: id,
+    on,
+    ready_on,
+    valid_until: if step.valid_days is some(count) { ready_on + count - 1 } else { none },
+    needs: step.needs,
+    passport: step.passport,
+    is_confirmed: false,
+  }
+}
+
+pub fn Visit.place(self) -> Place { (@step, @on) }
+
+// An upcoming visit can still be moved. Any other is taken to have happened.
+pub fn Visit.is_upcoming(self, today: Day) -> Bool {
+  not @is_confirmed and @on >= days.first_bookable(today)
+}
+
+pub fn Visit.is_valid_on(self, day: Int) -> Bool {
+  @ready_on <= day and (@valid_until is not some(last) or day <= last)
+}
+
+pub fn Visit.holds_passport_on(self, day: Int) -> Bool {
+  @passport is :kept and @on <= day < @ready_on
+}
+
+// A visa that was already in hand when it was recorded never takes the passport.
+pub fn Visit.needs_passport(self) -> Bool { @passport is :shown or @holds_passport_on(@on) }
