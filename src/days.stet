@@ -3,6 +3,10 @@ import time
 
 pub type Day = time.DayNumber
 
+// The first and the last of all days.
+pub const first_day: Day = -719_528
+pub const last_day: Day = 2_932_896
+
 // Places can be opened up to two years ahead.
 pub const horizon_days = 730
 

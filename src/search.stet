@@ -1,0 +1,201 @@
+// Finds the days that give one recruit the earliest departure.
+//
+// Needs, expiry and scarce places can only ever push an appointment later. So the search starts
+// everything as early as possible, and pushes until nothing moves. That leaves one kind of choice:
+// when two steps want the passport at once, it tries each of them first.
+import ./days { Day }
+import ./steps { Step, StepId }
+import ./visits { Visit }
+
+// A document that the recruit may have to get. It's booked only if it's wanted, or needed by one
+// that's booked, and none of those that they hold will last until they depart.
+pub data Task {
+  id: StepId,
+  step: Step,
+  needs: List<Size>,  // positions in the list of tasks, all before this one's
+  is_wanted: Bool,
+  held: List<Visit>,
+  days: List<Day>,  // in order, and none before the held documents are ready
+}
+
+pub data Plan { visits: List<Visit>, departure: Day }
+
+pub type Outcome = found(Plan) | no_place(StepId) | too_late | gave_up
+
+// A count of the search's work. It limits a search in place of a clock, so that results repeat.
+pub data Effort { spent: Int = 0 }
+
+// No plan that keeps to `passport_order` has any day earlier than these.
+type Draft {
+  days: List<Day>,
+  departure: Day,
+  is_booked: List<Bool> = [],
+  passport_order: List<(Size, Size)> = [],
+}
+
+type Fit = fits | no_place(Size) | too_late | gave_up
+
+// Returns the plan with the earliest departure from `earliest` through `latest`. After about
+// `budget` of effort it settles for the best so far. No held document may be ready after
+// `earliest`.
+pub fn earliest_plan(
+  tasks: [Task],
+  earliest: Day,
+  latest: Day,
+  budget: Int,
+  edit effort: Effort,
+) -> Outcome {
+  limit = effort.spent + budget
+  var outcome = Outcome.too_late, deadline: Int = latest
+  var drafts: List<Draft> = [
+    Draft { days: List.filled(tasks.size, days.first_day), departure: earliest },
+  ]
+  while drafts.pop() is some(next) {
+    var draft = next
+    match draft.push_until_settled(tasks, deadline, limit, edit effort) {
+      :gave_up => return if outcome is :found(_) { outcome } else { :gave_up }
+      :too_late => {}
+      :no_place(at) => if outcome is :too_late { outcome = :no_place(tasks[at].id) }
+      :fits => if draft.first_clash(tasks, edit effort) is some((first, second)) {
+        drafts.push(draft.with_order(second, first))
+        drafts.push(draft.with_order(first, second))
+      } else {
+        outcome = :found(draft.plan(tasks))
+        deadline = draft.departure - 1
+      }
+    }
+  }
+
+  outcome
+}
+
+fn Draft.push_until_settled(
+  edit self,
+  tasks: [Task],
+  deadline: Int,
+  limit: Int,
+  edit effort: Effort,
+) -> Fit {
+  loop {
+    if @departure > deadline { return :too_late }
+    if effort.spent > limit { return :gave_up }
+    effort.spent += tasks.size + @passport_order.size
+    (days_before, departure_before) = (@days, @departure)
+    @is_booked = tasks_to_book(tasks, @departure)
+    for (first, second) in @passport_order {
+      @days[second] = max(@days[second], @days[first] + tasks[first].passport_days())
+    }
+
+    for at, task in tasks {
+      if not @is_booked[at] { continue }
+      @days[at] = @first_workable_day(tasks, at, edit effort) else return :no_place(at)
+      @departure = max(@departure, @days[at] + task.step.result_days)
+    }
+
+    if @days == days_before and @departure == departure_before { break }
+  }
+
+  if @departure > deadline or @overruns_passport(tasks, deadline) { :too_late } else { :fits }
+}
+
+fn tasks_to_book(tasks: [Task], departure: Day) -> List<Bool> {
+  var is_wanted = tasks.map(task => task.is_wanted), is_booked = List.filled(tasks.size, false)
+  for at, task in reverse tasks {
+    if not is_wanted[at] or task.held.any(visit => visit.is_valid_on(departure)) { continue }
+    is_booked[at] = true
+    for need in task.needs { is_wanted[need] = true }
+  }
+
+  is_booked
+}
+
+fn Draft.first_workable_day(self, tasks: [Task], at: Size, edit effort: Effort) -> Day? {
+  task = tasks[at]
+  var from: Int = @days[at]
+  if task.step.valid_days is some(valid_days) {
+    from = max(from, @departure - task.step.result_days - valid_days + 1)
+  }
+
+  loop {
+    day = try task.days.get(task.days.partition_point(open => open < from))
+    from = day
+    effort.spent += 1
+    for need in task.needs {
+      from = max(from, @first_usable_day(tasks[need], need, day))
+      effort.spent += 1 + tasks[need].held.size
+    }
+
+    if from == day { return day }
+  }
+}
+
+// Returns the first day, from `day` on, when the recruit could have this document. A new one's
+// expiry is no concern here, since it has to last until departure.
+fn Draft.first_usable_day(self, task: Task, at: Size, day: Day) -> Int {
+  // One that isn't booked yet will be, if its use pushes the departure past what's held.
+  if not @is_booked[at] and day > @departure { return day }
+  var first = if @is_booked[at] { @days[at] + task.step.result_days } else { @departure }
+  for visit in task.held {
+    if visit.is_valid_on(max(day, visit.ready_on)) { first = min(first, visit.ready_on) }
+  }
+
+  max(first, day)
+}
+
+// How many days after this task's appointment the passport can be handed in somewhere else.
+fn Task.passport_days(self) -> Int {
+  if @step.passport is :kept { @step.result_days } else { 1 }
+}
+
+fn Draft.keeps_passport(self, tasks: [Task], at: Size) -> Bool {
+  @is_booked[at] and tasks[at].step.passport is :kept
+}
+
+// True if the embassies couldn't finish by the deadline in any order, even with no gaps.
+fn Draft.overruns_passport(self, tasks: [Task], deadline: Int) -> Bool {
+  var holds = List<(Day, Int)>(), days_left = 0
+  for at, task in tasks {
+    if @keeps_passport(tasks, at) { holds.push((@days[at], task.step.result_days)) }
+  }
+
+  for (from, length) in reverse holds.sorted() {
+    days_left += length
+    if from + days_left > deadline { return true }
+  }
+
+  false
+}
+
+// Returns the earliest two tasks that want the passport at once, in the likelier order.
+fn Draft.first_clash(self, tasks: [Task], edit effort: Effort) -> (Size, Size)? {
+  var users = List<Size>()
+  for at, task in tasks {
+    if @is_booked[at] and task.step.passport is not :not_needed { users.push(at) }
+  }
+
+  // In this order, if any two clash then two neighbors do.
+  users.sort_by(at => (@days[at], @keeps_passport(tasks, at)))
+  effort.spent += users.size
+  for i in 1..users.size {
+    (first, second) = (users[i - 1], users[i])
+    if (@keeps_passport(tasks, first) or @keeps_passport(tasks, second))
+        and @days[second] < @days[first] + tasks[first].passport_days() {
+      return (first, second)
+    }
+  }
+
+  none
+}
+
+fn Draft.with_order(self, first: Size, second: Size) -> Draft {
+  Draft { ..self, passport_order: @passport_order + [(first, second)] }
+}
+
+fn Draft.plan(self, tasks: [Task]) -> Plan {
+  var visits = List<Visit>()
+  for at, task in tasks {
+    if @is_booked[at] { visits.push(Visit.booked(task.id, task.step, @days[at])) }
+  }
+
+  Plan { visits, departure: @departure }
+}

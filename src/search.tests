@@ -1,0 +1,52 @@
+fn task(id: StepId, step: Step, days: List<Day>, needs: List<Size> = []) -> Task {
+  Task { id, step, needs, is_wanted: true, held: [], days }
+}
+
+fn run(tasks: [Task], budget: Int = 100_000) -> Outcome {
+  var effort = Effort {}
+  earliest_plan(tasks, 0, days.last_day, budget, edit effort)
+}
+
+// Returns each booked task's day, and then the departure.
+fn days_found(tasks: [Task]) -> List<Day> {
+  :found(plan) = run(tasks) else return []
+  plan.visits.map(visit => visit.on) + [plan.departure]
+}
+
+test "a step waits for what it needs" {
+  expect days_found([
+    task("photo", Step { result_days: 2 }, [1, 2]),
+    task("visa", Step { result_days: 5 }, [1, 2, 4, 5], needs: [0]),
+  ]) == [1, 4, 9]
+}
+
+test "a certificate that expires soon is booked late" {
+  expect days_found([
+    task("swab", Step { result_days: 1, valid_days: 3 }, [1, 7, 8, 9]),
+    task("visa", Step { result_days: 10 }, [1]),
+  ]) == [8, 1, 11]
+}
+
+test "the passport waits for the embassy with the scarcer places" {
+  expect days_found([
+    task("daily", Step { result_days: 5, passport: :kept }, [1, 2, 3, 4, 5, 6, 7]),
+    task("monthly", Step { result_days: 3, passport: :kept }, [2, 30]),
+  ]) == [5, 2, 10]
+}
+
+test "a step with no place is named" {
+  expect run([
+    task("photo", Step { result_days: 2 }, [3]),
+    task("visa", Step { result_days: 5 }, [4], needs: [0]),
+  ]) == :no_place("visa")
+}
+
+test "a search that runs out of budget says so, or gives its best plan" {
+  every_third_day = List.filled_by(60, i => Day(1 + 3 * i))
+  embassies = List.filled_by(
+    20,
+    i => task("visa-{i}", Step { result_days: 4, passport: :kept }, every_third_day),
+  )
+  expect run(embassies, 10) == :gave_up
+  expect run(embassies) is :found(plan) and plan.departure == 1 + 19 * 6 + 4
+}
