@@ -132,14 +132,15 @@ fn Draft.first_workable_day(self, tasks: [Task], at: Size, edit effort: Effort) 
 // Returns the first day, from `day` on, when the recruit could have this document. A new one's
 // expiry is no concern here, since it has to last until departure.
 fn Draft.first_usable_day(self, task: Task, at: Size, day: Day) -> Int {
-  // One that isn't booked yet will be, if its use pushes the departure past what's held.
-  if not @is_booked[at] and day > @departure { return day }
-  var first = if @is_booked[at] { @days[at] + task.step.result_days } else { @departure }
+  var first: Day? = if @is_booked[at] { @days[at] + task.step.result_days } else { none }
   for visit in task.held {
-    if visit.is_valid_on(max(day, visit.ready_on)) { first = min(first, visit.ready_on) }
+    if visit.is_valid_on(max(day, visit.ready_on)) {
+      first = min(visit.ready_on, first else visit.ready_on)
+    }
   }
 
-  max(first, day)
+  // If there's none, what's held runs out before the departure, and the next pass books another.
+  max(first else day, day)
 }
 
 // How many days after this task's appointment the passport can be handed in somewhere else.

@@ -1,0 +1,125 @@
+// Plans one recruit's appointments, given what they've done so far and the days that are open to
+// them. It only proposes: a plan counts once a Schedule has been made of it.
+import ./days { Day }
+import ./search { Effort, Plan, Task }
+import ./steps { Catalog, StepId }
+import ./visits { Visit }
+
+// The most steps that one recruit can need, counting those that other steps need.
+pub const max_steps_each = 40
+
+const search_budget = 1_000_000
+const preference_budget = 50_000
+
+// Why a recruit has no plan.
+pub type Obstacle = no_place(StepId) | would_expire(StepId) | too_many_steps | search_limit
+
+pub type Planner { tasks: List<Task>, earliest_departure: Day }
+
+// `history` is the visits that can't be moved, none of which is after `today`. `open_days` lists
+// the days after today on which a step could see this recruit, in order.
+pub fn Planner.new(
+  catalog: Catalog,
+  requires: [StepId],
+  history: [Visit],
+  available_from: Day,
+  today: Day,
+  open_days: fn(StepId) -> List<Day>,
+) -> Planner {
+  wanted = requires + history.flat_map(visit => visit.needs)
+  order = steps.in_working_order(catalog, wanted)
+  passport_back = last_ready(history, available_from, visit => visit.passport is :kept)
+  var tasks = List<Task>()
+  for id in order {
+    step = catalog[id]
+
+    // Nobody applies again for a result that they're still waiting for.
+    var first = last_ready(history, available_from, visit => visit.step == id)
+    if step.passport is not :not_needed { first = max(first, passport_back) }
+    tasks.push(Task {
+      id,
+      step,
+      needs: step.needs.map(need => order.find(need) else panic("the order has every need")),
+      is_wanted: wanted.has(id),
+      held: history.filter(visit => visit.step == id),
+      days: open_days(id).filter(day => day >= first),
+    })
+  }
+
+  Planner { tasks, earliest_departure: last_ready(history, max(today, available_from), _ => true) }
+}
+
+// Returns the day when the last of the chosen visits is ready, or `start` if that's later.
+fn last_ready(history: [Visit], start: Day, is_chosen: fn(Visit) -> Bool) -> Day {
+  var last = start
+  for visit in history {
+    if is_chosen(visit) { last = max(last, visit.ready_on) }
+  }
+
+  last
+}
+
+// Returns the plan with the earliest departure, or fails with the reason that there's none.
+pub fn Planner.earliest(self, edit effort: Effort) -> Plan {
+  if @tasks.size > max_steps_each { fail Obstacle.too_many_steps }
+  match search.earliest_plan(
+    @tasks,
+    @earliest_departure,
+    days.last_day,
+    search_budget,
+    edit effort,
+  ) {
+    :found(plan) => plan
+    :gave_up => fail Obstacle.search_limit
+    :no_place(_) | :too_late => fail @diagnose(edit effort)
+  }
+}
+
+// Tells a shortage of places from a document that can't last, by planning as if none expired.
+fn Planner.diagnose(self, edit effort: Effort) -> Obstacle {
+  var lasting = @tasks
+  for edit task in lasting { task.step.valid_days = none }
+
+  match search.earliest_plan(
+    lasting,
+    @earliest_departure,
+    days.last_day,
+    search_budget,
+    edit effort,
+  ) {
+    :no_place(id) => :no_place(id)
+    :gave_up => :search_limit
+    :too_late => panic("a search with no deadline can't miss it")
+    :found(plan) => {
+      for visit in plan.visits {
+        step = @tasks[@position(visit.step) else panic("a visit has a task")].step
+        if not Visit.booked(visit.step, step, visit.on).is_valid_on(plan.departure) {
+          return :would_expire(visit.step)
+        }
+      }
+
+      panic("the search missed a plan in which nothing expires")
+    }
+  }
+}
+
+fn Planner.position(self, id: StepId) -> Size? { @tasks.find_where(task => task.id == id) }
+
+// Changes `plan` to book this step only on one of `preferred`, unless that would change its
+// departure. Later preferences have to respect the ones that were met.
+pub fn Planner.prefer(
+  edit self,
+  edit plan: Plan,
+  id: StepId,
+  preferred: [Day],
+  edit effort: Effort,
+) {
+  at = @position(id) else return
+  narrowed = preferred.filter(day => @tasks[at].days.has(day))
+  all_days = replace(edit @tasks[at].days, narrowed)
+  if plan.visits.all(visit => visit.step != id or preferred.has(visit.on)) { return }
+
+  outcome =
+    search.earliest_plan(@tasks, plan.departure, plan.departure, preference_budget, edit effort)
+  if outcome is :found(better) { plan = better } else { @tasks[at].days = all_days }
+}
