@@ -7,11 +7,13 @@ import server/auth
 import server/config
 import server/http
 import server/saved_state
+import ./recruit_routes
 import ./state { database }
 import ./step_routes
 
 fn add_routes(edit router: http.Router<Text>) {
   step_routes.add_routes(edit router)
+  recruit_routes.add_routes(edit router)
   router.health("/healthz", () => true)
 }
 

@@ -1,6 +1,7 @@
 // These tests run the real server on a simulated network, disk and clock. Each starts on Monday
 // 2027-03-01.
 import json
+import tasks
 import server/access_test { Customer }
 import server/request_search
 import server/scenarios { Reply, TestClient, anonymous, as_user, day, kill, move_clock, start }
@@ -100,6 +101,113 @@ test "a stranger can't read or write" with scenarios {
   })
 }
 
+fn hire_body(name: Str, requires: List<Text>) -> Text {
+  json.object().put("name", name).put("requires", requires).finish()
+}
+
+// Returns the new recruit's path.
+fn hire(name: Str, requires: List<Text>) -> Text {
+  reply = desk().post("/recruits", hire_body(name, requires))
+  expect reply.status() == 201
+  "/recruits/{reply.text_at("id")}"
+}
+
+// Sums up a recruit by days in March, as in "photo 2, visa 3 => 8".
+fn plan_of(path: Str) -> Text {
+  recruit = desk().get(path)
+  visits = List.filled_by(recruit.int_at("visits.size"), i => {
+    "{recruit.text_at("visits.{i}.step")} {day_in_march(recruit.text_at("visits.{i}.on"))}"
+  })
+
+  ending = if recruit.text_at("status") == "waiting" {
+    "{recruit.text_at("held_up_by.reason")} {recruit.text_at("held_up_by.step")}"
+  } else {
+    day_in_march(recruit.text_at("departure"))
+  }
+
+  "{visits.join(", ")} => {ending}"
+}
+
+fn day_in_march(date: Str) -> Text { date.trim_prefix("2027-03-").trim_prefix("0") }
+
+fn every_day() -> List<Int> { List.filled_by(30, i => i + 2) }
+
+// Two embassies that both keep the passport. Each step has one place a day.
+fn set_up_visas() {
+  define("photo", `{"result_days":1,"valid_days":12}`)
+  define("transit", `{"needs":["photo"],"result_days":3,"passport":"kept"}`)
+  define("entry", `{"needs":["photo"],"result_days":5,"passport":"kept"}`)
+  for step in ["photo", "transit", "entry"] { open(step, every_day()) }
+}
+
+test "a recruit is booked in a workable order, one embassy at a time" with scenarios {
+  with_server(() => {
+    set_up_visas()
+    ann = hire("Ann", ["transit", "entry"])
+    expect plan_of(ann) == "photo 2, transit 3, entry 6 => 11"
+    expect desk().get(ann).text_at("visits.0.valid_until") == march(14)
+    expect desk().get("/steps/entry/slots").int_at("slots.4.booked") == 1
+
+    move_clock(day * 5)
+    expect desk().get(ann).text_at("visits.1.status") == "done"
+    expect desk().get(ann).text_at("visits.2.status") == "awaiting_result"
+    move_clock(day * 5)
+    expect desk().get(ann).text_at("status") == "scheduled"
+    move_clock(day)
+    expect desk().get(ann).text_at("status") == "departed"
+  })
+}
+
+test "nothing is booked before a recruit is available, or if there's no plan" with scenarios {
+  with_server(() => {
+    set_up_visas()
+    body = `{"name":"Ann","requires":["transit"],"available_from":"2027-03-30"}`
+    expect desk().post("/recruits", body).text_at("departure") == "2027-04-03"
+    bo = desk().post("/recruits", body).text_at("id")
+    expect plan_of("/recruits/{bo}") == " => no_place transit"
+
+    first_page = desk().get("/recruits?limit=1")
+    expect desk().get("/recruits?from={first_page.text_at("next")}").text_at("recruits.0.id") == bo
+    expect is_refused(desk().post("/recruits", hire_body("Cy", ["x-ray"])), 400, "unknown_step")
+    expect is_refused(
+      desk().post("/recruits", body.replace("2027", "9999")),
+      400,
+      "day_out_of_range",
+    )
+  })
+}
+
+test "when three are hired at once for two places, one waits" with scenarios {
+  with_server(() => {
+    define("training", `{"result_days":0}`)
+    open("training", [2, 3])
+    paths = simulate(only: [], () => tasks.map_index(3, i => hire("Recruit {i}", ["training"])))
+    expect paths.map(path => plan_of(path)).sorted()
+      == [" => no_place training", "training 2 => 2", "training 3 => 3"]
+  })
+}
+
+fn hire_with_key(i: Int) -> Reply {
+  desk().with_header("idempotency-key", "key-{i}").post("/recruits", hire_body("Ann", ["training"]))
+}
+
+test "whatever fails, a confirmed booking is kept and a retry doesn't book twice" with scenarios {
+  with_server(() => {
+    define("training", `{"result_days":0}`)
+    open("training", [2, 3, 4])
+    for reply in simulate(() => tasks.map_index(2, i => hire_with_key(i))) {
+      if reply.end is :status(201) {
+        expect desk().get("/recruits/{reply.text_at("id")}").json_at("visits")
+          == reply.json_at("visits")
+      }
+    }
+
+    retries = tasks.map_index(2, i => hire_with_key(i))
+    expect retries.map(reply => reply.text_at("departure")).sorted() == [march(2), march(3)]
+    expect desk().get("/recruits").int_at("recruits.size") == 2
+  })
+}
+
 // The next two tests find each route by themselves, starting from the requests that are made here.
 fn set_up_coordinator(name: Str) -> Customer {
   client = coordinator(name)
@@ -109,6 +217,7 @@ fn set_up_coordinator(name: Str) -> Customer {
     _ = client.put("/steps/{step}/slots", slots_body([2, 3, 5, 8, 9, 12], 1))
   }
 
+  _ = client.post("/recruits", hire_body(name, ["visa"]))
   Customer { people: [client] }
 }
 

@@ -1,7 +1,11 @@
 // The stored data, and the rules that every change to it has to pass.
 import server/saved_state { Tx }
 import server/store
+import ./calendar { Calendar }
 import ./days { Day }
+import ./desk { Desk }
+import ./recruits { Recruit, RecruitId }
+import ./visits { Place }
 import ./steps { Catalog, Step, StepId }
 
 pub type Places = Int where 0 <= it <= 10_000
@@ -10,14 +14,52 @@ pub type State {
   pub steps: store.Table<StepId, Step> = store.Table(),
 
   // How many recruits a step can see on a day. A day with no places has no row.
-  pub slots: store.Table<(StepId, Day), Places> = store.Table(),
+  pub slots: store.Table<Place, Places> = store.Table(),
+
+  pub recruits: store.Table<RecruitId, Recruit, store.InMemory, RecruitIndexes> = store.Table(),
 }
 
 pub State is store.Tables
 
+// A recruit who has no departure yet comes last in `departure`.
+pub data RecruitIndexes { place: store.Index<Place>, departure: store.Index<Day> }
+
+pub RecruitIndexes is store.Indexes<RecruitId, Recruit> {
+  fn add_keys(edit self, _id: RecruitId, recruit: Recruit) {
+    @departure.add(recruit.schedule.departure else days.last_day)
+    for visit in recruit.schedule.visits {
+      if not visit.is_confirmed { @place.add(visit.place()) }
+    }
+  }
+}
+
 pub const database = saved_state.Database<State>.new()
 
 pub fn State.catalog(self) -> Catalog { @steps.all().to_map() }
+
+pub fn State.booked(self, place: Place) -> Int { @recruits.count_by(it => it.place, place) }
+
+pub fn State.free_places(self, place: Place) -> Int { (@slots.get(place) else 0) - @booked(place) }
+
+// Loads the recruits who are yet to depart.
+pub fn State.desk(self, today: Day) -> Desk {
+  catalog = @catalog()
+  var calendar = Calendar(today)
+  for step, _ in catalog {
+    for row in @slots.all().under(step).from((step, days.first_bookable(today))) {
+      calendar.open(step, row.key().1, row.value())
+    }
+  }
+
+  ids = @recruits.all_by(it => it.departure).from(today).keys()
+  Desk(today, catalog, calendar, Map.of_pairs(@recruits.get_all(ids.sorted())))
+}
+
+pub fn State.save(edit self, desk: Desk) {
+  for id, recruit in desk.recruits {
+    if @recruits.read(id, saved => saved == recruit) != true { @recruits.put(id, recruit) }
+  }
+}
 
 pub State is saved_state.Stored {
   fn rules(before: State, after: State, edit tx: Tx) {
@@ -27,5 +69,14 @@ pub State is saved_state.Stored {
       needs => needs.all(need => after.steps.has(need)),
     )
     tx.guard_rule("a step only needs steps that are defined", needs_exist)
+
+    bookings_fit = after.recruits.all_new_values(
+      before.recruits,
+      recruit => recruit.schedule.visits,
+      visits => visits.all(visit => visit.is_confirmed or after.free_places(visit.place()) >= 0),
+    )
+    slots_fit =
+      after.slots.all_changes(before.slots, (place, _, _) => after.free_places(place) >= 0)
+    tx.guard_rule("no day is overbooked", bookings_fit and slots_fit)
   }
 }

@@ -31,7 +31,7 @@ fn define_step(caller: SignedIn<Text>, request: Request, step: StepId, new: Step
   })
 }
 
-data SlotView is Json { on: time.Date, places: Int }
+data SlotView is Json { on: time.Date, places: Int, booked: Int }
 data SlotsReply is Json { slots: List<SlotView> }
 
 fn list_slots(_: SignedIn<Text>, request: Request, step: StepId) -> SlotsReply {
@@ -39,7 +39,11 @@ fn list_slots(_: SignedIn<Text>, request: Request, step: StepId) -> SlotsReply {
   database.read(request, state => {
     _ = error.found(state.steps.get(step))
     slots = state.slots.all().under(step).from((step, first)).to_list()
-    SlotsReply { slots: slots.map((((_, day), places)) => SlotView { on: date_of(day), places }) }
+    SlotsReply {
+      slots: slots.map(((place, places)) => {
+        SlotView { on: date_of(place.1), places, booked: state.booked(place) }
+      }),
+    }
   })
 }
 
@@ -71,6 +75,10 @@ fn save_slots(edit state: State, step: StepId, slots: [NewSlot], today: Day) {
     }
 
     seen.add(day)
+    if slot.places < state.booked((step, day)) {
+      fail error.conflict("more places than that are booked", code: "places_booked")
+    }
+
     if slot.places == 0 {
       state.slots.remove((step, day))
     } else {

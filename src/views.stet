@@ -1,0 +1,80 @@
+// How recruits look in a reply.
+import json { Json }
+import time
+import ./days { Day, date_of }
+import ./planner { Obstacle }
+import ./recruits { Recruit, RecruitId }
+import ./steps { PassportUse, StepId }
+import ./visits { Visit }
+
+type VisitStatus = booked | awaiting_result | done
+
+data VisitView {
+  step: StepId,
+  on: time.Date,
+  ready_on: time.Date,
+  valid_until: time.Date?,
+  passport: PassportUse,
+  status: VisitStatus,
+  confirmed: Bool,
+}
+
+type Status = waiting | scheduled | departed
+data HoldUpView { step: StepId?, reason: Text }
+
+pub data RecruitView {
+  id: RecruitId,
+  name: Text,
+  requires: List<StepId>,
+  available_from: time.Date,
+  status: Status,
+  departure: time.Date?,
+  held_up_by: HoldUpView?,
+  visits: List<VisitView>,
+}
+
+pub RecruitView is Json { writes_null = true }
+
+pub fn recruit_view(id: RecruitId, recruit: Recruit, today: Day) -> RecruitView {
+  schedule = recruit.schedule
+  RecruitView {
+    id,
+    name: recruit.name,
+    requires: schedule.requires,
+    available_from: date_of(recruit.available_from),
+    status: match schedule.departure {
+      none => :waiting
+      some(day) => if day < today { :departed } else { :scheduled }
+    },
+    departure: schedule.departure.map(date_of),
+    held_up_by: recruit.obstacle.map(obstacle_view),
+    visits: schedule.visits.map(visit => visit_view(visit, today)),
+  }
+}
+
+fn obstacle_view(obstacle: Obstacle) -> HoldUpView {
+  match obstacle {
+    :no_place(step) => HoldUpView { step, reason: "no_place" }
+    :would_expire(step) => HoldUpView { step, reason: "would_expire" }
+    :too_many_steps => HoldUpView { step: none, reason: "too_many_steps" }
+    :search_limit => HoldUpView { step: none, reason: "search_limit" }
+  }
+}
+
+fn visit_view(visit: Visit, today: Day) -> VisitView {
+  VisitView {
+    step: visit.step,
+    on: date_of(visit.on),
+    ready_on: date_of(visit.ready_on),
+    valid_until: visit.valid_until.map(date_of),
+    passport: visit.passport,
+    status: if visit.is_upcoming(today) {
+      :booked
+    } else if visit.ready_on > today {
+      :awaiting_result
+    } else {
+      :done
+    },
+    confirmed: visit.is_confirmed,
+  }
+}
