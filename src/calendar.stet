@@ -4,7 +4,7 @@ import ./steps { StepId }
 import ./visits { Visit }
 
 // A count is below zero while a day is overbooked, which a change has to mend before it's saved.
-pub type Calendar { today: Day, free: Map<StepId, Map<Day, Int>> = Map() }
+pub type Calendar { pub readonly today: Day, free: Map<StepId, Map<Day, Int>> = Map() }
 
 pub fn Calendar.new(today: Day) -> Calendar { Calendar { today } }
 

@@ -3,11 +3,11 @@
 import error
 import ./calendar { Calendar }
 import ./days { Day }
-import ./planner { Planner }
 import ./recruits { Recruit, RecruitId }
 import ./schedule { Schedule }
-import ./search { Effort, Plan }
+import ./search { Effort }
 import ./steps { Catalog, StepId }
+import ./visits { Place, Visit }
 
 // The most recruits who can be yet to depart.
 pub const max_recruits = 1_000
@@ -40,32 +40,62 @@ pub fn Desk.hire(edit self, id: RecruitId, name: Str, available_from: Day, requi
 
   schedule = Schedule.of(requires, [], none) else panic("an empty schedule breaks no rule")
   @recruits[id] = Recruit { name, available_from, schedule }
-  @book(id)
+  @rebook(id)
 }
 
-// Books the recruit's earliest plan, or notes why there's none.
-fn Desk.book(edit self, id: RecruitId) {
+// Records when a visit's result really comes, and rebooks around it.
+pub fn Desk.report(edit self, id: RecruitId, place: Place, ready_on: Day, valid_until: Day?) {
+  at = @find_past_visit(id, place)
+  var visits = @recruits[id].schedule.visits
+  if ready_on < visits[at].on {
+    fail error.bad_request("a result can't come before its appointment", code: "ready_too_soon")
+  }
+
+  visits[at] = visits[at].reported(@catalog[place.0], ready_on, valid_until)
+  @correct_visits(id, visits)
+  @rebook(id)
+}
+
+// Forgets a visit that didn't happen, and books it again.
+pub fn Desk.report_missed(edit self, id: RecruitId, place: Place) {
+  at = @find_past_visit(id, place)
+  var visits = @recruits[id].schedule.visits
+  _ = visits.remove(at)
+  @correct_visits(id, visits)
+  @rebook(id)
+}
+
+fn Desk.find_past_visit(self, id: RecruitId, place: Place) -> Size {
+  visits = @recruits[id].schedule.visits
+  at = error.found(visits.find_where(visit => visit.place() == place))
+  if visits[at].is_upcoming(@today) {
+    fail error.conflict("that appointment is still to come", code: "still_to_come")
+  }
+
+  at
+}
+
+// Replaces a recruit's visits, and cancels whatever no longer works.
+fn Desk.correct_visits(edit self, id: RecruitId, take visits: List<Visit>) {
+  schedule = @recruits[id].schedule.salvage(visits)
+    else fail error.conflict("the passport would be in two places", code: "passport_elsewhere")
+  @set_schedule(id, schedule)
+}
+
+// Books the recruit's earliest plan, unless what they have is as good. If there's no plan, they
+// keep the appointments that they can still attend.
+pub fn Desk.rebook(edit self, id: RecruitId) {
   recruit = @recruits[id]
-  planner = Planner(
-    @catalog,
-    recruit.schedule.requires,
-    recruit.history(@today),
-    recruit.available_from,
-    @today,
-    step => @calendar.free_days(step),
-  )
-  plan = planner.earliest(edit @effort) catch obstacle {
-    @recruits[id].obstacle = obstacle
+  @calendar.release(recruit.schedule.visits)
+  var planner = recruit.planner(@catalog, @calendar)
+  @calendar.book(recruit.schedule.visits)
+  var plan = planner.earliest(edit @effort) catch obstacle {
+    if recruit.schedule.departure is none { @recruits[id].obstacle = obstacle }
     return
   }
 
-  @set_schedule(id, schedule_for(recruit, plan, @today))
-}
-
-fn schedule_for(recruit: Recruit, plan: Plan, today: Day) -> Schedule {
-  visits = (recruit.history(today) + plan.visits).sorted_by(visit => visit.on)
-  Schedule.of(recruit.schedule.requires, visits, plan.departure)
-    else panic("the planner proposed a schedule that breaks a rule")
+  planner.keep(edit plan, recruit.upcoming(@today), edit @effort)
+  if recruit.gains_by(plan) { @set_schedule(id, recruit.schedule_for(plan, @today)) }
 }
 
 fn Desk.set_schedule(edit self, id: RecruitId, take schedule: Schedule) {

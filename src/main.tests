@@ -177,6 +177,99 @@ test "nothing is booked before a recruit is available, or if there's no plan" wi
   })
 }
 
+fn report(recruit: Str, step: Str, on: Int, ready_on: Int) -> Reply {
+  body = json.object().put("ready_on", march(ready_on)).finish()
+  desk().put("{recruit}/visits/{step}/{march(on)}", body)
+}
+
+test "a late passport moves the next embassy, and a photo that would expire is retaken"
+    with scenarios {
+  with_server(() => {
+    set_up_visas()
+    ann = hire("Ann", ["transit", "entry"])
+    expect is_refused(report(ann, "transit", 3, ready_on: 8), 409, "still_to_come")
+
+    move_clock(day * 4)
+    expect report(ann, "transit", 4, ready_on: 8).status() == 404
+    expect is_refused(report(ann, "transit", 3, ready_on: 2), 400, "ready_too_soon")
+    late = report(ann, "transit", 3, ready_on: 8)
+    expect plan_of(ann) == "photo 2, transit 3, entry 8 => 13"
+    expect late.text_at("changes.0.departure_was") == march(11)
+    expect late.json_at("changes.0.canceled") == `[{"step":"entry","on":"2027-03-06"}]`
+    expect late.json_at("changes.0.booked") == `[{"step":"entry","on":"2027-03-08"}]`
+    expect desk().get("/steps/entry/slots").int_at("slots.0.booked") == 0
+
+    _ = report(ann, "transit", 3, ready_on: 10)
+    expect plan_of(ann) == "photo 2, transit 3, photo 6, entry 10 => 15"
+    _ = report(ann, "transit", 3, ready_on: 5)
+    expect plan_of(ann) == "photo 2, transit 3, entry 6 => 11"
+  })
+}
+
+test "a late result keeps its expiry unless it's given one, and an early one expires sooner"
+    with scenarios {
+  with_server(() => {
+    define("medical", `{"result_days":4,"valid_days":10}`)
+    open("medical", [2])
+    ann = hire("Ann", ["medical"])
+    move_clock(day)
+    expect report(ann, "medical", 2, ready_on: 9).text_at("visits.0.valid_until") == march(15)
+    expect report(ann, "medical", 2, ready_on: 3).text_at("visits.0.valid_until") == march(12)
+    dated = `{"ready_on":"2027-03-20","valid_until":"2027-03-25"}`
+    expect desk().put("{ann}/visits/medical/{march(2)}", dated).text_at("departure") == march(20)
+  })
+}
+
+test "a report that comes after the fact cancels what couldn't have happened" with scenarios {
+  with_server(() => {
+    set_up_visas()
+    (ann, bo) = (hire("Ann", ["transit", "entry"]), hire("Bo", ["transit", "entry"]))
+    move_clock(day * 6)
+    _ = report(ann, "transit", 3, ready_on: 7)
+    expect plan_of(ann) == "photo 2, transit 3, entry 8 => 13"
+
+    // Once the second embassy is known to have had the passport, the first can't have had it too.
+    expect report(bo, "entry", 7, ready_on: 12).int_at("changes.size") == 0
+    expect is_refused(report(bo, "transit", 4, ready_on: 9), 409, "passport_elsewhere")
+  })
+}
+
+test "a departure that has passed stands, unless a result wasn't back in time" with scenarios {
+  with_server(() => {
+    set_up_visas()
+    ann = hire("Ann", ["entry"])
+    move_clock(day * 9)
+    expect report(ann, "entry", 3, ready_on: 7).text_at("departure") == march(8)
+    expect report(ann, "entry", 3, ready_on: 12).text_at("departure") == march(12)
+  })
+}
+
+test "a missed appointment is booked again, along with what needed it" with scenarios {
+  with_server(() => {
+    set_up_visas()
+    define("briefing", `{"result_days":0}`)
+    open("briefing", [5])
+    ann = hire("Ann", ["entry", "briefing"])
+    open("briefing", [3])
+    move_clock(day)
+    expect desk().delete("{ann}/visits/photo/{march(2)}").status() == 200
+    expect plan_of(ann) == "photo 3, entry 4, briefing 5 => 9"
+  })
+}
+
+test "a recruit moves to new places only when asked, and only to leave sooner" with scenarios {
+  with_server(() => {
+    define("training", `{"result_days":0}`)
+    open("training", [9])
+    ann = hire("Ann", ["training"])
+    expect desk().post("{ann}/rebook", "").int_at("changes.size") == 0
+    open("training", [4])
+    expect plan_of(ann) == "training 9 => 9"
+    expect desk().post("{ann}/rebook", "").text_at("departure") == march(4)
+    expect desk().post("/recruits/nobody/rebook", "").status() == 404
+  })
+}
+
 test "when three are hired at once for two places, one waits" with scenarios {
   with_server(() => {
     define("training", `{"result_days":0}`)

@@ -123,3 +123,8 @@ pub fn Planner.prefer(
     search.earliest_plan(@tasks, plan.departure, plan.departure, preference_budget, edit effort)
   if outcome is :found(better) { plan = better } else { @tasks[at].days = all_days }
 }
+
+// Changes `plan` to keep as many of these appointments as it can, the soonest first.
+pub fn Planner.keep(edit self, edit plan: Plan, booked: [Visit], edit effort: Effort) {
+  for visit in booked { @prefer(edit plan, visit.step, [visit.on], edit effort) }
+}

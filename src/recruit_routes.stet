@@ -1,19 +1,24 @@
 // The routes by which coordinators hire recruits and follow their progress.
 import error
+import format
 import json { Json }
 import time
 import server/http { Request, Response, SignedIn }
 import server/verbs { Verbs }
 import ./days { Day }
+import ./desk { Desk }
 import ./planner
-import ./state { database }
+import ./state { database, State }
 import ./steps { StepId }
-import ./views { RecruitView }
+import ./views { ChangeView, RecruitView }
 
 pub fn add_routes(edit router: http.Router<Text>) {
   router.read("GET /recruits", list_recruits)
   router.read("GET /recruits/:id", show_recruit)
   router.write("POST /recruits", hire)
+  router.write("POST /recruits/:id/rebook", rebook)
+  router.write("PUT /recruits/:id/visits/:step/:on", report_result)
+  router.write("DELETE /recruits/:id/visits/:step/:on", report_missed)
 }
 
 type PageSize = Int where 1 <= it <= 200
@@ -56,9 +61,57 @@ fn hire(caller: SignedIn<Text>, request: Request, new: NewRecruit) -> Response {
 
     id = tx.new_id()
     desk.hire(id, new.name, available_from, new.requires)
-    state.save(desk)
-    http.json_of(201, views.recruit_view(id, desk.recruits[id], today))
+    http.json_of(201, save(edit state, desk, id))
   })
+}
+
+fn rebook(caller: SignedIn<Text>, request: Request, id: Str) -> Response {
+  database.write(request, caller, (state, tx) => {
+    var desk = state.desk(days.day_of(tx.now), named: id)
+    desk.rebook(id)
+    http.json_of(200, save(edit state, desk, id))
+  })
+}
+
+data Report is Json { ready_on: time.Date, valid_until: time.Date? }
+
+fn report_result(
+  caller: SignedIn<Text>,
+  request: Request,
+  id: Str,
+  step: StepId,
+  on: time.Date,
+  report: Report,
+) -> Response {
+  database.write(request, caller, (state, tx) => {
+    var desk = state.desk(days.day_of(tx.now), named: id)
+    ready_on = checked_day(report.ready_on, desk.today, "ready_on")
+    desk.report(id, (step, on.day_number()), ready_on, report.valid_until?.day_number())
+    http.json_of(200, save(edit state, desk, id))
+  })
+}
+
+fn report_missed(
+  caller: SignedIn<Text>,
+  request: Request,
+  id: Str,
+  step: StepId,
+  on: time.Date,
+) -> Response {
+  database.write(request, caller, (state, tx) => {
+    var desk = state.desk(days.day_of(tx.now), named: id)
+    desk.report_missed(id, (step, on.day_number()))
+    http.json_of(200, save(edit state, desk, id))
+  })
+}
+
+// The recruit's own fields, and beside them what the request changed for anyone.
+data SavedReply is Json { recruit: format.Flat<RecruitView>, changes: List<ChangeView> }
+
+fn save(edit state: State, desk: Desk, id: Str) -> SavedReply {
+  changes = views.change_views(state.save(desk))
+  recruit = views.recruit_view(id, desk.recruits[id], desk.today)
+  SavedReply { recruit: format.Flat(recruit), changes }
 }
 
 // A date beyond the last that could be booked is surely a slip.

@@ -1,7 +1,10 @@
 // A relief worker who is being readied to fly.
+import ./calendar { Calendar }
 import ./days { Day }
-import ./planner { Obstacle }
+import ./planner { Obstacle, Planner }
 import ./schedule { Schedule }
+import ./search { Plan }
+import ./steps { Catalog }
 import ./visits { Visit }
 
 pub type RecruitId = Text
@@ -16,3 +19,31 @@ pub fn Recruit.upcoming(self, today: Day) -> List<Visit> {
 pub fn Recruit.history(self, today: Day) -> List<Visit> {
   @schedule.visits.filter(visit => not visit.is_upcoming(today))
 }
+
+// Plans with the calendar's free places, so release the recruit's own first.
+pub fn Recruit.planner(self, catalog: Catalog, calendar: Calendar) -> Planner {
+  Planner(
+    catalog,
+    @schedule.requires,
+    @history(calendar.today),
+    @available_from,
+    calendar.today,
+    step => calendar.free_days(step),
+  )
+}
+
+// A schedule that works is only changed to leave earlier, or to give up appointments it can spare.
+pub fn Recruit.gains_by(self, plan: Plan) -> Bool {
+  departure = @schedule.departure else return true
+  plan.departure < departure
+    or (plan.departure == departure and plan.visits.all(visit => @schedule.visits.has(visit)))
+}
+
+pub fn Recruit.schedule_for(self, plan: Plan, today: Day) -> Schedule {
+  visits = (@history(today) + plan.visits).sorted_by(visit => visit.on)
+  Schedule.of(@schedule.requires, visits, plan.departure)
+    else panic("the planner proposed a schedule that breaks a rule")
+}
+
+// A recruit as they were before a change, if they'd been hired, and after it.
+pub data Update { id: RecruitId, before: Recruit?, after: Recruit }

@@ -1,10 +1,11 @@
 // The stored data, and the rules that every change to it has to pass.
+import error
 import server/saved_state { Tx }
 import server/store
 import ./calendar { Calendar }
 import ./days { Day }
 import ./desk { Desk }
-import ./recruits { Recruit, RecruitId }
+import ./recruits { Recruit, RecruitId, Update }
 import ./visits { Place }
 import ./steps { Catalog, Step, StepId }
 
@@ -41,8 +42,9 @@ pub fn State.booked(self, place: Place) -> Int { @recruits.count_by(it => it.pla
 
 pub fn State.free_places(self, place: Place) -> Int { (@slots.get(place) else 0) - @booked(place) }
 
-// Loads the recruits who are yet to depart.
-pub fn State.desk(self, today: Day) -> Desk {
+// Loads the recruits who are yet to depart. One that's `named` is loaded even if they have, or else
+// this fails with 404.
+pub fn State.desk(self, today: Day, named: RecruitId? = none) -> Desk {
   catalog = @catalog()
   var calendar = Calendar(today)
   for step, _ in catalog {
@@ -51,14 +53,24 @@ pub fn State.desk(self, today: Day) -> Desk {
     }
   }
 
-  ids = @recruits.all_by(it => it.departure).from(today).keys()
+  var ids = @recruits.all_by(it => it.departure).from(today).keys()
+  if named is some(id) {
+    if not @recruits.has(id) { fail error.not_found() }
+    ids.push_unique(id)
+  }
+
   Desk(today, catalog, calendar, Map.of_pairs(@recruits.get_all(ids.sorted())))
 }
 
-pub fn State.save(edit self, desk: Desk) {
+pub fn State.save(edit self, desk: Desk) -> List<Update> {
+  var updates = List<Update>()
   for id, recruit in desk.recruits {
-    if @recruits.read(id, saved => saved == recruit) != true { @recruits.put(id, recruit) }
+    if @recruits.read(id, saved => saved == recruit) == true { continue }
+    updates.push(Update { id, before: @recruits.get(id), after: recruit })
+    @recruits.put(id, recruit)
   }
+
+  updates
 }
 
 pub State is saved_state.Stored {

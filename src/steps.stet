@@ -2,6 +2,7 @@
 // two go by the same id.
 import error
 import json { Json }
+import ./days { Day }
 
 pub const max_steps = 200
 pub const max_needs = 10
@@ -28,6 +29,10 @@ pub data Step {
 } where passport is not :kept or result_days >= 1, "a passport is kept for at least one day"
 
 pub Step is Json
+
+pub fn Step.last_valid_day(self, ready_on: Day) -> Day? {
+  if @valid_days is some(count) { ready_on + count - 1 } else { none }
+}
 
 // In a saved catalog, every need is a step, and no step needs itself, even through others.
 pub type Catalog = Map<StepId, Step>

@@ -3,7 +3,7 @@ import json { Json }
 import time
 import ./days { Day, date_of }
 import ./planner { Obstacle }
-import ./recruits { Recruit, RecruitId }
+import ./recruits { Recruit, RecruitId, Update }
 import ./steps { PassportUse, StepId }
 import ./visits { Visit }
 
@@ -77,4 +77,46 @@ fn visit_view(visit: Visit, today: Day) -> VisitView {
     },
     confirmed: visit.is_confirmed,
   }
+}
+
+data AppointmentView { step: StepId, on: time.Date }
+
+// What a coordinator has to tell one recruit.
+pub data ChangeView {
+  id: RecruitId,
+  name: Text,
+  departure_was: time.Date?,
+  departure: time.Date?,
+  canceled: List<AppointmentView>,
+  booked: List<AppointmentView>,
+}
+
+pub ChangeView is Json { writes_null = true }
+
+// Leaves out the recruits whose appointments and departure are the same as before.
+pub fn change_views(updates: [Update]) -> List<ChangeView> {
+  updates.map(change_view).filter(view => {
+    view.departure != view.departure_was or view.canceled.size + view.booked.size > 0
+  })
+}
+
+fn change_view(update: Update) -> ChangeView {
+  old_visits: List<Visit> = update.before?.schedule.visits else []
+  new_visits = update.after.schedule.visits
+  ChangeView {
+    id: update.id,
+    name: update.after.name,
+    departure_was: (update.before?.schedule.departure).map(date_of),
+    departure: update.after.schedule.departure.map(date_of),
+    canceled: appointments_only_in(old_visits, new_visits),
+    booked: appointments_only_in(new_visits, old_visits),
+  }
+}
+
+fn appointments_only_in(visits: [Visit], others: [Visit]) -> List<AppointmentView> {
+  visits.filter_map(visit => {
+    is_in_both = others.any(other => other.on == visit.on and other.step == visit.step)
+    if is_in_both or visit.is_confirmed { return none }
+    AppointmentView { step: visit.step, on: date_of(visit.on) }
+  })
 }

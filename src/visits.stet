@@ -36,7 +36,7 @@ pub fn Visit.booked(id: StepId, step: Step, on: Day) -> Visit {
     step: id,
     on,
     ready_on,
-    valid_until: if step.valid_days is some(count) { ready_on + count - 1 } else { none },
+    valid_until: step.last_valid_day(ready_on),
     needs: step.needs,
     passport: step.passport,
     is_confirmed: false,
@@ -60,3 +60,21 @@ pub fn Visit.holds_passport_on(self, day: Int) -> Bool {
 
 // A visa that was already in hand when it was recorded never takes the passport.
 pub fn Visit.needs_passport(self) -> Bool { @passport is :shown or @holds_passport_on(@on) }
+
+// Confirms the visit, with the day that its result really comes. A late one may have been issued on
+// time, so it expires no later unless `valid_until` says so. An early one expires sooner.
+pub fn Visit.reported(self, step: Step, ready_on: Day, valid_until: Day?) -> Visit {
+  require @on <= ready_on
+  claim result.ready_on == ready_on and result.is_confirmed
+  claim result.on == @on and result.passport == @passport and result.needs == @needs
+  claim if valid_until is none and @valid_until is some(was) {
+    result.valid_until is some(now) and now <= was
+  }
+
+  var last = @valid_until
+  if ready_on < @ready_on and step.last_valid_day(ready_on) is some(sooner) {
+    last = min(sooner, last else sooner)
+  }
+
+  Visit { ..self, ready_on, valid_until: valid_until else last, is_confirmed: true }
+}
