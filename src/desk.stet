@@ -7,10 +7,13 @@ import ./recruits { Recruit, RecruitId }
 import ./schedule { Schedule }
 import ./search { Effort }
 import ./steps { Catalog, StepId }
-import ./visits { Place, Visit }
+import ./visits { Document, Place, Visit }
 
 // The most recruits who can be yet to depart.
 pub const max_recruits = 1_000
+
+// A recruit who has this many visits on record can't be given more documents.
+const max_visits_each = 80
 
 // `recruits` is in order of hiring, and `calendar` counts all of their upcoming visits.
 pub type Desk {
@@ -33,13 +36,41 @@ pub fn Desk.new(
   Desk { today, catalog, recruits, calendar }
 }
 
-pub fn Desk.hire(edit self, id: RecruitId, name: Str, available_from: Day, requires: [StepId]) {
+pub fn Desk.hire(
+  edit self,
+  id: RecruitId,
+  name: Str,
+  available_from: Day,
+  requires: [StepId],
+  documents: [Document],
+) {
   if @recruits.size >= max_recruits {
     fail error.conflict("{max_recruits} recruits are yet to depart", code: "too_many_recruits")
   }
 
   schedule = Schedule.of(requires, [], none) else panic("an empty schedule breaks no rule")
   @recruits[id] = Recruit { name, available_from, schedule }
+  @add_documents(id, documents)
+}
+
+// Records documents that the recruit got elsewhere, and books only what they still need.
+pub fn Desk.add_documents(edit self, id: RecruitId, documents: [Document]) {
+  steps.check_known(@catalog, documents.map(document => document.step), "step")
+  var visits = @recruits[id].schedule.visits
+  if visits.size + documents.size > max_visits_each {
+    fail error.conflict("a recruit can have {max_visits_each} visits", code: "too_many_visits")
+  }
+
+  for document in documents {
+    visit = Visit.from_outside(document, @catalog[document.step], @today)
+    if visits.any(other => other.place() == visit.place()) {
+      fail error.conflict("that step has a visit on that day already", code: "already_recorded")
+    }
+
+    visits.push(visit)
+  }
+
+  @correct_visits(id, visits)
   @rebook(id)
 }
 

@@ -109,7 +109,7 @@ fn hire_body(name: Str, requires: List<Text>) -> Text {
 fn hire(name: Str, requires: List<Text>) -> Text {
   reply = desk().post("/recruits", hire_body(name, requires))
   expect reply.status() == 201
-  "/recruits/{reply.text_at("id")}"
+  path_of(reply)
 }
 
 // Sums up a recruit by days in March, as in "photo 2, visa 3 => 8".
@@ -267,6 +267,55 @@ test "a recruit moves to new places only when asked, and only to leave sooner" w
     expect plan_of(ann) == "training 9 => 9"
     expect desk().post("{ann}/rebook", "").text_at("departure") == march(4)
     expect desk().post("/recruits/nobody/rebook", "").status() == 404
+  })
+}
+
+fn document(step: Str, ready_on: Str) -> Text {
+  json.object().put("step", step).put("ready_on", ready_on).finish()
+}
+
+fn hire_with(requires: List<Text>, documents: List<Text>) -> Reply {
+  start_of_body = hire_body("Ann", requires).trim_suffix("}") + `,"documents":[`
+  desk().post("/recruits", start_of_body + documents.join(",") + "]}")
+}
+
+fn path_of(hired: Reply) -> Text { "/recruits/{hired.text_at("id")}" }
+
+test "a document that a recruit brings is used, and renewed if it won't last" with scenarios {
+  with_server(() => {
+    set_up_visas()
+    lasting = hire_with(["entry"], [document("photo", march(1))])
+    expect plan_of(path_of(lasting)) == "photo 1, entry 2 => 7"
+    expiring = hire_with(["transit"], [document("photo", "2027-02-21")])
+    expect plan_of(path_of(expiring)) == "photo 2027-02-21, photo 2, transit 2 => 5"
+    ready = hire_with(["entry"], [document("entry", "2026-01-01")])
+    expect plan_of(path_of(ready)) == "entry 2026-01-01 => 1"
+  })
+}
+
+test "a recruit may come with their passport at one embassy, but not two" with scenarios {
+  with_server(() => {
+    set_up_visas()
+    away = document("transit", march(6))
+    expect plan_of(path_of(hire_with(["entry"], [away]))) == "transit 1, photo 2, entry 6 => 11"
+    twice = hire_with(["entry"], [away, document("entry", march(9))])
+    expect is_refused(twice, 409, "passport_elsewhere")
+    expect is_refused(hire_with(["entry"], [away, away]), 409, "already_recorded")
+    expect is_refused(hire_with(["entry"], [document("x-ray", march(1))]), 400, "unknown_step")
+  })
+}
+
+test "a document that turns up frees its appointment, unless it can't be true" with scenarios {
+  with_server(() => {
+    set_up_visas()
+    define("briefing", `{"result_days":0}`)
+    open("briefing", [7])
+    ann = hire("Ann", ["entry", "briefing"])
+    move_clock(day * 3)
+    expect desk().post("{ann}/documents", document("briefing", march(1))).status() == 201
+    expect plan_of(ann) == "briefing 1, photo 2, entry 3 => 8"
+    elsewhere = desk().post("{ann}/documents", document("transit", march(9)))
+    expect is_refused(elsewhere, 409, "passport_elsewhere")
   })
 }
 

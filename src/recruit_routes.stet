@@ -11,11 +11,13 @@ import ./planner
 import ./state { database, State }
 import ./steps { StepId }
 import ./views { ChangeView, RecruitView }
+import ./visits { Document }
 
 pub fn add_routes(edit router: http.Router<Text>) {
   router.read("GET /recruits", list_recruits)
   router.read("GET /recruits/:id", show_recruit)
   router.write("POST /recruits", hire)
+  router.write("POST /recruits/:id/documents", add_document)
   router.write("POST /recruits/:id/rebook", rebook)
   router.write("PUT /recruits/:id/visits/:step/:on", report_result)
   router.write("DELETE /recruits/:id/visits/:step/:on", report_missed)
@@ -46,7 +48,22 @@ fn show_recruit(_: SignedIn<Text>, request: Request, id: Str) -> RecruitView {
 
 type Name = Text where not it.is_blank() and it.char_count() <= 200, "must be 1 to 200 characters"
 type Requires = List<StepId> where 1 <= it.size <= planner.max_steps_each
-data NewRecruit is Json { name: Name, requires: Requires, available_from: time.Date? }
+data NewDocument is Json { step: StepId, ready_on: time.Date, valid_until: time.Date? }
+
+data NewRecruit is Json {
+  name: Name,
+  requires: Requires,
+  available_from: time.Date?,
+  documents: List<NewDocument> = [],
+}
+
+fn NewDocument.checked(self, today: Day) -> Document {
+  Document {
+    step: @step,
+    ready_on: checked_day(@ready_on, today, "ready_on"),
+    valid_until: @valid_until?.day_number(),
+  }
+}
 
 fn hire(caller: SignedIn<Text>, request: Request, new: NewRecruit) -> Response {
   database.write(request, caller, (state, tx) => {
@@ -59,8 +76,17 @@ fn hire(caller: SignedIn<Text>, request: Request, new: NewRecruit) -> Response {
       today
     }
 
+    documents = new.documents.map(document => document.checked(today))
     id = tx.new_id()
-    desk.hire(id, new.name, available_from, new.requires)
+    desk.hire(id, new.name, available_from, new.requires, documents)
+    http.json_of(201, save(edit state, desk, id))
+  })
+}
+
+fn add_document(caller: SignedIn<Text>, request: Request, id: Str, new: NewDocument) -> Response {
+  database.write(request, caller, (state, tx) => {
+    var desk = state.desk(days.day_of(tx.now), named: id)
+    desk.add_documents(id, [new.checked(desk.today)])
     http.json_of(201, save(edit state, desk, id))
   })
 }

@@ -43,6 +43,25 @@ pub fn Visit.booked(id: StepId, step: Step, on: Day) -> Visit {
   }
 }
 
+// A document that wasn't booked here. With no `valid_until`, it lasts as long as its step says.
+pub data Document { step: StepId, ready_on: Day, valid_until: Day? }
+
+// If the document is still to come from a step that keeps the passport, the passport is there now.
+pub fn Visit.from_outside(document: Document, step: Step, today: Day) -> Visit {
+  claim result.is_confirmed and result.on <= today and result.ready_on == document.ready_on
+  claim result.holds_passport_on(today) == (step.passport is :kept and today < document.ready_on)
+
+  Visit {
+    step: document.step,
+    on: min(document.ready_on, today),
+    ready_on: document.ready_on,
+    valid_until: document.valid_until else step.last_valid_day(document.ready_on),
+    needs: [],
+    passport: if step.passport is :kept { :kept } else { :not_needed },
+    is_confirmed: true,
+  }
+}
+
 pub fn Visit.place(self) -> Place { (@step, @on) }
 
 // An upcoming visit can still be moved. Any other is taken to have happened.
