@@ -1,7 +1,7 @@
 // The places that are still free, from tomorrow on.
 import ./days { Day }
 import ./steps { StepId }
-import ./visits { Visit }
+import ./visits { Place, Visit }
 
 // A count is below zero while a day is overbooked, which a change has to mend before it's saved.
 pub type Calendar { pub readonly today: Day, free: Map<StepId, Map<Day, Int>> = Map() }
@@ -26,6 +26,8 @@ pub fn Calendar.release(edit self, visits: [Visit]) {
 fn Calendar.add(edit self, step: StepId, day: Day, places: Int) {
   @free.get_or_insert(step, Map()).get_or_insert(day, 0) += places
 }
+
+pub fn Calendar.free_places(self, place: Place) -> Int { @free.get(place.0)?.get(place.1) else 0 }
 
 // In order of day.
 pub fn Calendar.free_days(self, step: StepId) -> List<Day> {

@@ -5,8 +5,9 @@ import ./calendar { Calendar }
 import ./days { Day }
 import ./recruits { Recruit, RecruitId }
 import ./schedule { Schedule }
-import ./search { Effort }
+import ./search { Effort, Plan }
 import ./steps { Catalog, StepId }
+import ./trades { Move }
 import ./visits { Document, Place, Visit }
 
 // The most recruits who can be yet to depart.
@@ -113,12 +114,29 @@ fn Desk.correct_visits(edit self, id: RecruitId, take visits: List<Visit>) {
   @set_schedule(id, schedule)
 }
 
+// Books the recruit's earliest plan, taking others' appointments where that saves time.
+pub fn Desk.rebook(edit self, id: RecruitId) {
+  @rebook_in_free_places(id)
+  latest = if @recruits[id].schedule.departure is some(day) { day - 1 } else { days.last_day }
+  if latest < @today { return }
+  trade = trades.find(@catalog, @recruits, @calendar, id, latest, edit @effort) else return
+  for move in trade.moves { @move_appointments(move) }
+
+  @set_schedule(id, @recruits[id].schedule_for(trade.plan, @today))
+}
+
+fn Desk.move_appointments(edit self, move: Move) {
+  recruit = @recruits[move.id]
+  departure = recruit.schedule.departure else panic("only a recruit with a departure is moved")
+  @set_schedule(move.id, recruit.schedule_for(Plan { visits: move.visits, departure }, @today))
+}
+
 // Books the recruit's earliest plan, unless what they have is as good. If there's no plan, they
 // keep the appointments that they can still attend.
-pub fn Desk.rebook(edit self, id: RecruitId) {
+fn Desk.rebook_in_free_places(edit self, id: RecruitId) {
   recruit = @recruits[id]
   @calendar.release(recruit.schedule.visits)
-  var planner = recruit.planner(@catalog, @calendar)
+  var planner = recruit.planner(@catalog, @today, step => @calendar.free_days(step))
   @calendar.book(recruit.schedule.visits)
   var plan = planner.earliest(edit @effort) catch obstacle {
     if recruit.schedule.departure is none { @recruits[id].obstacle = obstacle }

@@ -319,6 +319,59 @@ test "a document that turns up frees its appointment, unless it can't be true" w
   })
 }
 
+// Ann has the training on the 2nd, but can't leave until her check is back on the 12th.
+fn hire_ann_with_slack(other_training_day: Int) -> Text {
+  define("training", `{"result_days":1}`)
+  define("check", `{"result_days":10}`)
+  open("training", [2, other_training_day])
+  open("check", [2])
+  hire("Ann", ["training", "check"])
+}
+
+test "an appointment is taken if its holder can still leave on the same day" with scenarios {
+  with_server(() => {
+    ann = hire_ann_with_slack(11)
+    bo = desk().post("/recruits", hire_body("Bo", ["training"]))
+    expect plan_of(path_of(bo)) == "training 2 => 3"
+    expect plan_of(ann) == "check 2, training 11 => 12"
+    expect bo.text_at("changes.0.name") == "Ann"
+      and bo.text_at("changes.0.booked.0.on") == march(11)
+  })
+}
+
+test "an appointment isn't taken if its holder would leave even a day later" with scenarios {
+  with_server(() => {
+    ann = hire_ann_with_slack(12)
+    expect plan_of(hire("Bo", ["training"])) == "training 12 => 13"
+    expect plan_of(ann) == "training 2, check 2 => 12"
+  })
+}
+
+test "an appointment isn't taken if that saves no time" with scenarios {
+  with_server(() => {
+    ann = hire_ann_with_slack(5)
+    define("course", `{"result_days":6}`)
+    open("course", [2])
+    expect plan_of(hire("Bo", ["training", "course"])) == "course 2, training 5 => 8"
+    expect plan_of(ann) == "training 2, check 2 => 12"
+  })
+}
+
+test "a recruit whose document is late can swap places with one who has time" with scenarios {
+  with_server(() => {
+    define("photo", `{"result_days":1}`)
+    define("visa", `{"needs":["photo"],"result_days":2,"passport":"kept"}`)
+    define("check", `{"result_days":20}`)
+    for step in ["photo", "check"] { _ = set_places(step, [2], 2) }
+    open("visa", [4, 8])
+    (ann, bo) = (hire("Ann", ["visa"]), hire("Bo", ["visa", "check"]))
+    move_clock(day)
+    _ = report(ann, "photo", 2, ready_on: 6)
+    expect plan_of(ann) == "photo 2, visa 8 => 10"
+    expect plan_of(bo) == "photo 2, check 2, visa 4 => 22"
+  })
+}
+
 test "when three are hired at once for two places, one waits" with scenarios {
   with_server(() => {
     define("training", `{"result_days":0}`)

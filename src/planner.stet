@@ -62,31 +62,30 @@ fn last_ready(history: [Visit], start: Day, is_chosen: fn(Visit) -> Bool) -> Day
 // Returns the plan with the earliest departure, or fails with the reason that there's none.
 pub fn Planner.earliest(self, edit effort: Effort) -> Plan {
   if @tasks.size > max_steps_each { fail Obstacle.too_many_steps }
-  match search.earliest_plan(
-    @tasks,
-    @earliest_departure,
-    days.last_day,
-    search_budget,
-    edit effort,
-  ) {
+  match @search(@earliest_departure, days.last_day, edit effort) {
     :found(plan) => plan
     :gave_up => fail Obstacle.search_limit
     :no_place(_) | :too_late => fail @diagnose(edit effort)
   }
 }
 
+// Returns the plan with the earliest departure in that range, if it finds one.
+pub fn Planner.between(self, from: Day, latest: Day, edit effort: Effort) -> Plan? {
+  :found(plan) = @search(max(from, @earliest_departure), latest, edit effort) else return none
+  plan
+}
+
+fn Planner.search(self, from: Day, latest: Day, edit effort: Effort) -> search.Outcome {
+  effort.spent += @tasks.sum(task => task.days.size + @tasks.size)  // for making this Planner
+  search.earliest_plan(@tasks, from, latest, search_budget, edit effort)
+}
+
 // Tells a shortage of places from a document that can't last, by planning as if none expired.
 fn Planner.diagnose(self, edit effort: Effort) -> Obstacle {
-  var lasting = @tasks
-  for edit task in lasting { task.step.valid_days = none }
+  var lasting = copy self
+  for edit task in lasting.tasks { task.step.valid_days = none }
 
-  match search.earliest_plan(
-    lasting,
-    @earliest_departure,
-    days.last_day,
-    search_budget,
-    edit effort,
-  ) {
+  match lasting.search(@earliest_departure, days.last_day, edit effort) {
     :no_place(id) => :no_place(id)
     :gave_up => :search_limit
     :too_late => panic("a search with no deadline can't miss it")
@@ -115,7 +114,9 @@ pub fn Planner.prefer(
   edit effort: Effort,
 ) {
   at = @position(id) else return
-  narrowed = preferred.filter(day => @tasks[at].days.has(day))
+  effort.spent += preferred.size
+  open = @tasks[at].days
+  narrowed = preferred.filter(day => open.get(open.partition_point(each => each < day)) == day)
   all_days = replace(edit @tasks[at].days, narrowed)
   if plan.visits.all(visit => visit.step != id or preferred.has(visit.on)) { return }
 

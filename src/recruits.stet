@@ -1,10 +1,9 @@
 // A relief worker who is being readied to fly.
-import ./calendar { Calendar }
 import ./days { Day }
 import ./planner { Obstacle, Planner }
 import ./schedule { Schedule }
 import ./search { Plan }
-import ./steps { Catalog }
+import ./steps { Catalog, StepId }
 import ./visits { Visit }
 
 pub type RecruitId = Text
@@ -20,16 +19,13 @@ pub fn Recruit.history(self, today: Day) -> List<Visit> {
   @schedule.visits.filter(visit => not visit.is_upcoming(today))
 }
 
-// Plans with the calendar's free places, so release the recruit's own first.
-pub fn Recruit.planner(self, catalog: Catalog, calendar: Calendar) -> Planner {
-  Planner(
-    catalog,
-    @schedule.requires,
-    @history(calendar.today),
-    @available_from,
-    calendar.today,
-    step => calendar.free_days(step),
-  )
+pub fn Recruit.planner(
+  self,
+  catalog: Catalog,
+  today: Day,
+  open_days: fn(StepId) -> List<Day>,
+) -> Planner {
+  Planner(catalog, @schedule.requires, @history(today), @available_from, today, open_days)
 }
 
 // A schedule that works is only changed to leave earlier, or to give up appointments it can spare.

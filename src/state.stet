@@ -90,5 +90,26 @@ pub State is saved_state.Stored {
     slots_fit =
       after.slots.all_changes(before.slots, (place, _, _) => after.free_places(place) >= 0)
     tx.guard_rule("no day is overbooked", bookings_fit and slots_fit)
+
+    // A request is about one recruit, so any other that it moves was moved to make room.
+    var new_departures = 0
+    _ = after.recruits.all_changes(before.recruits, (_, was, now) => {
+      if sets_departure(was, now) { new_departures += 1 }
+      true
+    })
+
+    is_same_offer = after.steps.all_changes(before.steps, (_, _, _) => false)
+      and after.slots.all_changes(before.slots, (_, _, _) => false)
+    tx.guard_rule(
+      "making room for one recruit doesn't change another's departure",
+      new_departures <= 1 or not is_same_offer,
+    )
   }
+}
+
+// True if a recruit was hired, or had a departure that's now different.
+fn sets_departure(was: Recruit?, now: Recruit?) -> Bool {
+  after = now else return false
+  before = was else return true
+  before.schedule.departure is not none and before.schedule.departure != after.schedule.departure
 }

@@ -36,3 +36,16 @@ test "no day is overbooked" {
   expect is_allowed(state => state.slots.remove(("training", 3)))
   expect not is_allowed(state => state.slots.remove(("training", 2)))
 }
+
+test "making room for one recruit doesn't change another's departure" {
+  bo_leaves = each(3, 4)
+  expect (bo_leaves == 3) == is_allowed(state => {
+    state.recruits.put("cy", trainee(2, 2))
+    state.recruits.put("bo", trainee(3, bo_leaves))
+  })
+
+  expect (bo_leaves == 3) == is_allowed(state => {
+    state.recruits.put("ann", trainee(2, 2))
+    state.recruits.put("bo", trainee(1, bo_leaves))
+  })
+}
