@@ -16,6 +16,9 @@ pub const max_recruits = 1_000
 // A recruit who has this many visits on record can't be given more documents.
 const max_visits_each = 80
 
+// The effort after which a change leaves the rest of the queue to a background job.
+const queue_budget = 5_000_000
+
 // `recruits` is in order of hiring, and `calendar` counts all of their upcoming visits.
 pub type Desk {
   pub readonly today: Day,
@@ -23,6 +26,7 @@ pub type Desk {
   pub readonly recruits: Map<RecruitId, Recruit>,
   calendar: Calendar,
   effort: Effort = Effort {},
+  has_new_chances: Bool = false,  // for those who are waiting, as when a place is freed
 }
 
 // `calendar` has each day's places, with nothing booked.
@@ -134,6 +138,7 @@ fn Desk.move_appointments(edit self, move: Move) {
 // Books the recruit's earliest plan, unless what they have is as good. If there's no plan, they
 // keep the appointments that they can still attend.
 fn Desk.rebook_in_free_places(edit self, id: RecruitId) {
+  @recruits[id].is_queued = false
   recruit = @recruits[id]
   @calendar.release(recruit.schedule.visits)
   var planner = recruit.planner(@catalog, @today, step => @calendar.free_days(step))
@@ -147,8 +152,52 @@ fn Desk.rebook_in_free_places(edit self, id: RecruitId) {
   if recruit.gains_by(plan) { @set_schedule(id, recruit.schedule_for(plan, @today)) }
 }
 
+pub fn Desk.withdraw(edit self, id: RecruitId) {
+  @calendar.release(@recruits[id].schedule.visits)
+  @recruits.retain((other, _) => other != id)
+  @has_new_chances = true
+}
+
+// Call this when the calendar was loaded with places that have just been set.
+pub fn Desk.adapt_to_places(edit self) { @has_new_chances = true }
+
+// Tries again for the recruits who are waiting, in order of hiring, if anything has changed in
+// their favor. Those that there's no time for stay queued.
+pub fn Desk.work_through_queue(edit self, budget: Int = queue_budget) {
+  @queue_waiting()
+  while @effort.spent < budget and @recruits.any((_, recruit) => recruit.is_queued) {
+    for id in @recruits.keys() {
+      if @effort.spent < budget { @take_from_queue(id) }
+    }
+
+    @queue_waiting()
+  }
+}
+
+// The background job's turn, which has to get this recruit out of the queue.
+pub fn Desk.work_through_queue_for(edit self, id: RecruitId) {
+  @work_through_queue()
+  @take_from_queue(id)
+  @queue_waiting()
+}
+
+fn Desk.take_from_queue(edit self, id: RecruitId) {
+  if @recruits[id].is_queued { @rebook_in_free_places(id) }
+}
+
+fn Desk.queue_waiting(edit self) {
+  if not replace(edit @has_new_chances, false) { return }
+  for id in @recruits.keys() {
+    if @recruits[id].schedule.departure is none { @recruits[id].is_queued = true }
+  }
+}
+
 fn Desk.set_schedule(edit self, id: RecruitId, take schedule: Schedule) {
   edit recruit = @recruits[id]
+  if recruit.upcoming(@today).any(visit => not schedule.visits.has(visit)) {
+    @has_new_chances = true
+  }
+
   @calendar.release(recruit.schedule.visits)
   @calendar.book(schedule.visits)
   recruit.schedule = schedule

@@ -35,7 +35,7 @@ fn set_places(step: Str, days: [Int], places: Int) -> Reply {
   desk().put("/steps/{step}/slots", slots_body(days, places))
 }
 
-fn open(step: Str, days: [Int]) { expect set_places(step, days, 1).status() == 204 }
+fn open(step: Str, days: [Int]) { expect set_places(step, days, 1).status() == 200 }
 
 fn is_refused(reply: Reply, status: Int, code: Str) -> Bool {
   reply.status() == status and reply.text_at("error") == code
@@ -369,6 +369,39 @@ test "a recruit whose document is late can swap places with one who has time" wi
     _ = report(ann, "photo", 2, ready_on: 6)
     expect plan_of(ann) == "photo 2, visa 8 => 10"
     expect plan_of(bo) == "photo 2, check 2, visa 4 => 22"
+  })
+}
+
+test "places that are opened or freed go to those who are waiting, in order of hiring"
+    with scenarios {
+  with_server(() => {
+    define("training", `{"result_days":0}`)
+    [ann, bo, cy] = ["Ann", "Bo", "Cy"].map(name => hire(name, ["training"])) else panic("three")
+    expect set_places("training", [5], 1).text_at("changes.0.name") == "Ann"
+    expect plan_of(ann) == "training 5 => 5" and plan_of(bo) == " => no_place training"
+
+    expect desk().delete(ann).text_at("changes.0.name") == "Bo"
+    expect desk().get(ann).status() == 404 and desk().delete(ann).status() == 404
+    expect plan_of(bo) == "training 5 => 5" and plan_of(cy) == " => no_place training"
+  })
+}
+
+test "a recruit who can't be rebooked keeps the appointments that still work" with scenarios {
+  with_server(() => {
+    define("photo", `{"result_days":1}`)
+    define("visa", `{"needs":["photo"],"result_days":2}`)
+    define("training", `{"result_days":0}`)
+    _ = set_places("photo", [2, 3], 1)
+    open("visa", [4])
+    open("training", [9])
+    (ann, bo) = (hire("Ann", ["visa", "training"]), hire("Bo", ["visa"]))
+    move_clock(day)
+    _ = report(ann, "photo", 2, ready_on: 6)
+    expect plan_of(ann) == "photo 2, training 9 => no_place visa"
+    expect plan_of(bo) == "photo 3, visa 4 => 6"
+
+    open("visa", [7])
+    expect plan_of(ann) == "photo 2, visa 7, training 9 => 9"
   })
 }
 

@@ -4,23 +4,29 @@ import format
 import json { Json }
 import time
 import server/http { Request, Response, SignedIn }
+import server/jobs
+import server/saved_state { Tx }
 import server/verbs { Verbs }
 import ./days { Day }
 import ./desk { Desk }
 import ./planner
 import ./state { database, State }
 import ./steps { StepId }
-import ./views { ChangeView, RecruitView }
+import ./views { ChangesReply, ChangeView, RecruitView }
 import ./visits { Document }
 
 pub fn add_routes(edit router: http.Router<Text>) {
   router.read("GET /recruits", list_recruits)
   router.read("GET /recruits/:id", show_recruit)
   router.write("POST /recruits", hire)
+  router.write("DELETE /recruits/:id", withdraw)
   router.write("POST /recruits/:id/documents", add_document)
   router.write("POST /recruits/:id/rebook", rebook)
   router.write("PUT /recruits/:id/visits/:step/:on", report_result)
   router.write("DELETE /recruits/:id/visits/:step/:on", report_missed)
+  router.background(
+    () => jobs.when_due(database, state => state.recruits.times(it => it.queue), plan_queued)
+  )
 }
 
 type PageSize = Int where 1 <= it <= 200
@@ -79,7 +85,16 @@ fn hire(caller: SignedIn<Text>, request: Request, new: NewRecruit) -> Response {
     documents = new.documents.map(document => document.checked(today))
     id = tx.new_id()
     desk.hire(id, new.name, available_from, new.requires, documents)
-    http.json_of(201, save(edit state, desk, id))
+    http.json_of(201, save(edit state, edit desk, id))
+  })
+}
+
+fn withdraw(caller: SignedIn<Text>, request: Request, id: Str) -> Response {
+  database.write(request, caller, (state, tx) => {
+    var desk = state.desk(days.day_of(tx.now), named: id)
+    desk.withdraw(id)
+    state.recruits.remove(id)
+    http.json_of(200, ChangesReply { changes: finish(edit state, edit desk) })
   })
 }
 
@@ -87,7 +102,7 @@ fn add_document(caller: SignedIn<Text>, request: Request, id: Str, new: NewDocum
   database.write(request, caller, (state, tx) => {
     var desk = state.desk(days.day_of(tx.now), named: id)
     desk.add_documents(id, [new.checked(desk.today)])
-    http.json_of(201, save(edit state, desk, id))
+    http.json_of(201, save(edit state, edit desk, id))
   })
 }
 
@@ -95,7 +110,7 @@ fn rebook(caller: SignedIn<Text>, request: Request, id: Str) -> Response {
   database.write(request, caller, (state, tx) => {
     var desk = state.desk(days.day_of(tx.now), named: id)
     desk.rebook(id)
-    http.json_of(200, save(edit state, desk, id))
+    http.json_of(200, save(edit state, edit desk, id))
   })
 }
 
@@ -113,7 +128,7 @@ fn report_result(
     var desk = state.desk(days.day_of(tx.now), named: id)
     ready_on = checked_day(report.ready_on, desk.today, "ready_on")
     desk.report(id, (step, on.day_number()), ready_on, report.valid_until?.day_number())
-    http.json_of(200, save(edit state, desk, id))
+    http.json_of(200, save(edit state, edit desk, id))
   })
 }
 
@@ -127,15 +142,27 @@ fn report_missed(
   database.write(request, caller, (state, tx) => {
     var desk = state.desk(days.day_of(tx.now), named: id)
     desk.report_missed(id, (step, on.day_number()))
-    http.json_of(200, save(edit state, desk, id))
+    http.json_of(200, save(edit state, edit desk, id))
   })
+}
+
+fn plan_queued(edit state: State, edit tx: Tx, id: Str) {
+  var desk = state.desk(days.day_of(tx.now), named: id)
+  desk.work_through_queue_for(id)
+  _ = state.save(desk)
+}
+
+// Ends a request's work on the desk, and returns what it changed.
+pub fn finish(edit state: State, edit desk: Desk) -> List<ChangeView> {
+  desk.work_through_queue()
+  views.change_views(state.save(desk))
 }
 
 // The recruit's own fields, and beside them what the request changed for anyone.
 data SavedReply is Json { recruit: format.Flat<RecruitView>, changes: List<ChangeView> }
 
-fn save(edit state: State, desk: Desk, id: Str) -> SavedReply {
-  changes = views.change_views(state.save(desk))
+fn save(edit state: State, edit desk: Desk, id: Str) -> SavedReply {
+  changes = finish(edit state, edit desk)
   recruit = views.recruit_view(id, desk.recruits[id], desk.today)
   SavedReply { recruit: format.Flat(recruit), changes }
 }

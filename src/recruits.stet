@@ -8,8 +8,15 @@ import ./visits { Visit }
 
 pub type RecruitId = Text
 
-// `obstacle` says why the schedule has no departure.
-pub data Recruit { name: Text, available_from: Day, schedule: Schedule, obstacle: Obstacle? = none }
+// `obstacle` says why the schedule had no departure when it was last planned. A recruit `is_queued`
+// while they have none and it's worth trying again.
+pub data Recruit {
+  name: Text,
+  available_from: Day,
+  schedule: Schedule,
+  obstacle: Obstacle? = none,
+  is_queued: Bool = false,
+} where schedule.departure is none or not is_queued
 
 pub fn Recruit.upcoming(self, today: Day) -> List<Visit> {
   @schedule.visits.filter(visit => visit.is_upcoming(today))

@@ -23,11 +23,12 @@ pub type State {
 pub State is store.Tables
 
 // A recruit who has no departure yet comes last in `departure`.
-pub data RecruitIndexes { place: store.Index<Place>, departure: store.Index<Day> }
+pub data RecruitIndexes { place: store.Index<Place>, departure: store.Index<Day>, queue: store.Due }
 
 pub RecruitIndexes is store.Indexes<RecruitId, Recruit> {
   fn add_keys(edit self, _id: RecruitId, recruit: Recruit) {
     @departure.add(recruit.schedule.departure else days.last_day)
+    if recruit.is_queued { @queue.add(Moment.epoch()) }
     for visit in recruit.schedule.visits {
       if not visit.is_confirmed { @place.add(visit.place()) }
     }

@@ -5,8 +5,10 @@ import time
 import server/http { Request, Response, SignedIn }
 import server/verbs { Verbs }
 import ./days { Day, date_of }
+import ./recruit_routes { finish }
 import ./state { database, Places, State }
 import ./steps { Catalog, Step, StepId }
+import ./views { ChangesReply }
 
 pub fn add_routes(edit router: http.Router<Text>) {
   router.read("GET /steps", list_steps)
@@ -53,8 +55,11 @@ data NewSlots is Json { slots: List<NewSlot> }
 fn set_slots(caller: SignedIn<Text>, request: Request, step: StepId, new: NewSlots) -> Response {
   database.write(request, caller, (state, tx) => {
     _ = error.found(state.steps.get(step))
-    save_slots(edit state, step, new.slots, days.day_of(tx.now))
-    http.empty(204)
+    today = days.day_of(tx.now)
+    save_slots(edit state, step, new.slots, today)
+    var desk = state.desk(today)
+    desk.adapt_to_places()
+    http.json_of(200, ChangesReply { changes: finish(edit state, edit desk) })
   })
 }
 

@@ -47,9 +47,14 @@ pub fn recruit_view(id: RecruitId, recruit: Recruit, today: Day) -> RecruitView 
       some(day) => if day < today { :departed } else { :scheduled }
     },
     departure: schedule.departure.map(date_of),
-    held_up_by: recruit.obstacle.map(obstacle_view),
+    held_up_by: hold_up_view(recruit),
     visits: schedule.visits.map(visit => visit_view(visit, today)),
   }
+}
+
+fn hold_up_view(recruit: Recruit) -> HoldUpView? {
+  if recruit.is_queued { return HoldUpView { step: none, reason: "queued" } }
+  recruit.obstacle.map(obstacle_view)
 }
 
 fn obstacle_view(obstacle: Obstacle) -> HoldUpView {
@@ -92,6 +97,8 @@ pub data ChangeView {
 }
 
 pub ChangeView is Json { writes_null = true }
+
+pub data ChangesReply is Json { changes: List<ChangeView> }
 
 // Leaves out the recruits whose appointments and departure are the same as before.
 pub fn change_views(updates: [Update]) -> List<ChangeView> {
