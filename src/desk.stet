@@ -158,8 +158,35 @@ pub fn Desk.withdraw(edit self, id: RecruitId) {
   @has_new_chances = true
 }
 
-// Call this when the calendar was loaded with places that have just been set.
-pub fn Desk.adapt_to_places(edit self) { @has_new_chances = true }
+// Call this when the desk was loaded with places that have just been set. On a day that now has too
+// few, those with no departure to lose give theirs up first, and then the latest hired.
+pub fn Desk.adapt_to_places(edit self) {
+  for id in @recruits.keys()
+      .reversed()
+      .sorted_by(id => @recruits[id].schedule.departure is not none) {
+    visits = @recruits[id].schedule.visits
+    kept = visits.filter(visit => {
+      not visit.is_upcoming(@today) or @calendar.free_places(visit.place()) >= 0
+    })
+
+    if kept.size < visits.size { @correct_visits(id, kept) }
+  }
+
+  @has_new_chances = true
+}
+
+// Call this when the desk was loaded with a step that has just been edited. Its upcoming
+// appointments take the new terms.
+pub fn Desk.adapt_to_step(edit self, step: StepId) {
+  for id in @recruits.keys() {
+    var visits = @recruits[id].schedule.visits
+    at = visits.find_where(visit => visit.step == step and visit.is_upcoming(@today)) else continue
+    visits[at] = Visit.booked(step, @catalog[step], visits[at].on)
+    @correct_visits(id, visits)
+  }
+
+  @has_new_chances = true
+}
 
 // Tries again for the recruits who are waiting, in order of hiring, if anything has changed in
 // their favor. Those that there's no time for stay queued.

@@ -405,6 +405,43 @@ test "a recruit who can't be rebooked keeps the appointments that still work" wi
   })
 }
 
+test "when a day loses places, the latest hired are rebooked" with scenarios {
+  with_server(() => {
+    define("training", `{"result_days":0}`)
+    _ = set_places("training", [2, 6], 2)
+    (ann, bo) = (hire("Ann", ["training"]), hire("Bo", ["training"]))
+    open("training", [2])
+    expect plan_of(ann) == "training 2 => 2" and plan_of(bo) == "training 6 => 6"
+    expect set_places("training", [2, 6], 0).int_at("changes.size") == 2
+    expect plan_of(ann) == " => no_place training"
+  })
+}
+
+test "editing a step changes its upcoming appointments, and not its past ones" with scenarios {
+  with_server(() => {
+    set_up_visas()
+    (ann, bo) = (hire("Ann", ["transit", "entry"]), hire("Bo", ["transit", "entry"]))
+    move_clock(day * 2)
+    define("transit", `{"needs":["photo"],"result_days":4,"passport":"kept"}`)
+    expect plan_of(ann) == "photo 2, transit 3, entry 6 => 11"
+    expect plan_of(bo) == "photo 3, transit 4, entry 8 => 13"
+  })
+}
+
+test "a step can be removed once nothing refers to it" with scenarios {
+  with_server(() => {
+    set_up_visas()
+    ann = hire("Ann", ["entry"])
+    expect is_refused(desk().delete("/steps/entry"), 409, "step_in_use")
+    _ = desk().delete(ann)
+    expect is_refused(desk().delete("/steps/photo"), 409, "step_in_use")
+    expect desk().delete("/steps/entry").status() == 204
+    expect desk().delete("/steps/entry").status() == 404
+    define("entry", `{"result_days":1}`)
+    expect desk().get("/steps/entry/slots").int_at("slots.size") == 0
+  })
+}
+
 test "when three are hired at once for two places, one waits" with scenarios {
   with_server(() => {
     define("training", `{"result_days":0}`)

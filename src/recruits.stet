@@ -26,6 +26,16 @@ pub fn Recruit.history(self, today: Day) -> List<Visit> {
   @schedule.visits.filter(visit => not visit.is_upcoming(today))
 }
 
+pub fn Recruit.steps_named(self) -> Set<StepId> {
+  var named = Set.of(@schedule.requires)
+  for visit in @schedule.visits {
+    named.add(visit.step)
+    named.extend(visit.needs)
+  }
+
+  named
+}
+
 pub fn Recruit.planner(
   self,
   catalog: Catalog,

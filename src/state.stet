@@ -23,12 +23,19 @@ pub type State {
 pub State is store.Tables
 
 // A recruit who has no departure yet comes last in `departure`.
-pub data RecruitIndexes { place: store.Index<Place>, departure: store.Index<Day>, queue: store.Due }
+pub data RecruitIndexes {
+  place: store.Index<Place>,
+  step: store.Index<StepId>,
+  departure: store.Index<Day>,
+  queue: store.Due,
+}
 
 pub RecruitIndexes is store.Indexes<RecruitId, Recruit> {
   fn add_keys(edit self, _id: RecruitId, recruit: Recruit) {
     @departure.add(recruit.schedule.departure else days.last_day)
     if recruit.is_queued { @queue.add(Moment.epoch()) }
+    for step in recruit.steps_named() { @step.add(step) }
+
     for visit in recruit.schedule.visits {
       if not visit.is_confirmed { @place.add(visit.place()) }
     }
@@ -38,6 +45,11 @@ pub RecruitIndexes is store.Indexes<RecruitId, Recruit> {
 pub const database = saved_state.Database<State>.new()
 
 pub fn State.catalog(self) -> Catalog { @steps.all().to_map() }
+
+pub fn State.is_in_use(self, step: StepId) -> Bool {
+  @recruits.count_by(it => it.step, step) > 0
+    or @steps.all().values().any(other => other.needs.has(step))
+}
 
 pub fn State.booked(self, place: Place) -> Int { @recruits.count_by(it => it.place, place) }
 
@@ -82,6 +94,12 @@ pub State is saved_state.Stored {
       needs => needs.all(need => after.steps.has(need)),
     )
     tx.guard_rule("a step only needs steps that are defined", needs_exist)
+
+    keeps_steps = after.steps.all_changes(before.steps, (id, _, step) => {
+      step is not none or not after.is_in_use(id)
+    })
+
+    tx.guard_rule("a step that's in use isn't removed", keeps_steps)
 
     bookings_fit = after.recruits.all_new_values(
       before.recruits,

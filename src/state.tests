@@ -29,6 +29,14 @@ test "a step only needs steps that are defined" {
   expect not is_allowed(state => state.steps.put("visa", Step { needs: ["photo"], result_days: 0 }))
 }
 
+test "a step that's in use isn't removed" {
+  expect not is_allowed(state => state.steps.remove("training"))
+  expect is_allowed(state => {
+    state.recruits.clear()
+    state.steps.remove("training")
+  })
+}
+
 test "no day is overbooked" {
   expect is_allowed(state => state.recruits.put("cy", trainee(3, 3)))
   expect not is_allowed(state => state.recruits.put("cy", trainee(2, 3)))

@@ -15,6 +15,7 @@ pub fn add_routes(edit router: http.Router<Text>) {
 
   // allow(mass-assignment): a coordinator sets every field of a step.
   router.write("PUT /steps/:step", define_step)
+  router.write("DELETE /steps/:step", remove_step)
   router.read("GET /steps/:step/slots", list_slots)
   router.write("PUT /steps/:step/slots", set_slots)
 }
@@ -26,10 +27,25 @@ fn list_steps(_: SignedIn<Text>, request: Request) -> StepsReply {
 }
 
 fn define_step(caller: SignedIn<Text>, request: Request, step: StepId, new: Step) -> Response {
-  database.write(request, caller, (state, _) => {
+  database.write(request, caller, (state, tx) => {
     steps.check_definition(state.catalog(), step, new)
     state.steps.put(step, new)
-    http.json_of(200, new)
+    var desk = state.desk(days.day_of(tx.now))
+    desk.adapt_to_step(step)
+    http.json_of(200, ChangesReply { changes: finish(edit state, edit desk) })
+  })
+}
+
+fn remove_step(caller: SignedIn<Text>, request: Request, step: StepId) -> Response {
+  database.write(request, caller, (state, _) => {
+    _ = error.found(state.steps.get(step))
+    if state.is_in_use(step) {
+      fail error.conflict("another step or a recruit's record has this step", code: "step_in_use")
+    }
+
+    state.steps.remove(step)
+    _ = state.slots.remove_range(:under(step))
+    http.empty(204)
   })
 }
 
@@ -80,10 +96,6 @@ fn save_slots(edit state: State, step: StepId, slots: [NewSlot], today: Day) {
     }
 
     seen.add(day)
-    if slot.places < state.booked((step, day)) {
-      fail error.conflict("more places than that are booked", code: "places_booked")
-    }
-
     if slot.places == 0 {
       state.slots.remove((step, day))
     } else {
