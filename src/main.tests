@@ -442,6 +442,55 @@ test "a step can be removed once nothing refers to it" with scenarios {
   })
 }
 
+fn hold_up(recruit: Str) -> Text {
+  reply = desk().get(recruit)
+  "{reply.text_at("held_up_by.step")} {reply.text_at("held_up_by.reason")}"
+}
+
+test "the hold-up is the longest step on the way to departure, and not just the last"
+    with scenarios {
+  with_server(() => {
+    set_up_visas()
+    define("briefing", `{"result_days":1,"needs":["transit","entry"]}`)
+    open("briefing", every_day())
+    ann = hire("Ann", ["briefing"])
+    expect plan_of(ann) == "photo 2, transit 3, entry 6, briefing 11 => 12"
+    expect hold_up(ann) == "entry result"
+    expect desk().get(ann).int_at("critical_path.size") == 4
+
+    move_clock(day * 4)
+    _ = report(ann, "transit", 3, ready_on: 9)
+    expect hold_up(ann) == "transit result"
+    move_clock(day * 10)
+    expect desk().get(ann).json_at("held_up_by") == "null"
+  })
+}
+
+test "a slow result isn't blamed if the next step has no earlier place anyway" with scenarios {
+  with_server(() => {
+    define("check", `{"result_days":20}`)
+    define("training", `{"result_days":1,"needs":["check"]}`)
+    open("check", [2])
+    open("training", [25])
+    ann = hire("Ann", ["training"])
+    expect hold_up(ann) == "training appointment"
+    expect desk().get(ann).json_at("critical_path")
+      == `[{"step":"training","waiting_days":23,"result_days":1}]`
+    open("training", [10])
+    expect hold_up(ann) == "check result"
+  })
+}
+
+test "no step is blamed if the recruit isn't free any sooner" with scenarios {
+  with_server(() => {
+    define("photo", `{"result_days":0}`)
+    open("photo", [9])
+    ann = desk()
+      .post("/recruits", `{"name":"Ann","requires":["photo"],"available_from":"2027-03-09"}`)
+    expect ann.json_at("held_up_by") == `{"step":null,"reason":"not_available"}`
+  })
+}
+
 test "when three are hired at once for two places, one waits" with scenarios {
   with_server(() => {
     define("training", `{"result_days":0}`)

@@ -37,8 +37,9 @@ RecruitsReply is Json { writes_null = true }
 fn list_recruits(_: SignedIn<Text>, request: Request, wanted: Wanted) -> RecruitsReply {
   today = days.day_of(Clock.now())
   database.read(request, state => {
-    page = state.recruits.all()
-      .page(wanted.from, wanted.limit, (id, recruit) => { views.recruit_view(id, recruit, today) })
+    page = state.recruits.all().page(wanted.from, wanted.limit, (id, recruit) => {
+      views.recruit_view(state, id, recruit, today)
+    })
 
     RecruitsReply { recruits: page.items, next: page.next }
   })
@@ -48,7 +49,7 @@ fn show_recruit(_: SignedIn<Text>, request: Request, id: Str) -> RecruitView {
   today = days.day_of(Clock.now())
   database.read(
     request,
-    state => views.recruit_view(id, error.found(state.recruits.get(id)), today),
+    state => views.recruit_view(state, id, error.found(state.recruits.get(id)), today),
   )
 }
 
@@ -163,7 +164,7 @@ data SavedReply is Json { recruit: format.Flat<RecruitView>, changes: List<Chang
 
 fn save(edit state: State, edit desk: Desk, id: Str) -> SavedReply {
   changes = finish(edit state, edit desk)
-  recruit = views.recruit_view(id, desk.recruits[id], desk.today)
+  recruit = views.recruit_view(state, id, desk.recruits[id], desk.today)
   SavedReply { recruit: format.Flat(recruit), changes }
 }
 

@@ -55,6 +55,14 @@ pub fn State.booked(self, place: Place) -> Int { @recruits.count_by(it => it.pla
 
 pub fn State.free_places(self, place: Place) -> Int { (@slots.get(place) else 0) - @booked(place) }
 
+pub fn State.has_free_place(self, step: StepId, from: Day, before: Day) -> Bool {
+  for row in @slots.all().under(step).from((step, from)).before((step, before)) {
+    if row.value() > @booked(row.key()) { return true }
+  }
+
+  false
+}
+
 // Loads the recruits who are yet to depart. One that's `named` is loaded even if they have, or else
 // this fails with 404.
 pub fn State.desk(self, today: Day, named: RecruitId? = none) -> Desk {

@@ -1,9 +1,11 @@
 // How recruits look in a reply.
 import json { Json }
 import time
+import ./critical_path { Link }
 import ./days { Day, date_of }
 import ./planner { Obstacle }
 import ./recruits { Recruit, RecruitId, Update }
+import ./state { State }
 import ./steps { PassportUse, StepId }
 import ./visits { Visit }
 
@@ -19,8 +21,11 @@ data VisitView {
   confirmed: Bool,
 }
 
+VisitView is Json { writes_null = true }
+
 type Status = waiting | scheduled | departed
 data HoldUpView { step: StepId?, reason: Text }
+HoldUpView is Json { writes_null = true }
 
 pub data RecruitView {
   id: RecruitId,
@@ -30,12 +35,18 @@ pub data RecruitView {
   status: Status,
   departure: time.Date?,
   held_up_by: HoldUpView?,
+  critical_path: List<Link>,
   visits: List<VisitView>,
 }
 
 pub RecruitView is Json { writes_null = true }
 
-pub fn recruit_view(id: RecruitId, recruit: Recruit, today: Day) -> RecruitView {
+pub fn recruit_view(state: State, id: RecruitId, recruit: Recruit, today: Day) -> RecruitView {
+  chain = critical_path.of(
+    recruit,
+    today,
+    (step, from, before) => state.has_free_place(step, from, before),
+  )
   schedule = recruit.schedule
   RecruitView {
     id,
@@ -47,14 +58,24 @@ pub fn recruit_view(id: RecruitId, recruit: Recruit, today: Day) -> RecruitView 
       some(day) => if day < today { :departed } else { :scheduled }
     },
     departure: schedule.departure.map(date_of),
-    held_up_by: hold_up_view(recruit),
+    held_up_by: hold_up_view(recruit, chain, today),
+    critical_path: chain,
     visits: schedule.visits.map(visit => visit_view(visit, today)),
   }
 }
 
-fn hold_up_view(recruit: Recruit) -> HoldUpView? {
+fn hold_up_view(recruit: Recruit, chain: [Link], today: Day) -> HoldUpView? {
   if recruit.is_queued { return HoldUpView { step: none, reason: "queued" } }
-  recruit.obstacle.map(obstacle_view)
+  departure = recruit.schedule.departure else return recruit.obstacle.map(obstacle_view)
+  if today < departure and departure == recruit.available_from {
+    return HoldUpView { step: none, reason: "not_available" }
+  }
+
+  link = try critical_path.longest(chain)
+  HoldUpView {
+    step: link.step,
+    reason: if link.waiting_days > link.result_days { "appointment" } else { "result" },
+  }
 }
 
 fn obstacle_view(obstacle: Obstacle) -> HoldUpView {
