@@ -138,13 +138,17 @@ fn Desk.move_appointments(edit self, move: Move) {
 // Books the recruit's earliest plan, unless what they have is as good. If there's no plan, they
 // keep the appointments that they can still attend.
 fn Desk.rebook_in_free_places(edit self, id: RecruitId) {
-  @recruits[id].is_queued = false
   recruit = @recruits[id]
   @calendar.release(recruit.schedule.visits)
   var planner = recruit.planner(@catalog, @today, step => @calendar.free_days(step))
   @calendar.book(recruit.schedule.visits)
   var plan = planner.earliest(edit @effort) catch obstacle {
-    if recruit.schedule.departure is none { @recruits[id].obstacle = obstacle }
+    if recruit.schedule.departure is none {
+      // Once an appointment has taken place its document can be renewed, which may allow a plan.
+      @recruits[id].retry_on = recruit.upcoming(@today).map(visit => visit.on).min()
+      @recruits[id].obstacle = obstacle
+    }
+
     return
   }
 
@@ -192,7 +196,7 @@ pub fn Desk.adapt_to_step(edit self, step: StepId) {
 // their favor. Those that there's no time for stay queued.
 pub fn Desk.work_through_queue(edit self, budget: Int = queue_budget) {
   @queue_waiting()
-  while @effort.spent < budget and @recruits.any((_, recruit) => recruit.is_queued) {
+  while @effort.spent < budget and @recruits.any((_, recruit) => recruit.is_queued(@today)) {
     for id in @recruits.keys() {
       if @effort.spent < budget { @take_from_queue(id) }
     }
@@ -209,13 +213,13 @@ pub fn Desk.work_through_queue_for(edit self, id: RecruitId) {
 }
 
 fn Desk.take_from_queue(edit self, id: RecruitId) {
-  if @recruits[id].is_queued { @rebook_in_free_places(id) }
+  if @recruits[id].is_queued(@today) { @rebook_in_free_places(id) }
 }
 
 fn Desk.queue_waiting(edit self) {
   if not replace(edit @has_new_chances, false) { return }
   for id in @recruits.keys() {
-    if @recruits[id].schedule.departure is none { @recruits[id].is_queued = true }
+    if @recruits[id].schedule.departure is none { @recruits[id].retry_on = @today }
   }
 }
 
@@ -227,6 +231,7 @@ fn Desk.set_schedule(edit self, id: RecruitId, take schedule: Schedule) {
 
   @calendar.release(recruit.schedule.visits)
   @calendar.book(schedule.visits)
+  recruit.retry_on = none
   recruit.schedule = schedule
   recruit.obstacle = none
 }

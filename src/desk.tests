@@ -1,4 +1,7 @@
-import ./steps { Step }
+import random
+import ./critical_path
+import ./state { State }
+import ./steps { PassportUse, Step }
 
 test "recruits that a change has no time for stay queued, and are planned later in order" {
   var desk =
@@ -9,9 +12,154 @@ test "recruits that a change has no time for stay queued, and are planned later 
 
   desk.adapt_to_places()
   desk.work_through_queue(budget: desk.effort.spent + 1)
-  expect desk.recruits.map((_, recruit) => recruit.is_queued) == [false, true, true]
+  expect desk.recruits.map((_, recruit) => recruit.is_queued(0)) == [false, true, true]
 
   desk.work_through_queue_for("cy")
-  expect desk.recruits.all((_, recruit) => not recruit.is_queued)
+  expect desk.recruits.all((_, recruit) => not recruit.is_queued(0))
   expect desk.recruits.map((_, recruit) => recruit.schedule.departure) == [some(1), some(2), none]
+}
+
+// The rest of this file plays out random months at a busy desk, and checks the rules after each
+// request with code of its own.
+const step_ids: List<StepId> = ["a", "b", "c", "d", "e"]
+
+fn random_step(edit rng: random.Rng, at: Size) -> Step {
+  passport = PassportUse.all[rng.below(3)]
+  Step {
+    needs: step_ids[..at].filter(_ => rng.below(4) == 0),
+    result_days: rng.below(6) + if passport is :kept { 1 } else { 0 },
+    valid_days: if rng.below(3) == 0 { none } else { 3 + rng.below(25) },
+    passport,
+  }
+}
+
+// Edits a step or its places. Returns the desk that has adapted to it.
+fn change_offer(edit state: State, edit rng: random.Rng, today: Day) -> Desk {
+  at = rng.below(step_ids.size)
+  is_edit = rng.below(3) == 0
+  if is_edit {
+    state.steps.put(step_ids[at], random_step(edit rng, at))
+  } else {
+    for _ in 0..4 {
+      state.slots.put((step_ids[at], today + 1 + rng.below(20)), rng.below(3))
+    }
+  }
+
+  var desk = state.desk(today)
+  if is_edit { desk.adapt_to_step(step_ids[at]) } else { desk.adapt_to_places() }
+  desk
+}
+
+fn Desk.act_on(edit self, id: RecruitId, edit rng: random.Rng) {
+  (step, day) = (step_ids[rng.below(step_ids.size)], @today + rng.below(12) - 4)
+  recruit = @recruits.get(id)
+    else return @hire(id, id, day, step_ids.filter(each => each == step or rng.below(3) == 0), [])
+  place = recruit.history(@today).last()?.place() else (step, day)
+  match rng.below(8) {
+    0 => @withdraw(id)
+    1 => @rebook(id)
+    2 => @report_missed(id, place)
+    3 => @add_documents(id, [Document { step, ready_on: day, valid_until: none }])
+    else => @report(id, place, day, none)
+  }
+}
+
+// Follows one recruit through the days, as they'd live them.
+fn expect_workable(recruit: Recruit, today: Day) {
+  visits = recruit.schedule.visits
+  var passport_back = -99, documents = recruit.schedule.requires
+  for visit in visits.sorted_by(each => (each.on, each.ready_on)) {
+    is_kept = visit.passport is :kept and visit.ready_on > visit.on
+    if is_kept or visit.passport is :shown { expect visit.on >= passport_back }
+    if is_kept { passport_back = visit.ready_on }
+    documents += visit.needs
+    if visit.is_confirmed { continue }
+    expect visit.on >= recruit.available_from
+    expect visit.needs.all(need => has_in_hand(visits, need, visit.on))
+  }
+
+  departure = recruit.schedule.departure else return
+  expect departure >= passport_back and departure >= recruit.available_from
+  expect documents.all(document => has_in_hand(visits, document, departure))
+
+  // The explanation accounts for every day until the departure.
+  chain = critical_path.of(recruit, today, (_, from, before) => from < before)
+  if chain.first() is some(first)
+      and recruit.history(today).all(visit => visit.step != first.step) {
+    expect max(today + 1, recruit.available_from)
+        + chain.sum(link => link.waiting_days + link.result_days)
+      == departure
+  }
+}
+
+fn has_in_hand(visits: [Visit], step: StepId, day: Day) -> Bool {
+  visits.any(visit => visit.step == step and visit.ready_on <= day <= (visit.valid_until else 999))
+}
+
+fn expect_rules_hold(state: State, today: Day) {
+  var booked = Map<Place, Int>()
+  for (id, recruit) in state.recruits.all().to_list() {
+    expect_workable(recruit, today)
+    for visit in recruit.schedule.visits {
+      if visit.on > today { booked.increment((visit.step, visit.on)) }
+    }
+
+    // Nobody is left waiting who could be booked.
+    if recruit.schedule.departure is none {
+      var desk = state.desk(today)
+      desk.rebook_in_free_places(id)
+      expect recruit.obstacle is not none and desk.recruits[id].schedule.departure is none
+    }
+  }
+
+  expect booked.all((place, count) => count <= (state.slots.get(place) else 0))
+}
+
+// Returns how many times a recruit was moved to make room for another.
+fn play_a_month(seed: u64) -> Int {
+  var rng = random.new(seed), state = State {}, today: Day = 0, moved = 0
+  for at, step in step_ids {
+    state.steps.put(step, random_step(edit rng, at))
+    for day in 1..40 {
+      if rng.below(2) == 0 { state.slots.put((step, day), 1) }
+    }
+  }
+
+  for _ in 0..120 {
+    if rng.below(4) == 0 { today += 1 }
+    id = "recruit-{rng.below(16).zero_pad(2)}"
+    is_offer = rng.below(6) == 0
+    var desk = if is_offer {
+      change_offer(edit state, edit rng, today)
+    } else {
+      state.desk(today, named: if state.recruits.has(id) { id } else { none })
+    }
+
+    if not is_offer {
+      desk.act_on(id, edit rng) catch _ { continue }  // A refused request saves nothing.
+      if not desk.recruits.has(id) { state.recruits.remove(id) }
+    }
+
+    desk.work_through_queue()
+    for update in state.save(desk) {
+      before = update.before else continue
+      if update.id == id and not is_offer { continue }
+      expect update.after.history(today) == before.history(today)
+      if is_offer or before.schedule.departure is none { continue }
+      expect update.after.schedule.departure == before.schedule.departure
+      moved += 1
+    }
+
+    expect_rules_hold(state, today)
+  }
+
+  moved
+}
+
+test "the rules hold through random months at a busy desk" {
+  set_time_limit(2m)
+  var moved = 0
+  for seed in 0..150 { moved += play_a_month(u64(seed)) }
+
+  expect moved > 100  // Appointments really are taken.
 }

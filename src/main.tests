@@ -4,7 +4,9 @@ import json
 import tasks
 import server/access_test { Customer }
 import server/request_search
-import server/scenarios { Reply, TestClient, anonymous, as_user, day, kill, move_clock, start }
+import server/scenarios {
+  Reply, TestClient, anonymous, as_user, becomes_true, day, kill, move_clock, start,
+}
 
 fn token_of(name: Str) -> Text { "{name}-0123456789abcdef" }
 
@@ -402,6 +404,22 @@ test "a recruit who can't be rebooked keeps the appointments that still work" wi
 
     open("visa", [7])
     expect plan_of(ann) == "photo 2, visa 7, training 9 => 9"
+  })
+}
+
+test "a waiting recruit is tried again once an appointment has taken place" with scenarios {
+  with_server(() => {
+    define("medical", `{"result_days":0,"valid_days":5}`)
+    define("visa", `{"needs":["medical"],"result_days":2}`)
+    open("medical", [3, 10])
+    open("visa", [4])
+    ann = hire("Ann", ["visa"])
+    define("visa", `{"needs":["medical"],"result_days":8}`)
+    expect plan_of(ann) == "medical 3, visa 4 => would_expire medical"
+
+    // Nobody asks, so this is the background job's doing.
+    move_clock(day * 2)
+    expect becomes_true(1m, () => plan_of(ann) == "medical 3, visa 4, medical 10 => 12")
   })
 }
 

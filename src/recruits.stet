@@ -8,15 +8,17 @@ import ./visits { Visit }
 
 pub type RecruitId = Text
 
-// `obstacle` says why the schedule had no departure when it was last planned. A recruit `is_queued`
-// while they have none and it's worth trying again.
+// `obstacle` says why the schedule had no departure when it was last planned, and `retry_on` when
+// it's next worth trying.
 pub data Recruit {
   name: Text,
   available_from: Day,
   schedule: Schedule,
   obstacle: Obstacle? = none,
-  is_queued: Bool = false,
-} where schedule.departure is none or not is_queued
+  retry_on: Day? = none,
+} where schedule.departure is none or retry_on is none
+
+pub fn Recruit.is_queued(self, today: Day) -> Bool { @retry_on is some(day) and day <= today }
 
 pub fn Recruit.upcoming(self, today: Day) -> List<Visit> {
   @schedule.visits.filter(visit => visit.is_upcoming(today))

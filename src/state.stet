@@ -33,7 +33,7 @@ pub data RecruitIndexes {
 pub RecruitIndexes is store.Indexes<RecruitId, Recruit> {
   fn add_keys(edit self, _id: RecruitId, recruit: Recruit) {
     @departure.add(recruit.schedule.departure else days.last_day)
-    if recruit.is_queued { @queue.add(Moment.epoch()) }
+    @queue.add(recruit.retry_on.map(day => days.date_of(day).start_of_day()))
     for step in recruit.steps_named() { @step.add(step) }
 
     for visit in recruit.schedule.visits {

@@ -65,7 +65,7 @@ pub fn recruit_view(state: State, id: RecruitId, recruit: Recruit, today: Day) -
 }
 
 fn hold_up_view(recruit: Recruit, chain: [Link], today: Day) -> HoldUpView? {
-  if recruit.is_queued { return HoldUpView { step: none, reason: "queued" } }
+  if recruit.is_queued(today) { return HoldUpView { step: none, reason: "queued" } }
   departure = recruit.schedule.departure else return recruit.obstacle.map(obstacle_view)
   if today < departure and departure == recruit.available_from {
     return HoldUpView { step: none, reason: "not_available" }
