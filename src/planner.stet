@@ -128,4 +128,7 @@ pub fn Planner.prefer(
 // Changes `plan` to keep as many of these appointments as it can, the soonest first.
 pub fn Planner.keep(edit self, edit plan: Plan, booked: [Visit], edit effort: Effort) {
   for visit in booked { @prefer(edit plan, visit.step, [visit.on], edit effort) }
+
+  // If the first search ran out of budget, these may have come upon a quicker plan than it did.
+  plan.departure = last_ready(plan.visits, @earliest_departure, _ => true)
 }

@@ -68,6 +68,14 @@ test "a preference is met only if the departure stays" {
   expect plan.visits.map(visit => visit.on) == [4, 6] and plan.departure == 16
 }
 
+test "keeping appointments brings the departure forward if they turn out to allow it" {
+  var planner = visa_world(30).planner(), effort = Effort {}
+  best = planner.earliest(edit effort)
+  var slower = planner.between(17, 17, edit effort) else panic("there's time to spare")
+  planner.keep(edit slower, best.visits, edit effort)
+  expect slower == best
+}
+
 fn random_world(edit rng: random.Rng) -> World {
   var world = World { available_from: rng.below(4) }, passport_away = false
   for id in [StepId("a"), "b", "c", "d"] {
