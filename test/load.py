@@ -1,0 +1,103 @@
+#!/usr/bin/env python3
+"""Fills the built server with 1,000 recruits, and then makes the changes that rebook them all.
+
+By default the desk has 12 steps. With --largest it's at every limit: 200 steps with places on each of
+730 days, and 40 steps for each recruit, nearly all of which have 10 needs.
+"""
+import collections, datetime, http.client, json, os, random, subprocess, sys, time
+
+LARGEST = "--largest" in sys.argv
+TOKEN = "0123456789abcdef0123"
+TODAY = datetime.datetime.now(datetime.timezone.utc).date()
+slowest = collections.defaultdict(float)
+
+
+def call(label, method, path, body=None, status=200):
+    began = time.monotonic()
+    connection = http.client.HTTPConnection("127.0.0.1", int(os.environ["PORT"]))
+    headers = {"authorization": f"Bearer {TOKEN}", "content-type": "application/json"}
+    connection.request(method, path, body and json.dumps(body), headers)
+    reply = connection.getresponse()
+    text = reply.read()
+    connection.close()
+    slowest[label] = max(slowest[label], time.monotonic() - began)
+    assert reply.status == status, (label, reply.status, text[:300])
+    return json.loads(text)
+
+
+def name(i):
+    return f"step-{i}".rjust(40 if LARGEST else 0, "x")
+
+
+def define(i, extra_days=0):
+    if LARGEST:
+        needs, passport = range(max(0, i - 13), max(0, i - 3)), ["kept", "shown", "not_needed"][i % 3]
+    else:
+        needs, passport = [0] if i > 5 else [], "kept" if i > 7 else "not_needed"
+    call("define a step", "PUT", f"/steps/{name(i)}", {
+        "needs": [name(need) for need in needs],
+        "result_days": 1 + i % 3 + extra_days,
+        "valid_days": 400 if LARGEST else 90,
+        "passport": passport,
+    })
+
+
+# It starts two days ahead, so that a run can cross midnight.
+def set_places(i, places):
+    slots = [{"on": str(TODAY + datetime.timedelta(n)), "places": places} for n in range(2, 731)]
+    call("set places", "PUT", f"/steps/{name(i)}/slots", {"slots": slots})
+
+
+def everyone():
+    recruits, cursor = [], ""
+    while cursor is not None:
+        page = call("list", "GET", f"/recruits?limit=200&from={cursor}")
+        recruits += page["recruits"]
+        cursor = page["next"]
+    return recruits
+
+
+def once_queue_is_empty():
+    deadline = time.monotonic() + 120
+    while any(r["held_up_by"]["reason"] == "queued" for r in everyone()):
+        assert time.monotonic() < deadline, "the queue is stuck"
+        time.sleep(0.5)
+    return everyone()
+
+
+def main():
+    random.seed(1)
+    for i in range(200 if LARGEST else 12):
+        define(i)
+        set_places(i, 8)
+
+    for _ in range(1000):
+        steps = range(40) if LARGEST else random.sample(range(12), random.randint(2, 9))
+        body = {"name": "Ann", "requires": [name(i) for i in steps]}
+        hired = call("hire", "POST", "/recruits", body, 201)
+        assert hired["status"] == "scheduled"
+        others = [change for change in hired["changes"] if change["id"] != hired["id"]]
+        assert all(change["departure"] == change["departure_was"] for change in others)
+    assert call("hire", "POST", "/recruits", body, 409)["error"] == "too_many_recruits"
+    call("rebook", "POST", f"/recruits/{hired['id']}/rebook")
+
+    for i in [18 if LARGEST else 9, 0]:
+        define(i, extra_days=5)
+        assert all(r["status"] == "scheduled" for r in once_queue_is_empty())
+        set_places(i, 0)
+        assert any(r["status"] == "waiting" for r in once_queue_is_empty())
+        set_places(i, 9)
+        assert all(r["status"] == "scheduled" for r in once_queue_is_empty())
+
+    for label, seconds in slowest.items():
+        print(f"{label}: at most {seconds:.2f} s")
+
+
+settings = dict(os.environ, COORDINATOR_TOKENS=f"desk:{TOKEN}")
+server = subprocess.Popen([os.environ["PROGRAM"]], env=settings, stdout=subprocess.PIPE)
+try:
+    assert server.stdout.readline(), "the server didn't start"
+    main()
+finally:
+    server.terminate()
+    server.wait()
