@@ -78,18 +78,18 @@ pub fn Schedule.of(requires: [StepId], visits: [Visit], departure: Day?) -> Sche
 pub fn Schedule.salvage(self, take visits: List<Visit>) -> Schedule? {
   // The earliest goes first, since dropping it may free the passport for the rest.
   visits.sort_by(visit => visit.on)
-  while first_to_drop(visits) is some(at) { _ = visits.remove(at) }
+  var at: Size = 0
+  while at < visits.size {
+    if visits[at].is_confirmed or can_attend(visits, at) {
+      at += 1
+    } else {
+      dropped = visits.remove(at)
+      at = visits.partition_point(visit => visit.on < dropped.on)  // Earlier days aren't affected.
+    }
+  }
 
   still_works = @departure is some(day) and can_depart(@requires, visits, day)
   Schedule.of(@requires, visits, if still_works { @departure } else { none })
-}
-
-fn first_to_drop(visits: [Visit]) -> Size? {
-  for at, visit in visits {
-    if not visit.is_confirmed and not can_attend(visits, at) { return at }
-  }
-
-  none
 }
 
 fn can_attend(visits: [Visit], at: Size) -> Bool {
