@@ -29,6 +29,19 @@ pub type Desk {
   has_new_chances: Bool = false,  // for those who are waiting, as when a place is freed
 }
 
+// Every recruit who had a departure is still there and has the same one, apart from `except`.
+spec fn keeps_departures(
+  before: Map<RecruitId, Recruit>,
+  after: Map<RecruitId, Recruit>,
+  except: RecruitId?,
+) -> Bool {
+  every id: RecruitId {
+    if except != id and before.get(id) is some(was) and was.schedule.departure is some(day) {
+      after.get(id) is some(now) and now.schedule.departure == day
+    }
+  }
+}
+
 // `calendar` has each day's places, with nothing booked.
 pub fn Desk.new(
   today: Day,
@@ -49,6 +62,8 @@ pub fn Desk.hire(
   requires: [StepId],
   documents: [Document],
 ) {
+  claim keeps_departures(old @recruits, @recruits, except: id)
+
   if @recruits.size >= max_recruits {
     fail error.conflict("{max_recruits} recruits are yet to depart", code: "too_many_recruits")
   }
@@ -60,6 +75,8 @@ pub fn Desk.hire(
 
 // Records documents that the recruit got elsewhere, and books only what they still need.
 pub fn Desk.add_documents(edit self, id: RecruitId, documents: [Document]) {
+  claim keeps_departures(old @recruits, @recruits, except: id)
+
   steps.check_known(@catalog, documents.map(document => document.step), "step")
   var visits = @recruits[id].schedule.visits
   if visits.size + documents.size > max_visits_each {
@@ -81,6 +98,8 @@ pub fn Desk.add_documents(edit self, id: RecruitId, documents: [Document]) {
 
 // Records when a visit's result really comes, and rebooks around it.
 pub fn Desk.report(edit self, id: RecruitId, place: Place, ready_on: Day, valid_until: Day?) {
+  claim keeps_departures(old @recruits, @recruits, except: id)
+
   at = @find_past_visit(id, place)
   var visits = @recruits[id].schedule.visits
   if ready_on < visits[at].on {
@@ -94,6 +113,8 @@ pub fn Desk.report(edit self, id: RecruitId, place: Place, ready_on: Day, valid_
 
 // Forgets a visit that didn't happen, and books it again.
 pub fn Desk.report_missed(edit self, id: RecruitId, place: Place) {
+  claim keeps_departures(old @recruits, @recruits, except: id)
+
   at = @find_past_visit(id, place)
   var visits = @recruits[id].schedule.visits
   _ = visits.remove(at)
@@ -113,6 +134,8 @@ fn Desk.find_past_visit(self, id: RecruitId, place: Place) -> Size {
 
 // Replaces a recruit's visits, and cancels whatever no longer works.
 fn Desk.correct_visits(edit self, id: RecruitId, take visits: List<Visit>) {
+  claim keeps_departures(old @recruits, @recruits, except: id)
+
   schedule = @recruits[id].schedule.salvage(visits)
     else fail error.conflict("the passport would be in two places", code: "passport_elsewhere")
   @set_schedule(id, schedule)
@@ -120,6 +143,8 @@ fn Desk.correct_visits(edit self, id: RecruitId, take visits: List<Visit>) {
 
 // Books the recruit's earliest plan, taking others' appointments where that saves time.
 pub fn Desk.rebook(edit self, id: RecruitId) {
+  claim keeps_departures(old @recruits, @recruits, except: id)
+
   @rebook_in_free_places(id)
   latest = if @recruits[id].schedule.departure is some(day) { day - 1 } else { days.last_day }
   if latest < @today { return }
@@ -130,6 +155,8 @@ pub fn Desk.rebook(edit self, id: RecruitId) {
 }
 
 fn Desk.move_appointments(edit self, move: Move) {
+  claim keeps_departures(old @recruits, @recruits, except: none)
+
   recruit = @recruits[move.id]
   departure = recruit.schedule.departure else panic("only a recruit with a departure is moved")
   @set_schedule(move.id, recruit.schedule_for(Plan { visits: move.visits, departure }, @today))
@@ -138,6 +165,8 @@ fn Desk.move_appointments(edit self, move: Move) {
 // Books the recruit's earliest plan, unless what they have is as good. If there's no plan, they
 // keep the appointments that they can still attend.
 fn Desk.rebook_in_free_places(edit self, id: RecruitId) {
+  claim keeps_departures(old @recruits, @recruits, except: id)
+
   recruit = @recruits[id]
   @calendar.release(recruit.schedule.visits)
   var planner = recruit.planner(@catalog, @today, step => @calendar.free_days(step))
@@ -157,6 +186,8 @@ fn Desk.rebook_in_free_places(edit self, id: RecruitId) {
 }
 
 pub fn Desk.withdraw(edit self, id: RecruitId) {
+  claim keeps_departures(old @recruits, @recruits, except: id)
+
   @calendar.release(@recruits[id].schedule.visits)
   @recruits.retain((other, _) => other != id)
   @has_new_chances = true
@@ -195,6 +226,8 @@ pub fn Desk.adapt_to_step(edit self, step: StepId) {
 // Tries again for the recruits who are waiting, in order of hiring, if anything has changed in
 // their favor. Those that there's no time for stay queued.
 pub fn Desk.work_through_queue(edit self, budget: Int = queue_budget) {
+  claim keeps_departures(old @recruits, @recruits, except: none)
+
   @queue_waiting()
   while @effort.spent < budget and @recruits.any((_, recruit) => recruit.is_queued(@today)) {
     for id in @recruits.keys() {
@@ -207,16 +240,22 @@ pub fn Desk.work_through_queue(edit self, budget: Int = queue_budget) {
 
 // The background job's turn, which has to get this recruit out of the queue.
 pub fn Desk.work_through_queue_for(edit self, id: RecruitId) {
+  claim keeps_departures(old @recruits, @recruits, except: none)
+
   @work_through_queue()
   @take_from_queue(id)
   @queue_waiting()
 }
 
 fn Desk.take_from_queue(edit self, id: RecruitId) {
+  claim keeps_departures(old @recruits, @recruits, except: none)
+
   if @recruits[id].is_queued(@today) { @rebook_in_free_places(id) }
 }
 
 fn Desk.queue_waiting(edit self) {
+  claim keeps_departures(old @recruits, @recruits, except: none)
+
   if not replace(edit @has_new_chances, false) { return }
   for id in @recruits.keys() {
     if @recruits[id].schedule.departure is none { @recruits[id].retry_on = @today }
@@ -224,6 +263,8 @@ fn Desk.queue_waiting(edit self) {
 }
 
 fn Desk.set_schedule(edit self, id: RecruitId, take schedule: Schedule) {
+  claim keeps_departures(old @recruits, @recruits, except: id)
+
   edit recruit = @recruits[id]
   if recruit.upcoming(@today).any(visit => not schedule.visits.has(visit)) {
     @has_new_chances = true

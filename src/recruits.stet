@@ -55,6 +55,8 @@ pub fn Recruit.gains_by(self, plan: Plan) -> Bool {
 }
 
 pub fn Recruit.schedule_for(self, plan: Plan, today: Day) -> Schedule {
+  claim result.departure == plan.departure
+
   visits = (@history(today) + plan.visits).sorted_by(visit => visit.on)
   Schedule.of(@schedule.requires, visits, plan.departure)
     else panic("the planner proposed a schedule that breaks a rule")

@@ -48,6 +48,8 @@ pub fn in_working_order(catalog: Catalog, wanted: [StepId]) -> List<StepId> {
 fn add_after_needs(catalog: Catalog, id: StepId, edit seen: Set<StepId>, edit order: List<StepId>) {
   if seen.has(id) { return }
   seen.add(id)
+
+  // allow(may-not-terminate): each step is seen once, and there are at most `max_steps`.
   for need in catalog[id].needs { add_after_needs(catalog, need, edit seen, edit order) }
 
   order.push(id)
