@@ -92,8 +92,7 @@ pub fn Desk.add_documents(edit self, id: RecruitId, documents: [Document]) {
     visits.push(visit)
   }
 
-  @correct_visits(id, visits)
-  @rebook(id)
+  @correct_and_rebook(id, visits)
 }
 
 // Records when a visit's result really comes, and rebooks around it.
@@ -107,8 +106,7 @@ pub fn Desk.report(edit self, id: RecruitId, place: Place, ready_on: Day, valid_
   }
 
   visits[at] = visits[at].reported(@catalog[place.0], ready_on, valid_until)
-  @correct_visits(id, visits)
-  @rebook(id)
+  @correct_and_rebook(id, visits)
 }
 
 // Forgets a visit that didn't happen, and books it again.
@@ -118,8 +116,7 @@ pub fn Desk.report_missed(edit self, id: RecruitId, place: Place) {
   at = @find_past_visit(id, place)
   var visits = @recruits[id].schedule.visits
   _ = visits.remove(at)
-  @correct_visits(id, visits)
-  @rebook(id)
+  @correct_and_rebook(id, visits)
 }
 
 fn Desk.find_past_visit(self, id: RecruitId, place: Place) -> Size {
@@ -130,6 +127,14 @@ fn Desk.find_past_visit(self, id: RecruitId, place: Place) -> Size {
   }
 
   at
+}
+
+fn Desk.correct_and_rebook(edit self, id: RecruitId, take visits: List<Visit>) {
+  claim keeps_departures(old @recruits, @recruits, except: id)
+
+  booked = @recruits[id].upcoming(@today)
+  @correct_visits(id, visits)
+  @rebook_keeping(id, booked)
 }
 
 // Replaces a recruit's visits, and cancels whatever no longer works.
@@ -145,10 +150,17 @@ fn Desk.correct_visits(edit self, id: RecruitId, take visits: List<Visit>) {
 pub fn Desk.rebook(edit self, id: RecruitId) {
   claim keeps_departures(old @recruits, @recruits, except: id)
 
-  @rebook_in_free_places(id)
+  @rebook_keeping(id, @recruits[id].upcoming(@today))
+}
+
+// `booked` is the appointments that the recruit has been told of, which stay where they can.
+fn Desk.rebook_keeping(edit self, id: RecruitId, booked: [Visit]) {
+  claim keeps_departures(old @recruits, @recruits, except: id)
+
+  @rebook_in_free_places(id, booked)
   latest = if @recruits[id].schedule.departure is some(day) { day - 1 } else { days.last_day }
   if latest < @today { return }
-  trade = trades.find(@catalog, @recruits, @calendar, id, latest, edit @effort) else return
+  trade = trades.find(@catalog, @recruits, @calendar, id, booked, latest, edit @effort) else return
   for move in trade.moves { @move_appointments(move) }
 
   @set_schedule(id, @recruits[id].schedule_for(trade.plan, @today))
@@ -164,7 +176,7 @@ fn Desk.move_appointments(edit self, move: Move) {
 
 // Books the recruit's earliest plan, unless what they have is as good. If there's no plan, they
 // keep the appointments that they can still attend.
-fn Desk.rebook_in_free_places(edit self, id: RecruitId) {
+fn Desk.rebook_in_free_places(edit self, id: RecruitId, booked: [Visit]) {
   claim keeps_departures(old @recruits, @recruits, except: id)
 
   recruit = @recruits[id]
@@ -181,7 +193,7 @@ fn Desk.rebook_in_free_places(edit self, id: RecruitId) {
     return
   }
 
-  planner.keep(edit plan, recruit.upcoming(@today), edit @effort)
+  planner.keep(edit plan, booked, edit @effort)
   if recruit.gains_by(plan) { @set_schedule(id, recruit.schedule_for(plan, @today)) }
 }
 
@@ -196,15 +208,20 @@ pub fn Desk.withdraw(edit self, id: RecruitId) {
 // Call this when the desk was loaded with places that have just been set. On a day that now has too
 // few, those with no departure to lose give theirs up first, and then the latest hired.
 pub fn Desk.adapt_to_places(edit self) {
-  for id in @recruits.keys()
-      .reversed()
-      .sorted_by(id => @recruits[id].schedule.departure is not none) {
-    visits = @recruits[id].schedule.visits
-    kept = visits.filter(visit => {
-      not visit.is_upcoming(@today) or @calendar.free_places(visit.place()) >= 0
+  var lost = Map<RecruitId, List<Visit>>()
+  latest_first = @recruits.keys().reversed()
+  for id in latest_first.sorted_by(each => @recruits[each].schedule.departure is not none) {
+    lost[id] = @recruits[id].schedule.visits.filter(visit => {
+      visit.is_upcoming(@today) and @calendar.free_places(visit.place()) < 0
     })
 
-    if kept.size < visits.size { @correct_visits(id, kept) }
+    @calendar.release(lost[id])
+  }
+
+  for id in @recruits.keys() {
+    if lost[id].is_empty() { continue }
+    @calendar.book(lost[id])  // They're released again as they leave the schedule.
+    @adapt(id, @recruits[id].schedule.visits.filter(visit => not lost[id].has(visit)))
   }
 
   @has_new_chances = true
@@ -217,10 +234,20 @@ pub fn Desk.adapt_to_step(edit self, step: StepId) {
     var visits = @recruits[id].schedule.visits
     at = visits.find_where(visit => visit.step == step and visit.is_upcoming(@today)) else continue
     visits[at] = Visit.booked(step, @catalog[step], visits[at].on)
-    @correct_visits(id, visits)
+    @adapt(id, visits)
   }
 
   @has_new_chances = true
+}
+
+// Rebooks straight away, so that nobody else gets an appointment that this recruit could have kept.
+fn Desk.adapt(edit self, id: RecruitId, take visits: List<Visit>) {
+  before = @recruits[id]
+  @correct_visits(id, visits)
+  has_lost_date = before.schedule.departure != @recruits[id].schedule.departure
+  if has_lost_date and @effort.spent < queue_budget {
+    @rebook_in_free_places(id, before.upcoming(@today))
+  }
 }
 
 // Tries again for the recruits who are waiting, in order of hiring, if anything has changed in
@@ -250,7 +277,7 @@ pub fn Desk.work_through_queue_for(edit self, id: RecruitId) {
 fn Desk.take_from_queue(edit self, id: RecruitId) {
   claim keeps_departures(old @recruits, @recruits, except: none)
 
-  if @recruits[id].is_queued(@today) { @rebook_in_free_places(id) }
+  if @recruits[id].is_queued(@today) { @rebook_in_free_places(id, @recruits[id].upcoming(@today)) }
 }
 
 fn Desk.queue_waiting(edit self) {

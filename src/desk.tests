@@ -107,7 +107,7 @@ fn expect_rules_hold(state: State, today: Day) {
     // Nobody is left waiting who could be booked.
     if recruit.schedule.departure is none {
       var desk = state.desk(today)
-      desk.rebook_in_free_places(id)
+      desk.rebook_in_free_places(id, [])
       expect recruit.obstacle is not none and desk.recruits[id].schedule.departure is none
     }
   }

@@ -435,6 +435,34 @@ test "when a day loses places, the latest hired are rebooked" with scenarios {
   })
 }
 
+test "a closure doesn't hand one recruit's later appointment to another" with scenarios {
+  with_server(() => {
+    define("photo", `{"result_days":1}`)
+    define("visa", `{"needs":["photo"],"result_days":2}`)
+    _ = set_places("photo", [2, 3], 2)
+    open("visa", [20])
+    ann = hire("Ann", ["visa"])
+    open("visa", [10])
+    bo = hire("Bo", ["visa"])
+    _ = set_places("photo", [2], 0)
+    expect plan_of(bo) == "photo 3, visa 10 => 12"
+    expect plan_of(ann) == "photo 3, visa 20 => 22"
+  })
+}
+
+test "an appointment stays put if what it needs can be done again in time" with scenarios {
+  with_server(() => {
+    set_up_visas()
+    define("training", `{"needs":["photo"],"result_days":0}`)
+    open("training", [7])
+    ann = hire("Ann", ["entry", "training"])
+    open("training", [5])
+    move_clock(day)
+    _ = desk().delete("{ann}/visits/photo/{march(2)}")
+    expect plan_of(ann) == "photo 3, entry 4, training 7 => 9"
+  })
+}
+
 test "editing a step changes its upcoming appointments, and not its past ones" with scenarios {
   with_server(() => {
     set_up_visas()

@@ -23,12 +23,14 @@ type Market {
   holders: Map<Place, List<RecruitId>> = Map(),
 }
 
-// Returns the earliest trade that it finds for the taker to leave by `latest`.
+// Returns the earliest trade that it finds for the taker to leave by `latest`. It keeps as many of
+// their `booked` appointments as it can.
 pub fn find(
   catalog: Catalog,
   recruits: Map<RecruitId, Recruit>,
   calendar: Calendar,
   taker_id: RecruitId,
+  booked: [Visit],
   latest: Day,
   edit effort: Effort,
 ) -> Trade? {
@@ -40,7 +42,7 @@ pub fn find(
   // Each round plans as if every holder would move, and then gives up a place where none can.
   limit = effort.spent + trade_budget
   while not market.holders.is_empty() and effort.spent < limit {
-    plan = try market.hopeful_plan(taker, latest, edit effort)
+    plan = try market.hopeful_plan(taker, booked, latest, edit effort)
     match market.make_room(plan.visits, limit, edit effort) {
       :made(moves) => return Trade { plan, moves }
       :stuck(place) => market.holders.swap_remove(place)
@@ -69,7 +71,13 @@ fn Market.find_holders(edit self, taker_id: RecruitId, latest: Day) {
 }
 
 // Plans with the holders' places too, but uses only those that save time.
-fn Market.hopeful_plan(self, taker: Recruit, latest: Day, edit effort: Effort) -> Plan? {
+fn Market.hopeful_plan(
+  self,
+  taker: Recruit,
+  booked: [Visit],
+  latest: Day,
+  edit effort: Effort,
+) -> Plan? {
   var held = Map<StepId, List<Day>>()
   for (step, day), _ in @holders { held.get_or_insert(step, []).push(day) }
 
@@ -84,7 +92,7 @@ fn Market.hopeful_plan(self, taker: Recruit, latest: Day, edit effort: Effort) -
     planner.prefer(edit plan, step, @calendar.free_days(step), edit effort)
   }
 
-  planner.keep(edit plan, taker.upcoming(@calendar.today), edit effort)
+  planner.keep(edit plan, booked, edit effort)
   plan
 }
 
