@@ -222,6 +222,17 @@ test "a late result keeps its expiry unless it's given one, and an early one exp
   })
 }
 
+test "a refused visa is applied for again once the passport is back" with scenarios {
+  with_server(() => {
+    set_up_visas()
+    ann = hire("Ann", ["transit"])
+    move_clock(day * 3)
+    refused = `{"ready_on":"2027-03-07","valid_until":"2027-03-03"}`
+    _ = desk().put("{ann}/visits/transit/{march(3)}", refused)
+    expect plan_of(ann) == "photo 2, transit 3, transit 7 => 10"
+  })
+}
+
 test "a report that comes after the fact cancels what couldn't have happened" with scenarios {
   with_server(() => {
     set_up_visas()
@@ -577,7 +588,9 @@ fn set_up_coordinator(name: Str) -> Customer {
     _ = client.put("/steps/{step}/slots", slots_body([2, 3, 5, 8, 9, 12], 1))
   }
 
-  _ = client.post("/recruits", hire_body(name, ["visa"]))
+  recruit = path_of(client.post("/recruits", hire_body(name, ["visa"])))
+  _ = client.post("{recruit}/documents", document("photo", march(1)))
+  _ = client.put("{recruit}/visits/photo/{march(1)}", `{"ready_on":"2027-03-04"}`)
   Customer { people: [client] }
 }
 
