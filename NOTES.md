@@ -10,6 +10,8 @@
   post, so it keeps its expiry unless the report gives a new one.
 - **Can a recruit attend two appointments on one day?** Appointments have a day and no hour, so yes,
   unless one of them keeps the passport and the other needs it.
+- **What if nobody reports on an appointment?** It's taken to have happened, and its result to come
+  on time. So a coordinator has to report a late passport, or the next embassy's appointment stands.
 - **Whose day is it?** Days are UTC's.
 
 ## Rules that must always hold
@@ -21,3 +23,24 @@
 5. No day has more appointments booked than it has places.
 6. A booking that was confirmed survives a crash, and a request that's retried is done once.
 7. Only coordinators can see or change anything.
+
+## Other rules
+- Bookings start tomorrow. Today's appointments are never taken or moved for someone else.
+- A result, and a passport that comes back with it, can be used on the day that it's ready.
+- Nobody departs before every result on their record is back, or applies again for one that's awaited.
+- A new recruit gets all of their appointments or none. One who loses their plan keeps those that they
+  can still attend, and nobody can take them.
+- A report that makes a past, unconfirmed appointment impossible cancels it as missed. If it did take
+  place, confirm it first, or record its document afterward.
+- A report that would put the passport at a second embassy during a confirmed or earlier stay is refused.
+- A result that comes early expires no later than its step allows, counted from the new day.
+- A plan that works stays when new places open. A report or a request to rebook can bring it forward.
+- A rebooking keeps each appointment that it can without leaving later.
+- Appointments are taken only for the recruit that a request names, only if that gets them out sooner,
+  and only from someone who can move to free places.
+- Waiting recruits are tried again in order of hiring, with free places only: when places are set or
+  freed, when a step is edited, and on the day of an appointment that they kept.
+- When a day loses places, waiting recruits give theirs up first, and then the latest hired.
+- Editing a step changes its upcoming appointments, and no past ones.
+- If a closure or an edit upsets more plans than one request can redo, the rest lose the appointments
+  that no longer work, and are queued like anyone who's waiting.
