@@ -1,20 +1,7 @@
 import random
+import ./model { World, held, random_world }
 import ./schedule { Schedule }
-import ./steps { PassportUse, Step }
-
-// One recruit's situation. Today is day 0.
-data World {
-  catalog: Catalog = Map(),
-  open: Map<StepId, List<Day>> = Map(),
-  requires: List<StepId> = [],
-  history: List<Visit> = [],
-  available_from: Day = 0,
-}
-
-fn World.add(edit self, id: StepId, step: Step, open: List<Day>) {
-  @catalog[id] = step
-  @open[id] = open
-}
+import ./steps { Step }
 
 fn World.planner(self) -> Planner {
   Planner(@catalog, @requires, @history, @available_from, 0, id => @open[id])
@@ -76,86 +63,25 @@ test "keeping appointments brings the departure forward if they turn out to allo
   expect slower == best
 }
 
-fn random_world(edit rng: random.Rng) -> World {
-  var world = World { available_from: rng.below(4) }, passport_away = false
-  for id in [StepId("a"), "b", "c", "d"] {
-    passport = PassportUse.all[rng.below(3)]
-    step = Step {
-      needs: world.catalog.keys().filter(_ => rng.below(3) == 0),
-      result_days: rng.below(4) + if passport is :kept { 1 } else { 0 },
-      valid_days: if rng.below(3) == 0 { none } else { 1 + rng.below(12) },
-      passport,
-    }
-
-    world.add(id, step, List.filled_by(14, i => Day(i + 1)).filter(_ => rng.below(5) < 2))
-    if rng.below(3) > 0 { world.requires.push(id) }
-
-    // A document in hand, and one that's still to come.
-    if rng.below(4) == 0 {
-      world.history.push(held(id, step, on: -9, ready_on: -8, valid_until: rng.below(12)))
-    }
-
-    if rng.below(5) == 0 and not (passport_away and passport is not :not_needed) {
-      world.history.push(held(id, step, on: 0, ready_on: rng.below(6), valid_until: rng.below(16)))
-      passport_away = passport_away or passport is not :not_needed
-    }
-  }
-
-  world
-}
-
-fn held(id: StepId, step: Step, on: Day, ready_on: Day, valid_until: Day) -> Visit {
-  passport: PassportUse = if on == 0 { step.passport } else { :not_needed }
-  Visit { step: id, on, ready_on, valid_until, needs: step.needs, passport, is_confirmed: true }
-}
-
-// The model tries every choice of days, including none, for the steps from `next` on.
-fn World.earliest_by_trying_all(self, next: Size, edit visits: List<Visit>) -> Day? {
-  if next == @catalog.size {
-    if Schedule.of(@requires, visits, none) is none { return none }
-    for day in @available_from..20 {
-      if Schedule.of(@requires, visits, day) is not none { return day }
-    }
-
-    return none
-  }
-
-  id = @catalog.key_at(next)
-  var best = @earliest_by_trying_all(next + 1, edit visits)
-  for day in @open[id] {
-    is_awaited = @history.any(visit => visit.step == id and visit.ready_on > day)
-    if day < @available_from or is_awaited { continue }
-    visits.push(Visit.booked(id, @catalog[id], day))
-    if @earliest_by_trying_all(next + 1, edit visits) is some(found) {
-      best = min(found, best else found)
-    }
-
-    _ = visits.pop()
-  }
-
-  best
-}
-
 test "the planner finds a plan whenever there is one, and none departs earlier" {
   set_time_limit(2m)
   var rng = random.new(1), planned = 0
   for _ in 0..3_000 {
     world = random_world(edit rng)
-    var visits = copy world.history
-    earliest = world.earliest_by_trying_all(0, edit visits)
+    earliest = world.earliest()
     plan = world.plan() catch obstacle {
       expect earliest is none and obstacle is :no_place(_) | :would_expire(_)
       continue
     }
 
     expect earliest == plan.departure
+    expect world.allows(plan.visits, plan.departure)
     expect Schedule.of(world.requires, world.history + plan.visits, plan.departure) is not none
     for at, visit in plan.visits {
       expect world.open[visit.step].has(visit.on) and visit.on >= world.available_from
 
       // No scarce place is wasted.
-      others = world.history + plan.visits[..at] + plan.visits[at + 1..]
-      expect Schedule.of(world.requires, others, plan.departure) is none
+      expect not world.allows(plan.visits[..at] + plan.visits[at + 1..], plan.departure)
     }
 
     planned += 1

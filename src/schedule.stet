@@ -50,6 +50,18 @@ spec fn is_ready_on(requires: [StepId], visits: [Visit], day: Int) -> Bool {
   }
 }
 
+// The same three rules, of what may not be a Schedule yet.
+spec fn is_workable(requires: [StepId], visits: [Visit], departure: Day?) -> Bool {
+  (every at in 0..visits.size { is_attendable(visits, at) })
+    and (departure is not some(day) or is_ready_on(requires, visits, day))
+}
+
+spec fn is_attendable(visits: [Visit], at: Int) -> Bool {
+  visit = visits.get(at) else return false
+  (visit.is_confirmed or every need in visit.needs { has_valid(visits, need, visit.on) })
+    and every other in 0..visits.size { other == at or not clashes(visits[other], visit) }
+}
+
 // The harm that the claims are there to prevent: the passport is never at two embassies, and
 // nobody is due to fly without it or before an appointment.
 pub proof fn passport_is_in_one_place(schedule: Schedule, day: Int, i: Size, j: Size) {
@@ -63,6 +75,7 @@ pub proof fn passport_is_in_one_place(schedule: Schedule, day: Int, i: Size, j: 
 
 // Returns none unless these visits can all be attended, and lead to that departure.
 pub fn Schedule.of(requires: [StepId], visits: [Visit], departure: Day?) -> Schedule? {
+  claim (result is not none) == is_workable(requires, visits, departure)
   claim if result is some(made) {
     made.requires == requires and made.visits == visits and made.departure == departure
   }
@@ -94,6 +107,7 @@ pub fn Schedule.salvage(self, take visits: List<Visit>) -> Schedule? {
 
 fn can_attend(visits: [Visit], at: Size) -> Bool {
   require at < visits.size
+  claim result == is_attendable(visits, at)
 
   visit = visits[at]
   if not visit.is_confirmed and not are_valid(visits, visit.needs, visit.on) { return false }
@@ -106,10 +120,14 @@ fn can_attend(visits: [Visit], at: Size) -> Bool {
 }
 
 fn can_depart(requires: [StepId], visits: [Visit], day: Day) -> Bool {
+  claim result == is_ready_on(requires, visits, day)
+
   are_valid(visits, requires, day)
     and visits.all(visit => visit.ready_on <= day and are_valid(visits, visit.needs, day))
 }
 
 fn are_valid(visits: [Visit], documents: [StepId], day: Day) -> Bool {
+  claim result == every step in documents { has_valid(visits, step, day) }
+
   documents.all(step => visits.any(visit => visit.step == step and visit.is_valid_on(day)))
 }

@@ -1,0 +1,122 @@
+// A slow model of planning, which tries every choice of days. It's written from NOTES.md, and calls
+// none of the program's functions, so that a slip in those can't be in both.
+import random
+import ./days { Day }
+import ./steps { Catalog, PassportUse, Step, StepId }
+import ./visits { Visit }
+
+// One recruit's situation. Today is day 0.
+pub data World {
+  catalog: Catalog = Map(),
+  open: Map<StepId, List<Day>> = Map(),
+  requires: List<StepId> = [],
+  history: List<Visit> = [],
+  available_from: Day = 0,
+}
+
+pub fn World.add(edit self, id: StepId, step: Step, open: List<Day>) {
+  @catalog[id] = step
+  @open[id] = open
+}
+
+// Returns every choice of one open day or none for each step, whether or not it works.
+pub fn World.choices(self) -> List<List<Visit>> {
+  var choices: List<List<Visit>> = [[]]
+  for id, step in @catalog {
+    usable = @open[id].filter(day => {
+      day >= @available_from and @history.all(visit => visit.step != id or visit.ready_on <= day)
+    })
+
+    choices += choices.flat_map(chosen => usable.map(day => chosen + [appointment(id, step, day)]))
+  }
+
+  choices
+}
+
+fn appointment(id: StepId, step: Step, on: Day) -> Visit {
+  Visit {
+    step: id,
+    on,
+    ready_on: on + step.result_days,
+    valid_until: step.valid_days.map(count => Day(on + step.result_days + count - 1)),
+    needs: step.needs,
+    passport: step.passport,
+    is_confirmed: false,
+  }
+}
+
+// True if the recruit could attend these appointments, and then leave on that day.
+pub fn World.allows(self, booked: [Visit], departure: Day) -> Bool {
+  visits = @history + booked
+  if departure < @available_from or not has_all(visits, @requires, departure) { return false }
+  for at, visit in visits {
+    if visit.ready_on > departure or not has_all(visits, visit.needs, departure) { return false }
+    if not visit.is_confirmed and not has_all(visits, visit.needs, visit.on) { return false }
+    if not uses_passport(visit) { continue }
+    for other_at, other in visits {
+      is_away = other.passport is :kept and other.on <= visit.on < other.ready_on
+      if is_away and other_at != at { return false }
+    }
+  }
+
+  true
+}
+
+pub fn uses_passport(visit: Visit) -> Bool {
+  visit.passport is :shown or (visit.passport is :kept and visit.on < visit.ready_on)
+}
+
+fn has_all(visits: [Visit], documents: [StepId], day: Day) -> Bool {
+  documents.all(document => {
+    visits.any(visit => {
+      visit.step == document and visit.ready_on <= day <= (visit.valid_until else day)
+    })
+  })
+}
+
+// Once every result is back, waiting longer can only make documents expire.
+pub fn World.departure_with(self, booked: [Visit]) -> Day? {
+  var day = max(0, @available_from)
+  for visit in @history { day = max(day, visit.ready_on) }
+
+  for visit in booked { day = max(day, visit.ready_on) }
+
+  if @allows(booked, day) { day } else { none }
+}
+
+pub fn World.earliest(self) -> Day? {
+  @choices().filter_map(booked => @departure_with(booked)).min()
+}
+
+pub fn random_world(edit rng: random.Rng) -> World {
+  var world = World { available_from: rng.below(4) }, passport_away = false
+  for id in [StepId("a"), "b", "c", "d"] {
+    passport = PassportUse.all[rng.below(3)]
+    step = Step {
+      needs: world.catalog.keys().filter(_ => rng.below(3) == 0),
+      result_days: rng.below(4) + if passport is :kept { 1 } else { 0 },
+      valid_days: if rng.below(3) == 0 { none } else { 1 + rng.below(12) },
+      passport,
+    }
+
+    world.add(id, step, List.filled_by(14, i => Day(i + 1)).filter(_ => rng.below(5) < 2))
+    if rng.below(3) > 0 { world.requires.push(id) }
+
+    // A document in hand, and one that's still to come.
+    if rng.below(4) == 0 {
+      world.history.push(held(id, step, on: -9, ready_on: -8, valid_until: rng.below(12)))
+    }
+
+    if rng.below(5) == 0 and not (passport_away and passport is not :not_needed) {
+      world.history.push(held(id, step, on: 0, ready_on: rng.below(6), valid_until: rng.below(16)))
+      passport_away = passport_away or passport is not :not_needed
+    }
+  }
+
+  world
+}
+
+pub fn held(id: StepId, step: Step, on: Day, ready_on: Day, valid_until: Day) -> Visit {
+  passport: PassportUse = if on == 0 { step.passport } else { :not_needed }
+  Visit { step: id, on, ready_on, valid_until, needs: step.needs, passport, is_confirmed: true }
+}
