@@ -1,4 +1,5 @@
 import random
+import server/saved_state
 import ./critical_path
 import ./state { State }
 import ./steps { PassportUse, Step }
@@ -117,7 +118,7 @@ fn expect_rules_hold(state: State, today: Day) {
 
 // Returns how many times a recruit was moved to make room for another.
 fn play_a_month(seed: u64) -> Int {
-  var rng = random.new(seed), state = State {}, today: Day = 0, moved = 0
+  var rng = random.new(seed), state = State(), today: Day = 0, moved = 0
   for at, step in step_ids {
     state.steps.put(step, random_step(edit rng, at))
     for day in 1..40 {
@@ -129,10 +130,11 @@ fn play_a_month(seed: u64) -> Int {
     if rng.below(4) == 0 { today += 1 }
     id = "recruit-{rng.below(16).zero_pad(2)}"
     is_offer = rng.below(6) == 0
+    saved = copy state
     var desk = if is_offer {
       change_offer(edit state, edit rng, today)
     } else {
-      state.desk(today, named: if state.recruits.has(id) { id } else { none })
+      state.desk_for_new(id, today)
     }
 
     if not is_offer {
@@ -150,6 +152,9 @@ fn play_a_month(seed: u64) -> Int {
       moved += 1
     }
 
+    var tx = saved_state.fake_tx("desk", days.date_of(today).start_of_day())
+    saved_state.run_rules(saved, state, edit tx)
+    expect tx.broken_rule is none
     expect_rules_hold(state, today)
   }
 

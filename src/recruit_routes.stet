@@ -75,7 +75,8 @@ fn NewDocument.checked(self, today: Day) -> Document {
 fn hire(caller: SignedIn<Text>, request: Request, new: NewRecruit) -> Response {
   database.write(request, caller, (state, tx) => {
     today = days.day_of(tx.now)
-    var desk = state.desk(today)
+    id = tx.new_id()
+    var desk = state.desk_for_new(id, today)
     steps.check_known(desk.catalog, new.requires, "requires")
     available_from = if new.available_from is some(date) {
       checked_day(date, today, "available_from")
@@ -84,7 +85,6 @@ fn hire(caller: SignedIn<Text>, request: Request, new: NewRecruit) -> Response {
     }
 
     documents = new.documents.map(document => document.checked(today))
-    id = tx.new_id()
     desk.hire(id, new.name, available_from, new.requires, documents)
     http.json_of(201, save(edit state, edit desk, id))
   })
@@ -92,7 +92,7 @@ fn hire(caller: SignedIn<Text>, request: Request, new: NewRecruit) -> Response {
 
 fn withdraw(caller: SignedIn<Text>, request: Request, id: Str) -> Response {
   database.write(request, caller, (state, tx) => {
-    var desk = state.desk(days.day_of(tx.now), named: id)
+    var desk = state.desk_for(id, days.day_of(tx.now))
     desk.withdraw(id)
     state.recruits.remove(id)
     http.json_of(200, ChangesReply { changes: finish(edit state, edit desk) })
@@ -101,7 +101,7 @@ fn withdraw(caller: SignedIn<Text>, request: Request, id: Str) -> Response {
 
 fn add_document(caller: SignedIn<Text>, request: Request, id: Str, new: NewDocument) -> Response {
   database.write(request, caller, (state, tx) => {
-    var desk = state.desk(days.day_of(tx.now), named: id)
+    var desk = state.desk_for(id, days.day_of(tx.now))
     desk.add_documents(id, [new.checked(desk.today)])
     http.json_of(201, save(edit state, edit desk, id))
   })
@@ -109,7 +109,7 @@ fn add_document(caller: SignedIn<Text>, request: Request, id: Str, new: NewDocum
 
 fn rebook(caller: SignedIn<Text>, request: Request, id: Str) -> Response {
   database.write(request, caller, (state, tx) => {
-    var desk = state.desk(days.day_of(tx.now), named: id)
+    var desk = state.desk_for(id, days.day_of(tx.now))
     desk.rebook(id)
     http.json_of(200, save(edit state, edit desk, id))
   })
@@ -126,7 +126,7 @@ fn report_result(
   report: Report,
 ) -> Response {
   database.write(request, caller, (state, tx) => {
-    var desk = state.desk(days.day_of(tx.now), named: id)
+    var desk = state.desk_for(id, days.day_of(tx.now))
     ready_on = checked_day(report.ready_on, desk.today, "ready_on")
     desk.report(id, (step, on.day_number()), ready_on, report.valid_until?.day_number())
     http.json_of(200, save(edit state, edit desk, id))
@@ -141,14 +141,14 @@ fn report_missed(
   on: time.Date,
 ) -> Response {
   database.write(request, caller, (state, tx) => {
-    var desk = state.desk(days.day_of(tx.now), named: id)
+    var desk = state.desk_for(id, days.day_of(tx.now))
     desk.report_missed(id, (step, on.day_number()))
     http.json_of(200, save(edit state, edit desk, id))
   })
 }
 
 fn plan_queued(edit state: State, edit tx: Tx, id: Str) {
-  var desk = state.desk(days.day_of(tx.now), named: id)
+  var desk = state.desk(days.day_of(tx.now))
   desk.work_through_queue_for(id)
   _ = state.save(desk)
 }

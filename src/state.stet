@@ -5,6 +5,7 @@ import server/store
 import ./calendar { Calendar }
 import ./days { Day }
 import ./desk { Desk }
+import ./promises
 import ./recruits { Recruit, RecruitId, Update }
 import ./visits { Place }
 import ./steps { Catalog, Step, StepId }
@@ -18,7 +19,13 @@ pub type State {
   pub slots: store.Table<Place, Places> = store.Table(),
 
   pub recruits: store.Table<RecruitId, Recruit, store.InMemory, RecruitIndexes> = store.Table(),
+
+  // The rules can't see a request, so a change that's about one recruit says so here.
+  subject: Subject = Subject {},
 }
+
+// `count` goes up each time, so that a later change isn't taken to be about the same recruit.
+data Subject { id: RecruitId = "", count: Int = 0 }
 
 pub State is store.Tables
 
@@ -42,6 +49,8 @@ pub RecruitIndexes is store.Indexes<RecruitId, Recruit> {
   }
 }
 
+pub fn State.new() -> State { State {} }
+
 pub const database = saved_state.Database<State>.new()
 
 pub fn State.catalog(self) -> Catalog { @steps.all().to_map() }
@@ -53,7 +62,9 @@ pub fn State.is_in_use(self, step: StepId) -> Bool {
 
 pub fn State.booked(self, place: Place) -> Int { @recruits.count_by(it => it.place, place) }
 
-pub fn State.free_places(self, place: Place) -> Int { (@slots.get(place) else 0) - @booked(place) }
+fn State.places(self, place: Place) -> Int { @slots.get(place) else 0 }
+
+pub fn State.free_places(self, place: Place) -> Int { @places(place) - @booked(place) }
 
 pub fn State.has_free_place(self, step: StepId, from: Day, before: Day) -> Bool {
   for row in @slots.all().under(step).from((step, from)).before((step, before)) {
@@ -63,9 +74,22 @@ pub fn State.has_free_place(self, step: StepId, from: Day, before: Day) -> Bool 
   false
 }
 
-// Loads the recruits who are yet to depart. One that's `named` is loaded even if they have, or else
-// this fails with 404.
-pub fn State.desk(self, today: Day, named: RecruitId? = none) -> Desk {
+// Loads the recruits who are yet to depart, for a change that isn't about any one of them.
+pub fn State.desk(self, today: Day) -> Desk { @load(today, none) }
+
+// Loads the desk for a change that's about this recruit, who may have departed, or fails with 404.
+pub fn State.desk_for(edit self, id: RecruitId, today: Day) -> Desk {
+  if not @recruits.has(id) { fail error.not_found() }
+  @desk_for_new(id, today)
+}
+
+// The same, for a recruit who may not have been hired yet.
+pub fn State.desk_for_new(edit self, id: RecruitId, today: Day) -> Desk {
+  @subject = Subject { id, count: @subject.count + 1 }
+  @load(today, id)
+}
+
+fn State.load(self, today: Day, named: RecruitId?) -> Desk {
   catalog = @catalog()
   var calendar = Calendar(today)
   for step, _ in catalog {
@@ -75,10 +99,7 @@ pub fn State.desk(self, today: Day, named: RecruitId? = none) -> Desk {
   }
 
   var ids = @recruits.all_by(it => it.departure).from(today).keys()
-  if named is some(id) {
-    if not @recruits.has(id) { fail error.not_found() }
-    ids.push_unique(id)
-  }
+  if named is some(id) { ids.push_unique(id) }
 
   Desk(today, catalog, calendar, Map.of_pairs(@recruits.get_all(ids.sorted())))
 }
@@ -118,25 +139,55 @@ pub State is saved_state.Stored {
       after.slots.all_changes(before.slots, (place, _, _) => after.free_places(place) >= 0)
     tx.guard_rule("no day is overbooked", bookings_fit and slots_fit)
 
-    // A request is about one recruit, so any other that it moves was moved to make room.
-    var new_departures = 0
-    _ = after.recruits.all_changes(before.recruits, (_, was, now) => {
-      if sets_departure(was, now) { new_departures += 1 }
-      true
+    today = days.day_of(tx.now)
+    subject: RecruitId? = if after.subject != before.subject { after.subject.id } else { none }
+    only_subject_joins = after.recruits.all_changes(before.recruits, (id, was, now) => {
+      subject == id or (was is none) == (now is none)
     })
 
-    is_same_offer = after.steps.all_changes(before.steps, (_, _, _) => false)
-      and after.slots.all_changes(before.slots, (_, _, _) => false)
+    tx.guard_rule("only the recruit that a request names is hired or removed", only_subject_joins)
+
+    keeps_past =
+      all_others(before, after, subject, (was, now) => { promises.keeps_past(was, now, today) })
+
+    tx.guard_rule("nobody else's visits of today or before are changed", keeps_past)
+
+    keeps_departures = all_others(before, after, subject, (was, now) => {
+      promises.keeps_departure(was, now) or loses_offer(before, after, was, today)
+    })
+
+    tx.guard_rule("nobody else's departure is changed", keeps_departures)
+
+    keeps_appointments = all_others(before, after, subject, (was, now) => {
+      promises.keeps_appointments(was, now, may_move: subject is not none)
+        or loses_offer(before, after, was, today)
+    })
+
     tx.guard_rule(
-      "making room for one recruit doesn't change another's departure",
-      new_departures <= 1 or not is_same_offer,
+      "appointments are taken only for a named recruit, and never from one who's waiting",
+      keeps_appointments,
     )
   }
 }
 
-// True if a recruit was hired, or had a departure that's now different.
-fn sets_departure(was: Recruit?, now: Recruit?) -> Bool {
-  after = now else return false
-  before = was else return true
-  before.schedule.departure is not none and before.schedule.departure != after.schedule.departure
+// True if `rule` holds for each recruit who was edited, apart from the subject.
+inline fn all_others(
+  before: State,
+  after: State,
+  subject: RecruitId?,
+  rule: fn(Recruit, Recruit) -> Bool,
+) -> Bool {
+  after.recruits.all_changes(before.recruits, (id, old_row, new_row) => {
+    subject == id or old_row is not some(was) or new_row is not some(now) or rule(was, now)
+  })
+}
+
+// True if this change edited the step of one of the recruit's coming appointments, or left its day
+// with fewer places. Nothing else excuses upsetting their plan.
+fn loses_offer(before: State, after: State, recruit: Recruit, today: Day) -> Bool {
+  recruit.schedule.visits.any(visit => {
+    visit.on > today
+      and (after.steps.get(visit.step) != before.steps.get(visit.step)
+        or after.places((visit.step, visit.on)) < before.places((visit.step, visit.on)))
+  })
 }

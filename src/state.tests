@@ -4,56 +4,132 @@ import ./visits { Visit }
 
 const training = Step { result_days: 0 }
 
-fn trainee(on: Day, departure: Day?) -> Recruit {
-  schedule = Schedule.of(["training"], [Visit.booked("training", training, on)], departure)
-  Recruit { name: "", available_from: 0, schedule: schedule else panic("it works") }
+fn recruit_with(visits: [Visit], departure: Day?) -> Recruit {
+  schedule = Schedule.of(["training"], visits, departure) else panic("it works")
+  Recruit { name: "", available_from: 0, schedule }
 }
 
-// Starts with one place on each of days 1 to 4. Ann has day 1 and Bo day 2, and both leave on
-// day 3.
-fn is_allowed(make_edit: fn(edit State)) -> Bool {
-  var before = State {}
-  before.steps.put("training", training)
-  for day in 1..=4 { before.slots.put(("training", day), 1) }
+fn trainee(on: Day, departure: Day?) -> Recruit {
+  recruit_with([Visit.booked("training", training, on)], departure)
+}
 
-  before.recruits.put("ann", trainee(1, 3))
-  before.recruits.put("bo", trainee(2, 3))
+// Today is day 0, and there's one place on each of days 0 to 6. Ann has day 1 and Bo day 2, and
+// both leave on day 3. Di had today's and leaves then too. Ed has day 6, and is waiting.
+fn busy_desk() -> State {
+  var state = State {}
+  state.steps.put("training", training)
+  for day in 0..=6 { state.slots.put(("training", day), 1) }
+
+  state.recruits.put("ann", trainee(1, 3))
+  state.recruits.put("bo", trainee(2, 3))
+  state.recruits.put("di", trainee(0, 3))
+  state.recruits.put("ed", trainee(6, none))
+  _ = state.desk_for("bo", 0) catch _ { panic("Bo was hired") }  // An earlier request was about Bo.
+  state
+}
+
+// Returns the name of the rule that the change breaks, or "".
+fn broken_by(subject: RecruitId?, make_edit: fn(edit State)) -> Text {
+  before = busy_desk()
   var after = copy before, tx = saved_state.fake_tx("desk", Moment.epoch())
+  if subject is some(id) { _ = after.desk_for_new(id, 0) }
   make_edit(edit after)
   saved_state.run_rules(before, after, edit tx)
-  tx.broken_rule is none
+  tx.broken_rule?.text() else ""
 }
 
 test "a step only needs steps that are defined" {
-  expect is_allowed(state => state.steps.put("visa", Step { needs: ["training"], result_days: 0 }))
-  expect not is_allowed(state => state.steps.put("visa", Step { needs: ["photo"], result_days: 0 }))
+  need = each(StepId("training"), "photo")
+  expect broken_by(none, state => state.steps.put("visa", Step { needs: [need], result_days: 0 }))
+    == if need == "training" { "" } else { "a step only needs steps that are defined" }
 }
 
 test "a step that's in use isn't removed" {
-  expect not is_allowed(state => state.steps.remove("training"))
-  expect is_allowed(state => {
-    state.recruits.clear()
-    state.steps.remove("training")
-  })
+  expect broken_by(none, state => state.steps.remove("training"))
+    == "a step that's in use isn't removed"
+
+  var before = State {}
+  before.steps.put("training", training)
+  var after = copy before, tx = saved_state.fake_tx("desk", Moment.epoch())
+  after.steps.remove("training")
+  saved_state.run_rules(before, after, edit tx)
+  expect tx.broken_rule is none
 }
 
 test "no day is overbooked" {
-  expect is_allowed(state => state.recruits.put("cy", trainee(3, 3)))
-  expect not is_allowed(state => state.recruits.put("cy", trainee(2, 3)))
-  expect not is_allowed(state => state.recruits.put("cy", trainee(5, 5)))
-  expect is_allowed(state => state.slots.remove(("training", 3)))
-  expect not is_allowed(state => state.slots.remove(("training", 2)))
+  rule = "no day is overbooked"
+  expect broken_by("cy", state => state.recruits.put("cy", trainee(3, 3))) == ""
+  expect broken_by("cy", state => state.recruits.put("cy", trainee(2, 3))) == rule
+  expect broken_by("cy", state => state.recruits.put("cy", trainee(7, 7))) == rule
+  expect broken_by(none, state => state.slots.remove(("training", 3))) == ""
+  expect broken_by(none, state => state.slots.remove(("training", 2))) == rule
 }
 
+test "only the recruit that a request names is hired or removed" {
+  rule = "only the recruit that a request names is hired or removed"
+  expect broken_by("ann", state => state.recruits.remove("ann")) == ""
+  expect broken_by("ann", state => state.recruits.remove("bo")) == rule
+  expect broken_by("ann", state => state.recruits.put("cy", trainee(3, 3))) == rule
+}
+
+const departure_rule = "nobody else's departure is changed"
+
 test "making room for one recruit doesn't change another's departure" {
-  bo_leaves = each(3, 4)
-  expect (bo_leaves == 3) == is_allowed(state => {
+  bo_leaves = each<Day?>(3, 4, none)
+  expected = if bo_leaves == 3 { "" } else { departure_rule }
+  expect expected == broken_by("cy", state => {
     state.recruits.put("cy", trainee(2, 2))
     state.recruits.put("bo", trainee(3, bo_leaves))
   })
 
-  expect (bo_leaves == 3) == is_allowed(state => {
-    state.recruits.put("ann", trainee(2, 2))
+  // It makes no difference whether Ann's own date changes.
+  ann_leaves = each(2, 3)
+  expect expected == broken_by("ann", state => {
+    state.recruits.put("ann", trainee(2, ann_leaves))
     state.recruits.put("bo", trainee(1, bo_leaves))
+  })
+
+  expect expected == broken_by("ann", state => {
+    state.recruits.remove("ann")
+    state.recruits.put("bo", trainee(1, bo_leaves))
+  })
+}
+
+test "a departure only changes in a request about its recruit, and not in the one after" {
+  subject = each<RecruitId?>("bo", "ann", none)
+  expect broken_by(subject, state => state.recruits.put("bo", trainee(2, 2)))
+    == if subject == "bo" { "" } else { departure_rule }
+}
+
+test "a closure or an edit only excuses upsetting those whose appointments it touches" {
+  closed = each(2, 5)
+  expect broken_by(none, state => {
+    state.slots.remove(("training", closed))
+    state.recruits.put("bo", trainee(4, 4))
+  }) == if closed == 2 { "" } else { departure_rule }
+
+  expect departure_rule == broken_by(none, state => {
+    state.slots.put(("training", 2), 2)
+    state.steps.put("photo", training)
+    state.recruits.put("bo", trainee(4, 4))
+  })
+}
+
+test "appointments are taken only for a named recruit, and never from one who's waiting" {
+  rule = "appointments are taken only for a named recruit, and never from one who's waiting"
+  expect broken_by("ann", state => state.recruits.put("bo", trainee(3, 3))) == ""
+  expect broken_by(none, state => state.recruits.put("bo", trainee(3, 3))) == rule
+  expect broken_by("ann", state => state.recruits.put("ed", trainee(5, none))) == rule
+  expect broken_by("ann", state => state.recruits.put("ed", recruit_with([], none))) == rule
+  expect broken_by(none, state => state.recruits.put("ed", trainee(5, 5))) == ""
+}
+
+test "nobody else's visits of today or before are changed" {
+  rule = "nobody else's visits of today or before are changed"
+  expect broken_by("di", state => state.recruits.put("di", trainee(3, 3))) == ""
+  expect broken_by("ann", state => state.recruits.put("di", trainee(3, 3))) == rule
+  expect rule == broken_by("di", state => {
+    state.recruits.put("di", trainee(3, 3))
+    state.recruits.put("ann", trainee(0, 3))
   })
 }

@@ -29,9 +29,10 @@ fn list_steps(_: SignedIn<Text>, request: Request) -> StepsReply {
 fn define_step(caller: SignedIn<Text>, request: Request, step: StepId, new: Step) -> Response {
   database.write(request, caller, (state, tx) => {
     steps.check_definition(state.catalog(), step, new)
+    is_edited = state.steps.get(step) != new
     state.steps.put(step, new)
     var desk = state.desk(days.day_of(tx.now))
-    desk.adapt_to_step(step)
+    if is_edited { desk.adapt_to_step(step) }
     http.json_of(200, ChangesReply { changes: finish(edit state, edit desk) })
   })
 }
