@@ -122,7 +122,7 @@ pub fn Desk.report_missed(edit self, id: RecruitId, place: Place) {
 fn Desk.find_past_visit(self, id: RecruitId, place: Place) -> Size {
   visits = @recruits[id].schedule.visits
   at = error.found(visits.find_where(visit => visit.place() == place))
-  if visits[at].is_upcoming(@today) {
+  if visits[at].on > @today {
     fail error.conflict("that appointment is still to come", code: "still_to_come")
   }
 
@@ -231,10 +231,12 @@ pub fn Desk.adapt_to_places(edit self) {
 // appointments take the new terms.
 pub fn Desk.adapt_to_step(edit self, step: StepId) {
   for id in @recruits.keys() {
-    var visits = @recruits[id].schedule.visits
-    at = visits.find_where(visit => visit.step == step and visit.is_upcoming(@today)) else continue
-    visits[at] = Visit.booked(step, @catalog[step], visits[at].on)
-    @adapt(id, visits)
+    visits = @recruits[id].schedule.visits
+    if not visits.any(visit => visit.step == step and visit.is_upcoming(@today)) { continue }
+    @adapt(id, visits.map(visit => {
+      is_edited = visit.step == step and visit.is_upcoming(@today)
+      if is_edited { Visit.booked(step, @catalog[step], visit.on) } else { visit }
+    }))
   }
 
   @has_new_chances = true

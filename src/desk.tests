@@ -20,6 +20,26 @@ test "recruits that a change has no time for stay queued, and are planned later 
   expect desk.recruits.map((_, recruit) => recruit.schedule.departure) == [some(1), some(2), none]
 }
 
+test "a clock that's set back confirms nothing early, and an edit reaches both visits of a step" {
+  var state = State()
+  state.steps.put("photo", Step { result_days: 0, valid_days: 2 })
+  state.steps.put("check", Step { result_days: 0 })
+  for place in [(StepId("photo"), 2), ("photo", 3), ("check", 2)] { state.slots.put(place, 1) }
+
+  var desk = state.desk(0)
+  desk.hire("ann", "Ann", 0, ["photo", "check"], [])
+  _ = state.save(desk)
+  desk = state.desk(2)
+  desk.report("ann", ("check", 2), 4, none)
+  _ = state.save(desk)
+
+  state.steps.put("photo", Step { result_days: 0, valid_days: 9 })
+  desk = state.desk(1)
+  expect desk.report("ann", ("check", 2), 3, none) fails error.Error { status: 409, .. }
+  desk.adapt_to_step("photo")
+  expect desk.recruits["ann"].upcoming(1).map(visit => visit.valid_until) == [some(10), some(11)]
+}
+
 // The rest of this file plays out random months at a busy desk, and checks the rules after each
 // request with code of its own.
 const step_ids: List<StepId> = ["a", "b", "c", "d", "e"]

@@ -2,6 +2,8 @@
 // terms. The booking code calls none of them, and they call none of it, so a slip can't be in both.
 import ./days { Day }
 import ./recruits { Recruit }
+import ./steps { Step }
+import ./visits { Visit }
 
 pub fn keeps_departure(was: Recruit, now: Recruit) -> Bool {
   was.schedule.departure is none or now.schedule.departure == was.schedule.departure
@@ -18,4 +20,25 @@ pub fn keeps_past(was: Recruit, now: Recruit, today: Day) -> Bool {
 pub fn keeps_appointments(was: Recruit, now: Recruit, may_move: Bool) -> Bool {
   now.schedule.visits == was.schedule.visits
     or (now.schedule.departure is not none and (may_move or was.schedule.departure is none))
+}
+
+// The visit has the needs, the passport use, the result day and the expiry that this step gives.
+pub fn has_terms(visit: Visit, step: Step?) -> Bool {
+  terms = step else return false
+  lasts_as_long = match (visit.valid_until, terms.valid_days) {
+    (some(last), some(count)) => last - visit.ready_on + 1 == count
+    (none, none) => true
+    else => false
+  }
+
+  lasts_as_long
+    and visit.ready_on - visit.on == terms.result_days
+    and visit.needs == terms.needs
+    and visit.passport == terms.passport
+}
+
+// A new visit is either a confirmed fact about today or before, or an appointment that's still to
+// come, isn't confirmed, and has its step's terms.
+pub fn may_be_added(visit: Visit, step: Step?, today: Day) -> Bool {
+  if visit.is_confirmed { visit.on <= today } else { visit.on > today and has_terms(visit, step) }
 }

@@ -140,6 +140,26 @@ pub State is saved_state.Stored {
     tx.guard_rule("no day is overbooked", bookings_fit and slots_fit)
 
     today = days.day_of(tx.now)
+
+    // Only new visits are tested, so that a clock that's set back can't lock a record.
+    adds_true_visits = after.recruits.all_changes(before.recruits, (_, was, now) => {
+      now is not some(recruit) or recruit.schedule.visits.all(visit => {
+        (was is some(earlier) and earlier.schedule.visits.has(visit))
+          or promises.may_be_added(visit, after.steps.get(visit.step), today)
+      })
+    })
+
+    tx.guard_rule(
+      "a new visit is past and confirmed, or to come and booked on its step's terms",
+      adds_true_visits,
+    )
+
+    edits_reach_visits = after.steps.all_changes(before.steps, (id, was, now) => {
+      was is none or now is none or after.all_coming_have_terms(id, today)
+    })
+
+    tx.guard_rule("editing a step changes its upcoming appointments", edits_reach_visits)
+
     subject: RecruitId? = if after.subject != before.subject { after.subject.id } else { none }
     only_subject_joins = after.recruits.all_changes(before.recruits, (id, was, now) => {
       subject == id or (was is none) == (now is none)
@@ -168,6 +188,21 @@ pub State is saved_state.Stored {
       keeps_appointments,
     )
   }
+}
+
+fn State.all_coming_have_terms(self, id: StepId, today: Day) -> Bool {
+  step = @steps.get(id)
+  for recruit_id in @recruits.all_by(it => it.departure).from(today).keys() {
+    recruit = @recruits.get(recruit_id) else panic("an index only has rows that exist")
+    if recruit.schedule.visits.any(visit => {
+      is_coming = visit.step == id and visit.on > today and not visit.is_confirmed
+      is_coming and not promises.has_terms(visit, step)
+    }) {
+      return false
+    }
+  }
+
+  true
 }
 
 // True if `rule` holds for each recruit who was edited, apart from the subject.

@@ -13,6 +13,10 @@ fn trainee(on: Day, departure: Day?) -> Recruit {
   recruit_with([Visit.booked("training", training, on)], departure)
 }
 
+fn confirmed(on: Day) -> Visit {
+  Visit { ..Visit.booked("training", training, on), is_confirmed: true }
+}
+
 // Today is day 0, and there's one place on each of days 0 to 6. Ann has day 1 and Bo day 2, and
 // both leave on day 3. Di had today's and leaves then too. Ed has day 6, and is waiting.
 fn busy_desk() -> State {
@@ -130,6 +134,52 @@ test "nobody else's visits of today or before are changed" {
   expect broken_by("ann", state => state.recruits.put("di", trainee(3, 3))) == rule
   expect rule == broken_by("di", state => {
     state.recruits.put("di", trainee(3, 3))
-    state.recruits.put("ann", trainee(0, 3))
+    state.recruits.put("ann", recruit_with([confirmed(0)], 3))
   })
+}
+
+const new_visit_rule =
+  "a new visit is past and confirmed, or to come and booked on its step's terms"
+
+fn broken_by_hiring_with(visits: [Visit]) -> Text {
+  broken_by("cy", state => state.recruits.put("cy", recruit_with(visits, none)))
+}
+
+test "a new appointment has each of its step's terms" {
+  right = Visit.booked("training", training, 3)
+  wrong = each(
+    Visit { ..right, needs: ["training"] },
+    Visit { ..right, passport: :shown },
+    Visit { ..right, ready_on: 4 },
+    Visit { ..right, valid_until: 9 },
+  )
+
+  expect broken_by_hiring_with([confirmed(0), right]) == ""
+  expect broken_by_hiring_with([confirmed(0), wrong]) == new_visit_rule
+}
+
+test "an appointment that's still to come isn't confirmed, and none is booked for today" {
+  expect broken_by_hiring_with([confirmed(0)]) == ""
+  expect broken_by_hiring_with([confirmed(1)]) == new_visit_rule
+  expect broken_by("ann", state => state.recruits.put("ann", recruit_with([confirmed(1)], 3)))
+    == new_visit_rule
+  expect new_visit_rule == broken_by("di", state => {
+    state.slots.put(("training", -1), 1)
+    state.recruits.put("di", trainee(-1, 3))
+  })
+}
+
+test "editing a step changes every upcoming appointment, and no past one" {
+  slower = Step { result_days: 1, valid_days: 9 }
+  forgotten = each("", "bo", "ed")
+  broken = broken_by(none, state => {
+    state.steps.put("training", slower)
+    for (id, on) in [("ann", 1), ("bo", 2), ("ed", 6)] {
+      if id == forgotten { continue }
+      state.recruits.put(id, recruit_with([Visit.booked("training", slower, on)], none))
+    }
+  })
+
+  expect broken
+    == if forgotten == "" { "" } else { "editing a step changes its upcoming appointments" }
 }
