@@ -133,8 +133,19 @@ fn Desk.correct_and_rebook(edit self, id: RecruitId, take visits: List<Visit>) {
   claim keeps_departures(old @recruits, @recruits, except: id)
 
   booked = @recruits[id].upcoming(@today)
-  @correct_visits(id, visits)
+  @correct_visits(id, without_early_renewals(visits, @today))
   @rebook_keeping(id, booked)
+}
+
+// Nobody applies again for a result that they're still waiting for.
+fn without_early_renewals(take visits: List<Visit>, today: Day) -> List<Visit> {
+  all = copy visits
+  visits.retain(visit => {
+    not visit.is_upcoming(today)
+      or not all.any(other => other.step == visit.step and other.on < visit.on < other.ready_on)
+  })
+
+  visits
 }
 
 // Replaces a recruit's visits, and cancels whatever no longer works.

@@ -96,6 +96,8 @@ fn expect_workable(recruit: Recruit, today: Day) {
     documents += visit.needs
     if visit.is_confirmed { continue }
     expect visit.on >= recruit.available_from
+    expect visit.on <= today
+      or not visits.any(other => other.step == visit.step and other.on < visit.on < other.ready_on)
     expect visit.needs.all(need => has_in_hand(visits, need, visit.on))
   }
 

@@ -306,6 +306,18 @@ test "a document that a recruit brings is used, and renewed if it won't last" wi
   })
 }
 
+test "a renewal is put off while the result before it is still awaited" with scenarios {
+  with_server(() => {
+    define("photo", `{"result_days":1,"valid_days":3}`)
+    define("check", `{"result_days":8}`)
+    for step in ["photo", "check"] { open(step, every_day()) }
+    ann = path_of(hire_with(["photo", "check"], [document("photo", march(1))]))
+    expect plan_of(ann) == "photo 1, check 2, photo 7 => 10"
+    _ = report(ann, "photo", 1, ready_on: 8)
+    expect plan_of(ann) == "photo 1, check 2, photo 8 => 10"
+  })
+}
+
 test "a recruit may come with their passport at one embassy, but not two" with scenarios {
   with_server(() => {
     set_up_visas()
