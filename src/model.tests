@@ -88,6 +88,32 @@ pub fn World.earliest(self) -> Day? {
   @choices().filter_map(booked => @departure_with(booked)).min()
 }
 
+// The same world, but what's booked for these steps never expires.
+pub fn World.with_lasting(self, ids: [StepId]) -> World {
+  var world = copy self
+  for id in ids { world.catalog[id].valid_days = none }
+
+  world
+}
+
+// The same world, but the recruit has these documents for good.
+pub fn World.with_documents(self, ids: [StepId]) -> World {
+  var world = copy self
+  for id in ids {
+    world.history.push(held(id, Step { result_days: 0 }, on: -9, ready_on: -9, valid_until: 99))
+    world.open[id] = []
+  }
+
+  world
+}
+
+pub fn subsets(ids: [StepId]) -> List<List<StepId>> {
+  var found: List<List<StepId>> = [[]]
+  for id in ids { found += found.map(subset => subset + [id]) }
+
+  found
+}
+
 pub fn random_world(edit rng: random.Rng) -> World {
   var world = World { available_from: rng.below(4) }, passport_away = false
   for id in [StepId("a"), "b", "c", "d"] {

@@ -85,21 +85,36 @@ fn Planner.diagnose(self, edit effort: Effort) -> Obstacle {
   var lasting = copy self
   for edit task in lasting.tasks { task.step.valid_days = none }
 
-  match lasting.search(@earliest_departure, days.last_day, edit effort) {
-    :no_place(id) => :no_place(id)
-    :gave_up => :search_limit
+  var plan = match lasting.search(@earliest_departure, days.last_day, edit effort) {
+    :found(found) => found
+    :no_place(id) => return :no_place(id)
+    :gave_up => return :search_limit
     :too_late => panic("a search with no deadline can't miss it")
-    :found(plan) => {
-      for visit in plan.visits {
-        step = @tasks[@position(visit.step) else panic("a visit has a task")].step
-        if not Visit.booked(visit.step, step, visit.on).is_valid_on(plan.departure) {
-          return :would_expire(visit.step)
-        }
-      }
+  }
 
-      panic("the search missed a plan in which nothing expires")
+  // A document that expires in this plan might last if it were booked later. So give them their
+  // expiry back one at a time, and blame the one that leaves no plan.
+  limit = effort.spent + search_budget
+  loop {
+    at = @first_to_expire(plan) else panic("the search missed a plan in which nothing expires")
+    lasting.tasks[at].step.valid_days = @tasks[at].step.valid_days
+    if effort.spent > limit { return :would_expire(@tasks[at].id) }
+    :found(next) = lasting.search(@earliest_departure, days.last_day, edit effort)
+      else return :would_expire(@tasks[at].id)
+    plan = next
+  }
+}
+
+// Returns the first task whose document wouldn't last until the plan's departure.
+fn Planner.first_to_expire(self, plan: Plan) -> Size? {
+  for visit in plan.visits {
+    at = @position(visit.step) else panic("a visit has a task")
+    if not Visit.booked(visit.step, @tasks[at].step, visit.on).is_valid_on(plan.departure) {
+      return at
     }
   }
+
+  none
 }
 
 fn Planner.position(self, id: StepId) -> Size? { @tasks.find_where(task => task.id == id) }

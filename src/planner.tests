@@ -1,5 +1,5 @@
 import random
-import ./model { World, held, random_world }
+import ./model { World, held, random_world, subsets }
 import ./schedule { Schedule }
 import ./steps { Step }
 
@@ -26,6 +26,13 @@ test "the obstacle is a document that can't last, or a step with no place" {
   var closed = visa_world(10)
   closed.open["visa"] = [1]
   expect closed.plan() fails :no_place("visa")
+}
+
+test "a document that would last if it were booked later isn't blamed for another's expiry" {
+  var world = visa_world(10)
+  world.add("photo", Step { result_days: 0, valid_days: 5 }, [1, 15])
+  world.requires.insert(0, "photo")
+  expect world.plan() fails :would_expire("medical")
 }
 
 test "a recruit can need 40 steps, and no more" {
@@ -88,4 +95,51 @@ test "the planner finds a plan whenever there is one, and none departs earlier" 
   }
 
   expect 1_000 < planned < 2_900  // Both outcomes are well covered.
+}
+
+// Several documents may be too short-lived, so the one that's blamed has to make the difference
+// once some of the others last.
+fn World.is_stopped_by_expiry_of(self, id: StepId) -> Bool {
+  subsets(@catalog.keys()).any(others => {
+    @with_lasting(others).earliest() is none and @with_lasting(others + [id]).earliest() is not none
+  })
+}
+
+// In the same way, more places for the step that's blamed have to make the difference once the
+// recruit has some of the other documents.
+fn World.is_stopped_by_places_of(self, id: StepId) -> Bool {
+  var wanted = @requires + @history.flat_map(visit => visit.needs)
+  for each in @catalog.keys().reversed() {
+    if wanted.has(each) { wanted += @catalog[each].needs }
+  }
+
+  wanted.has(id) and subsets(@catalog.keys()).any(others => {
+    var world = @with_lasting(@catalog.keys()).with_documents(others)
+    world.requires.push(id)
+    if world.earliest() is not none { return false }
+    world.open[id] = List.filled_by(20, i => Day(i + 1))
+    world.earliest() is not none
+  })
+}
+
+test "the obstacle that's named is one that really stops the plan" {
+  set_time_limit(2m)
+  var rng = random.new(2), expiring = 0, short_of_places = 0
+  for _ in 0..3_000 {
+    world = random_world(edit rng)
+    _ = world.plan() catch obstacle {
+      if obstacle is :would_expire(id) {
+        expect world.is_stopped_by_expiry_of(id)
+        expiring += 1
+      } else if obstacle is :no_place(id) {
+        expect world.with_lasting(world.catalog.keys()).earliest() is none
+        expect world.is_stopped_by_places_of(id)
+        short_of_places += 1
+      }
+
+      continue
+    }
+  }
+
+  expect expiring > 200 and short_of_places > 100
 }
