@@ -8,23 +8,47 @@ import ./visits { Visit }
 pub data Link { step: StepId, waiting_days: Int, result_days: Int }
 
 // Returns the chain in order, without what's done. It's empty if the departure waits for no result.
-// `has_place` says whether a step has a free place from one day up to, but not on, another.
-pub fn of(recruit: Recruit, today: Day, has_place: fn(StepId, Day, Day) -> Bool) -> List<Link> {
-  visits = recruit.schedule.visits
+// `first_place` finds a step's first free place from one day up to, but not on, another.
+pub fn of(recruit: Recruit, today: Day, first_place: fn(StepId, Day, Day) -> Day?) -> List<Link> {
+  departure = recruit.schedule.departure else return []
   start = max(days.first_bookable(today), recruit.available_from)
+
+  // A visit may be late only so that its document lasts. If the departure would be the same with
+  // every visit as early as it could be, then those early days are what explain it.
+  var visits = brought_forward(recruit.schedule.visits, today, start, first_place)
+  if not visits.any(each => each.ready_on == departure) { visits = recruit.schedule.visits }
+
   var chain = List<Link>()
-  var visit = visits.first_where(last => last.ready_on == recruit.schedule.departure) else return []
+  var visit = visits.first_where(last => last.ready_on == departure) else return []
   if visit.ready_on <= today { return [] }
   while visit.is_upcoming(today) {
     // What it comes after is only to blame if that rules out an earlier place.
-    awaited = last_awaited(visits, visit) else break
-    if not has_place(visit.step, start, awaited.ready_on) { break }
-    chain.push(link(visit, awaited.ready_on))
-    visit = awaited
+    wait = last_wait(visits, visit) else break
+    if first_place(visit.step, start, wait.until) is none { break }
+    chain.push(link(visit, wait.after.ready_on))
+    visit = wait.after
   }
 
   chain.push(link(visit, if visit.is_upcoming(today) { start } else { visit.on }))
   chain.reversed()
+}
+
+// Moves each upcoming visit to the first place after what it waits for, as if it couldn't expire.
+fn brought_forward(
+  take visits: List<Visit>,
+  today: Day,
+  start: Day,
+  first_place: fn(StepId, Day, Day) -> Day?,
+) -> List<Visit> {
+  for at in 0..visits.size {
+    visit = visits[at]
+    if not visit.is_upcoming(today) { continue }
+    from = max(start, last_wait(visits, visit)?.until else start)
+    on = first_place(visit.step, from, visit.on) else continue
+    visits[at] = Visit { ..copy visit, on, ready_on: on + (visit.ready_on - visit.on) }
+  }
+
+  visits
 }
 
 fn link(visit: Visit, could_start: Day) -> Link {
@@ -35,18 +59,31 @@ fn link(visit: Visit, could_start: Day) -> Link {
   }
 }
 
-// Returns the last to be ready of the visits that give this one a document or the passport.
-fn last_awaited(visits: [Visit], visit: Visit) -> Visit? {
-  var awaited = visits.filter(other => {
-    visit.needs_passport() and other.holds_passport_on(other.on) and other.ready_on <= visit.on
-  })
+// One visit keeps another from being any earlier than `until`.
+data Wait { after: Visit, until: Day }
 
-  for need in visit.needs {
-    first_valid = visits.first_where(other => other.step == need and other.is_valid_on(visit.on))
-    awaited.push(first_valid else panic("a booked visit has what it needs"))
+// Returns the last thing that this visit waits for: a document, the passport, or the result of an
+// earlier try.
+fn last_wait(visits: [Visit], visit: Visit) -> Wait? {
+  var waits = List<Wait>()
+  for other in visits {
+    has_passport = visit.needs_passport() and other.holds_passport_on(other.on)
+    is_earlier_try = other.step == visit.step and other.on < visit.on
+    if (has_passport or is_earlier_try) and other.ready_on <= visit.on {
+      waits.push(Wait { after: other, until: other.ready_on })
+    } else if visit.passport is :kept and other.passport is :shown and other.on < visit.on {
+      // The passport can be handed in the day after it's shown, without waiting for that result.
+      waits.push(Wait { after: Visit { ..other, ready_on: other.on }, until: other.on + 1 })
+    }
   }
 
-  awaited.max_by(other => other.ready_on)
+  for need in visit.needs {
+    document = visits.first_where(other => other.step == need and other.is_valid_on(visit.on))
+      else panic("a booked visit has what it needs")
+    waits.push(Wait { after: document, until: document.ready_on })
+  }
+
+  waits.max_by(wait => wait.until)
 }
 
 // The link that takes the most days is the one that holds the departure up.

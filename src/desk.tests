@@ -106,7 +106,8 @@ fn expect_workable(recruit: Recruit, today: Day) {
   expect documents.all(document => has_in_hand(visits, document, departure))
 
   // The explanation accounts for every day until the departure.
-  chain = critical_path.of(recruit, today, (_, from, before) => from < before)
+  chain =
+    critical_path.of(recruit, today, (_, from, before) => if from < before { from } else { none })
   if chain.first() is some(first)
       and recruit.history(today).all(visit => visit.step != first.step) {
     expect max(today + 1, recruit.available_from)

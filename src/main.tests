@@ -550,6 +550,19 @@ test "a slow result isn't blamed if the next step has no earlier place anyway" w
   })
 }
 
+test "a step that's put off only so that its document lasts isn't blamed" with scenarios {
+  with_server(() => {
+    define("check", `{"result_days":4}`)
+    define("medical", `{"result_days":0,"valid_days":3}`)
+    define("visa", `{"needs":["check","medical"],"result_days":2}`)
+    for step in ["check", "medical"] { open(step, every_day()) }
+    open("visa", [3, 20])
+    ann = hire("Ann", ["visa"])
+    expect plan_of(ann) == "check 2, medical 20, visa 20 => 22"
+    expect hold_up(ann) == "visa appointment"
+  })
+}
+
 test "no step is blamed if the recruit isn't free any sooner" with scenarios {
   with_server(() => {
     define("photo", `{"result_days":0}`)

@@ -48,9 +48,15 @@ fn appointment(id: StepId, step: Step, on: Day) -> Visit {
 // True if the recruit could attend these appointments, and then leave on that day.
 pub fn World.allows(self, booked: [Visit], departure: Day) -> Bool {
   visits = @history + booked
-  if departure < @available_from or not has_all(visits, @requires, departure) { return false }
+  departure >= @available_from
+    and has_all(visits, @requires, departure)
+    and visits.all(visit => visit.ready_on <= departure and has_all(visits, visit.needs, departure))
+    and @can_attend(booked)
+}
+
+pub fn World.can_attend(self, booked: [Visit]) -> Bool {
+  visits = @history + booked
   for at, visit in visits {
-    if visit.ready_on > departure or not has_all(visits, visit.needs, departure) { return false }
     if not visit.is_confirmed and not has_all(visits, visit.needs, visit.on) { return false }
     if not uses_passport(visit) { continue }
     for other_at, other in visits {
@@ -66,7 +72,7 @@ pub fn uses_passport(visit: Visit) -> Bool {
   visit.passport is :shown or (visit.passport is :kept and visit.on < visit.ready_on)
 }
 
-fn has_all(visits: [Visit], documents: [StepId], day: Day) -> Bool {
+pub fn has_all(visits: [Visit], documents: [StepId], day: Day) -> Bool {
   documents.all(document => {
     visits.any(visit => {
       visit.step == document and visit.ready_on <= day <= (visit.valid_until else day)
@@ -74,13 +80,19 @@ fn has_all(visits: [Visit], documents: [StepId], day: Day) -> Bool {
   })
 }
 
-// Once every result is back, waiting longer can only make documents expire.
-pub fn World.departure_with(self, booked: [Visit]) -> Day? {
+// The first day on which the recruit is free, and has every result back.
+pub fn World.last_result(self, booked: [Visit]) -> Day {
   var day = max(0, @available_from)
   for visit in @history { day = max(day, visit.ready_on) }
 
   for visit in booked { day = max(day, visit.ready_on) }
 
+  day
+}
+
+// Once every result is back, waiting longer can only make documents expire.
+pub fn World.departure_with(self, booked: [Visit]) -> Day? {
+  day = @last_result(booked)
   if @allows(booked, day) { day } else { none }
 }
 

@@ -66,12 +66,12 @@ fn State.places(self, place: Place) -> Int { @slots.get(place) else 0 }
 
 pub fn State.free_places(self, place: Place) -> Int { @places(place) - @booked(place) }
 
-pub fn State.has_free_place(self, step: StepId, from: Day, before: Day) -> Bool {
+pub fn State.first_free_place(self, step: StepId, from: Day, before: Day) -> Day? {
   for row in @slots.all().under(step).from((step, from)).before((step, before)) {
-    if row.value() > @booked(row.key()) { return true }
+    if row.value() > @booked(row.key()) { return row.key().1 }
   }
 
-  false
+  none
 }
 
 // Loads the recruits who are yet to depart, for a change that isn't about any one of them.

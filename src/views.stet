@@ -45,7 +45,7 @@ pub fn recruit_view(state: State, id: RecruitId, recruit: Recruit, today: Day) -
   chain = critical_path.of(
     recruit,
     today,
-    (step, from, before) => state.has_free_place(step, from, before),
+    (step, from, before) => state.first_free_place(step, from, before),
   )
   schedule = recruit.schedule
   RecruitView {
