@@ -1,0 +1,138 @@
+// Compares trades with trying every plan for everyone, at small desks with one place a day.
+import random
+import ./desk { Desk }
+import ./model { World }
+import ./state { State }
+import ./steps { PassportUse, Step }
+
+const step_ids: List<StepId> = ["a", "b", "c"]
+
+// In half of these desks the taker has appointments already, and a few more places have opened
+// since.
+fn random_desk(edit rng: random.Rng, requires: [StepId]) -> State {
+  var state = State()
+  for at, id in step_ids {
+    passport = PassportUse.all[rng.below(3)]
+    state.steps.put(id, Step {
+      needs: step_ids[..at].filter(_ => rng.below(4) == 0),
+      result_days: rng.below(if at == 2 { 9 } else { 3 }) + if passport is :kept { 1 } else { 0 },
+      valid_days: if rng.below(2) == 0 { none } else { 5 + rng.below(12) },
+      passport,
+    })
+
+    for day in 1..=10 {
+      if rng.below(5) < 3 { state.slots.put((id, day), 1) }
+    }
+  }
+
+  var desk = state.desk(0)
+  for id in ["ann", "bo", "cy"] {
+    desk.hire(id, id, 0, step_ids.filter(_ => rng.below(4) > 0), [])
+  }
+
+  is_hired = rng.below(2) == 0
+  if is_hired { desk.hire("taker", "", 0, requires, []) }
+  _ = state.save(desk)
+  if is_hired {
+    for id in step_ids { state.slots.put((id, 1 + rng.below(10)), 1) }
+  }
+
+  state
+}
+
+fn State.world(self, requires: [StepId], taken: [Visit]) -> World {
+  var world = World { requires }
+  for (id, step) in @steps.all().to_list() {
+    days_open = List.filled_by(10, i => Day(i + 1)).filter(day => {
+      @slots.has((id, day)) and not taken.any(visit => visit.step == id and visit.on == day)
+    })
+
+    world.add(id, step, days_open)
+  }
+
+  world
+}
+
+fn collide(some_visits: [Visit], others: [Visit]) -> Bool {
+  some_visits.any(visit => others.any(other => other.step == visit.step and other.on == visit.on))
+}
+
+// True if these recruits can all be booked around what's taken, and leave on the same days.
+fn State.can_move(self, movers: [Recruit], taken: [Visit]) -> Bool {
+  mover = movers.first() else return true
+  departure = mover.schedule.departure else return false
+  world = @world(mover.schedule.requires, taken)
+  world.choices().any(visits => {
+    world.allows(visits, departure) and @can_move(movers[1..], taken + visits)
+  })
+}
+
+const no_departure: Day = 99
+
+// The taker's earliest departure if up to `most` others give up their appointments.
+fn State.earliest_by_trading(self, requires: [StepId], most: Int) -> Day {
+  everyone = @recruits.all().before("taker").values()
+  world = @world(requires, [])
+  var best = no_departure
+  for visits in world.choices() {
+    departure = world.departure_with(visits) else continue
+    if best <= departure { continue }
+    movers = everyone.filter(recruit => collide(recruit.schedule.visits, visits))
+    if movers.size > most { continue }
+    others = everyone.filter(recruit => not collide(recruit.schedule.visits, visits))
+    if @can_move(movers, visits + others.flat_map(recruit => recruit.schedule.visits)) {
+      best = departure
+    }
+  }
+
+  best
+}
+
+// Expects that everyone's new plan works by the model, and that only those in the taker's way
+// moved.
+fn State.expect_fair(self, desk: Desk) {
+  var taken = List<Visit>()
+  for id, recruit in desk.recruits {
+    (visits, departure) = (recruit.schedule.visits, recruit.schedule.departure)
+    world = @world(recruit.schedule.requires, taken)
+    expect visits.all(visit => world.open[visit.step].has(visit.on))
+    expect departure is not some(day) or world.allows(visits, day)
+    taken += visits
+    if id == "taker" { continue }
+    was = @recruits.get(id)?.schedule else panic("nobody else is new")
+    expect departure == was.departure
+    expect (visits != was.visits) == collide(was.visits, desk.recruits["taker"].schedule.visits)
+  }
+}
+
+test "appointments are taken when that saves time and costs nobody any, and not otherwise" {
+  set_time_limit(2m)
+  var rng = random.new(4), traded = 0, missed = 0
+  for _ in 0..3_000 {
+    requires = step_ids.filter(step => step == "a" or rng.below(3) == 0)
+    state = random_desk(edit rng, requires)
+    var desk = state.desk(0)
+    if desk.recruits.has("taker") {
+      desk.rebook("taker")
+    } else {
+      desk.hire("taker", "", 0, requires, [])
+    }
+
+    state.expect_fair(desk)
+
+    departure = desk.recruits["taker"].schedule.departure else no_departure
+    without_trading = state.earliest_by_trading(requires, most: 0)
+    has_traded = desk.recruits.any((id, now) => id != "taker" and state.recruits.get(id) != now)
+    expect if has_traded { departure < without_trading } else { departure == without_trading }
+    if has_traded { traded += 1 }
+
+    // The search gives a place up for good once one plan that uses it fails. So it can miss a
+    // trade, but only for a recruit who needs several steps.
+    if departure > state.earliest_by_trading(requires, most: 1) {
+      expect requires.size > 1
+      missed += 1
+    }
+  }
+
+  expect traded > 500 and missed <= 2
+}
