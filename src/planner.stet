@@ -1,6 +1,7 @@
 // Plans one recruit's appointments, given what they've done so far and the days that are open to
 // them. It only proposes: a plan counts once a Schedule has been made of it.
 import ./days { Day }
+import ./promises
 import ./search { Effort, Plan, Task }
 import ./steps { Catalog, StepId }
 import ./visits { Visit }
@@ -15,6 +16,20 @@ const preference_budget = 50_000
 pub type Obstacle = no_place(StepId) | would_expire(StepId) | too_many_steps | search_limit
 
 pub type Planner { tasks: List<Task>, earliest_departure: Day }
+  claim @tasks.all_distinct(task => task.id)
+
+pub spec fn Planner.offers(self, visit: Visit) -> Bool { search.offers(@tasks, visit) }
+
+// Every visit is on offer, and no step is booked twice.
+pub spec fn Planner.can_book(self, visits: [Visit]) -> Bool {
+  (every visit in visits { @offers(visit) }) and visits.all_distinct(visit => visit.step)
+}
+
+pub spec fn Planner.offers_no_more_than(self, other: Planner) -> Bool {
+  every visit: Visit {
+    if @offers(visit) { other.offers(visit) }
+  }
+}
 
 // `history` is the visits that can't be moved, none of which is after `today`. `open_days` lists
 // the days after today on which a step could see this recruit, in order.
@@ -26,15 +41,29 @@ pub fn Planner.new(
   today: Day,
   open_days: fn(StepId) -> List<Day>,
 ) -> Planner {
+  claim every visit: Visit {
+    if result.offers(visit) {
+      promises.is_appointment(visit, catalog.get(visit.step), today)
+        and open_days(visit.step).has(visit.on)
+    }
+  }
+
   wanted = requires + history.flat_map(visit => visit.needs)
   order = steps.in_working_order(catalog, wanted)
-  passport_back = last_ready(history, available_from, visit => visit.passport is :kept)
+  start = max(available_from, days.first_bookable(today))
+  passport_back = last_ready(history, start, visit => visit.passport is :kept)
   var tasks = List<Task>()
-  for id in order {
+  for at, id in order {
+    invariant tasks.size == at and every i in 0..at { tasks[i].id == order[i] }
+    invariant every task in tasks {
+      catalog.get(task.id) == task.step
+        and every day in task.days { day > today and open_days(task.id).has(day) }
+    }
+
     step = catalog[id]
 
     // Nobody applies again for a result that they're still waiting for.
-    var first = last_ready(history, available_from, visit => visit.step == id)
+    var first = last_ready(history, start, visit => visit.step == id)
     if step.passport is not :not_needed { first = max(first, passport_back) }
     tasks.push(Task {
       id,
@@ -51,6 +80,8 @@ pub fn Planner.new(
 
 // Returns the day when the last of the chosen visits is ready, or `start` if that's later.
 fn last_ready(history: [Visit], start: Day, is_chosen: fn(Visit) -> Bool) -> Day {
+  claim result >= start
+
   var last = start
   for visit in history {
     if is_chosen(visit) { last = max(last, visit.ready_on) }
@@ -61,6 +92,8 @@ fn last_ready(history: [Visit], start: Day, is_chosen: fn(Visit) -> Bool) -> Day
 
 // Returns the plan with the earliest departure, or fails with the reason that there's none.
 pub fn Planner.earliest(self, edit effort: Effort) -> Plan {
+  claim if succeeds { @can_book(result.visits) }
+
   if @tasks.size > max_steps_each { fail Obstacle.too_many_steps }
   match @search(@earliest_departure, days.last_day, edit effort) {
     :found(plan) => plan
@@ -71,6 +104,8 @@ pub fn Planner.earliest(self, edit effort: Effort) -> Plan {
 
 // Returns the plan with the earliest departure in that range, if it finds one.
 pub fn Planner.between(self, from: Day, latest: Day, edit effort: Effort) -> Plan? {
+  claim if result is some(plan) { @can_book(plan.visits) }
+
   :found(plan) = @search(max(from, @earliest_departure), latest, edit effort) else return none
   plan
 }
@@ -128,6 +163,9 @@ pub fn Planner.prefer(
   preferred: [Day],
   edit effort: Effort,
 ) {
+  claim @offers_no_more_than(old self)
+  claim plan.visits == (old plan).visits or (old self).can_book(plan.visits)
+
   at = @position(id) else return
   effort.spent += preferred.size
   open = @tasks[at].days
@@ -142,7 +180,14 @@ pub fn Planner.prefer(
 
 // Changes `plan` to keep as many of these appointments as it can, the soonest first.
 pub fn Planner.keep(edit self, edit plan: Plan, booked: [Visit], edit effort: Effort) {
-  for visit in booked { @prefer(edit plan, visit.step, [visit.on], edit effort) }
+  claim plan.visits == (old plan).visits or (old self).can_book(plan.visits)
+
+  for visit in booked {
+    invariant @offers_no_more_than(old self)
+    invariant plan.visits == (old plan).visits or (old self).can_book(plan.visits)
+
+    @prefer(edit plan, visit.step, [visit.on], edit effort)
+  }
 
   // If the first search ran out of budget, these may have come upon a quicker plan than it did.
   plan.departure = last_ready(plan.visits, @earliest_departure, _ => true)

@@ -37,8 +37,12 @@ pub fn has_terms(visit: Visit, step: Step?) -> Bool {
     and visit.passport == terms.passport
 }
 
-// A new visit is either a confirmed fact about today or before, or an appointment that's still to
-// come, isn't confirmed, and has its step's terms.
+// The visit is still to come, isn't confirmed, and has its step's terms.
+pub fn is_appointment(visit: Visit, step: Step?, today: Day) -> Bool {
+  visit.on > today and not visit.is_confirmed and has_terms(visit, step)
+}
+
+// A new visit is either that, or a confirmed fact about today or before.
 pub fn may_be_added(visit: Visit, step: Step?, today: Day) -> Bool {
-  if visit.is_confirmed { visit.on <= today } else { visit.on > today and has_terms(visit, step) }
+  is_appointment(visit, step, today) or (visit.is_confirmed and visit.on <= today)
 }

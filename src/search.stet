@@ -4,6 +4,7 @@
 // everything as early as possible, and pushes until nothing moves. That leaves one kind of choice:
 // when two steps want the passport at once, it tries each of them first.
 import ./days { Day }
+import ./promises
 import ./steps { Step, StepId }
 import ./visits { Visit }
 
@@ -21,6 +22,18 @@ pub data Task {
 pub data Plan { visits: List<Visit>, departure: Day }
 
 pub type Outcome = found(Plan) | no_place(StepId) | too_late | gave_up
+
+// The visit is an appointment for one of these tasks, on one of its days and on its terms.
+pub spec fn offers(tasks: [Task], visit: Visit) -> Bool {
+  not visit.is_confirmed and any task in tasks {
+    task.id == visit.step and task.days.has(visit.on) and promises.has_terms(visit, task.step)
+  }
+}
+
+pub spec fn can_book(tasks: [Task], visits: [Visit]) -> Bool {
+  (every visit in visits { offers(tasks, visit) })
+    and if tasks.all_distinct(task => task.id) { visits.all_distinct(visit => visit.step) }
+}
 
 // A count of the search's work. It limits a search in place of a clock, so that results repeat.
 pub data Effort { spent: Int = 0 }
@@ -45,12 +58,16 @@ pub fn earliest_plan(
   budget: Int,
   edit effort: Effort,
 ) -> Outcome {
+  claim if result is :found(plan) { can_book(tasks, plan.visits) }
+
   limit = effort.spent + budget
   var outcome = Outcome.too_late, deadline: Int = latest
   var drafts: List<Draft> = [
     Draft { days: List.filled(tasks.size, days.first_day), departure: earliest },
   ]
   while drafts.pop() is some(next) {
+    invariant if outcome is :found(plan) { can_book(tasks, plan.visits) }
+
     var draft = next
     match draft.push_until_settled(tasks, deadline, limit, edit effort) {
       :gave_up => return if outcome is :found(_) { outcome } else { :gave_up }
@@ -76,6 +93,8 @@ fn Draft.push_until_settled(
   limit: Int,
   edit effort: Effort,
 ) -> Fit {
+  claim if result is :fits { @is_on_open_days(tasks, tasks.size) }
+
   loop {
     if @departure > deadline { return :too_late }
     if effort.spent > limit { return :gave_up }
@@ -87,6 +106,8 @@ fn Draft.push_until_settled(
     }
 
     for at, task in tasks {
+      invariant @is_on_open_days(tasks, at)
+
       if not @is_booked[at] { continue }
       @days[at] = @first_workable_day(tasks, at, edit effort) else return :no_place(at)
       @departure = max(@departure, @days[at] + task.step.result_days)
@@ -96,6 +117,13 @@ fn Draft.push_until_settled(
   }
 
   if @departure > deadline or @overruns_passport(tasks, deadline) { :too_late } else { :fits }
+}
+
+// Each booked task among the first `count` is on one of its days.
+spec fn Draft.is_on_open_days(self, tasks: [Task], count: Int) -> Bool {
+  every at in 0..min(count, tasks.size) {
+    if @is_booked.get(at) == true { @days.get(at) is some(day) and tasks[at].days.has(day) }
+  }
 }
 
 fn tasks_to_book(tasks: [Task], departure: Day) -> List<Bool> {
@@ -110,6 +138,8 @@ fn tasks_to_book(tasks: [Task], departure: Day) -> List<Bool> {
 }
 
 fn Draft.first_workable_day(self, tasks: [Task], at: Size, edit effort: Effort) -> Day? {
+  claim if result is some(day) { tasks[at].days.has(day) }
+
   task = tasks[at]
   var from: Int = @days[at]
   if task.step.valid_days is some(valid_days) {
@@ -193,8 +223,16 @@ fn Draft.with_order(self, first: Size, second: Size) -> Draft {
 }
 
 fn Draft.plan(self, tasks: [Task]) -> Plan {
+  claim if @is_on_open_days(tasks, tasks.size) { can_book(tasks, result.visits) }
+
   var visits = List<Visit>()
   for at, task in tasks {
+    invariant every visit in visits {
+      any earlier in 0..at { tasks[earlier].id == visit.step }
+    }
+
+    invariant if @is_on_open_days(tasks, tasks.size) { can_book(tasks, visits) }
+
     if @is_booked[at] { visits.push(Visit.booked(task.id, task.step, @days[at])) }
   }
 

@@ -39,20 +39,48 @@ pub type Catalog = Map<StepId, Step>
 
 // Returns `wanted` and all that they need, once each, with every step after its needs.
 pub fn in_working_order(catalog: Catalog, wanted: [StepId]) -> List<StepId> {
+  claim result.all_distinct(id => id)
+
   var seen = Set<StepId>(), order = List<StepId>()
-  for id in wanted { add_after_needs(catalog, id, edit seen, edit order) }
+  for id in wanted {
+    invariant order.all_distinct(each => each) and every each in order { seen.has(each) }
+
+    add_after_needs(catalog, id, edit seen, edit order)
+  }
 
   order
 }
 
 fn add_after_needs(catalog: Catalog, id: StepId, edit seen: Set<StepId>, edit order: List<StepId>) {
+  claim adds_only_unseen(old seen, old order, seen, order)
+
   if seen.has(id) { return }
   seen.add(id)
 
   // allow(may-not-terminate): each step is seen once, and there are at most `max_steps`.
-  for need in catalog[id].needs { add_after_needs(catalog, need, edit seen, edit order) }
+  for need in catalog[id].needs {
+    invariant adds_only_unseen(old seen, old order, seen, order)
+    invariant seen.has(id) and ((old order).has(id) or not order.has(id))
+
+    add_after_needs(catalog, need, edit seen, edit order)
+  }
 
   order.push(id)
+}
+
+spec fn adds_only_unseen(
+  seen_before: Set<StepId>,
+  before: [StepId],
+  seen: Set<StepId>,
+  order: [StepId],
+) -> Bool {
+  (every id: StepId {
+    if seen_before.has(id) { seen.has(id) }
+  })
+    and (every id in order { before.has(id) or (seen.has(id) and not seen_before.has(id)) })
+    and if before.all_distinct(id => id) and every id in before { seen_before.has(id) } {
+      order.all_distinct(id => id)
+    }
 }
 
 // Fails with 400, naming the request's `field`, unless all of these steps are defined.
