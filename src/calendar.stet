@@ -1,10 +1,22 @@
 // The places that are still free, from tomorrow on.
 import ./days { Day }
+import ./promises { places_used }
 import ./steps { StepId }
 import ./visits { Place, Visit }
 
 // A count is below zero while a day is overbooked, which a change has to mend before it's saved.
 pub type Calendar { pub readonly today: Day, free: Map<StepId, Map<Day, Int>> = Map() }
+
+// No day is overbooked that wasn't in `earlier`, and none is overbooked by more.
+pub spec fn Calendar.is_no_worse_than(self, earlier: Calendar) -> Bool {
+  every place: Place { @free_places(place) >= min(0, earlier.free_places(place)) }
+}
+
+pub spec fn Calendar.has_room_for(self, visits: [Visit]) -> Bool {
+  every place: Place {
+    places_used(visits, place, @today) <= max(0, @free_places(place))
+  }
+}
 
 pub fn Calendar.new(today: Day) -> Calendar { Calendar { today } }
 
@@ -12,18 +24,41 @@ pub fn Calendar.new(today: Day) -> Calendar { Calendar { today } }
 pub fn Calendar.open(edit self, step: StepId, day: Day, places: Int) { @add(step, day, places) }
 
 pub fn Calendar.book(edit self, visits: [Visit]) {
-  for visit in visits {
+  claim every place: Place {
+    @free_places(place) == (old self).free_places(place) - places_used(visits, place, @today)
+  }
+
+  for at, visit in visits {
+    invariant every place: Place {
+      @free_places(place)
+        == (old self).free_places(place) - places_used(visits[..at], place, @today)
+    }
+
     if visit.is_upcoming(@today) { @add(visit.step, visit.on, -1) }
   }
 }
 
 pub fn Calendar.release(edit self, visits: [Visit]) {
-  for visit in visits {
+  claim every place: Place {
+    @free_places(place) == (old self).free_places(place) + places_used(visits, place, @today)
+  }
+
+  for at, visit in visits {
+    invariant every place: Place {
+      @free_places(place)
+        == (old self).free_places(place) + places_used(visits[..at], place, @today)
+    }
+
     if visit.is_upcoming(@today) { @add(visit.step, visit.on, 1) }
   }
 }
 
 fn Calendar.add(edit self, step: StepId, day: Day, places: Int) {
+  claim every place: Place {
+    @free_places(place)
+      == (old self).free_places(place) + if place == (step, day) { places } else { 0 }
+  }
+
   @free.get_or_insert(step, Map()).get_or_insert(day, 0) += places
 }
 
@@ -31,6 +66,26 @@ pub fn Calendar.free_places(self, place: Place) -> Int { @free.get(place.0)?.get
 
 // In order of day.
 pub fn Calendar.free_days(self, step: StepId) -> List<Day> {
+  claim every day in result { @free_places((step, day)) > 0 }
+
   counts = @free.get(step) else return []
   counts.filter_map((day, count) => if count > 0 { day } else { none })
+}
+
+// One visit to each step fits, if each is on a day that has a free place.
+pub proof fn free_days_have_room(calendar: Calendar, visits: [Visit]) {
+  require visits.all_distinct(visit => visit.step)
+  require every visit in visits { calendar.free_places((visit.step, visit.on)) > 0 }
+  claim calendar.has_room_for(visits)
+
+  prove every place: Place { places_used(visits, place, calendar.today) <= 1 } by {
+    used_once(visits, place, calendar.today)
+  }
+}
+
+proof fn used_once(visits: [Visit], place: Place, today: Day) {
+  require visits.all_distinct(visit => visit.step)
+  claim places_used(visits, place, today) <= 1
+
+  if visits.size > 0 { used_once(visits[..visits.size - 1], place, today) }
 }

@@ -1,9 +1,9 @@
 // What a change may do to a recruit. The rules on saved data and the claims are both put in these
 // terms. The booking code calls none of them, and they call none of it, so a slip can't be in both.
 import ./days { Day }
-import ./recruits { Recruit }
-import ./steps { Step }
-import ./visits { Visit }
+import ./recruits { Recruit, RecruitId }
+import ./steps { Catalog, Step }
+import ./visits { Place, Visit }
 
 pub fn keeps_departure(was: Recruit, now: Recruit) -> Bool {
   was.schedule.departure is none or now.schedule.departure == was.schedule.departure
@@ -45,4 +45,19 @@ pub fn is_appointment(visit: Visit, step: Step?, today: Day) -> Bool {
 // A new visit is either that, or a confirmed fact about today or before.
 pub fn may_be_added(visit: Visit, step: Step?, today: Day) -> Bool {
   is_appointment(visit, step, today) or (visit.is_confirmed and visit.on <= today)
+}
+
+// How many of these visits take up that place, if it's still to come.
+pub spec fn places_used(visits: [Visit], place: Place, today: Day) -> Int {
+  visits.count(visit => {
+    visit.step == place.0 and visit.on == place.1 and visit.on > today and not visit.is_confirmed
+  })
+}
+
+pub spec fn are_appointments(visits: [Visit], catalog: Catalog, today: Day) -> Bool {
+  every visit in visits { is_appointment(visit, catalog.get(visit.step), today) }
+}
+
+pub spec fn visits_of(recruits: Map<RecruitId, Recruit>, id: RecruitId) -> [Visit] {
+  if recruits.get(id) is some(recruit) { recruit.schedule.visits } else { [] }
 }

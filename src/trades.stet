@@ -1,8 +1,8 @@
 // Looks for a way to get one recruit out sooner by taking appointments from others, who move to
-// free places and leave on the same day as before. It only proposes, and the Desk checks what it
-// applies.
-import ./calendar { Calendar }
+// free places and leave on the same day as before. It only proposes, and the Desk applies it.
+import ./calendar { Calendar, free_days_have_room }
 import ./days { Day }
+import ./promises { are_appointments, places_used, visits_of }
 import ./recruits { Recruit, RecruitId }
 import ./search { Effort, Plan }
 import ./steps { Catalog, StepId }
@@ -15,13 +15,50 @@ pub data Move { id: RecruitId, visits: List<Visit> }
 
 pub data Trade { plan: Plan, moves: List<Move> }
 
+// Each move is of a different recruit, who isn't the taker and has a departure.
+pub spec fn are_allowed(
+  moves: [Move],
+  catalog: Catalog,
+  recruits: Map<RecruitId, Recruit>,
+  taker_id: RecruitId,
+  today: Day,
+) -> Bool {
+  moves.all_distinct(move => move.id) and every move in moves {
+    may_be_asked(recruits, move.id, taker_id) and are_appointments(move.visits, catalog, today)
+  }
+}
+
+spec fn may_be_asked(
+  recruits: Map<RecruitId, Recruit>,
+  id: RecruitId,
+  taker_id: RecruitId,
+) -> Bool {
+  id != taker_id and recruits.get(id) is some(recruit) and recruit.schedule.departure is not none
+}
+
+// How many more of a day's places are used after these moves.
+pub spec fn net_use(
+  moves: [Move],
+  recruits: Map<RecruitId, Recruit>,
+  place: Place,
+  today: Day,
+) -> Int {
+  moves.sum(move => {
+    places_used(move.visits, place, today) - places_used(visits_of(recruits, move.id), place, today)
+  })
+}
+
 // `holders` has the full places that may be worth asking for, and who has each.
 type Market {
   catalog: read Catalog,
   recruits: read Map<RecruitId, Recruit>,
   calendar: Calendar,
+  taker_id: RecruitId,
   holders: Map<Place, List<RecruitId>> = Map(),
 }
+  claim every _, ids in @holders {
+    every id in ids { may_be_asked(@recruits, id, @taker_id) }
+  }
 
 // Returns the earliest trade that it finds for the taker to leave by `latest`. It keeps as many of
 // their `booked` appointments as it can.
@@ -34,14 +71,36 @@ pub fn find(
   latest: Day,
   edit effort: Effort,
 ) -> Trade? {
+  claim if result is some(trade) {
+    are_appointments(trade.plan.visits, catalog, calendar.today)
+      and are_allowed(trade.moves, catalog, recruits, taker_id, calendar.today)
+  }
+
+  // Once everyone has moved, it overbooks no day.
+  claim if result is some(trade) {
+    every place: Place {
+      calendar.free_places(place)
+          + places_used(visits_of(recruits, taker_id), place, calendar.today)
+          - places_used(trade.plan.visits, place, calendar.today)
+          - net_use(trade.moves, recruits, place, calendar.today)
+        >= min(0, calendar.free_places(place))
+    }
+  }
+
   taker = recruits[taker_id]
-  var market = Market { catalog, recruits, calendar }
+  var market = Market { catalog, recruits, calendar, taker_id }
   market.calendar.release(taker.schedule.visits)
-  market.find_holders(taker_id, latest)
+  market.find_holders(latest)
 
   // Each round plans as if every holder would move, and then gives up a place where none can.
   limit = effort.spent + trade_budget
   while not market.holders.is_empty() and effort.spent < limit {
+    invariant market.calendar.today == calendar.today
+    invariant every place: Place {
+      market.calendar.free_places(place)
+        == calendar.free_places(place) + places_used(taker.schedule.visits, place, calendar.today)
+    }
+
     plan = try market.hopeful_plan(taker, booked, latest, edit effort)
     match market.make_room(plan.visits, limit, edit effort) {
       :made(moves) => return Trade { plan, moves }
@@ -54,10 +113,10 @@ pub fn find(
 
 // A holder is only worth asking if their step has a free place that's early enough for them. One
 // who has no departure is never asked, since nothing could show that they lose no time.
-fn Market.find_holders(edit self, taker_id: RecruitId, latest: Day) {
+fn Market.find_holders(edit self, latest: Day) {
   var first_free = Map<StepId, Day?>()
   for id, recruit in @recruits {
-    if id == taker_id { continue }
+    if id == @taker_id { continue }
     departure = recruit.schedule.departure else continue
     for visit in recruit.schedule.visits {
       if not visit.is_upcoming(@calendar.today) or visit.ready_on > latest { continue }
@@ -78,6 +137,8 @@ fn Market.hopeful_plan(
   latest: Day,
   edit effort: Effort,
 ) -> Plan? {
+  claim if result is some(plan) { are_appointments(plan.visits, @catalog, @calendar.today) }
+
   var held = Map<StepId, List<Day>>()
   for (step, day), _ in @holders { held.get_or_insert(step, []).push(day) }
 
@@ -88,7 +149,10 @@ fn Market.hopeful_plan(
   })
 
   var plan = try planner.between(@calendar.today, latest, edit effort)
+  spec first_planner = planner
   for step, _ in held {
+    invariant planner.offers_no_more_than(first_planner) and first_planner.can_book(plan.visits)
+
     planner.prefer(edit plan, step, @calendar.free_days(step), edit effort)
   }
 
@@ -101,30 +165,79 @@ type Room = made(List<Move>) | stuck(Place)
 // Books the visits, and moves one holder out of each place that this overbooks. If it gets stuck,
 // it leaves the calendar as it was.
 fn Market.make_room(edit self, visits: [Visit], limit: Int, edit effort: Effort) -> Room {
+  claim @calendar.today == old @calendar.today
+  claim match result {
+    :made(moves) => @has_made(old self, visits, moves) and @calendar.is_no_worse_than(old @calendar)
+    :stuck(_) => @has_made(old self, [], [])
+  }
+
   @calendar.book(visits)
   var moves = List<Move>()
-  for visit in visits {
-    if @calendar.free_places(visit.place()) >= 0 { continue }
-    move = @move_one_from(visit.place(), limit, edit effort) else {
-      for made in moves {
-        @calendar.release(made.visits)
-        @calendar.book(@recruits[made.id].schedule.visits)
+  for at, visit in visits {
+    invariant @has_made(old self, visits, moves) and @is_short_only_for(old self, visits[at..])
+
+    while @calendar.free_places(visit.place()) < 0 {
+      invariant @has_made(old self, visits, moves) and @is_short_only_for(old self, visits[at..])
+
+      move = @move_one_from(visit.place(), moves, limit, edit effort) else {
+        for undone, made in moves {
+          invariant @has_made(old self, visits, moves[undone..])
+
+          @calendar.release(made.visits)
+          @calendar.book(@recruits[made.id].schedule.visits)
+        }
+
+        @calendar.release(visits)
+        return :stuck(visit.place())
       }
 
-      @calendar.release(visits)
-      return :stuck(visit.place())
+      moves.push(move)
     }
-
-    moves.push(move)
   }
 
   :made(moves)
 }
 
-// Nobody is moved twice, since a move leaves every overbooked place that its recruit had.
-fn Market.move_one_from(edit self, place: Place, limit: Int, edit effort: Effort) -> Move? {
+// This is the `earlier` market with these visits booked and these moves made.
+spec fn Market.has_made(self, earlier: Market, visits: [Visit], moves: [Move]) -> Bool {
+  today = earlier.calendar.today
+  @calendar.today == today
+    and are_allowed(moves, earlier.catalog, earlier.recruits, earlier.taker_id, today)
+    and every place: Place {
+      @calendar.free_places(place)
+        == earlier.calendar.free_places(place)
+          - places_used(visits, place, today)
+          - net_use(moves, earlier.recruits, place, today)
+    }
+}
+
+spec fn Market.is_short_only_for(self, earlier: Market, visits: [Visit]) -> Bool {
+  every place: Place {
+    @calendar.free_places(place) >= min(0, earlier.calendar.free_places(place))
+      or any visit in visits { visit.step == place.0 and visit.on == place.1 }
+  }
+}
+
+// Moves a holder who isn't among those that have `moved`, if one can go to free places.
+fn Market.move_one_from(
+  edit self,
+  place: Place,
+  moved: [Move],
+  limit: Int,
+  edit effort: Effort,
+) -> Move? {
+  claim @calendar.is_no_worse_than(old @calendar)
+  claim if result is some(move) {
+    @has_made(old self, [], [move]) and every other in moved { other.id != move.id }
+  } else {
+    @has_made(old self, [], [])
+  }
+
   for id in copy @holders[place] {
+    invariant @has_made(old self, [], [])
+
     if effort.spent >= limit { break }
+    if moved.any(move => move.id == id) { continue }
     holder = @recruits[id]
     departure = holder.schedule.departure else panic("a holder has a departure")
     @calendar.release(holder.schedule.visits)
@@ -135,6 +248,7 @@ fn Market.move_one_from(edit self, place: Place, limit: Int, edit effort: Effort
     }
 
     planner.keep(edit plan, holder.upcoming(@calendar.today), edit effort)
+    proof free_days_have_room(@calendar, plan.visits)
     @calendar.book(plan.visits)
     return Move { id, visits: plan.visits }
   }
