@@ -1,13 +1,16 @@
 // Shares the places out among recruits. A Desk is a working copy of all that's still ahead, which a
 // change loads, edits and saves.
+part desk_claims
+
 import error
-import ./calendar { Calendar }
+import ./calendar { Calendar, free_days_have_room }
 import ./days { Day }
+import ./promises { are_appointments, places_booked, places_used, visits_of }
 import ./recruits { Recruit, RecruitId }
-import ./schedule { Schedule }
+import ./schedule { Schedule, is_part_of }
 import ./search { Effort, Plan }
 import ./steps { Catalog, StepId }
-import ./trades { Move }
+import ./trades { Trade }
 import ./visits { Document, Place, Visit }
 
 // The most recruits who can be yet to depart.
@@ -28,19 +31,17 @@ pub type Desk {
   effort: Effort = Effort {},
   has_new_chances: Bool = false,  // for those who are waiting, as when a place is freed
 }
+  claim @calendar.today == @today
 
-// Every recruit who had a departure is still there and has the same one, apart from `except`.
-spec fn keeps_departures(
-  before: Map<RecruitId, Recruit>,
-  after: Map<RecruitId, Recruit>,
-  except: RecruitId?,
-) -> Bool {
-  every id: RecruitId {
-    if except != id and before.get(id) is some(was) and was.schedule.departure is some(day) {
-      after.get(id) is some(now) and now.schedule.departure == day
-    }
-  }
-}
+  // The helpers that are left out take one step of a change, which may overbook a day for a moment.
+  claim every method except [
+    adapt,
+    adapt_to_places,
+    correct_and_rebook,
+    correct_visits,
+    book,
+    set_schedule,
+  ] { @soundly_follows(old self) }
 
 // `calendar` has each day's places, with nothing booked.
 pub fn Desk.new(
@@ -49,7 +50,21 @@ pub fn Desk.new(
   take calendar: Calendar,
   take recruits: Map<RecruitId, Recruit>,
 ) -> Desk {
-  for _, recruit in recruits { calendar.book(recruit.schedule.visits) }
+  require calendar.today == today
+  claim result.today == today and identical(result.catalog, old catalog)
+  claim identical(result.recruits, old recruits)
+  claim every place: Place { result.places(place) == (old calendar).free_places(place) }
+
+  for at in 0..recruits.size {
+    invariant calendar.today == today
+    invariant every place: Place {
+      calendar.free_places(place)
+          + recruits.values()[..at].sum(each => places_used(each.schedule.visits, place, today))
+        == (old calendar).free_places(place)
+    }
+
+    calendar.book(recruits.value_at(at).schedule.visits)
+  }
 
   Desk { today, catalog, recruits, calendar }
 }
@@ -62,7 +77,8 @@ pub fn Desk.hire(
   requires: [StepId],
   documents: [Document],
 ) {
-  claim keeps_departures(old @recruits, @recruits, except: id)
+  require not @recruits.has(id)
+  claim @spares_others(old self, except: id)
 
   if @recruits.size >= max_recruits {
     fail error.conflict("{max_recruits} recruits are yet to depart", code: "too_many_recruits")
@@ -75,7 +91,7 @@ pub fn Desk.hire(
 
 // Records documents that the recruit got elsewhere, and books only what they still need.
 pub fn Desk.add_documents(edit self, id: RecruitId, documents: [Document]) {
-  claim keeps_departures(old @recruits, @recruits, except: id)
+  claim @spares_others(old self, except: id)
 
   steps.check_known(@catalog, documents.map(document => document.step), "step")
   var visits = @recruits[id].schedule.visits
@@ -97,7 +113,7 @@ pub fn Desk.add_documents(edit self, id: RecruitId, documents: [Document]) {
 
 // Records when a visit's result really comes, and rebooks around it.
 pub fn Desk.report(edit self, id: RecruitId, place: Place, ready_on: Day, valid_until: Day?) {
-  claim keeps_departures(old @recruits, @recruits, except: id)
+  claim @spares_others(old self, except: id)
 
   at = @find_past_visit(id, place)
   var visits = @recruits[id].schedule.visits
@@ -111,7 +127,7 @@ pub fn Desk.report(edit self, id: RecruitId, place: Place, ready_on: Day, valid_
 
 // Forgets a visit that didn't happen, and books it again.
 pub fn Desk.report_missed(edit self, id: RecruitId, place: Place) {
-  claim keeps_departures(old @recruits, @recruits, except: id)
+  claim @spares_others(old self, except: id)
 
   at = @find_past_visit(id, place)
   var visits = @recruits[id].schedule.visits
@@ -130,15 +146,18 @@ fn Desk.find_past_visit(self, id: RecruitId, place: Place) -> Size {
 }
 
 fn Desk.correct_and_rebook(edit self, id: RecruitId, take visits: List<Visit>) {
-  claim keeps_departures(old @recruits, @recruits, except: id)
+  claim @spares_others(old self, except: id)
+  claim if (old self).could_have(id, old visits) { @soundly_follows(old self) }
 
   booked = @recruits[id].upcoming(@today)
-  @correct_visits(id, without_early_renewals(visits, @today))
+  @correct_visits(id, without_early_renewals(visits, @today), from: days.first_day)
   @rebook_keeping(id, booked)
 }
 
 // Nobody applies again for a result that they're still waiting for.
 fn without_early_renewals(take visits: List<Visit>, today: Day) -> List<Visit> {
+  claim is_part_of(result, old visits, days.first_day)
+
   all = copy visits
   visits.retain(visit => {
     not visit.is_upcoming(today)
@@ -149,49 +168,85 @@ fn without_early_renewals(take visits: List<Visit>, today: Day) -> List<Visit> {
 }
 
 // Replaces a recruit's visits, and cancels whatever no longer works.
-fn Desk.correct_visits(edit self, id: RecruitId, take visits: List<Visit>) {
-  claim keeps_departures(old @recruits, @recruits, except: id)
+fn Desk.correct_visits(edit self, id: RecruitId, take visits: List<Visit>, from: Day) {
+  claim @differs_only_in(old self, id)
+  claim if fails {
+    identical(self, old self)
+  } else {
+    is_part_of(visits_of(@recruits, id), old visits, from)
+  }
 
-  schedule = @recruits[id].schedule.salvage(visits)
+  schedule = @recruits[id].schedule.salvage(visits, from)
     else fail error.conflict("the passport would be in two places", code: "passport_elsewhere")
   @set_schedule(id, schedule)
 }
 
 // Books the recruit's earliest plan, taking others' appointments where that saves time.
 pub fn Desk.rebook(edit self, id: RecruitId) {
-  claim keeps_departures(old @recruits, @recruits, except: id)
+  claim @spares_others(old self, except: id)
 
   @rebook_keeping(id, @recruits[id].upcoming(@today))
 }
 
 // `booked` is the appointments that the recruit has been told of, which stay where they can.
 fn Desk.rebook_keeping(edit self, id: RecruitId, booked: [Visit]) {
-  claim keeps_departures(old @recruits, @recruits, except: id)
+  claim @spares_others(old self, except: id)
 
   @rebook_in_free_places(id, booked)
   latest = if @recruits[id].schedule.departure is some(day) { day - 1 } else { days.last_day }
   if latest < @today { return }
   trade = trades.find(@catalog, @recruits, @calendar, id, booked, latest, edit @effort) else return
-  for move in trade.moves { @move_appointments(move) }
-
-  @set_schedule(id, @recruits[id].schedule_for(trade.plan, @today))
+  @make_trade(id, trade)
 }
 
-fn Desk.move_appointments(edit self, move: Move) {
-  claim keeps_departures(old @recruits, @recruits, except: none)
+fn Desk.make_trade(edit self, id: RecruitId, trade: Trade) {
+  proved require trade.is_fair(@catalog, @recruits, @calendar, id)
+  claim @spares_others(old self, except: id)
 
-  recruit = @recruits[move.id]
-  departure = recruit.schedule.departure else panic("only a recruit with a departure is moved")
-  @set_schedule(move.id, recruit.schedule_for(Plan { visits: move.visits, departure }, @today))
+  for at, move in trade.moves {
+    invariant @is_consistent_with(old self) and @spares_others(old self, except: id)
+    invariant every other: RecruitId {
+      trade.moves[..at].any(made => made.id == other)
+        or @recruits.get(other) == (old @recruits).get(other)
+    }
+
+    invariant every place: Place {
+      @calendar.free_places(place)
+        == (old @calendar).free_places(place)
+          - trades.net_use(trade.moves[..at], old @recruits, place, @today)
+    }
+
+    departure = @recruits[move.id].schedule.departure else panic("a holder has a departure")
+    @book(move.id, Plan { visits: move.visits, departure })
+  }
+
+  @book(id, trade.plan)
+}
+
+// Replaces the recruit's upcoming appointments with the plan's.
+fn Desk.book(edit self, id: RecruitId, plan: Plan) {
+  proved require are_appointments(plan.visits, @catalog, @today)
+  claim @differs_only_in(old self, id) and @is_consistent_with(old self)
+  claim @recruits[id].schedule.departure == plan.departure
+  claim promises.keeps_past((old @recruits)[id], @recruits[id], @today)
+  claim every place: Place {
+    places_used(visits_of(@recruits, id), place, @today) == places_used(plan.visits, place, @today)
+  }
+
+  @set_schedule(id, @recruits[id].schedule_for(plan, @today))
 }
 
 // Books the recruit's earliest plan, unless what they have is as good. If there's no plan, they
 // keep the appointments that they can still attend.
 fn Desk.rebook_in_free_places(edit self, id: RecruitId, booked: [Visit]) {
-  claim keeps_departures(old @recruits, @recruits, except: id)
+  claim @differs_only_in(old self, id)
+  claim promises.keeps_past((old @recruits)[id], @recruits[id], @today)
+  claim @recruits[id].schedule == (old @recruits)[id].schedule
+    or @recruits[id].schedule.departure is not none
 
   recruit = @recruits[id]
   @calendar.release(recruit.schedule.visits)
+  spec released = @calendar
   var planner = recruit.planner(@catalog, @today, step => @calendar.free_days(step))
   @calendar.book(recruit.schedule.visits)
   var plan = planner.earliest(edit @effort) catch obstacle {
@@ -205,11 +260,12 @@ fn Desk.rebook_in_free_places(edit self, id: RecruitId, booked: [Visit]) {
   }
 
   planner.keep(edit plan, booked, edit @effort)
-  if recruit.gains_by(plan) { @set_schedule(id, recruit.schedule_for(plan, @today)) }
+  proof free_days_have_room(released, plan.visits)
+  if recruit.gains_by(plan) { @book(id, plan) }
 }
 
 pub fn Desk.withdraw(edit self, id: RecruitId) {
-  claim keeps_departures(old @recruits, @recruits, except: id)
+  claim @spares_others(old self, except: id) and not @recruits.has(id)
 
   @calendar.release(@recruits[id].schedule.visits)
   @recruits.retain((other, _) => other != id)
@@ -241,7 +297,24 @@ pub fn Desk.adapt_to_places(edit self) {
 // Call this when the desk was loaded with a step that has just been edited. Its upcoming
 // appointments take the new terms.
 pub fn Desk.adapt_to_step(edit self, step: StepId) {
-  for id in @recruits.keys() {
+  claim if succeeds {
+    every id: RecruitId {
+      @has_terms_of(step, id) and @spares_unless(old self, id, (old self).is_booked_for(step, id))
+    }
+  }
+
+  ids = @recruits.keys()
+  for at, id in ids {
+    invariant @soundly_follows(old self)
+    invariant every done in ids[..at] { @has_terms_of(step, done) }
+    invariant every other: RecruitId {
+      @spares_unless(
+        old self,
+        other,
+        ids[..at].has(other) and (old self).is_booked_for(step, other),
+      )
+    }
+
     visits = @recruits[id].schedule.visits
     if not visits.any(visit => visit.step == step and visit.is_upcoming(@today)) { continue }
     @adapt(id, visits.map(visit => {
@@ -255,8 +328,11 @@ pub fn Desk.adapt_to_step(edit self, step: StepId) {
 
 // Rebooks straight away, so that nobody else gets an appointment that this recruit could have kept.
 fn Desk.adapt(edit self, id: RecruitId, take visits: List<Visit>) {
+  claim @differs_only_in(old self, id)
+  claim if succeeds { @has_adapted(old self, id, old visits) } else { identical(self, old self) }
+
   before = @recruits[id]
-  @correct_visits(id, visits)
+  @correct_visits(id, visits, from: days.first_bookable(@today))
   has_lost_date = before.schedule.departure != @recruits[id].schedule.departure
   if has_lost_date and @effort.spent < queue_budget {
     @rebook_in_free_places(id, before.upcoming(@today))
@@ -266,11 +342,15 @@ fn Desk.adapt(edit self, id: RecruitId, take visits: List<Visit>) {
 // Tries again for the recruits who are waiting, in order of hiring, if anything has changed in
 // their favor. Those that there's no time for stay queued.
 pub fn Desk.work_through_queue(edit self, budget: Int = queue_budget) {
-  claim keeps_departures(old @recruits, @recruits, except: none)
+  claim @spares_everyone(old self)
 
   @queue_waiting()
   while @effort.spent < budget and @recruits.any((_, recruit) => recruit.is_queued(@today)) {
+    invariant @soundly_follows(old self) and @spares_everyone(old self)
+
     for id in @recruits.keys() {
+      invariant @soundly_follows(old self) and @spares_everyone(old self)
+
       if @effort.spent < budget { @take_from_queue(id) }
     }
 
@@ -280,7 +360,7 @@ pub fn Desk.work_through_queue(edit self, budget: Int = queue_budget) {
 
 // The background job's turn, which has to get this recruit out of the queue.
 pub fn Desk.work_through_queue_for(edit self, id: RecruitId) {
-  claim keeps_departures(old @recruits, @recruits, except: none)
+  claim @spares_everyone(old self)
 
   @work_through_queue()
   @take_from_queue(id)
@@ -288,22 +368,24 @@ pub fn Desk.work_through_queue_for(edit self, id: RecruitId) {
 }
 
 fn Desk.take_from_queue(edit self, id: RecruitId) {
-  claim keeps_departures(old @recruits, @recruits, except: none)
+  claim @spares_everyone(old self)
 
   if @recruits[id].is_queued(@today) { @rebook_in_free_places(id, @recruits[id].upcoming(@today)) }
 }
 
 fn Desk.queue_waiting(edit self) {
-  claim keeps_departures(old @recruits, @recruits, except: none)
+  claim @spares_everyone(old self)
 
   if not replace(edit @has_new_chances, false) { return }
   for id in @recruits.keys() {
+    invariant @soundly_follows(old self) and @spares_everyone(old self)
+
     if @recruits[id].schedule.departure is none { @recruits[id].retry_on = @today }
   }
 }
 
 fn Desk.set_schedule(edit self, id: RecruitId, take schedule: Schedule) {
-  claim keeps_departures(old @recruits, @recruits, except: id)
+  claim @differs_only_in(old self, id) and @recruits[id].schedule == old schedule
 
   edit recruit = @recruits[id]
   if recruit.upcoming(@today).any(visit => not schedule.visits.has(visit)) {

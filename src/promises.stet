@@ -61,3 +61,7 @@ pub spec fn are_appointments(visits: [Visit], catalog: Catalog, today: Day) -> B
 pub spec fn visits_of(recruits: Map<RecruitId, Recruit>, id: RecruitId) -> [Visit] {
   if recruits.get(id) is some(recruit) { recruit.schedule.visits } else { [] }
 }
+
+pub spec fn places_booked(recruits: Map<RecruitId, Recruit>, place: Place, today: Day) -> Int {
+  recruits.values().sum(recruit => places_used(recruit.schedule.visits, place, today))
+}

@@ -1,10 +1,11 @@
 // A relief worker who is being readied to fly.
 import ./days { Day }
 import ./planner { Obstacle, Planner }
+import ./promises { places_used }
 import ./schedule { Schedule }
 import ./search { Plan }
 import ./steps { Catalog, StepId }
-import ./visits { Visit }
+import ./visits { Place, Visit }
 
 pub type RecruitId = Text
 
@@ -56,6 +57,14 @@ pub fn Recruit.gains_by(self, plan: Plan) -> Bool {
 
 pub fn Recruit.schedule_for(self, plan: Plan, today: Day) -> Schedule {
   claim result.departure == plan.departure
+  claim every visit: Visit {
+    result.visits.has(visit)
+      == (plan.visits.has(visit) or (@schedule.visits.has(visit) and not visit.is_upcoming(today)))
+  }
+
+  claim every place: Place {
+    places_used(result.visits, place, today) == places_used(plan.visits, place, today)
+  }
 
   visits = (@history(today) + plan.visits).sorted_by(visit => visit.on)
   Schedule.of(@schedule.requires, visits, plan.departure)

@@ -2,8 +2,9 @@
 // for every recruit, whatever the planner or a route proposes.
 import server/store
 import ./days { Day }
+import ./promises { places_used }
 import ./steps { StepId }
-import ./visits { Visit }
+import ./visits { Place, Visit }
 
 pub type Schedule {
   pub readonly requires: List<StepId>,
@@ -87,13 +88,17 @@ pub fn Schedule.of(requires: [StepId], visits: [Visit], departure: Day?) -> Sche
 
 // Returns what's left of a schedule after its visits were edited. Appointments that can no longer
 // be attended are dropped, and so is the departure if it no longer works. Returns none if the facts
-// themselves put the passport in two places.
-pub fn Schedule.salvage(self, take visits: List<Visit>) -> Schedule? {
+// themselves put the passport in two places. Visits before the day `from` are all kept.
+pub fn Schedule.salvage(self, take visits: List<Visit>, from: Day = days.first_day) -> Schedule? {
+  claim if result is some(left) { is_part_of(left.visits, old visits, from) }
+
   // The earliest goes first, since dropping it may free the passport for the rest.
   visits.sort_by(visit => visit.on)
   var at: Size = 0
   while at < visits.size {
-    if visits[at].is_confirmed or can_attend(visits, at) {
+    invariant is_part_of(visits, old visits, from)
+
+    if visits[at].on < from or visits[at].is_confirmed or can_attend(visits, at) {
       at += 1
     } else {
       dropped = visits.remove(at)
@@ -103,6 +108,19 @@ pub fn Schedule.salvage(self, take visits: List<Visit>) -> Schedule? {
 
   still_works = @departure is some(day) and can_depart(@requires, visits, day)
   Schedule.of(@requires, visits, if still_works { @departure } else { none })
+}
+
+// `part` is some of these visits, with all that are confirmed or come before the day `from`.
+pub spec fn is_part_of(part: [Visit], visits: [Visit], from: Day) -> Bool {
+  (every visit in part { visits.has(visit) })
+    and (every visit in visits {
+      part.has(visit) or (visit.on >= from and not visit.is_confirmed)
+    })
+    and every place: Place {
+      every today: Day {
+        places_used(part, place, today) <= places_used(visits, place, today)
+      }
+    }
 }
 
 fn can_attend(visits: [Visit], at: Size) -> Bool {

@@ -15,8 +15,28 @@ pub data Move { id: RecruitId, visits: List<Visit> }
 
 pub data Trade { plan: Plan, moves: List<Move> }
 
+// It books real appointments, moves only those who may be moved, and in the end overbooks no day.
+pub spec fn Trade.is_fair(
+  self,
+  catalog: Catalog,
+  recruits: Map<RecruitId, Recruit>,
+  calendar: Calendar,
+  taker_id: RecruitId,
+) -> Bool {
+  today = calendar.today
+  are_appointments(@plan.visits, catalog, today)
+    and are_allowed(@moves, catalog, recruits, taker_id, today)
+    and every place: Place {
+      calendar.free_places(place)
+          + places_used(visits_of(recruits, taker_id), place, today)
+          - places_used(@plan.visits, place, today)
+          - net_use(@moves, recruits, place, today)
+        >= min(0, calendar.free_places(place))
+    }
+}
+
 // Each move is of a different recruit, who isn't the taker and has a departure.
-pub spec fn are_allowed(
+spec fn are_allowed(
   moves: [Move],
   catalog: Catalog,
   recruits: Map<RecruitId, Recruit>,
@@ -71,21 +91,7 @@ pub fn find(
   latest: Day,
   edit effort: Effort,
 ) -> Trade? {
-  claim if result is some(trade) {
-    are_appointments(trade.plan.visits, catalog, calendar.today)
-      and are_allowed(trade.moves, catalog, recruits, taker_id, calendar.today)
-  }
-
-  // Once everyone has moved, it overbooks no day.
-  claim if result is some(trade) {
-    every place: Place {
-      calendar.free_places(place)
-          + places_used(visits_of(recruits, taker_id), place, calendar.today)
-          - places_used(trade.plan.visits, place, calendar.today)
-          - net_use(trade.moves, recruits, place, calendar.today)
-        >= min(0, calendar.free_places(place))
-    }
-  }
+  claim if result is some(trade) { trade.is_fair(catalog, recruits, calendar, taker_id) }
 
   taker = recruits[taker_id]
   var market = Market { catalog, recruits, calendar, taker_id }

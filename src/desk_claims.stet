@@ -1,0 +1,116 @@
+// The terms of the Desk's claims. Most compare a desk with how it was `earlier` in the same change.
+part of desk
+
+// All of a day's places, free or not.
+pub spec fn Desk.places(self, place: Place) -> Int {
+  @calendar.free_places(place) + places_booked(@recruits, place, @today)
+}
+
+// What every change keeps true: it overbooks no day, and books nothing that isn't on offer.
+pub spec fn Desk.soundly_follows(self, earlier: Desk) -> Bool {
+  @is_consistent_with(earlier) and @calendar.is_no_worse_than(earlier.calendar)
+}
+
+pub spec fn Desk.is_consistent_with(self, earlier: Desk) -> Bool {
+  @has_same_offer(earlier)
+    and every id: RecruitId { earlier.may_have(id, visits_of(@recruits, id)) }
+}
+
+spec fn Desk.has_same_offer(self, earlier: Desk) -> Bool {
+  @today == earlier.today
+    and identical(@catalog, earlier.catalog)
+    and every place: Place { @places(place) == earlier.places(place) }
+}
+
+// Each of these visits is one that the recruit has, or one that may be added.
+spec fn Desk.may_have(self, id: RecruitId, visits: [Visit]) -> Bool {
+  every visit in visits {
+    visits_of(@recruits, id).has(visit)
+      or promises.may_be_added(visit, @catalog.get(visit.step), @today)
+  }
+}
+
+// As well as that, they take no place that the recruit doesn't have.
+spec fn Desk.could_have(self, id: RecruitId, visits: [Visit]) -> Bool {
+  @may_have(id, visits) and every place: Place {
+    places_used(visits, place, @today) <= places_used(visits_of(@recruits, id), place, @today)
+  }
+}
+
+// Everyone else keeps their departure and their past, and one who's waiting keeps their
+// appointments.
+pub spec fn Desk.spares_others(self, earlier: Desk, except: RecruitId) -> Bool {
+  every id: RecruitId {
+    id == except or match (earlier.recruits.get(id), @recruits.get(id)) {
+      (some(was), some(now)) => promises.keeps_departure(was, now)
+        and promises.keeps_past(was, now, @today)
+        and (was.schedule.departure is not none or now.schedule == was.schedule)
+      (was, now) => was is none and now is none
+    }
+  }
+}
+
+// The only schedules that change are of those who were waiting, and now have a departure.
+pub spec fn Desk.spares_everyone(self, earlier: Desk) -> Bool {
+  every id: RecruitId {
+    match (earlier.recruits.get(id), @recruits.get(id)) {
+      (some(was), some(now)) => now.schedule == was.schedule
+        or (was.schedule.departure is none
+          and now.schedule.departure is not none
+          and promises.keeps_past(was, now, @today))
+      (was, now) => was is none and now is none
+    }
+  }
+}
+
+// The recruit is as they were, or if they're upset, at least their past is.
+pub spec fn Desk.spares_unless(self, earlier: Desk, id: RecruitId, is_upset: Bool) -> Bool {
+  match (earlier.recruits.get(id), @recruits.get(id)) {
+    (some(was), some(now)) => now == was or (is_upset and promises.keeps_past(was, now, @today))
+    (was, now) => was is none and now is none
+  }
+}
+
+// Only this recruit has changed, and the calendar has followed them.
+spec fn Desk.differs_only_in(self, earlier: Desk, id: RecruitId) -> Bool {
+  @has_same_offer(earlier)
+    and @recruits.has(id)
+    and earlier.recruits.has(id)
+    and (every other: RecruitId {
+      other == id or @recruits.get(other) == earlier.recruits.get(other)
+    })
+    and every place: Place { @free_for(id, place) == earlier.free_for(id, place) }
+}
+
+// The places that are free, or that this recruit has.
+spec fn Desk.free_for(self, id: RecruitId, place: Place) -> Int {
+  @calendar.free_places(place) + places_used(visits_of(@recruits, id), place, @today)
+}
+
+// The recruit has the past of these visits, and otherwise only some of them or new appointments in
+// free places.
+spec fn Desk.has_adapted(self, earlier: Desk, id: RecruitId, visits: [Visit]) -> Bool {
+  now = visits_of(@recruits, id)
+  (every visit in visits { visit.on > @today or now.has(visit) })
+    and (every visit in now {
+      visits.has(visit) or promises.is_appointment(visit, @catalog.get(visit.step), @today)
+    })
+    and every place: Place {
+      @calendar.free_places(place)
+        >= min(0, earlier.free_for(id, place) - places_used(visits, place, @today))
+    }
+}
+
+pub spec fn Desk.is_booked_for(self, step: StepId, id: RecruitId) -> Bool {
+  any visit in visits_of(@recruits, id) { visit.step == step and visit.on > @today }
+}
+
+// The recruit's upcoming appointments for this step have its terms.
+pub spec fn Desk.has_terms_of(self, step: StepId, id: RecruitId) -> Bool {
+  every visit in visits_of(@recruits, id) {
+    visit.step != step
+      or visit.on <= @today
+      or visit.is_confirmed
+      or promises.has_terms(visit, @catalog.get(step))
+  }
+}
