@@ -114,3 +114,38 @@ pub spec fn Desk.has_terms_of(self, step: StepId, id: RecruitId) -> Bool {
       or promises.has_terms(visit, @catalog.get(step))
   }
 }
+
+pub spec fn Desk.is_overbooked(self, id: RecruitId) -> Bool {
+  any visit in visits_of(@recruits, id) {
+    visit.on > @today and @calendar.free_places((visit.step, visit.on)) < 0
+  }
+}
+
+spec fn total_use(lists: [List<Visit>], place: Place, today: Day) -> Int {
+  lists.sum(visits => places_used(visits, place, today))
+}
+
+// The calendar has been given back the `lost` visits, which are those of each recruit in turn, and
+// were all on overbooked days.
+spec fn Desk.has_released(self, earlier: Desk, lost: [List<Visit>]) -> Bool {
+  @today == earlier.today
+    and identical(@catalog, earlier.catalog)
+    and identical(@recruits, earlier.recruits)
+    and lost.size == @recruits.size
+    and (every place: Place {
+      @calendar.free_places(place)
+        == earlier.calendar.free_places(place) + total_use(lost, place, @today)
+    })
+    and every at, visits in lost {
+      are_among(visits, @recruits.values()[at].schedule.visits, @today)
+        and every visit in visits { earlier.calendar.free_places((visit.step, visit.on)) < 0 }
+    }
+}
+
+// The `lost` visits are still to come, and take no places but those that they did in `held`.
+spec fn are_among(lost: [Visit], held: [Visit], today: Day) -> Bool {
+  (every visit in lost { held.has(visit) and visit.on > today }) and every place: Place {
+    places_used(lost, place, today)
+      <= places_used(held.filter(visit => lost.has(visit)), place, today)
+  }
+}
