@@ -30,6 +30,8 @@ pub fn Recruit.history(self, today: Day) -> List<Visit> {
 }
 
 pub fn Recruit.steps_named(self) -> Set<StepId> {
+  claim every visit in @schedule.visits { result.has(visit.step) }
+
   var named = Set.of(@schedule.requires)
   for visit in @schedule.visits {
     named.add(visit.step)

@@ -1,11 +1,13 @@
 // The stored data, and the rules that every change to it has to pass.
+part state_claims
+
 import error
 import server/saved_state { Tx }
 import server/store
 import ./calendar { Calendar }
 import ./days { Day }
 import ./desk { Desk }
-import ./promises
+import ./promises { places_booked, places_used }
 import ./recruits { Recruit, RecruitId, Update }
 import ./visits { Place }
 import ./steps { Catalog, Step, StepId }
@@ -39,6 +41,15 @@ pub data RecruitIndexes {
 
 pub RecruitIndexes is store.Indexes<RecruitId, Recruit> {
   fn add_keys(edit self, _id: RecruitId, recruit: Recruit) {
+    claim every day: Day {
+      @departure.has(day)
+        == ((old self).departure.has(day) or day == (recruit.schedule.departure else days.last_day))
+    }
+
+    claim every step: StepId {
+      @step.has(step) == ((old self).step.has(step) or recruit.steps_named().has(step))
+    }
+
     @departure.add(recruit.schedule.departure else days.last_day)
     @queue.add(recruit.retry_on.map(day => days.date_of(day).start_of_day()))
     for step in recruit.steps_named() { @step.add(step) }
@@ -90,21 +101,96 @@ pub fn State.desk_for_new(edit self, id: RecruitId, today: Day) -> Desk {
 }
 
 fn State.load(self, today: Day, named: RecruitId?) -> Desk {
+  claim result.today == today and @is_loaded_as(result)
+  claim if named is some(id) { result.recruits.get(id) == @recruits.row(id) }
+
   catalog = @catalog()
-  var calendar = Calendar(today)
-  for step, _ in catalog {
-    for row in @slots.all().under(step).from((step, days.first_bookable(today))) {
-      calendar.open(step, row.key().1, row.value())
+  recruits = @recruits_to_load(today, named)
+  proof counts_agree(self, recruits, today)
+  Desk(today, catalog, @calendar(catalog, today), recruits)
+}
+
+// In order of hiring.
+fn State.recruits_to_load(self, today: Day, named: RecruitId?) -> Map<RecruitId, Recruit> {
+  claim @has_all(result) and @has_no_others_than(result, today)
+  claim if named is some(id) { result.get(id) == @recruits.row(id) }
+
+  var ids = @recruits.all_by(it => it.departure).from(today).keys()
+  prove every id: RecruitId {
+    if @recruits.row(id) is some(recruit)
+        and (recruit.schedule.departure else days.last_day) >= today {
+      ids.has(id)
     }
   }
 
-  var ids = @recruits.all_by(it => it.departure).from(today).keys()
   if named is some(id) { ids.push_unique(id) }
+  sorted = ids.sorted()
+  recruits = Map.of_pairs(@recruits.get_all(sorted))
+  prove every id: RecruitId {
+    recruits.get(id) == if sorted.has(id) { @recruits.row(id) } else { none }
+  }
 
-  Desk(today, catalog, calendar, Map.of_pairs(@recruits.get_all(ids.sorted())))
+  recruits
+}
+
+// The places for these steps from tomorrow on, with nothing booked.
+fn State.calendar(self, catalog: Catalog, today: Day) -> Calendar {
+  claim result.today == today
+  claim every place: Place {
+    result.free_places(place)
+      == if catalog.has(place.0) and place.1 > today { @places(place) } else { 0 }
+  }
+
+  var calendar = Calendar(today)
+  for step, _ in catalog {
+    invariant calendar.today == today
+    invariant every place: Place {
+      is_open = catalog.has(place.0) and not _rest.has(place.0) and place.1 > today
+      calendar.free_places(place) == if is_open { @places(place) } else { 0 }
+    }
+
+    @open_days(step, edit calendar)
+  }
+
+  calendar
+}
+
+fn State.open_days(self, step: StepId, edit calendar: Calendar) {
+  claim calendar.today == old calendar.today
+  claim every place: Place {
+    calendar.free_places(place) - (old calendar).free_places(place)
+      == if place.0 == step and place.1 > calendar.today { @places(place) } else { 0 }
+  }
+
+  for row in @slots.all().under(step).from((step, days.first_bookable(calendar.today))) {
+    invariant calendar.today == old calendar.today
+    invariant every place: Place {
+      is_open = place.0 == step and place.1 > calendar.today and not _rest.rows_left().has(place)
+      calendar.free_places(place) - (old calendar).free_places(place)
+        == if is_open { @places(place) } else { 0 }
+    }
+
+    invariant every place: Place {
+      _rest.rows_left().get(place) is none
+        or (place.0 == step
+          and place.1 > calendar.today
+          and _rest.rows_left().get(place) == @slots.row(place))
+    }
+
+    calendar.open(step, row.key().1, row.value())
+  }
 }
 
 pub fn State.save(edit self, desk: Desk) -> List<Update> {
+  claim identical(self, State { ..old self, recruits: @recruits })
+  claim every id: RecruitId {
+    @recruits.row(id) == (desk.recruits.get(id) else (old @recruits).row(id))
+  }
+
+  claim if (old self).has_no_others_than(desk.recruits, desk.today) {
+    @counts_as(desk.recruits, desk.today)
+  }
+
   var updates = List<Update>()
   for id, recruit in desk.recruits {
     if @recruits.read(id, saved => saved == recruit) == true { continue }
@@ -112,6 +198,7 @@ pub fn State.save(edit self, desk: Desk) -> List<Update> {
     @recruits.put(id, recruit)
   }
 
+  proof counts_agree(self, desk.recruits, desk.today)
   updates
 }
 
