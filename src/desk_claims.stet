@@ -54,10 +54,7 @@ pub spec fn Desk.spares_others(self, earlier: Desk, except: RecruitId) -> Bool {
 pub spec fn Desk.spares_everyone(self, earlier: Desk) -> Bool {
   every id: RecruitId {
     match (earlier.recruits.get(id), @recruits.get(id)) {
-      (some(was), some(now)) => now.schedule == was.schedule
-        or (was.schedule.departure is none
-          and now.schedule.departure is not none
-          and promises.keeps_past(was, now, @today))
+      (some(was), some(now)) => promises.is_same_or_booked(was, now, @today)
       (was, now) => was is none and now is none
     }
   }

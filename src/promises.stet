@@ -65,3 +65,18 @@ pub spec fn visits_of(recruits: Map<RecruitId, Recruit>, id: RecruitId) -> [Visi
 pub spec fn places_booked(recruits: Map<RecruitId, Recruit>, place: Place, today: Day) -> Int {
   recruits.values().sum(recruit => places_used(recruit.schedule.visits, place, today))
 }
+
+// The schedule is the same, unless the recruit was waiting and now has a departure.
+pub spec fn is_same_or_booked(was: Recruit, now: Recruit, today: Day) -> Bool {
+  now.schedule == was.schedule
+    or (was.schedule.departure is none
+      and now.schedule.departure is not none
+      and keeps_past(was, now, today))
+}
+
+pub proof fn past_is_kept_throughout(first: Recruit, second: Recruit, third: Recruit, today: Day) {
+  about keeps_past(first, second, today), is_same_or_booked(second, third, today)
+  claim if keeps_past(first, second, today) and is_same_or_booked(second, third, today) {
+    keeps_past(first, third, today)
+  }
+}

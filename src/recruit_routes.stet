@@ -155,8 +155,7 @@ fn plan_queued(edit state: State, edit tx: Tx, id: Str) {
 
 // Ends a request's work on the desk, and returns what it changed.
 pub fn finish(edit state: State, edit desk: Desk) -> List<ChangeView> {
-  desk.work_through_queue()
-  views.change_views(state.save(desk))
+  views.change_views(state.finish(edit desk))
 }
 
 // The recruit's own fields, and beside them what the request changed for anyone.

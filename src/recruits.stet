@@ -29,8 +29,13 @@ pub fn Recruit.history(self, today: Day) -> List<Visit> {
   @schedule.visits.filter(visit => not visit.is_upcoming(today))
 }
 
+pub spec fn Recruit.names(self, step: StepId) -> Bool {
+  @schedule.requires.has(step)
+    or any visit in @schedule.visits { visit.step == step or visit.needs.has(step) }
+}
+
 pub fn Recruit.steps_named(self) -> Set<StepId> {
-  claim every visit in @schedule.visits { result.has(visit.step) }
+  claim every step: StepId { result.has(step) == @names(step) }
 
   var named = Set.of(@schedule.requires)
   for visit in @schedule.visits {

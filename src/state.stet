@@ -47,7 +47,7 @@ pub RecruitIndexes is store.Indexes<RecruitId, Recruit> {
     }
 
     claim every step: StepId {
-      @step.has(step) == ((old self).step.has(step) or recruit.steps_named().has(step))
+      @step.has(step) == ((old self).step.has(step) or recruit.names(step))
     }
 
     @departure.add(recruit.schedule.departure else days.last_day)
@@ -67,6 +67,8 @@ pub const database = saved_state.Database<State>.new()
 pub fn State.catalog(self) -> Catalog { @steps.all().to_map() }
 
 pub fn State.is_in_use(self, step: StepId) -> Bool {
+  claim result or @is_on_no_record(step)
+
   @recruits.count_by(it => it.step, step) > 0
     or @steps.all().values().any(other => other.needs.has(step))
 }
@@ -181,6 +183,36 @@ fn State.open_days(self, step: StepId, edit calendar: Calendar) {
   }
 }
 
+// Gives those who are waiting their turn, and saves the desk.
+pub fn State.finish(edit self, edit desk: Desk) -> List<Update> {
+  claim identical(self, State { ..old self, recruits: @recruits })
+  claim if succeeds { @has_saved(old self, old desk) }
+  claim if succeeds and (old self).has_catalog_of(old desk) {
+    every id: RecruitId {
+      if (old desk.recruits).get(id) is some(was)
+          and (old self).has_true_visits((old @recruits).row(id), was, desk.today) {
+        @recruits.row(id) is some(now)
+          and @has_true_visits((old @recruits).row(id), now, desk.today)
+      }
+    }
+  }
+
+  claim if succeeds
+      and (old self).has_catalog_of(old desk)
+      and (old self).has_no_others_than(old desk.recruits, desk.today) {
+    every step: StepId {
+      if every id: RecruitId { (old desk).has_terms_of(step, id) } {
+        @has_terms_of(step, desk.today)
+      }
+    }
+  }
+
+  claim desk.today == old desk.today
+
+  desk.work_through_queue()
+  @save(desk)
+}
+
 pub fn State.save(edit self, desk: Desk) -> List<Update> {
   claim identical(self, State { ..old self, recruits: @recruits })
   claim every id: RecruitId {
@@ -230,34 +262,37 @@ pub State is saved_state.Stored {
 
     // Only new visits are tested, so that a clock that's set back can't lock a record.
     adds_true_visits = after.recruits.all_changes(before.recruits, (_, was, now) => {
-      now is not some(recruit) or recruit.schedule.visits.all(visit => {
-        (was is some(earlier) and earlier.schedule.visits.has(visit))
-          or promises.may_be_added(visit, after.steps.get(visit.step), today)
-      })
+      now is not some(recruit) or after.adds_true_visits(was, recruit, today)
     })
 
-    tx.guard_rule(
+    kept_true_visits = tx.keeps_rule(
       "a new visit is past and confirmed, or to come and booked on its step's terms",
       adds_true_visits,
     )
+    proved require kept_true_visits
 
     edits_reach_visits = after.steps.all_changes(before.steps, (id, was, now) => {
       was is none or now is none or after.all_coming_have_terms(id, today)
     })
 
-    tx.guard_rule("editing a step changes its upcoming appointments", edits_reach_visits)
+    kept_edits =
+      tx.keeps_rule("editing a step changes its upcoming appointments", edits_reach_visits)
+    proved require kept_edits
 
     subject: RecruitId? = if after.subject != before.subject { after.subject.id } else { none }
     only_subject_joins = after.recruits.all_changes(before.recruits, (id, was, now) => {
       subject == id or (was is none) == (now is none)
     })
 
-    tx.guard_rule("only the recruit that a request names is hired or removed", only_subject_joins)
+    kept_joins =
+      tx.keeps_rule("only the recruit that a request names is hired or removed", only_subject_joins)
+    proved require kept_joins
 
     keeps_past =
       all_others(before, after, subject, (was, now) => { promises.keeps_past(was, now, today) })
 
-    tx.guard_rule("nobody else's visits of today or before are changed", keeps_past)
+    kept_past = tx.keeps_rule("nobody else's visits of today or before are changed", keeps_past)
+    proved require kept_past
 
     keeps_departures = all_others(before, after, subject, (was, now) => {
       promises.keeps_departure(was, now) or loses_offer(before, after, was, today)
@@ -274,10 +309,29 @@ pub State is saved_state.Stored {
       "appointments are taken only for a named recruit, and never from one who's waiting",
       keeps_appointments,
     )
+
+    // These rest on no day being overbooked before the change, which holds of a new server and is
+    // kept by every change. Only tests skip the proof (package.stet).
+    if not tx.skips_proof {
+      proved require if before.is_valid(today) { after.is_valid(today) }
+      proved require if before.is_valid(today) { keeps_departures }
+      proved require if before.is_valid(today) { keeps_appointments }
+    }
   }
 }
 
+fn State.adds_true_visits(self, was: Recruit?, now: Recruit, today: Day) -> Bool {
+  claim result == @has_true_visits(was, now, today)
+
+  now.schedule.visits.all(visit => {
+    (was is some(earlier) and earlier.schedule.visits.has(visit))
+      or promises.may_be_added(visit, @steps.get(visit.step), today)
+  })
+}
+
 fn State.all_coming_have_terms(self, id: StepId, today: Day) -> Bool {
+  claim if @has_terms_of(id, today) { result }
+
   step = @steps.get(id)
   for recruit_id in @recruits.all_by(it => it.departure).from(today).keys() {
     recruit = @recruits.get(recruit_id) else panic("an index only has rows that exist")

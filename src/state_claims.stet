@@ -6,9 +6,46 @@ spec fn State.appointments(self, place: Place, today: Day) -> Int {
   @recruits.entries().sum(entry => places_used(entry.1.schedule.visits, place, today))
 }
 
+// No day to come has more appointments than places, and only defined steps have places.
+spec fn State.is_valid(self, today: Day) -> Bool {
+  every place: Place {
+    @appointments(place, today) <= @places(place)
+      and (@slots.row(place) is none or @steps.row(place.0) is not none)
+  }
+}
+
+pub proof fn new_state_is_valid(today: Day) { claim State {}.is_valid(today) }
+
+pub proof fn stays_valid_as_days_pass(state: State, today: Day, later: Day) {
+  require today <= later
+  claim if state.is_valid(today) { state.is_valid(later) }
+
+  prove every place: Place {
+    state.appointments(place, later) <= state.appointments(place, today)
+  } by {
+    sum_le(
+      state.recruits.entries(),
+      entry => places_used(entry.1.schedule.visits, place, later),
+      entry => places_used(entry.1.schedule.visits, place, today),
+    )
+  }
+}
+
+// Every appointment that's to come for this step has its terms.
+spec fn State.has_terms_of(self, step: StepId, today: Day) -> Bool {
+  every id: RecruitId {
+    @recruits.row(id) is not some(recruit) or every visit in recruit.schedule.visits {
+      visit.step != step
+        or visit.on <= today
+        or visit.is_confirmed
+        or promises.has_terms(visit, @steps.row(step))
+    }
+  }
+}
+
 // The desk has the saved steps and places, and everyone who could have an appointment to come.
 spec fn State.is_loaded_as(self, desk: Desk) -> Bool {
-  (every step: StepId { desk.catalog.get(step) == @steps.row(step) })
+  @has_catalog_of(desk)
     and (every place: Place {
       is_open = @steps.row(place.0) is not none and place.1 > desk.today
       desk.places(place) == if is_open { @places(place) } else { 0 }
@@ -16,6 +53,18 @@ spec fn State.is_loaded_as(self, desk: Desk) -> Bool {
     and @has_all(desk.recruits)
     and @has_no_others_than(desk.recruits, desk.today)
     and @counts_as(desk.recruits, desk.today)
+}
+
+spec fn State.has_catalog_of(self, desk: Desk) -> Bool {
+  every step: StepId { desk.catalog.get(step) == @steps.row(step) }
+}
+
+spec fn State.has_true_visits(self, was: Recruit?, now: Recruit, today: Day) -> Bool {
+  opaque
+  every visit in now.schedule.visits {
+    (was is some(earlier) and earlier.schedule.visits.has(visit))
+      or promises.may_be_added(visit, @steps.row(visit.step), today)
+  }
 }
 
 spec fn State.has_all(self, recruits: Map<RecruitId, Recruit>) -> Bool {
@@ -75,5 +124,44 @@ proof fn same_total(
     same_total(all[..all.size - 1], part.without(at), place, today)
   } else {
     same_total(all[..all.size - 1], part, place, today)
+  }
+}
+
+spec fn State.is_on_no_record(self, step: StepId) -> Bool {
+  every id: RecruitId {
+    @recruits.row(id) is not some(recruit) or not recruit.names(step)
+  }
+}
+
+proof fn unused_step_has_no_appointments(state: State, step: StepId, place: Place, today: Day) {
+  about state.is_on_no_record(step), state.appointments(place, today)
+  claim if state.is_on_no_record(step) and place.0 == step { state.appointments(place, today) == 0 }
+}
+
+// The rows are those of `desk`, except that some who were waiting may have been booked.
+spec fn State.has_saved(self, earlier: State, desk: Desk) -> Bool {
+  today = desk.today
+  (every id: RecruitId {
+    if desk.recruits.get(id) is some(was) {
+      @recruits.row(id) is some(now) and promises.is_same_or_booked(was, now, today)
+    } else {
+      @recruits.row(id) == earlier.recruits.row(id)
+    }
+  })
+    and if earlier.has_no_others_than(desk.recruits, today) {
+      every place: Place {
+        @appointments(place, today)
+          <= max(desk.places(place), places_booked(desk.recruits, place, today))
+      }
+    }
+}
+
+proof fn sound_work_adds_true_visits(state: State, loaded: Desk, desk: Desk) {
+  about state.is_loaded_as(loaded), desk.soundly_follows(loaded)
+  claim if state.is_loaded_as(loaded) and desk.soundly_follows(loaded) {
+    state.has_catalog_of(desk) and every id: RecruitId {
+      desk.recruits.get(id) is not some(now)
+        or state.has_true_visits(state.recruits.row(id), now, desk.today)
+    }
   }
 }
