@@ -79,6 +79,7 @@ pub fn Desk.hire(
   documents: [Document],
 ) {
   require not @recruits.has(id)
+  claim if succeeds { @recruits[id].schedule.requires == requires }
   claim @spares_others(old self, except: id)
 
   if @recruits.size >= max_recruits {
@@ -171,6 +172,7 @@ fn without_early_renewals(take visits: List<Visit>, today: Day) -> List<Visit> {
 // Replaces a recruit's visits, and cancels whatever no longer works.
 fn Desk.correct_visits(edit self, id: RecruitId, take visits: List<Visit>, from: Day) {
   claim @differs_only_in(old self, id)
+  claim promises.keeps_requirements((old @recruits).get(id), @recruits.get(id))
   claim if fails {
     identical(self, old self)
   } else {
@@ -289,7 +291,7 @@ pub fn Desk.adapt_to_places(edit self) {
   spec released = self
   for at, id in ids {
     invariant @today == old @today and identical(@catalog, old @catalog)
-    invariant every other: RecruitId { (old self).may_have(other, visits_of(@recruits, other)) }
+    invariant @has_true_records(old self)
     invariant @calendar.is_no_worse_than(released.calendar)
     invariant every place: Place {
       @places(place) == (old self).places(place) + total_use(lost[at..], place, @today)
@@ -381,10 +383,16 @@ pub fn Desk.adapt_to_step(edit self, step: StepId) {
 
     visits = @recruits[id].schedule.visits
     if not visits.any(visit => visit.step == step and visit.is_upcoming(@today)) { continue }
-    @adapt(id, visits.map(visit => {
+    edited = visits.map(visit => {
       is_edited = visit.step == step and visit.is_upcoming(@today)
       if is_edited { Visit.booked(step, @catalog[step], visit.on) } else { visit }
-    }))
+    })
+
+    // Naming the desk as it is here keeps this proof quick.
+    spec before = self
+    prove @could_have(id, edited)
+    @adapt(id, edited)
+    prove @soundly_follows(before)
   }
 
   @has_new_chances = true
@@ -393,6 +401,7 @@ pub fn Desk.adapt_to_step(edit self, step: StepId) {
 // Rebooks straight away, so that nobody else gets an appointment that this recruit could have kept.
 fn Desk.adapt(edit self, id: RecruitId, take visits: List<Visit>) {
   claim @differs_only_in(old self, id)
+  claim promises.keeps_requirements((old @recruits).get(id), @recruits.get(id))
   claim if succeeds { @has_adapted(old self, id, old visits) } else { identical(self, old self) }
 
   before = @recruits[id]

@@ -12,8 +12,14 @@ pub spec fn Desk.soundly_follows(self, earlier: Desk) -> Bool {
 }
 
 pub spec fn Desk.is_consistent_with(self, earlier: Desk) -> Bool {
-  @has_same_offer(earlier)
-    and every id: RecruitId { earlier.may_have(id, visits_of(@recruits, id)) }
+  @has_same_offer(earlier) and @has_true_records(earlier)
+}
+
+spec fn Desk.has_true_records(self, earlier: Desk) -> Bool {
+  every id: RecruitId {
+    earlier.may_have(id, visits_of(@recruits, id))
+      and promises.keeps_requirements(earlier.recruits.get(id), @recruits.get(id))
+  }
 }
 
 spec fn Desk.has_same_offer(self, earlier: Desk) -> Bool {

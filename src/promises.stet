@@ -9,6 +9,10 @@ pub fn keeps_departure(was: Recruit, now: Recruit) -> Bool {
   was.schedule.departure is none or now.schedule.departure == was.schedule.departure
 }
 
+pub fn keeps_requirements(was: Recruit?, now: Recruit?) -> Bool {
+  was is none or now is none or was?.schedule.requires == now?.schedule.requires
+}
+
 // The visits of today and before are the same.
 pub fn keeps_past(was: Recruit, now: Recruit, today: Day) -> Bool {
   (was.schedule.visits.all(visit => visit.on > today or now.schedule.visits.has(visit)))

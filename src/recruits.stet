@@ -63,7 +63,7 @@ pub fn Recruit.gains_by(self, plan: Plan) -> Bool {
 }
 
 pub fn Recruit.schedule_for(self, plan: Plan, today: Day) -> Schedule {
-  claim result.departure == plan.departure
+  claim result.departure == plan.departure and result.requires == @schedule.requires
   claim every visit: Visit {
     result.visits.has(visit)
       == (plan.visits.has(visit) or (@schedule.visits.has(visit) and not visit.is_upcoming(today)))

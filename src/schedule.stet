@@ -90,7 +90,9 @@ pub fn Schedule.of(requires: [StepId], visits: [Visit], departure: Day?) -> Sche
 // be attended are dropped, and so is the departure if it no longer works. Returns none if the facts
 // themselves put the passport in two places. Visits before the day `from` are all kept.
 pub fn Schedule.salvage(self, take visits: List<Visit>, from: Day = days.first_day) -> Schedule? {
-  claim if result is some(left) { is_part_of(left.visits, old visits, from) }
+  claim if result is some(left) {
+    left.requires == @requires and is_part_of(left.visits, old visits, from)
+  }
 
   // The earliest goes first, since dropping it may free the passport for the rest.
   visits.sort_by(visit => visit.on)

@@ -279,6 +279,14 @@ pub State is saved_state.Stored {
       tx.keeps_rule("editing a step changes its upcoming appointments", edits_reach_visits)
     proved require kept_edits
 
+    keeps_requirements = after.recruits.all_changes(before.recruits, (_, was, now) => {
+      promises.keeps_requirements(was, now)
+    })
+
+    kept_requirements =
+      tx.keeps_rule("rebooking never changes what a recruit requires", keeps_requirements)
+    proved require kept_requirements
+
     subject: RecruitId? = if after.subject != before.subject { after.subject.id } else { none }
     only_subject_joins = after.recruits.all_changes(before.recruits, (id, was, now) => {
       subject == id or (was is none) == (now is none)

@@ -183,3 +183,9 @@ test "editing a step changes every upcoming appointment, and no past one" {
   expect broken
     == if forgotten == "" { "" } else { "editing a step changes its upcoming appointments" }
 }
+
+test "rebooking never changes what a recruit requires" {
+  excused = Recruit { ..trainee(1, 3), schedule: Schedule.of([], [], 1) else panic("it works") }
+  expect broken_by("ann", state => state.recruits.put("ann", excused))
+    == "rebooking never changes what a recruit requires"
+}

@@ -143,7 +143,9 @@ spec fn State.has_saved(self, earlier: State, desk: Desk) -> Bool {
   today = desk.today
   (every id: RecruitId {
     if desk.recruits.get(id) is some(was) {
-      @recruits.row(id) is some(now) and promises.is_same_or_booked(was, now, today)
+      @recruits.row(id) is some(now)
+        and promises.is_same_or_booked(was, now, today)
+        and promises.keeps_requirements(was, now)
     } else {
       @recruits.row(id) == earlier.recruits.row(id)
     }
