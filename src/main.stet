@@ -12,6 +12,11 @@ import ./state { database }
 import ./step_routes
 
 fn add_routes(edit router: http.Router<Text>) {
+  // Every route that's added here or in another module needs a token, apart from the health check.
+  claim before http.Router.adds(_, route, _) {
+    route.entry is :credential or (route.text == "GET /healthz" and not route.writes)
+  }
+
   step_routes.add_routes(edit router)
   recruit_routes.add_routes(edit router)
   router.health("/healthz", () => true)

@@ -5,7 +5,7 @@ import tasks
 import server/access_test { Customer }
 import server/request_search
 import server/scenarios {
-  Reply, TestClient, anonymous, as_user, becomes_true, day, kill, move_clock, start,
+  Reply, TestClient, anonymous, as_user, becomes_true, day, kill, move_clock, power_loss, start,
 }
 
 fn token_of(name: Str) -> Text { "{name}-0123456789abcdef" }
@@ -601,6 +601,52 @@ test "whatever fails, a confirmed booking is kept and a retry doesn't book twice
     retries = tasks.map_index(2, i => hire_with_key(i))
     expect retries.map(reply => reply.text_at("departure")).sorted() == [march(2), march(3)]
     expect desk().get("/recruits").int_at("recruits.size") == 2
+  })
+}
+
+test "when two want the same appointment at once, one gets it and its holder loses no time"
+    with scenarios {
+  with_server(() => {
+    ann = hire_ann_with_slack(11)
+    paths = simulate(only: [], () => tasks.map_index(2, i => hire("Recruit {i}", ["training"])))
+    expect paths.map(path => plan_of(path)).sorted() == [" => no_place training", "training 2 => 3"]
+    expect plan_of(ann) == "check 2, training 11 => 12"
+  })
+}
+
+// Sends a write, cuts the power, and sends it again with the same key.
+fn expect_done_once(key: Str, send: fn(TestClient) -> Reply) {
+  client = desk().with_header("idempotency-key", key)
+  first = send(client)
+  expect 200 <= first.status() <= 204
+  saved = ["/recruits", "/steps"].map(path => desk().get(path).body)
+  power_loss()
+  start([])
+  expect ["/recruits", "/steps"].map(path => desk().get(path).body) == saved
+  again = send(client)
+  expect again.status() == first.status() and again.body == first.body
+  expect ["/recruits", "/steps"].map(path => desk().get(path).body) == saved
+}
+
+test "every kind of write survives a power failure, and its retry gets the first reply"
+    with scenarios {
+  with_server(() => {
+    set_up_visas()
+    ann = hire("Ann", ["transit", "entry"])
+    expect_done_once("hire", client => client.post("/recruits", hire_body("Bo", ["transit"])))
+    expect_done_once("close", client => client.put("/steps/entry/slots", slots_body([6], 0)))
+    open("entry", [6])
+    expect_done_once("rebook", client => client.post("{ann}/rebook", ""))
+    slower = `{"needs":["photo"],"result_days":6,"passport":"kept"}`
+    expect_done_once("edit", client => client.put("/steps/entry", slower))
+
+    move_clock(day)
+    photo = "{ann}/visits/photo/{march(2)}"
+    expect_done_once("late", client => client.put(photo, `{"ready_on":"2027-03-05"}`))
+    expect_done_once("missed", client => client.delete(photo))
+    expect_done_once("bring", client => client.post("{ann}/documents", document("photo", march(1))))
+    expect_done_once("withdraw", client => client.delete(ann))
+    expect_done_once("remove", client => client.delete("/steps/entry"))
   })
 }
 
