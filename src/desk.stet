@@ -34,6 +34,7 @@ pub type Desk {
   claim @calendar.today == @today
 
   // The helpers that are left out take one step of a change, which may overbook a day for a moment.
+  // `adapt_to_places` claims the same, but only if it succeeds.
   claim every method except [
     adapt,
     adapt_to_places,
