@@ -167,3 +167,25 @@ proof fn sound_work_adds_true_visits(state: State, loaded: Desk, desk: Desk) {
     }
   }
 }
+
+// If no day was overbooked before its places were set, then one that is now has lost some.
+proof fn overbooked_day_lost_places(
+  before: State,
+  state: State,
+  desk: Desk,
+  today: Day,
+  id: RecruitId,
+) {
+  about before.is_valid(today), state.is_loaded_as(desk), desk.is_overbooked(id)
+  claim if before.is_valid(today)
+      and state.is_loaded_as(desk)
+      and desk.today == today
+      and identical(state.recruits, before.recruits)
+      and identical(state.steps, before.steps)
+      and desk.is_overbooked(id) {
+    before.recruits.row(id) is some(was) and any visit in was.schedule.visits {
+      visit.on > today
+        and state.places((visit.step, visit.on)) < before.places((visit.step, visit.on))
+    }
+  }
+}

@@ -26,18 +26,6 @@ pub State is saved_state.Stored {
     tx.guard_rule("no day is overbooked", bookings_fit and slots_fit)
 
     today = days.day_of(tx.now)
-
-    // Only new visits are tested, so that a clock that's set back can't lock a record.
-    adds_true_visits = after.recruits.all_changes(before.recruits, (_, was, now) => {
-      now is not some(recruit) or after.adds_true_visits(was, recruit, today)
-    })
-
-    kept_true_visits = tx.keeps_rule(
-      "a new visit is past and confirmed, or to come and booked on its step's terms",
-      adds_true_visits,
-    )
-    proved require kept_true_visits
-
     edits_reach_visits = after.steps.all_changes(before.steps, (id, was, now) => {
       was is none or now is none or after.all_coming_have_terms(id, today)
     })
@@ -46,40 +34,37 @@ pub State is saved_state.Stored {
       tx.keeps_rule("editing a step changes its upcoming appointments", edits_reach_visits)
     proved require kept_edits
 
-    keeps_requirements = after.recruits.all_changes(before.recruits, (_, was, now) => {
-      promises.keeps_requirements(was, now)
+    // Each pass copies every recruit that was edited. So one pass tests all of these rules, and the
+    // others are only made to name the one that's broken.
+    keeps_all = after.recruits.all_changes(before.recruits, (id, was, now) => {
+      RecruitRule.all.all(rule => rule.allows(before, after, today, id, was, now))
     })
 
+    adds_true_visits = keeps_all or is_kept(:true_visits, before, after, today)
+    kept_true_visits = tx.keeps_rule(
+      "a new visit is past and confirmed, or to come and booked on its step's terms",
+      adds_true_visits,
+    )
+    proved require kept_true_visits
+
+    keeps_requirements = keeps_all or is_kept(:requirements, before, after, today)
     kept_requirements =
       tx.keeps_rule("rebooking never changes what a recruit requires", keeps_requirements)
     proved require kept_requirements
 
-    subject: RecruitId? = if after.subject != before.subject { after.subject.id } else { none }
-    only_subject_joins = after.recruits.all_changes(before.recruits, (id, was, now) => {
-      subject == id or (was is none) == (now is none)
-    })
-
+    only_subject_joins = keeps_all or is_kept(:joining, before, after, today)
     kept_joins =
       tx.keeps_rule("only the recruit that a request names is hired or removed", only_subject_joins)
     proved require kept_joins
 
-    keeps_past =
-      all_others(before, after, subject, (was, now) => { promises.keeps_past(was, now, today) })
-
+    keeps_past = keeps_all or is_kept(:past, before, after, today)
     kept_past = tx.keeps_rule("nobody else's visits of today or before are changed", keeps_past)
     proved require kept_past
 
-    keeps_departures = all_others(before, after, subject, (was, now) => {
-      promises.keeps_departure(was, now) or loses_offer(before, after, was, today)
-    })
-
+    keeps_departures = keeps_all or is_kept(:departure, before, after, today)
     tx.guard_rule("nobody else's departure is changed", keeps_departures)
 
-    keeps_appointments = all_others(before, after, subject, (was, now) => {
-      promises.keeps_appointments(was, now, may_move: subject is not none)
-        or loses_offer(before, after, was, today)
-    })
-
+    keeps_appointments = keeps_all or is_kept(:appointments, before, after, today)
     tx.guard_rule(
       "appointments are taken only for a named recruit, and never from one who's waiting",
       keeps_appointments,
@@ -92,6 +77,41 @@ pub State is saved_state.Stored {
       proved require if before.is_valid(today) { keeps_departures }
       proved require if before.is_valid(today) { keeps_appointments }
     }
+  }
+}
+
+// The rules about how one recruit's row may change.
+type RecruitRule = true_visits | requirements | joining | past | departure | appointments
+
+inline fn is_kept(rule: RecruitRule, before: State, after: State, today: Day) -> Bool {
+  after.recruits.all_changes(before.recruits, (id, was, now) => {
+    rule.allows(before, after, today, id, was, now)
+  })
+}
+
+inline fn RecruitRule.allows(
+  self,
+  before: State,
+  after: State,
+  today: Day,
+  id: RecruitId,
+  old_row: Recruit?,
+  new_row: Recruit?,
+) -> Bool {
+  has_subject = after.subject != before.subject
+  is_subject = has_subject and after.subject.id == id
+  match (self, old_row, new_row) {
+    // Only new visits are tested, so that a clock that's set back can't lock a record.
+    (:true_visits, _, some(now)) => after.adds_true_visits(old_row, now, today)
+    (:requirements, _, _) => promises.keeps_requirements(old_row, new_row)
+    (:joining, _, _) => is_subject or (old_row is none) == (new_row is none)
+    (:past, some(was), some(now)) => is_subject or promises.keeps_past(was, now, today)
+    (:departure, some(was), some(now)) =>
+      is_subject or promises.keeps_departure(was, now) or loses_offer(before, after, was, today)
+    (:appointments, some(was), some(now)) => is_subject
+      or promises.keeps_appointments(was, now, may_move: has_subject)
+      or loses_offer(before, after, was, today)
+    (_, none, _) | (_, _, none) => true
   }
 }
 
@@ -119,18 +139,6 @@ fn State.all_coming_have_terms(self, id: StepId, today: Day) -> Bool {
   }
 
   true
-}
-
-// True if `rule` holds for each recruit who was edited, apart from the subject.
-inline fn all_others(
-  before: State,
-  after: State,
-  subject: RecruitId?,
-  rule: fn(Recruit, Recruit) -> Bool,
-) -> Bool {
-  after.recruits.all_changes(before.recruits, (id, old_row, new_row) => {
-    subject == id or old_row is not some(was) or new_row is not some(now) or rule(was, now)
-  })
 }
 
 // True if this change edited the step of one of the recruit's coming appointments, or left its day
