@@ -28,12 +28,7 @@ pub fn Calendar.book(edit self, visits: [Visit]) {
     @free_places(place) == (old self).free_places(place) - places_used(visits, place, @today)
   }
 
-  for at, visit in visits {
-    invariant every place: Place {
-      @free_places(place)
-        == (old self).free_places(place) - places_used(visits[..at], place, @today)
-    }
-
+  for visit in visits {
     if visit.is_upcoming(@today) { @add(visit.step, visit.on, -1) }
   }
 }
@@ -43,12 +38,7 @@ pub fn Calendar.release(edit self, visits: [Visit]) {
     @free_places(place) == (old self).free_places(place) + places_used(visits, place, @today)
   }
 
-  for at, visit in visits {
-    invariant every place: Place {
-      @free_places(place)
-        == (old self).free_places(place) + places_used(visits[..at], place, @today)
-    }
-
+  for visit in visits {
     if visit.is_upcoming(@today) { @add(visit.step, visit.on, 1) }
   }
 }
@@ -77,15 +67,4 @@ pub proof fn free_days_have_room(calendar: Calendar, visits: [Visit]) {
   require visits.all_distinct(visit => visit.step)
   require every visit in visits { calendar.free_places((visit.step, visit.on)) > 0 }
   claim calendar.has_room_for(visits)
-
-  prove every place: Place { places_used(visits, place, calendar.today) <= 1 } by {
-    used_once(visits, place, calendar.today)
-  }
-}
-
-proof fn used_once(visits: [Visit], place: Place, today: Day) {
-  require visits.all_distinct(visit => visit.step)
-  claim places_used(visits, place, today) <= 1
-
-  if visits.size > 0 { used_once(visits[..visits.size - 1], place, today) }
 }

@@ -58,7 +58,6 @@ pub fn Desk.new(
   claim every place: Place { result.places(place) == (old calendar).free_places(place) }
 
   for at in 0..recruits.size {
-    invariant calendar.today == today
     invariant every place: Place {
       calendar.free_places(place)
           + recruits.values()[..at].sum(each => places_used(each.schedule.visits, place, today))
@@ -309,6 +308,9 @@ pub fn Desk.adapt_to_places(edit self) {
     prove (old self).is_overbooked(id) by { prove held.has(lost[at][0]) }
     @calendar.book(lost[at])  // They're released again as they leave the schedule.
     @adapt(id, without(@recruits[id].schedule.visits, lost[at]))
+
+    // Only visits to come were lost, so the past is as it was.
+    prove promises.keeps_past((old @recruits)[id], @recruits[id], @today)
   }
 
   @has_new_chances = true

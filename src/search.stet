@@ -231,8 +231,6 @@ fn Draft.plan(self, tasks: [Task]) -> Plan {
       any earlier in 0..at { tasks[earlier].id == visit.step }
     }
 
-    invariant if @is_on_open_days(tasks, tasks.size) { can_book(tasks, visits) }
-
     if @is_booked[at] { visits.push(Visit.booked(task.id, task.step, @days[at])) }
   }
 

@@ -145,7 +145,6 @@ fn State.calendar(self, catalog: Catalog, today: Day) -> Calendar {
 
   var calendar = Calendar(today)
   for step, _ in catalog {
-    invariant calendar.today == today
     invariant every place: Place {
       is_open = catalog.has(place.0) and not _rest.has(place.0) and place.1 > today
       calendar.free_places(place) == if is_open { @places(place) } else { 0 }

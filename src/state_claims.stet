@@ -19,16 +19,6 @@ pub proof fn new_state_is_valid(today: Day) { claim State {}.is_valid(today) }
 pub proof fn stays_valid_as_days_pass(state: State, today: Day, later: Day) {
   require today <= later
   claim if state.is_valid(today) { state.is_valid(later) }
-
-  prove every place: Place {
-    state.appointments(place, later) <= state.appointments(place, today)
-  } by {
-    sum_le(
-      state.recruits.entries(),
-      entry => places_used(entry.1.schedule.visits, place, later),
-      entry => places_used(entry.1.schedule.visits, place, today),
-    )
-  }
 }
 
 // Every appointment that's to come for this step has its terms.

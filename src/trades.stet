@@ -101,7 +101,6 @@ pub fn find(
   // Each round plans as if every holder would move, and then gives up a place where none can.
   limit = effort.spent + trade_budget
   while not market.holders.is_empty() and effort.spent < limit {
-    invariant market.calendar.today == calendar.today
     invariant every place: Place {
       market.calendar.free_places(place)
         == calendar.free_places(place) + places_used(taker.schedule.visits, place, calendar.today)
