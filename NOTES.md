@@ -28,6 +28,7 @@
 - Bookings start tomorrow. Today's appointments are never taken or moved for someone else.
 - A result, and a passport that comes back with it, can be used on the day that it's ready.
 - Nobody departs before every result on their record is back, or applies again for one that's awaited.
+  So a report of a late result can put off a renewal that was already booked.
 - A new recruit gets all of their appointments or none. One who loses their plan keeps those that they
   can still attend, and nobody can take them.
 - A report that makes a past, unconfirmed appointment impossible cancels it as missed. If it did take
@@ -41,6 +42,9 @@
 - Waiting recruits are tried again in order of hiring, with free places only: when places are set or
   freed, when a step is edited, and on the day of an appointment that they kept.
 - When a day loses places, waiting recruits give theirs up first, and then the latest hired.
-- Editing a step changes its upcoming appointments, and no past ones.
+- Editing a step changes its upcoming appointments, and no past ones. Saving it as it is does nothing.
+- A visit that's put off only so that its document lasts isn't blamed for the wait. The critical path
+  counts its days as if it were as early as it could be, unless that would bring the departure forward.
+- A step that only has to see the passport before an embassy takes it has no result days on the path.
 - If a closure or an edit upsets more plans than one request can redo, the rest lose the appointments
   that no longer work, and are queued like anyone who's waiting.

@@ -75,19 +75,48 @@ recruits who are yet to depart. The search's effort is limited too. With many em
 recruit it may settle for a departure that isn't the earliest, and it may miss a possible trade.
 
 ## What's proved, and what's tested
-**Proved.** No schedule that breaks these can be made, since the only way to make one checks them:
+**Checked whenever a schedule is made.** It's proved that the check accepts just the schedules that keep
+these rules, and that there's no other way to make one. That the planner passes it is only tested, and a
+request fails if it doesn't.
 - Each appointment that's booked and not yet confirmed has the documents it needs, valid on its day.
 - On departure day, the required documents and those that they needed are valid, and all results are back.
 - Nothing that needs the passport falls on a day when another step has it, and it's back by departure.
 
-It's also proved that the code for hiring, rebooking, reporting on or withdrawing one recruit, and for
-booking those who wait, changes no departure date that anyone else has. Loading and saving around that
-code is only tested. So is the planner's copying of a step's terms into each visit.
+**Proved of what every route and the background job save,** and also checked on every change:
+- No day to come has more appointments than places.
+- A new appointment is for tomorrow or later, isn't confirmed, and has its step's needs, passport use,
+  result day and expiry. Only a visit of today or before is ever confirmed. Editing a step gives all of
+  its upcoming appointments the new terms, and rebooking never changes what a recruit requires.
+- A change is about one recruit at most. Nobody else is hired or removed, or has a visit of today or
+  before changed.
+- Nobody else's departure changes, unless that change edited the step of one of their upcoming
+  appointments, or took places from its day.
+- With the same exception, someone else who has a departure is only moved in a change that's about a
+  recruit, and someone who's waiting keeps their appointments until they get a departure.
 
-**Checked on every change,** which is refused otherwise: no day is overbooked, no step in use is
-removed, and at most one recruit is hired or has their date changed, unless steps or places changed too.
+It's also proved that a trade leaves everyone else who's waiting as they were, and that every route
+but the health check needs a token.
 
-**Only tested:** that a plan is found when there is one and is the earliest (against trying every plan,
-for four steps), that appointments are taken when they should be, the step that's blamed, access,
-requests at the same time, crashes and retries. test/load.py runs a full desk through the built server,
-and slow/largest.sh does so at the limits above.
+**Where the proofs stop.**
+- They take the libraries' word for storing rows and checking tokens, and say nothing of a request that
+  panics, which saves nothing. A server that refused everything would meet them too.
+- They don't see requests or replies. That a route is about the recruit in its path, saves the dates
+  that it was sent and shows what's saved is only tested.
+- The ones about places, and about others' departures and appointments, start from data with no day
+  overbooked and no places for an undefined step. A new server has that, and every change keeps it.
+- They take it that the date doesn't go back. If it does, a past visit is to come again, and may be
+  confirmed or have old terms.
+
+**Only checked on every change,** which is refused otherwise: a step only needs steps that are defined,
+and no step in use is removed.
+
+**Only tested,** against a model that tries every plan and calls none of the program's functions:
+- A plan is found when there is one, and is the earliest, for four steps.
+- Appointments are taken only if that saves time, for three steps and four recruits. A trade with one
+  holder is found for a recruit who requires one step, and missed about once in 300 trades overall.
+- The step that stops a waiting recruit really does, and the critical path has no slack. Where an expiry
+  is what delays the departure, only the choice of the path's longest step is compared.
+
+Examples and random months at a busy desk test the other rules in NOTES.md, along with access, requests
+at the same time, crashes and retries. test/load.py runs a full desk through the built server, and
+slow/largest.sh does so at the limits above.
