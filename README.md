@@ -101,7 +101,7 @@ but the health check needs a token.
 - They take the libraries' word for storing rows and checking tokens, and say nothing of a request that
   panics, which saves nothing. A server that refused everything would meet them too.
 - They don't see requests or replies. That a route is about the recruit in its path, saves the dates
-  that it was sent and shows what's saved is only tested.
+  that it was sent and shows what's saved is only tested, as is turning the clock's time into a date.
 - The ones about places, and about others' departures and appointments, start from data with no day
   overbooked and no places for an undefined step. A new server has that, and every change keeps it.
 - They take it that the date doesn't go back. If it does, a past visit is to come again, and may be

@@ -125,20 +125,26 @@ fn State.adds_true_visits(self, was: Recruit?, now: Recruit, today: Day) -> Bool
 }
 
 fn State.all_coming_have_terms(self, id: StepId, today: Day) -> Bool {
-  claim if @has_terms_of(id, today) { result }
+  claim result == @has_terms_of(id, today)
 
+  ids = @recruits.all_by(it => it.departure).from(today).keys()
   step = @steps.get(id)
-  for recruit_id in @recruits.all_by(it => it.departure).from(today).keys() {
-    recruit = @recruits.get(recruit_id) else panic("an index only has rows that exist")
-    if recruit.schedule.visits.any(visit => {
-      is_coming = visit.step == id and visit.on > today and not visit.is_confirmed
-      is_coming and not promises.has_terms(visit, step)
-    }) {
-      return false
+
+  // Those who aren't listed have departed, so they have nothing to come.
+  prove every other: RecruitId {
+    if @recruits.row(other) is some(recruit)
+        and (recruit.schedule.departure else days.last_day) >= today {
+      ids.has(other)
     }
   }
 
-  true
+  ids.all(recruit_id => {
+    recruit = @recruits.get(recruit_id) else panic("an index only has rows that exist")
+    recruit.schedule.visits.all(visit => {
+      is_coming = visit.step == id and visit.on > today and not visit.is_confirmed
+      not is_coming or promises.has_terms(visit, step)
+    })
+  })
 }
 
 // True if this change edited the step of one of the recruit's coming appointments, or left its day
