@@ -233,6 +233,29 @@ test "a refused visa is applied for again once the passport is back" with scenar
   })
 }
 
+test "a refusal stands when the passport comes back early" with scenarios {
+  with_server(() => {
+    set_up_visas()
+    ann = hire("Ann", ["transit"])
+    move_clock(day * 3)
+    refused = `{"ready_on":"2027-03-08","valid_until":"2027-03-07"}`
+    _ = desk().put("{ann}/visits/transit/{march(3)}", refused)
+    _ = report(ann, "transit", 3, ready_on: 6)
+    expect plan_of(ann) == "photo 2, transit 3, transit 6 => 9"
+  })
+}
+
+test "an early result lasts as long as its step said when it was applied for" with scenarios {
+  with_server(() => {
+    define("medical", `{"result_days":8,"valid_days":5}`)
+    open("medical", [2])
+    ann = hire("Ann", ["medical"])
+    move_clock(day)
+    define("medical", `{"result_days":8,"valid_days":90}`)
+    expect report(ann, "medical", 2, ready_on: 3).text_at("visits.0.valid_until") == march(7)
+  })
+}
+
 test "a report that comes after the fact cancels what couldn't have happened" with scenarios {
   with_server(() => {
     set_up_visas()
