@@ -40,6 +40,53 @@ test "a clock that's set back confirms nothing early, and an edit reaches both v
   expect desk.recruits["ann"].upcoming(1).map(visit => visit.valid_until) == [some(10), some(11)]
 }
 
+type Soon = Int where 0 <= it <= 12
+type Lifetime = Int where 1 <= it <= 12
+type News = comes_on(Soon) | dated(Soon, Soon) | step_lasts(Lifetime?)
+
+test "no report or edit gives a document more days than it had, unless it's a new expiry" (
+  lifetime: Lifetime,
+  due_on: Soon,
+  all_news: List<News>,
+) {
+  var state = State()
+  state.steps.put("visa", Step { result_days: 0, valid_days: lifetime })
+  var desk = state.desk(0)
+  desk.hire(
+    "ann",
+    "Ann",
+    0,
+    ["visa"],
+    [Document { step: "visa", ready_on: due_on, valid_until: none }],
+  )
+
+  // It can't have been issued after any day that was named for it. A refusal has no days.
+  var issued_by: Int = due_on, days_given: Int = lifetime
+  for news in all_news {
+    match news {
+      :comes_on(day) => {
+        desk.report("ann", ("visa", 0), day, none)
+        issued_by = min(issued_by, day)
+      }
+      :dated(day, last) => {
+        desk.report("ann", ("visa", 0), day, last)
+        issued_by = day
+        days_given = last - day + 1
+      }
+      :step_lasts(valid_days) => {
+        _ = state.save(desk)
+        state.steps.put("visa", Step { result_days: 0, valid_days })
+        desk = state.desk(0)
+        desk.adapt_to_step("visa")
+      }
+    }
+
+    schedule = desk.recruits["ann"].schedule
+    expect schedule.visits[0].valid_until == issued_by + days_given - 1
+    if days_given <= 0 { expect schedule.departure is none }
+  }
+}
+
 // The rest of this file plays out random months at a busy desk, and checks the rules after each
 // request with code of its own.
 const step_ids: List<StepId> = ["a", "b", "c", "d", "e"]
