@@ -34,7 +34,8 @@
 - A report that makes a past, unconfirmed appointment impossible cancels it as missed. If it did take
   place, confirm it first, or record its document afterward.
 - A report that would put the passport at a second embassy during a confirmed or earlier stay is refused.
-- A result that comes early expires no later than its step allows, counted from the new day.
+- A result that comes sooner than any day named for it since its expiry was set expires that many days
+  sooner, unless the report gives an expiry. So a refusal stays one until a report gives a new expiry.
 - A plan that works stays when new places open. A report or a request to rebook can bring it forward.
 - A rebooking keeps each appointment that it can without leaving later.
 - Appointments are taken only for the recruit that a request names, only if that gets them out sooner,

@@ -123,7 +123,7 @@ pub fn Desk.report(edit self, id: RecruitId, place: Place, ready_on: Day, valid_
     fail error.bad_request("a result can't come before its appointment", code: "ready_too_soon")
   }
 
-  visits[at] = visits[at].reported(@catalog[place.0], ready_on, valid_until)
+  visits[at] = visits[at].reported(ready_on, valid_until)
   @correct_and_rebook(id, visits)
 }
 

@@ -16,6 +16,7 @@ pub data Visit {
   needs: List<StepId>,
   passport: PassportUse,
   is_confirmed: Bool,
+  days_late: Size = 0,  // since the day that it may have been issued
 } where on <= ready_on
 
 // One of a step's places on a day.
@@ -80,20 +81,37 @@ pub fn Visit.holds_passport_on(self, day: Int) -> Bool {
 // A visa that was already in hand when it was recorded never takes the passport.
 pub fn Visit.needs_passport(self) -> Bool { @passport is :shown or @holds_passport_on(@on) }
 
-// Confirms the visit, with the day that its result really comes. A late one may have been issued on
-// time, so it expires no later unless `valid_until` says so. An early one expires sooner.
-pub fn Visit.reported(self, step: Step, ready_on: Day, valid_until: Day?) -> Visit {
+// The day that the document's expiry is counted from.
+fn Visit.issued_on(self) -> Int { @ready_on - @days_late }
+
+// Confirms the visit, with the day that its result really comes. Unless `valid_until` says
+// otherwise, a late one may have been issued on time and so expires no later, and one that comes
+// before its day of issue expires that many days sooner.
+pub fn Visit.reported(self, ready_on: Day, valid_until: Day?) -> Visit {
   require @on <= ready_on
   claim result.ready_on == ready_on and result.is_confirmed
   claim result.on == @on and result.passport == @passport and result.needs == @needs
+  claim if valid_until is some(last) {
+    result.valid_until == last and result.issued_on() == ready_on
+  }
+
+  // It never gains a day at either end, so a refusal, which has none, stays a refusal.
   claim if valid_until is none and @valid_until is some(was) {
-    result.valid_until is some(now) and now <= was
+    result.valid_until is some(now)
+      and now <= was
+      and (now - result.issued_on() == was - @issued_on() or now == days.first_day)
   }
 
-  var last = @valid_until
-  if ready_on < @ready_on and step.last_valid_day(ready_on) is some(sooner) {
-    last = min(sooner, last else sooner)
+  if valid_until is not none {
+    return Visit { ..self, ready_on, valid_until, days_late: 0, is_confirmed: true }
   }
 
-  Visit { ..self, ready_on, valid_until: valid_until else last, is_confirmed: true }
+  days_early = max(0, @issued_on() - ready_on)
+  Visit {
+    ..self,
+    ready_on,
+    valid_until: @valid_until.map(last => Day(max(days.first_day, last - days_early))),
+    days_late: max(0, ready_on - @issued_on()),
+    is_confirmed: true,
+  }
 }
