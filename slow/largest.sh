@@ -1,6 +1,3 @@
 #!/bin/sh
 # Runs test/load.py at every limit, which takes a few minutes. PROGRAM is the built server's full path.
-set -e
-data=$(mktemp -d)
-trap 'rm -r "$data"' EXIT
-DATA="$data" PORT="${PORT:-8090}" "$(dirname "$0")/../test/load.py" --largest
+PORT="${PORT:-8090}" "$(dirname "$0")/../test/load.py" --largest

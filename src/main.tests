@@ -405,6 +405,20 @@ test "an appointment isn't taken if that saves no time" with scenarios {
   })
 }
 
+test "a recruit who needs too many steps waits, whatever appointments others hold" with scenarios {
+  with_server(() => {
+    _ = hire_ann_with_slack(11)
+    for i in 0..=40 {
+      needs: List<Text> = if i == 0 { [] } else { ["step-{i - 1}"] }
+      define("step-{i}", json.object().put("needs", needs).put("result_days", 0).finish())
+      open("step-{i}", [2])
+    }
+
+    bo = desk().post("/recruits", hire_body("Bo", ["step-40"]))
+    expect bo.text_at("held_up_by.reason") == "too_many_steps"
+  })
+}
+
 test "a recruit whose document is late can swap places with one who has time" with scenarios {
   with_server(() => {
     define("photo", `{"result_days":1}`)

@@ -4,7 +4,7 @@
 By default the desk has 12 steps. With --largest it's at every limit: 200 steps with places on each of
 730 days, and 40 steps for each recruit, nearly all of which have 10 needs.
 """
-import collections, datetime, http.client, json, os, random, subprocess, sys, time
+import collections, datetime, http.client, json, os, random, subprocess, sys, tempfile, time
 
 LARGEST = "--largest" in sys.argv
 TOKEN = "0123456789abcdef0123"
@@ -65,7 +65,7 @@ def once_queue_is_empty():
     return everyone()
 
 
-def main():
+def full_desk():
     random.seed(1)
     for i in range(200 if LARGEST else 12):
         define(i)
@@ -89,15 +89,39 @@ def main():
         set_places(i, 9)
         assert all(r["status"] == "scheduled" for r in once_queue_is_empty())
 
-    for label, seconds in slowest.items():
-        print(f"{label}: at most {seconds:.2f} s")
+
+# One edit makes everyone need all 200 steps, and the next undoes it.
+def too_many_steps():
+    def define_with(i, needs):
+        call("define a step", "PUT", f"/steps/{name(i)}", {"needs": needs, "result_days": 0})
+
+    define_with(0, [])
+    set_places(0, 8)
+    for _ in range(1000):
+        call("hire", "POST", "/recruits", {"name": "Ann", "requires": [name(0)]}, 201)
+    for i in range(1, 200):
+        define_with(i, [name(i - 1)] if i > 1 else [])
+        set_places(i, 8)
+
+    define_with(0, [name(199)])
+    assert all(r["held_up_by"]["reason"] == "too_many_steps" for r in once_queue_is_empty())
+    define_with(0, [])
+    assert all(r["status"] == "scheduled" for r in once_queue_is_empty())
 
 
-settings = dict(os.environ, COORDINATOR_TOKENS=f"desk:{TOKEN}")
-server = subprocess.Popen([os.environ["PROGRAM"]], env=settings, stdout=subprocess.PIPE)
-try:
-    assert server.stdout.readline(), "the server didn't start"
-    main()
-finally:
-    server.terminate()
-    server.wait()
+def on_new_server(scene):
+    with tempfile.TemporaryDirectory() as data:
+        settings = dict(os.environ, DATA=data, COORDINATOR_TOKENS=f"desk:{TOKEN}")
+        server = subprocess.Popen([os.environ["PROGRAM"]], env=settings, stdout=subprocess.PIPE)
+        try:
+            assert server.stdout.readline(), "the server didn't start"
+            scene()
+        finally:
+            server.terminate()
+            server.wait()
+
+
+on_new_server(full_desk)
+on_new_server(too_many_steps)
+for label, seconds in slowest.items():
+    print(f"{label}: at most {seconds:.2f} s")
