@@ -17,6 +17,7 @@ pub type Obstacle = no_place(StepId) | would_expire(StepId) | too_many_steps | s
 
 pub type Planner { tasks: List<Task>, earliest_departure: Day }
   claim @tasks.all_distinct(task => task.id)
+  claim @tasks.size <= max_steps_each
 
 pub spec fn Planner.offers(self, visit: Visit) -> Bool { search.offers(@tasks, visit) }
 
