@@ -250,16 +250,11 @@ fn Desk.rebook_in_free_places(edit self, id: RecruitId, booked: [Visit]) {
   recruit = @recruits[id]
   @calendar.release(recruit.schedule.visits)
   spec released = @calendar
-  var planner = recruit.planner(@catalog, @today, step => @calendar.free_days(step))
+  made = recruit.planner(@catalog, @today, step => @calendar.free_days(step))
   @calendar.book(recruit.schedule.visits)
+  var planner = made else return @recruits[id].note_obstacle(:too_many_steps, @today)
   var plan = planner.earliest(edit @effort) catch obstacle {
-    if recruit.schedule.departure is none {
-      // Once an appointment has taken place its document can be renewed, which may allow a plan.
-      @recruits[id].retry_on = recruit.upcoming(@today).map(visit => visit.on).min()
-      @recruits[id].obstacle = obstacle
-    }
-
-    return
+    return @recruits[id].note_obstacle(obstacle, @today)
   }
 
   planner.keep(edit plan, booked, edit @effort)

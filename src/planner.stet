@@ -33,17 +33,18 @@ pub spec fn Planner.offers_no_more_than(self, other: Planner) -> Bool {
 }
 
 // `history` is the visits that can't be moved, none of which is after `today`. `open_days` lists
-// the days after today on which a step could see this recruit, in order.
-pub fn Planner.new(
+// the days after today on which a step could see this recruit, in order. Returns none if they need
+// too many steps.
+pub fn Planner.of(
   catalog: Catalog,
   requires: [StepId],
   history: [Visit],
   available_from: Day,
   today: Day,
   open_days: fn(StepId) -> List<Day>,
-) -> Planner {
+) -> Planner? {
   claim every visit: Visit {
-    if result.offers(visit) {
+    if result is some(planner) and planner.offers(visit) {
       promises.is_appointment(visit, catalog.get(visit.step), today)
         and open_days(visit.step).has(visit.on)
     }
@@ -51,6 +52,7 @@ pub fn Planner.new(
 
   wanted = requires + history.flat_map(visit => visit.needs)
   order = steps.in_working_order(catalog, wanted)
+  if order.size > max_steps_each { return none }
   start = max(available_from, days.first_bookable(today))
   passport_back = last_ready(history, start, visit => visit.passport is :kept)
   var tasks = List<Task>()
@@ -95,7 +97,6 @@ fn last_ready(history: [Visit], start: Day, is_chosen: fn(Visit) -> Bool) -> Day
 pub fn Planner.earliest(self, edit effort: Effort) -> Plan {
   claim if succeeds { @can_book(result.visits) }
 
-  if @tasks.size > max_steps_each { fail Obstacle.too_many_steps }
   match @search(@earliest_departure, days.last_day, edit effort) {
     :found(plan) => plan
     :gave_up => fail Obstacle.search_limit

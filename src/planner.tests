@@ -4,7 +4,8 @@ import ./schedule { Schedule }
 import ./steps { Step }
 
 fn World.planner(self) -> Planner {
-  Planner(@catalog, @requires, @history, @available_from, 0, id => @open[id])
+  Planner.of(@catalog, @requires, @history, @available_from, 0, id => @open[id])
+    else fail Obstacle.too_many_steps
 }
 
 fn World.plan(self) -> Plan {

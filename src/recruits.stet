@@ -46,13 +46,23 @@ pub fn Recruit.steps_named(self) -> Set<StepId> {
   named
 }
 
+// Returns none if they need too many steps.
 pub fn Recruit.planner(
   self,
   catalog: Catalog,
   today: Day,
   open_days: fn(StepId) -> List<Day>,
-) -> Planner {
-  Planner(catalog, @schedule.requires, @history(today), @available_from, today, open_days)
+) -> Planner? {
+  Planner.of(catalog, @schedule.requires, @history(today), @available_from, today, open_days)
+}
+
+// Records why no plan was found, unless the one that they have still works.
+pub fn Recruit.note_obstacle(edit self, take obstacle: Obstacle, today: Day) {
+  if @schedule.departure is not none { return }
+
+  // Once an appointment has taken place its document can be renewed, which may allow a plan.
+  @retry_on = @upcoming(today).map(visit => visit.on).min()
+  @obstacle = obstacle
 }
 
 // A schedule that works is only changed to leave earlier, or to give up appointments it can spare.

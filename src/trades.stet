@@ -148,7 +148,7 @@ fn Market.hopeful_plan(
   for (step, day), _ in @holders { held.get_or_insert(step, []).push(day) }
 
   effort.spent += @holders.size
-  var planner = taker.planner(@catalog, @calendar.today, step => {
+  var planner = try taker.planner(@catalog, @calendar.today, step => {
     free = @calendar.free_days(step)
     if held.get(step) is some(more) { (free + more).sorted() } else { free }
   })
@@ -244,19 +244,29 @@ fn Market.move_one_from(
     if effort.spent >= limit { break }
     if moved.any(move => move.id == id) { continue }
     holder = @recruits[id]
-    departure = holder.schedule.departure else panic("a holder has a departure")
     @calendar.release(holder.schedule.visits)
-    var planner = holder.planner(@catalog, @calendar.today, step => @calendar.free_days(step))
-    var plan = planner.between(departure, departure, edit effort) else {
+    visits = @in_free_places(holder, edit effort) else {
       @calendar.book(holder.schedule.visits)
       continue
     }
 
-    planner.keep(edit plan, holder.upcoming(@calendar.today), edit effort)
-    proof free_days_have_room(@calendar, plan.visits)
-    @calendar.book(plan.visits)
-    return Move { id, visits: plan.visits }
+    @calendar.book(visits)
+    return Move { id, visits }
   }
 
   none
+}
+
+// Returns appointments in free places that let the holder leave on the same day.
+fn Market.in_free_places(self, holder: Recruit, edit effort: Effort) -> List<Visit>? {
+  claim if result is some(visits) {
+    are_appointments(visits, @catalog, @calendar.today) and @calendar.has_room_for(visits)
+  }
+
+  departure = holder.schedule.departure else panic("a holder has a departure")
+  var planner = try holder.planner(@catalog, @calendar.today, step => @calendar.free_days(step))
+  var plan = try planner.between(departure, departure, edit effort)
+  planner.keep(edit plan, holder.upcoming(@calendar.today), edit effort)
+  proof free_days_have_room(@calendar, plan.visits)
+  plan.visits
 }
