@@ -4,24 +4,36 @@
 By default the desk has 12 steps. With --largest it's at every limit: 200 steps with places on each of
 730 days, and 40 steps for each recruit, nearly all of which have 10 needs.
 """
-import collections, datetime, http.client, json, os, random, subprocess, sys, tempfile, time
+import collections, datetime, http.client, json, os, random, subprocess, sys, tempfile, time, uuid
 
 LARGEST = "--largest" in sys.argv
+LONGEST_NAME = "\U00020bb7" * 200
 TOKEN = "0123456789abcdef0123"
 TODAY = datetime.datetime.now(datetime.timezone.utc).date()
 slowest = collections.defaultdict(float)
 
 
-def call(label, method, path, body=None, status=200):
-    began = time.monotonic()
+def send(method, path, body, key):
     connection = http.client.HTTPConnection("127.0.0.1", int(os.environ["PORT"]))
     headers = {"authorization": f"Bearer {TOKEN}", "content-type": "application/json"}
+    if method != "GET":
+        headers["idempotency-key"] = key
     connection.request(method, path, body and json.dumps(body), headers)
     reply = connection.getresponse()
     text = reply.read()
     connection.close()
+    return reply.status, text
+
+
+# Every write is sent twice, as if its reply had been lost, and has to get the same one again.
+def call(label, method, path, body=None, status=200):
+    key, began = str(uuid.uuid4()), time.monotonic()
+    got, text = send(method, path, body, key)
     slowest[label] = max(slowest[label], time.monotonic() - began)
-    assert reply.status == status, (label, reply.status, text[:300])
+    assert got == status, (label, got, text[:300])
+    if method != "GET":
+        got_again, text_again = send(method, path, body, key)
+        assert (got_again, text_again) == (got, text), (label, got_again, text_again[:300])
     return json.loads(text)
 
 
@@ -73,7 +85,7 @@ def full_desk():
 
     for _ in range(1000):
         steps = range(40) if LARGEST else random.sample(range(12), random.randint(2, 9))
-        body = {"name": "Ann", "requires": [name(i) for i in steps]}
+        body = {"name": LONGEST_NAME, "requires": [name(i) for i in steps]}
         hired = call("hire", "POST", "/recruits", body, 201)
         assert hired["status"] == "scheduled"
         others = [change for change in hired["changes"] if change["id"] != hired["id"]]
