@@ -27,7 +27,11 @@ fn main() {
   host = settings.host("HOST") else "127.0.0.1"
   port = settings.port("PORT") else 8080
   coordinators = config.tokens_from_env("COORDINATOR_TOKENS")
-  http_config = http.Config { max_body: 65_536, logged_params: ["id", "step"] }
+  http_config = http.Config {
+    max_body: 65_536,
+    max_kept_response: 8 << 20,  // so that a retry gets `changes`, even if everyone was moved
+    logged_params: ["id", "step"],
+  }
 
   // Check the settings first, since opening the data may upgrade it, and that can't be undone.
   http_config.validate(host)
