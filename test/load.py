@@ -54,6 +54,11 @@ def define(i, extra_days=0):
     })
 
 
+def define_same_day(i, needs):
+    body = {"needs": [name(need) for need in needs], "result_days": 0}
+    call("define a step", "PUT", f"/steps/{name(i)}", body)
+
+
 # It starts two days ahead, so that a run can cross midnight.
 def set_places(i, places):
     slots = [{"on": str(TODAY + datetime.timedelta(n)), "places": places} for n in range(2, 731)]
@@ -104,21 +109,33 @@ def full_desk():
 
 # One edit makes everyone need all 200 steps, and the next undoes it.
 def too_many_steps():
-    def define_with(i, needs):
-        call("define a step", "PUT", f"/steps/{name(i)}", {"needs": needs, "result_days": 0})
-
-    define_with(0, [])
+    define_same_day(0, [])
     set_places(0, 8)
     for _ in range(1000):
         call("hire", "POST", "/recruits", {"name": "Ann", "requires": [name(0)]}, 201)
     for i in range(1, 200):
-        define_with(i, [name(i - 1)] if i > 1 else [])
+        define_same_day(i, [i - 1] if i > 1 else [])
         set_places(i, 8)
 
-    define_with(0, [name(199)])
+    define_same_day(0, [199])
     assert all(r["held_up_by"]["reason"] == "too_many_steps" for r in once_queue_is_empty())
-    define_with(0, [])
+    define_same_day(0, [])
     assert all(r["status"] == "scheduled" for r in once_queue_is_empty())
+
+
+# The costliest closure: everyone has a full record, and loses half of 40 appointments on one day.
+def full_records():
+    for i in range(120):
+        needs = range(max(0, i - 10), i) if i < 20 else range(11, 21) if 20 < i < 40 else []
+        define_same_day(i, needs)
+        set_places(i, 8)
+
+    documents = [{"step": name(i), "ready_on": str(TODAY)} for i in range(40, 120)]
+    body = {"name": "Ann", "requires": [name(i) for i in range(40)], "documents": documents}
+    for _ in range(1000):
+        call("hire", "POST", "/recruits", body, 201)
+    set_places(20, 0)
+    assert all(r["status"] == "waiting" for r in once_queue_is_empty())
 
 
 def on_new_server(scene):
@@ -135,5 +152,7 @@ def on_new_server(scene):
 
 on_new_server(full_desk)
 on_new_server(too_many_steps)
+if LARGEST:
+    on_new_server(full_records)
 for label, seconds in slowest.items():
     print(f"{label}: at most {seconds:.2f} s")
