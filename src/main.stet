@@ -30,6 +30,7 @@ fn main() {
   http_config = http.Config {
     max_body: 65_536,
     max_kept_response: 8 << 20,  // so that a retry gets `changes`, even if everyone was moved
+    cpu: 10s,  // A closure or an edit has to check every plan that it upsets, in one change.
     logged_params: ["id", "step"],
   }
 
