@@ -40,6 +40,25 @@ test "a clock that's set back confirms nothing early, and an edit reaches both v
   expect desk.recruits["ann"].upcoming(1).map(visit => visit.valid_until) == [some(10), some(11)]
 }
 
+test "a clock that's set back doesn't hand in a passport that's known to be shown later" {
+  var state = State()
+  state.steps.put("check", Step { result_days: 0, passport: :shown })
+  state.steps.put("visa", Step { result_days: 2, passport: :kept })
+  for place in [(StepId("check"), 4), ("visa", 5)] { state.slots.put(place, 1) }
+
+  var desk = state.desk(0)
+  desk.hire("ann", "Ann", 0, ["check", "visa"], [])
+  _ = state.save(desk)
+  desk = state.desk(4)
+  desk.report("ann", ("check", 4), 4, none)
+  _ = state.save(desk)
+
+  state.slots.put(("visa", 4), 1)
+  desk = state.desk(3)
+  desk.rebook("ann")
+  expect desk.recruits["ann"].upcoming(3).map(visit => visit.on) == [5]
+}
+
 type Soon = Int where 0 <= it <= 12
 type Lifetime = Int where 1 <= it <= 12
 type News = comes_on(Soon) | dated(Soon, Soon) | step_lasts(Lifetime?)
