@@ -2,6 +2,7 @@ import random
 import server/saved_state
 import ./critical_path
 import ./state { State }
+import ./views
 import ./steps { PassportUse, Step }
 
 test "recruits that a change has no time for stay queued, and are planned later in order" {
@@ -120,6 +121,18 @@ fn random_step(edit rng: random.Rng, at: Size) -> Step {
   }
 }
 
+fn random_offer(edit rng: random.Rng) -> State {
+  var state = State()
+  for at, step in step_ids {
+    state.steps.put(step, random_step(edit rng, at))
+    for day in 1..40 {
+      if rng.below(2) == 0 { state.slots.put((step, day), 1) }
+    }
+  }
+
+  state
+}
+
 // Edits a step or its places. Returns the desk that has adapted to it.
 fn change_offer(edit state: State, edit rng: random.Rng, today: Day) -> Desk {
   at = rng.below(step_ids.size)
@@ -207,14 +220,7 @@ fn expect_rules_hold(state: State, today: Day) {
 
 // Returns how many times a recruit was moved to make room for another.
 fn play_a_month(seed: u64) -> Int {
-  var rng = random.new(seed), state = State(), today: Day = 0, moved = 0
-  for at, step in step_ids {
-    state.steps.put(step, random_step(edit rng, at))
-    for day in 1..40 {
-      if rng.below(2) == 0 { state.slots.put((step, day), 1) }
-    }
-  }
-
+  var rng = random.new(seed), state = random_offer(edit rng), today: Day = 0, moved = 0
   for _ in 0..120 {
     if rng.below(4) == 0 { today += 1 }
     id = "recruit-{rng.below(16).zero_pad(2)}"
@@ -256,4 +262,35 @@ test "the rules hold through random months at a busy desk" {
   for seed in 0..150 { moved += play_a_month(u64(seed)) }
 
   expect moved > 100  // Appointments really are taken.
+}
+
+test "no request panics or breaks a rule when the clock keeps going back" {
+  set_time_limit(2m)
+  for seed in 0..200 {
+    var rng = random.new(u64(seed)), state = random_offer(edit rng), today: Day = 0
+    for _ in 0..120 {
+      if rng.below(2) == 0 { today = rng.below(15) }
+      saved = copy state
+      var desk = if rng.below(6) == 0 {
+        // An edit is refused if it would keep a passport through a visit that's confirmed.
+        change_offer(edit state, edit rng, today) catch e {
+          expect e.code == "passport_elsewhere"
+          state = saved
+          continue
+        }
+      } else {
+        id = "recruit-{rng.below(3)}"
+        var named = state.desk_for_new(id, today)
+        named.act_on(id, edit rng) catch _ { continue }
+        if not named.recruits.has(id) { state.recruits.remove(id) }
+        named
+      }
+
+      _ = state.finish(edit desk)
+      var tx = saved_state.fake_tx("desk", days.date_of(today).start_of_day())
+      saved_state.run_rules(saved, state, edit tx)
+      expect tx.broken_rule is none
+      for id, recruit in desk.recruits { _ = views.recruit_view(state, id, recruit, today) }
+    }
+  }
 }
