@@ -137,6 +137,7 @@ fn random_offer(edit rng: random.Rng) -> State {
 fn change_offer(edit state: State, edit rng: random.Rng, today: Day) -> Desk {
   at = rng.below(step_ids.size)
   is_edit = rng.below(3) == 0
+  was = state.steps.get(step_ids[at])
   if is_edit {
     state.steps.put(step_ids[at], random_step(edit rng, at))
   } else {
@@ -146,7 +147,8 @@ fn change_offer(edit state: State, edit rng: random.Rng, today: Day) -> Desk {
   }
 
   var desk = state.desk(today)
-  if is_edit { desk.adapt_to_step(step_ids[at]) } else { desk.adapt_to_places() }
+  if not is_edit { desk.adapt_to_places() }
+  if state.steps.get(step_ids[at]) != was { desk.adapt_to_step(step_ids[at]) }
   desk
 }
 
@@ -266,7 +268,7 @@ test "the rules hold through random months at a busy desk" {
 
 test "no request panics or breaks a rule when the clock keeps going back" {
   set_time_limit(2m)
-  for seed in 0..200 {
+  for seed in 0..500 {
     var rng = random.new(u64(seed)), state = random_offer(edit rng), today: Day = 0
     for _ in 0..120 {
       if rng.below(2) == 0 { today = rng.below(15) }

@@ -32,9 +32,8 @@ pub spec fn Planner.offers_no_more_than(self, other: Planner) -> Bool {
   }
 }
 
-// `history` is the visits that can't be moved, none of which is after `today`. `open_days` lists
-// the days after today on which a step could see this recruit, in order. Returns none if they need
-// too many steps.
+// `history` is the visits that can't be moved. `open_days` lists the days after today on which a
+// step could see this recruit, in order. Returns none if they need too many steps.
 pub fn Planner.of(
   catalog: Catalog,
   requires: [StepId],
@@ -53,7 +52,10 @@ pub fn Planner.of(
   wanted = requires + history.flat_map(visit => visit.needs)
   order = steps.in_working_order(catalog, wanted)
   if order.size > max_steps_each { return none }
-  start = max(available_from, days.first_bookable(today))
+
+  // A visit that has happened is only after today if the clock was set back.
+  last_visit = history.map(visit => visit.on).max() else today
+  start = max(available_from, days.first_bookable(max(today, last_visit)))
   passport_back = last_ready(history, start, visit => visit.passport is :kept)
   var tasks = List<Task>()
   for at, id in order {
