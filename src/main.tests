@@ -600,6 +600,21 @@ test "a step that's put off only so that its document lasts isn't blamed" with s
   })
 }
 
+test "nor is it blamed when another document's expiry is what delays the departure" with scenarios {
+  with_server(() => {
+    define("check", `{"result_days":8}`)
+    define("medical", `{"result_days":0,"valid_days":8}`)
+    define("swab", `{"result_days":0,"valid_days":3}`)
+    define("visa", `{"needs":["medical","swab"],"result_days":2}`)
+    for step in ["check", "swab"] { open(step, every_day()) }
+    open("visa", [3, 8, 25])
+    open("medical", [2, 20])
+    ann = hire("Ann", ["check", "visa"])
+    expect plan_of(ann) == "check 2, medical 20, swab 25, visa 25 => 27"
+    expect hold_up(ann) == "medical appointment"
+  })
+}
+
 test "no step is blamed if the recruit isn't free any sooner" with scenarios {
   with_server(() => {
     define("photo", `{"result_days":0}`)
