@@ -1,5 +1,5 @@
 import random
-import ./model { World, random_world }
+import ./model { World, random_world, subsets }
 import ./schedule { Schedule }
 
 // Books the world's recruit at a desk of their own, and shows them.
@@ -58,6 +58,45 @@ fn World.expect_no_slack(self, path: [Link], departure: Day, replays: [List<Visi
   expect day == 0 or day == max(1, @available_from)
 }
 
+// The earliest departure with the same appointments in the same order, if these never expired.
+fn World.earliest_if_lasting(self, ids: [StepId], replays: [List<Visit>]) -> Day? {
+  replays
+    .filter_map(visits => {
+      day = @last_result(visits)
+      all_last = visits.all(visit => {
+        ids.has(visit.step) or day < visit.ready_on + (@catalog[visit.step].valid_days else 99)
+      })
+
+      if all_last { day } else { none }
+    })
+    .min()
+}
+
+// A step on the path may only wait past an open day if its own expiry delays the departure. Several
+// may do so, so it has to make the difference once some of the others last.
+fn World.has_only_costly_waits(self, path: [Link], departure: Day, replays: [List<Visit>]) -> Bool {
+  var day = departure
+  for at, link in reverse path {
+    on = day - link.result_days
+    day = on - link.waiting_days
+
+    // A passport is handed in no sooner than the day after it's shown.
+    follows_showing = at > 0
+      and path[at - 1].result_days == 0
+      and @catalog[path[at - 1].step].passport is :shown
+      and @catalog[link.step].passport is :kept
+    first = if follows_showing { day + 1 } else { day }
+    if not @open[link.step].any(open => first <= open < on) { continue }
+    is_costly = subsets(@catalog.keys()).any(others => {
+      @earliest_if_lasting(others, replays) != @earliest_if_lasting(others + [link.step], replays)
+    })
+
+    if not is_costly { return false }
+  }
+
+  true
+}
+
 test "the critical path has no slack, and the step that's blamed takes most of it" {
   set_time_limit(2m)
   var rng = random.new(3), compared = 0
@@ -88,4 +127,23 @@ test "the critical path has no slack, and the step that's blamed takes most of i
   }
 
   expect compared > 3_500
+}
+
+test "where an expiry delays the departure, the path follows the document that does it" {
+  set_time_limit(2m)
+  var rng = random.new(5), compared = 0, misleading = 0
+  for _ in 0..20_000 {
+    var world = random_world(edit rng)
+    world.history.clear()
+    view = world.view()
+    departure = view.departure?.day_number() else continue
+    replays = world.replays(view.visits)
+    if replays.all(visits => world.last_result(visits) == departure) { continue }
+    if not world.has_only_costly_waits(view.critical_path, departure, replays) { misleading += 1 }
+    compared += 1
+  }
+
+  // Where two expiries would each force the same date, the path may follow the one that comes of
+  // the other's delay.
+  expect compared > 800 and misleading <= 6
 }
