@@ -12,11 +12,7 @@ pub data Link { step: StepId, waiting_days: Int, result_days: Int }
 pub fn of(recruit: Recruit, today: Day, first_place: fn(StepId, Day, Day) -> Day?) -> List<Link> {
   departure = recruit.schedule.departure else return []
   start = max(days.first_bookable(today), recruit.available_from)
-
-  // A visit may be late only so that its document lasts. If the departure would be the same with
-  // every visit as early as it could be, then those early days are what explain it.
-  var visits = brought_forward(recruit.schedule.visits, today, start, first_place)
-  if not visits.any(each => each.ready_on == departure) { visits = recruit.schedule.visits }
+  visits = without_slack(recruit.schedule.visits, departure, today, start, first_place)
 
   var chain = List<Link>()
   var visit = visits.first_where(last => last.ready_on == departure) else return []
@@ -33,9 +29,44 @@ pub fn of(recruit: Recruit, today: Day, first_place: fn(StepId, Day, Day) -> Day
   chain.reversed()
 }
 
-// Moves each upcoming visit to the first place after what it waits for, as if it couldn't expire.
+// A visit may be late only so that its document lasts, and then its early day is what explains the
+// departure. So this has the documents last only as long as it takes to end on the same day.
+fn without_slack(
+  booked: [Visit],
+  departure: Day,
+  today: Day,
+  start: Day,
+  first_place: fn(StepId, Day, Day) -> Day?,
+) -> List<Visit> {
+  earliest = brought_forward(booked, today, today, start, first_place)
+  if ends_on(earliest, departure) { return earliest }
+
+  // If even this ends sooner, places have opened since the plan was made.
+  var visits = brought_forward(booked, departure, today, start, first_place)
+  if not ends_on(visits, departure) { return booked }
+
+  var too_short = today, long_enough = departure
+  while long_enough - too_short > 1 {
+    middle = Day((too_short + long_enough) / 2)
+    tried = brought_forward(booked, middle, today, start, first_place)
+    if ends_on(tried, departure) {
+      visits = tried
+      long_enough = middle
+    } else {
+      too_short = middle
+    }
+  }
+
+  visits
+}
+
+fn ends_on(visits: [Visit], day: Day) -> Bool { visits.any(visit => visit.ready_on == day) }
+
+// Moves each upcoming visit to the first place after what it waits for, from which its document
+// would last until that day.
 fn brought_forward(
   take visits: List<Visit>,
+  lasts_until: Day,
   today: Day,
   start: Day,
   first_place: fn(StepId, Day, Day) -> Day?,
@@ -43,7 +74,8 @@ fn brought_forward(
   for at in 0..visits.size {
     visit = visits[at]
     if not visit.is_upcoming(today) { continue }
-    from = max(start, last_wait(visits, visit)?.until else start)
+    var from = max(start, last_wait(visits, visit)?.until else start)
+    if visit.valid_until is some(last) { from = max(from, visit.on - (last - lasts_until)) }
     on = first_place(visit.step, from, visit.on) else continue
     visits[at] = Visit { ..copy visit, on, ready_on: on + (visit.ready_on - visit.on) }
   }
