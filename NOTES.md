@@ -13,6 +13,20 @@
 - **What if nobody reports on an appointment?** It's taken to have happened, and its result to come
   on time. So a coordinator has to report a late passport, or the next embassy's appointment stands.
 - **Whose day is it?** Days are UTC's.
+- **Should a report erase a past embassy visit that nobody confirmed?** If a photo is reported as ready
+  after the visit that needed it, the visit is dropped and the passport is taken to be free. Were the
+  embassy to have it after all, the next one would be booked too soon. The report could be refused
+  instead, until that visit is confirmed or marked as missed.
+- **Who tells a recruit what the background job did?** It can book, move or cancel a waiting recruit's
+  appointments, and no reply lists that. There could be a list of changes that nobody has been told of.
+- **Should a departure come forward by itself?** It stays when a step gets quicker or places open, since
+  a flight may be booked. Nothing shows that a request to rebook would help: `held_up_by` is null, or
+  names a step that's booked later than it now needs to be, even one that was only timed to last.
+- **Is a departure that has passed final?** No. Recording any document that was ready after it means that
+  the recruit hadn't left, so they get a new date and any renewals. Such a document could be refused
+  instead. There's no other way to say that a flight was missed.
+- **Is it enough to find most trades?** SPEC.md allows them and doesn't ask for every one. A missed one
+  leaves the recruit on a later date, and finding them all would take a slower search.
 
 ## Rules that must always hold
 1. Nobody is sent to an appointment without the documents that it needs, valid on that day.
@@ -25,7 +39,8 @@
 7. Only coordinators can see or change anything.
 
 ## Other rules
-- Bookings start tomorrow. Today's appointments are never taken or moved for someone else.
+- Bookings start tomorrow, or if the clock was set back, after the recruit's last confirmed visit.
+  Today's appointments are never taken or moved for someone else.
 - A result, and a passport that comes back with it, can be used on the day that it's ready.
 - Nobody departs before every result on their record is back, or applies again for one that's awaited.
   So a report of a late result can put off a renewal that was already booked.
@@ -45,7 +60,9 @@
 - When a day loses places, waiting recruits give theirs up first, and then the latest hired.
 - Editing a step changes its upcoming appointments, and no past ones. Saving it as it is does nothing.
 - A visit that's put off only so that its document lasts isn't blamed for the wait. The critical path
-  counts its days as if it were as early as it could be, unless that would bring the departure forward.
+  counts its days as if it were as early as it could be. If that would bring the departure forward, it
+  has documents last only as long as it takes to explain the date.
 - A step that only has to see the passport before an embassy takes it has no result days on the path.
+- The reply to removing a recruit lists only what that changed for others.
 - If a closure or an edit upsets more plans than one request can redo, the rest lose the appointments
   that no longer work, and are queued like anyone who's waiting.

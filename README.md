@@ -55,7 +55,8 @@ code and a `message`. Send an `idempotency-key` header to make a write safe to r
 
 A write that can move appointments replies with `changes`, which has each affected recruit's `canceled`
 and `booked` appointments, `departure_was` and `departure`. Tell those people. A waiting recruit may
-also be booked in the background, which shows only in their record.
+also be booked in the background, which can move the appointments that they kept, and shows only in
+their record.
 
 A recruit has a `status` (`waiting`, `scheduled` or `departed`), a `departure`, their `visits`, and the
 `critical_path` of steps that leads to the departure. `held_up_by` has a `step` and a `reason`, and is
@@ -72,7 +73,8 @@ null if the departure waits for nothing.
 
 The limits are 200 steps with 10 needs each, 10,000 places a day for 730 days ahead, and 1,000
 recruits who are yet to depart. The search's effort is limited too. With many embassies for one
-recruit it may settle for a departure that isn't the earliest, and it may miss a possible trade.
+recruit it may settle for a departure that isn't the earliest, and it may miss a possible trade. At
+every limit at once, a closure can hold other writes up for about 3 s.
 
 ## What's proved, and what's tested
 **Checked whenever a schedule is made.** It's proved that the check accepts just the schedules that keep
@@ -89,23 +91,26 @@ request fails if it doesn't.
   its upcoming appointments the new terms, and rebooking never changes what a recruit requires.
 - A change is about one recruit at most. Nobody else is hired or removed, or has a visit of today or
   before changed.
-- Nobody else's departure changes, unless that change edited the step of one of their upcoming
+- Anyone else who has a departure keeps it, unless that change edited the step of one of their upcoming
   appointments, or took places from its day.
 - With the same exception, someone else who has a departure is only moved in a change that's about a
   recruit, and someone who's waiting keeps their appointments until they get a departure.
 
-It's also proved that a trade leaves everyone else who's waiting as they were, and that every route
-but the health check needs a token.
+It's also proved that a trade leaves everyone else who's waiting as they were, that every route but
+the health check needs a token, and that a report with no expiry never makes a document last more days,
+so a refusal stays one.
 
 **Where the proofs stop.**
 - They take the libraries' word for storing rows and checking tokens, and say nothing of a request that
   panics, which saves nothing. A server that refused everything would meet them too.
 - They don't see requests or replies. That a route is about the recruit in its path, saves the dates
   that it was sent and shows what's saved is only tested, as is turning the clock's time into a date.
+- Which of their own past visits a recruit keeps after a report is only tested, and so is that nothing
+  is booked before they're available.
 - The ones about places, and about others' departures and appointments, start from data with no day
   overbooked and no places for an undefined step. A new server has that, and every change keeps it.
 - They take it that the date doesn't go back. If it does, a past visit is to come again, and may be
-  confirmed or have old terms.
+  confirmed or have old terms, and an edit that would clash with it is refused until the date catches up.
 
 **Only checked on every change,** which is refused otherwise: a step only needs steps that are defined,
 and no step in use is removed.
@@ -113,10 +118,11 @@ and no step in use is removed.
 **Only tested,** against a model that tries every plan and calls none of the program's functions:
 - A plan is found when there is one, and is the earliest, for four steps.
 - Appointments are taken only if that saves time, for three steps and four recruits. A trade with one
-  holder is found for a recruit who requires one step, and missed about once in 300 trades overall.
+  holder is found for a recruit who requires one step, and missed about once in 130 trades overall.
 - The step that stops a waiting recruit really does, and the critical path has no slack. Where an expiry
-  is what delays the departure, only the choice of the path's longest step is compared.
+  is what delays the departure, under 1 path in 100 follows a document that isn't the cause. That's
+  compared only for recruits who start with no documents.
 
 Examples and random months at a busy desk test the other rules in NOTES.md, along with access, requests
-at the same time, crashes and retries. test/load.py runs a full desk through the built server, and
-slow/largest.sh does so at the limits above.
+at the same time, crashes, retries and a clock that's set back. test/load.py runs a full desk through
+the built server, and slow/largest.sh does so at the limits above.

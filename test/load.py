@@ -2,7 +2,8 @@
 """Fills the built server with 1,000 recruits, and then makes the changes that rebook them all.
 
 By default the desk has 12 steps. With --largest it's at every limit: 200 steps with places on each of
-730 days, and 40 steps for each recruit, nearly all of which have 10 needs.
+730 days, and 40 steps for each recruit, nearly all of which have 10 needs. Other desks follow, each on a
+new server, with the requests that cost the most.
 """
 import collections, datetime, http.client, json, os, random, subprocess, sys, tempfile, time, uuid
 
