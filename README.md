@@ -60,7 +60,9 @@ their record.
 
 A recruit has a `status` (`waiting`, `scheduled` or `departed`), a `departure`, their `visits`, and the
 `critical_path` of steps that leads to the departure. `held_up_by` has a `step` and a `reason`, and is
-null if the departure waits for nothing.
+null if the departure waits for nothing. It explains the appointments as they're booked. A departure
+never comes forward by itself, so a request to rebook may gain days after places open or a step gets
+quicker.
 
 | `reason` | Meaning |
 |-|-|
