@@ -156,7 +156,11 @@ fn Desk.act_on(edit self, id: RecruitId, edit rng: random.Rng) {
   (step, day) = (step_ids[rng.below(step_ids.size)], @today + rng.below(12) - 4)
   recruit = @recruits.get(id)
     else return @hire(id, id, day, step_ids.filter(each => each == step or rng.below(3) == 0), [])
-  place = recruit.history(@today).last()?.place() else (step, day)
+
+  // Most reports are of the latest visit.
+  history = recruit.history(@today)
+  visit = if rng.below(3) == 0 { rng.choice(history) } else { history.last() }
+  place = visit?.place() else (step, day)
   match rng.below(8) {
     0 => @withdraw(id)
     1 => @rebook(id)
@@ -295,4 +299,63 @@ test "no request panics or breaks a rule when the clock keeps going back" {
       for id, recruit in desk.recruits { _ = views.recruit_view(state, id, recruit, today) }
     }
   }
+}
+
+// Lives through these visits of today and before, and returns the one that would have the passport
+// today if it hadn't lacked a document.
+fn stay_without_document(visits: [Visit], today: Day) -> Visit? {
+  var made = visits.filter(visit => visit.is_confirmed)
+  for day in 0..=today {
+    // A document can be used on the day that it's ready, and a step only needs earlier ones.
+    for visit in visits.filter(each => each.on == day).sorted_by(each => each.step[..]) {
+      is_away = made.any(other => other.passport is :kept and other.on <= day < other.ready_on)
+      if visit.is_confirmed or (is_away and visit.passport is not :not_needed) { continue }
+      if visit.needs.all(need => has_in_hand(made, need, day)) {
+        made.push(visit)
+      } else if visit.passport is :kept and visit.ready_on > today {
+        return visit
+      }
+    }
+  }
+
+  none
+}
+
+test "a report is refused just when a missing document is all that would free the passport" {
+  set_time_limit(2m)
+  var rng = random.new(1), refused = 0
+  for _ in 0..10_000 {
+    var state = random_offer(edit rng), desk = state.desk(0)
+    desk.hire("ann", "Ann", 0, step_ids, [])
+    _ = state.save(desk)
+    today = 1 + rng.below(15)
+    desk = state.desk_for("ann", today)
+    var visits = desk.recruits["ann"].history(today)
+    if visits.is_empty() { continue }
+    visit = visits.remove(rng.below(visits.size))
+    ready_on = visit.on + rng.below(12)
+    is_missed = rng.below(3) == 0
+    if not is_missed { visits.push(visit.reported(ready_on, none)) }
+
+    var message: Text? = none
+    {
+      if is_missed {
+        desk.report_missed("ann", visit.place())
+      } else {
+        desk.report("ann", visit.place(), ready_on, none)
+      }
+    } catch e {
+      expect e.code == "passport_may_be_away"
+      message = e.text()
+    }
+
+    stay = stay_without_document(visits, today)
+    expect (message is none) == (stay is none)
+    if stay is some(named) {
+      expect message?.contains("{named.step} of {days.date_of(named.on)}") == true
+      refused += 1
+    }
+  }
+
+  expect refused > 100
 }

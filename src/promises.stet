@@ -2,7 +2,7 @@
 // terms. The booking code calls none of them, and they call none of it, so a slip can't be in both.
 import ./days { Day }
 import ./recruits { Recruit, RecruitId }
-import ./steps { Catalog, Step }
+import ./steps { Catalog, Step, StepId }
 import ./visits { Place, Visit }
 
 pub fn keeps_departure(was: Recruit, now: Recruit) -> Bool {
@@ -24,6 +24,26 @@ pub fn keeps_past(was: Recruit, now: Recruit, today: Day) -> Bool {
 pub fn keeps_appointments(was: Recruit, now: Recruit, may_move: Bool) -> Bool {
   now.schedule.visits == was.schedule.visits
     or (now.schedule.departure is not none and (may_move or was.schedule.departure is none))
+}
+
+// If an unconfirmed visit had the passport today, then it's still taken to have been away on that
+// visit's day, or else the visit lacks no document, and so wasn't canceled for that.
+pub fn keeps_passport_away(was: Recruit, now: Recruit, today: Day) -> Bool {
+  visits = now.schedule.visits
+  was.schedule.visits.all(stay => {
+    stay.is_confirmed
+      or not has_passport(stay, today)
+      or visits.any(visit => has_passport(visit, stay.on))
+      or stay.needs.all(need => visits.any(visit => gives_document(visit, need, stay.on)))
+  })
+}
+
+fn has_passport(visit: Visit, day: Day) -> Bool {
+  visit.passport is :kept and visit.on <= day and day < visit.ready_on
+}
+
+fn gives_document(visit: Visit, step: StepId, day: Day) -> Bool {
+  visit.step == step and visit.ready_on <= day and day <= (visit.valid_until else day)
 }
 
 // The visit has the needs, the passport use, the result day and the expiry that this step gives.

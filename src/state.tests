@@ -34,7 +34,10 @@ fn busy_desk() -> State {
 
 // Returns the name of the rule that the change breaks, or "".
 fn broken_by(subject: RecruitId?, make_edit: fn(edit State)) -> Text {
-  before = busy_desk()
+  broken_at(busy_desk(), subject, make_edit)
+}
+
+fn broken_at(before: State, subject: RecruitId?, make_edit: fn(edit State)) -> Text {
   var after = copy before, tx = saved_state.fake_tx("desk", Moment.epoch())
   if subject is some(id) { _ = after.desk_for_new(id, 0) }
   make_edit(edit after)
@@ -136,6 +139,35 @@ test "nobody else's visits of today or before are changed" {
     state.recruits.put("di", trainee(3, 3))
     state.recruits.put("ann", recruit_with([confirmed(0)], 3))
   })
+}
+
+// Returns the rule that's broken if Cy had the first of these records, and is given the second.
+fn broken_by_correcting(was: Recruit, now: Recruit) -> Text {
+  var before = busy_desk()
+  before.recruits.put("cy", was)
+  broken_at(before, "cy", state => state.recruits.put("cy", now))
+}
+
+test "a missing document alone never frees a passport" {
+  back_on = each(0, 1)
+  visa = Visit.booked(
+    "visa",
+    Step { needs: ["training"], result_days: back_on + 2, passport: :kept },
+    -2,
+  )
+  was = recruit_with([confirmed(-3), visa], none)
+  late = Visit { ..confirmed(-3), ready_on: -1 }
+  expect broken_by_correcting(was, recruit_with([late], none))
+    == if back_on == 0 { "" } else { "a missing document alone never frees a passport" }
+
+  // The visit was missed, or it took place, or the passport was elsewhere.
+  for visits in [
+    [confirmed(-3)].list(),
+    [late, Visit { ..visa, is_confirmed: true }],
+    [Visit { ..late, passport: :kept }],
+  ] {
+    expect broken_by_correcting(was, recruit_with(visits, none)) == ""
+  }
 }
 
 const new_visit_rule =

@@ -61,6 +61,9 @@ pub State is saved_state.Stored {
     kept_past = tx.keeps_rule("nobody else's visits of today or before are changed", keeps_past)
     proved require kept_past
 
+    keeps_passports = keeps_all or is_kept(:passport, before, after, today)
+    tx.guard_rule("a missing document alone never frees a passport", keeps_passports)
+
     keeps_departures = keeps_all or is_kept(:departure, before, after, today)
     tx.guard_rule("nobody else's departure is changed", keeps_departures)
 
@@ -81,7 +84,7 @@ pub State is saved_state.Stored {
 }
 
 // The rules about how one recruit's row may change.
-type RecruitRule = true_visits | requirements | joining | past | departure | appointments
+type RecruitRule = true_visits | requirements | joining | past | passport | departure | appointments
 
 inline fn is_kept(rule: RecruitRule, before: State, after: State, today: Day) -> Bool {
   after.recruits.all_changes(before.recruits, (id, was, now) => {
@@ -106,6 +109,7 @@ inline fn RecruitRule.allows(
     (:requirements, _, _) => promises.keeps_requirements(old_row, new_row)
     (:joining, _, _) => is_subject or (old_row is none) == (new_row is none)
     (:past, some(was), some(now)) => is_subject or promises.keeps_past(was, now, today)
+    (:passport, some(was), some(now)) => promises.keeps_passport_away(was, now, today)
     (:departure, some(was), some(now)) =>
       is_subject or promises.keeps_departure(was, now) or loses_offer(before, after, was, today)
     (:appointments, some(was), some(now)) => is_subject
