@@ -1,10 +1,6 @@
 # Notes
 
 ## Open questions
-- **Should a report erase a past embassy visit that nobody confirmed?** If a photo is reported as ready
-  after the visit that needed it, the visit is dropped and the passport is taken to be free. Were the
-  embassy to have it after all, the next one would be booked too soon. The report could be refused
-  instead, until that visit is confirmed or marked as missed.
 - **Is a departure that has passed final?** No. Recording any document that was ready after it means that
   the recruit hadn't left, so they get a new date and any renewals. Such a document could be refused
   instead. There's no other way to say that a flight was missed.
@@ -20,6 +16,7 @@
 7. Only coordinators can see or change anything.
 8. Every change that the background job makes to a recruit's appointments or departure is in exactly
    one notice, even across a crash.
+9. A missing document alone never frees a passport that an embassy is taken to have.
 
 ## Other rules
 - Days are UTC's.
@@ -38,6 +35,8 @@
   can still attend, and nobody can take them.
 - A report that makes a past, unconfirmed appointment impossible cancels it as missed. If it did take
   place, confirm it first, or record its document afterward.
+- But if that appointment keeps the passport until after today, and only lacks a document, the report is
+  refused until it's confirmed or marked as missed. So is word that another visit was missed.
 - A report that would put the passport at a second embassy during a confirmed or earlier stay is refused.
 - A late document keeps its expiry, unless the report gives one.
 - A result that comes sooner than any day named for it since its expiry was set expires that many days

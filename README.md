@@ -53,6 +53,10 @@ code and a `message`. Send an `idempotency-key` header to make a write safe to r
 | `POST /recruits/:id/rebook` | Looks for an earlier departure |
 | `GET /healthz` | Says that the server is up, and needs no token |
 
+A report, or word that a visit was missed, gets 409 `passport_may_be_away` if it would cancel an
+unconfirmed visit that has the passport today, only for lack of a document. The message names that
+visit. Confirm it or mark it as missed, and then try again.
+
 A write that can move appointments replies with `changes`, which has each affected recruit's `canceled`
 and `booked` appointments, `departure_was` and `departure`. Tell those people. A waiting recruit may
 also be booked in the background, which can move the appointments that they kept, and shows only in
@@ -114,8 +118,9 @@ so a refusal stays one.
 - They take it that the date doesn't go back. If it does, a past visit is to come again, and may be
   confirmed or have old terms, and an edit that would clash with it is refused until the date catches up.
 
-**Only checked on every change,** which is refused otherwise: a step only needs steps that are defined,
-and no step in use is removed.
+**Only checked on every change,** which is refused otherwise:
+- A step only needs steps that are defined, and no step in use is removed.
+- A missing document alone never frees a passport.
 
 **Only tested,** against a model that tries every plan and calls none of the program's functions:
 - A plan is found when there is one, and is the earliest, for four steps.

@@ -181,7 +181,20 @@ fn Desk.correct_visits(edit self, id: RecruitId, take visits: List<Visit>, from:
 
   schedule = @recruits[id].schedule.salvage(visits, from)
     else fail error.conflict("the passport would be in two places", code: "passport_elsewhere")
+  if @recruits[id].schedule.stay_lost_in(schedule, @today) is some(stay) {
+    fail passport_may_be_away(stay)
+  }
+
   @set_schedule(id, schedule)
+}
+
+// The message is logged, which is safe since a step's id is one plain word.
+fn passport_may_be_away(stay: Visit) -> error.Error {
+  visit = error.any_text("for {stay.step} of {days.date_of(stay.on)}")
+  error.conflict(
+    "the passport may be away {visit}, so confirm that visit or mark it as missed first",
+    code: "passport_may_be_away",
+  )
 }
 
 // Books the recruit's earliest plan, taking others' appointments where that saves time.

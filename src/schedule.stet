@@ -112,6 +112,17 @@ pub fn Schedule.salvage(self, take visits: List<Visit>, from: Day = days.first_d
   Schedule.of(@requires, visits, if still_works { @departure } else { none })
 }
 
+// Returns the unconfirmed visit that has the passport today, if `left` has lost it only for lack of
+// a document. The embassy may have taken the passport anyway.
+pub fn Schedule.stay_lost_in(self, left: Schedule, today: Day) -> read Visit? {
+  @visits.first_where(stay => {
+    not stay.is_confirmed
+      and stay.holds_passport_on(today)
+      and not left.visits.any(visit => visit.holds_passport_on(stay.on))
+      and not are_valid(left.visits, stay.needs, stay.on)
+  })
+}
+
 // `part` is some of these visits, with all that are confirmed or come before the day `from`.
 pub spec fn is_part_of(part: [Visit], visits: [Visit], from: Day) -> Bool {
   (every visit in part { visits.has(visit) })
