@@ -460,6 +460,60 @@ test "a document that turns up frees its appointment, unless it can't be true" w
   })
 }
 
+// Ann has her medical on the 2nd, and leaves on the 4th. The only other place is on April 1.
+fn hire_ann_for_medical() -> Text {
+  define("photo", `{"result_days":0}`)
+  define("medical", `{"result_days":2,"valid_days":10}`)
+  open("medical", [2])
+  _ = desk().put("/steps/medical/slots", `{"slots":[{"on":"2027-04-01","places":1}]}`)
+  ann = hire("Ann", ["medical"])
+  expect plan_of(ann) == "medical 2 => 4"
+  ann
+}
+
+test "a recruit who has departed can only be given a document that was ready by then"
+    with scenarios {
+  with_server(() => {
+    ann = hire_ann_for_medical()
+    move_clock(day * 30)
+    record = desk().get(ann).body
+    for ready_on in ["2027-03-29", "2027-03-05", "2027-04-09"] {
+      late = desk().post("{ann}/documents", document("photo", ready_on))
+      expect is_refused(late, 409, "already_departed")
+    }
+
+    expect desk().get(ann).body == record
+    expect desk().post("{ann}/documents", document("photo", march(4))).status() == 201
+    expect plan_of(ann) == "medical 2, photo 4 => 4"
+    expect desk().get(ann).text_at("status") == "departed"
+    expect desk().get("/steps/medical/slots").json_at("slots")
+      == `[{"on":"2027-04-01","places":1,"booked":0}]`
+  })
+}
+
+test "a late or missed visit still shows that a recruit couldn't have left" with scenarios {
+  with_server(() => {
+    ann = hire_ann_for_medical()
+    move_clock(day * 4)
+    late = report(ann, "medical", 2, ready_on: 7)
+    expect late.text_at("status") == "scheduled" and late.text_at("departure") == march(7)
+
+    move_clock(day * 4)
+    expect desk().get(ann).text_at("status") == "departed"
+    expect report_missed(ann, "medical", 2).text_at("departure") == "2027-04-03"
+  })
+}
+
+test "a document that's recorded on departure day still puts the departure off" with scenarios {
+  with_server(() => {
+    ann = hire_ann_for_medical()
+    move_clock(day * 3)
+    added = desk().post("{ann}/documents", document("photo", march(6)))
+    expect added.status() == 201
+    expect added.text_at("status") == "scheduled" and added.text_at("departure") == march(6)
+  })
+}
+
 // Ann has the training on the 2nd, but can't leave until her check is back on the 12th.
 fn hire_ann_with_slack(other_training_day: Int) -> Text {
   define("training", `{"result_days":1}`)
