@@ -359,3 +359,39 @@ test "a report is refused just when a missing document is all that would free th
 
   expect refused > 100
 }
+
+test "a recruit who has departed is given just the documents that were ready by then, and stays gone" {
+  set_time_limit(2m)
+  var rng = random.new(2), recorded = 0, refused = 0
+  for _ in 0..3_000 {
+    var state = random_offer(edit rng), desk = state.desk(0)
+    desk.hire("ann", "Ann", 0, step_ids.filter(_ => rng.below(2) == 0), [])
+    _ = state.save(desk)
+    was = desk.recruits["ann"].schedule
+    departure = was.departure else continue
+    desk = state.desk_for("ann", departure + 1 + rng.below(10))
+    document = Document {
+      step: step_ids[rng.below(step_ids.size)],
+      ready_on: departure + rng.below(24) - 12,
+      valid_until: if rng.below(2) == 0 { none } else { rng.below(40) },
+    }
+
+    if document.ready_on > departure {
+      expect desk.add_documents("ann", [document]) fails error.Error {
+        code: "already_departed",
+        ..,
+      }
+
+      expect desk.recruits["ann"].schedule == was
+      refused += 1
+    } else if was.visits.all(visit => visit.place() != (document.step, document.ready_on)) {
+      desk.add_documents("ann", [document])
+      now = desk.recruits["ann"].schedule
+      expect now.departure == departure
+      expect now.visits.filter(visit => not visit.is_confirmed) == was.visits
+      recorded += 1
+    }
+  }
+
+  expect recorded > 500 and refused > 500
+}

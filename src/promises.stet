@@ -9,6 +9,14 @@ pub fn keeps_departure(was: Recruit, now: Recruit) -> Bool {
   was.schedule.departure is none or now.schedule.departure == was.schedule.departure
 }
 
+// A departure that has passed is the same, unless one of the visits was corrected or removed.
+pub fn keeps_passed_departure(was: Recruit, now: Recruit, today: Day) -> Bool {
+  departure = was.schedule.departure else return true
+  departure >= today
+    or now.schedule.departure == departure
+    or was.schedule.visits.any(visit => not now.schedule.visits.has(visit))
+}
+
 pub fn keeps_requirements(was: Recruit?, now: Recruit?) -> Bool {
   was is none or now is none or was?.schedule.requires == now?.schedule.requires
 }

@@ -170,6 +170,17 @@ test "a missing document alone never frees a passport" {
   }
 }
 
+test "a departure that has passed only changes if a visit is corrected" {
+  rule = "a departure that has passed only changes if a visit is corrected"
+  (leaves, leaves_now) = (each(-1, 0), each<Day?>(-2, 3, none))
+  was = recruit_with([confirmed(-3)], leaves)
+  expect broken_by_correcting(was, recruit_with([confirmed(-3), confirmed(-2)], leaves_now))
+    == if leaves < 0 { rule } else { "" }
+  expect broken_by_correcting(was, recruit_with([confirmed(-3), confirmed(-2)], leaves)) == ""
+  late = Visit { ..confirmed(-3), ready_on: -2 }
+  expect broken_by_correcting(was, recruit_with([late], leaves_now)) == ""
+}
+
 const new_visit_rule =
   "a new visit is past and confirmed, or to come and booked on its step's terms"
 

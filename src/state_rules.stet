@@ -64,6 +64,12 @@ pub State is saved_state.Stored {
     keeps_passports = keeps_all or is_kept(:passport, before, after, today)
     tx.guard_rule("a missing document alone never frees a passport", keeps_passports)
 
+    keeps_departed = keeps_all or is_kept(:departed, before, after, today)
+    tx.guard_rule(
+      "a departure that has passed only changes if a visit is corrected",
+      keeps_departed,
+    )
+
     keeps_departures = keeps_all or is_kept(:departure, before, after, today)
     tx.guard_rule("nobody else's departure is changed", keeps_departures)
 
@@ -84,7 +90,15 @@ pub State is saved_state.Stored {
 }
 
 // The rules about how one recruit's row may change.
-type RecruitRule = true_visits | requirements | joining | past | passport | departure | appointments
+type RecruitRule =
+  | true_visits
+  | requirements
+  | joining
+  | past
+  | passport
+  | departed
+  | departure
+  | appointments
 
 inline fn is_kept(rule: RecruitRule, before: State, after: State, today: Day) -> Bool {
   after.recruits.all_changes(before.recruits, (id, was, now) => {
@@ -110,6 +124,7 @@ inline fn RecruitRule.allows(
     (:joining, _, _) => is_subject or (old_row is none) == (new_row is none)
     (:past, some(was), some(now)) => is_subject or promises.keeps_past(was, now, today)
     (:passport, some(was), some(now)) => promises.keeps_passport_away(was, now, today)
+    (:departed, some(was), some(now)) => promises.keeps_passed_departure(was, now, today)
     (:departure, some(was), some(now)) =>
       is_subject or promises.keeps_departure(was, now) or loses_offer(before, after, was, today)
     (:appointments, some(was), some(now)) => is_subject
