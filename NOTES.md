@@ -1,9 +1,8 @@
 # Notes
 
 ## Open questions
-- **Is a departure that has passed final?** No. Recording any document that was ready after it means that
-  the recruit hadn't left, so they get a new date and any renewals. Such a document could be refused
-  instead. There's no other way to say that a flight was missed.
+- **How should a coordinator say that a flight was missed?** No route does. A recruit who has departed is
+  only rebooked by a report on one of their visits, or by word that it was missed.
 
 ## Rules that must always hold
 1. Nobody is sent to an appointment without the documents that it needs, valid on that day.
@@ -17,6 +16,7 @@
 8. Every change that the background job makes to a recruit's appointments or departure is in exactly
    one notice, even across a crash.
 9. A missing document alone never frees a passport that an embassy is taken to have.
+10. Recording a document never changes a departure that has passed.
 
 ## Other rules
 - Days are UTC's.
@@ -38,6 +38,8 @@
 - But if that appointment keeps the passport until after today, and only lacks a document, the report is
   refused until it's confirmed or marked as missed. So is word that another visit was missed.
 - A report that would put the passport at a second embassy during a confirmed or earlier stay is refused.
+- A document that's ready after a recruit has departed is refused. A report on one of their visits, or
+  word that it was missed, still rebooks them if it shows that they couldn't have left.
 - A late document keeps its expiry, unless the report gives one.
 - A result that comes sooner than any day named for it since its expiry was set expires that many days
   sooner, unless the report gives an expiry. So a refusal stays one until a report gives a new expiry.

@@ -47,7 +47,7 @@ code and a `message`. Send an `idempotency-key` header to make a write safe to r
 | `POST /recruits` | Hires and books a recruit: `name`, `requires` (steps), `available_from?` and `documents?` |
 | `GET /recruits/:id`, `GET /recruits` | Shows one recruit, or a page of them. Pass a page's `next` as `?from=`, with a `limit` of up to 200 |
 | `DELETE /recruits/:id` | Removes a recruit, and frees their places |
-| `POST /recruits/:id/documents` | Records a document got elsewhere: `step`, `ready_on` and `valid_until?`. If it's still to come from a step that keeps the passport, the passport is away until then |
+| `POST /recruits/:id/documents` | Records a document got elsewhere: `step`, `ready_on` and `valid_until?`. If it's still to come from a step that keeps the passport, the passport is away until then. If the recruit has `departed`, one that's ready after their departure gets 409 `already_departed` |
 | `PUT /recruits/:id/visits/:step/:on` | Confirms a visit of today or before, and says when its result comes: `ready_on` and `valid_until?`. For a refusal, give a `valid_until` before `ready_on` |
 | `DELETE /recruits/:id/visits/:step/:on` | Says that such a visit didn't happen |
 | `POST /recruits/:id/rebook` | Looks for an earlier departure |
@@ -121,6 +121,7 @@ so a refusal stays one.
 **Only checked on every change,** which is refused otherwise:
 - A step only needs steps that are defined, and no step in use is removed.
 - A missing document alone never frees a passport.
+- A departure that has passed only changes if one of the recruit's visits is corrected or removed.
 
 **Only tested,** against a model that tries every plan and calls none of the program's functions:
 - A plan is found when there is one, and is the earliest, for four steps.

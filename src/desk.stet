@@ -96,6 +96,11 @@ pub fn Desk.add_documents(edit self, id: RecruitId, documents: [Document]) {
   claim @spares_others(old self, except: id)
 
   steps.check_known(@catalog, documents.map(document => document.step), "step")
+  if @recruits[id].departed_on(@today) is some(departure)
+      and documents.any(document => document.ready_on > departure) {
+    fail error.conflict("the recruit left before that was ready", code: "already_departed")
+  }
+
   var visits = @recruits[id].schedule.visits
   if visits.size + documents.size > max_visits_each {
     fail error.conflict("a recruit can have {max_visits_each} visits", code: "too_many_visits")

@@ -21,6 +21,11 @@ pub data Recruit {
 
 pub fn Recruit.is_queued(self, today: Day) -> Bool { @retry_on is some(day) and day <= today }
 
+// Returns the day that they left, which is none until that day is over.
+pub fn Recruit.departed_on(self, today: Day) -> Day? {
+  if @schedule.departure is some(day) and day < today { day } else { none }
+}
+
 pub fn Recruit.upcoming(self, today: Day) -> List<Visit> {
   @schedule.visits.filter(visit => visit.is_upcoming(today))
 }

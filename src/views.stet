@@ -55,7 +55,7 @@ pub fn recruit_view(state: State, id: RecruitId, recruit: Recruit, today: Day) -
     available_from: date_of(recruit.available_from),
     status: match schedule.departure {
       none => :waiting
-      some(day) => if day < today { :departed } else { :scheduled }
+      some(_) => if recruit.departed_on(today) is none { :scheduled } else { :departed }
     },
     departure: schedule.departure.map(date_of),
     held_up_by: hold_up_view(recruit, chain, today),
