@@ -1,13 +1,14 @@
 // How recruits look in a reply.
 import json { Json }
 import time
+import ./changes { Change }
 import ./critical_path { Link }
 import ./days { Day, date_of }
 import ./planner { Obstacle }
 import ./recruits { Recruit, RecruitId, Update }
 import ./state { State }
 import ./steps { PassportUse, StepId }
-import ./visits { Visit }
+import ./visits { Place, Visit }
 
 type VisitStatus = booked | awaiting_result | done
 
@@ -123,28 +124,20 @@ pub data ChangesReply is Json { changes: List<ChangeView> }
 
 // Leaves out the recruits whose appointments and departure are the same as before.
 pub fn change_views(updates: [Update]) -> List<ChangeView> {
-  updates.map(change_view).filter(view => {
-    view.departure != view.departure_was or view.canceled.size + view.booked.size > 0
-  })
+  updates.filter_map(Change.of).map(change_view)
 }
 
-fn change_view(update: Update) -> ChangeView {
-  old_visits: List<Visit> = update.before?.schedule.visits else []
-  new_visits = update.after.schedule.visits
+fn change_view(change: Change) -> ChangeView {
   ChangeView {
-    id: update.id,
-    name: update.after.name,
-    departure_was: (update.before?.schedule.departure).map(date_of),
-    departure: update.after.schedule.departure.map(date_of),
-    canceled: appointments_only_in(old_visits, new_visits),
-    booked: appointments_only_in(new_visits, old_visits),
+    id: change.id,
+    name: change.name,
+    departure_was: change.departure_was.map(date_of),
+    departure: change.departure.map(date_of),
+    canceled: change.canceled.map(appointment_view),
+    booked: change.booked.map(appointment_view),
   }
 }
 
-fn appointments_only_in(visits: [Visit], others: [Visit]) -> List<AppointmentView> {
-  visits.filter_map(visit => {
-    is_in_both = others.any(other => other.on == visit.on and other.step == visit.step)
-    if is_in_both or visit.is_confirmed { return none }
-    AppointmentView { step: visit.step, on: date_of(visit.on) }
-  })
+fn appointment_view(place: Place) -> AppointmentView {
+  AppointmentView { step: place.0, on: date_of(place.1) }
 }
