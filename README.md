@@ -51,6 +51,8 @@ code and a `message`. Send an `idempotency-key` header to make a write safe to r
 | `PUT /recruits/:id/visits/:step/:on` | Confirms a visit of today or before, and says when its result comes: `ready_on` and `valid_until?`. For a refusal, give a `valid_until` before `ready_on` |
 | `DELETE /recruits/:id/visits/:step/:on` | Says that such a visit didn't happen |
 | `POST /recruits/:id/rebook` | Looks for an earlier departure |
+| `GET /notices` | Lists the `notices` of what the background job did, oldest first, in pages like the recruits' |
+| `DELETE /notices/:notice` | Says that the recruit has been told, and removes the notice |
 | `GET /healthz` | Says that the server is up, and needs no token |
 
 A report, or word that a visit was missed, gets 409 `passport_may_be_away` if it would cancel an
@@ -58,9 +60,12 @@ unconfirmed visit that has the passport today, only for lack of a document. The 
 visit. Confirm it or mark it as missed, and then try again.
 
 A write that can move appointments replies with `changes`, which has each affected recruit's `canceled`
-and `booked` appointments, `departure_was` and `departure`. Tell those people. A waiting recruit may
-also be booked in the background, which can move the appointments that they kept, and shows only in
-their record.
+and `booked` appointments, `departure_was` and `departure`. Tell those people.
+
+A waiting recruit may also be booked in the background, which can move the appointments that they kept.
+That leaves a notice, which has what an entry of `changes` has, along with its own id in `notice` and
+the date that it was `made_on`. Tell those people too, and then delete the notice. Later changes don't
+update it, so check an old one against the recruit's record.
 
 A recruit has a `status` (`waiting`, `scheduled` or `departed`), a `departure`, their `visits`, and the
 `critical_path` of steps that leads to the departure. `held_up_by` has a `step` and a `reason`, and is

@@ -12,6 +12,11 @@ pub data Change {
   booked: List<Place>,
 }
 
+pub type NoticeId = Text
+
+// A change that the background job made. No reply lists it, so it's kept until the recruit is told.
+pub data Notice { change: Change, made_on: Day }
+
 // Returns none if the recruit's appointments and departure are the same as before.
 pub fn Change.of(update: Update) -> Change? {
   old_visits: List<Visit> = update.before?.schedule.visits else []

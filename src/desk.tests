@@ -240,7 +240,7 @@ fn play_a_month(seed: u64) -> Int {
 
     if not is_offer {
       desk.act_on(id, edit rng) catch _ { continue }  // A refused request saves nothing.
-      if not desk.recruits.has(id) { state.recruits.remove(id) }
+      if not desk.recruits.has(id) { state.remove_recruit(id) }
     }
 
     desk.work_through_queue()
@@ -288,7 +288,7 @@ test "no request panics or breaks a rule when the clock keeps going back" {
         id = "recruit-{rng.below(3)}"
         var named = state.desk_for_new(id, today)
         named.act_on(id, edit rng) catch _ { continue }
-        if not named.recruits.has(id) { state.recruits.remove(id) }
+        if not named.recruits.has(id) { state.remove_recruit(id) }
         named
       }
 

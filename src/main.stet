@@ -7,6 +7,7 @@ import server/auth
 import server/config
 import server/http
 import server/saved_state
+import ./notice_routes
 import ./recruit_routes
 import ./state { database }
 import ./step_routes
@@ -19,6 +20,7 @@ fn add_routes(edit router: http.Router<Text>) {
 
   step_routes.add_routes(edit router)
   recruit_routes.add_routes(edit router)
+  notice_routes.add_routes(edit router)
   router.health("/healthz", () => true)
 }
 
@@ -31,7 +33,7 @@ fn main() {
     max_body: 65_536,
     max_kept_response: 8 << 20,  // so that a retry gets `changes`, even if everyone was moved
     cpu: 10s,  // A closure or an edit has to check every plan that it upsets, in one change.
-    logged_params: ["id", "step"],
+    logged_params: ["id", "notice", "step"],
   }
 
   // Check the settings first, since opening the data may upgrade it, and that can't be undone.

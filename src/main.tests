@@ -6,6 +6,7 @@ import server/access_test { Customer }
 import server/request_search
 import server/scenarios {
   Reply, TestClient, anonymous, as_user, becomes_true, day, kill, move_clock, power_loss, start,
+  wait,
 }
 
 fn token_of(name: Str) -> Text { "{name}-0123456789abcdef" }
@@ -98,6 +99,8 @@ test "a stranger can't read or write" with scenarios {
   with_server(() => {
     for stranger in [anonymous(), coordinator("impostor")] {
       expect stranger.get("/steps").status() == 401
+      expect stranger.get("/notices").status() == 401
+      expect stranger.delete("/notices/any").status() == 401
       expect stranger.put("/steps/photo", `{"result_days":0}`).status() == 401
     }
   })
@@ -849,27 +852,160 @@ test "every kind of write survives a power failure, and its retry gets the first
   })
 }
 
+fn notices() -> Reply { desk().get("/notices") }
+
+// Hires them, and then makes the visa outlast their certificates. They wait until they've had
+// those, on the 2nd, when the background job can book another. Returns their paths.
+fn hire_and_stall(names: [Str]) -> List<Text> {
+  define("cert", `{"result_days":0,"valid_days":10}`)
+  define("visa", `{"needs":["cert"],"result_days":5,"passport":"kept"}`)
+  _ = set_places("cert", [2, 13], names.size)
+  _ = set_places("visa", [3], names.size)
+  paths = names.map(name => hire(name, ["visa"]))
+  for path in paths { expect plan_of(path) == "cert 2, visa 3 => 8" }
+
+  edited = desk().put("/steps/visa", `{"needs":["cert"],"result_days":15,"passport":"kept"}`)
+  expect edited.int_at("changes.size") == names.size
+  for path in paths {
+    expect plan_of(path) == "cert 2, visa 3 => would_expire cert"
+  }
+
+  expect notices().body == `{"notices":[],"next":null}`
+  paths
+}
+
+fn let_a_day_pass() {
+  move_clock(day)
+  wait(5s)  // for the background job
+}
+
+test "the background job leaves a notice, which stays until the recruit has been told"
+    with scenarios {
+  with_server(() => {
+    ann = hire_and_stall(["Ann"])[0]
+    let_a_day_pass()
+    listed = notices()
+    id = listed.text_at("notices.0.notice")
+    expect listed.int_at("notices.size") == 1 and listed.json_at("next") == "null"
+    expect "/recruits/{listed.text_at("notices.0.id")}" == ann
+    expect listed.text_at("notices.0.name") == "Ann"
+    expect listed.text_at("notices.0.made_on") == march(2)
+    expect listed.json_at("notices.0.departure_was") == "null"
+    expect listed.text_at("notices.0.departure") == march(18)
+    expect listed.json_at("notices.0.canceled") == "[]"
+    expect listed.json_at("notices.0.booked") == `[{"step":"cert","on":"2027-03-13"}]`
+
+    power_loss()
+    start([])
+    expect notices().body == listed.body
+    expect desk().delete("/notices/{id}").status() == 204
+    expect notices().int_at("notices.size") == 0
+    expect desk().delete("/notices/{id}").status() == 404
+    expect desk().delete("/notices/unknown").status() == 404
+    expect plan_of(ann) == "cert 2, visa 3, cert 13 => 18"
+  })
+}
+
+test "a notice outlasts later changes and the departure, but not its recruit" with scenarios {
+  with_server(() => {
+    [ann, bo] = hire_and_stall(["Ann", "Bo"]) else panic("two")
+    let_a_day_pass()
+    (all, for_bo) = (notices().body, notices().json_at("notices.1"))
+    _ = set_places("cert", [14], 2)
+    expect set_places("cert", [13], 0).int_at("changes.size") == 2
+    move_clock(day * 30)
+    wait(5s)
+    expect desk().get(ann).text_at("status") == "departed" and notices().body == all
+
+    _ = desk().delete(ann)
+    expect notices().json_at("notices") == "[{for_bo}]"
+    _ = desk().delete(bo)
+    expect notices().int_at("notices.size") == 0
+  })
+}
+
+test "a try that changes nothing leaves no notice, and nor does a change that a reply lists"
+    with scenarios {
+  with_server(() => {
+    ann = hire_and_stall(["Ann"])[0]
+    _ = set_places("cert", [13], 0)
+    let_a_day_pass()
+    expect plan_of(ann) == "cert 2, visa 3 => no_place cert"
+    expect set_places("cert", [13], 1).text_at("changes.0.departure") == march(18)
+    let_a_day_pass()
+    expect notices().int_at("notices.size") == 0
+  })
+}
+
+test "a notice lists the appointments that the job moved" with scenarios {
+  with_server(() => {
+    _ = hire_and_stall(["Ann"])
+
+    // The visa that she's booked for would run out before the next certificate.
+    define("visa", `{"needs":["cert"],"result_days":15,"valid_days":2,"passport":"kept"}`)
+    open("cert", [20])
+    open("visa", [6])
+    _ = set_places("cert", [13], 0)
+    let_a_day_pass()
+    expect notices().json_at("notices.0.canceled") == `[{"step":"visa","on":"2027-03-03"}]`
+    expect notices().json_at("notices.0.booked")
+      == `[{"step":"visa","on":"2027-03-06"},{"step":"cert","on":"2027-03-20"}]`
+  })
+}
+
+test "notices come oldest first, in pages that a deletion doesn't upset" with scenarios {
+  with_server(() => {
+    define("medical", `{"result_days":0,"valid_days":5}`)
+    define("permit", `{"needs":["medical"],"result_days":2}`)
+    open("medical", [3, 10])
+    open("permit", [4])
+    _ = hire("Ann", ["permit"])
+    define("permit", `{"needs":["medical"],"result_days":8}`)
+    _ = hire_and_stall(["Bo", "Cy"])
+    for _ in 0..2 { let_a_day_pass() }
+
+    first = desk().get("/notices?limit=2")
+    expect [0, 1].map(i => first.text_at("notices.{i}.name")) == ["Bo", "Cy"]
+    _ = desk().delete("/notices/{first.text_at("notices.1.notice")}")
+    second = desk().get("/notices?limit=2&from={first.text_at("next")}")
+    expect second.int_at("notices.size") == 1 and second.json_at("next") == "null"
+    expect second.text_at("notices.0.name") == "Ann"
+    expect second.text_at("notices.0.made_on") == march(3)
+    expect desk().get("/notices?limit=201").status() == 400
+  })
+}
+
+// Only the job can make a notice, so this starts on the 2nd with some to spare.
+fn with_notices(scene: fn()) {
+  with_server(() => {
+    _ = hire_and_stall(["Ann", "Bo", "Cy"])
+    let_a_day_pass()
+    scene()
+  })
+}
+
 // The next two tests find each route by themselves, starting from the requests that are made here.
 fn set_up_coordinator(name: Str) -> Customer {
   client = coordinator(name)
   _ = client.put("/steps/photo", `{"result_days":1,"valid_days":10}`)
   _ = client.put("/steps/visa", `{"needs":["photo"],"result_days":3,"passport":"kept"}`)
   for step in ["photo", "visa"] {
-    _ = client.put("/steps/{step}/slots", slots_body([2, 3, 5, 8, 9, 12], 1))
+    _ = client.put("/steps/{step}/slots", slots_body([3, 4, 6, 9, 10, 13], 1))
   }
 
   recruit = path_of(client.post("/recruits", hire_body(name, ["visa"])))
-  _ = client.post("{recruit}/documents", document("photo", march(1)))
-  _ = client.put("{recruit}/visits/photo/{march(1)}", `{"ready_on":"2027-03-04"}`)
+  _ = client.post("{recruit}/documents", document("photo", march(2)))
+  _ = client.put("{recruit}/visits/photo/{march(2)}", `{"ready_on":"2027-03-05"}`)
+  _ = client.delete("/notices/{client.get("/notices").text_at("notices.0.notice")}")
   Customer { people: [client] }
 }
 
 test "every route is for coordinators only, who share everything" with scenarios {
   set_time_limit(5m)
-  access_test.run(with_server, set_up_coordinator, [:shared("/*")])
+  access_test.run(with_notices, set_up_coordinator, [:shared("/*")])
 }
 
 test "no sequence of requests breaks a rule" (seed: request_search.Seed) with scenarios {
   set_time_limit(5m)
-  request_search.run(with_server, seed, set_up_coordinator)
+  request_search.run(with_notices, seed, set_up_coordinator)
 }

@@ -29,8 +29,8 @@ pub fn add_routes(edit router: http.Router<Text>) {
   )
 }
 
-type PageSize = Int where 1 <= it <= 200
-data Wanted is http.Query { from: Text = "", limit: PageSize = 50 }
+pub type PageSize = Int where 1 <= it <= 200
+pub data Wanted is http.Query { from: Text = "", limit: PageSize = 50 }
 data RecruitsReply { recruits: List<RecruitView>, next: Text? }
 RecruitsReply is Json { writes_null = true }
 
@@ -94,7 +94,7 @@ fn withdraw(caller: SignedIn<Text>, request: Request, id: Str) -> Response {
   database.write(request, caller, (state, tx) => {
     var desk = state.desk_for(id, days.day_of(tx.now))
     desk.withdraw(id)
-    state.recruits.remove(id)
+    state.remove_recruit(id)
     http.json_of(200, ChangesReply { changes: finish(edit state, edit desk) })
   })
 }
@@ -150,7 +150,8 @@ fn report_missed(
 fn plan_queued(edit state: State, edit tx: Tx, id: Str) {
   var desk = state.desk(days.day_of(tx.now))
   desk.work_through_queue_for(id)
-  _ = state.save(desk)
+  updates = state.save(desk)
+  state.leave_notices(updates, edit tx)
 }
 
 // Ends a request's work on the desk, and returns what it changed.

@@ -5,6 +5,7 @@ import error
 import server/saved_state { Tx }
 import server/store
 import ./calendar { Calendar }
+import ./changes { Change, Notice, NoticeId }
 import ./days { Day }
 import ./desk { Desk }
 import ./promises { places_booked, places_used }
@@ -21,6 +22,9 @@ pub type State {
   pub slots: store.Table<Place, Places> = store.Table(),
 
   pub recruits: store.Table<RecruitId, Recruit, store.InMemory, RecruitIndexes> = store.Table(),
+
+  // Later ids sort after earlier ones, so the oldest comes first.
+  pub notices: store.Table<NoticeId, Notice, store.InMemory, NoticeIndexes> = store.Table(),
 
   // The rules can't see a request, so a change that's about one recruit says so here.
   subject: Subject = Subject {},
@@ -58,6 +62,12 @@ pub RecruitIndexes is store.Indexes<RecruitId, Recruit> {
       if not visit.is_confirmed { @place.add(visit.place()) }
     }
   }
+}
+
+pub data NoticeIndexes { recruit: store.Index<RecruitId> }
+
+pub NoticeIndexes is store.Indexes<NoticeId, Notice> {
+  fn add_keys(edit self, _id: NoticeId, notice: Notice) { @recruit.add(notice.change.id) }
 }
 
 pub fn State.new() -> State { State {} }
@@ -231,4 +241,15 @@ pub fn State.save(edit self, desk: Desk) -> List<Update> {
 
   proof counts_agree(self, desk.recruits, desk.today)
   updates
+}
+
+pub fn State.leave_notices(edit self, updates: [Update], edit tx: Tx) {
+  for change in updates.filter_map(Change.of) {
+    @notices.insert(tx.new_id(), Notice { change, made_on: days.day_of(tx.now) })
+  }
+}
+
+pub fn State.remove_recruit(edit self, id: RecruitId) {
+  @recruits.remove(id)
+  for notice in @notices.all_with_key(it => it.recruit, id).keys() { @notices.remove(notice) }
 }

@@ -1,7 +1,8 @@
-// How recruits look in a reply.
+// How recruits, their changes and notices look in a reply.
+import format
 import json { Json }
 import time
-import ./changes { Change }
+import ./changes { Change, Notice, NoticeId }
 import ./critical_path { Link }
 import ./days { Day, date_of }
 import ./planner { Obstacle }
@@ -121,6 +122,20 @@ pub data ChangeView {
 pub ChangeView is Json { writes_null = true }
 
 pub data ChangesReply is Json { changes: List<ChangeView> }
+
+pub data NoticeView is Json {
+  notice: NoticeId,
+  made_on: time.Date,
+  change: format.Flat<ChangeView>,
+}
+
+pub fn notice_view(id: NoticeId, notice: Notice) -> NoticeView {
+  NoticeView {
+    notice: id,
+    made_on: date_of(notice.made_on),
+    change: format.Flat(change_view(notice.change)),
+  }
+}
 
 // Leaves out the recruits whose appointments and departure are the same as before.
 pub fn change_views(updates: [Update]) -> List<ChangeView> {
