@@ -127,6 +127,9 @@ so a refusal stays one.
 - A step only needs steps that are defined, and no step in use is removed.
 - A missing document alone never frees a passport.
 - A departure that has passed only changes if one of the recruit's visits is corrected or removed.
+- Each change that the background job makes to a recruit's appointments or departure is in exactly one
+  notice, which is saved with it and says just what changed. No other change leaves a notice, and none is
+  edited or outlasts its recruit.
 
 **Only tested,** against a model that tries every plan and calls none of the program's functions:
 - A plan is found when there is one, and is the earliest, for four steps.

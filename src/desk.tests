@@ -1,6 +1,7 @@
 import random
 import server/saved_state
 import ./critical_path
+import ./recruit_routes
 import ./state { State }
 import ./views
 import ./steps { PassportUse, Step }
@@ -224,11 +225,25 @@ fn expect_rules_hold(state: State, today: Day) {
   expect booked.all((place, count) => count <= (state.slots.get(place) else 0))
 }
 
-// Returns how many times a recruit was moved to make room for another.
-fn play_a_month(seed: u64) -> Int {
+// Gives the background job its turn for everyone who's queued.
+fn run_job(edit state: State, today: Day) {
+  for id in state.recruits.all().keys() {
+    if state.recruits.get(id)?.is_queued(today) != true { continue }
+    saved = copy state
+    var tx = saved_state.fake_tx("", days.date_of(today).start_of_day())
+    recruit_routes.plan_queued(edit state, edit tx, id)
+    saved_state.run_rules(saved, state, edit tx)
+    expect tx.broken_rule is none
+  }
+}
+
+// Returns how many times a recruit was moved to make room for another, and how many notices are
+// left.
+fn play_a_month(seed: u64) -> (Int, Int) {
   var rng = random.new(seed), state = random_offer(edit rng), today: Day = 0, moved = 0
   for _ in 0..120 {
     if rng.below(4) == 0 { today += 1 }
+    if seed % 2 == 0 { run_job(edit state, today) }  // Otherwise a request always gets there first.
     id = "recruit-{rng.below(16).zero_pad(2)}"
     is_offer = rng.below(6) == 0
     saved = copy state
@@ -259,15 +274,14 @@ fn play_a_month(seed: u64) -> Int {
     expect_rules_hold(state, today)
   }
 
-  moved
+  (moved, state.notices.size())
 }
 
 test "the rules hold through random months at a busy desk" {
-  set_time_limit(2m)
-  var moved = 0
-  for seed in 0..150 { moved += play_a_month(u64(seed)) }
-
-  expect moved > 100  // Appointments really are taken.
+  set_time_limit(4m)
+  months = List.filled_by(300, seed => play_a_month(u64(seed)))
+  expect months.sum(((moved, _)) => moved) > 200     // Appointments really are taken.
+  expect months.sum(((_, notices)) => notices) > 10  // The job really books people.
 }
 
 test "no request panics or breaks a rule when the clock keeps going back" {
@@ -276,6 +290,7 @@ test "no request panics or breaks a rule when the clock keeps going back" {
     var rng = random.new(u64(seed)), state = random_offer(edit rng), today: Day = 0
     for _ in 0..120 {
       if rng.below(2) == 0 { today = rng.below(15) }
+      if seed % 2 == 0 { run_job(edit state, today) }
       saved = copy state
       var desk = if rng.below(6) == 0 {
         // An edit is refused if it would keep a passport through a visit that's confirmed.

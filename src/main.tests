@@ -975,6 +975,48 @@ test "notices come oldest first, in pages that a deletion doesn't upset" with sc
   })
 }
 
+test "whatever fails, each change that the job makes is in exactly one notice" with scenarios {
+  with_server(() => {
+    paths = hire_and_stall(["Ann", "Bo"])
+    simulate(let_a_day_pass)
+    wait(2m)  // A job that failed is tried again within a minute.
+    listed = notices()
+    expect listed.int_at("notices.size") == 2
+    for i, path in paths {
+      expect plan_of(path) == "cert 2, visa 3, cert 13 => 18"
+      expect "/recruits/{listed.text_at("notices.{i}.id")}" == path
+    }
+  })
+}
+
+test "when a request races the job, the change is in its reply or in a notice, and not both"
+    with scenarios {
+  delay = each(0s, 1s, 2s, 3s)
+  with_server(() => {
+    ann = hire_and_stall(["Ann"])[0]
+    replies = simulate(only: [], () => {
+      move_clock(day)
+      wait(delay)
+      tasks.map_index(2, _ => desk().post("{ann}/rebook", ""))
+    })
+
+    wait(5s)
+    expect replies.sum(reply => reply.int_at("changes.size")) + notices().int_at("notices.size")
+      == 1
+  })
+}
+
+test "when two delete a notice at once, only one of them does" with scenarios {
+  with_notices(() => {
+    path = "/notices/{notices().text_at("notices.0.notice")}"
+    statuses = simulate(only: [], () => tasks.map_index(2, _ => desk().delete(path).status()))
+    expect statuses.sorted() == [204, 404]
+    other = "/notices/{notices().text_at("notices.0.notice")}"
+    expect_done_once("told", client => client.delete(other))
+    expect notices().int_at("notices.size") == 1
+  })
+}
+
 // Only the job can make a notice, so this starts on the 2nd with some to spare.
 fn with_notices(scene: fn()) {
   with_server(() => {

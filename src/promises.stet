@@ -1,5 +1,6 @@
 // What a change may do to a recruit. The rules on saved data and the claims are both put in these
 // terms. The booking code calls none of them, and they call none of it, so a slip can't be in both.
+import ./changes { Change }
 import ./days { Day }
 import ./recruits { Recruit, RecruitId }
 import ./steps { Catalog, Step, StepId }
@@ -52,6 +53,31 @@ fn has_passport(visit: Visit, day: Day) -> Bool {
 
 fn gives_document(visit: Visit, step: StepId, day: Day) -> Bool {
   visit.step == step and visit.ready_on <= day and day <= (visit.valid_until else day)
+}
+
+// There's something to tell the recruit.
+pub fn has_news(was: Recruit, now: Recruit) -> Bool {
+  was.schedule.departure != now.schedule.departure
+    or Set.of(appointments(was)) != Set.of(appointments(now))
+}
+
+// The change says just how the recruit's departure and appointments differ.
+pub fn tells_news(change: Change, was: Recruit, now: Recruit) -> Bool {
+  (had, has) = (appointments(was), appointments(now))
+  has_news(was, now)
+    and change.name == now.name
+    and change.departure_was == was.schedule.departure
+    and change.departure == now.schedule.departure
+    and change.canceled == had.filter(place => not has.has(place))
+    and change.booked == has.filter(place => not had.has(place))
+}
+
+fn appointments(recruit: Recruit) -> List<Place> {
+  recruit.schedule.visits.filter_map(visit => if visit.is_confirmed {
+    none
+  } else {
+    (visit.step, visit.on)
+  })
 }
 
 // The visit has the needs, the passport use, the result day and the expiry that this step gives.

@@ -147,7 +147,7 @@ fn report_missed(
   })
 }
 
-fn plan_queued(edit state: State, edit tx: Tx, id: Str) {
+pub fn plan_queued(edit state: State, edit tx: Tx, id: Str) {
   var desk = state.desk(days.day_of(tx.now))
   desk.work_through_queue_for(id)
   updates = state.save(desk)

@@ -38,8 +38,14 @@ fn broken_by(subject: RecruitId?, make_edit: fn(edit State)) -> Text {
 }
 
 fn broken_at(before: State, subject: RecruitId?, make_edit: fn(edit State)) -> Text {
-  var after = copy before, tx = saved_state.fake_tx("desk", Moment.epoch())
-  if subject is some(id) { _ = after.desk_for_new(id, 0) }
+  broken_as("desk", before, state => {
+    if subject is some(id) { _ = state.desk_for_new(id, 0) }
+    make_edit(edit state)
+  })
+}
+
+fn broken_as(who: Str, before: State, make_edit: fn(edit State)) -> Text {
+  var after = copy before, tx = saved_state.fake_tx(who, Moment.epoch())
   make_edit(edit after)
   saved_state.run_rules(before, after, edit tx)
   tx.broken_rule?.text() else ""
@@ -231,4 +237,66 @@ test "rebooking never changes what a recruit requires" {
   excused = Recruit { ..trainee(1, 3), schedule: Schedule.of([], [], 1) else panic("it works") }
   expect broken_by("ann", state => state.recruits.put("ann", excused))
     == "rebooking never changes what a recruit requires"
+}
+
+// What the job does when it moves Ed from day 6 to day 5, and so gives him a departure.
+const eds_change = Change {
+  id: "ed",
+  name: "",
+  departure_was: none,
+  departure: 5,
+  canceled: [("training", 6)],
+  booked: [("training", 5)],
+}
+
+const eds_notice = Notice { change: eds_change, made_on: 0 }
+const true_notice_rule = "a notice says what the job changed, and stays as it was made"
+
+// Returns the rule that's broken if `who` books Ed and leaves these notices. The job has no name.
+fn broken_by_booking_ed(who: Str, notices: [Notice]) -> Text {
+  broken_as(who, busy_desk(), state => {
+    state.recruits.put("ed", trainee(5, 5))
+    for at, notice in notices { state.notices.put("{at}", notice) }
+  })
+}
+
+test "each change that the job makes is in exactly one notice, and no other change is" {
+  count = each(0..3)
+  notices = List.filled(count, eds_notice)
+  expect broken_by_booking_ed("", notices)
+    == if count == 1 { "" } else { "each change that the job makes is in exactly one notice" }
+  expect broken_by_booking_ed("desk", notices) == if count == 0 { "" } else { true_notice_rule }
+}
+
+test "a notice says just what the job changed" {
+  change = each(
+    Change { ..eds_change, id: "bo" },
+    Change { ..eds_change, name: "Bo" },
+    Change { ..eds_change, departure_was: 6 },
+    Change { ..eds_change, departure: 6 },
+    Change { ..eds_change, canceled: [] },
+    Change { ..eds_change, booked: [] },
+  )
+
+  expect broken_by_booking_ed("", [Notice { change, made_on: 0 }]) == true_notice_rule
+  expect broken_by_booking_ed("", [Notice { ..eds_notice, made_on: 1 }]) == true_notice_rule
+  no_change = Change { ..eds_change, departure: none, canceled: [], booked: [] }
+  expect true_notice_rule == broken_as("", busy_desk(), state => state.notices.put("0", Notice {
+    change: no_change,
+    made_on: 0,
+  }))
+}
+
+test "a notice stays as it was made until a coordinator removes it, or its recruit" {
+  var before = busy_desk()
+  before.notices.put("0", eds_notice)
+  expect broken_as("desk", before, state => state.notices.remove("0")) == ""
+  expect broken_as("", before, state => state.notices.remove("0")) == true_notice_rule
+  expect true_notice_rule == broken_as(each("", "desk"), before, state => {
+    state.notices.put("0", Notice { ..eds_notice, made_on: 1 })
+  })
+
+  expect broken_at(before, "ed", state => state.remove_recruit("ed")) == ""
+  expect broken_at(before, "ed", state => state.recruits.remove("ed"))
+    == "no notice outlasts its recruit"
 }

@@ -79,6 +79,28 @@ pub State is saved_state.Stored {
       keeps_appointments,
     )
 
+    is_job = tx.user_id == ""  // A coordinator's name is never empty.
+    notices_are_true = after.notices.all_changes(before.notices, (_, was, now) => {
+      match (was, now) {
+        (none, some(notice)) => is_job and is_true_notice(before, after, notice, today)
+        (_, none) => not is_job
+        (some(_), some(_)) => false
+      }
+    })
+
+    tx.guard_rule("a notice says what the job changed, and stays as it was made", notices_are_true)
+
+    job_leaves_notices = not is_job
+      or after.recruits.all_changes(before.recruits, (id, was, now) => {
+        has_news = was is some(earlier) and now is some(later) and promises.has_news(earlier, later)
+        not has_news or after.notice_count(id) == before.notice_count(id) + 1
+      })
+
+    tx.guard_rule("each change that the job makes is in exactly one notice", job_leaves_notices)
+
+    notices_go_too = keeps_all or is_kept(:notices, before, after, today)
+    tx.guard_rule("no notice outlasts its recruit", notices_go_too)
+
     // These rest on no day being overbooked before the change, which holds of a new server and is
     // kept by every change. Only tests skip the proof (package.stet).
     if not tx.skips_proof {
@@ -99,6 +121,7 @@ type RecruitRule =
   | departed
   | departure
   | appointments
+  | notices
 
 inline fn is_kept(rule: RecruitRule, before: State, after: State, today: Day) -> Bool {
   after.recruits.all_changes(before.recruits, (id, was, now) => {
@@ -130,8 +153,17 @@ inline fn RecruitRule.allows(
     (:appointments, some(was), some(now)) => is_subject
       or promises.keeps_appointments(was, now, may_move: has_subject)
       or loses_offer(before, after, was, today)
+    (:notices, _, _) => new_row is not none or after.notice_count(id) == 0
     (_, none, _) | (_, _, none) => true
   }
+}
+
+fn State.notice_count(self, id: RecruitId) -> Int { @notices.count_by(it => it.recruit, id) }
+
+fn is_true_notice(before: State, after: State, notice: Notice, today: Day) -> Bool {
+  was = before.recruits.get(notice.change.id) else return false
+  now = after.recruits.get(notice.change.id) else return false
+  notice.made_on == today and promises.tells_news(notice.change, was, now)
 }
 
 fn State.adds_true_visits(self, was: Recruit?, now: Recruit, today: Day) -> Bool {
