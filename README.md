@@ -100,6 +100,8 @@ request fails if it doesn't.
 - A new appointment is for tomorrow or later, isn't confirmed, and has its step's needs, passport use,
   result day and expiry. Only a visit of today or before is ever confirmed. Editing a step gives all of
   its upcoming appointments the new terms, and rebooking never changes what a recruit requires.
+- A missing document alone never frees a passport. If an unconfirmed visit has it today, then after any
+  change the record still has the passport away on that visit's day, or has every document for that visit.
 - A change is about one recruit at most. Nobody else is hired or removed, or has a visit of today or
   before changed.
 - Anyone else who has a departure keeps it, unless that change edited the step of one of their upcoming
@@ -116,8 +118,8 @@ so a refusal stays one.
   panics, which saves nothing. A server that refused everything would meet them too.
 - They don't see requests or replies. That a route is about the recruit in its path, saves the dates
   that it was sent and shows what's saved is only tested, as is turning the clock's time into a date.
-- Which of their own past visits a recruit keeps after a report is only tested, and so is that nothing
-  is booked before they're available.
+- Apart from that passport, which of their own past visits a recruit keeps after a report is only tested,
+  and so is that nothing is booked before they're available.
 - The ones about places, and about others' departures and appointments, start from data with no day
   overbooked and no places for an undefined step. A new server has that, and every change keeps it.
 - They take it that the date doesn't go back. If it does, a past visit is to come again, and may be
@@ -125,7 +127,6 @@ so a refusal stays one.
 
 **Only checked on every change,** which is refused otherwise:
 - A step only needs steps that are defined, and no step in use is removed.
-- A missing document alone never frees a passport.
 - A departure that has passed only changes if one of the recruit's visits is corrected or removed.
 - Each change that the background job makes to a recruit's appointments or departure is in exactly one
   notice, which is saved with it and says just what changed. No other change leaves a notice, and none is

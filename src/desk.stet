@@ -94,6 +94,7 @@ pub fn Desk.hire(
 // Records documents that the recruit got elsewhere, and books only what they still need.
 pub fn Desk.add_documents(edit self, id: RecruitId, documents: [Document]) {
   claim @spares_others(old self, except: id)
+  claim if succeeds { @keeps_passport_away(old self, id) }
 
   steps.check_known(@catalog, documents.map(document => document.step), "step")
   if @recruits[id].departed_on(@today) is some(departure)
@@ -121,6 +122,7 @@ pub fn Desk.add_documents(edit self, id: RecruitId, documents: [Document]) {
 // Records when a visit's result really comes, and rebooks around it.
 pub fn Desk.report(edit self, id: RecruitId, place: Place, ready_on: Day, valid_until: Day?) {
   claim @spares_others(old self, except: id)
+  claim if succeeds { @keeps_passport_away(old self, id) }
 
   at = @find_past_visit(id, place)
   var visits = @recruits[id].schedule.visits
@@ -135,6 +137,7 @@ pub fn Desk.report(edit self, id: RecruitId, place: Place, ready_on: Day, valid_
 // Forgets a visit that didn't happen, and books it again.
 pub fn Desk.report_missed(edit self, id: RecruitId, place: Place) {
   claim @spares_others(old self, except: id)
+  claim if succeeds { @keeps_passport_away(old self, id) }
 
   at = @find_past_visit(id, place)
   var visits = @recruits[id].schedule.visits
@@ -154,6 +157,7 @@ fn Desk.find_past_visit(self, id: RecruitId, place: Place) -> Size {
 
 fn Desk.correct_and_rebook(edit self, id: RecruitId, take visits: List<Visit>) {
   claim @spares_others(old self, except: id)
+  claim if succeeds { @keeps_passport_away(old self, id) }
   claim if (old self).could_have(id, old visits) { @soundly_follows(old self) }
 
   booked = @recruits[id].upcoming(@today)
@@ -181,7 +185,7 @@ fn Desk.correct_visits(edit self, id: RecruitId, take visits: List<Visit>, from:
   claim if fails {
     identical(self, old self)
   } else {
-    is_part_of(visits_of(@recruits, id), old visits, from)
+    is_part_of(visits_of(@recruits, id), old visits, from) and @keeps_passport_away(old self, id)
   }
 
   schedule = @recruits[id].schedule.salvage(visits, from)
@@ -205,6 +209,7 @@ fn passport_may_be_away(stay: Visit) -> error.Error {
 // Books the recruit's earliest plan, taking others' appointments where that saves time.
 pub fn Desk.rebook(edit self, id: RecruitId) {
   claim @spares_others(old self, except: id)
+  claim promises.keeps_past((old @recruits)[id], @recruits[id], @today)
 
   @rebook_keeping(id, @recruits[id].upcoming(@today))
 }
@@ -212,6 +217,7 @@ pub fn Desk.rebook(edit self, id: RecruitId) {
 // `booked` is the appointments that the recruit has been told of, which stay where they can.
 fn Desk.rebook_keeping(edit self, id: RecruitId, booked: [Visit]) {
   claim @spares_others(old self, except: id)
+  claim promises.keeps_past((old @recruits)[id], @recruits[id], @today)
 
   @rebook_in_free_places(id, booked)
   latest = if @recruits[id].schedule.departure is some(day) { day - 1 } else { days.last_day }
@@ -223,6 +229,7 @@ fn Desk.rebook_keeping(edit self, id: RecruitId, booked: [Visit]) {
 fn Desk.make_trade(edit self, id: RecruitId, trade: Trade) {
   proved require trade.is_fair(@catalog, @recruits, @calendar, id)
   claim @spares_others(old self, except: id)
+  claim promises.keeps_past((old @recruits)[id], @recruits[id], @today)
 
   for at, move in trade.moves {
     invariant @is_consistent_with(old self) and @spares_others(old self, except: id)

@@ -74,6 +74,12 @@ pub spec fn Desk.spares_unless(self, earlier: Desk, id: RecruitId, is_upset: Boo
   }
 }
 
+pub spec fn Desk.keeps_passport_away(self, earlier: Desk, id: RecruitId) -> Bool {
+  earlier.recruits.get(id) is some(was)
+    and @recruits.get(id) is some(now)
+    and promises.accounts_for_passport(was, now, @today)
+}
+
 // Only this recruit has changed, and the calendar has followed them.
 spec fn Desk.differs_only_in(self, earlier: Desk, id: RecruitId) -> Bool {
   @has_same_offer(earlier)

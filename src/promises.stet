@@ -38,6 +38,8 @@ pub fn keeps_appointments(was: Recruit, now: Recruit, may_move: Bool) -> Bool {
 // If an unconfirmed visit had the passport today, then it's still taken to have been away on that
 // visit's day, or else the visit lacks no document, and so wasn't canceled for that.
 pub fn keeps_passport_away(was: Recruit, now: Recruit, today: Day) -> Bool {
+  claim result == accounts_for_passport(was, now, today)
+
   visits = now.schedule.visits
   was.schedule.visits.all(stay => {
     stay.is_confirmed
@@ -45,6 +47,19 @@ pub fn keeps_passport_away(was: Recruit, now: Recruit, today: Day) -> Bool {
       or visits.any(visit => has_passport(visit, stay.on))
       or stay.needs.all(need => visits.any(visit => gives_document(visit, need, stay.on)))
   })
+}
+
+pub spec fn accounts_for_passport(was: Recruit, now: Recruit, today: Day) -> Bool {
+  opaque
+  visits = now.schedule.visits
+  every stay in was.schedule.visits {
+    stay.is_confirmed
+      or not has_passport(stay, today)
+      or (any visit in visits { has_passport(visit, stay.on) })
+      or every need in stay.needs {
+        any visit in visits { gives_document(visit, need, stay.on) }
+      }
+  }
 }
 
 fn has_passport(visit: Visit, day: Day) -> Bool {
@@ -137,4 +152,16 @@ pub proof fn past_is_kept_throughout(first: Recruit, second: Recruit, third: Rec
   claim if keeps_past(first, second, today) and is_same_or_booked(second, third, today) {
     keeps_past(first, third, today)
   }
+}
+
+pub proof fn passport_stays_away(first: Recruit, second: Recruit, third: Recruit, today: Day) {
+  about accounts_for_passport(first, second, today), is_same_or_booked(second, third, today)
+  claim if accounts_for_passport(first, second, today) and is_same_or_booked(second, third, today) {
+    accounts_for_passport(first, third, today)
+  }
+}
+
+pub proof fn past_accounts_for_passport(was: Recruit, now: Recruit, today: Day) {
+  about accounts_for_passport(was, now, today)
+  claim if keeps_past(was, now, today) { accounts_for_passport(was, now, today) }
 }

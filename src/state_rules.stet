@@ -62,7 +62,9 @@ pub State is saved_state.Stored {
     proved require kept_past
 
     keeps_passports = keeps_all or is_kept(:passport, before, after, today)
-    tx.guard_rule("a missing document alone never frees a passport", keeps_passports)
+    kept_passports =
+      tx.keeps_rule("a missing document alone never frees a passport", keeps_passports)
+    proved require kept_passports
 
     keeps_departed = keeps_all or is_kept(:departed, before, after, today)
     tx.guard_rule(
