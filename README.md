@@ -110,8 +110,8 @@ request fails if it doesn't.
   recruit, and someone who's waiting keeps their appointments until they get a departure.
 
 It's also proved that a trade leaves everyone else who's waiting as they were, that every route but
-the health check needs a token, and that a report with no expiry never makes a document last more days,
-so a refusal stays one.
+the health check needs a token, that recording a document never changes a departure that has passed, and
+that a report with no expiry never makes a document last more days, so a refusal stays one.
 
 **Where the proofs stop.**
 - They take the libraries' word for storing rows and checking tokens, and say nothing of a request that

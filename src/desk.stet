@@ -7,7 +7,7 @@ import ./calendar { Calendar, free_days_have_room }
 import ./days { Day }
 import ./promises { are_appointments, places_booked, places_used, visits_of }
 import ./recruits { Recruit, RecruitId }
-import ./schedule { Schedule, is_part_of }
+import ./schedule { Schedule, is_part_of, works_with_document }
 import ./search { Effort, Plan }
 import ./steps { Catalog, StepId }
 import ./trades { Trade }
@@ -95,6 +95,7 @@ pub fn Desk.hire(
 pub fn Desk.add_documents(edit self, id: RecruitId, documents: [Document]) {
   claim @spares_others(old self, except: id)
   claim if succeeds { @keeps_passport_away(old self, id) }
+  claim @keeps_passed_departure(old self, id)
 
   steps.check_known(@catalog, documents.map(document => document.step), "step")
   if @recruits[id].departed_on(@today) is some(departure)
@@ -103,16 +104,20 @@ pub fn Desk.add_documents(edit self, id: RecruitId, documents: [Document]) {
   }
 
   var visits = @recruits[id].schedule.visits
+  prove @recruits[id].schedule.works_with(visits)
   if visits.size + documents.size > max_visits_each {
     fail error.conflict("a recruit can have {max_visits_each} visits", code: "too_many_visits")
   }
 
   for document in documents {
+    invariant @recruits[id].departed_on(@today) is none or @recruits[id].schedule.works_with(visits)
+
     visit = Visit.from_outside(document, @catalog[document.step], @today)
     if visits.any(other => other.place() == visit.place()) {
       fail error.conflict("that step has a visit on that day already", code: "already_recorded")
     }
 
+    proof works_with_document(@recruits[id].schedule, visits, visit)
     visits.push(visit)
   }
 
@@ -159,6 +164,9 @@ fn Desk.correct_and_rebook(edit self, id: RecruitId, take visits: List<Visit>) {
   claim @spares_others(old self, except: id)
   claim if succeeds { @keeps_passport_away(old self, id) }
   claim if (old self).could_have(id, old visits) { @soundly_follows(old self) }
+  claim if (old @recruits)[id].schedule.works_with(old visits) {
+    @keeps_passed_departure(old self, id)
+  }
 
   booked = @recruits[id].upcoming(@today)
   @correct_visits(id, without_early_renewals(visits, @today), from: days.first_day)
@@ -182,6 +190,10 @@ fn without_early_renewals(take visits: List<Visit>, today: Day) -> List<Visit> {
 fn Desk.correct_visits(edit self, id: RecruitId, take visits: List<Visit>, from: Day) {
   claim @differs_only_in(old self, id)
   claim promises.keeps_requirements((old @recruits).get(id), @recruits.get(id))
+  claim if (old @recruits)[id].schedule.works_with(old visits) {
+    @keeps_passed_departure(old self, id)
+  }
+
   claim if fails {
     identical(self, old self)
   } else {
@@ -216,9 +228,10 @@ pub fn Desk.rebook(edit self, id: RecruitId) {
 
 // `booked` is the appointments that the recruit has been told of, which stay where they can.
 fn Desk.rebook_keeping(edit self, id: RecruitId, booked: [Visit]) {
-  claim @spares_others(old self, except: id)
+  claim @spares_others(old self, except: id) and @keeps_passed_departure(old self, id)
   claim promises.keeps_past((old @recruits)[id], @recruits[id], @today)
 
+  if @recruits[id].departed_on(@today) is not none { return }
   @rebook_in_free_places(id, booked)
   latest = if @recruits[id].schedule.departure is some(day) { day - 1 } else { days.last_day }
   if latest < @today { return }

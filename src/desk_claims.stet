@@ -80,6 +80,12 @@ pub spec fn Desk.keeps_passport_away(self, earlier: Desk, id: RecruitId) -> Bool
     and promises.accounts_for_passport(was, now, @today)
 }
 
+spec fn Desk.keeps_passed_departure(self, earlier: Desk, id: RecruitId) -> Bool {
+  if earlier.recruits.get(id)?.schedule.departure is some(day) and day < @today {
+    @recruits.get(id)?.schedule.departure == day
+  }
+}
+
 // Only this recruit has changed, and the calendar has followed them.
 spec fn Desk.differs_only_in(self, earlier: Desk, id: RecruitId) -> Bool {
   @has_same_offer(earlier)

@@ -57,6 +57,10 @@ spec fn is_workable(requires: [StepId], visits: [Visit], departure: Day?) -> Boo
     and (departure is not some(day) or is_ready_on(requires, visits, day))
 }
 
+pub spec fn Schedule.works_with(self, visits: [Visit]) -> Bool {
+  is_workable(@requires, visits, @departure)
+}
+
 spec fn is_attendable(visits: [Visit], at: Int) -> Bool {
   visit = visits.get(at) else return false
   (visit.is_confirmed or every need in visit.needs { has_valid(visits, need, visit.on) })
@@ -72,6 +76,25 @@ pub proof fn passport_is_in_one_place(schedule: Schedule, day: Int, i: Size, j: 
   claim if schedule.departure is some(departure) {
     not is_away(schedule.visits[i], departure) and schedule.visits[i].on <= departure
   }
+}
+
+// A document that was in hand by the departure upsets nothing.
+pub proof fn works_with_document(schedule: Schedule, visits: [Visit], document: Visit) {
+  claim if schedule.works_with(visits)
+      and schedule.departure is some(day)
+      and document.on == document.ready_on
+      and document.ready_on <= day
+      and document.needs.is_empty()
+      and document.passport is not :shown {
+    schedule.works_with(visits + [document])
+  }
+}
+
+proof fn works_in_any_order(schedule: Schedule, visits: [Visit], reordered: [Visit]) {
+  require is_permutation(reordered, visits)
+  claim if schedule.works_with(visits) { schedule.works_with(reordered) }
+
+  permutation_all_pairs(reordered, visits, (a, b) => not clashes(a, b) and not clashes(b, a))
 }
 
 // Returns none unless these visits can all be attended, and lead to that departure.
@@ -94,11 +117,15 @@ pub fn Schedule.salvage(self, take visits: List<Visit>, from: Day = days.first_d
     left.requires == @requires and is_part_of(left.visits, old visits, from)
   }
 
+  claim if @works_with(old visits) { result is some(left) and left.departure == @departure }
+
   // The earliest goes first, since dropping it may free the passport for the rest.
   visits.sort_by(visit => visit.on)
+  proof works_in_any_order(self, old visits, visits)
   var at: Size = 0
   while at < visits.size {
     invariant is_part_of(visits, old visits, from)
+    invariant if @works_with(old visits) { @works_with(visits) }
 
     if visits[at].on < from or visits[at].is_confirmed or can_attend(visits, at) {
       at += 1
