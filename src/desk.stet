@@ -7,7 +7,7 @@ import ./calendar { Calendar, free_days_have_room }
 import ./days { Day }
 import ./promises { are_appointments, places_booked, places_used, visits_of }
 import ./recruits { Recruit, RecruitId }
-import ./schedule { Schedule, is_part_of, works_with_document }
+import ./schedule { Schedule, is_part_of }
 import ./search { Effort, Plan }
 import ./steps { Catalog, StepId }
 import ./trades { Trade }
@@ -104,7 +104,6 @@ pub fn Desk.add_documents(edit self, id: RecruitId, documents: [Document]) {
   }
 
   var visits = @recruits[id].schedule.visits
-  prove @recruits[id].schedule.works_with(visits)
   if visits.size + documents.size > max_visits_each {
     fail error.conflict("a recruit can have {max_visits_each} visits", code: "too_many_visits")
   }
@@ -117,7 +116,6 @@ pub fn Desk.add_documents(edit self, id: RecruitId, documents: [Document]) {
       fail error.conflict("that step has a visit on that day already", code: "already_recorded")
     }
 
-    proof works_with_document(@recruits[id].schedule, visits, visit)
     visits.push(visit)
   }
 

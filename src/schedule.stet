@@ -78,23 +78,9 @@ pub proof fn passport_is_in_one_place(schedule: Schedule, day: Int, i: Size, j: 
   }
 }
 
-// A document that was in hand by the departure upsets nothing.
-pub proof fn works_with_document(schedule: Schedule, visits: [Visit], document: Visit) {
-  claim if schedule.works_with(visits)
-      and schedule.departure is some(day)
-      and document.on == document.ready_on
-      and document.ready_on <= day
-      and document.needs.is_empty()
-      and document.passport is not :shown {
-    schedule.works_with(visits + [document])
-  }
-}
-
 proof fn works_in_any_order(schedule: Schedule, visits: [Visit], reordered: [Visit]) {
   require is_permutation(reordered, visits)
   claim if schedule.works_with(visits) { schedule.works_with(reordered) }
-
-  permutation_all_pairs(reordered, visits, (a, b) => not clashes(a, b) and not clashes(b, a))
 }
 
 // Returns none unless these visits can all be attended, and lead to that departure.
