@@ -35,7 +35,7 @@ def call(label, method, path, body=None, status=200):
     if method != "GET":
         got_again, text_again = send(method, path, body, key)
         assert (got_again, text_again) == (got, text), (label, got_again, text_again[:300])
-    return json.loads(text)
+    return json.loads(text) if text else None
 
 
 def name(i):
@@ -63,24 +63,24 @@ def define_same_day(i, needs):
 # It starts two days ahead, so that a run can cross midnight.
 def set_places(i, places):
     slots = [{"on": str(TODAY + datetime.timedelta(n)), "places": places} for n in range(2, 731)]
-    call("set places", "PUT", f"/steps/{name(i)}/slots", {"slots": slots})
+    return call("set places", "PUT", f"/steps/{name(i)}/slots", {"slots": slots})
 
 
-def everyone():
-    recruits, cursor = [], ""
+def every(kind):
+    items, cursor = [], ""
     while cursor is not None:
-        page = call("list", "GET", f"/recruits?limit=200&from={cursor}")
-        recruits += page["recruits"]
+        page = call(f"list {kind}", "GET", f"/{kind}?limit=200&from={cursor}")
+        items += page[kind]
         cursor = page["next"]
-    return recruits
+    return items
 
 
 def once_queue_is_empty():
     deadline = time.monotonic() + 120
-    while any(r["held_up_by"]["reason"] == "queued" for r in everyone()):
+    while any(r["held_up_by"]["reason"] == "queued" for r in every("recruits")):
         assert time.monotonic() < deadline, "the queue is stuck"
         time.sleep(0.5)
-    return everyone()
+    return every("recruits")
 
 
 def full_desk():
@@ -98,14 +98,31 @@ def full_desk():
         assert all(change["departure"] == change["departure_was"] for change in others)
     assert call("hire", "POST", "/recruits", body, 409)["error"] == "too_many_recruits"
     call("rebook", "POST", f"/recruits/{hired['id']}/rebook")
+    document = {"step": name(2), "ready_on": str(TODAY)}
+    call("record a document", "POST", f"/recruits/{hired['id']}/documents", document, 201)
 
     for i in [18 if LARGEST else 9, 0]:
         define(i, extra_days=5)
         assert all(r["status"] == "scheduled" for r in once_queue_is_empty())
         set_places(i, 0)
-        assert any(r["status"] == "waiting" for r in once_queue_is_empty())
-        set_places(i, 9)
-        assert all(r["status"] == "scheduled" for r in once_queue_is_empty())
+        waiting = [r["id"] for r in once_queue_is_empty() if r["status"] == "waiting"]
+        assert waiting
+        for notice in every("notices"):
+            call("delete a notice", "DELETE", f"/notices/{notice['notice']}", status=204)
+
+        # Everyone who gets a departure is told of it once, by the reply or by a notice.
+        changes = set_places(i, 9)["changes"]
+        departures = {r["id"]: r["departure"] for r in once_queue_is_empty() if r["status"] == "scheduled"}
+        assert len(departures) == 1000
+        notices = every("notices")
+        told = [(change["id"], change["departure"]) for change in changes + notices]
+        assert sorted(told) == [(id, departures[id]) for id in sorted(waiting)]
+
+    # Only the largest desk has too much work for one request, and leaves some to the job.
+    if LARGEST:
+        assert len(notices) > 200
+        call("remove a recruit", "DELETE", f"/recruits/{notices[0]['id']}")
+        assert every("notices") == notices[1:]
 
 
 # One edit makes everyone need all 200 steps, and the next undoes it.
@@ -134,7 +151,10 @@ def full_records():
     documents = [{"step": name(i), "ready_on": str(TODAY)} for i in range(40, 120)]
     body = {"name": "Ann", "requires": [name(i) for i in range(40)], "documents": documents}
     for _ in range(1000):
-        call("hire", "POST", "/recruits", body, 201)
+        hired = call("hire", "POST", "/recruits", body, 201)
+    visit = f"/recruits/{hired['id']}/visits/{name(40)}/{TODAY}"
+    call("report", "PUT", visit, {"ready_on": str(TODAY + datetime.timedelta(5))})
+    call("report as missed", "DELETE", visit)
     set_places(20, 0)
     assert all(r["status"] == "waiting" for r in once_queue_is_empty())
 
