@@ -3,6 +3,9 @@
 ## Open questions
 - **How should a coordinator say that a flight was missed?** No route does. A recruit who has departed is
   only rebooked by a report on one of their visits, or by word that it was missed.
+- **May a broken plan be remade to leave sooner?** When a closure or an edit breaks a plan, the recruit gets
+  the earliest new one. If places have opened since, that can be before the old departure, for which a
+  flight may be booked. The reply or a notice says so.
 
 ## Rules that must always hold
 1. Nobody is sent to an appointment without the documents that it needs, valid on that day.
@@ -43,8 +46,8 @@
 - A late document keeps its expiry, unless the report gives one.
 - A result that comes sooner than any day named for it since its expiry was set expires that many days
   sooner, unless the report gives an expiry. So a refusal stays one until a report gives a new expiry.
-- A departure never comes forward by itself when places open or a step gets quicker, since a flight may
-  be booked. A report or a request to rebook can bring it forward.
+- A departure never comes forward by itself, since a flight may be booked. So a plan that works stays when
+  places open or a step gets quicker. A report or a request to rebook can bring it forward.
 - A rebooking keeps each appointment that it can without leaving later.
 - Appointments are taken only for the recruit that a request names, only if that gets them out sooner,
   and only from someone who can move to free places. Finding most such trades is enough.

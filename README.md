@@ -100,8 +100,9 @@ request fails if it doesn't.
 - A new appointment is for tomorrow or later, isn't confirmed, and has its step's needs, passport use,
   result day and expiry. Only a visit of today or before is ever confirmed. Editing a step gives all of
   its upcoming appointments the new terms, and rebooking never changes what a recruit requires.
-- A missing document alone never frees a passport. If an unconfirmed visit has it today, then after any
-  change the record still has the passport away on that visit's day, or has every document for that visit.
+- A missing document alone never frees a passport. If an unconfirmed visit has it today, a change leaves
+  the passport away on that visit's day, unless it removes the recruit or the visit lacks no document, as
+  when it's marked as missed.
 - A change is about one recruit at most. Nobody else is hired or removed, or has a visit of today or
   before changed.
 - Anyone else who has a departure keeps it, unless that change edited the step of one of their upcoming
@@ -140,6 +141,7 @@ that a report with no expiry never makes a document last more days, so a refusal
   is what delays the departure, under 1 path in 100 follows a document that isn't the cause. That's
   compared only for recruits who start with no documents.
 
+Random records test that `passport_may_be_away` and `already_departed` refuse just what they should.
 Examples and random months at a busy desk test the other rules in NOTES.md, along with access, requests
 at the same time, crashes, retries and a clock that's set back. test/load.py runs a full desk through
 the built server, and slow/largest.sh does so at the limits above.
