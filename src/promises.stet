@@ -49,6 +49,7 @@ pub fn keeps_passport_away(was: Recruit, now: Recruit, today: Day) -> Bool {
   })
 }
 
+// The same for claims. It's opaque so that the proofs about whole routes stay short.
 pub spec fn accounts_for_passport(was: Recruit, now: Recruit, today: Day) -> Bool {
   opaque
   visits = now.schedule.visits
