@@ -1,11 +1,9 @@
 # Notes
 
 ## Open questions
-- **How should a coordinator say that a flight was missed?** No route does. A recruit who has departed is
-  only rebooked by a report on one of their visits, or by word that it was missed.
-- **May a broken plan be remade to leave sooner?** When a closure or an edit breaks a plan, the recruit gets
-  the earliest new one. If places have opened since, that can be before the old departure, for which a
-  flight may be booked. The reply or a notice says so.
+- **Should a step be blamed when its result comes during days off?** The departure then shows
+  `not_available` and an empty critical path, even though a result from before the days off would let the
+  recruit leave sooner. A result that comes on the day after them is blamed as usual.
 
 ## Rules that must always hold
 1. Nobody is sent to an appointment without the documents that it needs, valid on that day.
@@ -20,13 +18,27 @@
    one notice, even across a crash.
 9. A missing document alone never frees a passport that an embassy is taken to have.
 10. Recording a document never changes a departure that has passed.
+11. Nobody is booked for anything else on a day of their course.
+12. No appointment still to come takes up a day off, and nobody is due to depart on one.
 
 ## Other rules
 - Days are UTC's.
 - A document that's only needed for another step has to last until departure too. No step is booked
   twice ahead of time, so a certificate that lasts 14 days and is needed for a visa that takes 20 has no
   plan, and the recruit waits. A document that they already have is renewed if it runs out too soon.
-- A recruit can have several appointments in a day, unless one keeps the passport and another needs it.
+- A recruit can have several short appointments in a day, unless one keeps the passport and another
+  needs it.
+- A course uses one place, on its first day. Its needs, and a passport that's `shown`, count on that day.
+- A result that's reported as ready during its course ends the course the day before, or makes it a short
+  appointment if that's its first day. No report lengthens a course. One that's missed frees its days.
+- A document got elsewhere takes up no days.
+- Results arrive on days off, and documents age.
+- New days off leave the visits of today and before as they are, even a course that's under way. They do
+  move a departure of today.
+- A plan that still works stays when days off are set. A recruit whose plan they break, or who's waiting,
+  is rebooked as after a report.
+- A flight that's missed today is reported by making today a day off. If that's learned later, the
+  recruit is hired again with their documents.
 - An appointment that nobody reports on happened, and its result comes on time. So a coordinator has to
   report a late passport, or the next embassy's appointment stands.
 - Bookings start tomorrow, or if the clock was set back, after the recruit's last confirmed visit.
@@ -35,7 +47,8 @@
 - Nobody departs before every result on their record is back, or applies again for one that's awaited.
   So a report of a late result can put off a renewal that was already booked.
 - A new recruit gets all of their appointments or none. One who loses their plan keeps those that they
-  can still attend, and nobody can take them.
+  can still attend, and nobody can take them. Of two that overlap they keep the one that starts first,
+  or the short one if they start on the same day.
 - A report that makes a past, unconfirmed appointment impossible cancels it as missed. If it did take
   place, confirm it first, or record its document afterward.
 - But if that appointment keeps the passport until after today, and only lacks a document, the report is
@@ -46,19 +59,24 @@
 - A late document keeps its expiry, unless the report gives one.
 - A result that comes sooner than any day named for it since its expiry was set expires that many days
   sooner, unless the report gives an expiry. So a refusal stays one until a report gives a new expiry.
-- A departure never comes forward by itself, since a flight may be booked. So a plan that works stays when
-  places open or a step gets quicker. A report or a request to rebook can bring it forward.
+- A plan that works never comes forward by itself, since a flight may be booked. So it stays when places
+  open, a step gets quicker or days are freed. A report or a request to rebook can bring it forward.
+- A broken plan may be remade to leave sooner, since the reply or a notice says so.
 - A rebooking keeps each appointment that it can without leaving later.
 - Appointments are taken only for the recruit that a request names, only if that gets them out sooner,
   and only from someone who can move to free places. Finding most such trades is enough.
 - Waiting recruits are tried again in order of hiring, with free places only: when places are set or
   freed, when a step is edited, and on the day of an appointment that they kept.
 - When a day loses places, waiting recruits give theirs up first, and then the latest hired.
-- Editing a step changes its upcoming appointments, and no past ones. Saving it as it is does nothing.
+- Editing a step changes its upcoming appointments, and no past ones, so a course that has begun keeps
+  its length. Saving a step as it is does nothing.
 - A visit that's put off only so that its document lasts isn't blamed for the wait. The critical path
   counts its days as if it were as early as it could be. If that would bring the departure forward, it
   has documents last only as long as it takes to explain the date.
 - A step that only has to see the passport before an embassy takes it has no result days on the path.
+  Nor has a short appointment that only has to be over before a course starts.
+- A course that an appointment waits to end comes before it on the path, with its days attended as its
+  result days. Days off that an appointment waits out count as its waiting days.
 - The reply to removing a recruit lists only what that changed for others.
 - If a closure or an edit upsets more plans than one request can redo, the rest lose the appointments
   that no longer work, and are queued like anyone who's waiting.
