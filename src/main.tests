@@ -64,6 +64,8 @@ test "a step that makes no sense is refused" with scenarios {
       `{"result_days":1,"valid_days":0}`,
       `{"result_days":0,"passport":"kept"}`,
       `{"result_days":1,"pasport":"kept"}`,
+      `{"result_days":4,"attend_days":0}`,
+      `{"result_days":4,"attend_days":5}`,
     ] {
       expect desk().put("/steps/visa", body).status() == 400
     }
@@ -117,11 +119,13 @@ fn hire(name: Str, requires: List<Text>) -> Text {
   path_of(reply)
 }
 
-// Sums up a recruit by days in March, as in "photo 2, visa 3 => 8".
+// Sums up a recruit by days in March, as in "photo 2, course 3-6 => 8".
 fn plan_of(path: Str) -> Text {
   recruit = desk().get(path)
   visits = List.filled_by(recruit.int_at("visits.size"), i => {
-    "{recruit.text_at("visits.{i}.step")} {day_in_march(recruit.text_at("visits.{i}.on"))}"
+    on = day_in_march(recruit.text_at("visits.{i}.on"))
+    ends_on = day_in_march(recruit.text_at("visits.{i}.ends_on"))
+    "{recruit.text_at("visits.{i}.step")} {on}" + if ends_on == on { "" } else { "-{ends_on}" }
   })
 
   ending = if recruit.text_at("status") == "waiting" {
@@ -772,6 +776,26 @@ test "no step is blamed if the recruit isn't free any sooner" with scenarios {
     ann = desk()
       .post("/recruits", `{"name":"Ann","requires":["photo"],"available_from":"2027-03-09"}`)
     expect ann.json_at("held_up_by") == `{"step":null,"reason":"not_available"}`
+  })
+}
+
+const four_day_course = `{"result_days":4,"attend_days":4}`
+
+test "a course's length is edited until it begins, and after that only a result shortens it"
+    with scenarios {
+  with_server(() => {
+    define("course", `{"result_days":4,"attend_days":2}`)
+    open("course", [2, 3])
+    (ann, bo) = (hire("Ann", ["course"]), hire("Bo", ["course"]))
+    move_clock(day)
+    define("course", four_day_course)
+    expect desk().get("/steps").int_at("steps.course.attend_days") == 4
+    expect plan_of(ann) == "course 2-3 => 6" and plan_of(bo) == "course 3-6 => 7"
+
+    move_clock(day)
+    for (ready_on, ends_on) in [(9, 6), (6, 5), (9, 5), (3, 3), (9, 3)] {
+      expect report(bo, "course", 3, ready_on).text_at("visits.0.ends_on") == march(ends_on)
+    }
   })
 }
 

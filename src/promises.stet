@@ -96,7 +96,8 @@ fn appointments(recruit: Recruit) -> List<Place> {
   })
 }
 
-// The visit has the needs, the passport use, the result day and the expiry that this step gives.
+// The visit has the needs, the passport use, the length, the result day and the expiry that this
+// step gives.
 pub fn has_terms(visit: Visit, step: Step?) -> Bool {
   terms = step else return false
   lasts_as_long = match (visit.valid_until, terms.valid_days) {
@@ -109,6 +110,7 @@ pub fn has_terms(visit: Visit, step: Step?) -> Bool {
     and visit.ready_on - visit.on == terms.result_days
     and visit.needs == terms.needs
     and visit.passport == terms.passport
+    and visit.attend_days == terms.attend_days
 }
 
 // The visit is still to come, isn't confirmed, and has its step's terms.

@@ -207,6 +207,16 @@ test "a new appointment has each of its step's terms" {
   expect broken_by_hiring_with([confirmed(0), wrong]) == new_visit_rule
 }
 
+test "a new course is as long as its step says" {
+  var before = busy_desk()
+  before.steps.put("course", Step { result_days: 2, attend_days: 2 })
+  before.slots.put(("course", 1), 1)
+  attend_days = each<steps.AttendDays?>(none, 1, 2)
+  visit = Visit.booked("course", Step { result_days: 2, attend_days }, 1)
+  expect broken_at(before, "cy", state => state.recruits.put("cy", recruit_with([visit], none)))
+    == if attend_days == 2 { "" } else { new_visit_rule }
+}
+
 test "an appointment that's still to come isn't confirmed, and none is booked for today" {
   expect broken_by_hiring_with([confirmed(0)]) == ""
   expect broken_by_hiring_with([confirmed(1)]) == new_visit_rule

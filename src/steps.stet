@@ -18,15 +18,21 @@ pub PassportUse is Json
 
 pub type Needs = List<StepId> where it.size <= max_needs
 pub type ResultDays = Int where 0 <= it <= 365
+pub type AttendDays = Int where 1 <= it <= 365
 pub type ValidDays = Int where 1 <= it <= 36_600
 
-// `valid_days` counts the day that the result is ready, and is none if it never expires.
+// `valid_days` counts the day that the result is ready, and is none if it never expires. A step
+// with `attend_days` is a course, which takes that many whole days. Any other is a short
+// appointment.
 pub data Step {
   needs: Needs = [],
   result_days: ResultDays,
   valid_days: ValidDays? = none,
   passport: PassportUse = :not_needed,
-} where passport is not :kept or result_days >= 1, "a passport is kept for at least one day"
+  attend_days: AttendDays? = none,
+}
+  where passport is not :kept or result_days >= 1, "a passport is kept for at least one day",
+    (attend_days else 0) <= result_days, "attend_days can't be more than result_days"
 
 pub Step is Json
 

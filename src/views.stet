@@ -16,6 +16,7 @@ type VisitStatus = booked | awaiting_result | done
 data VisitView {
   step: StepId,
   on: time.Date,
+  ends_on: time.Date,
   ready_on: time.Date,
   valid_until: time.Date?,
   passport: PassportUse,
@@ -93,6 +94,7 @@ fn visit_view(visit: Visit, today: Day) -> VisitView {
   VisitView {
     step: visit.step,
     on: date_of(visit.on),
+    ends_on: date_of(visit.ends_on()),
     ready_on: date_of(visit.ready_on),
     valid_until: visit.valid_until.map(date_of),
     passport: visit.passport,

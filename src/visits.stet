@@ -1,6 +1,6 @@
 // A visit is one appointment, and the document that comes of it.
 import ./days { Day }
-import ./steps { PassportUse, Step, StepId }
+import ./steps { AttendDays, PassportUse, Step, StepId }
 
 // The document can be used from `ready_on` through `valid_until`, which is none if it never
 // expires. A kept passport is away from `on`, and can be used again on `ready_on`.
@@ -16,8 +16,9 @@ pub data Visit {
   needs: List<StepId>,
   passport: PassportUse,
   is_confirmed: Bool,
-  days_late: Size = 0,  // since the day that it may have been issued
-} where on <= ready_on
+  days_late: Size = 0,              // since the day that it may have been issued
+  attend_days: AttendDays? = none,  // if it's a course
+} where on + (attend_days else 0) <= ready_on
 
 // One of a step's places on a day.
 pub type Place = (StepId, Day)
@@ -25,7 +26,7 @@ pub type Place = (StepId, Day)
 pub fn Visit.booked(id: StepId, step: Step, on: Day) -> Visit {
   claim result.step == id and result.on == on and not result.is_confirmed
   claim result.needs == step.needs and result.passport == step.passport
-  claim result.ready_on - on == step.result_days
+  claim result.ready_on - on == step.result_days and result.attend_days == step.attend_days
   claim match (result.valid_until, step.valid_days) {
     (some(last), some(count)) => last - result.ready_on + 1 == count
     (none, none) => true
@@ -41,6 +42,7 @@ pub fn Visit.booked(id: StepId, step: Step, on: Day) -> Visit {
     needs: step.needs,
     passport: step.passport,
     is_confirmed: false,
+    attend_days: step.attend_days,
   }
 }
 
@@ -51,6 +53,7 @@ pub data Document { step: StepId, ready_on: Day, valid_until: Day? }
 pub fn Visit.from_outside(document: Document, step: Step, today: Day) -> Visit {
   claim result.is_confirmed and result.on <= today and result.ready_on == document.ready_on
   claim result.holds_passport_on(today) == (step.passport is :kept and today < document.ready_on)
+  claim result.attend_days is none
 
   Visit {
     step: document.step,
@@ -64,6 +67,8 @@ pub fn Visit.from_outside(document: Document, step: Step, today: Day) -> Visit {
 }
 
 pub fn Visit.place(self) -> Place { (@step, @on) }
+
+pub fn Visit.ends_on(self) -> Day { @on + (@attend_days else 1) - 1 }
 
 // An upcoming visit can still be moved. Any other is taken to have happened.
 pub fn Visit.is_upcoming(self, today: Day) -> Bool {
@@ -86,7 +91,7 @@ fn Visit.issued_on(self) -> Int { @ready_on - @days_late }
 
 // Confirms the visit, with the day that its result really comes. Unless `valid_until` says
 // otherwise, a late one may have been issued on time and so expires no later, and one that comes
-// before its day of issue expires that many days sooner.
+// before its day of issue expires that many days sooner. A course is over by the day of its result.
 pub fn Visit.reported(self, ready_on: Day, valid_until: Day?) -> Visit {
   require @on <= ready_on
   claim result.ready_on == ready_on and result.is_confirmed
@@ -95,6 +100,8 @@ pub fn Visit.reported(self, ready_on: Day, valid_until: Day?) -> Visit {
     result.valid_until == last and result.issued_on() == ready_on
   }
 
+  claim (result.attend_days else 0) == min(@attend_days else 0, ready_on - @on)
+
   // It never gains a day at either end, so a refusal, which has none, stays a refusal.
   claim if valid_until is none and @valid_until is some(was) {
     result.valid_until is some(now)
@@ -102,8 +109,9 @@ pub fn Visit.reported(self, ready_on: Day, valid_until: Day?) -> Visit {
       and (now - result.issued_on() == was - @issued_on() or now == days.first_day)
   }
 
+  attend_days = AttendDays.of(min(@attend_days else 0, ready_on - @on))
   if valid_until is not none {
-    return Visit { ..self, ready_on, valid_until, days_late: 0, is_confirmed: true }
+    return Visit { ..self, ready_on, valid_until, days_late: 0, is_confirmed: true, attend_days }
   }
 
   days_early = max(0, @issued_on() - ready_on)
@@ -113,5 +121,6 @@ pub fn Visit.reported(self, ready_on: Day, valid_until: Day?) -> Visit {
     valid_until: @valid_until.map(last => Day(max(days.first_day, last - days_early))),
     days_late: max(0, ready_on - @issued_on()),
     is_confirmed: true,
+    attend_days,
   }
 }
