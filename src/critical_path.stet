@@ -17,15 +17,17 @@ pub fn of(recruit: Recruit, today: Day, first_place: fn(StepId, Day, Day) -> Day
   var chain = List<Link>()
   var visit = visits.first_where(last => last.ready_on == departure) else return []
   if visit.ready_on <= today { return [] }
+  var done_on = departure
   while visit.is_upcoming(today) {
     // What it comes after is only to blame if that rules out an earlier place.
     wait = last_wait(visits, visit) else break
     if first_place(visit.step, start, wait.until) is none { break }
-    chain.push(link(visit, wait.after.ready_on))
+    chain.push(link(visit, wait.done_on, done_on))
     visit = wait.after
+    done_on = wait.done_on
   }
 
-  chain.push(link(visit, if visit.is_upcoming(today) { start } else { visit.on }))
+  chain.push(link(visit, if visit.is_upcoming(today) { start } else { visit.on }, done_on))
   chain.reversed()
 }
 
@@ -83,16 +85,12 @@ fn brought_forward(
   visits
 }
 
-fn link(visit: Visit, could_start: Day) -> Link {
-  Link {
-    step: visit.step,
-    waiting_days: visit.on - could_start,
-    result_days: visit.ready_on - visit.on,
-  }
+fn link(visit: Visit, could_start: Day, done_on: Day) -> Link {
+  Link { step: visit.step, waiting_days: visit.on - could_start, result_days: done_on - visit.on }
 }
 
-// One visit keeps another from being any earlier than `until`.
-data Wait { after: Visit, until: Day }
+// One visit keeps another from being any earlier than `until`. Its own days count up to `done_on`.
+data Wait { after: Visit, done_on: Day, until: Day }
 
 // Returns the last thing that this visit waits for: a document, the passport, or the result of an
 // earlier try.
@@ -102,17 +100,17 @@ fn last_wait(visits: [Visit], visit: Visit) -> Wait? {
     has_passport = visit.needs_passport() and other.holds_passport_on(other.on)
     is_earlier_try = other.step == visit.step and other.on < visit.on
     if (has_passport or is_earlier_try) and other.ready_on <= visit.on {
-      waits.push(Wait { after: other, until: other.ready_on })
+      waits.push(Wait { after: other, done_on: other.ready_on, until: other.ready_on })
     } else if visit.passport is :kept and other.passport is :shown and other.on < visit.on {
       // The passport can be handed in the day after it's shown, without waiting for that result.
-      waits.push(Wait { after: Visit { ..other, ready_on: other.on }, until: other.on + 1 })
+      waits.push(Wait { after: other, done_on: other.on, until: other.on + 1 })
     }
   }
 
   for need in visit.needs {
     document = visits.first_where(other => other.step == need and other.is_valid_on(visit.on))
       else panic("a booked visit has what it needs")
-    waits.push(Wait { after: document, until: document.ready_on })
+    waits.push(Wait { after: document, done_on: document.ready_on, until: document.ready_on })
   }
 
   waits.max_by(wait => wait.until)

@@ -781,6 +781,119 @@ test "no step is blamed if the recruit isn't free any sooner" with scenarios {
 
 const four_day_course = `{"result_days":4,"attend_days":4}`
 
+// The ticket's day 0 is March 1, so its days are one less than these.
+fn hire_ann_for_course(course: Str) -> Text {
+  define("course", course)
+  define("photo", `{"result_days":0}`)
+  define("medical", `{"result_days":2}`)
+  open("course", [2, 9])
+  open("photo", [3, 6])
+  open("medical", [4, 6])
+  hire("Ann", ["course", "photo", "medical"])
+}
+
+test "nothing else is booked during a course, which uses one place" with scenarios {
+  with_server(() => {
+    ann = hire_ann_for_course(four_day_course)
+    expect plan_of(ann) == "course 2-5, photo 6, medical 6 => 8"
+    expect desk().get("/steps/course/slots").int_at("slots.0.booked") == 1
+  })
+}
+
+test "making a step a course moves the appointments that fall in it" with scenarios {
+  with_server(() => {
+    ann = hire_ann_for_course(`{"result_days":4}`)
+    expect plan_of(ann) == "course 2, photo 3, medical 4 => 6"
+    edited = desk().put("/steps/course", four_day_course)
+    expect edited.json_at("changes.0.canceled")
+      == `[{"step":"photo","on":"2027-03-03"},{"step":"medical","on":"2027-03-04"}]`
+    expect edited.json_at("changes.0.booked")
+      == `[{"step":"photo","on":"2027-03-06"},{"step":"medical","on":"2027-03-06"}]`
+    expect edited.text_at("changes.0.departure") == march(8)
+  })
+}
+
+test "a course that's over early frees its days, and a later report doesn't take them back"
+    with scenarios {
+  with_server(() => {
+    ann = hire_ann_for_course(four_day_course)
+    move_clock(day)
+    expect desk().post("{ann}/rebook", "").int_at("changes.size") == 0
+    _ = report(ann, "course", 2, ready_on: 4)
+    expect plan_of(ann) == "course 2-3, medical 4, photo 6 => 6"
+    _ = report(ann, "course", 2, ready_on: 10)
+    expect plan_of(ann) == "course 2-3, medical 4, photo 6 => 10"
+  })
+}
+
+test "a course that's missed frees its days" with scenarios {
+  with_server(() => {
+    ann = hire_ann_for_course(four_day_course)
+    move_clock(day)
+    open("course", [5])
+    _ = report_missed(ann, "course", 2)
+    expect plan_of(ann) == "photo 3, medical 4, course 5-8 => 9"
+  })
+}
+
+test "a document got elsewhere takes up no days, and can be recorded during a course"
+    with scenarios {
+  with_server(() => {
+    ann = hire_ann_for_course(four_day_course)
+    move_clock(day)
+    expect desk().post("{ann}/documents", document("photo", march(2))).status() == 201
+    expect plan_of(ann) == "course 2-5, photo 2, medical 6 => 8"
+    bo = hire_with(["course", "photo"], [document("course", march(9))])
+    expect plan_of(path_of(bo)) == "course 2, photo 3 => 9"
+  })
+}
+
+test "a course needs the passport only on its first day, and only if it's shown" with scenarios {
+  passport = each("not_needed", "shown")
+  with_server(() => {
+    course = json.object().put("result_days", 4).put("attend_days", 4).put("passport", passport)
+    define("course", course.finish())
+    define("visa", `{"result_days":10,"passport":"kept"}`)
+    open("course", [2, 4])
+    open("visa", [3, 7])
+    expect plan_of(hire("Ann", ["course", "visa"]))
+      == if passport == "shown" { "course 2-5, visa 7 => 17" } else { "visa 3, course 4-7 => 13" }
+  })
+}
+
+test "a recruit whose course leaves another step no day waits, and keeps the course"
+    with scenarios {
+  with_server(() => {
+    ann = hire_ann_for_course(`{"result_days":4}`)
+    for (step, on) in [("course", 9), ("photo", 6)] { _ = set_places(step, [on], 0) }
+
+    define("course", four_day_course)
+    expect plan_of(ann) == "course 2-5 => no_place photo"
+  })
+}
+
+// Ann has her photo on the 2nd, and could only move it to the 5th. Returns her path.
+fn hire_ann_with_slow_course(attend_days: Int) -> Text {
+  define("photo", `{"result_days":0}`)
+  define("course", json.object().put("result_days", 10).put("attend_days", attend_days).finish())
+  open("photo", [2, 5])
+  open("course", [3])
+  hire("Ann", ["photo", "course"])
+}
+
+test "nobody is moved into their course to make room" with scenarios {
+  attend_days = each(2, 3)
+  with_server(() => {
+    ann = hire_ann_with_slow_course(attend_days)
+    bo = hire("Bo", ["photo"])
+    if attend_days == 2 {
+      expect plan_of(ann) == "course 3-4, photo 5 => 13" and plan_of(bo) == "photo 2 => 2"
+    } else {
+      expect plan_of(ann) == "photo 2, course 3-5 => 13" and plan_of(bo) == "photo 5 => 5"
+    }
+  })
+}
+
 test "a course's length is edited until it begins, and after that only a result shortens it"
     with scenarios {
   with_server(() => {

@@ -42,7 +42,27 @@ fn appointment(id: StepId, step: Step, on: Day) -> Visit {
     needs: step.needs,
     passport: step.passport,
     is_confirmed: false,
+    attend_days: step.attend_days,
   }
+}
+
+// The days on which the recruit has to be there.
+pub fn days_taken(visit: Visit) -> List<Day> {
+  List.filled_by(visit.attend_days else 1, i => Day(visit.on + i))
+}
+
+// True if no appointment shares a day with a course.
+pub fn leaves_courses_alone(visits: [Visit]) -> Bool {
+  for at, course in visits {
+    if course.attend_days is none { continue }
+    course_days = days_taken(course)
+    for other_at, other in visits {
+      if other_at == at or other.is_confirmed { continue }
+      if days_taken(other).any(day => course_days.has(day)) { return false }
+    }
+  }
+
+  true
 }
 
 // True if the recruit could attend these appointments, and then leave on that day.
@@ -65,7 +85,7 @@ pub fn World.can_attend(self, booked: [Visit]) -> Bool {
     }
   }
 
-  true
+  leaves_courses_alone(visits)
 }
 
 pub fn uses_passport(visit: Visit) -> Bool {
@@ -126,7 +146,10 @@ pub fn subsets(ids: [StepId]) -> List<List<StepId>> {
   found
 }
 
-pub fn random_world(edit rng: random.Rng) -> World {
+// In a plain world, the recruit is free every day.
+pub type Kind = plain | with_courses
+
+pub fn random_world(edit rng: random.Rng, kind: Kind = :plain) -> World {
   var world = World { available_from: rng.below(4) }, passport_away = false
   for id in [StepId("a"), "b", "c", "d"] {
     passport = PassportUse.all[rng.below(3)]
@@ -151,7 +174,22 @@ pub fn random_world(edit rng: random.Rng) -> World {
     }
   }
 
+  if kind is not :plain { world.add_courses(edit rng) }
   world
+}
+
+// Makes some of the steps courses, one of which may have begun today.
+fn World.add_courses(edit self, edit rng: random.Rng) {
+  for id in @catalog.keys() { @catalog[id] = maybe_a_course(@catalog[id], edit rng) }
+
+  if edit @history.first_where(visit => visit.on == 0 and visit.ready_on > 0) is some(visit) {
+    if rng.below(2) == 0 { visit.attend_days = 1 + rng.below(visit.ready_on) }
+  }
+}
+
+pub fn maybe_a_course(step: Step, edit rng: random.Rng) -> Step {
+  if step.result_days == 0 or rng.below(2) == 0 { return step }
+  Step { ..step, attend_days: 1 + rng.below(step.result_days) }
 }
 
 pub fn held(id: StepId, step: Step, on: Day, ready_on: Day, valid_until: Day) -> Visit {

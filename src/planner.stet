@@ -53,8 +53,8 @@ pub fn Planner.of(
   order = steps.in_working_order(catalog, wanted)
   if order.size > max_steps_each { return none }
 
-  // A visit that has happened is only after today if the clock was set back.
-  last_visit = history.map(visit => visit.on).max() else today
+  // A visit that has begun ends after today if it's a course, or if the clock was set back.
+  last_visit = history.map(visit => visit.ends_on()).max() else today
   start = max(available_from, days.first_bookable(max(today, last_visit)))
   passport_back = last_ready(history, start, visit => visit.passport is :kept)
   var tasks = List<Task>()

@@ -73,9 +73,10 @@ test "keeping appointments brings the departure forward if they turn out to allo
 
 test "the planner finds a plan whenever there is one, and none departs earlier" {
   set_time_limit(2m)
+  kind = each(model.Kind.all)
   var rng = random.new(1), planned = 0
   for _ in 0..3_000 {
-    world = random_world(edit rng)
+    world = random_world(edit rng, kind)
     earliest = world.earliest()
     plan = world.plan() catch obstacle {
       expect earliest is none and obstacle is :no_place(_) | :would_expire(_)
@@ -125,9 +126,10 @@ fn World.is_stopped_by_places_of(self, id: StepId) -> Bool {
 
 test "the obstacle that's named is one that really stops the plan" {
   set_time_limit(2m)
+  kind = each(model.Kind.all)
   var rng = random.new(2), expiring = 0, short_of_places = 0
   for _ in 0..3_000 {
-    world = random_world(edit rng)
+    world = random_world(edit rng, kind)
     _ = world.plan() catch obstacle {
       if obstacle is :would_expire(id) {
         expect world.is_stopped_by_expiry_of(id)

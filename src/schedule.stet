@@ -23,6 +23,12 @@ pub type Schedule {
     every j in 0..@visits.size { i == j or not clashes(@visits[i], @visits[j]) }
   }
 
+  // Nothing else is booked on a day of a course.
+  // allow(slow-guard): a recruit has few visits.
+  claim every i in 0..@visits.size {
+    every j in 0..@visits.size { i == j or not is_booked_during(@visits[i], @visits[j]) }
+  }
+
   // On departure day every result is back, and both the required documents and those that they
   // needed are valid.
   // allow(slow-guard): a recruit has few visits.
@@ -45,13 +51,22 @@ spec fn clashes(holder: Visit, other: Visit) -> Bool {
   is_away(holder, other.on) and (other.passport is :shown or is_away(other, other.on))
 }
 
+spec fn is_attending(visit: Visit, day: Int) -> Bool {
+  visit.attend_days is some(count) and visit.on <= day and day < visit.on + count
+}
+
+// A confirmed visit is no longer a booking, and may be a document that was got elsewhere.
+spec fn is_booked_during(course: Visit, other: Visit) -> Bool {
+  not other.is_confirmed and is_attending(course, other.on)
+}
+
 spec fn is_ready_on(requires: [StepId], visits: [Visit], day: Int) -> Bool {
   (every step in requires { has_valid(visits, step, day) }) and every visit in visits {
     visit.ready_on <= day and every need in visit.needs { has_valid(visits, need, day) }
   }
 }
 
-// The same three rules, of what may not be a Schedule yet.
+// The same four rules, of what may not be a Schedule yet.
 spec fn is_workable(requires: [StepId], visits: [Visit], departure: Day?) -> Bool {
   (every at in 0..visits.size { is_attendable(visits, at) })
     and (departure is not some(day) or is_ready_on(requires, visits, day))
@@ -64,7 +79,13 @@ pub spec fn Schedule.works_with(self, visits: [Visit]) -> Bool {
 spec fn is_attendable(visits: [Visit], at: Int) -> Bool {
   visit = visits.get(at) else return false
   (visit.is_confirmed or every need in visit.needs { has_valid(visits, need, visit.on) })
-    and every other in 0..visits.size { other == at or not clashes(visits[other], visit) }
+    and every other in 0..visits.size { other == at or not is_in_way(visits[other], visit) }
+}
+
+spec fn is_in_way(other: Visit, visit: Visit) -> Bool {
+  clashes(other, visit)
+    or is_booked_during(other, visit)
+    or (other.on == visit.on and is_booked_during(visit, other))
 }
 
 // The harm that the claims are there to prevent: the passport is never at two embassies, and
@@ -76,6 +97,18 @@ pub proof fn passport_is_in_one_place(schedule: Schedule, day: Int, i: Size, j: 
   claim if schedule.departure is some(departure) {
     not is_away(schedule.visits[i], departure) and schedule.visits[i].on <= departure
   }
+}
+
+// Nor is anyone due in two places on a day of a course, or due to fly before it's over.
+pub proof fn course_has_its_days(schedule: Schedule, day: Int, i: Size, j: Size) {
+  require i < schedule.visits.size and j < schedule.visits.size
+
+  spec (course, other) = (schedule.visits[i], schedule.visits[j])
+  claim if is_attending(course, day) and (other.on == day or is_attending(other, day)) {
+    i == j or course.is_confirmed or other.is_confirmed
+  }
+
+  claim if schedule.departure is some(departure) { not is_attending(course, departure) }
 }
 
 proof fn works_in_any_order(schedule: Schedule, visits: [Visit], reordered: [Visit]) {
@@ -105,8 +138,9 @@ pub fn Schedule.salvage(self, take visits: List<Visit>, from: Day = days.first_d
 
   claim if @works_with(old visits) { result is some(left) and left.departure == @departure }
 
-  // The earliest goes first, since dropping it may free the passport for the rest.
-  visits.sort_by(visit => visit.on)
+  // The earliest goes first, since dropping it may free the passport for the rest. A course goes
+  // before the others of its day, since it may need one of them, and none of them can need it.
+  visits.sort_by(visit => (visit.on, visit.attend_days is none))
   proof works_in_any_order(self, old visits, visits)
   var at: Size = 0
   while at < visits.size {
@@ -155,9 +189,11 @@ fn can_attend(visits: [Visit], at: Size) -> Bool {
 
   visit = visits[at]
   if not visit.is_confirmed and not are_valid(visits, visit.needs, visit.on) { return false }
-  if not visit.needs_passport() { return true }
   for other_at, other in visits {
-    if other_at != at and other.holds_passport_on(visit.on) { return false }
+    if other_at == at { continue }
+    if visit.needs_passport() and other.holds_passport_on(visit.on) { return false }
+    if not visit.is_confirmed and other.fills(visit.on) { return false }
+    if not other.is_confirmed and other.on == visit.on and visit.fills(other.on) { return false }
   }
 
   true

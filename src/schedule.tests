@@ -40,6 +40,19 @@ test "the passport can't be used from the day it's handed in until the day it's 
   expect works([photo(0), visa("a", 3)], day) == (day >= 8)
 }
 
+// Takes three days, and has its result after five.
+fn course(on: Day) -> Visit {
+  Visit.booked("course", Step { result_days: 5, attend_days: 3 }, on)
+}
+
+test "nothing else is booked on a day of a course, but a document may turn up" {
+  day = each(1..11)
+  expect works([course(4), id_check(day)], none) == (day < 4 or day > 6)
+  expect works([confirmed(course(4)), id_check(day)], none) == (day < 4 or day > 6)
+  expect works([course(4), course(day)], none) == (day < 2 or day > 6)
+  expect works([course(4), confirmed(photo(day))], none)
+}
+
 fn two_visas() -> Schedule {
   Schedule.of(["a", "b"], [photo(0), visa("a", 1), visa("b", 6)], none) else panic("it works")
 }
@@ -48,6 +61,12 @@ test "salvage drops what a late passport rules out, and keeps the rest" {
   late = Visit { ..confirmed(visa("a", 1)), ready_on: 7 }
   left = two_visas().salvage([id_check(7), visa("b", 6), late, photo(0)])
   expect left?.visits == [photo(0), late, id_check(7)]
+}
+
+test "of two that overlap, salvage keeps the one that starts first, or else the short one" {
+  day = each(4, 5)
+  expect two_visas().salvage([id_check(day), course(4), photo(6)])?.visits
+    == if day == 4 { [id_check(4), photo(6)].list() } else { [course(4)].list() }
 }
 
 test "salvage keeps the departure only if it still works" {

@@ -2,7 +2,9 @@
 //
 // Needs, expiry and scarce places can only ever push an appointment later. So the search starts
 // everything as early as possible, and pushes until nothing moves. That leaves one kind of choice:
-// when two steps want the passport at once, it tries each of them first.
+// when two steps want the passport at once, or one falls in a course, it tries each of them first.
+part search_courses
+
 import ./days { Day }
 import ./promises
 import ./steps { Step, StepId }
@@ -38,12 +40,12 @@ pub spec fn can_book(tasks: [Task], visits: [Visit]) -> Bool {
 // A count of the search's work. It limits a search in place of a clock, so that results repeat.
 pub data Effort { spent: Int = 0 }
 
-// No plan that keeps to `passport_order` has any day earlier than these.
+// No plan that keeps to `order` has any day earlier than these.
 type Draft {
   days: List<Day>,
   departure: Day,
   is_booked: List<Bool> = [],
-  passport_order: List<(Size, Size)> = [],
+  order: List<(Size, Size, Int)> = [],  // one task, a later one, and the fewest days between them
 }
 
 type Fit = fits | no_place(Size) | too_late | gave_up
@@ -61,6 +63,7 @@ pub fn earliest_plan(
   claim if result is :found(plan) { can_book(tasks, plan.visits) }
 
   limit = effort.spent + budget
+  has_courses = tasks.any(task => task.step.attend_days is not none)
   var outcome = Outcome.too_late, deadline: Int = latest
   var drafts: List<Draft> = [
     Draft { days: List.filled(tasks.size, days.first_day), departure: earliest },
@@ -68,17 +71,27 @@ pub fn earliest_plan(
   while drafts.pop() is some(next) {
     invariant if outcome is :found(plan) { can_book(tasks, plan.visits) }
 
-    var draft = next
+    var draft = next, tails = List<Int>()
+    if has_courses { tails = draft.tails(tasks, edit effort) else continue }
     match draft.push_until_settled(tasks, deadline, limit, edit effort) {
       :gave_up => return if outcome is :found(_) { outcome } else { :gave_up }
       :too_late => {}
       :no_place(at) => if outcome is :too_late { outcome = :no_place(tasks[at].id) }
-      :fits => if draft.first_clash(tasks, edit effort) is some((first, second)) {
-        drafts.push(draft.with_order(second, first))
-        drafts.push(draft.with_order(first, second))
-      } else {
-        outcome = :found(draft.plan(tasks))
-        deadline = draft.departure - 1
+      :fits => {
+        if has_courses and draft.overruns_courses(tasks, tails, deadline) { continue }
+        clash = if has_courses {
+          draft.costliest_clash(tasks, tails, edit effort)
+        } else {
+          draft.first_clash(tasks, edit effort)
+        }
+
+        if clash is some((first, second)) {
+          drafts.push(draft.with_order(tasks, second, first))
+          drafts.push(draft.with_order(tasks, first, second))
+        } else {
+          outcome = :found(draft.plan(tasks))
+          deadline = draft.departure - 1
+        }
       }
     }
   }
@@ -98,12 +111,10 @@ fn Draft.push_until_settled(
   loop {
     if @departure > deadline { return :too_late }
     if effort.spent > limit { return :gave_up }
-    effort.spent += tasks.size + @passport_order.size
+    effort.spent += tasks.size + @order.size
     (days_before, departure_before) = (@days, @departure)
     @is_booked = tasks_to_book(tasks, @departure)
-    for (first, second) in @passport_order {
-      @days[second] = max(@days[second], @days[first] + tasks[first].passport_days())
-    }
+    for (first, second, gap) in @order { @days[second] = max(@days[second], @days[first] + gap) }
 
     for at, task in tasks {
       invariant @is_on_open_days(tasks, at)
@@ -173,9 +184,14 @@ fn Draft.first_usable_day(self, task: Task, at: Size, day: Day) -> Int {
   max(first else day, day)
 }
 
-// How many days after this task's appointment the passport can be handed in somewhere else.
-fn Task.passport_days(self) -> Int {
-  if @step.passport is :kept { @step.result_days } else { 1 }
+// How many days after this task's appointment the next one's has to be, for the passport's sake or
+// a course's. It's 0 if they can share a day.
+fn Task.days_before(self, next: Task) -> Int {
+  match (@step.passport, next.step.passport) {
+    (:kept, :kept | :shown) => @step.result_days  // No course outlasts its result.
+    (:shown, :kept) => @step.attend_days else 1
+    else => @step.attend_days else if next.step.attend_days is none { 0 } else { 1 }
+  }
 }
 
 fn Draft.keeps_passport(self, tasks: [Task], at: Size) -> Bool {
@@ -209,17 +225,18 @@ fn Draft.first_clash(self, tasks: [Task], edit effort: Effort) -> (Size, Size)? 
   effort.spent += users.size
   for i in 1..users.size {
     (first, second) = (users[i - 1], users[i])
-    if (@keeps_passport(tasks, first) or @keeps_passport(tasks, second))
-        and @days[second] < @days[first] + tasks[first].passport_days() {
-      return (first, second)
-    }
+    if not @is_in_order(tasks, first, second) { return (first, second) }
   }
 
   none
 }
 
-fn Draft.with_order(self, first: Size, second: Size) -> Draft {
-  Draft { ..self, passport_order: @passport_order + [(first, second)] }
+fn Draft.is_in_order(self, tasks: [Task], first: Size, second: Size) -> Bool {
+  @days[first] + tasks[first].days_before(tasks[second]) <= @days[second]
+}
+
+fn Draft.with_order(self, tasks: [Task], first: Size, second: Size) -> Draft {
+  Draft { ..self, order: @order + [(first, second, tasks[first].days_before(tasks[second]))] }
 }
 
 fn Draft.plan(self, tasks: [Task]) -> Plan {

@@ -50,3 +50,28 @@ test "a search that runs out of budget says so, or gives its best plan" {
   expect run(embassies, 10) == :gave_up
   expect run(embassies) is :found(plan) and plan.departure == 1 + 19 * 6 + 4
 }
+
+fn daily() -> List<Day> { List.filled_by(730, i => Day(i + 1)) }
+
+fn course(id: StepId, attend_days: steps.AttendDays, result_days: steps.ResultDays) -> Task {
+  task(id, Step { result_days, attend_days }, daily())
+}
+
+test "of many courses, those with the slowest results go first" {
+  courses = List.filled_by(12, i => course("course-{i}", 2, 2 + 2 * i))
+  expect days_found(courses) == List.filled_by(12, i => Day(23 - 2 * i)) + [25]
+}
+
+test "many short appointments fit around a few courses" {
+  shorts = List.filled_by(37, i => task("short-{i}", Step { result_days: i % 5 }, daily()))
+  courses = List.filled_by(3, i => course("course-{i}", 4, 4))
+  expect days_found(shorts + courses).last() == 1 + 1 + 3 * 4
+}
+
+test "an order that no days could keep to is given up at once" {
+  tasks = [
+    task("swab", Step { result_days: 0, valid_days: 3 }, daily()),
+    Task { ..course("course", 4, 4), needs: [0] },
+  ]
+  expect run(tasks, 100) == :too_late
+}

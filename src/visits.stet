@@ -70,6 +70,9 @@ pub fn Visit.place(self) -> Place { (@step, @on) }
 
 pub fn Visit.ends_on(self) -> Day { @on + (@attend_days else 1) - 1 }
 
+// True if this is a course that the recruit attends on that day.
+pub fn Visit.fills(self, day: Day) -> Bool { @attend_days is not none and @on <= day <= @ends_on() }
+
 // An upcoming visit can still be moved. Any other is taken to have happened.
 pub fn Visit.is_upcoming(self, today: Day) -> Bool {
   not @is_confirmed and @on >= days.first_bookable(today)
