@@ -20,7 +20,7 @@ pub fn of(recruit: Recruit, today: Day, first_place: fn(StepId, Day, Day) -> Day
   var done_on = departure
   while visit.is_upcoming(today) {
     // What it comes after is only to blame if that rules out an earlier place.
-    wait = last_wait(visits, visit) else break
+    wait = last_wait_with_courses(visits, visit, start, first_place) else break
     if first_place(visit.step, start, wait.until) is none { break }
     chain.push(link(visit, wait.done_on, done_on))
     visit = wait.after
@@ -78,11 +78,35 @@ fn brought_forward(
     if not visit.is_upcoming(today) { continue }
     var from = max(start, last_wait(visits, visit)?.until else start)
     if visit.valid_until is some(last) { from = max(from, visit.on - (last - lasts_until)) }
-    on = first_place(visit.step, from, visit.on) else continue
+    on = first_clear_place(visits, visit, from, first_place) else continue
     visits[at] = Visit { ..copy visit, on, ready_on: on + (visit.ready_on - visit.on) }
   }
 
   visits
+}
+
+// Returns the first earlier place from that day on which neither falls in a course nor, if this
+// visit is one, runs into another appointment.
+fn first_clear_place(
+  visits: [Visit],
+  visit: Visit,
+  from: Day,
+  first_place: fn(StepId, Day, Day) -> Day?,
+) -> Day? {
+  var on = try first_place(visit.step, from, visit.on)
+  while visits.first_where(
+    other => first_day_ruled_out(visit, other) is some(first) and first <= on <= other.ends_on()
+  ) is some(in_way) {
+    on = try first_place(visit.step, in_way.ends_on() + 1, visit.on)
+  }
+
+  on
+}
+
+// If either is a course, an earlier visit rules out every start from this day through its own end.
+fn first_day_ruled_out(visit: Visit, other: Visit) -> Int? {
+  has_course = visit.attend_days is not none or other.attend_days is not none
+  if has_course and other.on < visit.on { other.on - (visit.ends_on() - visit.on) } else { none }
 }
 
 fn link(visit: Visit, could_start: Day, done_on: Day) -> Link {
@@ -114,6 +138,30 @@ fn last_wait(visits: [Visit], visit: Visit) -> Wait? {
   }
 
   waits.max_by(wait => wait.until)
+}
+
+// The same, but it may also wait for a course to end, or if it's a course, for another appointment
+// to be over. Those only count if they're in the way of a place.
+fn last_wait_with_courses(
+  visits: [Visit],
+  visit: Visit,
+  start: Day,
+  first_place: fn(StepId, Day, Day) -> Day?,
+) -> Wait? {
+  var last = last_wait(visits, visit)
+  for other in reverse visits {
+    first = first_day_ruled_out(visit, other) else continue
+    end = Wait {
+      after: other,
+      done_on: other.on + (other.attend_days else 0),
+      until: other.ends_on() + 1,
+    }
+
+    if last is some(known) and end.done_on < known.until { continue }
+    if first_place(visit.step, max(start, first), end.until) is not none { last = end }
+  }
+
+  last
 }
 
 // The link that takes the most days is the one that holds the departure up.

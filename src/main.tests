@@ -800,6 +800,30 @@ test "nothing else is booked during a course, which uses one place" with scenari
   })
 }
 
+test "an appointment that waits for a course comes after the days attended" with scenarios {
+  result_days = each(4, 5)
+  with_server(() => {
+    course = json.object().put("result_days", result_days).put("attend_days", 4).finish()
+    expect desk().get(hire_ann_for_course(course)).json_at("critical_path")
+      == `[{"step":"course","waiting_days":0,"result_days":4},`
+        + `{"step":"medical","waiting_days":0,"result_days":2}]`
+  })
+}
+
+test "a course isn't blamed unless it's in the way of a place" with scenarios {
+  with_server(() => {
+    define("course", four_day_course)
+    define("check", `{"result_days":3}`)
+    define("visa", `{"needs":["check"],"result_days":1}`)
+    for (step, on) in [("check", 2), ("course", 6), ("visa", 3), ("visa", 10)] { open(step, [on]) }
+
+    ann = hire("Ann", ["course", "visa"])
+    expect desk().get(ann).text_at("critical_path.0.step") == "check"
+    open("visa", [9])
+    expect desk().get(ann).text_at("critical_path.0.step") == "course"
+  })
+}
+
 test "making a step a course moves the appointments that fall in it" with scenarios {
   with_server(() => {
     ann = hire_ann_for_course(`{"result_days":4}`)

@@ -40,15 +40,37 @@ fn World.replays(self, booked: [VisitView]) -> List<List<Visit>> {
   })
 }
 
-// Follows the path back from the departure. Each step on it has to be as early as it could be, and
-// only the first may have no earlier place, or else the path starts too soon or too late.
-fn World.expect_no_slack(self, path: [Link], departure: Day, replays: [List<Visit>]) {
+// True if every appointment is on the same side of each course as it's booked.
+fn keeps_course_order(replay: [Visit], booked: [VisitView]) -> Bool {
+  days_booked = Map.of(booked, visit => (visit.step, visit.on.day_number()))
+  replay.all(course => {
+    course.attend_days is none or replay.all(other => {
+      (other.on < course.on) == (days_booked[other.step] < days_booked[course.step])
+    })
+  })
+}
+
+fn days_tried(replays: [List<Visit>], step: StepId) -> List<Day> {
+  replays.flat_map(visits => visits.filter(visit => visit.step == step)).map(visit => visit.on)
+}
+
+// Follows the path back from the departure. Each step on it has to be on a day that it could have,
+// and have no earlier one short of changing places with a course. Only the first may have no
+// earlier place, or else the path starts too soon or too late.
+fn World.expect_no_slack(
+  self,
+  path: [Link],
+  departure: Day,
+  booked: [VisitView],
+  replays: [List<Visit>],
+) {
+  in_order = replays.filter(replay => keeps_course_order(replay, booked))
   var day = departure
   for at, link in reverse path {
     day -= link.result_days
     if day > 0 {
-      tries = replays.flat_map(visits => visits.filter(visit => visit.step == link.step))
-      expect tries.map(visit => visit.on).min() == day
+      expect days_tried(replays, link.step).has(day)
+      expect days_tried(in_order, link.step).all(other => other >= day)
       expect @open[link.step].any(open => @available_from <= open < day) == (at > 0)
     }
 
@@ -99,9 +121,10 @@ fn World.has_only_costly_waits(self, path: [Link], departure: Day, replays: [Lis
 
 test "the critical path has no slack, and the step that's blamed takes most of it" {
   set_time_limit(2m)
+  kind = each(model.Kind.all)
   var rng = random.new(3), compared = 0
   for _ in 0..5_000 {
-    world = random_world(edit rng)
+    world = random_world(edit rng, kind)
     view = world.view()
     expect view.departure?.day_number() == world.earliest()
     departure = view.departure?.day_number() else continue
@@ -119,9 +142,10 @@ test "the critical path has no slack, and the step that's blamed takes most of i
     })
 
     // Where an expiry is what delays the departure, the path does have slack.
-    replays = world.replays(view.visits.filter(visit => visit.status is :booked))
+    booked = view.visits.filter(visit => visit.status is :booked)
+    replays = world.replays(booked)
     if replays.all(visits => world.last_result(visits) == departure) {
-      world.expect_no_slack(view.critical_path, departure, replays)
+      world.expect_no_slack(view.critical_path, departure, booked, replays)
       compared += 1
     }
   }
