@@ -4,7 +4,7 @@ part desk_claims
 
 import error
 import ./calendar { Calendar, free_days_have_room }
-import ./days { Day }
+import ./days { Day, DaysOff }
 import ./promises { are_appointments, places_booked, places_used, visits_of }
 import ./recruits { Recruit, RecruitId }
 import ./schedule { Schedule, is_part_of }
@@ -77,6 +77,7 @@ pub fn Desk.hire(
   available_from: Day,
   requires: [StepId],
   documents: [Document],
+  days_off: DaysOff = [],
 ) {
   require not @recruits.has(id)
   claim if succeeds { @recruits[id].schedule.requires == requires }
@@ -87,7 +88,7 @@ pub fn Desk.hire(
   }
 
   schedule = Schedule.of(requires, [], none) else panic("an empty schedule breaks no rule")
-  @recruits[id] = Recruit { name, available_from, schedule }
+  @recruits[id] = Recruit { name, available_from, schedule, days_off }
   @add_documents(id, documents)
 }
 
@@ -425,7 +426,7 @@ pub fn Desk.adapt_to_step(edit self, step: StepId) {
     // Naming the desk as it is here keeps this proof quick.
     spec before = self
     prove @could_have(id, edited)
-    @adapt(id, edited)
+    @adapt(id, @recruits[id].clear_of_days_off(edited, @today))
     prove @soundly_follows(before)
   }
 

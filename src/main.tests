@@ -897,12 +897,12 @@ test "a recruit whose course leaves another step no day waits, and keeps the cou
 }
 
 // Ann has her photo on the 2nd, and could only move it to the 5th. Returns her path.
-fn hire_ann_with_slow_course(attend_days: Int) -> Text {
+fn hire_ann_with_slow_course(attend_days: Int, days_off: [(Int, Int)] = []) -> Text {
   define("photo", `{"result_days":0}`)
   define("course", json.object().put("result_days", 10).put("attend_days", attend_days).finish())
   open("photo", [2, 5])
   open("course", [3])
-  hire("Ann", ["photo", "course"])
+  path_of(hire_with_days_off(["photo", "course"], days_off))
 }
 
 test "nobody is moved into their course to make room" with scenarios {
@@ -933,6 +933,65 @@ test "a course's length is edited until it begins, and after that only a result 
     for (ready_on, ends_on) in [(9, 6), (6, 5), (9, 5), (3, 3), (9, 3)] {
       expect report(bo, "course", 3, ready_on).text_at("visits.0.ends_on") == march(ends_on)
     }
+  })
+}
+
+// Each range is of days in March.
+fn ranges(days_off: [(Int, Int)]) -> Text {
+  listed = days_off.map(((from, through)) => {
+    json.object().put("from", march(from)).put("through", march(through)).finish()
+  })
+
+  "[{listed.join(",")}]"
+}
+
+fn hire_with_days_off(requires: List<Text>, days_off: [(Int, Int)]) -> Reply {
+  start_of_body = hire_body("Ann", requires).trim_suffix("}") + `,"days_off":`
+  desk().post("/recruits", start_of_body + ranges(days_off) + "}")
+}
+
+test "a course isn't booked over a day off, which survives a restart" with scenarios {
+  with_server(() => {
+    define("course", four_day_course)
+    open("course", [2])
+    ann = path_of(hire_with_days_off(["course"], [(4, 4)]))
+    expect plan_of(ann) == " => no_place course"
+    kill()
+    start([])
+    expect desk().get(ann).json_at("days_off") == `[{"from":"2027-03-04","through":"2027-03-04"}]`
+    expect set_places("course", [5], 1).text_at("changes.0.departure") == march(9)
+    expect plan_of(ann) == "course 5-8 => 9"
+    expect desk().get(hire("Bo", ["course"])).json_at("days_off") == "[]"
+  })
+}
+
+test "nobody is moved onto a day off to make room" with scenarios {
+  with_server(() => {
+    ann = hire_ann_with_slow_course(2, days_off: [(5, 5)])
+    expect plan_of(hire("Bo", ["photo"])) == "photo 5 => 5"
+    expect plan_of(ann) == "photo 2, course 3-4 => 13"
+  })
+}
+
+test "an edit, a closure and the background job all keep to days off" with scenarios {
+  with_server(() => {
+    define("course", `{"result_days":4,"attend_days":2,"valid_days":30}`)
+    open("course", [2, 5, 6, 8, 12])
+    ann = path_of(hire_with_days_off(["course"], [(5, 5), (11, 11), (16, 17)]))
+    expect plan_of(ann) == "course 2-3 => 6"
+    define("course", four_day_course)
+    expect plan_of(ann) == "course 6-9 => 10"
+    _ = set_places("course", [6], 0)
+    expect plan_of(ann) == "course 12-15 => 18"
+
+    define("cert", `{"result_days":0,"valid_days":10}`)
+    define("visa", `{"needs":["cert"],"result_days":5}`)
+    open("cert", [2, 13, 14])
+    open("visa", [3])
+    bo = path_of(hire_with_days_off(["visa"], [(13, 13), (18, 18)]))
+    define("visa", `{"needs":["cert"],"result_days":15}`)
+    let_a_day_pass()
+    expect plan_of(bo) == "cert 2, visa 3, cert 14 => 19"
   })
 }
 

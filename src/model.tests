@@ -1,7 +1,7 @@
 // A slow model of planning, which tries every choice of days. It's written from NOTES.md, and calls
 // none of the program's functions, so that a slip in those can't be in both.
 import random
-import ./days { Day }
+import ./days { Day, DayRange, DaysOff }
 import ./steps { Catalog, PassportUse, Step, StepId }
 import ./visits { Visit }
 
@@ -12,6 +12,11 @@ pub data World {
   requires: List<StepId> = [],
   history: List<Visit> = [],
   available_from: Day = 0,
+  days_off: DaysOff = [],
+}
+
+pub fn is_off(days_off: DaysOff, day: Day) -> Bool {
+  days_off.any(off => off.from <= day <= off.through)
 }
 
 pub fn World.add(edit self, id: StepId, step: Step, open: List<Day>) {
@@ -69,6 +74,7 @@ pub fn leaves_courses_alone(visits: [Visit]) -> Bool {
 pub fn World.allows(self, booked: [Visit], departure: Day) -> Bool {
   visits = @history + booked
   departure >= @available_from
+    and not is_off(@days_off, departure)
     and has_all(visits, @requires, departure)
     and visits.all(visit => visit.ready_on <= departure and has_all(visits, visit.needs, departure))
     and @can_attend(booked)
@@ -86,6 +92,7 @@ pub fn World.can_attend(self, booked: [Visit]) -> Bool {
   }
 
   leaves_courses_alone(visits)
+    and not booked.any(visit => days_taken(visit).any(day => is_off(@days_off, day)))
 }
 
 pub fn uses_passport(visit: Visit) -> Bool {
@@ -106,6 +113,8 @@ pub fn World.last_result(self, booked: [Visit]) -> Day {
   for visit in @history { day = max(day, visit.ready_on) }
 
   for visit in booked { day = max(day, visit.ready_on) }
+
+  while is_off(@days_off, day) { day += 1 }
 
   day
 }
@@ -147,7 +156,7 @@ pub fn subsets(ids: [StepId]) -> List<List<StepId>> {
 }
 
 // In a plain world, the recruit is free every day.
-pub type Kind = plain | with_courses
+pub type Kind = plain | with_courses | with_courses_and_days_off
 
 pub fn random_world(edit rng: random.Rng, kind: Kind = :plain) -> World {
   var world = World { available_from: rng.below(4) }, passport_away = false
@@ -175,6 +184,7 @@ pub fn random_world(edit rng: random.Rng, kind: Kind = :plain) -> World {
   }
 
   if kind is not :plain { world.add_courses(edit rng) }
+  if kind is :with_courses_and_days_off { world.days_off = random_days_off(edit rng, today: 0) }
   world
 }
 
@@ -185,6 +195,14 @@ fn World.add_courses(edit self, edit rng: random.Rng) {
   if edit @history.first_where(visit => visit.on == 0 and visit.ready_on > 0) is some(visit) {
     if rng.below(2) == 0 { visit.attend_days = 1 + rng.below(visit.ready_on) }
   }
+}
+
+// They may overlap, or have begun.
+pub fn random_days_off(edit rng: random.Rng, today: Day) -> DaysOff {
+  List.filled_by(rng.below(4), _ => {
+    from = Day(today + rng.below(18) - 2)
+    DayRange { from, through: from + rng.below(3) }
+  })
 }
 
 pub fn maybe_a_course(step: Step, edit rng: random.Rng) -> Step {

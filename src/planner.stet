@@ -1,6 +1,6 @@
 // Plans one recruit's appointments, given what they've done so far and the days that are open to
 // them. It only proposes: a plan counts once a Schedule has been made of it.
-import ./days { Day }
+import ./days { Day, DaysOff }
 import ./promises
 import ./search { Effort, Plan, Task }
 import ./steps { Catalog, StepId }
@@ -15,7 +15,7 @@ const preference_budget = 50_000
 // Why a recruit has no plan.
 pub type Obstacle = no_place(StepId) | would_expire(StepId) | too_many_steps | search_limit
 
-pub type Planner { tasks: List<Task>, earliest_departure: Day }
+pub type Planner { tasks: List<Task>, earliest_departure: Day, days_off: DaysOff }
   claim @tasks.all_distinct(task => task.id)
   claim @tasks.size <= max_steps_each
 
@@ -39,6 +39,7 @@ pub fn Planner.of(
   requires: [StepId],
   history: [Visit],
   available_from: Day,
+  days_off: DaysOff,
   today: Day,
   open_days: fn(StepId) -> List<Day>,
 ) -> Planner? {
@@ -76,11 +77,14 @@ pub fn Planner.of(
       needs: step.needs.map(need => order.find(need) else panic("the order has every need")),
       is_wanted: wanted.has(id),
       held: history.filter(visit => visit.step == id),
-      days: open_days(id).filter(day => day >= first),
+      days: open_days(id).filter(day => {
+        day >= first and days.are_free(days_off, day, day + step.length() - 1)
+      }),
     })
   }
 
-  Planner { tasks, earliest_departure: last_ready(history, max(today, available_from), _ => true) }
+  earliest_departure = last_ready(history, max(today, available_from), _ => true)
+  Planner { tasks, earliest_departure, days_off }
 }
 
 // Returns the day when the last of the chosen visits is ready, or `start` if that's later.
@@ -116,7 +120,7 @@ pub fn Planner.between(self, from: Day, latest: Day, edit effort: Effort) -> Pla
 
 fn Planner.search(self, from: Day, latest: Day, edit effort: Effort) -> search.Outcome {
   effort.spent += @tasks.sum(task => task.days.size + @tasks.size)  // for making this Planner
-  search.earliest_plan(@tasks, from, latest, search_budget, edit effort)
+  search.earliest_plan(@tasks, @days_off, from, latest, search_budget, edit effort)
 }
 
 // Tells a shortage of places from a document that can't last, by planning as if none expired.
@@ -177,8 +181,14 @@ pub fn Planner.prefer(
   all_days = replace(edit @tasks[at].days, narrowed)
   if plan.visits.all(visit => visit.step != id or preferred.has(visit.on)) { return }
 
-  outcome =
-    search.earliest_plan(@tasks, plan.departure, plan.departure, preference_budget, edit effort)
+  outcome = search.earliest_plan(
+    @tasks,
+    @days_off,
+    plan.departure,
+    plan.departure,
+    preference_budget,
+    edit effort,
+  )
   if outcome is :found(better) { plan = better } else { @tasks[at].days = all_days }
 }
 
@@ -194,5 +204,6 @@ pub fn Planner.keep(edit self, edit plan: Plan, booked: [Visit], edit effort: Ef
   }
 
   // If the first search ran out of budget, these may have come upon a quicker plan than it did.
-  plan.departure = last_ready(plan.visits, @earliest_departure, _ => true)
+  plan.departure =
+    days.first_free(@days_off, last_ready(plan.visits, @earliest_departure, _ => true))
 }

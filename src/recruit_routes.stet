@@ -7,7 +7,7 @@ import server/http { Request, Response, SignedIn }
 import server/jobs
 import server/saved_state { Tx }
 import server/verbs { Verbs }
-import ./days { Day }
+import ./days { Day, DayRange, DaysOff }
 import ./desk { Desk }
 import ./planner
 import ./state { database, State }
@@ -57,11 +57,17 @@ type Name = Text where not it.is_blank() and it.char_count() <= 200, "must be 1 
 type Requires = List<StepId> where 1 <= it.size <= planner.max_steps_each
 data NewDocument is Json { step: StepId, ready_on: time.Date, valid_until: time.Date? }
 
+data NewRange is Json { from: time.Date, through: time.Date }
+  where from <= through, "can't end before it starts"
+
+type NewDaysOff = List<NewRange> where it.size <= days.max_ranges_off
+
 data NewRecruit is Json {
   name: Name,
   requires: Requires,
   available_from: time.Date?,
   documents: List<NewDocument> = [],
+  days_off: NewDaysOff = [],
 }
 
 fn NewDocument.checked(self, today: Day) -> Document {
@@ -70,6 +76,13 @@ fn NewDocument.checked(self, today: Day) -> Document {
     ready_on: checked_day(@ready_on, today, "ready_on"),
     valid_until: @valid_until?.day_number(),
   }
+}
+
+fn checked_days_off(ranges: NewDaysOff, today: Day) -> DaysOff {
+  ranges.map(range => DayRange {
+    from: range.from.day_number(),
+    through: checked_day(range.through, today, "days_off"),
+  })
 }
 
 fn hire(caller: SignedIn<Text>, request: Request, new: NewRecruit) -> Response {
@@ -85,7 +98,8 @@ fn hire(caller: SignedIn<Text>, request: Request, new: NewRecruit) -> Response {
     }
 
     documents = new.documents.map(document => document.checked(today))
-    desk.hire(id, new.name, available_from, new.requires, documents)
+    days_off = checked_days_off(new.days_off, today)
+    desk.hire(id, new.name, available_from, new.requires, documents, days_off)
     http.json_of(201, save(edit state, edit desk, id))
   })
 }

@@ -1,5 +1,5 @@
 // A relief worker who is being readied to fly.
-import ./days { Day }
+import ./days { Day, DaysOff }
 import ./planner { Obstacle, Planner }
 import ./promises { places_used }
 import ./schedule { Schedule }
@@ -17,6 +17,7 @@ pub data Recruit {
   schedule: Schedule,
   obstacle: Obstacle? = none,
   retry_on: Day? = none,
+  days_off: DaysOff = [],
 } where schedule.departure is none or retry_on is none
 
 pub fn Recruit.is_queued(self, today: Day) -> Bool { @retry_on is some(day) and day <= today }
@@ -32,6 +33,13 @@ pub fn Recruit.upcoming(self, today: Day) -> List<Visit> {
 
 pub fn Recruit.history(self, today: Day) -> List<Visit> {
   @schedule.visits.filter(visit => not visit.is_upcoming(today))
+}
+
+// Returns these visits, without any that's upcoming and takes up one of the recruit's days off.
+pub fn Recruit.clear_of_days_off(self, visits: [Visit], today: Day) -> List<Visit> {
+  visits.filter(visit => {
+    not visit.is_upcoming(today) or days.are_free(@days_off, visit.on, visit.ends_on())
+  })
 }
 
 pub spec fn Recruit.names(self, step: StepId) -> Bool {
@@ -58,7 +66,15 @@ pub fn Recruit.planner(
   today: Day,
   open_days: fn(StepId) -> List<Day>,
 ) -> Planner? {
-  Planner.of(catalog, @schedule.requires, @history(today), @available_from, today, open_days)
+  Planner.of(
+    catalog,
+    @schedule.requires,
+    @history(today),
+    @available_from,
+    @days_off,
+    today,
+    open_days,
+  )
 }
 
 // Records why no plan was found, unless the one that they have still works.

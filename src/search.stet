@@ -1,11 +1,11 @@
 // Finds the days that give one recruit the earliest departure.
 //
-// Needs, expiry and scarce places can only ever push an appointment later. So the search starts
+// Needs, expiry, days off and scarce places can only ever push a day later. So the search starts
 // everything as early as possible, and pushes until nothing moves. That leaves one kind of choice:
 // when two steps want the passport at once, or one falls in a course, it tries each of them first.
 part search_courses
 
-import ./days { Day }
+import ./days { Day, DayRange }
 import ./promises
 import ./steps { Step, StepId }
 import ./visits { Visit }
@@ -18,7 +18,7 @@ pub data Task {
   needs: List<Size>,  // positions in the list of tasks, all before this one's
   is_wanted: Bool,
   held: List<Visit>,
-  days: List<Day>,  // in order, and none before the held documents are ready
+  days: List<Day>,  // in order, clear of days off, and none before the held documents are ready
 }
 
 pub data Plan { visits: List<Visit>, departure: Day }
@@ -55,6 +55,7 @@ type Fit = fits | no_place(Size) | too_late | gave_up
 // `earliest`.
 pub fn earliest_plan(
   tasks: [Task],
+  days_off: [DayRange],
   earliest: Day,
   latest: Day,
   budget: Int,
@@ -73,7 +74,7 @@ pub fn earliest_plan(
 
     var draft = next, tails = List<Int>()
     if has_courses { tails = draft.tails(tasks, edit effort) else continue }
-    match draft.push_until_settled(tasks, deadline, limit, edit effort) {
+    match draft.push_until_settled(tasks, days_off, deadline, limit, edit effort) {
       :gave_up => return if outcome is :found(_) { outcome } else { :gave_up }
       :too_late => {}
       :no_place(at) => if outcome is :too_late { outcome = :no_place(tasks[at].id) }
@@ -102,6 +103,7 @@ pub fn earliest_plan(
 fn Draft.push_until_settled(
   edit self,
   tasks: [Task],
+  days_off: [DayRange],
   deadline: Int,
   limit: Int,
   edit effort: Effort,
@@ -124,6 +126,7 @@ fn Draft.push_until_settled(
       @departure = max(@departure, @days[at] + task.step.result_days)
     }
 
+    @departure = days.first_free(days_off, @departure)
     if @days == days_before and @departure == departure_before { break }
   }
 

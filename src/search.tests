@@ -4,7 +4,7 @@ fn task(id: StepId, step: Step, days: List<Day>, needs: List<Size> = []) -> Task
 
 fn run(tasks: [Task], budget: Int = 100_000) -> Outcome {
   var effort = Effort {}
-  earliest_plan(tasks, 0, days.last_day, budget, edit effort)
+  earliest_plan(tasks, [], 0, days.last_day, budget, edit effort)
 }
 
 // Returns each booked task's day, and then the departure.

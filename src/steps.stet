@@ -36,6 +36,9 @@ pub data Step {
 
 pub Step is Json
 
+// How many days in a row the recruit has to be free.
+pub fn Step.length(self) -> AttendDays { @attend_days else 1 }
+
 pub fn Step.last_valid_day(self, ready_on: Day) -> Day? {
   if @valid_days is some(count) { ready_on + count - 1 } else { none }
 }

@@ -30,11 +30,14 @@ type Status = waiting | scheduled | departed
 data HoldUpView { step: StepId?, reason: Text }
 HoldUpView is Json { writes_null = true }
 
+data DayRangeView { from: time.Date, through: time.Date }
+
 pub data RecruitView {
   id: RecruitId,
   name: Text,
   requires: List<StepId>,
   available_from: time.Date,
+  days_off: List<DayRangeView>,
   status: Status,
   departure: time.Date?,
   held_up_by: HoldUpView?,
@@ -56,6 +59,9 @@ pub fn recruit_view(state: State, id: RecruitId, recruit: Recruit, today: Day) -
     name: recruit.name,
     requires: schedule.requires,
     available_from: date_of(recruit.available_from),
+    days_off: recruit.days_off.map(off => {
+      DayRangeView { from: date_of(off.from), through: date_of(off.through) }
+    }),
     status: match schedule.departure {
       none => :waiting
       some(_) => if recruit.departed_on(today) is none { :scheduled } else { :departed }

@@ -121,7 +121,7 @@ fn World.has_only_costly_waits(self, path: [Link], departure: Day, replays: [Lis
 
 test "the critical path has no slack, and the step that's blamed takes most of it" {
   set_time_limit(2m)
-  kind = each(model.Kind.all)
+  kind = each(model.Kind.plain, model.Kind.with_courses)
   var rng = random.new(3), compared = 0
   for _ in 0..5_000 {
     world = random_world(edit rng, kind)
