@@ -217,6 +217,25 @@ fn passport_may_be_away(stay: Visit) -> error.Error {
   )
 }
 
+// Replaces the recruit's days off. A plan that still works stays, even if it could now be sooner.
+pub fn Desk.set_days_off(edit self, id: RecruitId, days_off: DaysOff) {
+  claim @spares_others(old self, except: id)
+  claim promises.keeps_past((old @recruits)[id], @recruits[id], @today)
+
+  if @recruits[id].departed_on(@today) is not none {
+    fail error.conflict("the recruit has left", code: "already_departed")
+  }
+
+  was = @recruits[id]
+  @recruits[id].days_off = days_off
+  visits = @recruits[id].clear_of_days_off(was.schedule.visits, @today)
+  can_leave = was.schedule.departure is some(day) and days.are_free(days_off, day, day)
+  if can_leave and visits == was.schedule.visits { return }
+  if not can_leave { @set_schedule(id, was.schedule.without_departure()) }
+  @correct_visits(id, visits, from: days.first_bookable(@today))
+  @rebook_keeping(id, was.upcoming(@today))
+}
+
 // Books the recruit's earliest plan, taking others' appointments where that saves time.
 pub fn Desk.rebook(edit self, id: RecruitId) {
   claim @spares_others(old self, except: id)

@@ -103,6 +103,7 @@ test "a stranger can't read or write" with scenarios {
       expect stranger.get("/steps").status() == 401
       expect stranger.get("/notices").status() == 401
       expect stranger.delete("/notices/any").status() == 401
+      expect stranger.put("/recruits/any/days-off", `{"days_off":[]}`).status() == 401
       expect stranger.put("/steps/photo", `{"result_days":0}`).status() == 401
     }
   })
@@ -995,6 +996,110 @@ test "an edit, a closure and the background job all keep to days off" with scena
   })
 }
 
+fn days_off_body(days_off: [(Int, Int)]) -> Text { `{"days_off":` + ranges(days_off) + "}" }
+
+fn give_days_off(recruit: Str, days_off: [(Int, Int)]) -> Reply {
+  desk().put("{recruit}/days-off", days_off_body(days_off))
+}
+
+test "days off move a plan that they break, and freeing them moves nothing" with scenarios {
+  with_server(() => {
+    define("visa", `{"result_days":5,"passport":"kept"}`)
+    define("pcr", `{"result_days":1,"valid_days":3}`)
+    open("visa", [2])
+    open("pcr", [4, 7, 8, 9, 10, 11])
+    ann = hire("Ann", ["visa", "pcr"])
+    expect plan_of(ann) == "visa 2, pcr 4 => 7"
+    away = give_days_off(ann, [(6, 9)])
+    expect away.json_at("changes.0.booked") == `[{"step":"pcr","on":"2027-03-10"}]`
+    expect plan_of(ann) == "visa 2, pcr 10 => 11" and hold_up(ann) == "pcr appointment"
+
+    freed = give_days_off(ann, [])
+    expect freed.status() == 200 and freed.json_at("changes") == "[]"
+    expect freed.json_at("days_off") == "[]" and plan_of(ann) == "visa 2, pcr 10 => 11"
+    _ = desk().post("{ann}/rebook", "")
+    expect plan_of(ann) == "visa 2, pcr 4 => 7"
+  })
+}
+
+test "days off move a departure of today, but no past visit, and come too late after that"
+    with scenarios {
+  with_server(() => {
+    ann = hire_ann_for_medical()
+    move_clock(day * 3)
+    expect give_days_off(ann, [(5, 2)]).status() == 400
+    expect give_days_off(ann, [(2, 5)]).status() == 200
+    expect plan_of(ann) == "medical 2 => 6"
+    move_clock(day * 3)
+    expect is_refused(give_days_off(ann, []), 409, "already_departed")
+    expect give_days_off("/recruits/nobody", []).status() == 404
+  })
+}
+
+test "days off are kept as given, up to 50 ranges and 730 days ahead" with scenarios {
+  with_server(() => {
+    ann = hire_ann_for_medical()
+    given = List.filled_by(50, i => (20 - i % 9, 21))
+    expect give_days_off(ann, given).json_at("days_off") == ranges(given)
+    expect give_days_off(ann, given + [(9, 9)]).status() == 400
+    expect hire_with_days_off(["medical"], given + [(9, 9)]).status() == 400
+    expect hire_with_days_off(["medical"], [(9, 8)]).status() == 400
+    expect desk().put("{ann}/days-off", "\{}").status() == 400
+
+    longest = `{"days_off":[{"from":"0000-01-01","through":"2029-02-28"}]}`
+    too_long = longest.replace("02-28", "03-01")
+    expect is_refused(desk().put("{ann}/days-off", too_long), 400, "day_out_of_range")
+    expect desk().put("{ann}/days-off", longest).status() == 200
+    expect plan_of(ann) == " => no_place medical"
+
+    // Someone who's waiting is tried again.
+    expect give_days_off(ann, []).text_at("changes.0.departure") == march(4)
+  })
+}
+
+test "a course that's under way stays when its days are given off" with scenarios {
+  with_server(() => {
+    ann = hire_ann_for_course(four_day_course)
+    move_clock(day)
+    expect give_days_off(ann, [(2, 5)]).json_at("changes") == "[]"
+    open("photo", [7])
+    _ = give_days_off(ann, [(2, 6)])
+    expect plan_of(ann) == "course 2-5 => no_place medical"
+  })
+}
+
+test "days off can take another's appointment, or hand one to someone who's waiting"
+    with scenarios {
+  with_server(() => {
+    ann = hire_ann_with_slack(11)
+    _ = give_days_off(ann, [(4, 4)])
+    open("training", [4])
+    bo = path_of(hire_with_days_off(["training"], [(2, 2)]))
+    expect plan_of(bo) == "training 4 => 5"
+    cy = path_of(hire_with_days_off(["training"], [(2, 2), (11, 11)]))
+    expect plan_of(cy) == " => no_place training"
+
+    expect give_days_off(bo, [(4, 4)]).int_at("changes.size") == 3
+    expect plan_of(bo) == "training 2 => 3" and plan_of(cy) == "training 4 => 5"
+    expect plan_of(ann) == "check 2, training 11 => 12"
+  })
+}
+
+test "days off that race a hire never leave their recruit booked on one" with scenarios {
+  with_server(() => {
+    ann = hire_ann_with_slack(11)
+    _ = simulate(only: [], () => tasks.map_index(2, i => {
+      if i == 0 { give_days_off(ann, [(11, 11)]) } else { hire_with_days_off(["training"], []) }
+    }))
+
+    bo = "/recruits/{desk().get("/recruits").text_at("recruits.1.id")}"
+    expect [
+      ("training 2, check 2 => 12", "training 11 => 12"),
+      ("check 2 => no_place training", "training 2 => 3"),
+    ].any(((anns, bos)) => plan_of(ann) == anns and plan_of(bo) == bos)
+  })
+}
+
 test "when three are hired at once for two places, one waits" with scenarios {
   with_server(() => {
     define("training", `{"result_days":0}`)
@@ -1059,6 +1164,7 @@ test "every kind of write survives a power failure, and its retry gets the first
     expect_done_once("close", client => client.put("/steps/entry/slots", slots_body([6], 0)))
     open("entry", [6])
     expect_done_once("rebook", client => client.post("{ann}/rebook", ""))
+    expect_done_once("away", client => client.put("{ann}/days-off", days_off_body([(6, 6)])))
     slower = `{"needs":["photo"],"result_days":6,"passport":"kept"}`
     expect_done_once("edit", client => client.put("/steps/entry", slower))
 
@@ -1258,6 +1364,7 @@ fn set_up_coordinator(name: Str) -> Customer {
   recruit = path_of(client.post("/recruits", hire_body(name, ["visa"])))
   _ = client.post("{recruit}/documents", document("photo", march(2)))
   _ = client.put("{recruit}/visits/photo/{march(2)}", `{"ready_on":"2027-03-05"}`)
+  _ = client.put("{recruit}/days-off", days_off_body([(4, 6), (12, 12)]))
   _ = client.delete("/notices/{client.get("/notices").text_at("notices.0.notice")}")
   Customer { people: [client] }
 }

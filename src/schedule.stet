@@ -128,6 +128,12 @@ pub fn Schedule.of(requires: [StepId], visits: [Visit], departure: Day?) -> Sche
   Schedule { requires, visits, departure }
 }
 
+pub fn Schedule.without_departure(self) -> Schedule {
+  claim result.requires == @requires and result.visits == @visits and result.departure is none
+
+  Schedule { ..self, departure: none }
+}
+
 // Returns what's left of a schedule after its visits were edited. Appointments that can no longer
 // be attended are dropped, and so is the departure if it no longer works. Returns none if the facts
 // themselves put the passport in two places. Visits before the day `from` are all kept.
