@@ -1,5 +1,5 @@
 // Explains a departure date by the chain of visits that leads up to it.
-import ./days { Day }
+import ./days { Day, DaysOff }
 import ./recruits { Recruit }
 import ./steps { StepId }
 import ./visits { Visit }
@@ -10,9 +10,25 @@ pub data Link { step: StepId, waiting_days: Int, result_days: Int }
 // Returns the chain in order, without what's done. It's empty if the departure waits for no result.
 // `first_place` finds a step's first free place from one day up to, but not on, another.
 pub fn of(recruit: Recruit, today: Day, first_place: fn(StepId, Day, Day) -> Day?) -> List<Link> {
+  chain_of(recruit, today, (visit, from, before) => {
+    length = visit.attend_days else 1
+    var day = days.first_free(recruit.days_off, from, length)
+    while day < before {
+      on = try first_place(visit.step, day, before)
+      day = days.first_free(recruit.days_off, on, length)
+      if day == on { return on }
+    }
+
+    none
+  })
+}
+
+// From here on, `first_place` only finds a place at which the visit would take up no day off.
+fn chain_of(recruit: Recruit, today: Day, first_place: fn(Visit, Day, Day) -> Day?) -> List<Link> {
   departure = recruit.schedule.departure else return []
   start = max(days.first_bookable(today), recruit.available_from)
-  visits = without_slack(recruit.schedule.visits, departure, today, start, first_place)
+  visits =
+    without_slack(recruit.schedule.visits, recruit.days_off, departure, today, start, first_place)
 
   var chain = List<Link>()
   var visit = visits.first_where(last => last.ready_on == departure) else return []
@@ -21,7 +37,7 @@ pub fn of(recruit: Recruit, today: Day, first_place: fn(StepId, Day, Day) -> Day
   while visit.is_upcoming(today) {
     // What it comes after is only to blame if that rules out an earlier place.
     wait = last_wait_with_courses(visits, visit, start, first_place) else break
-    if first_place(visit.step, start, wait.until) is none { break }
+    if first_place(visit, start, wait.until) is none { break }
     chain.push(link(visit, wait.done_on, done_on))
     visit = wait.after
     done_on = wait.done_on
@@ -35,23 +51,24 @@ pub fn of(recruit: Recruit, today: Day, first_place: fn(StepId, Day, Day) -> Day
 // departure. So this has the documents last only as long as it takes to end on the same day.
 fn without_slack(
   booked: [Visit],
+  days_off: DaysOff,
   departure: Day,
   today: Day,
   start: Day,
-  first_place: fn(StepId, Day, Day) -> Day?,
+  first_place: fn(Visit, Day, Day) -> Day?,
 ) -> List<Visit> {
   earliest = brought_forward(booked, today, today, start, first_place)
-  if ends_on(earliest, departure) { return earliest }
+  if lead_to(earliest, days_off, departure) { return earliest }
 
   // If even this ends sooner, places have opened since the plan was made.
   var visits = brought_forward(booked, departure, today, start, first_place)
-  if not ends_on(visits, departure) { return booked }
+  if not lead_to(visits, days_off, departure) { return booked }
 
   var too_short = today, long_enough = departure
   while long_enough - too_short > 1 {
     middle = Day((too_short + long_enough) / 2)
     tried = brought_forward(booked, middle, today, start, first_place)
-    if ends_on(tried, departure) {
+    if lead_to(tried, days_off, departure) {
       visits = tried
       long_enough = middle
     } else {
@@ -62,7 +79,10 @@ fn without_slack(
   visits
 }
 
-fn ends_on(visits: [Visit], day: Day) -> Bool { visits.any(visit => visit.ready_on == day) }
+fn lead_to(visits: [Visit], days_off: DaysOff, departure: Day) -> Bool {
+  visits.map(visit => visit.ready_on).max() is some(last)
+    and days.first_free(days_off, last) == departure
+}
 
 // Moves each upcoming visit to the first place after what it waits for, from which its document
 // would last until that day.
@@ -71,7 +91,7 @@ fn brought_forward(
   lasts_until: Day,
   today: Day,
   start: Day,
-  first_place: fn(StepId, Day, Day) -> Day?,
+  first_place: fn(Visit, Day, Day) -> Day?,
 ) -> List<Visit> {
   for at in 0..visits.size {
     visit = visits[at]
@@ -91,13 +111,13 @@ fn first_clear_place(
   visits: [Visit],
   visit: Visit,
   from: Day,
-  first_place: fn(StepId, Day, Day) -> Day?,
+  first_place: fn(Visit, Day, Day) -> Day?,
 ) -> Day? {
-  var on = try first_place(visit.step, from, visit.on)
+  var on = try first_place(visit, from, visit.on)
   while visits.first_where(
     other => first_day_ruled_out(visit, other) is some(first) and first <= on <= other.ends_on()
   ) is some(in_way) {
-    on = try first_place(visit.step, in_way.ends_on() + 1, visit.on)
+    on = try first_place(visit, in_way.ends_on() + 1, visit.on)
   }
 
   on
@@ -146,7 +166,7 @@ fn last_wait_with_courses(
   visits: [Visit],
   visit: Visit,
   start: Day,
-  first_place: fn(StepId, Day, Day) -> Day?,
+  first_place: fn(Visit, Day, Day) -> Day?,
 ) -> Wait? {
   var last = last_wait(visits, visit)
   for other in reverse visits {
@@ -158,7 +178,7 @@ fn last_wait_with_courses(
     }
 
     if last is some(known) and end.done_on < known.until { continue }
-    if first_place(visit.step, max(start, first), end.until) is not none { last = end }
+    if first_place(visit, max(start, first), end.until) is not none { last = end }
   }
 
   last

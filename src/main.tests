@@ -1030,9 +1030,34 @@ test "days off move a departure of today, but no past visit, and come too late a
     expect give_days_off(ann, [(5, 2)]).status() == 400
     expect give_days_off(ann, [(2, 5)]).status() == 200
     expect plan_of(ann) == "medical 2 => 6"
+    expect desk().get(ann).json_at("held_up_by") == `{"step":null,"reason":"not_available"}`
     move_clock(day * 3)
     expect is_refused(give_days_off(ann, []), 409, "already_departed")
     expect give_days_off("/recruits/nobody", []).status() == 404
+  })
+}
+
+test "days off are blamed only if no result comes as late as the departure" with scenarios {
+  with_server(() => {
+    ann = hire_ann_for_medical()
+    expect give_days_off(ann, [(3, 3)]).text_at("held_up_by.step") == "medical"
+    expect give_days_off(ann, [(6, 7), (4, 5)]).text_at("held_up_by.reason") == "not_available"
+    expect plan_of(ann) == "medical 2 => 8"
+
+    // The plan stays, but it now waits for nothing.
+    expect give_days_off(ann, [(7, 7)]).json_at("held_up_by") == "null"
+  })
+}
+
+test "a step that's put off only to outlast days off isn't blamed" with scenarios {
+  with_server(() => {
+    define("check", `{"result_days":4}`)
+    define("swab", `{"result_days":0,"valid_days":2}`)
+    for step in ["check", "swab"] { open(step, every_day()) }
+
+    ann = hire_with_days_off(["check", "swab"], [(6, 9)])
+    expect plan_of(path_of(ann)) == "check 2, swab 10 => 10"
+    expect ann.text_at("held_up_by.reason") == "not_available"
   })
 }
 

@@ -27,6 +27,12 @@ pub fn Recruit.departed_on(self, today: Day) -> Day? {
   if @schedule.departure is some(day) and day < today { day } else { none }
 }
 
+// The first day, from today on, when they're free and every result on their record is back.
+pub fn Recruit.first_day_to_leave(self, today: Day) -> Day {
+  last_result = @schedule.visits.map(visit => visit.ready_on).max() else today
+  days.first_free(@days_off, max(last_result, max(today, @available_from)))
+}
+
 pub fn Recruit.upcoming(self, today: Day) -> List<Visit> {
   @schedule.visits.filter(visit => visit.is_upcoming(today))
 }

@@ -76,7 +76,8 @@ pub fn recruit_view(state: State, id: RecruitId, recruit: Recruit, today: Day) -
 fn hold_up_view(recruit: Recruit, chain: [Link], today: Day) -> HoldUpView? {
   if recruit.is_queued(today) { return HoldUpView { step: none, reason: "queued" } }
   departure = recruit.schedule.departure else return recruit.obstacle.map(obstacle_view)
-  if today < departure and departure == recruit.available_from {
+  only_waits_for_days_off = chain.is_empty() and departure == recruit.first_day_to_leave(today)
+  if today < departure and (departure == recruit.available_from or only_waits_for_days_off) {
     return HoldUpView { step: none, reason: "not_available" }
   }
 

@@ -11,7 +11,13 @@ fn World.view(self) -> RecruitView {
   }
 
   schedule = Schedule.of(@requires, @history, none) else panic("what's past breaks no rule")
-  state.recruits.put("ann", Recruit { name: "Ann", available_from: @available_from, schedule })
+  state.recruits.put("ann", Recruit {
+    name: "Ann",
+    available_from: @available_from,
+    schedule,
+    days_off: @days_off,
+  })
+
   var desk = state.desk(0)
   desk.rebook("ann")
   _ = state.save(desk)
@@ -50,6 +56,14 @@ fn keeps_course_order(replay: [Visit], booked: [VisitView]) -> Bool {
   })
 }
 
+// The open days on which the recruit is free for the whole step.
+fn World.usable_days(self, step: StepId) -> List<Day> {
+  @open[step].filter(open => {
+    taken = List.filled_by(@catalog[step].attend_days else 1, i => Day(open + i))
+    open >= @available_from and not taken.any(day => model.is_off(@days_off, day))
+  })
+}
+
 fn days_tried(replays: [List<Visit>], step: StepId) -> List<Day> {
   replays.flat_map(visits => visits.filter(visit => visit.step == step)).map(visit => visit.on)
 }
@@ -71,7 +85,7 @@ fn World.expect_no_slack(
     if day > 0 {
       expect days_tried(replays, link.step).has(day)
       expect days_tried(in_order, link.step).all(other => other >= day)
-      expect @open[link.step].any(open => @available_from <= open < day) == (at > 0)
+      expect @usable_days(link.step).any(open => open < day) == (at > 0)
     }
 
     day -= link.waiting_days
@@ -121,7 +135,7 @@ fn World.has_only_costly_waits(self, path: [Link], departure: Day, replays: [Lis
 
 test "the critical path has no slack, and the step that's blamed takes most of it" {
   set_time_limit(2m)
-  kind = each(model.Kind.plain, model.Kind.with_courses)
+  kind = each(model.Kind.all)
   var rng = random.new(3), compared = 0
   for _ in 0..5_000 {
     world = random_world(edit rng, kind)
@@ -134,6 +148,18 @@ test "the critical path has no slack, and the step that's blamed takes most of i
     }
 
     hold_up = view.held_up_by else panic("a later departure is held up by something")
+    booked = view.visits.filter(visit => visit.status is :booked)
+    replays = world.replays(booked)
+    if hold_up.reason == "not_available" {
+      expect hold_up.step is none and view.critical_path.is_empty()
+      expect model.is_off(world.days_off, departure - 1)
+      expect replays.any(
+        visits => (world.history + visits).all(visit => visit.ready_on < departure)
+      )
+      continue
+    }
+
+    expect view.visits.any(visit => visit.ready_on.day_number() == departure)
     most = view.critical_path.map(link => link.waiting_days + link.result_days).max()
     expect view.critical_path.any(link => {
       hold_up.step == link.step
@@ -142,15 +168,13 @@ test "the critical path has no slack, and the step that's blamed takes most of i
     })
 
     // Where an expiry is what delays the departure, the path does have slack.
-    booked = view.visits.filter(visit => visit.status is :booked)
-    replays = world.replays(booked)
     if replays.all(visits => world.last_result(visits) == departure) {
       world.expect_no_slack(view.critical_path, departure, booked, replays)
       compared += 1
     }
   }
 
-  expect compared > 3_500
+  expect compared > if kind is :with_courses_and_days_off { 2_500 } else { 3_500 }
 }
 
 test "where an expiry delays the departure, the path follows the document that does it" {
