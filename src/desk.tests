@@ -1,6 +1,7 @@
 import random
 import server/saved_state
 import ./critical_path
+import ./model { Kind }
 import ./recruit_routes
 import ./state { State }
 import ./views
@@ -112,20 +113,22 @@ test "no report or edit gives a document more days than it had, unless it's a ne
 // request with code of its own.
 const step_ids: List<StepId> = ["a", "b", "c", "d", "e"]
 
-fn random_step(edit rng: random.Rng, at: Size) -> Step {
+fn random_step(edit rng: random.Rng, at: Size, kind: Kind) -> Step {
   passport = PassportUse.all[rng.below(3)]
-  Step {
+  step = Step {
     needs: step_ids[..at].filter(_ => rng.below(4) == 0),
     result_days: rng.below(6) + if passport is :kept { 1 } else { 0 },
     valid_days: if rng.below(3) == 0 { none } else { 3 + rng.below(25) },
     passport,
   }
+
+  if kind is :plain { step } else { model.maybe_a_course(step, edit rng) }
 }
 
-fn random_offer(edit rng: random.Rng) -> State {
+fn random_offer(edit rng: random.Rng, kind: Kind = :plain) -> State {
   var state = State()
   for at, step in step_ids {
-    state.steps.put(step, random_step(edit rng, at))
+    state.steps.put(step, random_step(edit rng, at, kind))
     for day in 1..40 {
       if rng.below(2) == 0 { state.slots.put((step, day), 1) }
     }
@@ -135,12 +138,12 @@ fn random_offer(edit rng: random.Rng) -> State {
 }
 
 // Edits a step or its places. Returns the desk that has adapted to it.
-fn change_offer(edit state: State, edit rng: random.Rng, today: Day) -> Desk {
+fn change_offer(edit state: State, edit rng: random.Rng, today: Day, kind: Kind) -> Desk {
   at = rng.below(step_ids.size)
   is_edit = rng.below(3) == 0
   was = state.steps.get(step_ids[at])
   if is_edit {
-    state.steps.put(step_ids[at], random_step(edit rng, at))
+    state.steps.put(step_ids[at], random_step(edit rng, at, kind))
   } else {
     for _ in 0..4 {
       state.slots.put((step_ids[at], today + 1 + rng.below(20)), rng.below(3))
@@ -153,10 +156,27 @@ fn change_offer(edit state: State, edit rng: random.Rng, today: Day) -> Desk {
   desk
 }
 
-fn Desk.act_on(edit self, id: RecruitId, edit rng: random.Rng) {
+// A plan stays as it is if the new days off leave it alone, and the past always does.
+fn Desk.give_days_off(edit self, id: RecruitId, days_off: DaysOff) {
+  was = @recruits[id]
+  @set_days_off(id, days_off)
+  now = @recruits[id]
+  expect now.days_off == days_off and now.history(@today) == was.history(@today)
+  departure = was.schedule.departure else return
+  taken = was.upcoming(@today).flat_map(model.days_taken) + [departure]
+  expect (now.schedule == was.schedule) == not taken.any(day => model.is_off(days_off, day))
+}
+
+fn Desk.act_on(edit self, id: RecruitId, edit rng: random.Rng, kind: Kind) {
   (step, day) = (step_ids[rng.below(step_ids.size)], @today + rng.below(12) - 4)
-  recruit = @recruits.get(id)
-    else return @hire(id, id, day, step_ids.filter(each => each == step or rng.below(3) == 0), [])
+  has_days_off = kind is :with_courses_and_days_off
+  days_off: DaysOff = if has_days_off { model.random_days_off(edit rng, @today) } else { [] }
+  recruit = @recruits.get(id) else {
+    requires = step_ids.filter(each => each == step or rng.below(3) == 0)
+    return @hire(id, id, day, requires, [], days_off)
+  }
+
+  if has_days_off and rng.below(4) == 0 { return @give_days_off(id, days_off) }
 
   // Most reports are of the latest visit.
   history = recruit.history(@today)
@@ -180,6 +200,10 @@ fn expect_workable(recruit: Recruit, today: Day) {
     if is_kept or visit.passport is :shown { expect visit.on >= passport_back }
     if is_kept { passport_back = visit.ready_on }
     documents += visit.needs
+    if visit.on > today {
+      expect not model.days_taken(visit).any(day => model.is_off(recruit.days_off, day))
+    }
+
     if visit.is_confirmed { continue }
     expect visit.on >= recruit.available_from
     expect visit.on <= today
@@ -187,7 +211,9 @@ fn expect_workable(recruit: Recruit, today: Day) {
     expect visit.needs.all(need => has_in_hand(visits, need, visit.on))
   }
 
+  expect model.leaves_courses_alone(visits)
   departure = recruit.schedule.departure else return
+  expect not model.is_off(recruit.days_off, departure)
   expect departure >= passport_back and departure >= recruit.available_from
   expect documents.all(document => has_in_hand(visits, document, departure))
 
@@ -226,11 +252,13 @@ fn expect_rules_hold(state: State, today: Day) {
 }
 
 // Gives the background job its turn for everyone who's queued.
-fn run_job(edit state: State, today: Day) {
-  for id in state.recruits.all().keys() {
+fn run_job(edit state: State, today: Day, turn: Int) {
+  for at, id in state.recruits.all().keys() {
     if state.recruits.get(id)?.is_queued(today) != true { continue }
     saved = copy state
-    var tx = saved_state.fake_tx("", days.date_of(today).start_of_day())
+
+    // Unlike real ones, two fakes make the same ids if they have the same time.
+    var tx = saved_state.fake_tx("", days.date_of(today).start_of_day() + 1m * turn + 1s * at)
     recruit_routes.plan_queued(edit state, edit tx, id)
     saved_state.run_rules(saved, state, edit tx)
     expect tx.broken_rule is none
@@ -239,22 +267,24 @@ fn run_job(edit state: State, today: Day) {
 
 // Returns how many times a recruit was moved to make room for another, and how many notices are
 // left.
-fn play_a_month(seed: u64) -> (Int, Int) {
-  var rng = random.new(seed), state = random_offer(edit rng), today: Day = 0, moved = 0
-  for _ in 0..120 {
+fn play_a_month(seed: u64, kind: Kind) -> (Int, Int) {
+  var rng = random.new(seed), state = random_offer(edit rng, kind), today: Day = 0, moved = 0
+  for turn in 0..120 {
     if rng.below(4) == 0 { today += 1 }
-    if seed % 2 == 0 { run_job(edit state, today) }  // Otherwise a request always gets there first.
+
+    // Otherwise a request always gets there first.
+    if seed % 2 == 0 { run_job(edit state, today, turn) }
     id = "recruit-{rng.below(16).zero_pad(2)}"
     is_offer = rng.below(6) == 0
     saved = copy state
     var desk = if is_offer {
-      change_offer(edit state, edit rng, today)
+      change_offer(edit state, edit rng, today, kind)
     } else {
       state.desk_for_new(id, today)
     }
 
     if not is_offer {
-      desk.act_on(id, edit rng) catch _ { continue }  // A refused request saves nothing.
+      desk.act_on(id, edit rng, kind) catch _ { continue }  // A refused request saves nothing.
       if not desk.recruits.has(id) { state.remove_recruit(id) }
     }
 
@@ -279,22 +309,26 @@ fn play_a_month(seed: u64) -> (Int, Int) {
 
 test "the rules hold through random months at a busy desk" {
   set_time_limit(4m)
-  months = List.filled_by(300, seed => play_a_month(u64(seed)))
-  expect months.sum(((moved, _)) => moved) > 200     // Appointments really are taken.
-  expect months.sum(((_, notices)) => notices) > 10  // The job really books people.
+  kind = each(Kind.plain, Kind.with_courses_and_days_off)
+  months = List.filled_by(300, seed => play_a_month(u64(seed), kind))
+  expect months.sum(((moved, _)) => moved) > 200  // Appointments really are taken.
+
+  // The job really books people.
+  expect months.sum(((_, notices)) => notices) > if kind is :plain { 10 } else { 5 }
 }
 
 test "no request panics or breaks a rule when the clock keeps going back" {
   set_time_limit(2m)
+  kind = each(Kind.plain, Kind.with_courses_and_days_off)
   for seed in 0..500 {
-    var rng = random.new(u64(seed)), state = random_offer(edit rng), today: Day = 0
-    for _ in 0..120 {
+    var rng = random.new(u64(seed)), state = random_offer(edit rng, kind), today: Day = 0
+    for turn in 0..120 {
       if rng.below(2) == 0 { today = rng.below(15) }
-      if seed % 2 == 0 { run_job(edit state, today) }
+      if seed % 2 == 0 { run_job(edit state, today, turn) }
       saved = copy state
       var desk = if rng.below(6) == 0 {
         // An edit is refused if it would keep a passport through a visit that's confirmed.
-        change_offer(edit state, edit rng, today) catch e {
+        change_offer(edit state, edit rng, today, kind) catch e {
           expect e.code == "passport_elsewhere"
           state = saved
           continue
@@ -302,7 +336,7 @@ test "no request panics or breaks a rule when the clock keeps going back" {
       } else {
         id = "recruit-{rng.below(3)}"
         var named = state.desk_for_new(id, today)
-        named.act_on(id, edit rng) catch _ { continue }
+        named.act_on(id, edit rng, kind) catch _ { continue }
         if not named.recruits.has(id) { state.remove_recruit(id) }
         named
       }

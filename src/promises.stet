@@ -1,7 +1,7 @@
 // What a change may do to a recruit. The rules on saved data and the claims are both put in these
 // terms. The booking code calls none of them, and they call none of it, so a slip can't be in both.
 import ./changes { Change }
-import ./days { Day }
+import ./days { Day, DayRange }
 import ./recruits { Recruit, RecruitId }
 import ./steps { Catalog, Step, StepId }
 import ./visits { Place, Visit }
@@ -69,6 +69,27 @@ fn has_passport(visit: Visit, day: Day) -> Bool {
 
 fn gives_document(visit: Visit, step: StepId, day: Day) -> Bool {
   visit.step == step and visit.ready_on <= day and day <= (visit.valid_until else day)
+}
+
+// No appointment to come takes up a day off, and nor does the departure. That can only be untrue
+// beforehand if the clock was set back, which mustn't lock the record.
+pub fn keeps_days_off_clear(was: Recruit?, now: Recruit?, today: Day) -> Bool {
+  (was is some(earlier) and not has_clear_days_off(earlier, today))
+    or now is not some(later)
+    or has_clear_days_off(later, today)
+}
+
+pub fn has_clear_days_off(recruit: Recruit, today: Day) -> Bool {
+  recruit.days_off.all(off => {
+    (recruit.schedule.departure is not some(day) or day < off.from or day > off.through)
+      and recruit.schedule.visits.all(visit => {
+        visit.on <= today or visit.is_confirmed or avoids(visit, off)
+      })
+  })
+}
+
+fn avoids(visit: Visit, off: DayRange) -> Bool {
+  visit.on > off.through or visit.on + (visit.attend_days else 1) <= off.from
 }
 
 // There's something to tell the recruit.

@@ -243,6 +243,32 @@ test "editing a step changes every upcoming appointment, and no past one" {
     == if forgotten == "" { "" } else { "editing a step changes its upcoming appointments" }
 }
 
+fn with_day_off(recruit: Recruit, day: Day) -> Recruit {
+  Recruit { ..recruit, days_off: [days.DayRange { from: day, through: day }] }
+}
+
+test "no appointment to come or departure takes up a day off" {
+  rule = "no appointment to come or departure takes up a day off"
+  off = each(-1..8)
+  course = Step { result_days: 3, attend_days: 2 }
+  var before = busy_desk()
+  before.steps.put("course", course)
+  before.slots.put(("course", 3), 1)
+  cy = recruit_with([Visit.booked("training", training, 0), Visit.booked("course", course, 3)], 6)
+  before.recruits.put("cy", cy)
+  before.slots.put(("training", 0), 2)
+  expect broken_at(before, "cy", state => state.recruits.put("cy", with_day_off(cy, off)))
+    == if off is 3 | 4 | 6 { rule } else { "" }
+  expect broken_by("cy", state => state.recruits.put("cy", with_day_off(trainee(3, 5), off)))
+    == if off is 3 | 5 { rule } else { "" }
+}
+
+test "nobody else's days off are changed" {
+  subject = each<RecruitId?>("bo", "ann", none)
+  expect broken_by(subject, state => state.recruits.put("bo", with_day_off(trainee(2, 3), 5)))
+    == if subject == "bo" { "" } else { "nobody else's days off are changed" }
+}
+
 test "rebooking never changes what a recruit requires" {
   excused = Recruit { ..trainee(1, 3), schedule: Schedule.of([], [], 1) else panic("it works") }
   expect broken_by("ann", state => state.recruits.put("ann", excused))

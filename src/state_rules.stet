@@ -66,6 +66,12 @@ pub State is saved_state.Stored {
       tx.keeps_rule("a missing document alone never frees a passport", keeps_passports)
     proved require kept_passports
 
+    days_off_are_clear = keeps_all or is_kept(:clear_days_off, before, after, today)
+    tx.guard_rule("no appointment to come or departure takes up a day off", days_off_are_clear)
+
+    keeps_days_off = keeps_all or is_kept(:days_off, before, after, today)
+    tx.guard_rule("nobody else's days off are changed", keeps_days_off)
+
     keeps_departed = keeps_all or is_kept(:departed, before, after, today)
     tx.guard_rule(
       "a departure that has passed only changes if a visit is corrected",
@@ -120,6 +126,8 @@ type RecruitRule =
   | joining
   | past
   | passport
+  | clear_days_off
+  | days_off
   | departed
   | departure
   | appointments
@@ -149,6 +157,8 @@ inline fn RecruitRule.allows(
     (:joining, _, _) => is_subject or (old_row is none) == (new_row is none)
     (:past, some(was), some(now)) => is_subject or promises.keeps_past(was, now, today)
     (:passport, some(was), some(now)) => promises.keeps_passport_away(was, now, today)
+    (:clear_days_off, _, _) => promises.keeps_days_off_clear(old_row, new_row, today)
+    (:days_off, some(was), some(now)) => is_subject or was.days_off == now.days_off
     (:departed, some(was), some(now)) => promises.keeps_passed_departure(was, now, today)
     (:departure, some(was), some(now)) =>
       is_subject or promises.keeps_departure(was, now) or loses_offer(before, after, was, today)

@@ -1,25 +1,31 @@
 // Compares trades with trying every plan for everyone, at small desks with one place a day.
 import random
 import ./desk { Desk }
-import ./model { World }
+import ./days { DaysOff }
+import ./model { Kind, World }
 import ./state { State }
 import ./steps { PassportUse, Step }
 
 const step_ids: List<StepId> = ["a", "b", "c"]
 
+fn days_off_in(kind: Kind, edit rng: random.Rng) -> DaysOff {
+  if kind is :with_courses_and_days_off { model.random_days_off(edit rng, today: 0) } else { [] }
+}
+
 // In half of these desks the taker has appointments already, and a few more places have opened
 // since.
-fn random_desk(edit rng: random.Rng, requires: [StepId]) -> State {
+fn random_desk(edit rng: random.Rng, requires: [StepId], days_off: DaysOff, kind: Kind) -> State {
   var state = State()
   for at, id in step_ids {
     passport = PassportUse.all[rng.below(3)]
-    state.steps.put(id, Step {
+    step = Step {
       needs: step_ids[..at].filter(_ => rng.below(4) == 0),
       result_days: rng.below(if at == 2 { 9 } else { 3 }) + if passport is :kept { 1 } else { 0 },
       valid_days: if rng.below(2) == 0 { none } else { 5 + rng.below(12) },
       passport,
-    })
+    }
 
+    state.steps.put(id, if kind is :plain { step } else { model.maybe_a_course(step, edit rng) })
     for day in 1..=10 {
       if rng.below(5) < 3 { state.slots.put((id, day), 1) }
     }
@@ -27,11 +33,11 @@ fn random_desk(edit rng: random.Rng, requires: [StepId]) -> State {
 
   var desk = state.desk(0)
   for id in ["ann", "bo", "cy"] {
-    desk.hire(id, id, 0, step_ids.filter(_ => rng.below(4) > 0), [])
+    desk.hire(id, id, 0, step_ids.filter(_ => rng.below(4) > 0), [], days_off_in(kind, edit rng))
   }
 
   is_hired = rng.below(2) == 0
-  if is_hired { desk.hire("taker", "", 0, requires, []) }
+  if is_hired { desk.hire("taker", "", 0, requires, [], days_off) }
   _ = state.save(desk)
   if is_hired {
     for id in step_ids { state.slots.put((id, 1 + rng.below(10)), 1) }
@@ -40,8 +46,8 @@ fn random_desk(edit rng: random.Rng, requires: [StepId]) -> State {
   state
 }
 
-fn State.world(self, requires: [StepId], taken: [Visit]) -> World {
-  var world = World { requires }
+fn State.world(self, requires: [StepId], days_off: DaysOff, taken: [Visit]) -> World {
+  var world = World { requires, days_off }
   for (id, step) in @steps.all().to_list() {
     days_open = List.filled_by(10, i => Day(i + 1)).filter(day => {
       @slots.has((id, day)) and not taken.any(visit => visit.step == id and visit.on == day)
@@ -61,7 +67,7 @@ fn collide(some_visits: [Visit], others: [Visit]) -> Bool {
 fn State.can_move(self, movers: [Recruit], taken: [Visit]) -> Bool {
   mover = movers.first() else return true
   departure = mover.schedule.departure else return false
-  world = @world(mover.schedule.requires, taken)
+  world = @world(mover.schedule.requires, mover.days_off, taken)
   world.choices().any(visits => {
     world.allows(visits, departure) and @can_move(movers[1..], taken + visits)
   })
@@ -70,9 +76,9 @@ fn State.can_move(self, movers: [Recruit], taken: [Visit]) -> Bool {
 const no_departure: Day = 99
 
 // The taker's earliest departure if up to `most` others give up their appointments.
-fn State.earliest_by_trading(self, requires: [StepId], most: Int) -> Day {
+fn State.earliest_by_trading(self, requires: [StepId], days_off: DaysOff, most: Int) -> Day {
   everyone = @recruits.all().before("taker").values()
-  world = @world(requires, [])
+  world = @world(requires, days_off, [])
   var best = no_departure
   for visits in world.choices() {
     departure = world.departure_with(visits) else continue
@@ -94,7 +100,7 @@ fn State.expect_fair(self, desk: Desk) {
   var taken = List<Visit>()
   for id, recruit in desk.recruits {
     (visits, departure) = (recruit.schedule.visits, recruit.schedule.departure)
-    world = @world(recruit.schedule.requires, taken)
+    world = @world(recruit.schedule.requires, recruit.days_off, taken)
     expect visits.all(visit => world.open[visit.step].has(visit.on))
     expect departure is not some(day) or world.allows(visits, day)
     taken += visits
@@ -107,32 +113,35 @@ fn State.expect_fair(self, desk: Desk) {
 
 test "appointments are taken when that saves time and costs nobody any, and not otherwise" {
   set_time_limit(2m)
+  kind = each(Kind.plain, Kind.with_courses_and_days_off)
   var rng = random.new(4), traded = 0, missed = 0
   for _ in 0..3_000 {
     requires = step_ids.filter(step => step == "a" or rng.below(3) == 0)
-    state = random_desk(edit rng, requires)
+    days_off = days_off_in(kind, edit rng)
+    state = random_desk(edit rng, requires, days_off, kind)
     var desk = state.desk(0)
     if desk.recruits.has("taker") {
       desk.rebook("taker")
     } else {
-      desk.hire("taker", "", 0, requires, [])
+      desk.hire("taker", "", 0, requires, [], days_off)
     }
 
     state.expect_fair(desk)
 
     departure = desk.recruits["taker"].schedule.departure else no_departure
-    without_trading = state.earliest_by_trading(requires, most: 0)
+    without_trading = state.earliest_by_trading(requires, days_off, most: 0)
     has_traded = desk.recruits.any((id, now) => id != "taker" and state.recruits.get(id) != now)
     expect if has_traded { departure < without_trading } else { departure == without_trading }
     if has_traded { traded += 1 }
 
     // The search gives a place up for good once one plan that uses it fails. So it can miss a
     // trade, but only for a recruit who needs several steps.
-    if departure > state.earliest_by_trading(requires, most: 1) {
+    if departure > state.earliest_by_trading(requires, days_off, most: 1) {
       expect requires.size > 1
       missed += 1
     }
   }
 
-  expect traded > 500 and missed <= 2
+  expect traded > if kind is :plain { 500 } else { 400 }
+  expect missed <= 2
 }
