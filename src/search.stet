@@ -69,6 +69,10 @@ pub fn earliest_plan(
   var drafts: List<Draft> = [
     Draft { days: List.filled(tasks.size, days.first_day), departure: earliest },
   ]
+  if has_courses and drafts[0].guess(tasks, days_off, latest, limit, edit effort) is some(guess) {
+    drafts.push(guess)
+  }
+
   while drafts.pop() is some(next) {
     invariant if outcome is :found(plan) { can_book(tasks, plan.visits) }
 

@@ -68,6 +68,19 @@ test "many short appointments fit around a few courses" {
   expect days_found(shorts + courses).last() == 1 + 1 + 3 * 4
 }
 
+test "a recruit with 40 steps gets a plan, however many of them are courses" {
+  count = each(1, 20, 40)
+  tasks = List.filled_by(40, i => {
+    if i < count {
+      course("step-{i}", 2, 2)
+    } else {
+      task("step-{i}", Step { result_days: 0 }, daily())
+    }
+  })
+
+  expect days_found(tasks).last() == 1 + 2 * count
+}
+
 test "an order that no days could keep to is given up at once" {
   tasks = [
     task("swab", Step { result_days: 0, valid_days: 3 }, daily()),

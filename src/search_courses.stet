@@ -3,6 +3,8 @@
 // be from its appointment to the departure.
 part of search
 
+const guesses_per_task = 4
+
 // Returns none if no days could keep to the draft's order, since it goes in a circle, or puts more
 // after a document than that can outlast. Pushing would only find that out at the last place.
 fn Draft.tails(self, tasks: [Task], edit effort: Effort) -> List<Int>? {
@@ -54,11 +56,53 @@ fn Draft.overruns_courses(self, tasks: [Task], tails: [Int], deadline: Int) -> B
   false
 }
 
+// Settles clashes as they come, with no going back. That soon gives a fair plan for the search to
+// beat, where many courses would use up its budget before it had any.
+fn Draft.guess(
+  self,
+  tasks: [Task],
+  days_off: [DayRange],
+  deadline: Int,
+  limit: Int,
+  edit effort: Effort,
+) -> Draft? {
+  tails = try @tails(tasks, edit effort)
+  var draft = copy self
+
+  // Documents that expire can go on putting each other off, so this has to give up.
+  for _ in 0..guesses_per_task * tasks.size {
+    :fits = draft.push_until_settled(tasks, days_off, deadline, limit, edit effort) else break
+    if not draft.clear_first_clash(tasks, tails, edit effort) { return draft }
+  }
+
+  none
+}
+
+// The earliest task that clashes keeps its day, or of several the one with the longest tail, and
+// those in its way are put off. Returns false if none clashes.
+fn Draft.clear_first_clash(edit self, tasks: [Task], tails: [Int], edit effort: Effort) -> Bool {
+  by_day = @booked().sorted_by(at => (@days[at], -tails[at]))
+  for i, early in by_day {
+    effort.spent += by_day.size - i
+    in_way = by_day[i + 1..].filter(late => not @is_in_order(tasks, early, late))
+    for late in in_way {
+      @days[late] = @days[early] + tasks[early].days_before(tasks[late])
+    }
+
+    if not in_way.is_empty() { return true }
+  }
+
+  false
+}
+
+fn Draft.booked(self) -> List<Size> {
+  List.filled_by(@is_booked.size, at => Size(at)).filter(at => @is_booked[at])
+}
+
 // Returns the two tasks whose clash puts the departure off most, in the order that costs less.
 // Settling that one first keeps the search from trying every order of those that don't matter.
 fn Draft.costliest_clash(self, tasks: [Task], tails: [Int], edit effort: Effort) -> (Size, Size)? {
-  booked = List.filled_by(tasks.size, at => Size(at)).filter(at => @is_booked[at])
-  by_day = booked.sorted_by(at => (@days[at], tasks[at].step.attend_days is not none))
+  by_day = @booked().sorted_by(at => (@days[at], tasks[at].step.attend_days is not none))
   var clash: (Size, Size)? = none, highest_cost = 0
   for i, early in by_day {
     for late in by_day[i + 1..] {
