@@ -159,6 +159,48 @@ def full_records():
     assert all(r["status"] == "waiting" for r in once_queue_is_empty())
 
 
+def day(n):
+    return str(TODAY + datetime.timedelta(n))
+
+
+# Everyone has 50 ranges of days off. Of the 40 steps at the largest desk, every other one is a course.
+def courses_and_days_off():
+    def define_course(i, days):
+        body = {"result_days": days + i % 3, "attend_days": days, "valid_days": 700}
+        call("define a course", "PUT", f"/steps/{name(i)}", body)
+
+    def days_off(first):
+        return [{"from": day(first + 14 * n), "through": day(730 if n == 49 else first + 14 * n + 1)} for n in reversed(range(50))]
+
+    def expect_followable():
+        for recruit in once_queue_is_empty():
+            visits = recruit["visits"]
+            assert recruit["status"] == "scheduled" and len(visits) == count
+            for visit, later in zip(visits, visits[1:]):
+                share_a_day = visit["ends_on"] >= later["on"]
+                assert not share_a_day or not {visit["step"], later["step"]} & courses
+            taken = [(visit["on"], visit["ends_on"]) for visit in visits] + [(recruit["departure"],) * 2]
+            assert all(b < off["from"] or off["through"] < a for a, b in taken for off in recruit["days_off"])
+
+    count = 40 if LARGEST else 6
+    courses = {name(i) for i in range(0, count, 2)}
+    for i in range(count):
+        define_course(i, 2) if name(i) in courses else define_same_day(i, [])
+        set_places(i, 8)
+
+    for n in range(1000 if LARGEST else 200):
+        body = {"name": "Ann", "requires": [name(i) for i in range(count)], "days_off": days_off(n % 14)}
+        hired = call("hire with courses", "POST", "/recruits", body, 201)
+    call("set days off", "PUT", f"/recruits/{hired['id']}/days-off", {"days_off": days_off(20)})
+    expect_followable()
+    define_course(0, 4)
+    expect_followable()
+
+    # No gap between their days off is long enough, and the places end before those do.
+    define_course(0, 60)
+    assert all(r["held_up_by"]["reason"] == "no_place" for r in once_queue_is_empty())
+
+
 def on_new_server(scene):
     with tempfile.TemporaryDirectory() as data:
         settings = dict(os.environ, DATA=data, COORDINATOR_TOKENS=f"desk:{TOKEN}")
@@ -173,6 +215,7 @@ def on_new_server(scene):
 
 on_new_server(full_desk)
 on_new_server(too_many_steps)
+on_new_server(courses_and_days_off)
 if LARGEST:
     on_new_server(full_records)
 for label, seconds in slowest.items():
