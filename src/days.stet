@@ -32,8 +32,9 @@ pub fn are_free(days_off: [DayRange], first: Int, last: Int) -> Bool {
 }
 
 // Returns the first day, from that one on, that starts `length` free days in a row.
-pub fn first_free(days_off: [DayRange], from: Day, length: Int = 1) -> Day {
+pub fn first_free(days_off: [DayRange], from: Day, length: Size = 1) -> Day {
   claim result >= from and are_free(days_off, result, result + length - 1)
+  claim every earlier in from..result { not are_free(days_off, earlier, earlier + length - 1) }
 
   var day = from
   while days_off.first_where(off => off.from < day + length and day <= off.through) is some(off) {

@@ -232,7 +232,10 @@ pub fn Desk.set_days_off(edit self, id: RecruitId, days_off: DaysOff) {
   can_leave = was.schedule.departure is some(day) and days.are_free(days_off, day, day)
   if can_leave and visits == was.schedule.visits { return }
   if not can_leave { @set_schedule(id, was.schedule.without_departure()) }
+  prove @differs_only_in(old self, id) and @recruits[id].schedule.visits == was.schedule.visits
+  prove (old self).could_have(id, visits)
   @correct_visits(id, visits, from: days.first_bookable(@today))
+  prove @soundly_follows(old self)
   @rebook_keeping(id, was.upcoming(@today))
 }
 
@@ -445,7 +448,9 @@ pub fn Desk.adapt_to_step(edit self, step: StepId) {
     // Naming the desk as it is here keeps this proof quick.
     spec before = self
     prove @could_have(id, edited)
-    @adapt(id, @recruits[id].clear_of_days_off(edited, @today))
+    kept = @recruits[id].clear_of_days_off(edited, @today)
+    prove @could_have(id, kept)
+    @adapt(id, kept)
     prove @soundly_follows(before)
   }
 

@@ -47,6 +47,7 @@ pub fn Planner.of(
     if result is some(planner) and planner.offers(visit) {
       promises.is_appointment(visit, catalog.get(visit.step), today)
         and open_days(visit.step).has(visit.on)
+        and promises.avoids(visit, days_off)
     }
   }
 
@@ -62,8 +63,11 @@ pub fn Planner.of(
   for at, id in order {
     invariant tasks.size == at and every i in 0..at { tasks[i].id == order[i] }
     invariant every task in tasks {
-      catalog.get(task.id) == task.step
-        and every day in task.days { day > today and open_days(task.id).has(day) }
+      catalog.get(task.id) == task.step and every day in task.days {
+        day > today
+          and open_days(task.id).has(day)
+          and days.are_free(days_off, day, day + task.step.length() - 1)
+      }
     }
 
     step = catalog[id]

@@ -79,17 +79,19 @@ pub fn keeps_days_off_clear(was: Recruit?, now: Recruit?, today: Day) -> Bool {
     or has_clear_days_off(later, today)
 }
 
-pub fn has_clear_days_off(recruit: Recruit, today: Day) -> Bool {
-  recruit.days_off.all(off => {
-    (recruit.schedule.departure is not some(day) or day < off.from or day > off.through)
-      and recruit.schedule.visits.all(visit => {
-        visit.on <= today or visit.is_confirmed or avoids(visit, off)
-      })
-  })
+fn has_clear_days_off(recruit: Recruit, today: Day) -> Bool {
+  (recruit.schedule.departure is not some(day) or not is_off(day, recruit.days_off))
+    and recruit.schedule.visits.all(visit => {
+      visit.on <= today or visit.is_confirmed or avoids(visit, recruit.days_off)
+    })
 }
 
-fn avoids(visit: Visit, off: DayRange) -> Bool {
-  visit.on > off.through or visit.on + (visit.attend_days else 1) <= off.from
+pub fn is_off(day: Day, days_off: [DayRange]) -> Bool {
+  days_off.any(off => off.from <= day and day <= off.through)
+}
+
+pub fn avoids(visit: Visit, days_off: [DayRange]) -> Bool {
+  days_off.all(off => visit.on > off.through or visit.on + (visit.attend_days else 1) <= off.from)
 }
 
 // There's something to tell the recruit.

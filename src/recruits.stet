@@ -2,7 +2,7 @@
 import ./days { Day, DaysOff }
 import ./planner { Obstacle, Planner }
 import ./promises { places_used }
-import ./schedule { Schedule }
+import ./schedule { Schedule, is_part_of }
 import ./search { Plan }
 import ./steps { Catalog, StepId }
 import ./visits { Place, Visit }
@@ -43,6 +43,12 @@ pub fn Recruit.history(self, today: Day) -> List<Visit> {
 
 // Returns these visits, without any that's upcoming and takes up one of the recruit's days off.
 pub fn Recruit.clear_of_days_off(self, visits: [Visit], today: Day) -> List<Visit> {
+  claim is_part_of(result, visits, days.first_bookable(today))
+  claim every visit in visits {
+    result.has(visit)
+      == (visit.on <= today or visit.is_confirmed or promises.avoids(visit, @days_off))
+  }
+
   visits.filter(visit => {
     not visit.is_upcoming(today) or days.are_free(@days_off, visit.on, visit.ends_on())
   })

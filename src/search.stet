@@ -62,6 +62,7 @@ pub fn earliest_plan(
   edit effort: Effort,
 ) -> Outcome {
   claim if result is :found(plan) { can_book(tasks, plan.visits) }
+  claim if result is :found(plan) { not promises.is_off(plan.departure, days_off) }
 
   limit = effort.spent + budget
   has_courses = tasks.any(task => task.step.attend_days is not none)
@@ -75,6 +76,7 @@ pub fn earliest_plan(
 
   while drafts.pop() is some(next) {
     invariant if outcome is :found(plan) { can_book(tasks, plan.visits) }
+    invariant if outcome is :found(plan) { not promises.is_off(plan.departure, days_off) }
 
     var draft = next, tails = List<Int>()
     if has_courses { tails = draft.tails(tasks, edit effort) else continue }
@@ -113,6 +115,7 @@ fn Draft.push_until_settled(
   edit effort: Effort,
 ) -> Fit {
   claim if result is :fits { @is_on_open_days(tasks, tasks.size) }
+  claim if result is :fits { not promises.is_off(@departure, days_off) }
 
   loop {
     if @departure > deadline { return :too_late }
