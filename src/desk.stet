@@ -162,7 +162,10 @@ fn Desk.find_past_visit(self, id: RecruitId, place: Place) -> Size {
 fn Desk.correct_and_rebook(edit self, id: RecruitId, take visits: List<Visit>) {
   claim @spares_others(old self, except: id)
   claim if succeeds { @keeps_passport_away(old self, id) }
-  claim if (old self).could_have(id, old visits) { @soundly_follows(old self) }
+  claim if (old self).could_have(id, old visits) and (old self).could_attend(id, old visits) {
+    @soundly_follows(old self)
+  }
+
   claim if (old @recruits)[id].schedule.works_with(old visits) {
     @keeps_passed_departure(old self, id)
   }
@@ -188,6 +191,7 @@ fn without_early_renewals(take visits: List<Visit>, today: Day) -> List<Visit> {
 // Replaces a recruit's visits, and cancels whatever no longer works.
 fn Desk.correct_visits(edit self, id: RecruitId, take visits: List<Visit>, from: Day) {
   claim @differs_only_in(old self, id)
+  claim if (old self).could_attend(id, old visits) { @keeps_clear(old self, id) }
   claim promises.keeps_requirements((old @recruits).get(id), @recruits.get(id))
   claim if (old @recruits)[id].schedule.works_with(old visits) {
     @keeps_passed_departure(old self, id)
@@ -227,16 +231,51 @@ pub fn Desk.set_days_off(edit self, id: RecruitId, days_off: DaysOff) {
   }
 
   was = @recruits[id]
+  @cancel_for(id, days_off)
   @recruits[id].days_off = days_off
-  visits = @recruits[id].clear_of_days_off(was.schedule.visits, @today)
-  can_leave = was.schedule.departure is some(day) and days.are_free(days_off, day, day)
-  if can_leave and visits == was.schedule.visits { return }
-  if not can_leave { @set_schedule(id, was.schedule.without_departure()) }
-  prove @differs_only_in(old self, id) and @recruits[id].schedule.visits == was.schedule.visits
-  prove (old self).could_have(id, visits)
-  @correct_visits(id, visits, from: days.first_bookable(@today))
+  prove @differs_only_in(old self, id) and promises.is_clear(@recruits[id], @today)
   prove @soundly_follows(old self)
-  @rebook_keeping(id, was.upcoming(@today))
+  if was.schedule.departure is none or @recruits[id].schedule != was.schedule {
+    @rebook_keeping(id, was.upcoming(@today))
+  }
+}
+
+// Cancels what would take up one of these days, and whatever then no longer works.
+fn Desk.cancel_for(edit self, id: RecruitId, days_off: DaysOff) {
+  claim @differs_only_in(old self, id)
+  claim promises.keeps_past((old @recruits)[id], @recruits[id], @today)
+  claim if succeeds {
+    promises.is_clear(Recruit { ..@recruits[id], days_off }, @today)
+  }
+
+  visits = clear_of(days_off, @recruits[id].schedule.visits, @today)
+  if visits != @recruits[id].schedule.visits {
+    @correct_visits(id, visits, from: days.first_bookable(@today))
+  }
+
+  prove @soundly_follows(old self)
+  if @recruits[id].schedule.departure is some(day) and not days.are_free(days_off, day, day) {
+    spec corrected = self
+    @set_schedule(id, @recruits[id].schedule.without_departure())
+    prove @keeps_clear(corrected, id)
+  }
+}
+
+// Returns these visits, without any that's upcoming and takes up a day off.
+fn clear_of(days_off: DaysOff, visits: [Visit], today: Day) -> List<Visit> {
+  claim every visit: Visit {
+    result.has(visit)
+      == (visits.has(visit)
+        and (visit.on <= today or visit.is_confirmed or promises.avoids(visit, days_off)))
+  }
+
+  claim every place: Place {
+    places_used(result, place, today) <= places_used(visits, place, today)
+  }
+
+  visits.filter(visit => {
+    not visit.is_upcoming(today) or days.are_free(days_off, visit.on, visit.ends_on())
+  })
 }
 
 // Books the recruit's earliest plan, taking others' appointments where that saves time.
@@ -288,6 +327,10 @@ fn Desk.make_trade(edit self, id: RecruitId, trade: Trade) {
 // Replaces the recruit's upcoming appointments with the plan's.
 fn Desk.book(edit self, id: RecruitId, plan: Plan) {
   proved require are_appointments(plan.visits, @catalog, @today)
+  proved require @recruits.get(id) is some(recruit)
+    and promises.all_avoid(plan.visits, recruit.days_off)
+    and (recruit.schedule.departure == plan.departure
+      or not promises.is_off(plan.departure, recruit.days_off))
   claim @differs_only_in(old self, id) and @is_consistent_with(old self)
   claim @recruits[id].schedule.departure == plan.departure
   claim promises.keeps_past((old @recruits)[id], @recruits[id], @today)
@@ -362,6 +405,8 @@ pub fn Desk.adapt_to_places(edit self) {
     prove (old self).is_overbooked(id) by { prove held.has(lost[at][0]) }
     @calendar.book(lost[at])  // They're released again as they leave the schedule.
     @adapt(id, without(@recruits[id].schedule.visits, lost[at]))
+
+    prove @keeps_clear(old self, id)
 
     // Only visits to come were lost, so the past is as it was.
     prove promises.keeps_past((old @recruits)[id], @recruits[id], @today)
@@ -448,10 +493,11 @@ pub fn Desk.adapt_to_step(edit self, step: StepId) {
     // Naming the desk as it is here keeps this proof quick.
     spec before = self
     prove @could_have(id, edited)
-    kept = @recruits[id].clear_of_days_off(edited, @today)
+    kept = clear_of(@recruits[id].days_off, edited, @today)
     prove @could_have(id, kept)
     @adapt(id, kept)
     prove @soundly_follows(before)
+    prove promises.keeps_past(before.recruits[id], @recruits[id], @today)
   }
 
   @has_new_chances = true
@@ -460,6 +506,7 @@ pub fn Desk.adapt_to_step(edit self, step: StepId) {
 // Rebooks straight away, so that nobody else gets an appointment that this recruit could have kept.
 fn Desk.adapt(edit self, id: RecruitId, take visits: List<Visit>) {
   claim @differs_only_in(old self, id)
+  claim if (old self).could_attend(id, old visits) { @keeps_clear(old self, id) }
   claim promises.keeps_requirements((old @recruits).get(id), @recruits.get(id))
   claim if succeeds { @has_adapted(old self, id, old visits) } else { identical(self, old self) }
 
@@ -518,6 +565,7 @@ fn Desk.queue_waiting(edit self) {
 
 fn Desk.set_schedule(edit self, id: RecruitId, take schedule: Schedule) {
   claim @differs_only_in(old self, id) and @recruits[id].schedule == old schedule
+  claim @recruits[id].days_off == (old @recruits)[id].days_off
 
   edit recruit = @recruits[id]
   if recruit.upcoming(@today).any(visit => not schedule.visits.has(visit)) {

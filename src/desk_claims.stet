@@ -19,7 +19,20 @@ spec fn Desk.has_true_records(self, earlier: Desk) -> Bool {
   every id: RecruitId {
     earlier.may_have(id, visits_of(@recruits, id))
       and promises.keeps_requirements(earlier.recruits.get(id), @recruits.get(id))
+      and promises.stays_clear(earlier.recruits.get(id), @recruits.get(id), @today)
   }
+}
+
+// The visits to come are on none of the recruit's days off, or those weren't clear anyway.
+spec fn Desk.could_attend(self, id: RecruitId, visits: [Visit]) -> Bool {
+  @recruits.get(id) is some(recruit)
+    and (not promises.is_clear(recruit, @today) or every visit in visits {
+      visit.on <= @today or visit.is_confirmed or promises.avoids(visit, recruit.days_off)
+    })
+}
+
+spec fn Desk.keeps_clear(self, earlier: Desk, id: RecruitId) -> Bool {
+  promises.stays_clear(earlier.recruits.get(id), @recruits.get(id), @today)
 }
 
 spec fn Desk.has_same_offer(self, earlier: Desk) -> Bool {

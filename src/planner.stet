@@ -26,6 +26,10 @@ pub spec fn Planner.can_book(self, visits: [Visit]) -> Bool {
   (every visit in visits { @offers(visit) }) and visits.all_distinct(visit => visit.step)
 }
 
+pub spec fn Planner.has_days_off(self, days_off: DaysOff) -> Bool { @days_off == days_off }
+
+pub spec fn Planner.can_leave_on(self, day: Day) -> Bool { not promises.is_off(day, @days_off) }
+
 pub spec fn Planner.offers_no_more_than(self, other: Planner) -> Bool {
   every visit: Visit {
     if @offers(visit) { other.offers(visit) }
@@ -43,6 +47,7 @@ pub fn Planner.of(
   today: Day,
   open_days: fn(StepId) -> List<Day>,
 ) -> Planner? {
+  claim if result is some(planner) { planner.has_days_off(days_off) }
   claim every visit: Visit {
     if result is some(planner) and planner.offers(visit) {
       promises.is_appointment(visit, catalog.get(visit.step), today)
@@ -199,6 +204,7 @@ pub fn Planner.prefer(
 // Changes `plan` to keep as many of these appointments as it can, the soonest first.
 pub fn Planner.keep(edit self, edit plan: Plan, booked: [Visit], edit effort: Effort) {
   claim plan.visits == (old plan).visits or (old self).can_book(plan.visits)
+  claim (old self).can_leave_on(plan.departure)
 
   for visit in booked {
     invariant @offers_no_more_than(old self)

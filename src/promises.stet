@@ -80,10 +80,31 @@ pub fn keeps_days_off_clear(was: Recruit?, now: Recruit?, today: Day) -> Bool {
 }
 
 fn has_clear_days_off(recruit: Recruit, today: Day) -> Bool {
+  claim result == is_clear(recruit, today)
+
   (recruit.schedule.departure is not some(day) or not is_off(day, recruit.days_off))
     and recruit.schedule.visits.all(visit => {
       visit.on <= today or visit.is_confirmed or avoids(visit, recruit.days_off)
     })
+}
+
+// The same two for claims. The second is opaque so that the proofs about whole routes stay short.
+pub spec fn stays_clear(was: Recruit?, now: Recruit?, today: Day) -> Bool {
+  (was is some(earlier) and not is_clear(earlier, today))
+    or now is not some(later)
+    or is_clear(later, today)
+}
+
+pub spec fn is_clear(recruit: Recruit, today: Day) -> Bool {
+  opaque
+  (recruit.schedule.departure is not some(day) or not is_off(day, recruit.days_off))
+    and every visit in recruit.schedule.visits {
+      visit.on <= today or visit.is_confirmed or avoids(visit, recruit.days_off)
+    }
+}
+
+pub spec fn all_avoid(visits: [Visit], days_off: [DayRange]) -> Bool {
+  every visit in visits { avoids(visit, days_off) }
 }
 
 pub fn is_off(day: Day, days_off: [DayRange]) -> Bool {

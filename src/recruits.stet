@@ -2,7 +2,7 @@
 import ./days { Day, DaysOff }
 import ./planner { Obstacle, Planner }
 import ./promises { places_used }
-import ./schedule { Schedule, is_part_of }
+import ./schedule { Schedule }
 import ./search { Plan }
 import ./steps { Catalog, StepId }
 import ./visits { Place, Visit }
@@ -39,19 +39,6 @@ pub fn Recruit.upcoming(self, today: Day) -> List<Visit> {
 
 pub fn Recruit.history(self, today: Day) -> List<Visit> {
   @schedule.visits.filter(visit => not visit.is_upcoming(today))
-}
-
-// Returns these visits, without any that's upcoming and takes up one of the recruit's days off.
-pub fn Recruit.clear_of_days_off(self, visits: [Visit], today: Day) -> List<Visit> {
-  claim is_part_of(result, visits, days.first_bookable(today))
-  claim every visit in visits {
-    result.has(visit)
-      == (visit.on <= today or visit.is_confirmed or promises.avoids(visit, @days_off))
-  }
-
-  visits.filter(visit => {
-    not visit.is_upcoming(today) or days.are_free(@days_off, visit.on, visit.ends_on())
-  })
 }
 
 pub spec fn Recruit.names(self, step: StepId) -> Bool {

@@ -136,6 +136,7 @@ spec fn State.has_saved(self, earlier: State, desk: Desk) -> Bool {
       @recruits.row(id) is some(now)
         and promises.is_same_or_booked(was, now, today)
         and promises.keeps_requirements(was, now)
+        and promises.stays_clear(was, now, today)
     } else {
       @recruits.row(id) == earlier.recruits.row(id)
     }

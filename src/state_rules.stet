@@ -67,7 +67,9 @@ pub State is saved_state.Stored {
     proved require kept_passports
 
     days_off_are_clear = keeps_all or is_kept(:clear_days_off, before, after, today)
-    tx.guard_rule("no appointment to come or departure takes up a day off", days_off_are_clear)
+    kept_clear =
+      tx.keeps_rule("no appointment to come or departure takes up a day off", days_off_are_clear)
+    proved require kept_clear
 
     keeps_days_off = keeps_all or is_kept(:days_off, before, after, today)
     tx.guard_rule("nobody else's days off are changed", keeps_days_off)

@@ -2,7 +2,7 @@
 // free places and leave on the same day as before. It only proposes, and the Desk applies it.
 import ./calendar { Calendar, free_days_have_room }
 import ./days { Day }
-import ./promises { are_appointments, places_used, visits_of }
+import ./promises { all_avoid, are_appointments, places_used, visits_of }
 import ./recruits { Recruit, RecruitId }
 import ./search { Effort, Plan }
 import ./steps { Catalog, StepId }
@@ -25,6 +25,9 @@ pub spec fn Trade.is_fair(
 ) -> Bool {
   today = calendar.today
   are_appointments(@plan.visits, catalog, today)
+    and recruits.get(taker_id) is some(taker)
+    and all_avoid(@plan.visits, taker.days_off)
+    and not promises.is_off(@plan.departure, taker.days_off)
     and are_allowed(@moves, catalog, recruits, taker_id, today)
     and every place: Place {
       calendar.free_places(place)
@@ -44,7 +47,10 @@ spec fn are_allowed(
   today: Day,
 ) -> Bool {
   moves.all_distinct(move => move.id) and every move in moves {
-    may_be_asked(recruits, move.id, taker_id) and are_appointments(move.visits, catalog, today)
+    may_be_asked(recruits, move.id, taker_id)
+      and are_appointments(move.visits, catalog, today)
+      and recruits.get(move.id) is some(holder)
+      and all_avoid(move.visits, holder.days_off)
   }
 }
 
@@ -143,6 +149,9 @@ fn Market.hopeful_plan(
   edit effort: Effort,
 ) -> Plan? {
   claim if result is some(plan) { are_appointments(plan.visits, @catalog, @calendar.today) }
+  claim if result is some(plan) {
+    all_avoid(plan.visits, taker.days_off) and not promises.is_off(plan.departure, taker.days_off)
+  }
 
   var held = Map<StepId, List<Day>>()
   for (step, day), _ in @holders { held.get_or_insert(step, []).push(day) }
@@ -260,7 +269,9 @@ fn Market.move_one_from(
 // Returns appointments in free places that let the holder leave on the same day.
 fn Market.in_free_places(self, holder: Recruit, edit effort: Effort) -> List<Visit>? {
   claim if result is some(visits) {
-    are_appointments(visits, @catalog, @calendar.today) and @calendar.has_room_for(visits)
+    are_appointments(visits, @catalog, @calendar.today)
+      and @calendar.has_room_for(visits)
+      and all_avoid(visits, holder.days_off)
   }
 
   departure = holder.schedule.departure else panic("a holder has a departure")
