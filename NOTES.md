@@ -32,7 +32,8 @@
 - A result that's reported as ready during its course ends the course the day before, or makes it a short
   appointment if that's its first day. No report lengthens a course. One that's missed frees its days.
 - A document got elsewhere takes up no days.
-- Results arrive on days off, and documents age.
+- Results arrive on days off, and documents age. If the only days that courses and days off leave a step
+  are too early for its document to last, the recruit waits with `would_expire`, as after a closure.
 - New days off leave the visits of today and before as they are, even a course that's under way. They do
   move a departure of today.
 - A plan that still works stays when days off are set. A recruit whose plan they break, or who's waiting,
@@ -76,7 +77,8 @@
 - A step that only has to see the passport before an embassy takes it has no result days on the path.
   Nor has a short appointment that only has to be over before a course starts.
 - A course that an appointment waits to end comes before it on the path, with its days attended as its
-  result days. Days off that an appointment waits out count as its waiting days.
+  result days, but only if it's in the way of a place. Days off that an appointment waits out count as
+  its waiting days.
 - The reply to removing a recruit lists only what that changed for others.
 - If a closure or an edit upsets more plans than one request can redo, the rest lose the appointments
   that no longer work, and are queued like anyone who's waiting.

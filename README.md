@@ -1,9 +1,9 @@
 # Ready to Deploy
 
 An HTTP service that books relief workers' predeparture appointments around expiring certificates and
-a passport that can be at only one embassy at a time. It gives each recruit the earliest departure
-that it can, names the step that holds it up, and rebooks when a document is late. NOTES.md has the
-rules and the open questions.
+a passport that can be at only one embassy at a time, and around their courses and days off. It gives
+each recruit the earliest departure that it can, names the step that holds it up, and rebooks when a
+document is late. NOTES.md has the rules and the open questions.
 
 ## Running it
 
@@ -40,16 +40,17 @@ code and a `message`. Send an `idempotency-key` header to make a write safe to r
 
 | Route | What it does |
 |-|-|
-| `PUT /steps/:step` | Defines or edits a step: `result_days`, `valid_days?` (else it never expires), `needs?` (other steps) and `passport?` (`not_needed`, `shown`, or `kept` until the result) |
+| `PUT /steps/:step` | Defines or edits a step: `result_days`, `valid_days?` (else it never expires), `needs?` (other steps), `passport?` (`not_needed`, `shown`, or `kept` until the result) and `attend_days?` (from 1 to `result_days`, for a course that takes that many whole days in a row) |
 | `GET /steps`, `DELETE /steps/:step` | Lists the steps, or removes one that nothing refers to |
 | `PUT /steps/:step/slots` | Sets the places on the days in `slots`, each with `on` and `places`. 0 closes a day |
 | `GET /steps/:step/slots` | Lists the coming days' `places`, and how many are `booked` |
-| `POST /recruits` | Hires and books a recruit: `name`, `requires` (steps), `available_from?` and `documents?` |
+| `POST /recruits` | Hires and books a recruit: `name`, `requires` (steps), `available_from?`, `documents?` and `days_off?` |
 | `GET /recruits/:id`, `GET /recruits` | Shows one recruit, or a page of them. Pass a page's `next` as `?from=`, with a `limit` of up to 200 |
 | `DELETE /recruits/:id` | Removes a recruit, and frees their places |
 | `POST /recruits/:id/documents` | Records a document got elsewhere: `step`, `ready_on` and `valid_until?`. If it's still to come from a step that keeps the passport, the passport is away until then. If the recruit has `departed`, one that's ready after their departure gets 409 `already_departed` |
 | `PUT /recruits/:id/visits/:step/:on` | Confirms a visit of today or before, and says when its result comes: `ready_on` and `valid_until?`. For a refusal, give a `valid_until` before `ready_on` |
 | `DELETE /recruits/:id/visits/:step/:on` | Says that such a visit didn't happen |
+| `PUT /recruits/:id/days-off` | Replaces all of the recruit's `days_off`: up to 50 ranges, each with `from` and `through`, both included. They may overlap or be past, but can't end over 730 days ahead. If the recruit has `departed`, it gets 409 `already_departed` |
 | `POST /recruits/:id/rebook` | Looks for an earlier departure |
 | `GET /notices` | Lists the `notices` of what the background job did, oldest first, in pages like the recruits' |
 | `DELETE /notices/:notice` | Says that the recruit has been told, and removes the notice |
@@ -67,25 +68,27 @@ That leaves a notice, which has what an entry of `changes` has, along with its o
 the date that it was `made_on`. Tell those people too, and then delete the notice. Later changes don't
 update it, so check an old one against the recruit's record.
 
-A recruit has a `status` (`waiting`, `scheduled` or `departed`), a `departure`, their `visits`, and the
-`critical_path` of steps that leads to the departure. `held_up_by` has a `step` and a `reason`, and is
-null if the departure waits for nothing. It explains the appointments as they're booked. A departure
-never comes forward by itself, so a request to rebook may gain days after places open or a step gets
-quicker.
+A recruit has a `status` (`waiting`, `scheduled` or `departed`), a `departure`, their `days_off`, their
+`visits`, and the `critical_path` of steps that leads to the departure. A visit lasts from `on` through
+`ends_on`, which is the same day for a short appointment. `held_up_by` has a `step` and a `reason`, and is
+null if the departure waits for nothing. It explains the appointments as they're booked. A plan that
+works never comes forward by itself, so a request to rebook may gain days after places open, a step gets
+quicker or days off are freed.
 
 | `reason` | Meaning |
 |-|-|
 | `appointment`, `result` | This step takes the most days of the critical path, mostly in waiting for that |
-| `not_available` | The recruit leaves on the first day that they're free |
-| `no_place` | Waiting, since this step has no place on a day that works |
+| `not_available` | The recruit leaves on their `available_from`, or the departure only waits for days off to end |
+| `no_place` | Waiting, since this step has no place on a day that works, which courses and days off can rule out |
 | `would_expire` | Waiting, since this document wouldn't last until departure |
 | `queued` | Waiting for a moment, while the background job catches up |
 | `too_many_steps`, `search_limit` | Waiting, since they need over 40 steps, or the search gave up |
 
 The limits are 200 steps with 10 needs each, 10,000 places a day for 730 days ahead, and 1,000
 recruits who are yet to depart. The search's effort is limited too. With many embassies for one
-recruit it may settle for a departure that isn't the earliest, and it may miss a possible trade. At
-every limit at once, a closure can hold other writes up for about 3 s.
+recruit, or about five courses or more among other steps, it may settle for a departure that isn't the
+earliest, or move an appointment that could have stayed. It may also miss a possible trade. At every
+limit at once, a closure can hold other writes up for about 3 s.
 
 ## What's proved, and what's tested
 **Checked whenever a schedule is made.** It's proved that the check accepts just the schedules that keep
@@ -94,12 +97,14 @@ request fails if it doesn't.
 - Each appointment that's booked and not yet confirmed has the documents it needs, valid on its day.
 - On departure day, the required documents and those that they needed are valid, and all results are back.
 - Nothing that needs the passport falls on a day when another step has it, and it's back by departure.
+- No appointment that's yet to be confirmed falls on a day of a course, and no course runs into departure day.
 
 **Proved of what every route and the background job save,** and also checked on every change:
 - No day to come has more appointments than places.
 - A new appointment is for tomorrow or later, isn't confirmed, and has its step's needs, passport use,
-  result day and expiry. Only a visit of today or before is ever confirmed. Editing a step gives all of
-  its upcoming appointments the new terms, and rebooking never changes what a recruit requires.
+  length, result day and expiry. Only a visit of today or before is ever confirmed. Editing a step gives
+  all of its upcoming appointments the new terms, and rebooking never changes what a recruit requires.
+- No appointment to come takes up one of the days off on its recruit's record, and no departure is on one.
 - A missing document alone never frees a passport. If an unconfirmed visit has it today, a change leaves
   the passport away on that visit's day, unless it removes the recruit or the visit lacks no document, as
   when it's marked as missed.
@@ -112,7 +117,9 @@ request fails if it doesn't.
 
 It's also proved that a trade leaves everyone else who's waiting as they were, that every route but
 the health check needs a token, that recording a document never changes a departure that has passed, and
-that a report with no expiry never makes a document last more days, so a refusal stays one.
+that a report with no expiry never makes a document last more days, so a refusal stays one. A report
+cuts its course short only as far as the result's day needs, and never lengthens it. Setting days off
+changes none of the recruit's visits of today or before.
 
 **Where the proofs stop.**
 - They take the libraries' word for storing rows and checking tokens, and say nothing of a request that
@@ -120,26 +127,32 @@ that a report with no expiry never makes a document last more days, so a refusal
 - They don't see requests or replies. That a route is about the recruit in its path, saves the dates
   that it was sent and shows what's saved is only tested, as is turning the clock's time into a date.
 - Apart from that passport, which of their own past visits a recruit keeps after a report is only tested,
-  and so is that nothing is booked before they're available.
+  and so is that nothing is booked before they're available, and that a plan which still works stays when
+  days off are set.
 - The ones about places, and about others' departures and appointments, start from data with no day
   overbooked and no places for an undefined step. A new server has that, and every change keeps it.
 - They take it that the date doesn't go back. If it does, a past visit is to come again, and may be
-  confirmed or have old terms, and an edit that would clash with it is refused until the date catches up.
+  confirmed, have old terms or be on a day off, which suspends the rule on days off for that recruit.
+  Until the date catches up, an edit that would keep the passport through a confirmed visit is refused,
+  but one that lengthens a course over it isn't.
 
 **Only checked on every change,** which is refused otherwise:
 - A step only needs steps that are defined, and no step in use is removed.
+- A recruit's days off only change in a request about them.
 - A departure that has passed only changes if one of the recruit's visits is corrected or removed.
 - Each change that the background job makes to a recruit's appointments or departure is in exactly one
   notice, which is saved with it and says just what changed. No other change leaves a notice, and none is
   edited or outlasts its recruit.
 
-**Only tested,** against a model that tries every plan and calls none of the program's functions:
+**Only tested,** with and without courses and days off, against a model that tries every plan and calls
+none of the program's functions:
 - A plan is found when there is one, and is the earliest, for four steps.
 - Appointments are taken only if that saves time, for three steps and four recruits. A trade with one
   holder is found for a recruit who requires one step, and missed about once in 130 trades overall.
-- The step that stops a waiting recruit really does, and the critical path has no slack. Where an expiry
-  is what delays the departure, under 1 path in 100 follows a document that isn't the cause. That's
-  compared only for recruits who start with no documents.
+- The step that stops a waiting recruit really does, though for 3 recruits of 9,000 more places for it
+  wouldn't be enough. The critical path has no slack, unless a step could change places with a course.
+  Where an expiry is what delays the departure, under 1 path in 100 follows a document that isn't the
+  cause. That's compared only for recruits who start with no documents, courses or days off.
 
 Random records test that `passport_may_be_away` and `already_departed` refuse just what they should.
 Examples and random months at a busy desk test the other rules in NOTES.md, along with access, requests
