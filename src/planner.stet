@@ -67,6 +67,8 @@ pub fn Planner.of(
   var tasks = List<Task>()
   for at, id in order {
     invariant tasks.size == at and every i in 0..at { tasks[i].id == order[i] }
+
+    // This is why all that's on offer is a real appointment, on days when the recruit is free.
     invariant every task in tasks {
       catalog.get(task.id) == task.step and every day in task.days {
         day > today

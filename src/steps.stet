@@ -68,6 +68,7 @@ fn add_after_needs(catalog: Catalog, id: StepId, edit seen: Set<StepId>, edit or
 
   // allow(may-not-terminate): each step is seen once, and there are at most `max_steps`.
   for need in catalog[id].needs {
+    // This step is seen already, so none of its needs can add it to the order.
     invariant seen.has(id) and ((old order).has(id) or not order.has(id))
 
     add_after_needs(catalog, need, edit seen, edit order)
