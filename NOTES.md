@@ -1,9 +1,10 @@
 # Notes
 
 ## Open questions
-- **Should a step be blamed when its result comes during days off?** The departure then shows
-  `not_available` and an empty critical path, even though a result from before the days off would let the
-  recruit leave sooner. A result that comes on the day after them is blamed as usual.
+- **Can a recruit get their passport back early from an embassy whose step is dropped?** We assume not,
+  because of rule 3. The visit stays, and they wait for the passport, until a report says that it's back.
+- **Does a recruit finish a course that's dropped while it's under way?** We assume so, because of rule 11.
+  It keeps its days, but they don't wait for its result. If they walk out, mark it as missed.
 
 ## Rules that must always hold
 1. Nobody is sent to an appointment without the documents that it needs, valid on that day.
@@ -20,6 +21,8 @@
 10. Recording a document never changes a departure that has passed.
 11. Nobody is booked for anything else on a day of their course.
 12. No appointment still to come takes up a day off, and nobody is due to depart on one.
+13. Only a new list of steps changes what a recruit requires, and only for the recruit that it's sent for.
+14. A new list leaves its recruit no upcoming appointment for a step that it drops.
 
 ## Other rules
 - Days are UTC's.
@@ -36,6 +39,8 @@
   are too early for its document to last, the recruit waits with `would_expire`, as after a closure.
 - New days off leave the visits of today and before as they are, even a course that's under way. They do
   move a departure of today.
+- A departure that only waits for days off to end shows `not_available`, even if the last result comes
+  during them. A result that comes on the day after them is blamed as usual.
 - A plan that still works stays when days off are set. A recruit whose plan they break, or who's waiting,
   is rebooked as after a report.
 - A flight that's missed today is reported by making today a day off. If that's learned later, the
@@ -45,8 +50,21 @@
 - Bookings start tomorrow, or if the clock was set back, after the recruit's last confirmed visit.
   Today's appointments are never taken or moved for someone else.
 - A result, and a passport that comes back with it, can be used on the day that it's ready.
-- Nobody departs before every result on their record is back, or applies again for one that's awaited.
-  So a report of a late result can put off a renewal that was already booked.
+- Nobody departs before every result on their record is back, unless its step was dropped. Nobody applies
+  again for one that's awaited, so a report of a late result can put off a renewal that was already booked.
+- A recruit who's given a new list is rebooked as after a report, and the list stands even if they have to
+  wait. One with the same steps is saved in its new order, and moves nothing.
+- A step is dropped when the old list called for it and the new one doesn't. A list calls for its steps,
+  what they need, and what the recruit's visits for them needed before a step was edited.
+- A document that no list called for isn't dropped, so its result is still awaited. But a visit that an edit
+  left over is dropped by the next new list if it needed other documents.
+- A dropped step's upcoming appointments are canceled. A visit that's only waiting for its result is taken
+  off the record, and `changes` has it as canceled unless it was confirmed. If the step comes back, it's
+  booked afresh, unless its document is recorded again.
+- A dropped step's other visits stay. They hold a departure up only while one has the passport or is a
+  course that's under way, even if a result is later reported as late or recorded as still to come.
+- A dropped step's document isn't renewed, and nor is one that only it needed. They count again once a new
+  list calls for the step, or an edit makes it needed and the recruit is booked on the new terms.
 - A new recruit gets all of their appointments or none. One who loses their plan keeps those that they
   can still attend, and nobody can take them. Of two that overlap they keep the one that starts first,
   or the short one if they start on the same day.
@@ -61,7 +79,8 @@
 - A result that comes sooner than any day named for it since its expiry was set expires that many days
   sooner, unless the report gives an expiry. So a refusal stays one until a report gives a new expiry.
 - A plan that works never comes forward by itself, since a flight may be booked. So it stays when places
-  open, a step gets quicker or days are freed. A report or a request to rebook can bring it forward.
+  open, a step gets quicker or days are freed. A report, a new list or a request to rebook can bring it
+  forward.
 - A broken plan may be remade to leave sooner, since the reply or a notice says so.
 - A rebooking keeps each appointment that it can without leaving later.
 - Appointments are taken only for the recruit that a request names, only if that gets them out sooner,
