@@ -28,7 +28,7 @@ fn chain_of(recruit: Recruit, today: Day, first_place: fn(Visit, Day, Day) -> Da
   departure = recruit.schedule.departure else return []
   start = max(days.first_bookable(today), recruit.available_from)
   visits =
-    without_slack(recruit.schedule.visits, recruit.days_off, departure, today, start, first_place)
+    without_slack(recruit.counted_visits(), recruit.days_off, departure, today, start, first_place)
 
   var chain = List<Link>()
   var visit = visits.first_where(last => last.ready_on == departure) else return []

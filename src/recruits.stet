@@ -5,7 +5,7 @@ import ./promises { places_used }
 import ./schedule { Schedule }
 import ./search { Plan }
 import ./steps { Catalog, StepId }
-import ./visits { Place, Visit }
+import ./visits { Place, Visit, as_counted }
 
 pub type RecruitId = Text
 
@@ -27,10 +27,14 @@ pub fn Recruit.departed_on(self, today: Day) -> Day? {
   if @schedule.departure is some(day) and day < today { day } else { none }
 }
 
-// The first day, from today on, when they're free and every result on their record is back.
+// The first day, from today on, when they're free and every result that they await is back.
 pub fn Recruit.first_day_to_leave(self, today: Day) -> Day {
-  last_result = @schedule.visits.map(visit => visit.ready_on).max() else today
+  last_result = @counted_visits().map(visit => visit.ready_on).max() else today
   days.first_free(@days_off, max(last_result, max(today, @available_from)))
+}
+
+pub fn Recruit.counted_visits(self) -> List<Visit> {
+  as_counted(@schedule.visits, @schedule.dropped)
 }
 
 pub fn Recruit.upcoming(self, today: Day) -> List<Visit> {
@@ -68,7 +72,7 @@ pub fn Recruit.planner(
   Planner.of(
     catalog,
     @schedule.requires,
-    @history(today),
+    as_counted(@history(today), @schedule.dropped),
     @available_from,
     @days_off,
     today,
@@ -104,7 +108,7 @@ pub fn Recruit.schedule_for(self, plan: Plan, today: Day) -> Schedule {
   }
 
   visits = (@history(today) + plan.visits).sorted_by(visit => visit.on)
-  Schedule.of(@schedule.requires, visits, plan.departure)
+  Schedule.of(@schedule.requires, visits, plan.departure, @schedule.dropped)
     else panic("the planner proposed a schedule that breaks a rule")
 }
 

@@ -6,10 +6,13 @@ import ./promises { places_used }
 import ./steps { StepId }
 import ./visits { Place, Visit }
 
+// `dropped` has the steps that only an earlier list called for. Their results aren't awaited, and
+// their documents needn't last.
 pub type Schedule {
   pub readonly requires: List<StepId>,
   pub readonly visits: List<Visit>,
   pub readonly departure: Day?,
+  pub readonly dropped: Set<StepId> = Set(),
 }
   // A booked appointment has all of its documents, valid on its day.
   // allow(slow-guard): a recruit has few visits.
@@ -30,9 +33,10 @@ pub type Schedule {
   }
 
   // On departure day every result is back, and both the required documents and those that they
-  // needed are valid.
+  // needed are valid. A step that none of those is may be dropped, and then its visit only has to
+  // be over, with the passport back.
   // allow(slow-guard): a recruit has few visits.
-  claim if @departure is some(day) { is_ready_on(@requires, @visits, day) }
+  claim if @departure is some(day) { is_ready_on(@requires, @dropped, @visits, day) }
 
 pub Schedule is store.Row
 
@@ -60,20 +64,33 @@ spec fn is_booked_during(course: Visit, other: Visit) -> Bool {
   not other.is_confirmed and is_attending(course, other.on)
 }
 
-spec fn is_ready_on(requires: [StepId], visits: [Visit], day: Int) -> Bool {
-  (every step in requires { has_valid(visits, step, day) }) and every visit in visits {
-    visit.ready_on <= day and every need in visit.needs { has_valid(visits, need, day) }
+spec fn is_ready_on(requires: [StepId], dropped: Set<StepId>, visits: [Visit], day: Int) -> Bool {
+  all_count(requires, dropped, visits, day) and every visit in visits {
+    if dropped.has(visit.step) {
+      visit.on <= day and not is_attending(visit, day) and not is_away(visit, day)
+    } else {
+      visit.ready_on <= day and all_count(visit.needs, dropped, visits, day)
+    }
   }
 }
 
+spec fn all_count(documents: [StepId], dropped: Set<StepId>, visits: [Visit], day: Int) -> Bool {
+  every step in documents { not dropped.has(step) and has_valid(visits, step, day) }
+}
+
 // The same four rules, of what may not be a Schedule yet.
-spec fn is_workable(requires: [StepId], visits: [Visit], departure: Day?) -> Bool {
+spec fn is_workable(
+  requires: [StepId],
+  dropped: Set<StepId>,
+  visits: [Visit],
+  departure: Day?,
+) -> Bool {
   (every at in 0..visits.size { is_attendable(visits, at) })
-    and (departure is not some(day) or is_ready_on(requires, visits, day))
+    and (departure is not some(day) or is_ready_on(requires, dropped, visits, day))
 }
 
 pub spec fn Schedule.works_with(self, visits: [Visit]) -> Bool {
-  is_workable(@requires, visits, @departure)
+  is_workable(@requires, @dropped, visits, @departure)
 }
 
 spec fn is_attendable(visits: [Visit], at: Int) -> Bool {
@@ -117,15 +134,23 @@ proof fn works_in_any_order(schedule: Schedule, visits: [Visit], reordered: [Vis
 }
 
 // Returns none unless these visits can all be attended, and lead to that departure.
-pub fn Schedule.of(requires: [StepId], visits: [Visit], departure: Day?) -> Schedule? {
-  claim (result is not none) == is_workable(requires, visits, departure)
+pub fn Schedule.of(
+  requires: [StepId],
+  visits: [Visit],
+  departure: Day?,
+  dropped: Set<StepId> = Set(),
+) -> Schedule? {
+  claim (result is not none) == is_workable(requires, dropped, visits, departure)
   claim if result is some(made) {
-    made.requires == requires and made.visits == visits and made.departure == departure
+    made.requires == requires
+      and made.visits == visits
+      and made.departure == departure
+      and made.dropped == dropped
   }
 
   if not every at in 0..visits.size { can_attend(visits, at) } { return none }
-  if departure is some(day) and not can_depart(requires, visits, day) { return none }
-  Schedule { requires, visits, departure }
+  if departure is some(day) and not can_depart(requires, dropped, visits, day) { return none }
+  Schedule { requires, visits, departure, dropped }
 }
 
 pub fn Schedule.without_departure(self) -> Schedule {
@@ -135,7 +160,7 @@ pub fn Schedule.without_departure(self) -> Schedule {
 }
 
 // Returns what's left of a schedule after its visits were edited. Appointments that can no longer
-// be attended are dropped, and so is the departure if it no longer works. Returns none if the facts
+// be attended are removed, and so is the departure if it no longer works. Returns none if the facts
 // themselves put the passport in two places. Visits before the day `from` are all kept.
 pub fn Schedule.salvage(self, take visits: List<Visit>, from: Day = days.first_day) -> Schedule? {
   claim if result is some(left) {
@@ -144,7 +169,7 @@ pub fn Schedule.salvage(self, take visits: List<Visit>, from: Day = days.first_d
 
   claim if @works_with(old visits) { result is some(left) and left.departure == @departure }
 
-  // The earliest goes first, since dropping it may free the passport for the rest. A course goes
+  // The earliest goes first, since removing it may free the passport for the rest. A course goes
   // before the others of its day, since it may need one of them, and none of them can need it.
   visits.sort_by(visit => (visit.on, visit.attend_days is none))
   proof works_in_any_order(self, old visits, visits)
@@ -156,13 +181,13 @@ pub fn Schedule.salvage(self, take visits: List<Visit>, from: Day = days.first_d
     if visits[at].on < from or visits[at].is_confirmed or can_attend(visits, at) {
       at += 1
     } else {
-      dropped = visits.remove(at)
-      at = visits.partition_point(visit => visit.on < dropped.on)  // Earlier days aren't affected.
+      lost = visits.remove(at)
+      at = visits.partition_point(visit => visit.on < lost.on)  // Earlier days aren't affected.
     }
   }
 
-  still_works = @departure is some(day) and can_depart(@requires, visits, day)
-  Schedule.of(@requires, visits, if still_works { @departure } else { none })
+  still_works = @departure is some(day) and can_depart(@requires, @dropped, visits, day)
+  Schedule.of(@requires, visits, if still_works { @departure } else { none }, @dropped)
 }
 
 // Returns the unconfirmed visit that has the passport today, if `left` has lost it only for lack of
@@ -205,11 +230,19 @@ fn can_attend(visits: [Visit], at: Size) -> Bool {
   true
 }
 
-fn can_depart(requires: [StepId], visits: [Visit], day: Day) -> Bool {
-  claim result == is_ready_on(requires, visits, day)
+fn can_depart(requires: [StepId], dropped: Set<StepId>, visits: [Visit], day: Day) -> Bool {
+  claim result == is_ready_on(requires, dropped, visits, day)
 
-  are_valid(visits, requires, day)
-    and visits.all(visit => visit.ready_on <= day and are_valid(visits, visit.needs, day))
+  can_rely_on(requires, dropped, visits, day) and visits.all(visit => {
+    if dropped.has(visit.step) { return visit.frees_on() <= day }
+    visit.ready_on <= day and can_rely_on(visit.needs, dropped, visits, day)
+  })
+}
+
+fn can_rely_on(documents: [StepId], dropped: Set<StepId>, visits: [Visit], day: Day) -> Bool {
+  claim result == all_count(documents, dropped, visits, day)
+
+  not documents.any(step => dropped.has(step)) and are_valid(visits, documents, day)
 }
 
 fn are_valid(visits: [Visit], documents: [StepId], day: Day) -> Bool {

@@ -53,6 +53,23 @@ test "nothing else is booked on a day of a course, but a document may turn up" {
   expect works([course(4), confirmed(photo(day))], none)
 }
 
+fn works_without(dropped: [StepId], requires: [StepId], visits: [Visit], departure: Day) -> Bool {
+  Schedule.of(requires, visits, departure, Set.of(dropped)) is not none
+}
+
+test "a dropped step only keeps a recruit while it has their passport or they're on its course" {
+  day = each(0..14)
+  expect works_without(["photo"], [], [photo(3)], day) == (day >= 3)
+  expect works_without(["course"], [], [course(3)], day) == (day >= 6)
+  expect works_without(["photo", "a"], [], [photo(0), visa("a", 3)], day) == (day >= 8)
+}
+
+test "nobody departs if a step that they still need is taken to be dropped" {
+  visits = [photo(0), visa("a", 1)]
+  expect works_without([], ["a"], visits, 6)
+  expect not works_without([each(StepId("a"), "photo")], ["a"], visits, 6)
+}
+
 fn two_visas() -> Schedule {
   Schedule.of(["a", "b"], [photo(0), visa("a", 1), visa("b", 6)], none) else panic("it works")
 }

@@ -86,6 +86,11 @@ pub fn Visit.holds_passport_on(self, day: Int) -> Bool {
   @passport is :kept and @on <= day < @ready_on
 }
 
+// The first day on which the recruit could leave, if they didn't need the result.
+pub fn Visit.frees_on(self) -> Day {
+  if @passport is :kept { @ready_on } else { @on + (@attend_days else 0) }
+}
+
 // A visa that was already in hand when it was recorded never takes the passport.
 pub fn Visit.needs_passport(self) -> Bool { @passport is :shown or @holds_passport_on(@on) }
 
@@ -126,4 +131,16 @@ pub fn Visit.reported(self, ready_on: Day, valid_until: Day?) -> Visit {
     is_confirmed: true,
     attend_days,
   }
+}
+
+// Returns the visits as they bear on a departure. One for a dropped step needs nothing to last, and
+// is done as soon as it frees the recruit.
+pub fn as_counted(take visits: List<Visit>, dropped: Set<StepId>) -> List<Visit> {
+  for edit visit in visits {
+    if dropped.has(visit.step) {
+      visit = Visit { ..visit, needs: [], ready_on: visit.frees_on() }
+    }
+  }
+
+  visits
 }
