@@ -5,6 +5,7 @@ part desk_claims
 import error
 import ./calendar { Calendar, free_days_have_room }
 import ./days { Day, DaysOff }
+import ./postings
 import ./promises { are_appointments, places_booked, places_used, visits_of }
 import ./recruits { Recruit, RecruitId }
 import ./schedule { Schedule, is_part_of }
@@ -42,6 +43,7 @@ pub type Desk {
     correct_and_rebook,
     correct_visits,
     release_overbooked,
+    set_requires,
     set_schedule,
   ] { @soundly_follows(old self) }
 
@@ -221,15 +223,41 @@ fn passport_may_be_away(stay: Visit) -> error.Error {
   )
 }
 
+fn Desk.check_not_departed(self, id: RecruitId) {
+  if @recruits[id].departed_on(@today) is not none {
+    fail error.conflict("the recruit has left", code: "already_departed")
+  }
+}
+
+// Replaces the steps that the recruit requires. A list of the same steps moves nothing.
+pub fn Desk.set_requires(edit self, id: RecruitId, requires: [StepId]) {
+  claim @spares_others(old self, except: id)
+  claim if succeeds { @recruits[id].schedule.requires == requires }
+
+  steps.check_known(@catalog, requires, "requires")
+  @check_not_departed(id)
+  was = @recruits[id]
+  if Set.of(requires) == Set.of(was.schedule.requires) {
+    @recruits[id].schedule = was.schedule.requiring(requires, was.schedule.dropped)
+    return
+  }
+
+  dropped = postings.dropped_by(@catalog, was.schedule, requires)
+  @recruits[id].schedule = was.schedule.requiring(requires, dropped.all)
+  visits = was.schedule.visits.filter(visit => {
+    not (dropped.newly.has(visit.step) and postings.can_be_given_up(visit, @today))
+  })
+
+  @correct_visits(id, visits, from: days.first_bookable(@today))
+  @rebook_keeping(id, was.upcoming(@today))
+}
+
 // Replaces the recruit's days off. A plan that still works stays, even if it could now be sooner.
 pub fn Desk.set_days_off(edit self, id: RecruitId, days_off: DaysOff) {
   claim @spares_others(old self, except: id)
   claim promises.keeps_past((old @recruits)[id], @recruits[id], @today)
 
-  if @recruits[id].departed_on(@today) is not none {
-    fail error.conflict("the recruit has left", code: "already_departed")
-  }
-
+  @check_not_departed(id)
   was = @recruits[id]
   @cancel_for(id, days_off)
   @recruits[id].days_off = days_off

@@ -104,6 +104,7 @@ test "a stranger can't read or write" with scenarios {
       expect stranger.get("/notices").status() == 401
       expect stranger.delete("/notices/any").status() == 401
       expect stranger.put("/recruits/any/days-off", `{"days_off":[]}`).status() == 401
+      expect stranger.put("/recruits/any/requires", list_body(["photo"])).status() == 401
       expect stranger.put("/steps/photo", `{"result_days":0}`).status() == 401
     }
   })
@@ -1125,6 +1126,237 @@ test "days off that race a hire never leave their recruit booked on one" with sc
   })
 }
 
+fn list_body(requires: List<Text>) -> Text { json.object().put("requires", requires).finish() }
+
+fn give_list(recruit: Str, requires: List<Text>) -> Reply {
+  desk().put("{recruit}/requires", list_body(requires))
+}
+
+fn hire_amina_for_chad() -> Text {
+  define("photo", `{"result_days":1}`)
+  define("chad", `{"needs":["photo"],"result_days":10,"passport":"kept"}`)
+  define("sudan", `{"needs":["photo"],"result_days":5,"passport":"kept"}`)
+  open("photo", [2, 9])
+  open("chad", [4])
+  open("sudan", [5, 15])
+  amina = hire("Amina", ["chad"])
+  expect plan_of(amina) == "photo 2, chad 4 => 14"
+  amina
+}
+
+test "a new list cancels a dropped step, and keeps an appointment that's still needed"
+    with scenarios {
+  with_server(() => {
+    amina = hire_amina_for_chad()
+    changed = give_list(amina, ["sudan"])
+    expect changed.status() == 200 and changed.json_at("requires") == `["sudan"]`
+    expect plan_of(amina) == "photo 2, sudan 5 => 10"
+    expect changed.json_at("changes.0.canceled") == `[{"step":"chad","on":"2027-03-04"}]`
+    expect changed.json_at("changes.0.booked") == `[{"step":"sudan","on":"2027-03-05"}]`
+    expect desk().get("/steps/chad/slots").int_at("slots.0.booked") == 0
+  })
+}
+
+test "a longer list keeps the appointments, and one of the same steps moves nothing"
+    with scenarios {
+  with_server(() => {
+    amina = hire_amina_for_chad()
+    _ = give_list(amina, ["chad", "sudan"])
+    expect plan_of(amina) == "photo 2, chad 4, sudan 15 => 20"
+    open("sudan", [14])
+    for requires in [["sudan", "chad"].list(), ["chad", "sudan", "chad"]] {
+      same = give_list(amina, requires.map(step => Text(step)))
+      expect same.status() == 200 and same.json_at("changes") == "[]"
+      expect same.json_at("requires") == json.encode(requires)
+      expect plan_of(amina) == "photo 2, chad 4, sudan 15 => 20"
+    }
+  })
+}
+
+test "a dropped step's place goes to someone who's waiting" with scenarios {
+  with_server(() => {
+    define("medical", `{"result_days":2}`)
+    define("photo", `{"result_days":0}`)
+    open("medical", [2])
+    open("photo", [3])
+    (amina, ben) = (hire("Amina", ["medical", "photo"]), hire("Ben", ["medical"]))
+    expect plan_of(amina) == "medical 2, photo 3 => 4" and plan_of(ben) == " => no_place medical"
+    changed = give_list(amina, ["photo"])
+    expect plan_of(amina) == "photo 3 => 3" and plan_of(ben) == "medical 2 => 4"
+    expect [0, 1].map(i => changed.text_at("changes.{i}.name")) == ["Amina", "Ben"]
+  })
+}
+
+test "a visit that only waits for a dropped step's result is taken off the record" with scenarios {
+  is_confirmed = each(false, true)
+  with_server(() => {
+    define("police", `{"result_days":20}`)
+    define("medical", `{"result_days":2}`)
+    open("police", [2])
+    open("medical", [5])
+    ann = hire("Ann", ["police", "medical"])
+    expect plan_of(ann) == "police 2, medical 5 => 22"
+    move_clock(day * 3)
+    if is_confirmed {
+      expect report(ann, "police", 2, ready_on: 26).status() == 200
+    }
+
+    changed = give_list(ann, ["medical"])
+    expect plan_of(ann) == "medical 5 => 7"
+    expect changed.int_at("changes.0.canceled.size") == if is_confirmed { 0 } else { 1 }
+  })
+}
+
+// On the 4th Ann has her permit, and a certificate that lasts through the 6th. Her list then
+// becomes a medical.
+fn hire_ann_and_drop_permit() -> Text {
+  define("cert", `{"result_days":0,"valid_days":5}`)
+  define("permit", `{"needs":["cert"],"result_days":1}`)
+  define("medical", `{"result_days":2}`)
+  open("cert", [2, 10])
+  open("permit", [3])
+  open("medical", [11])
+  ann = hire("Ann", ["permit"])
+  expect plan_of(ann) == "cert 2, permit 3 => 4"
+  move_clock(day * 3)
+  expect give_list(ann, ["medical"]).json_at("changes.0.booked")
+    == `[{"step":"medical","on":"2027-03-11"}]`
+  expect plan_of(ann) == "cert 2, permit 3, medical 11 => 13"
+  ann
+}
+
+test "a dropped step's document may expire, and counts again if the step comes back"
+    with scenarios {
+  with_server(() => {
+    ann = hire_ann_and_drop_permit()
+    back = give_list(ann, ["permit"])
+    expect back.json_at("changes.0.canceled") == `[{"step":"medical","on":"2027-03-11"}]`
+    expect back.json_at("changes.0.booked") == "[]"
+    expect plan_of(ann) == "cert 2, permit 3 => 4"
+  })
+}
+
+test "a new list stands if it leaves the recruit waiting" with scenarios {
+  with_server(() => {
+    define("medical", `{"result_days":2}`)
+    define("photo", `{"result_days":0}`)
+    open("medical", [2])
+    ann = hire("Ann", ["medical"])
+    expect plan_of(ann) == "medical 2 => 4"
+    for requires in [list_body(["photo", "medical"]), list_body(["medical", "photo"])] {
+      expect desk().put("{ann}/requires", requires).status() == 200
+      expect plan_of(ann) == "medical 2 => no_place photo"
+    }
+
+    kill()
+    start([])
+    expect desk().get(ann).json_at("requires") == `["medical","photo"]`
+    opened = set_places("photo", [3], 1)
+    expect opened.json_at("changes.0.booked") == `[{"step":"photo","on":"2027-03-03"}]`
+    expect opened.text_at("changes.0.departure") == march(4)
+  })
+}
+
+test "a new list is checked as on hiring, and comes too late after the departure" with scenarios {
+  with_server(() => {
+    ann = hire_ann_for_medical()
+    var record = desk().get(ann).body
+    expect give_list(ann, []).status() == 400
+    expect give_list(ann, List.filled(41, "photo")).status() == 400
+    expect is_refused(give_list(ann, ["photo", "x-ray"]), 400, "unknown_step")
+    expect give_list("/recruits/nobody", ["photo"]).status() == 404
+    expect anonymous().put("{ann}/requires", list_body(["photo"])).status() == 401
+    expect desk().get(ann).body == record
+
+    move_clock(day * 4)
+    record = desk().get(ann).body
+    for step in ["medical", "photo"] {
+      expect is_refused(give_list(ann, [step]), 409, "already_departed")
+    }
+
+    expect desk().get(ann).body == record
+  })
+}
+
+test "a passport that's at a dropped step's embassy is still away" with scenarios {
+  today = each(4, 6)
+  with_server(() => {
+    amina = hire_amina_for_chad()
+    open("sudan", [8])
+    move_clock(day * (today - 1))
+    _ = give_list(amina, ["sudan"])
+    expect plan_of(amina) == "photo 2, chad 4, sudan 15 => 20"
+    _ = give_list(amina, ["photo"])
+    expect plan_of(amina) == "photo 2, chad 4 => 14" and hold_up(amina) == "chad result"
+    _ = report(amina, "chad", 4, ready_on: 7)
+    expect plan_of(amina) == "photo 2, chad 4 => 7"
+  })
+}
+
+test "a dropped course that's under way keeps its days, but its result isn't awaited"
+    with scenarios {
+  with_server(() => {
+    ann = hire_ann_for_course(`{"result_days":20,"attend_days":4}`)
+    move_clock(day)
+    _ = give_list(ann, ["photo", "medical"])
+    expect plan_of(ann) == "course 2-5, photo 6, medical 6 => 8"
+    _ = desk().post("{ann}/documents", document("photo", march(1)))
+    expect give_list(ann, ["photo"]).json_at("critical_path")
+      == `[{"step":"course","waiting_days":0,"result_days":4}]`
+    expect give_days_off(ann, [(6, 6)]).text_at("held_up_by.reason") == "not_available"
+    expect plan_of(ann) == "photo 1, course 2-5 => 7"
+    _ = give_list(ann, ["course"])
+    expect plan_of(ann) == "photo 1, course 2-5 => 22"
+  })
+}
+
+test "a step stays dropped through a restart, another list and a late result" with scenarios {
+  with_server(() => {
+    ann = hire_ann_and_drop_permit()
+    kill()
+    start([])
+    define("photo", `{"result_days":0}`)
+    open("photo", [12])
+    _ = give_list(ann, ["medical", "photo"])
+    expect report(ann, "permit", 3, ready_on: 25).json_at("changes") == "[]"
+    expect plan_of(ann) == "cert 2, permit 3, medical 11, photo 12 => 13"
+    _ = give_list(ann, ["medical", "permit"])
+    expect plan_of(ann) == "cert 2, permit 3, medical 11 => would_expire cert"
+  })
+}
+
+test "a result that no list called for isn't dropped" with scenarios {
+  with_server(() => {
+    set_up_visas()
+    define("check", `{"result_days":20}`)
+    ann = path_of(hire_with(["photo"], [document("check", march(20))]))
+    expect give_list(ann, ["transit"]).text_at("departure") == march(20)
+  })
+}
+
+test "a new list can take another's appointment" with scenarios {
+  with_server(() => {
+    ann = hire_ann_with_slack(11)
+    bo = hire("Bo", ["check"])
+    expect give_list(bo, ["training"]).int_at("changes.size") == 2
+    expect plan_of(bo) == "training 2 => 3" and plan_of(ann) == "check 2, training 11 => 12"
+  })
+}
+
+test "when two swap their lists at once, each gets the other's place" with scenarios {
+  with_server(() => {
+    steps: List<Text> = ["photo", "medical"]
+    for step in steps {
+      define(step, `{"result_days":0}`)
+      open(step, [2])
+    }
+
+    paths = steps.map(step => hire("Ann", [step]))
+    _ = simulate(only: [], () => tasks.map_index(2, i => give_list(paths[i], [steps[1 - i]])))
+    expect paths.map(path => plan_of(path)) == ["medical 2 => 2", "photo 2 => 2"]
+  })
+}
+
 test "when three are hired at once for two places, one waits" with scenarios {
   with_server(() => {
     define("training", `{"result_days":0}`)
@@ -1190,6 +1422,7 @@ test "every kind of write survives a power failure, and its retry gets the first
     open("entry", [6])
     expect_done_once("rebook", client => client.post("{ann}/rebook", ""))
     expect_done_once("away", client => client.put("{ann}/days-off", days_off_body([(6, 6)])))
+    expect_done_once("repost", client => client.put("{ann}/requires", list_body(["entry"])))
     slower = `{"needs":["photo"],"result_days":6,"passport":"kept"}`
     expect_done_once("edit", client => client.put("/steps/entry", slower))
 
@@ -1390,6 +1623,7 @@ fn set_up_coordinator(name: Str) -> Customer {
   _ = client.post("{recruit}/documents", document("photo", march(2)))
   _ = client.put("{recruit}/visits/photo/{march(2)}", `{"ready_on":"2027-03-05"}`)
   _ = client.put("{recruit}/days-off", days_off_body([(4, 6), (12, 12)]))
+  _ = client.put("{recruit}/requires", list_body(["photo"]))
   _ = client.delete("/notices/{client.get("/notices").text_at("notices.0.notice")}")
   Customer { people: [client] }
 }

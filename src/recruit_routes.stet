@@ -22,6 +22,7 @@ pub fn add_routes(edit router: http.Router<Text>) {
   router.write("DELETE /recruits/:id", withdraw)
   router.write("POST /recruits/:id/documents", add_document)
   router.write("POST /recruits/:id/rebook", rebook)
+  router.write("PUT /recruits/:id/requires", set_requires)
   router.write("PUT /recruits/:id/days-off", set_days_off)
   router.write("PUT /recruits/:id/visits/:step/:on", report_result)
   router.write("DELETE /recruits/:id/visits/:step/:on", report_missed)
@@ -126,6 +127,16 @@ fn rebook(caller: SignedIn<Text>, request: Request, id: Str) -> Response {
   database.write(request, caller, (state, tx) => {
     var desk = state.desk_for(id, days.day_of(tx.now))
     desk.rebook(id)
+    http.json_of(200, save(edit state, edit desk, id))
+  })
+}
+
+data NewList is Json { requires: Requires }
+
+fn set_requires(caller: SignedIn<Text>, request: Request, id: Str, new: NewList) -> Response {
+  database.write(request, caller, (state, tx) => {
+    var desk = state.desk_for_new_list(id, days.day_of(tx.now))
+    desk.set_requires(id, new.requires)
     http.json_of(200, save(edit state, edit desk, id))
   })
 }

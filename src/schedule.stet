@@ -159,6 +159,15 @@ pub fn Schedule.without_departure(self) -> Schedule {
   Schedule { ..self, departure: none }
 }
 
+// The same visits under another list. The departure stays if it still works.
+pub fn Schedule.requiring(self, requires: [StepId], dropped: Set<StepId>) -> Schedule {
+  claim result.requires == requires and result.visits == @visits
+  claim result.departure is none or result.departure == @departure
+
+  still_works = @departure is some(day) and can_depart(requires, dropped, @visits, day)
+  Schedule { ..self, requires, dropped, departure: if still_works { @departure } else { none } }
+}
+
 // Returns what's left of a schedule after its visits were edited. Appointments that can no longer
 // be attended are removed, and so is the departure if it no longer works. Returns none if the facts
 // themselves put the passport in two places. Visits before the day `from` are all kept.

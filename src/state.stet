@@ -31,7 +31,7 @@ pub type State {
 }
 
 // `count` goes up each time, so that a later change isn't taken to be about the same recruit.
-data Subject { id: RecruitId = "", count: Int = 0 }
+data Subject { id: RecruitId = "", count: Int = 0, has_new_list: Bool = false }
 
 pub State is store.Tables
 
@@ -106,9 +106,16 @@ pub fn State.desk_for(edit self, id: RecruitId, today: Day) -> Desk {
   @desk_for_new(id, today)
 }
 
-// The same, for a recruit who may not have been hired yet.
+// The same, for the one kind of change that may replace what they require.
+pub fn State.desk_for_new_list(edit self, id: RecruitId, today: Day) -> Desk {
+  desk = @desk_for(id, today)
+  @subject.has_new_list = true
+  desk
+}
+
+// Like `desk_for`, for a recruit who may not have been hired yet.
 pub fn State.desk_for_new(edit self, id: RecruitId, today: Day) -> Desk {
-  @subject = Subject { id, count: @subject.count + 1 }
+  @subject = Subject { id, count: @subject.count + 1, has_new_list: false }
   @load(today, id)
 }
 

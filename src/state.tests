@@ -269,10 +269,25 @@ test "nobody else's days off are changed" {
     == if subject == "bo" { "" } else { "nobody else's days off are changed" }
 }
 
-test "rebooking never changes what a recruit requires" {
-  excused = Recruit { ..trainee(1, 3), schedule: Schedule.of([], [], 1) else panic("it works") }
-  expect broken_by("ann", state => state.recruits.put("ann", excused))
-    == "rebooking never changes what a recruit requires"
+test "only a new list changes what its recruit requires" {
+  rule = "only a new list changes what its recruit requires"
+  excused = Recruit { ..trainee(1, 3), schedule: Schedule.of([], [], 3) else panic("it works") }
+  expect broken_by("ann", state => state.recruits.put("ann", excused)) == rule
+
+  named = each("ann", "bo")
+  expect broken_by(none, state => {
+    _ = state.desk_for_new_list(named, 0)
+    state.recruits.put("ann", excused)
+  }) == if named == "ann" { "" } else { rule }
+
+  // Nor does the change after one.
+  var before = busy_desk()
+  _ = before.desk_for_new_list("ann", 0)
+  expect broken_at(
+    before,
+    each<RecruitId?>("ann", none),
+    state => state.recruits.put("ann", excused),
+  ) == rule
 }
 
 // What the job does when it moves Ed from day 6 to day 5, and so gives him a departure.

@@ -49,7 +49,7 @@ pub State is saved_state.Stored {
 
     keeps_requirements = keeps_all or is_kept(:requirements, before, after, today)
     kept_requirements =
-      tx.keeps_rule("rebooking never changes what a recruit requires", keeps_requirements)
+      tx.keeps_rule("only a new list changes what its recruit requires", keeps_requirements)
     proved require kept_requirements
 
     only_subject_joins = keeps_all or is_kept(:joining, before, after, today)
@@ -155,7 +155,8 @@ inline fn RecruitRule.allows(
   match (self, old_row, new_row) {
     // Only new visits are tested, so that a clock that's set back can't lock a record.
     (:true_visits, _, some(now)) => after.adds_true_visits(old_row, now, today)
-    (:requirements, _, _) => promises.keeps_requirements(old_row, new_row)
+    (:requirements, _, _) =>
+      (is_subject and after.subject.has_new_list) or promises.keeps_requirements(old_row, new_row)
     (:joining, _, _) => is_subject or (old_row is none) == (new_row is none)
     (:past, some(was), some(now)) => is_subject or promises.keeps_past(was, now, today)
     (:passport, some(was), some(now)) => promises.keeps_passport_away(was, now, today)
