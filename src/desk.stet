@@ -191,11 +191,17 @@ fn without_early_renewals(take visits: List<Visit>, today: Day) -> List<Visit> {
 }
 
 // Replaces a recruit's visits, and cancels whatever no longer works.
-fn Desk.correct_visits(edit self, id: RecruitId, take visits: List<Visit>, from: Day) {
+fn Desk.correct_visits(
+  edit self,
+  id: RecruitId,
+  take visits: List<Visit>,
+  from: Day,
+  needed_again: Set<StepId> = Set(),
+) {
   claim @differs_only_in(old self, id)
   claim if (old self).could_attend(id, old visits) { @keeps_clear(old self, id) }
   claim promises.keeps_requirements((old @recruits).get(id), @recruits.get(id))
-  claim if (old @recruits)[id].schedule.works_with(old visits) {
+  claim if (old @recruits)[id].schedule.works_with(old visits) and needed_again.is_empty() {
     @keeps_passed_departure(old self, id)
   }
 
@@ -205,7 +211,7 @@ fn Desk.correct_visits(edit self, id: RecruitId, take visits: List<Visit>, from:
     is_part_of(visits_of(@recruits, id), old visits, from) and @keeps_passport_away(old self, id)
   }
 
-  schedule = @recruits[id].schedule.salvage(visits, from)
+  schedule = @recruits[id].schedule.salvage(visits, from, needed_again)
     else fail error.conflict("the passport would be in two places", code: "passport_elsewhere")
   if @recruits[id].schedule.stay_lost_in(schedule, @today) is some(stay) {
     fail passport_may_be_away(stay)
@@ -366,7 +372,7 @@ fn Desk.book(edit self, id: RecruitId, plan: Plan) {
     places_used(visits_of(@recruits, id), place, @today) == places_used(plan.visits, place, @today)
   }
 
-  @set_schedule(id, @recruits[id].schedule_for(plan, @today))
+  @set_schedule(id, @recruits[id].schedule_for(plan, @catalog, @today))
 }
 
 // Books the recruit's earliest plan, unless what they have is as good. If there's no plan, they
@@ -539,7 +545,8 @@ fn Desk.adapt(edit self, id: RecruitId, take visits: List<Visit>) {
   claim if succeeds { @has_adapted(old self, id, old visits) } else { identical(self, old self) }
 
   before = @recruits[id]
-  @correct_visits(id, visits, from: days.first_bookable(@today))
+  needed_again = postings.needed_again(@catalog, before.schedule, visits)
+  @correct_visits(id, visits, days.first_bookable(@today), needed_again)
   has_lost_date = before.schedule.departure != @recruits[id].schedule.departure
   if has_lost_date and @effort.spent < queue_budget {
     @rebook_in_free_places(id, before.upcoming(@today))

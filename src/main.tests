@@ -1325,6 +1325,27 @@ test "a step stays dropped through a restart, another list and a late result" wi
   })
 }
 
+test "a dropped step counts again if an edit makes it needed" with scenarios {
+  with_server(() => {
+    ann = hire_ann_and_drop_permit()
+    define("medical", `{"needs":["permit"],"result_days":2}`)
+    expect plan_of(ann) == "cert 2, permit 3, cert 10, medical 11 => 13"
+  })
+}
+
+test "a plan that still works doesn't come forward when an edit brings a step back" with scenarios {
+  with_server(() => {
+    amina = hire_amina_for_chad()
+    define("medical", `{"result_days":0}`)
+    open("medical", [9])
+    move_clock(day * 2)
+    _ = give_list(amina, ["medical"])
+    open("medical", [5])
+    define("medical", `{"needs":["photo"],"result_days":0}`)
+    expect plan_of(amina) == "photo 2, medical 9 => 9"
+  })
+}
+
 test "a result that no list called for isn't dropped" with scenarios {
   with_server(() => {
     set_up_visas()

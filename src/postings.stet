@@ -33,6 +33,12 @@ fn in_force(catalog: Catalog, schedule: Schedule, visits: [Visit]) -> Set<StepId
   called_for(catalog, wanted, visits)
 }
 
+// Returns the dropped steps that an edit has made needed again, if the recruit had these visits.
+pub fn needed_again(catalog: Catalog, schedule: Schedule, visits: [Visit]) -> Set<StepId> {
+  if schedule.dropped.is_empty() { return Set() }
+  in_force(catalog, schedule, visits).intersection(schedule.dropped)
+}
+
 // `newly` is the steps that a new list drops, and `all` adds those that stay dropped from before.
 pub data Dropped { newly: Set<StepId>, all: Set<StepId> }
 

@@ -1,6 +1,7 @@
 // A relief worker who is being readied to fly.
 import ./days { Day, DaysOff }
 import ./planner { Obstacle, Planner }
+import ./postings
 import ./promises { places_used }
 import ./schedule { Schedule }
 import ./search { Plan }
@@ -62,6 +63,11 @@ pub fn Recruit.steps_named(self) -> Set<StepId> {
   named
 }
 
+// The steps that stay dropped in any new plan, which is made on the steps' present terms.
+fn Recruit.still_dropped(self, catalog: Catalog, history: [Visit]) -> Set<StepId> {
+  @schedule.dropped.difference(postings.needed_again(catalog, @schedule, history))
+}
+
 // Returns none if they need too many steps.
 pub fn Recruit.planner(
   self,
@@ -69,10 +75,12 @@ pub fn Recruit.planner(
   today: Day,
   open_days: fn(StepId) -> List<Day>,
 ) -> Planner? {
+  history = @history(today)
+  dropped = @still_dropped(catalog, history)
   Planner.of(
     catalog,
     @schedule.requires,
-    as_counted(@history(today), @schedule.dropped),
+    as_counted(history, dropped),
     @available_from,
     @days_off,
     today,
@@ -96,7 +104,7 @@ pub fn Recruit.gains_by(self, plan: Plan) -> Bool {
     or (plan.departure == departure and plan.visits.all(visit => @schedule.visits.has(visit)))
 }
 
-pub fn Recruit.schedule_for(self, plan: Plan, today: Day) -> Schedule {
+pub fn Recruit.schedule_for(self, plan: Plan, catalog: Catalog, today: Day) -> Schedule {
   claim result.departure == plan.departure and result.requires == @schedule.requires
   claim every visit: Visit {
     result.visits.has(visit)
@@ -107,8 +115,10 @@ pub fn Recruit.schedule_for(self, plan: Plan, today: Day) -> Schedule {
     places_used(result.visits, place, today) == places_used(plan.visits, place, today)
   }
 
-  visits = (@history(today) + plan.visits).sorted_by(visit => visit.on)
-  Schedule.of(@schedule.requires, visits, plan.departure, @schedule.dropped)
+  history = @history(today)
+  dropped = @still_dropped(catalog, history)
+  visits = (history + plan.visits).sorted_by(visit => visit.on)
+  Schedule.of(@schedule.requires, visits, plan.departure, dropped)
     else panic("the planner proposed a schedule that breaks a rule")
 }
 

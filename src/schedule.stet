@@ -170,13 +170,21 @@ pub fn Schedule.requiring(self, requires: [StepId], dropped: Set<StepId>) -> Sch
 
 // Returns what's left of a schedule after its visits were edited. Appointments that can no longer
 // be attended are removed, and so is the departure if it no longer works. Returns none if the facts
-// themselves put the passport in two places. Visits before the day `from` are all kept.
-pub fn Schedule.salvage(self, take visits: List<Visit>, from: Day = days.first_day) -> Schedule? {
+// themselves put the passport in two places. Visits before the day `from` are all kept. The steps
+// that are `needed_again` stop being dropped.
+pub fn Schedule.salvage(
+  self,
+  take visits: List<Visit>,
+  from: Day = days.first_day,
+  needed_again: Set<StepId> = Set(),
+) -> Schedule? {
   claim if result is some(left) {
     left.requires == @requires and is_part_of(left.visits, old visits, from)
   }
 
-  claim if @works_with(old visits) { result is some(left) and left.departure == @departure }
+  claim if @works_with(old visits) and needed_again.is_empty() {
+    result is some(left) and left.departure == @departure
+  }
 
   // The earliest goes first, since removing it may free the passport for the rest. A course goes
   // before the others of its day, since it may need one of them, and none of them can need it.
@@ -195,8 +203,9 @@ pub fn Schedule.salvage(self, take visits: List<Visit>, from: Day = days.first_d
     }
   }
 
-  still_works = @departure is some(day) and can_depart(@requires, @dropped, visits, day)
-  Schedule.of(@requires, visits, if still_works { @departure } else { none }, @dropped)
+  dropped = @dropped.difference(needed_again)
+  still_works = @departure is some(day) and can_depart(@requires, dropped, visits, day)
+  Schedule.of(@requires, visits, if still_works { @departure } else { none }, dropped)
 }
 
 // Returns the unconfirmed visit that has the passport today, if `left` has lost it only for lack of
