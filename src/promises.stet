@@ -22,6 +22,27 @@ pub fn keeps_requirements(was: Recruit?, now: Recruit?) -> Bool {
   was is none or now is none or was?.schedule.requires == now?.schedule.requires
 }
 
+// No appointment to come is for a step that the old list called for, and the new one doesn't.
+pub fn leaves_nothing_dropped(was: Recruit, now: Recruit, catalog: Catalog, today: Day) -> Bool {
+  dropped = steps_called_for(was, catalog).difference(steps_called_for(now, catalog))
+  now.schedule.visits.all(visit => {
+    visit.on <= today or visit.is_confirmed or not dropped.has(visit.step)
+  })
+}
+
+fn steps_called_for(recruit: Recruit, catalog: Catalog) -> Set<StepId> {
+  var found = Set<StepId>(), left = recruit.schedule.requires
+  while left.pop() is some(step) {
+    if not found.add(step) { continue }
+    if catalog.get(step) is some(terms) { left += terms.needs }
+    left += recruit.schedule.visits
+      .filter(visit => visit.step == step)
+      .flat_map(visit => visit.needs)
+  }
+
+  found
+}
+
 // The visits of today and before are the same.
 pub fn keeps_past(was: Recruit, now: Recruit, today: Day) -> Bool {
   (was.schedule.visits.all(visit => visit.on > today or now.schedule.visits.has(visit)))

@@ -290,6 +290,25 @@ test "only a new list changes what its recruit requires" {
   ) == rule
 }
 
+test "a new list leaves no upcoming appointment for a dropped step" {
+  rule = "a new list leaves no upcoming appointment for a dropped step"
+  (was, now) = (each(StepId("training"), "visa"), each(StepId("training"), "visa", "photo"))
+  on = each(0, 3)
+  var before = busy_desk()
+  before.steps.put("photo", training)
+  before.steps.put("visa", Step { needs: ["training"], result_days: 0 })
+  before.recruits.put("cy", with_list(trainee(on, none), was))
+  expect broken_at(before, none, state => {
+    _ = state.desk_for_new_list("cy", 0)
+    state.slots.put(("training", 0), 2)
+    state.recruits.put("cy", with_list(trainee(on, none), now))
+  }) == if now == "photo" and on == 3 { rule } else { "" }
+}
+
+fn with_list(recruit: Recruit, step: StepId) -> Recruit {
+  Recruit { ..recruit, schedule: recruit.schedule.requiring([step], Set()) }
+}
+
 // What the job does when it moves Ed from day 6 to day 5, and so gives him a departure.
 const eds_change = Change {
   id: "ed",

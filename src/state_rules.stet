@@ -52,6 +52,9 @@ pub State is saved_state.Stored {
       tx.keeps_rule("only a new list changes what its recruit requires", keeps_requirements)
     proved require kept_requirements
 
+    cancels_dropped = keeps_all or is_kept(:dropped_steps, before, after, today)
+    tx.guard_rule("a new list leaves no upcoming appointment for a dropped step", cancels_dropped)
+
     only_subject_joins = keeps_all or is_kept(:joining, before, after, today)
     kept_joins =
       tx.keeps_rule("only the recruit that a request names is hired or removed", only_subject_joins)
@@ -125,6 +128,7 @@ pub State is saved_state.Stored {
 type RecruitRule =
   | true_visits
   | requirements
+  | dropped_steps
   | joining
   | past
   | passport
@@ -157,6 +161,8 @@ inline fn RecruitRule.allows(
     (:true_visits, _, some(now)) => after.adds_true_visits(old_row, now, today)
     (:requirements, _, _) =>
       (is_subject and after.subject.has_new_list) or promises.keeps_requirements(old_row, new_row)
+    (:dropped_steps, some(was), some(now)) => was.schedule.requires == now.schedule.requires
+      or promises.leaves_nothing_dropped(was, now, after.catalog(), today)
     (:joining, _, _) => is_subject or (old_row is none) == (new_row is none)
     (:past, some(was), some(now)) => is_subject or promises.keeps_past(was, now, today)
     (:passport, some(was), some(now)) => promises.keeps_passport_away(was, now, today)
