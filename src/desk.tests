@@ -1,7 +1,7 @@
 import random
 import server/saved_state
 import ./critical_path
-import ./model { Kind }
+import ./model { Kind, World }
 import ./recruit_routes
 import ./state { State }
 import ./views
@@ -109,6 +109,56 @@ test "no report or edit gives a document more days than it had, unless it's a ne
   }
 }
 
+fn World.desk(self) -> Desk {
+  var calendar = Calendar(0)
+  for step, open in @open {
+    for day in open { calendar.open(step, day, 1) }
+  }
+
+  schedule = Schedule.of(@requires, @history, none) else panic("what's past breaks no rule")
+  ann = Recruit { name: "Ann", available_from: @available_from, schedule, days_off: @days_off }
+  Desk(0, @catalog, calendar, Map.of_pairs([(RecruitId("ann"), ann)]))
+}
+
+test "each new list gets the earliest departure, and moves no appointment that could stay" {
+  set_time_limit(2m)
+  kind = each(Kind.all)
+  var rng = random.new(4), taken_off = 0, not_awaited = 0
+  for _ in 0..1_000 {
+    var world = model.random_world(edit rng, kind), desk = world.desk()
+    desk.rebook("ann")
+    for _ in 0..3 {
+      was = desk.recruits["ann"]
+      world = world.with_list(world.catalog.keys().filter(_ => rng.below(2) == 0))
+      desk.set_requires("ann", world.requires)
+      now = desk.recruits["ann"]
+      (history, booked) = (now.history(0), now.upcoming(0))
+      expect history.size == world.history.size and history.all(visit => world.history.has(visit))
+      expect not booked.any(visit => world.dropped.has(visit.step))
+      expect now.schedule.departure == world.earliest()
+      taken_off += was.history(0).size - history.size
+      departure = now.schedule.departure else {
+        expect booked == was.upcoming(0).filter(visit => not world.dropped.has(visit.step))
+        continue
+      }
+
+      expect world.allows(booked, departure)
+      if history.any(visit => visit.ready_on > departure) { not_awaited += 1 }
+      kept = was.upcoming(0).filter(visit => booked.has(visit))
+      for moved in was.upcoming(0) {
+        if not booked.any(visit => visit.step == moved.step and visit != moved) { continue }
+        expect not world.choices().any(other => {
+          (kept + [moved]).all(visit => other.has(visit))
+            and other.all(visit => booked.any(each => each.step == visit.step))
+            and world.allows(other, departure)
+        })
+      }
+    }
+  }
+
+  expect taken_off > 100 and (kind is :plain or not_awaited > 0)
+}
+
 // The rest of this file plays out random months at a busy desk, and checks the rules after each
 // request with code of its own.
 const step_ids: List<StepId> = ["a", "b", "c", "d", "e"]
@@ -167,6 +217,20 @@ fn Desk.give_days_off(edit self, id: RecruitId, days_off: DaysOff) {
   expect (now.schedule == was.schedule) == not taken.any(day => model.is_off(days_off, day))
 }
 
+// A new list keeps every past visit but those that only wait for a dropped step's result.
+fn Desk.give_list(edit self, id: RecruitId, edit rng: random.Rng) {
+  was = @recruits[id]
+  requires = step_ids.filter(_ => rng.below(3) == 0)
+  @set_requires(id, requires)
+  now = @recruits[id]
+  expect now.schedule.requires == requires
+  for visit in was.history(@today) {
+    if now.schedule.visits.has(visit) { continue }
+    expect now.schedule.dropped.has(visit.step) and visit.ready_on > @today
+    expect visit.passport is not :kept and not visit.fills(@today)
+  }
+}
+
 fn Desk.act_on(edit self, id: RecruitId, edit rng: random.Rng, kind: Kind) {
   (step, day) = (step_ids[rng.below(step_ids.size)], @today + rng.below(12) - 4)
   has_days_off = kind is :with_courses_and_days_off
@@ -191,6 +255,31 @@ fn Desk.act_on(edit self, id: RecruitId, edit rng: random.Rng, kind: Kind) {
   }
 }
 
+// Makes a request about this recruit. Returns the desk that's to be saved.
+fn make_request(
+  edit state: State,
+  id: RecruitId,
+  edit rng: random.Rng,
+  today: Day,
+  kind: Kind,
+  has_new_lists: Bool,
+) -> Desk {
+  if has_new_lists and state.recruits.has(id) and rng.below(3) == 0 {
+    var reposted = state.desk_for_new_list(id, today)
+    reposted.give_list(id, edit rng) catch e {
+      expect e.code == "already_departed"
+      fail e
+    }
+
+    return reposted
+  }
+
+  var desk = state.desk_for_new(id, today)
+  desk.act_on(id, edit rng, kind)
+  if not desk.recruits.has(id) { state.remove_recruit(id) }
+  desk
+}
+
 // Follows one recruit through the days, as they'd live them.
 fn expect_workable(recruit: Recruit, today: Day) {
   visits = recruit.schedule.visits
@@ -199,7 +288,12 @@ fn expect_workable(recruit: Recruit, today: Day) {
     is_kept = visit.passport is :kept and visit.ready_on > visit.on
     if is_kept or visit.passport is :shown { expect visit.on >= passport_back }
     if is_kept { passport_back = visit.ready_on }
-    documents += visit.needs
+    if recruit.schedule.dropped.has(visit.step) {
+      expect visit.on <= today
+    } else {
+      documents += visit.needs
+    }
+
     if visit.on > today {
       expect not model.days_taken(visit).any(day => model.is_off(recruit.days_off, day))
     }
@@ -267,7 +361,7 @@ fn run_job(edit state: State, today: Day, turn: Int) {
 
 // Returns how many times a recruit was moved to make room for another, and how many notices are
 // left.
-fn play_a_month(seed: u64, kind: Kind) -> (Int, Int) {
+fn play_a_month(seed: u64, kind: Kind, has_new_lists: Bool) -> (Int, Int) {
   var rng = random.new(seed), state = random_offer(edit rng, kind), today: Day = 0, moved = 0
   for turn in 0..120 {
     if rng.below(4) == 0 { today += 1 }
@@ -280,12 +374,8 @@ fn play_a_month(seed: u64, kind: Kind) -> (Int, Int) {
     var desk = if is_offer {
       change_offer(edit state, edit rng, today, kind)
     } else {
-      state.desk_for_new(id, today)
-    }
-
-    if not is_offer {
-      desk.act_on(id, edit rng, kind) catch _ { continue }  // A refused request saves nothing.
-      if not desk.recruits.has(id) { state.remove_recruit(id) }
+      // A refused request saves nothing.
+      make_request(edit state, id, edit rng, today, kind, has_new_lists) catch _ { continue }
     }
 
     desk.work_through_queue()
@@ -307,10 +397,17 @@ fn play_a_month(seed: u64, kind: Kind) -> (Int, Int) {
   (moved, state.notices.size())
 }
 
+// The kind of desk, and whether recruits are given new lists.
+const busy_desks: List<(Kind, Bool)> = [
+  (:plain, false),
+  (:with_courses_and_days_off, false),
+  (:with_courses_and_days_off, true),
+]
+
 test "the rules hold through random months at a busy desk" {
   set_time_limit(4m)
-  kind = each(Kind.plain, Kind.with_courses_and_days_off)
-  months = List.filled_by(300, seed => play_a_month(u64(seed), kind))
+  (kind, has_new_lists) = each(busy_desks)
+  months = List.filled_by(300, seed => play_a_month(u64(seed), kind, has_new_lists))
   expect months.sum(((moved, _)) => moved) > 200  // Appointments really are taken.
 
   // The job really books people.
@@ -319,7 +416,7 @@ test "the rules hold through random months at a busy desk" {
 
 test "no request panics or breaks a rule when the clock keeps going back" {
   set_time_limit(2m)
-  kind = each(Kind.plain, Kind.with_courses_and_days_off)
+  (kind, has_new_lists) = each(busy_desks)
   for seed in 0..500 {
     var rng = random.new(u64(seed)), state = random_offer(edit rng, kind), today: Day = 0
     for turn in 0..120 {
@@ -335,10 +432,7 @@ test "no request panics or breaks a rule when the clock keeps going back" {
         }
       } else {
         id = "recruit-{rng.below(3)}"
-        var named = state.desk_for_new(id, today)
-        named.act_on(id, edit rng, kind) catch _ { continue }
-        if not named.recruits.has(id) { state.remove_recruit(id) }
-        named
+        make_request(edit state, id, edit rng, today, kind, has_new_lists) catch _ { continue }
       }
 
       _ = state.finish(edit desk)

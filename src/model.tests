@@ -13,6 +13,7 @@ pub data World {
   history: List<Visit> = [],
   available_from: Day = 0,
   days_off: DaysOff = [],
+  dropped: List<StepId> = [],
 }
 
 pub fn is_off(days_off: DaysOff, day: Day) -> Bool {
@@ -28,6 +29,7 @@ pub fn World.add(edit self, id: StepId, step: Step, open: List<Day>) {
 pub fn World.choices(self) -> List<List<Visit>> {
   var choices: List<List<Visit>> = [[]]
   for id, step in @catalog {
+    if @dropped.has(id) { continue }
     usable = @open[id].filter(day => {
       day >= @available_from and @history.all(visit => visit.step != id or visit.ready_on <= day)
     })
@@ -76,8 +78,17 @@ pub fn World.allows(self, booked: [Visit], departure: Day) -> Bool {
   departure >= @available_from
     and not is_off(@days_off, departure)
     and has_all(visits, @requires, departure)
-    and visits.all(visit => visit.ready_on <= departure and has_all(visits, visit.needs, departure))
+    and visits.all(visit => {
+      @waits_until(visit) <= departure
+        and (@dropped.has(visit.step) or has_all(visits, visit.needs, departure))
+    })
     and @can_attend(booked)
+}
+
+// A dropped step's result isn't awaited, unless the passport comes back with it.
+fn World.waits_until(self, visit: Visit) -> Day {
+  if not @dropped.has(visit.step) or visit.passport is :kept { return visit.ready_on }
+  if visit.attend_days is some(count) { visit.on + count } else { visit.on }
 }
 
 pub fn World.can_attend(self, booked: [Visit]) -> Bool {
@@ -107,10 +118,10 @@ pub fn has_all(visits: [Visit], documents: [StepId], day: Day) -> Bool {
   })
 }
 
-// The first day on which the recruit is free, and has every result back.
+// The first day on which the recruit is free, and has every result that they need.
 pub fn World.last_result(self, booked: [Visit]) -> Day {
   var day = max(0, @available_from)
-  for visit in @history { day = max(day, visit.ready_on) }
+  for visit in @history { day = max(day, @waits_until(visit)) }
 
   for visit in booked { day = max(day, visit.ready_on) }
 
@@ -146,6 +157,35 @@ pub fn World.with_documents(self, ids: [StepId]) -> World {
   }
 
   world
+}
+
+// The same world, once the recruit has been given this list.
+pub fn World.with_list(self, requires: List<StepId>) -> World {
+  var world = World { ..self, requires }
+  if Set.of(requires) == Set.of(@requires) { return world }
+  left_over = @catalog.keys().filter(id => {
+    not @dropped.has(id) and @history.any(visit => visit.step == id and not visit.needs.is_empty())
+  })
+
+  (was, now) = (@called_for(@requires + left_over), @called_for(requires))
+  world.dropped =
+    @catalog.keys().filter(id => (was.has(id) or @dropped.has(id)) and not now.has(id))
+  world.history.retain(visit => {
+    is_attending = visit.attend_days is not none and days_taken(visit).has(0)
+    only_waits = visit.ready_on > 0 and visit.passport is not :kept and not is_attending
+    not (only_waits and was.has(visit.step) and not now.has(visit.step))
+  })
+
+  world
+}
+
+// A step only needs earlier ones, and no step has been edited.
+fn World.called_for(self, take ids: List<StepId>) -> List<StepId> {
+  for id in @catalog.keys().reversed() {
+    if ids.has(id) { ids += @catalog[id].needs }
+  }
+
+  ids
 }
 
 pub fn subsets(ids: [StepId]) -> List<List<StepId>> {
