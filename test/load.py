@@ -98,6 +98,8 @@ def full_desk():
         assert all(change["departure"] == change["departure_was"] for change in others)
     assert call("hire", "POST", "/recruits", body, 409)["error"] == "too_many_recruits"
     call("rebook", "POST", f"/recruits/{hired['id']}/rebook")
+    call("set a list", "PUT", f"/recruits/{hired['id']}/requires", {"requires": [name(1)]})
+    call("set a list", "PUT", f"/recruits/{hired['id']}/requires", {"requires": body["requires"]})
     document = {"step": name(2), "ready_on": str(TODAY)}
     call("record a document", "POST", f"/recruits/{hired['id']}/documents", document, 201)
 
@@ -159,6 +161,30 @@ def full_records():
     assert all(r["status"] == "waiting" for r in once_queue_is_empty())
 
 
+# Everyone's first list calls for all of the steps. The next drops all but 40 at the largest desk, half of
+# them with a document on record.
+def new_lists():
+    total, kept, count = (200, 40, 1000) if LARGEST else (50, 10, 200)
+    for i in range(total):
+        define_same_day(i, range(max(0, i - 10), i))
+        set_places(i, 8)
+
+    documents = [{"step": name(i), "ready_on": str(TODAY)} for i in range(kept, (total + kept) // 2)]
+    body = {"name": LONGEST_NAME, "requires": [name(total - 1)], "documents": documents}
+    paths = [f"/recruits/{call('hire', 'POST', '/recruits', body, 201)['id']}/requires" for _ in range(count)]
+    for path in paths:
+        changed = call("set a list", "PUT", path, {"requires": [name(i) for i in range(kept)]})
+        assert changed["status"] == "scheduled" and len(changed["visits"]) == kept + len(documents)
+
+    # The places that a shorter list frees are offered to everyone, since they're all waiting.
+    set_places(kept // 2, 0)
+    assert all(r["status"] == "waiting" for r in once_queue_is_empty())
+    changed = call("set a list", "PUT", paths[0], {"requires": [name(0)]})
+    assert [visit["step"] for visit in changed["visits"] if visit["status"] == "booked"] == [name(0)]
+    set_places(kept // 2, 8)
+    assert all(r["status"] == "scheduled" for r in once_queue_is_empty())
+
+
 def day(n):
     return str(TODAY + datetime.timedelta(n))
 
@@ -216,6 +242,7 @@ def on_new_server(scene):
 on_new_server(full_desk)
 on_new_server(too_many_steps)
 on_new_server(courses_and_days_off)
+on_new_server(new_lists)
 if LARGEST:
     on_new_server(full_records)
 for label, seconds in slowest.items():
