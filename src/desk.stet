@@ -35,7 +35,8 @@ pub type Desk {
   claim @calendar.today == @today
 
   // The helpers that are left out take one step of a change, which may overbook a day for a moment.
-  // `adapt_to_places` claims the same, but only if it succeeds.
+  // `adapt_to_places` claims the same, but only if it succeeds, and so does `set_requires`, of all
+  // but one recruit's list.
   claim every method except [
     adapt,
     adapt_to_places,
@@ -43,6 +44,7 @@ pub type Desk {
     correct_and_rebook,
     correct_visits,
     release_overbooked,
+    relist,
     set_requires,
     set_schedule,
   ] { @soundly_follows(old self) }
@@ -196,7 +198,7 @@ fn Desk.correct_visits(
   id: RecruitId,
   take visits: List<Visit>,
   from: Day,
-  needed_again: Set<StepId> = Set(),
+  needed_again: [StepId] = [],
 ) {
   claim @differs_only_in(old self, id)
   claim if (old self).could_attend(id, old visits) { @keeps_clear(old self, id) }
@@ -238,24 +240,40 @@ fn Desk.check_not_departed(self, id: RecruitId) {
 // Replaces the steps that the recruit requires. A list of the same steps moves nothing.
 pub fn Desk.set_requires(edit self, id: RecruitId, requires: [StepId]) {
   claim @spares_others(old self, except: id)
+  claim if succeeds {
+    @soundly_relists(old self, id) and @keeps_passport_away(old self, id)
+  }
+
   claim if succeeds { @recruits[id].schedule.requires == requires }
 
   steps.check_known(@catalog, requires, "requires")
   @check_not_departed(id)
-  was = @recruits[id]
-  if Set.of(requires) == Set.of(was.schedule.requires) {
-    @recruits[id].schedule = was.schedule.requiring(requires, was.schedule.dropped)
-    return
-  }
+  was = @recruits[id].schedule
+  if Set.of(requires) == Set.of(was.requires) { return @relist(id, requires, was.dropped) }
+  dropped = postings.dropped_by(@catalog, was, requires)
+  @relist(id, requires, dropped.all)
+  @give_up(id, dropped.newly)
+}
 
-  dropped = postings.dropped_by(@catalog, was.schedule, requires)
-  @recruits[id].schedule = was.schedule.requiring(requires, dropped.all)
-  visits = was.schedule.visits.filter(visit => {
-    not (dropped.newly.has(visit.step) and postings.can_be_given_up(visit, @today))
+fn Desk.relist(edit self, id: RecruitId, requires: [StepId], dropped: [StepId]) {
+  claim @differs_only_in(old self, id) and @soundly_relists(old self, id)
+  claim @recruits[id].schedule.requires == requires
+  claim @recruits[id].schedule.visits == (old @recruits)[id].schedule.visits
+
+  @recruits[id].schedule = @recruits[id].schedule.requiring(requires, dropped)
+}
+
+// Takes what it can of these steps off the recruit's record, and rebooks them.
+fn Desk.give_up(edit self, id: RecruitId, dropped: Set<StepId>) {
+  claim @spares_others(old self, except: id)
+  claim if succeeds { @keeps_passport_away(old self, id) }
+
+  visits = @recruits[id].schedule.visits.filter(visit => {
+    not (dropped.has(visit.step) and postings.can_be_given_up(visit, @today))
   })
 
-  @correct_visits(id, visits, from: days.first_bookable(@today))
-  @rebook_keeping(id, was.upcoming(@today))
+  prove @could_have(id, visits) and @could_attend(id, visits)
+  @correct_and_rebook(id, visits)
 }
 
 // Replaces the recruit's days off. A plan that still works stays, even if it could now be sooner.

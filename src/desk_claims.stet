@@ -23,6 +23,18 @@ spec fn Desk.has_true_records(self, earlier: Desk) -> Bool {
   }
 }
 
+// The same as `soundly_follows`, except that this recruit's list may have changed.
+pub spec fn Desk.soundly_relists(self, earlier: Desk, relisted: RecruitId) -> Bool {
+  @has_same_offer(earlier)
+    and @calendar.is_no_worse_than(earlier.calendar)
+    and every id: RecruitId {
+      earlier.may_have(id, visits_of(@recruits, id))
+        and (id == relisted
+          or promises.keeps_requirements(earlier.recruits.get(id), @recruits.get(id)))
+        and promises.stays_clear(earlier.recruits.get(id), @recruits.get(id), @today)
+    }
+}
+
 // The visits to come are on none of the recruit's days off, or those weren't clear anyway.
 spec fn Desk.could_attend(self, id: RecruitId, visits: [Visit]) -> Bool {
   @recruits.get(id) is some(recruit)

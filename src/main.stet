@@ -9,8 +9,11 @@ import server/http
 import server/saved_state
 import ./notice_routes
 import ./recruit_routes
-import ./state { database }
+import ./state { database, State }
 import ./step_routes
+
+// The rules on saved data let no other kind of change replace what a recruit requires.
+claim never uses State.desk_for_new_list except [recruit_routes.set_requires]
 
 fn add_routes(edit router: http.Router<Text>) {
   // Every route that's added here or in another module needs a token, apart from the health check.

@@ -34,19 +34,21 @@ fn in_force(catalog: Catalog, schedule: Schedule, visits: [Visit]) -> Set<StepId
 }
 
 // Returns the dropped steps that an edit has made needed again, if the recruit had these visits.
-pub fn needed_again(catalog: Catalog, schedule: Schedule, visits: [Visit]) -> Set<StepId> {
-  if schedule.dropped.is_empty() { return Set() }
-  in_force(catalog, schedule, visits).intersection(schedule.dropped)
+pub fn needed_again(catalog: Catalog, schedule: Schedule, visits: [Visit]) -> List<StepId> {
+  if schedule.dropped.is_empty() { return [] }
+  needed = in_force(catalog, schedule, visits)
+  schedule.dropped.filter(step => needed.has(step))
 }
 
 // `newly` is the steps that a new list drops, and `all` adds those that stay dropped from before.
-pub data Dropped { newly: Set<StepId>, all: Set<StepId> }
+pub data Dropped { newly: Set<StepId>, all: List<StepId> }
 
 pub fn dropped_by(catalog: Catalog, schedule: Schedule, requires: [StepId]) -> Dropped {
   kept = called_for(catalog, requires, schedule.visits)
   newly = in_force(catalog, schedule, schedule.visits).difference(kept)
-  earlier = schedule.dropped.filter(step => catalog.has(step) and not kept.has(step))
-  Dropped { newly, all: earlier.union(newly) }
+  all = catalog.keys()
+    .filter(step => newly.has(step) or (schedule.dropped.has(step) and not kept.has(step)))
+  Dropped { newly, all }
 }
 
 // True if the visit is still to come, or only waits for its result. One that has the passport, or

@@ -64,8 +64,9 @@ pub fn Recruit.steps_named(self) -> Set<StepId> {
 }
 
 // The steps that stay dropped in any new plan, which is made on the steps' present terms.
-fn Recruit.still_dropped(self, catalog: Catalog, history: [Visit]) -> Set<StepId> {
-  @schedule.dropped.difference(postings.needed_again(catalog, @schedule, history))
+fn Recruit.still_dropped(self, catalog: Catalog, history: [Visit]) -> List<StepId> {
+  needed_again = postings.needed_again(catalog, @schedule, history)
+  @schedule.dropped.filter(step => not needed_again.has(step))
 }
 
 // Returns none if they need too many steps.

@@ -7,12 +7,13 @@ import ./steps { StepId }
 import ./visits { Place, Visit }
 
 // `dropped` has the steps that only an earlier list called for. Their results aren't awaited, and
-// their documents needn't last.
+// their documents needn't last. It's a List since the proofs need equal rows to be identical, and
+// equal Sets may differ in order.
 pub type Schedule {
   pub readonly requires: List<StepId>,
   pub readonly visits: List<Visit>,
   pub readonly departure: Day?,
-  pub readonly dropped: Set<StepId> = Set(),
+  pub readonly dropped: List<StepId> = [],
 }
   // A booked appointment has all of its documents, valid on its day.
   // allow(slow-guard): a recruit has few visits.
@@ -64,7 +65,7 @@ spec fn is_booked_during(course: Visit, other: Visit) -> Bool {
   not other.is_confirmed and is_attending(course, other.on)
 }
 
-spec fn is_ready_on(requires: [StepId], dropped: Set<StepId>, visits: [Visit], day: Int) -> Bool {
+spec fn is_ready_on(requires: [StepId], dropped: [StepId], visits: [Visit], day: Int) -> Bool {
   all_count(requires, dropped, visits, day) and every visit in visits {
     if dropped.has(visit.step) {
       visit.on <= day and not is_attending(visit, day) and not is_away(visit, day)
@@ -74,14 +75,14 @@ spec fn is_ready_on(requires: [StepId], dropped: Set<StepId>, visits: [Visit], d
   }
 }
 
-spec fn all_count(documents: [StepId], dropped: Set<StepId>, visits: [Visit], day: Int) -> Bool {
+spec fn all_count(documents: [StepId], dropped: [StepId], visits: [Visit], day: Int) -> Bool {
   every step in documents { not dropped.has(step) and has_valid(visits, step, day) }
 }
 
 // The same four rules, of what may not be a Schedule yet.
 spec fn is_workable(
   requires: [StepId],
-  dropped: Set<StepId>,
+  dropped: [StepId],
   visits: [Visit],
   departure: Day?,
 ) -> Bool {
@@ -138,7 +139,7 @@ pub fn Schedule.of(
   requires: [StepId],
   visits: [Visit],
   departure: Day?,
-  dropped: Set<StepId> = Set(),
+  dropped: [StepId] = [],
 ) -> Schedule? {
   claim (result is not none) == is_workable(requires, dropped, visits, departure)
   claim if result is some(made) {
@@ -160,7 +161,7 @@ pub fn Schedule.without_departure(self) -> Schedule {
 }
 
 // The same visits under another list. The departure stays if it still works.
-pub fn Schedule.requiring(self, requires: [StepId], dropped: Set<StepId>) -> Schedule {
+pub fn Schedule.requiring(self, requires: [StepId], dropped: [StepId]) -> Schedule {
   claim result.requires == requires and result.visits == @visits
   claim result.departure is none or result.departure == @departure
 
@@ -176,7 +177,7 @@ pub fn Schedule.salvage(
   self,
   take visits: List<Visit>,
   from: Day = days.first_day,
-  needed_again: Set<StepId> = Set(),
+  needed_again: [StepId] = [],
 ) -> Schedule? {
   claim if result is some(left) {
     left.requires == @requires and is_part_of(left.visits, old visits, from)
@@ -203,7 +204,7 @@ pub fn Schedule.salvage(
     }
   }
 
-  dropped = @dropped.difference(needed_again)
+  dropped = @dropped.filter(step => not needed_again.has(step))
   still_works = @departure is some(day) and can_depart(@requires, dropped, visits, day)
   Schedule.of(@requires, visits, if still_works { @departure } else { none }, dropped)
 }
@@ -248,7 +249,7 @@ fn can_attend(visits: [Visit], at: Size) -> Bool {
   true
 }
 
-fn can_depart(requires: [StepId], dropped: Set<StepId>, visits: [Visit], day: Day) -> Bool {
+fn can_depart(requires: [StepId], dropped: [StepId], visits: [Visit], day: Day) -> Bool {
   claim result == is_ready_on(requires, dropped, visits, day)
 
   can_rely_on(requires, dropped, visits, day) and visits.all(visit => {
@@ -257,7 +258,7 @@ fn can_depart(requires: [StepId], dropped: Set<StepId>, visits: [Visit], day: Da
   })
 }
 
-fn can_rely_on(documents: [StepId], dropped: Set<StepId>, visits: [Visit], day: Day) -> Bool {
+fn can_rely_on(documents: [StepId], dropped: [StepId], visits: [Visit], day: Day) -> Bool {
   claim result == all_count(documents, dropped, visits, day)
 
   not documents.any(step => dropped.has(step)) and are_valid(visits, documents, day)

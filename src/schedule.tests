@@ -54,7 +54,7 @@ test "nothing else is booked on a day of a course, but a document may turn up" {
 }
 
 fn works_without(dropped: [StepId], requires: [StepId], visits: [Visit], departure: Day) -> Bool {
-  Schedule.of(requires, visits, departure, Set.of(dropped)) is not none
+  Schedule.of(requires, visits, departure, dropped) is not none
 }
 
 test "a dropped step only keeps a recruit while it has their passport or they're on its course" {

@@ -306,7 +306,7 @@ test "a new list leaves no upcoming appointment for a dropped step" {
 }
 
 fn with_list(recruit: Recruit, step: StepId) -> Recruit {
-  Recruit { ..recruit, schedule: recruit.schedule.requiring([step], Set()) }
+  Recruit { ..recruit, schedule: recruit.schedule.requiring([step], []) }
 }
 
 // What the job does when it moves Ed from day 6 to day 5, and so gives him a departure.

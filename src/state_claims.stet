@@ -159,6 +159,16 @@ proof fn sound_work_adds_true_visits(state: State, loaded: Desk, desk: Desk) {
   }
 }
 
+proof fn new_list_adds_true_visits(state: State, loaded: Desk, desk: Desk, relisted: RecruitId) {
+  about state.is_loaded_as(loaded), desk.soundly_relists(loaded, relisted)
+  claim if state.is_loaded_as(loaded) and desk.soundly_relists(loaded, relisted) {
+    state.has_catalog_of(desk) and every id: RecruitId {
+      desk.recruits.get(id) is not some(now)
+        or state.has_true_visits(state.recruits.row(id), now, desk.today)
+    }
+  }
+}
+
 // If no day was overbooked before its places were set, then one that is now has lost some.
 proof fn overbooked_day_lost_places(
   before: State,
