@@ -3,7 +3,7 @@
 An HTTP service that books relief workers' predeparture appointments around expiring certificates and
 a passport that can be at only one embassy at a time, and around their courses and days off. It gives
 each recruit the earliest departure that it can, names the step that holds it up, and rebooks when a
-document is late. NOTES.md has the rules and the open questions.
+document is late or a posting changes. NOTES.md has the rules and the open questions.
 
 ## Running it
 
@@ -50,6 +50,7 @@ code and a `message`. Send an `idempotency-key` header to make a write safe to r
 | `POST /recruits/:id/documents` | Records a document got elsewhere: `step`, `ready_on` and `valid_until?`. If it's still to come from a step that keeps the passport, the passport is away until then. If the recruit has `departed`, one that's ready after their departure gets 409 `already_departed` |
 | `PUT /recruits/:id/visits/:step/:on` | Confirms a visit of today or before, and says when its result comes: `ready_on` and `valid_until?`. For a refusal, give a `valid_until` before `ready_on` |
 | `DELETE /recruits/:id/visits/:step/:on` | Says that such a visit didn't happen |
+| `PUT /recruits/:id/requires` | Replaces the recruit's `requires`, which is checked as on hiring, and rebooks them. A list of the same steps moves nothing. If the recruit has `departed`, it gets 409 `already_departed` |
 | `PUT /recruits/:id/days-off` | Replaces all of the recruit's `days_off`: up to 50 ranges, each with `from` and `through`, both included. They may overlap or be past, but can't end over 730 days ahead. If the recruit has `departed`, it gets 409 `already_departed` |
 | `POST /recruits/:id/rebook` | Looks for an earlier departure |
 | `GET /notices` | Lists the `notices` of what the background job did, oldest first, in pages like the recruits' |
@@ -59,6 +60,11 @@ code and a `message`. Send an `idempotency-key` header to make a write safe to r
 A report, or word that a visit was missed, gets 409 `passport_may_be_away` if it would cancel an
 unconfirmed visit that has the passport today, only for lack of a document. The message names that
 visit. Confirm it or mark it as missed, and then try again.
+
+A step is dropped when the old list called for it and the new one doesn't. Its upcoming appointments are
+canceled, a visit that only waits for its result is taken off the record, and a document in hand stays
+but isn't renewed. A visit that has the passport stays, and the recruit waits for the passport. So does a
+course that's under way, which keeps them only until it ends.
 
 A write that can move appointments replies with `changes`, which has each affected recruit's `canceled`
 and `booked` appointments, `departure_was` and `departure`. Tell those people.
@@ -95,7 +101,8 @@ limit at once, a closure can hold other writes up for about 3 s.
 these rules, and that there's no other way to make one. That the planner passes it is only tested, and a
 request fails if it doesn't.
 - Each appointment that's booked and not yet confirmed has the documents it needs, valid on its day.
-- On departure day, the required documents and those that they needed are valid, and all results are back.
+- On departure day, the required documents and those that they needed are valid, and all results are back
+  but those of dropped steps. None of those documents is taken to be dropped.
 - Nothing that needs the passport falls on a day when another step has it, and it's back by departure.
 - No appointment that's yet to be confirmed falls on a day of a course, and no course runs into departure day.
 
@@ -103,7 +110,8 @@ request fails if it doesn't.
 - No day to come has more appointments than places.
 - A new appointment is for tomorrow or later, isn't confirmed, and has its step's needs, passport use,
   length, result day and expiry. Only a visit of today or before is ever confirmed. Editing a step gives
-  all of its upcoming appointments the new terms, and rebooking never changes what a recruit requires.
+  all of its upcoming appointments the new terms.
+- Only `PUT /recruits/:id/requires` changes what a recruit requires, and only for the one that it's about.
 - No appointment to come takes up one of the days off on its recruit's record, and no departure is on one.
 - A missing document alone never frees a passport. If an unconfirmed visit has it today, a change leaves
   the passport away on that visit's day, unless it removes the recruit or the visit lacks no document, as
@@ -129,6 +137,8 @@ changes none of the recruit's visits of today or before.
 - Apart from that passport, which of their own past visits a recruit keeps after a report is only tested,
   and so is that nothing is booked before they're available, and that a plan which still works stays when
   days off are set.
+- Which steps a new list drops and which visits it takes off the record are only tested. That includes
+  keeping a visit that has the passport, or a course that's under way.
 - The ones about places, and about others' departures and appointments, start from data with no day
   overbooked and no places for an undefined step. A new server has that, and every change keeps it.
 - They take it that the date doesn't go back. If it does, a past visit is to come again, and may be
@@ -138,6 +148,7 @@ changes none of the recruit's visits of today or before.
 
 **Only checked on every change,** which is refused otherwise:
 - A step only needs steps that are defined, and no step in use is removed.
+- A new list leaves its recruit no upcoming appointment for a step that it drops.
 - A recruit's days off only change in a request about them.
 - A departure that has passed only changes if one of the recruit's visits is corrected or removed.
 - Each change that the background job makes to a recruit's appointments or departure is in exactly one
@@ -146,7 +157,8 @@ changes none of the recruit's visits of today or before.
 
 **Only tested,** with and without courses and days off, against a model that tries every plan and calls
 none of the program's functions:
-- A plan is found when there is one, and is the earliest, for four steps.
+- A plan is found when there is one, and is the earliest, for four steps. So it is after a new list,
+  which moves no appointment that could have stayed.
 - Appointments are taken only if that saves time, for three steps and four recruits. A trade with one
   holder is found for a recruit who requires one step, and missed about once in 130 trades overall.
 - The step that stops a waiting recruit really does, though for 3 recruits of 9,000 more places for it
