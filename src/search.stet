@@ -126,6 +126,7 @@ fn Draft.push_until_settled(
     for (first, second, gap) in @order { @days[second] = max(@days[second], @days[first] + gap) }
 
     for at, task in tasks {
+      // Each pass puts every booked task back on an open day, whatever the order pushed it to.
       invariant @is_on_open_days(tasks, at)
 
       if not @is_booked[at] { continue }
