@@ -93,16 +93,17 @@ quicker or days off are freed.
 The limits are 200 steps with 10 needs each, 10,000 places a day for 730 days ahead, and 1,000
 recruits who are yet to depart. The search's effort is limited too. With many embassies for one
 recruit, or about five courses or more among other steps, it may settle for a departure that isn't the
-earliest, or move an appointment that could have stayed. It may also miss a possible trade. At every
-limit at once, a closure can hold other writes up for about 3 s.
+earliest, or move an appointment that could have stayed. With as few as four embassies, it may give up
+and leave the recruit waiting though a plan exists. It may also miss a chance to take another's
+appointment. At every limit at once, a closure can hold other writes up for about 3 s.
 
 ## What's proved, and what's tested
 **Checked whenever a schedule is made.** It's proved that the check accepts just the schedules that keep
 these rules, and that there's no other way to make one. That the planner passes it is only tested, and a
 request fails if it doesn't.
 - Each appointment that's booked and not yet confirmed has the documents it needs, valid on its day.
-- On departure day, the required documents and those that they needed are valid, and all results are back
-  but those of dropped steps. None of those documents is taken to be dropped.
+- On departure day, the required documents and those that they needed are valid. Every other result is back
+  too, unless its step is dropped.
 - Nothing that needs the passport falls on a day when another step has it, and it's back by departure.
 - No appointment that's yet to be confirmed falls on a day of a course, and no course runs into departure day.
 
@@ -113,33 +114,37 @@ request fails if it doesn't.
   all of its upcoming appointments the new terms.
 - Only `PUT /recruits/:id/requires` changes what a recruit requires, and only for the one that it's about.
 - No appointment to come takes up one of the days off on its recruit's record, and no departure is on one.
-- A missing document alone never frees a passport. If an unconfirmed visit has it today, a change leaves
-  the passport away on that visit's day, unless it removes the recruit or the visit lacks no document, as
-  when it's marked as missed.
+- A missing document alone never frees a passport. An unconfirmed visit that has the passport today and
+  lacks a document is only canceled if another visit had the passport on its day, or the recruit is removed.
 - A change is about one recruit at most. Nobody else is hired or removed, or has a visit of today or
   before changed.
 - Anyone else who has a departure keeps it, unless that change edited the step of one of their upcoming
   appointments, or took places from its day.
-- With the same exception, someone else who has a departure is only moved in a change that's about a
-  recruit, and someone who's waiting keeps their appointments until they get a departure.
+- Apart from such an edit or loss of places, their appointments only move in a request about a recruit.
+  Anyone else who's waiting keeps their appointments until they get a departure.
 
-It's also proved that a trade leaves everyone else who's waiting as they were, that every route but
-the health check needs a token, that recording a document never changes a departure that has passed, and
-that a report with no expiry never makes a document last more days, so a refusal stays one. A report
-cuts its course short only as far as the result's day needs, and never lengthens it. Setting days off
-changes none of the recruit's visits of today or before.
+It's proved too that every route but the health check needs a token.
+
+**Proved of the code that works a change out.** That the requests use this code is only tested.
+- Taking appointments for one recruit takes none from anyone who's waiting.
+- Recording a document never changes a departure that has passed.
+- A report that gives no expiry never makes a document valid for more days than when its expiry was set, so
+  a refusal stays one. It can give back days that an earlier report of a late result took away.
+- A report cuts a course short only as far as the result's day needs, and never lengthens it.
+- Setting days off changes none of the recruit's visits of today or before.
 
 **Where the proofs stop.**
 - They take the libraries' word for storing rows and checking tokens, and say nothing of a request that
   panics, which saves nothing. A server that refused everything would meet them too.
 - They don't see requests or replies. That a route is about the recruit in its path, saves the dates
   that it was sent and shows what's saved is only tested, as is turning the clock's time into a date.
-- Apart from that passport, which of their own past visits a recruit keeps after a report is only tested,
-  and so is that nothing is booked before they're available, and that a plan which still works stays when
-  days off are set.
-- Which steps a new list drops and which visits it takes off the record are only tested. That includes
-  keeping a visit that has the passport, or a course that's under way.
-- The ones about places, and about others' departures and appointments, start from data with no day
+- They know of documents, passports and courses only from the visits on a recruit's record. Except as above,
+  it's only tested which past visits a request about that recruit adds, confirms or removes. That includes
+  a new list keeping a visit that has the passport, or a course that's under way.
+- Which steps count as dropped, after a new list or an edit, is only tested.
+- It's only tested that nothing is booked before a recruit is available, and that a plan which still works
+  stays when days off are set.
+- The proofs about places, and about others' departures and appointments, start from data with no day
   overbooked and no places for an undefined step. A new server has that, and every change keeps it.
 - They take it that the date doesn't go back. If it does, a past visit is to come again, and may be
   confirmed, have old terms or be on a day off, which suspends the rule on days off for that recruit.
@@ -159,8 +164,8 @@ changes none of the recruit's visits of today or before.
 none of the program's functions:
 - A plan is found when there is one, and is the earliest, for four steps. So it is after a new list,
   which moves no appointment that could have stayed.
-- Appointments are taken only if that saves time, for three steps and four recruits. A trade with one
-  holder is found for a recruit who requires one step, and missed about once in 130 trades overall.
+- Another's appointment is taken only if that saves time, for three steps and four recruits. A chance that
+  moves just one other recruit is missed about once in 130, and only for someone who requires several steps.
 - The step that stops a waiting recruit really does, though for 3 recruits of 9,000 more places for it
   wouldn't be enough. The critical path has no slack, unless a step could change places with a course.
   Where an expiry is what delays the departure, under 1 path in 100 follows a document that isn't the
