@@ -1293,6 +1293,60 @@ test "a passport that's at a dropped step's embassy is still away" with scenario
   })
 }
 
+fn report_with_expiry(recruit: Str, step: Str, on: Int, ready_on: Int, valid_until: Str) -> Reply {
+  body = json.object().put("ready_on", march(ready_on)).put("valid_until", valid_until).finish()
+  desk().put("{recruit}/visits/{step}/{march(on)}", body)
+}
+
+// It's the 3rd, and Chad has Ann's passport from the 2nd until the 12th.
+fn hire_ann_and_hand_in_passport() -> Text {
+  define("chad", `{"result_days":10,"passport":"kept"}`)
+  define("medical", `{"result_days":1}`)
+  open("chad", [2, 6])
+  open("medical", [5])
+  ann = hire("Ann", ["chad"])
+  move_clock(day * 2)
+  ann
+}
+
+test "a passport that's fetched from a dropped step's embassy isn't taken for a visa"
+    with scenarios {
+  with_server(() => {
+    ann = hire_ann_and_hand_in_passport()
+    _ = give_list(ann, ["medical"])
+    expect plan_of(ann) == "chad 2, medical 5 => 12"
+    record = desk().get(ann).body
+    refused = report(ann, "chad", 2, ready_on: 3)
+    expect is_refused(refused, 409, "expiry_needed")
+    expect refused.text_at("message")
+      == "give the visa's expiry as valid_until, or a day before ready_on if none was issued"
+    expect desk().get(ann).body == record
+
+    expect report_with_expiry(ann, "chad", 2, 3, march(2)).text_at("departure") == march(6)
+    back = give_list(ann, ["chad"])
+    expect back.json_at("changes.0.canceled") == `[{"step":"medical","on":"2027-03-05"}]`
+    expect plan_of(ann) == "chad 2, chad 6 => 16"
+  })
+}
+
+test "a dropped step's visa can come late, or early with its expiry" with scenarios {
+  with_server(() => {
+    ann = hire_ann_and_hand_in_passport()
+    _ = give_list(ann, ["medical"])
+    expect report(ann, "chad", 2, ready_on: 14).text_at("departure") == march(14)
+    expect report_with_expiry(ann, "chad", 2, 3, "2027-05-30").text_at("departure") == march(6)
+    expect give_list(ann, ["chad"]).json_at("changes.0.booked") == "[]"
+    expect plan_of(ann) == "chad 2 => 3"
+  })
+}
+
+test "a required visa can come early with no expiry" with scenarios {
+  with_server(() => {
+    ann = hire_ann_and_hand_in_passport()
+    expect report(ann, "chad", 2, ready_on: 3).text_at("departure") == march(3)
+  })
+}
+
 test "a dropped course that's under way keeps its days, but its result isn't awaited"
     with scenarios {
   with_server(() => {
