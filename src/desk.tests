@@ -503,6 +503,46 @@ test "a report is refused just when a missing document is all that would free th
   expect refused > 100
 }
 
+test "only a report with an expiry gives a visa sooner from a dropped step that has the passport" {
+  set_time_limit(2m)
+  var rng = random.new(3), refused = 0, dated = 0
+  for _ in 0..4_000 {
+    var state = random_offer(edit rng), desk = state.desk(0)
+    desk.hire("ann", "Ann", 0, step_ids, [])
+    _ = state.save(desk)
+    today = 1 + rng.below(10)
+    desk = state.desk_for("ann", today)
+    if desk.recruits["ann"].departed_on(today) is not none { continue }
+    desk.set_requires("ann", step_ids.filter(_ => rng.below(3) == 0))
+    for _ in 0..4 {
+      was = desk.recruits["ann"]
+      visit = copy (rng.choice(was.history(today)) else break)
+      ready_on = visit.on + rng.below(8)
+      valid_until: Day? = if rng.below(3) == 0 { rng.below(20) } else { none }
+      is_at_dropped_embassy =
+        was.schedule.dropped.has(visit.step) and visit.passport is :kept and today < visit.ready_on
+      desk.report("ann", visit.place(), ready_on, valid_until) catch e {
+        expect desk.recruits["ann"] == was
+        if e.code != "expiry_needed" { continue }
+        expect is_at_dropped_embassy and valid_until is none and ready_on < visit.ready_on
+        refused += 1
+        continue
+      }
+
+      if not is_at_dropped_embassy { continue }
+      gains_a_day = any day in 0..40 {
+        has_in_hand(desk.recruits["ann"].schedule.visits, visit.step, day)
+          and not has_in_hand(was.schedule.visits, visit.step, day)
+      }
+
+      expect valid_until is not none or not gains_a_day
+      if gains_a_day { dated += 1 }
+    }
+  }
+
+  expect refused > 100 and dated > 50
+}
+
 test "a recruit who has departed is given just the documents that were ready by then, and stays gone" {
   set_time_limit(2m)
   var rng = random.new(2), recorded = 0, refused = 0
