@@ -1,10 +1,9 @@
 # Notes
 
 ## Open questions
-- **Can a recruit get their passport back early from an embassy whose step is dropped?** We assume not,
-  because of rule 3. The visit stays, and they wait for the passport, until a report says that it's back.
-- **Does a recruit finish a course that's dropped while it's under way?** We assume so, because of rule 11.
-  It keeps its days, but they don't wait for its result. If they walk out, mark it as missed.
+- **Should `expiry_needed` also apply once a dropped step's passport was due back?** We assume not, since
+  the ticket leaves other reports as they were. By then the visa counts, like any result that nobody
+  reported on, so a passport that was fetched and is reported that late has to be reported as a refusal.
 
 ## Rules that must always hold
 1. Nobody is sent to an appointment without the documents that it needs, valid on that day.
@@ -23,6 +22,8 @@
 12. No appointment still to come takes up a day off, and nobody is due to depart on one.
 13. Only a new list of steps changes what a recruit requires, and only for the recruit that it's sent for.
 14. A new list leaves its recruit no upcoming appointment for a step that it drops.
+15. A passport that comes back early from a dropped step's embassy never counts as a visa, unless the report
+    gives an expiry.
 
 ## Other rules
 - Days are UTC's.
@@ -63,6 +64,8 @@
   booked afresh, unless its document is recorded again.
 - A dropped step's other visits stay. They hold a departure up only while one has the passport or is a
   course that's under way, even if a result is later reported as late or recorded as still to come.
+- A recruit waits for a passport at a dropped step's embassy until it's due, or a report says that it's back.
+- They finish a dropped course that's under way, unless it's marked as missed, but don't wait for its result.
 - A dropped step's document isn't renewed, and nor is one that only it needed. They count again once a new
   list calls for the step, or an edit makes it needed and the recruit is booked on the new terms.
 - A new recruit gets all of their appointments or none. One who loses their plan keeps those that they

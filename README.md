@@ -66,6 +66,12 @@ canceled, a visit that only waits for its result is taken off the record, and a 
 but isn't renewed. A visit that has the passport stays, and the recruit waits for the passport. So does a
 course that's under way, which keeps them only until it ends.
 
+While a dropped step's visit has the passport, a report that brings its `ready_on` forward and gives no
+`valid_until` gets 409 `expiry_needed`. Give the visa's expiry, or a day before `ready_on` if none was
+issued. For a step that's still required, an early report means an early visa, so a passport that comes
+back without one must be reported as a refusal. To report a revoked visa, leave its `ready_on` as it was,
+and give its last good day as `valid_until`.
+
 A write that can move appointments replies with `changes`, which has each affected recruit's `canceled`
 and `booked` appointments, `departure_was` and `departure`. Tell those people.
 
@@ -171,7 +177,8 @@ none of the program's functions:
   Where an expiry is what delays the departure, under 1 path in 100 follows a document that isn't the
   cause. That's compared only for recruits who start with no documents, courses or days off.
 
-Random records test that `passport_may_be_away` and `already_departed` refuse just what they should.
+Random records test that `passport_may_be_away`, `expiry_needed` and `already_departed` refuse just what
+they should.
 Examples and random months at a busy desk test the other rules in NOTES.md, along with access, requests
 at the same time, crashes, retries and a clock that's set back. test/load.py runs a full desk through
 the built server, and slow/largest.sh does so at the limits above.

@@ -138,6 +138,15 @@ pub fn Desk.report(edit self, id: RecruitId, place: Place, ready_on: Day, valid_
     fail error.bad_request("a result can't come before its appointment", code: "ready_too_soon")
   }
 
+  // The passport may just have been fetched back, with no visa in it.
+  is_fetched = visits[at].holds_passport_on(@today) and ready_on < visits[at].ready_on
+  if is_fetched and valid_until is none and @recruits[id].schedule.dropped.has(place.0) {
+    fail error.conflict(
+      "give the visa's expiry as valid_until, or a day before ready_on if none was issued",
+      code: "expiry_needed",
+    )
+  }
+
   visits[at] = visits[at].reported(ready_on, valid_until)
   @correct_and_rebook(id, visits)
 }

@@ -1288,7 +1288,7 @@ test "a passport that's at a dropped step's embassy is still away" with scenario
     expect plan_of(amina) == "photo 2, chad 4, sudan 15 => 20"
     _ = give_list(amina, ["photo"])
     expect plan_of(amina) == "photo 2, chad 4 => 14" and hold_up(amina) == "chad result"
-    _ = report(amina, "chad", 4, ready_on: 7)
+    _ = report_with_expiry(amina, "chad", 4, 7, march(6))
     expect plan_of(amina) == "photo 2, chad 4 => 7"
   })
 }
