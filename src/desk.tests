@@ -159,6 +159,49 @@ test "each new list gets the earliest departure, and moves no appointment that c
   expect taken_off > 100 and (kind is :plain or not_awaited > 0)
 }
 
+test "after any edits, a dropped step counts just as far as the recruit's visits need it" {
+  set_time_limit(3m)
+  kind = each(Kind.plain, Kind.with_courses_and_days_off)
+  var rng = random.new(6), renewed = 0, given_up = 0
+  for _ in 0..1_000 {
+    var world = model.random_world(edit rng, kind)
+    (ids, first_terms) = (world.catalog.keys(), world.catalog)
+    world.requires = ids
+    var desk = world.desk()
+    world = world.with_list(ids.filter(_ => rng.below(2) == 0))
+    desk.set_requires("ann", world.requires)
+    if rng.below(2) == 0 {
+      // A result that comes late isn't awaited, unless an edit brings its step back.
+      late = Document { step: ids[rng.below(4)], ready_on: 1 + rng.below(9), valid_until: 20 }
+      desk.add_documents("ann", [late]) catch _ { continue }
+      world.history = desk.recruits["ann"].history(0)
+    }
+
+    for _ in 0..4 {
+      step = copy (rng.choice(world.requires) else break)
+      needs = if rng.below(2) == 0 { first_terms[step].needs } else { [ids[rng.below(4)]] }
+      terms = Step { ..world.catalog[step], needs }
+      steps.check_definition(world.catalog, step, terms) catch _ { continue }
+      world.catalog[step] = terms
+      desk.catalog[step] = terms
+      had_renewal = desk.recruits["ann"].upcoming(0).any(visit => world.dropped.has(visit.step))
+      desk.adapt_to_step(step)
+      desk.work_through_queue()
+      now = desk.recruits["ann"]
+      earliest = world.earliest()
+      expect (now.schedule.departure is none) == (earliest is none)
+      departure = now.schedule.departure else continue
+      expect world.allows(now.upcoming(0), departure)
+      has_renewal = now.upcoming(0).any(visit => world.dropped.has(visit.step))
+      if has_renewal { renewed += 1 } else if had_renewal { given_up += 1 }
+      desk.rebook("ann")
+      expect desk.recruits["ann"].schedule.departure == earliest
+    }
+  }
+
+  expect renewed > 100 and given_up > 30
+}
+
 // The rest of this file plays out random months at a busy desk, and checks the rules after each
 // request with code of its own.
 const step_ids: List<StepId> = ["a", "b", "c", "d", "e"]

@@ -13,7 +13,7 @@ pub data World {
   history: List<Visit> = [],
   available_from: Day = 0,
   days_off: DaysOff = [],
-  dropped: List<StepId> = [],
+  dropped: List<StepId> = [],  // by a list, whether or not a visit needs them since an edit
 }
 
 pub fn is_off(days_off: DaysOff, day: Day) -> Bool {
@@ -29,7 +29,6 @@ pub fn World.add(edit self, id: StepId, step: Step, open: List<Day>) {
 pub fn World.choices(self) -> List<List<Visit>> {
   var choices: List<List<Visit>> = [[]]
   for id, step in @catalog {
-    if @dropped.has(id) { continue }
     usable = @open[id].filter(day => {
       day >= @available_from and @history.all(visit => visit.step != id or visit.ready_on <= day)
     })
@@ -75,19 +74,32 @@ pub fn leaves_courses_alone(visits: [Visit]) -> Bool {
 // True if the recruit could attend these appointments, and then leave on that day.
 pub fn World.allows(self, booked: [Visit], departure: Day) -> Bool {
   visits = @history + booked
+  unneeded = @unneeded(booked)
   departure >= @available_from
     and not is_off(@days_off, departure)
+    and not booked.any(visit => unneeded.has(visit.step))
     and has_all(visits, @requires, departure)
     and visits.all(visit => {
-      @waits_until(visit) <= departure
-        and (@dropped.has(visit.step) or has_all(visits, visit.needs, departure))
+      waits_until(visit, unneeded) <= departure
+        and (unneeded.has(visit.step) or has_all(visits, visit.needs, departure))
     })
     and @can_attend(booked)
 }
 
+// A dropped step only counts again while a visit that counts needs it.
+pub fn World.unneeded(self, booked: [Visit]) -> List<StepId> {
+  var left = @dropped
+  for _ in @dropped {
+    needed = (@history + booked).filter(visit => not left.has(visit.step)).flat_map(it => it.needs)
+    left.retain(step => not needed.has(step))
+  }
+
+  left
+}
+
 // A dropped step's result isn't awaited, unless the passport comes back with it.
-fn World.waits_until(self, visit: Visit) -> Day {
-  if not @dropped.has(visit.step) or visit.passport is :kept { return visit.ready_on }
+fn waits_until(visit: Visit, unneeded: [StepId]) -> Day {
+  if not unneeded.has(visit.step) or visit.passport is :kept { return visit.ready_on }
   if visit.attend_days is some(count) { visit.on + count } else { visit.on }
 }
 
@@ -121,7 +133,8 @@ pub fn has_all(visits: [Visit], documents: [StepId], day: Day) -> Bool {
 // The first day on which the recruit is free, and has every result that they need.
 pub fn World.last_result(self, booked: [Visit]) -> Day {
   var day = max(0, @available_from)
-  for visit in @history { day = max(day, @waits_until(visit)) }
+  unneeded = @unneeded(booked)
+  for visit in @history { day = max(day, waits_until(visit, unneeded)) }
 
   for visit in booked { day = max(day, visit.ready_on) }
 
