@@ -24,6 +24,8 @@
 14. A new list leaves its recruit no upcoming appointment for a step that it drops.
 15. A passport that comes back early from a dropped step's embassy never counts as a visa, unless the report
     gives an expiry.
+16. An edit never makes anyone renew a dropped document, unless it's needed for an appointment of theirs on
+    the new terms.
 
 ## Other rules
 - Days are UTC's.
@@ -57,6 +59,8 @@
   wait. One with the same steps is saved in its new order, and moves nothing.
 - A step is dropped when the old list called for it and the new one doesn't. A list calls for its steps,
   what they need, and what the recruit's visits for them needed before a step was edited.
+- A step that a new list only calls for through a visit that didn't need it, as after an edit or for a
+  document got elsewhere, is dropped too. But its past visits stay, in case that step is done again.
 - A document that no list called for isn't dropped, so its result is still awaited. But a visit that an edit
   left over is dropped by the next new list if it needed other documents.
 - A dropped step's upcoming appointments are canceled. A visit that's only waiting for its result is taken
@@ -67,7 +71,9 @@
 - A recruit waits for a passport at a dropped step's embassy until it's due, or a report says that it's back.
 - They finish a dropped course that's under way, unless it's marked as missed, but don't wait for its result.
 - A dropped step's document isn't renewed, and nor is one that only it needed. They count again once a new
-  list calls for the step, or an edit makes it needed and the recruit is booked on the new terms.
+  list adds a step that calls for them, or for as long as a visit that's booked on an edit's terms needs them.
+- Undoing such an edit cancels the renewals that it led to, and rebooks the recruit, who may leave sooner.
+  One who's waiting for the edited step keeps the renewals until then.
 - A new recruit gets all of their appointments or none. One who loses their plan keeps those that they
   can still attend, and nobody can take them. Of two that overlap they keep the one that starts first,
   or the short one if they start on the same day.

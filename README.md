@@ -127,7 +127,8 @@ request fails if it doesn't.
 - Anyone else who has a departure keeps it, unless that change edited the step of one of their upcoming
   appointments, or took places from its day.
 - Apart from such an edit or loss of places, their appointments only move in a request about a recruit.
-  Anyone else who's waiting keeps their appointments until they get a departure.
+  Anyone else who's waiting keeps their appointments until they get a departure, apart from any for a
+  dropped step that an edit had made needed.
 
 It's proved too that every route but the health check needs a token.
 
@@ -169,7 +170,7 @@ It's proved too that every route but the health check needs a token.
 **Only tested,** with and without courses and days off, against a model that tries every plan and calls
 none of the program's functions:
 - A plan is found when there is one, and is the earliest, for four steps. So it is after a new list,
-  which moves no appointment that could have stayed.
+  which moves no appointment that could have stayed, and after edits that bring dropped steps back.
 - Another's appointment is taken only if that saves time, for three steps and four recruits. A chance that
   moves just one other recruit is missed about once in 130, and only for someone who requires several steps.
 - The step that stops a waiting recruit really does, though for 3 recruits of 9,000 more places for it

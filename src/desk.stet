@@ -140,7 +140,7 @@ pub fn Desk.report(edit self, id: RecruitId, place: Place, ready_on: Day, valid_
 
   // The passport may just have been fetched back, with no visa in it.
   is_fetched = visits[at].holds_passport_on(@today) and ready_on < visits[at].ready_on
-  if is_fetched and valid_until is none and @recruits[id].schedule.dropped.has(place.0) {
+  if is_fetched and valid_until is none and postings.is_dropped(@recruits[id], place.0) {
     fail error.conflict(
       "give the visa's expiry as valid_until, or a day before ready_on if none was issued",
       code: "expiry_needed",
@@ -257,28 +257,41 @@ pub fn Desk.set_requires(edit self, id: RecruitId, requires: [StepId]) {
 
   steps.check_known(@catalog, requires, "requires")
   @check_not_departed(id)
-  was = @recruits[id].schedule
-  if Set.of(requires) == Set.of(was.requires) { return @relist(id, requires, was.dropped) }
+  was = @recruits[id]
+  if Set.of(requires) == Set.of(was.schedule.requires) {
+    return @relist(id, requires, was.schedule.dropped, was.needed_again)
+  }
+
   dropped = postings.dropped_by(@catalog, was, requires)
-  @relist(id, requires, dropped.all)
+  @relist(id, requires, dropped.all, dropped.needed_again)
   @give_up(id, dropped.newly)
 }
 
-fn Desk.relist(edit self, id: RecruitId, requires: [StepId], dropped: [StepId]) {
+fn Desk.relist(
+  edit self,
+  id: RecruitId,
+  requires: [StepId],
+  dropped: [StepId],
+  needed_again: [StepId],
+) {
   claim @differs_only_in(old self, id) and @soundly_relists(old self, id)
   claim @recruits[id].schedule.requires == requires
   claim @recruits[id].schedule.visits == (old @recruits)[id].schedule.visits
 
   @recruits[id].schedule = @recruits[id].schedule.requiring(requires, dropped)
+  @recruits[id].needed_again = needed_again
 }
 
-// Takes what it can of these steps off the recruit's record, and rebooks them.
-fn Desk.give_up(edit self, id: RecruitId, dropped: Set<StepId>) {
+// Takes what it can of these steps off the recruit's record, cancels the appointments for any other
+// that's dropped, and rebooks them.
+fn Desk.give_up(edit self, id: RecruitId, newly: Set<StepId>) {
   claim @spares_others(old self, except: id)
   claim if succeeds { @keeps_passport_away(old self, id) }
 
-  visits = @recruits[id].schedule.visits.filter(visit => {
-    not (dropped.has(visit.step) and postings.can_be_given_up(visit, @today))
+  schedule = @recruits[id].schedule
+  visits = schedule.visits.filter(visit => {
+    if newly.has(visit.step) { return not postings.can_be_given_up(visit, @today) }
+    not (visit.is_upcoming(@today) and schedule.dropped.has(visit.step))
   })
 
   prove @could_have(id, visits) and @could_attend(id, visits)
@@ -545,7 +558,12 @@ pub fn Desk.adapt_to_step(edit self, step: StepId) {
     }
 
     visits = @recruits[id].schedule.visits
-    if not visits.any(visit => visit.step == step and visit.is_upcoming(@today)) { continue }
+    if not visits.any(visit => visit.step == step and visit.is_upcoming(@today)) {
+      // They may have kept a renewal for an appointment that they're waiting for.
+      if @recruits[id].schedule.departure is none { @drop_again(id) }
+      continue
+    }
+
     edited = visits.map(visit => {
       is_edited = visit.step == step and visit.is_upcoming(@today)
       if is_edited { Visit.booked(step, @catalog[step], visit.on) } else { visit }
@@ -572,12 +590,33 @@ fn Desk.adapt(edit self, id: RecruitId, take visits: List<Visit>) {
   claim if succeeds { @has_adapted(old self, id, old visits) } else { identical(self, old self) }
 
   before = @recruits[id]
-  needed_again = postings.needed_again(@catalog, before.schedule, visits)
+  still_dropped = postings.still_dropped(@catalog, before, visits)
+  needed_again = before.schedule.dropped.filter(step => not still_dropped.has(step))
   @correct_visits(id, visits, days.first_bookable(@today), needed_again)
+  @drop_again(id)
   has_lost_date = before.schedule.departure != @recruits[id].schedule.departure
   if has_lost_date and @effort.spent < queue_budget {
     @rebook_in_free_places(id, before.upcoming(@today))
   }
+}
+
+// Drops the steps that an edit had made needed, if they no longer are. A recruit who was booked to
+// renew one loses that appointment, and the departure that may have waited for it.
+fn Desk.drop_again(edit self, id: RecruitId) {
+  claim @differs_only_in(old self, id)
+  claim if succeeds {
+    is_part_of(visits_of(@recruits, id), visits_of(old @recruits, id), @today + 1)
+  }
+
+  if @recruits[id].needed_again.is_empty() { return }
+  was = @recruits[id].schedule
+  dropped = postings.still_dropped(@catalog, @recruits[id], was.visits)
+  if not @recruits[id].needed_again.any(step => dropped.has(step)) { return }
+  visits = was.visits.filter(visit => not (visit.is_upcoming(@today) and dropped.has(visit.step)))
+  departure = if visits.size == was.visits.size { was.departure } else { none }
+  schedule = Schedule.of(was.requires, visits, departure, dropped)
+    else panic("nothing that's left rests on a dropped step")
+  @set_schedule(id, schedule)
 }
 
 // Tries again for the recruits who are waiting, in order of hiring, if anything has changed in
@@ -636,7 +675,5 @@ fn Desk.set_schedule(edit self, id: RecruitId, take schedule: Schedule) {
 
   @calendar.release(recruit.schedule.visits)
   @calendar.book(schedule.visits)
-  recruit.retry_on = none
-  recruit.schedule = schedule
-  recruit.obstacle = none
+  recruit.set_schedule(schedule)
 }

@@ -1,10 +1,11 @@
 // Plans one recruit's appointments, given what they've done so far and the days that are open to
 // them. It only proposes: a plan counts once a Schedule has been made of it.
 import ./days { Day, DaysOff }
+import ./postings
 import ./promises
 import ./search { Effort, Plan, Task }
 import ./steps { Catalog, StepId }
-import ./visits { Visit }
+import ./visits { Visit, as_counted }
 
 // The most steps that one recruit can need, counting those that other steps need.
 pub const max_steps_each = 40
@@ -36,8 +37,9 @@ pub spec fn Planner.offers_no_more_than(self, other: Planner) -> Bool {
   }
 }
 
-// `history` is the visits that can't be moved. `open_days` lists the days after today on which a
-// step could see this recruit, in order. Returns none if they need too many steps.
+// `history` is the visits that can't be moved. Those for `dropped` steps only count if something
+// that's booked needs them. `open_days` lists the days after today on which a step could see this
+// recruit, in order. Returns none if they need too many steps.
 pub fn Planner.of(
   catalog: Catalog,
   requires: [StepId],
@@ -45,6 +47,7 @@ pub fn Planner.of(
   available_from: Day,
   days_off: DaysOff,
   today: Day,
+  dropped: [StepId],
   open_days: fn(StepId) -> List<Day>,
 ) -> Planner? {
   claim if result is some(planner) { planner.has_days_off(days_off) }
@@ -56,8 +59,10 @@ pub fn Planner.of(
     }
   }
 
-  wanted = requires + history.flat_map(visit => visit.needs)
-  order = steps.in_working_order(catalog, wanted)
+  counted = as_counted(history, dropped)
+  wanted = requires + counted.flat_map(visit => visit.needs)
+  set_aside = history.filter(visit => dropped.has(visit.step))
+  order = steps.in_working_order(catalog, postings.called_for(catalog, wanted, set_aside).keys())
   if order.size > max_steps_each { return none }
 
   // A visit that has begun ends after today if it's a course, or if the clock was set back.
@@ -82,10 +87,14 @@ pub fn Planner.of(
     // Nobody applies again for a result that they're still waiting for.
     var first = last_ready(history, start, visit => visit.step == id)
     if step.passport is not :not_needed { first = max(first, passport_back) }
+    relied_on = postings.relied_on(step.needs, set_aside)
+    counts_again = set_aside.filter(visit => relied_on.has(visit.step))
     tasks.push(Task {
       id,
       step,
-      needs: step.needs.map(need => order.find(need) else panic("the order has every need")),
+      needs: positions_in(order, step.needs),
+      brings_back: positions_in(order, counts_again.flat_map(visit => visit.needs)),
+      awaits: last_ready(counts_again, today, _ => true),
       is_wanted: wanted.has(id),
       held: history.filter(visit => visit.step == id),
       days: open_days(id).filter(day => {
@@ -94,8 +103,12 @@ pub fn Planner.of(
     })
   }
 
-  earliest_departure = last_ready(history, max(today, available_from), _ => true)
+  earliest_departure = last_ready(counted, max(today, available_from), _ => true)
   Planner { tasks, earliest_departure, days_off }
+}
+
+fn positions_in(order: [StepId], needs: [StepId]) -> List<Size> {
+  needs.map(need => order.find(need) else panic("the order has every need"))
 }
 
 // Returns the day when the last of the chosen visits is ready, or `start` if that's later.
@@ -216,6 +229,10 @@ pub fn Planner.keep(edit self, edit plan: Plan, booked: [Visit], edit effort: Ef
   }
 
   // If the first search ran out of budget, these may have come upon a quicker plan than it did.
-  plan.departure =
-    days.first_free(@days_off, last_ready(plan.visits, @earliest_departure, _ => true))
+  var last = last_ready(plan.visits, @earliest_departure, _ => true)
+  for task in @tasks {
+    if task.awaits > last and plan.visits.any(visit => visit.step == task.id) { last = task.awaits }
+  }
+
+  plan.departure = days.first_free(@days_off, last)
 }

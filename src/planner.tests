@@ -4,7 +4,7 @@ import ./schedule { Schedule }
 import ./steps { Step }
 
 fn World.planner(self) -> Planner {
-  Planner.of(@catalog, @requires, @history, @available_from, @days_off, 0, id => @open[id])
+  Planner.of(@catalog, @requires, @history, @available_from, @days_off, 0, [], id => @open[id])
     else fail Obstacle.too_many_steps
 }
 

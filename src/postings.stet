@@ -1,15 +1,19 @@
 // Which steps a recruit's list calls for, and what a new list leaves behind.
 import ./days { Day }
-import ./schedule { Schedule }
+import ./recruits { Recruit }
 import ./steps { Catalog, StepId }
 import ./visits { Visit }
 
-// Returns `wanted` and all that they need, or needed at one of these visits.
-fn called_for(catalog: Catalog, wanted: [StepId], visits: [Visit]) -> Set<StepId> {
+// Returns `wanted` and all that they need by `needs_of`, or needed at one of these visits.
+fn with_needs(
+  wanted: [StepId],
+  visits: [Visit],
+  needs_of: fn(StepId) -> List<StepId>,
+) -> Set<StepId> {
   var found = Set.of(wanted), at = 0
   while at < found.size {
     step = copy found.key_at(at)
-    found.extend(catalog[step].needs)
+    found.extend(needs_of(step))
     for visit in visits {
       if visit.step == step { found.extend(visit.needs) }
     }
@@ -20,35 +24,70 @@ fn called_for(catalog: Catalog, wanted: [StepId], visits: [Visit]) -> Set<StepId
   found
 }
 
-// The steps that count for this schedule. An edit can leave a visit that the list no longer calls
-// for, and what that needed still has to last.
-fn in_force(catalog: Catalog, schedule: Schedule, visits: [Visit]) -> Set<StepId> {
-  var wanted = schedule.requires
+// Returns `wanted` and all that these visits rest on.
+pub fn relied_on(wanted: [StepId], visits: [Visit]) -> Set<StepId> {
+  with_needs(wanted, visits, _ => [])
+}
+
+// The same, with what the steps that have no visit yet are going to need.
+fn needed_for(catalog: Catalog, wanted: [StepId], visits: [Visit]) -> Set<StepId> {
+  with_needs(wanted, visits, step => {
+    if visits.any(visit => visit.step == step) { [] } else { catalog[step].needs }
+  })
+}
+
+// The same, with what any of them would need if it were done again.
+pub fn called_for(catalog: Catalog, wanted: [StepId], visits: [Visit]) -> Set<StepId> {
+  with_needs(wanted, visits, step => catalog[step].needs)
+}
+
+// The steps that count even if nothing needs them. An edit can leave a visit that the list no
+// longer calls for, and what that needed still has to last.
+fn in_force(recruit: Recruit, visits: [Visit]) -> List<StepId> {
+  unlisted = recruit.unlisted()
+  var wanted = recruit.schedule.requires
   for visit in visits {
-    if not visit.needs.is_empty() and not schedule.dropped.has(visit.step) {
-      wanted.push(visit.step)
-    }
+    if not visit.needs.is_empty() and not unlisted.has(visit.step) { wanted.push(visit.step) }
   }
 
-  called_for(catalog, wanted, visits)
+  wanted
 }
 
-// Returns the dropped steps that an edit has made needed again, if the recruit had these visits.
-pub fn needed_again(catalog: Catalog, schedule: Schedule, visits: [Visit]) -> List<StepId> {
-  if schedule.dropped.is_empty() { return [] }
-  needed = in_force(catalog, schedule, visits)
-  schedule.dropped.filter(step => needed.has(step))
+// Returns the steps that a list dropped, and that no edit would make needed with these visits.
+pub fn still_dropped(catalog: Catalog, recruit: Recruit, visits: [Visit]) -> List<StepId> {
+  unlisted = recruit.unlisted()
+  if unlisted.is_empty() { return [] }
+  needed = needed_for(catalog, in_force(recruit, visits), visits)
+  unlisted.filter(step => not needed.has(step))
 }
 
-// `newly` is the steps that a new list drops, and `all` adds those that stay dropped from before.
-pub data Dropped { newly: Set<StepId>, all: List<StepId> }
+// True if a list dropped the step, and the recruit isn't booked on any terms that need it.
+pub fn is_dropped(recruit: Recruit, step: StepId) -> Bool {
+  visits = recruit.schedule.visits
+  recruit.unlisted().has(step) and not relied_on(in_force(recruit, visits), visits).has(step)
+}
 
-pub fn dropped_by(catalog: Catalog, schedule: Schedule, requires: [StepId]) -> Dropped {
-  kept = called_for(catalog, requires, schedule.visits)
-  newly = in_force(catalog, schedule, schedule.visits).difference(kept)
-  all = catalog.keys()
-    .filter(step => newly.has(step) or (schedule.dropped.has(step) and not kept.has(step)))
-  Dropped { newly, all }
+// The steps that are unlisted under a new list are either in `all`, or `needed_again`. `newly` is
+// those that the old list called for and the new one doesn't, even if a step is done again.
+pub data Dropped { newly: Set<StepId>, all: List<StepId>, needed_again: List<StepId> }
+
+pub fn dropped_by(catalog: Catalog, recruit: Recruit, requires: [StepId]) -> Dropped {
+  visits = recruit.schedule.visits
+  was = in_force(recruit, visits) + recruit.needed_again
+  newly = called_for(catalog, was, visits).difference(called_for(catalog, requires, visits))
+
+  // An edit neither keeps a step for one that's done, nor lists one again, since it may be undone.
+  needed = needed_for(catalog, requires, visits)
+  unneeded = needed_for(catalog, was, visits).difference(needed)
+  added = requires.filter(step => not recruit.schedule.requires.has(step))
+  stay_unlisted = Set.of(recruit.unlisted()).difference(needed_for(catalog, added, visits))
+  unlisted =
+    catalog.keys().filter(step => newly.has(step) or unneeded.has(step) or stay_unlisted.has(step))
+  Dropped {
+    newly,
+    all: unlisted.filter(step => not needed.has(step)),
+    needed_again: unlisted.filter(step => needed.has(step)),
+  }
 }
 
 // True if the visit is still to come, or only waits for its result. One that has the passport, or

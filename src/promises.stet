@@ -49,11 +49,22 @@ pub fn keeps_past(was: Recruit, now: Recruit, today: Day) -> Bool {
     and now.schedule.visits.all(visit => visit.on > today or was.schedule.visits.has(visit))
 }
 
-// The appointments are the same, unless the recruit was waiting and now has a departure, or has one
-// and `may_move`.
+// The appointments are the same, unless the recruit was waiting and now has a departure or only
+// gives up renewals, or has one and `may_move`.
 pub fn keeps_appointments(was: Recruit, now: Recruit, may_move: Bool) -> Bool {
   now.schedule.visits == was.schedule.visits
     or (now.schedule.departure is not none and (may_move or was.schedule.departure is none))
+    or gives_up_renewals(was, now)
+}
+
+// The recruit was waiting, and has at most lost visits for dropped steps that an edit had made
+// needed.
+pub fn gives_up_renewals(was: Recruit, now: Recruit) -> Bool {
+  was.schedule.departure is none
+    and now.schedule.visits.all(visit => was.schedule.visits.has(visit))
+    and was.schedule.visits.all(visit => {
+      now.schedule.visits.has(visit) or was.needed_again.has(visit.step)
+    })
 }
 
 // If an unconfirmed visit had the passport today, then it's still taken to have been away on that

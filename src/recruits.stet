@@ -11,7 +11,8 @@ import ./visits { Place, Visit, as_counted }
 pub type RecruitId = Text
 
 // `obstacle` says why the schedule had no departure when it was last planned, and `retry_on` when
-// it's next worth trying.
+// it's next worth trying. `needed_again` has the steps that a list dropped but that the schedule
+// counts for now, since an edit has made them needed.
 pub data Recruit {
   name: Text,
   available_from: Day,
@@ -19,6 +20,7 @@ pub data Recruit {
   obstacle: Obstacle? = none,
   retry_on: Day? = none,
   days_off: DaysOff = [],
+  needed_again: List<StepId> = [],
 } where schedule.departure is none or retry_on is none
 
 pub fn Recruit.is_queued(self, today: Day) -> Bool { @retry_on is some(day) and day <= today }
@@ -63,10 +65,15 @@ pub fn Recruit.steps_named(self) -> Set<StepId> {
   named
 }
 
-// The steps that stay dropped in any new plan, which is made on the steps' present terms.
-fn Recruit.still_dropped(self, catalog: Catalog, history: [Visit]) -> List<StepId> {
-  needed_again = postings.needed_again(catalog, @schedule, history)
-  @schedule.dropped.filter(step => not needed_again.has(step))
+// All the steps that lists have dropped, whether or not they're needed again.
+pub fn Recruit.unlisted(self) -> List<StepId> { @schedule.dropped + @needed_again }
+
+// Keeps track of the unlisted steps that the new schedule counts.
+pub fn Recruit.set_schedule(edit self, take schedule: Schedule) {
+  @needed_again = @unlisted().filter(step => not schedule.dropped.has(step))
+  @retry_on = none
+  @schedule = schedule
+  @obstacle = none
 }
 
 // Returns none if they need too many steps.
@@ -77,14 +84,14 @@ pub fn Recruit.planner(
   open_days: fn(StepId) -> List<Day>,
 ) -> Planner? {
   history = @history(today)
-  dropped = @still_dropped(catalog, history)
   Planner.of(
     catalog,
     @schedule.requires,
-    as_counted(history, dropped),
+    history,
     @available_from,
     @days_off,
     today,
+    postings.still_dropped(catalog, self, history),
     open_days,
   )
 }
@@ -116,9 +123,8 @@ pub fn Recruit.schedule_for(self, plan: Plan, catalog: Catalog, today: Day) -> S
     places_used(result.visits, place, today) == places_used(plan.visits, place, today)
   }
 
-  history = @history(today)
-  dropped = @still_dropped(catalog, history)
-  visits = (history + plan.visits).sorted_by(visit => visit.on)
+  visits = (@history(today) + plan.visits).sorted_by(visit => visit.on)
+  dropped = postings.still_dropped(catalog, self, visits)
   Schedule.of(@schedule.requires, visits, plan.departure, dropped)
     else panic("the planner proposed a schedule that breaks a rule")
 }

@@ -19,6 +19,11 @@ pub data Task {
   is_wanted: Bool,
   held: List<Visit>,
   days: List<Day>,  // in order, clear of days off, and none before the held documents are ready
+
+  // Booking it may make past visits for dropped steps count again. Then what those needed is wanted
+  // too, wherever it is in the list, and the departure awaits the last of their results.
+  brings_back: List<Size> = [],
+  awaits: Day = days.first_day,
 }
 
 pub data Plan { visits: List<Visit>, departure: Day }
@@ -52,7 +57,7 @@ type Fit = fits | no_place(Size) | too_late | gave_up
 
 // Returns the plan with the earliest departure from `earliest` through `latest`. After about
 // `budget` of effort it settles for the best so far. No held document may be ready after
-// `earliest`.
+// `earliest`, unless it's only wanted for tasks that await it.
 pub fn earliest_plan(
   tasks: [Task],
   days_off: [DayRange],
@@ -131,7 +136,7 @@ fn Draft.push_until_settled(
 
       if not @is_booked[at] { continue }
       @days[at] = @first_workable_day(tasks, at, edit effort) else return :no_place(at)
-      @departure = max(@departure, @days[at] + task.step.result_days)
+      @departure = max(max(@departure, task.awaits), @days[at] + task.step.result_days)
     }
 
     @departure = days.first_free(days_off, @departure)
@@ -150,13 +155,21 @@ spec fn Draft.is_on_open_days(self, tasks: [Task], count: Int) -> Bool {
 
 fn tasks_to_book(tasks: [Task], departure: Day) -> List<Bool> {
   var is_wanted = tasks.map(task => task.is_wanted), is_booked = List.filled(tasks.size, false)
-  for at, task in reverse tasks {
-    if not is_wanted[at] or task.held.any(visit => visit.is_valid_on(departure)) { continue }
-    is_booked[at] = true
-    for need in task.needs { is_wanted[need] = true }
-  }
+  loop {
+    var has_brought_back = false
+    for at, task in reverse tasks {
+      if is_booked[at] or not is_wanted[at] { continue }
+      if task.held.any(visit => visit.is_valid_on(max(departure, visit.ready_on))) { continue }
+      is_booked[at] = true
+      for need in task.needs { is_wanted[need] = true }
 
-  is_booked
+      for need in task.brings_back { is_wanted[need] = true }
+
+      has_brought_back = has_brought_back or not task.brings_back.is_empty()
+    }
+
+    if not has_brought_back { return is_booked }
+  }
 }
 
 fn Draft.first_workable_day(self, tasks: [Task], at: Size, edit effort: Effort) -> Day? {

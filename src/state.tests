@@ -137,6 +137,16 @@ test "appointments are taken only for a named recruit, and never from one who's 
   expect broken_by(none, state => state.recruits.put("ed", trainee(5, 5))) == ""
 }
 
+test "one who's waiting only gives up an appointment if a list dropped its step" {
+  step = each(StepId("training"), "photo")
+  var before = busy_desk()
+  before.recruits.put("ed", Recruit { ..trainee(6, none), needed_again: [step] })
+  for visits in [List<Visit>(), [Visit.booked("training", training, 5)]] {
+    broken = broken_at(before, none, state => state.recruits.put("ed", recruit_with(visits, none)))
+    expect (broken == "") == (step == "training" and visits.is_empty())
+  }
+}
+
 test "nobody else's visits of today or before are changed" {
   rule = "nobody else's visits of today or before are changed"
   expect broken_by("di", state => state.recruits.put("di", trainee(3, 3))) == ""
