@@ -23,6 +23,52 @@ test "recruits that a change has no time for stay queued, and are planned later 
   expect desk.recruits.map((_, recruit) => recruit.schedule.departure) == [some(1), some(2), none]
 }
 
+// Ann and Cy wait for the medical of day 1, which Bo keeps. Day 10 has just opened, and would do
+// only for him.
+fn state_where_bo_frees_a_place() -> State {
+  var state = State()
+  medical = Step { result_days: 2, valid_days: 5 }
+  state.steps.put("medical", medical)
+  state.steps.put("visa", Step { result_days: 1 })
+  for place in [(StepId("medical"), 1), ("medical", 10), ("visa", 12)] { state.slots.put(place, 1) }
+
+  for id in [RecruitId("ann"), "bo", "cy"] {
+    schedule = if id == "bo" {
+      Schedule.of(["medical", "visa"], [Visit.booked("medical", medical, 1)], none)
+    } else {
+      Schedule.of(["medical"], [], none)
+    }
+
+    state.recruits.put(id, Recruit {
+      name: id,
+      available_from: 0,
+      schedule: schedule else panic("it works"),
+      retry_on: if id == "ann" { none } else { 0 },
+      days_off: if id == "bo" { [] } else { [days.DayRange { from: 10, through: 10 }] },
+    })
+  }
+
+  state
+}
+
+test "the job gives a freed place to the earliest hire, whoever's turn it is" {
+  (id, has_time) = (each("bo", "cy"), each(true, false))
+  var state = state_where_bo_frees_a_place()
+  for _ in 0..4 {
+    var desk = state.desk(0)
+    if not has_time { desk.effort.spent = queue_budget - 1 }
+    desk.work_through_queue_for(id)
+
+    // The job saves nothing unless its recruit's time changes.
+    was = state.recruits.get(id)?.retry_on
+    expect was is none or desk.recruits[id].retry_on != was
+    _ = state.save(desk)
+  }
+
+  expect state.recruits.all().values().map(recruit => recruit.schedule.departure)
+    == [some(3), some(13), none]
+}
+
 test "a clock that's set back confirms nothing early, and an edit reaches both visits of a step" {
   var state = State()
   state.steps.put("photo", Step { result_days: 0, valid_days: 2 })

@@ -604,6 +604,27 @@ test "places that are opened or freed go to those who are waiting, in order of h
   })
 }
 
+test "a place that one waiting recruit frees goes to the earliest hire who can use it"
+    with scenarios {
+  with_server(() => {
+    define("medical", `{"result_days":2,"valid_days":5}`)
+    define("photo", `{"result_days":0}`)
+    define("visa", `{"result_days":1}`)
+    open("medical", [2])
+    open("visa", [4])
+    amina = path_of(hire_with_days_off(["medical", "photo"], [(11, 11)]))
+    ben = hire("Ben", ["medical", "visa"])
+    open("photo", [3])
+    _ = set_places("visa", [4], 0)
+    open("visa", [13])
+    expect plan_of(ben) == "medical 2 => would_expire medical"
+    chen = hire("Chen", ["medical"])
+    open("medical", [11])
+    expect plan_of(ben) == "medical 11, visa 13 => 14"
+    expect plan_of(amina) == "medical 2, photo 3 => 4" and plan_of(chen) == " => no_place medical"
+  })
+}
+
 test "a recruit who can't be rebooked keeps the appointments that still work" with scenarios {
   with_server(() => {
     define("photo", `{"result_days":1}`)
