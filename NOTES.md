@@ -26,6 +26,7 @@
     gives an expiry.
 16. An edit never makes anyone renew a dropped document, unless it's needed for an appointment of theirs on
     the new terms.
+17. Among waiting recruits, a freed place goes to the earliest hire who can depart with it.
 
 ## Other rules
 - Days are UTC's.

@@ -620,37 +620,37 @@ fn Desk.drop_again(edit self, id: RecruitId) {
 }
 
 // Tries again for the recruits who are waiting, in order of hiring, if anything has changed in
-// their favor. Those that there's no time for stay queued.
+// their favor. Whenever that frees a place, it starts again from the earliest hire. Those that
+// there's no time for stay queued.
 pub fn Desk.work_through_queue(edit self, budget: Int = queue_budget) {
   claim @spares_everyone(old self)
 
   @queue_waiting()
-  while @effort.spent < budget and @recruits.any((_, recruit) => recruit.is_queued(@today)) {
+  while @effort.spent < budget {
     invariant @soundly_follows(old self) and @spares_everyone(old self)
 
-    for id in @recruits.keys() {
-      invariant @soundly_follows(old self) and @spares_everyone(old self)
-
-      if @effort.spent < budget { @take_from_queue(id) }
-    }
-
+    id = @first_queued() else break
+    @rebook_in_free_places(id, @recruits[id].upcoming(@today))
     @queue_waiting()
   }
 }
 
-// The background job's turn, which has to get this recruit out of the queue.
+fn Desk.first_queued(self) -> RecruitId? {
+  for id, recruit in @recruits {
+    if recruit.is_queued(@today) { return id }
+  }
+
+  none
+}
+
+// The background job's turn, which is only saved if it changes when this recruit is due. They can't
+// jump the queue, so if there's no time for them they stay in it, as due a day earlier.
 pub fn Desk.work_through_queue_for(edit self, id: RecruitId) {
   claim @spares_everyone(old self)
 
+  was_due = @recruits[id].retry_on
   @work_through_queue()
-  @take_from_queue(id)
-  @queue_waiting()
-}
-
-fn Desk.take_from_queue(edit self, id: RecruitId) {
-  claim @spares_everyone(old self)
-
-  if @recruits[id].is_queued(@today) { @rebook_in_free_places(id, @recruits[id].upcoming(@today)) }
+  if was_due is some(day) and @recruits[id].retry_on == day { @recruits[id].retry_on = day - 1 }
 }
 
 fn Desk.queue_waiting(edit self) {

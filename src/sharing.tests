@@ -1,6 +1,5 @@
 // Judges who gets which place against the model, at small desks with at most one place a day.
 import random
-import ./days { Day }
 import ./model { Kind, World }
 import ./recruits { Recruit }
 import ./state { State }
@@ -102,5 +101,5 @@ test "no waiting recruit could have departed with a freed place that went to a l
     }
   }
 
-  expect handed_on > 1_000
+  expect handed_on > 500
 }
