@@ -687,6 +687,65 @@ test "a closure doesn't hand one recruit's later appointment to another" with sc
   })
 }
 
+// Everyone has a photo on the 2nd, and only the 4th has another.
+fn set_up_photo_and_visa(photos_on_4th: Int, visa_days: [Int]) {
+  define("photo", `{"result_days":1}`)
+  define("visa", `{"needs":["photo"],"result_days":1}`)
+  _ = set_places("photo", [2], 9)
+  _ = set_places("photo", [4], photos_on_4th)
+  open("visa", visa_days)
+}
+
+test "whoever a closure rebooks can have a place that it frees" with scenarios {
+  with_server(() => {
+    set_up_photo_and_visa(1, [3, 5, 30])
+    (amina, ben) = (hire("Amina", ["visa"]), hire("Ben", ["visa"]))
+    closed = set_places("photo", [2], 0)
+    expect plan_of(amina) == "photo 4, visa 5 => 6" and plan_of(ben) == " => no_place photo"
+    expect closed.int_at("changes.size") == 2
+    expect [0, 1].map(i => closed.text_at("changes.{i}.name")) == ["Amina", "Ben"]
+  })
+}
+
+test "whoever an edit rebooks can have a place that it frees" with scenarios {
+  with_server(() => {
+    define("photo", `{"result_days":1}`)
+    define("visa", `{"result_days":1}`)
+    open("photo", [4])
+    open("visa", [3, 5, 30])
+    (amina, ben) = (hire("Amina", ["visa"]), hire("Ben", ["visa"]))
+    define("visa", `{"needs":["photo"],"result_days":1}`)
+    expect plan_of(amina) == "photo 4, visa 5 => 6" and plan_of(ben) == " => no_place photo"
+  })
+}
+
+test "the earliest hire gets the only photo, if a closure frees the visa that they need"
+    with scenarios {
+  with_server(() => {
+    set_up_photo_and_visa(1, [3, 9])
+    (amina, ben) = (hire("Amina", ["visa"]), hire("Ben", ["visa"]))
+    open("visa", [5])
+    chen = hire("Chen", ["visa"])
+    _ = set_places("photo", [2], 0)
+    expect plan_of(amina) == "photo 4, visa 5 => 6"
+    expect plan_of(ben) == " => no_place photo" and plan_of(chen) == " => no_place photo"
+  })
+}
+
+test "a recruit who's waiting and one who's rebooked get a place in order of hiring"
+    with scenarios {
+  is_first_waiting = each(false, true)
+  with_server(() => {
+    define("photo", `{"result_days":0}`)
+    open("photo", [2])
+    first = path_of(hire_with_days_off(["photo"], if is_first_waiting { [(2, 2)] } else { [] }))
+    second = hire("Ben", ["photo"])
+    moved = `{"slots":[{"on":"2027-03-02","places":0},{"on":"2027-03-06","places":1}]}`
+    _ = desk().put("/steps/photo/slots", moved)
+    expect plan_of(first) == "photo 6 => 6" and plan_of(second) == " => no_place photo"
+  })
+}
+
 test "an appointment stays put if what it needs can be done again in time" with scenarios {
   with_server(() => {
     set_up_visas()
