@@ -39,7 +39,7 @@ pub fn World.choices(self) -> List<List<Visit>> {
   choices
 }
 
-fn appointment(id: StepId, step: Step, on: Day) -> Visit {
+pub fn appointment(id: StepId, step: Step, on: Day) -> Visit {
   Visit {
     step: id,
     on,

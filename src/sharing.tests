@@ -4,7 +4,7 @@ import ./model { Kind, World }
 import ./recruits { Recruit }
 import ./state { State }
 import ./steps { PassportUse, Step, StepId }
-import ./visits { Place }
+import ./visits { Place, Visit }
 
 const step_ids: List<StepId> = ["a", "b", "c"]
 const last_day = 12
@@ -102,4 +102,42 @@ test "no waiting recruit could have departed with a freed place that went to a l
   }
 
   expect handed_on > 500
+}
+
+// The places of those appointments that the recruit could still attend, on today's terms.
+fn State.attendable(self, recruit: Recruit) -> List<Place> {
+  var world = @world(recruit, []), kept = List<Visit>()
+  for (step, on) in places_of(recruit).sorted_by(place => (place.1, place.0[..])) {
+    visit = model.appointment(step, world.catalog[step], on)
+    if @slots.get((step, on)) == 1 and world.can_attend(kept + [visit]) { kept.push(visit) }
+  }
+
+  kept.map(visit => (visit.step, visit.on))
+}
+
+test "whoever is rebooked leaves as early as the places allow that no earlier hire took" {
+  set_time_limit(3m)
+  kind = each(Kind.plain, Kind.with_courses)
+  var rng = random.new(2), rebooked = 0
+  for _ in 0..1_500 {
+    var state = random_desk(edit rng, kind)
+    for _ in 0..10 {
+      were = state.recruits.all().values()
+      state.change_offer(edit rng, kind)
+      taken = state.taken_places()
+      var on_offer = state.open_places().filter(place => not taken.has(place))
+      for at, now in reverse state.recruits.all().values() {
+        (was, departure) = (were[at], now.schedule.departure)
+        gained = places_of(now).filter(place => not places_of(was).has(place))
+        if departure == was.schedule.departure and gained.is_empty() { continue }
+        expect state.world(now, on_offer + places_of(now)).earliest() == departure
+        if departure is not none { rebooked += 1 }
+
+        // What a recruit gets in exchange for an appointment that they could attend stays theirs.
+        if state.attendable(was).all(place => places_of(now).has(place)) { on_offer += gained }
+      }
+    }
+  }
+
+  expect rebooked > 3_000
 }
