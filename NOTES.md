@@ -92,6 +92,10 @@
   open, a step gets quicker or days are freed. A report, a new list or a request to rebook can bring it
   forward.
 - A broken plan may be remade to leave sooner, since the reply or a notice says so.
+- Whoever a closure, an edit or the queue books gets the earliest departure that they can, counting the places
+  that the same change frees and leaves free. Where two want one place the earlier hire gets it, whether they
+  were waiting or have just lost their plan. But an appointment that its holder's new plan keeps isn't freed,
+  and a place that they take in exchange for one that they could still attend stays theirs.
 - A rebooking keeps each appointment that it can without leaving later.
 - Appointments are taken only for the recruit that a request names, only if that gets them out sooner,
   and only from someone who can move to free places. Finding most such trades is enough.
@@ -111,6 +115,8 @@
 - The reply to removing a recruit lists only what that changed for others.
 - If a closure or an edit upsets more plans than one request can redo, the rest lose the appointments
   that no longer work, and are queued like anyone who's waiting.
+- If it only has time to redo them once or twice, those plans stand, even if they pass over a freed place or
+  take one that an earlier hire is waiting for. A request to rebook may then gain days.
 - A change that a reply lists leaves no notice. Nor does a try that changes no appointment or departure.
 - A notice stays as it was made, through later changes and the departure, until it's deleted or its
   recruit is removed. Its id is never used again.

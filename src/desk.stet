@@ -1,6 +1,6 @@
 // Shares the places out among recruits. A Desk is a working copy of all that's still ahead, which a
 // change loads, edits and saves.
-part desk_claims
+part desk_claims, desk_queue
 
 import error
 import ./calendar { Calendar, free_days_have_room }
@@ -20,9 +20,6 @@ pub const max_recruits = 1_000
 // A recruit who has this many visits on record can't be given more documents.
 const max_visits_each = 80
 
-// The effort after which a change leaves the rest of the queue to a background job.
-const queue_budget = 5_000_000
-
 // `recruits` is in order of hiring, and `calendar` counts all of their upcoming visits.
 pub type Desk {
   pub readonly today: Day,
@@ -31,6 +28,7 @@ pub type Desk {
   calendar: Calendar,
   effort: Effort = Effort {},
   has_new_chances: Bool = false,  // for those who are waiting, as when a place is freed
+  displaced: Turns = Map(),       // those whose departure a closure or an edit has just taken
 }
   claim @calendar.today == @today
 
@@ -366,7 +364,7 @@ fn Desk.rebook_keeping(edit self, id: RecruitId, booked: [Visit]) {
   claim promises.keeps_past((old @recruits)[id], @recruits[id], @today)
 
   if @recruits[id].departed_on(@today) is not none { return }
-  @rebook_in_free_places(id, booked)
+  @rebook_in_free_places(id, booked, held: Calendar(@today))
   latest = if @recruits[id].schedule.departure is some(day) { day - 1 } else { days.last_day }
   if latest < @today { return }
   trade = trades.find(@catalog, @recruits, @calendar, id, booked, latest, edit @effort) else return
@@ -416,8 +414,8 @@ fn Desk.book(edit self, id: RecruitId, plan: Plan) {
 }
 
 // Books the recruit's earliest plan, unless what they have is as good. If there's no plan, they
-// keep the appointments that they can still attend.
-fn Desk.rebook_in_free_places(edit self, id: RecruitId, booked: [Visit]) {
+// keep the appointments that they can still attend. What's booked in `held` isn't on offer.
+fn Desk.rebook_in_free_places(edit self, id: RecruitId, booked: [Visit], held: Calendar) {
   claim @differs_only_in(old self, id)
   claim promises.keeps_past((old @recruits)[id], @recruits[id], @today)
   claim @recruits[id].schedule == (old @recruits)[id].schedule
@@ -426,7 +424,7 @@ fn Desk.rebook_in_free_places(edit self, id: RecruitId, booked: [Visit]) {
   recruit = @recruits[id]
   @calendar.release(recruit.schedule.visits)
   spec released = @calendar
-  made = recruit.planner(@catalog, @today, step => @calendar.free_days(step))
+  made = recruit.planner(@catalog, @today, step => @calendar.free_days_besides(step, held))
   @calendar.book(recruit.schedule.visits)
   var planner = made else return @recruits[id].note_obstacle(:too_many_steps, @today)
   var plan = planner.earliest(edit @effort) catch obstacle {
@@ -582,7 +580,7 @@ pub fn Desk.adapt_to_step(edit self, step: StepId) {
   @has_new_chances = true
 }
 
-// Rebooks straight away, so that nobody else gets an appointment that this recruit could have kept.
+// If the recruit loses their departure, `work_through_queue` rebooks them.
 fn Desk.adapt(edit self, id: RecruitId, take visits: List<Visit>) {
   claim @differs_only_in(old self, id)
   claim if (old self).could_attend(id, old visits) { @keeps_clear(old self, id) }
@@ -594,10 +592,10 @@ fn Desk.adapt(edit self, id: RecruitId, take visits: List<Visit>) {
   needed_again = before.schedule.dropped.filter(step => not still_dropped.has(step))
   @correct_visits(id, visits, days.first_bookable(@today), needed_again)
   @drop_again(id)
-  has_lost_date = before.schedule.departure != @recruits[id].schedule.departure
-  if has_lost_date and @effort.spent < queue_budget {
-    @rebook_in_free_places(id, before.upcoming(@today))
-  }
+  now = @recruits[id].schedule
+  if now.departure == before.schedule.departure { return }
+  held = visits.filter(visit => not now.visits.has(visit))
+  @displaced[id] = Turn { booked: before.upcoming(@today), held }
 }
 
 // Drops the steps that an edit had made needed, if they no longer are. A recruit who was booked to
@@ -617,51 +615,6 @@ fn Desk.drop_again(edit self, id: RecruitId) {
   schedule = Schedule.of(was.requires, visits, departure, dropped)
     else panic("nothing that's left rests on a dropped step")
   @set_schedule(id, schedule)
-}
-
-// Tries again for the recruits who are waiting, in order of hiring, if anything has changed in
-// their favor. Whenever that frees a place, it starts again from the earliest hire. Those that
-// there's no time for stay queued.
-pub fn Desk.work_through_queue(edit self, budget: Int = queue_budget) {
-  claim @spares_everyone(old self)
-
-  @queue_waiting()
-  while @effort.spent < budget {
-    invariant @soundly_follows(old self) and @spares_everyone(old self)
-
-    id = @first_queued() else break
-    @rebook_in_free_places(id, @recruits[id].upcoming(@today))
-    @queue_waiting()
-  }
-}
-
-fn Desk.first_queued(self) -> RecruitId? {
-  for id, recruit in @recruits {
-    if recruit.is_queued(@today) { return id }
-  }
-
-  none
-}
-
-// The background job's turn, which is only saved if it changes when this recruit is due. They can't
-// jump the queue, so if there's no time for them they stay in it, as due a day earlier.
-pub fn Desk.work_through_queue_for(edit self, id: RecruitId) {
-  claim @spares_everyone(old self)
-
-  was_due = @recruits[id].retry_on
-  @work_through_queue()
-  if was_due is some(day) and @recruits[id].retry_on == day { @recruits[id].retry_on = day - 1 }
-}
-
-fn Desk.queue_waiting(edit self) {
-  claim @spares_everyone(old self)
-
-  if not replace(edit @has_new_chances, false) { return }
-  for id in @recruits.keys() {
-    invariant @soundly_follows(old self) and @spares_everyone(old self)
-
-    if @recruits[id].schedule.departure is none { @recruits[id].retry_on = @today }
-  }
 }
 
 fn Desk.set_schedule(edit self, id: RecruitId, take schedule: Schedule) {

@@ -23,6 +23,37 @@ test "recruits that a change has no time for stay queued, and are planned later 
   expect desk.recruits.map((_, recruit) => recruit.schedule.departure) == [some(1), some(2), none]
 }
 
+test "however little time there is, a broken plan is redone before the queue is tried" {
+  var state = State()
+  state.steps.put("check", Step { result_days: 0 })
+  state.steps.put("photo", Step { result_days: 1 })
+  state.steps.put("visa", Step { needs: ["photo"], result_days: 1 })
+  for place in [(StepId("photo"), 3), ("visa", 2), ("visa", 4), ("visa", 30)] {
+    state.slots.put(place, 1)
+  }
+
+  state.slots.put(("photo", 1), 2)
+  var desk = state.desk(0)
+  desk.hire("ann", "Ann", 0, ["check"], [])
+  for id in ["bo", "cy"] { desk.hire(id, id, 0, ["visa"], []) }
+
+  _ = state.save(desk)
+  state.slots.remove(("photo", 1))
+  var departures = List<Day?>()
+  for budget in 1..1_000 {
+    desk = state.desk(0)
+    desk.adapt_to_places()
+    desk.work_through_queue(budget)
+    departures.push(desk.recruits["bo"].schedule.departure)
+    for id in ["ann", "cy"] {
+      expect desk.recruits[id].is_queued(0) or desk.recruits[id].obstacle is not none
+    }
+  }
+
+  departures.dedup()
+  expect departures == [some(31), some(5)]
+}
+
 // Ann and Cy wait for the medical of day 1, which Bo keeps. Day 10 has just opened, and would do
 // only for him.
 fn state_where_bo_frees_a_place() -> State {
@@ -426,7 +457,7 @@ fn expect_rules_hold(state: State, today: Day) {
     // Nobody is left waiting who could be booked.
     if recruit.schedule.departure is none {
       var desk = state.desk(today)
-      desk.rebook_in_free_places(id, [])
+      desk.rebook_in_free_places(id, [], held: Calendar(today))
       expect recruit.obstacle is not none and desk.recruits[id].schedule.departure is none
     }
   }

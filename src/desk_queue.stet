@@ -1,0 +1,157 @@
+// Books the recruits who are waiting, and those whose plans a change has just broken.
+//
+// A later hire's turn can free a place that an earlier one wanted. So the turns are taken on a copy
+// of the desk, and taken again until they free nothing more.
+part of desk
+
+// The effort after which a change leaves the rest of the queue to a background job.
+const queue_budget = 5_000_000
+
+// What it costs to copy one visit, in the search's units.
+const copy_effort = 10
+
+// A recruit whose plan this change may still remake. `booked` is the appointments that they've been
+// told of. `held` is those that are off their schedule, but that a new plan might keep, so nobody
+// else gets them yet.
+data Turn { booked: List<Visit>, held: List<Visit> = [] }
+
+type Turns = Map<RecruitId, Turn>
+
+// Rebooks those who were displaced, and if anything has changed in their favor, tries again for
+// those who are waiting. Those that there's no time for stay queued.
+pub fn Desk.work_through_queue(edit self, budget: Int = queue_budget) {
+  claim @spares_everyone(old self)
+
+  displaced = replace(edit @displaced, Map())
+  if not displaced.is_empty() { @rebook_displaced(displaced, budget) }
+  @queue_waiting()
+  if @recruits.any((_, recruit) => recruit.is_queued(@today)) {
+    _ = @share_out(Map(), with_queue: true, budget)
+  }
+}
+
+// The background job's turn, which is only saved if it changes when this recruit is due. They can't
+// jump the queue, so if there's no time for them they stay in it, as due a day earlier.
+pub fn Desk.work_through_queue_for(edit self, id: RecruitId) {
+  claim @spares_everyone(old self)
+
+  was_due = @recruits[id].retry_on
+  @work_through_queue()
+  if was_due is some(day) and @recruits[id].retry_on == day { @recruits[id].retry_on = day - 1 }
+}
+
+// A long queue mustn't use up the time that the displaced need. So they're rebooked alone first,
+// and that stands unless there's time to do it again with those who are waiting.
+fn Desk.rebook_displaced(edit self, displaced: Turns, budget: Int) {
+  claim @spares_everyone(old self)
+
+  if @recruits.all((id, recruit) => displaced.has(id) or recruit.schedule.departure is not none) {
+    _ = @share_out(displaced, with_queue: false, budget)
+    return
+  }
+
+  var alone = copy self
+  _ = alone.share_out(displaced, with_queue: false, budget)
+  @effort = alone.effort
+  if @effort.spent < budget and @share_out(displaced, with_queue: true, budget) { return }
+  alone.effort = @effort
+  self = alone
+}
+
+// Returns false if time ran out first, and then the last whole round stands, or as much of the
+// first as there was time for.
+fn Desk.share_out(edit self, take turns: Turns, with_queue: Bool, budget: Int) -> Bool {
+  claim @spares_everyone(old self)
+
+  var last = copy self
+  var is_whole = last.take_turns(turns, with_queue, budget)
+  while is_whole and (last.release_unused(edit turns) or @make_moves(last, edit turns)) {
+    @effort.spent = last.effort.spent + copy_effort * @visit_count()
+    var next = copy self
+    is_whole = next.take_turns(turns, with_queue, budget)
+    if is_whole { last = next } else { last.effort = next.effort }
+  }
+
+  self = last
+  is_whole
+}
+
+fn Desk.visit_count(self) -> Int {
+  var count = 0
+  for _, recruit in @recruits { count += recruit.schedule.visits.size }
+
+  count
+}
+
+// Plans for each in order of hiring. Whenever that frees a place, the queue starts again from the
+// earliest hire. Returns false if time ran out first.
+fn Desk.take_turns(edit self, turns: Turns, with_queue: Bool, budget: Int) -> Bool {
+  var held = Calendar(@today)
+  for _, turn in turns { held.book(turn.held) }
+
+  var is_left = @recruits.map((id, _) => turns.has(id))
+  loop {
+    if with_queue { @queue_waiting() }
+    at = @next_in_line(is_left, with_queue) else return true
+    if @effort.spent >= budget { return false }
+    id = copy @recruits.key_at(at)
+    turn = turns.get(id) else Turn { booked: @recruits[id].upcoming(@today) }
+    if replace(edit is_left[at], false) { held.release(turn.held) }
+    @rebook_in_free_places(id, turn.booked, held)
+  }
+}
+
+fn Desk.next_in_line(self, is_left: [Bool], with_queue: Bool) -> Size? {
+  for at in 0..@recruits.size {
+    if is_left[at] or (with_queue and @recruits.value_at(at).is_queued(@today)) { return at }
+  }
+
+  none
+}
+
+// Stops holding the appointments that this desk's plans do without. Returns false if there are
+// none.
+fn Desk.release_unused(self, edit turns: Turns) -> Bool {
+  var has_released = false
+  for id in turns.keys() {
+    used = turns[id].held.filter(visit => @recruits[id].schedule.visits.has(visit))
+    has_released = has_released or used.size < turns[id].held.size
+    turns[id].held = used
+  }
+
+  has_released
+}
+
+// An appointment that's on a schedule is only given up for the plan that replaces it. So this books
+// each plan of that `round` which gives one up, unless it takes a place that another such plan
+// frees, since earlier hires have yet to be offered those. Returns false if it books none.
+fn Desk.make_moves(edit self, round: Desk, edit turns: Turns) -> Bool {
+  var freed = Calendar(@today), has_moved = false
+  for id, recruit in round.recruits {
+    if @recruits[id].schedule == recruit.schedule { continue }
+    (was, now) = (@recruits[id].upcoming(@today), recruit.upcoming(@today))
+    given_up = was.filter(visit => not now.has(visit))
+    fits = now.all(visit => {
+      was.has(visit) or @calendar.free_places(visit.place()) + freed.free_places(visit.place()) > 0
+    })
+
+    if given_up.is_empty() or not fits { continue }
+    freed.book(given_up)
+    turns.get_or_insert(id, Turn { booked: was }).held.clear()
+    @set_schedule(id, recruit.schedule)
+    has_moved = true
+  }
+
+  has_moved
+}
+
+fn Desk.queue_waiting(edit self) {
+  claim @spares_everyone(old self)
+
+  if not replace(edit @has_new_chances, false) { return }
+  for id in @recruits.keys() {
+    invariant @soundly_follows(old self) and @spares_everyone(old self)
+
+    if @recruits[id].schedule.departure is none { @recruits[id].retry_on = @today }
+  }
+}
