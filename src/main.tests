@@ -1142,6 +1142,23 @@ test "a step that's put off only to outlast days off isn't blamed" with scenario
   })
 }
 
+test "a result that's due on departure day is still blamed once an earlier place opens"
+    with scenarios {
+  // The second wouldn't last from the earlier place.
+  medical = each(`{"result_days":5}`, `{"result_days":5,"valid_days":2}`)
+  with_server(() => {
+    define("medical", medical)
+    open("medical", [9])
+    ann = path_of(hire_with_days_off(["medical"], [(11, 13)]))
+    expect plan_of(ann) == "medical 9 => 14" and hold_up(ann) == "medical appointment"
+    record = desk().get(ann)
+    expect record.json_at("critical_path")
+      == `[{"step":"medical","waiting_days":7,"result_days":5}]`
+    expect set_places("medical", [7], 1).json_at("changes") == "[]"
+    expect desk().get(ann).body == record.body
+  })
+}
+
 test "days off are kept as given, up to 50 ranges and 730 days ahead" with scenarios {
   with_server(() => {
     ann = hire_ann_for_medical()
