@@ -2,8 +2,8 @@ import random
 import ./model { World, random_world, subsets }
 import ./schedule { Schedule }
 
-// Books the world's recruit at a desk of their own, and shows them.
-fn World.view(self) -> RecruitView {
+// Books the world's recruit at a desk of their own, and shows them once these places have opened.
+fn World.view(self, opened: [Place] = []) -> RecruitView {
   var state = State()
   for id, step in @catalog {
     state.steps.put(id, step)
@@ -21,6 +21,8 @@ fn World.view(self) -> RecruitView {
   var desk = state.desk(0)
   desk.rebook("ann")
   _ = state.save(desk)
+  for place in opened { state.slots.put(place, 1) }
+
   recruit_view(state, "ann", desk.recruits["ann"], 0)
 }
 
@@ -194,4 +196,30 @@ test "where an expiry delays the departure, the path follows the document that d
   // Where two expiries would each force the same date, the path may follow the one that comes of
   // the other's delay.
   expect compared > 800 and misleading <= 6
+}
+
+test "a result that's due on departure day ends the path, whatever places open" {
+  set_time_limit(2m)
+  var rng = random.new(6), after_days_off = 0
+  for _ in 0..20_000 {
+    world = random_world(edit rng, :with_courses_and_days_off)
+    opened = List.filled_by(rng.below(12), _ => {
+      (copy world.catalog.key_at(rng.below(4)), Day(1 + rng.below(14)))
+    })
+
+    view = world.view(opened)
+    departure = view.departure?.day_number() else continue
+    if departure == world.available_from { continue }
+    due = view.visits.filter(visit => visit.ready_on == view.departure)
+    if view.critical_path.last() is some(last) {
+      expect due.any(visit => visit.step == last.step) and view.held_up_by?.step is not none
+      if model.is_off(world.days_off, departure - 1) { after_days_off += 1 }
+    } else {
+      // An appointment on the day itself may only be there so that its document lasts.
+      expect due.all(visit => visit.on == view.departure)
+      expect due.is_empty() or due.any(visit => visit.valid_until is not none)
+    }
+  }
+
+  expect after_days_off > 500
 }
