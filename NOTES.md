@@ -44,7 +44,8 @@
 - New days off leave the visits of today and before as they are, even a course that's under way. They do
   move a departure of today.
 - A departure that only waits for days off to end shows `not_available`, even if the last result comes
-  during them. A result that comes on the day after them is blamed as usual.
+  during them. A result that's booked to come on the day after them is blamed, even if it could be earlier.
+  The exception is an appointment on departure day itself, which is only that late so that a document lasts.
 - A plan that still works stays when days off are set. A recruit whose plan they break, or who's waiting,
   is rebooked as after a report.
 - A flight that's missed today is reported by making today a day off. If that's learned later, the

@@ -178,7 +178,9 @@ none of the program's functions:
   freed place goes to a later hire while an earlier one who could depart with it waits. That's for three steps
   and seven recruits who have days off.
 - The step that stops a waiting recruit really does, though for 3 recruits of 9,000 more places for it
-  wouldn't be enough. The critical path has no slack, unless a step could change places with a course.
+  wouldn't be enough. The critical path has no slack, unless a step could change places with a course, or
+  its last result could have come during days off. It ends with a result that's due on departure day, even
+  after places open.
   Where an expiry is what delays the departure, under 1 path in 100 follows a document that isn't the
   cause. That's compared only for recruits who start with no documents, courses or days off.
 

@@ -27,11 +27,14 @@ pub fn of(recruit: Recruit, today: Day, first_place: fn(StepId, Day, Day) -> Day
 fn chain_of(recruit: Recruit, today: Day, first_place: fn(Visit, Day, Day) -> Day?) -> List<Link> {
   departure = recruit.schedule.departure else return []
   start = max(days.first_bookable(today), recruit.available_from)
-  visits =
-    without_slack(recruit.counted_visits(), recruit.days_off, departure, today, start, first_place)
+  booked = recruit.counted_visits()
+  var visits = without_slack(booked, recruit.days_off, departure, today, start, first_place)
+  last = visits.find_where(visit => visit.ready_on == departure) else {
+    visits = booked
+    due_after_days_off(booked, departure, today, start, first_place) else return []
+  }
 
-  var chain = List<Link>()
-  var visit = visits.first_where(last => last.ready_on == departure) else return []
+  var chain = List<Link>(), visit = visits[last]
   if visit.ready_on <= today { return [] }
   var done_on = departure
   while visit.is_upcoming(today) {
@@ -45,6 +48,24 @@ fn chain_of(recruit: Recruit, today: Day, first_place: fn(Visit, Day, Day) -> Da
 
   chain.push(link(visit, if visit.is_upcoming(today) { start } else { visit.on }, done_on))
   chain.reversed()
+}
+
+// Even if days off would keep the recruit until then anyway, a result that's due on departure day
+// would cost the flight if it were late. Returns its position, unless it's an appointment on that
+// day which is only there so that a document lasts.
+fn due_after_days_off(
+  booked: [Visit],
+  departure: Day,
+  today: Day,
+  start: Day,
+  first_place: fn(Visit, Day, Day) -> Day?,
+) -> Size? {
+  if not booked.any(visit => visit.ready_on == departure) { return none }
+  for at, lasting in brought_forward(booked, departure, today, start, first_place) {
+    if booked[at].ready_on == departure and lasting.on < departure { return at }
+  }
+
+  none
 }
 
 // A visit may be late only so that its document lasts, and then its early day is what explains the

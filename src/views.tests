@@ -169,8 +169,14 @@ test "the critical path has no slack, and the step that's blamed takes most of i
         and (hold_up.reason == "appointment") == (link.waiting_days > link.result_days)
     })
 
-    // Where an expiry is what delays the departure, the path does have slack.
-    if replays.all(visits => world.last_result(visits) == departure) {
+    // Where an expiry is what delays the departure, the path does have slack. So it does where one
+    // is all that puts a result after days off.
+    is_always_due = replays.all(visits => {
+      world.last_result(visits) == departure
+        and (world.history + visits).any(visit => visit.ready_on == departure)
+    })
+
+    if is_always_due {
       world.expect_no_slack(view.critical_path, departure, booked, replays)
       compared += 1
     }
@@ -215,9 +221,10 @@ test "a result that's due on departure day ends the path, whatever places open" 
       expect due.any(visit => visit.step == last.step) and view.held_up_by?.step is not none
       if model.is_off(world.days_off, departure - 1) { after_days_off += 1 }
     } else {
-      // An appointment on the day itself may only be there so that its document lasts.
+      // An appointment on the day itself may only be there so that a document lasts.
       expect due.all(visit => visit.on == view.departure)
-      expect due.is_empty() or due.any(visit => visit.valid_until is not none)
+      expect due.is_empty()
+        or view.visits.any(visit => visit.status is :booked and visit.valid_until is not none)
     }
   }
 
