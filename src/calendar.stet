@@ -77,3 +77,16 @@ pub proof fn free_days_have_room(calendar: Calendar, visits: [Visit]) {
   require every visit in visits { calendar.free_places((visit.step, visit.on)) > 0 }
   claim calendar.has_room_for(visits)
 }
+
+// Visits can replace those that a recruit had, if each new one has a free place to itself.
+pub proof fn swap_fits(calendar: Calendar, had: [Visit], visits: [Visit]) {
+  require every place: Place { places_used(visits, place, calendar.today) <= 1 }
+  require every visit in visits {
+    had.has(visit) or calendar.free_places((visit.step, visit.on)) > 0
+  }
+
+  claim every place: Place {
+    places_used(visits, place, calendar.today) - places_used(had, place, calendar.today)
+      <= max(0, calendar.free_places(place))
+  }
+}

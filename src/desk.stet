@@ -419,7 +419,8 @@ fn Desk.rebook_in_free_places(edit self, id: RecruitId, booked: [Visit], held: C
   claim @differs_only_in(old self, id)
   claim promises.keeps_past((old @recruits)[id], @recruits[id], @today)
   claim @recruits[id].schedule == (old @recruits)[id].schedule
-    or @recruits[id].schedule.departure is not none
+    or (@recruits[id].schedule.departure is not none
+      and every place: Place { places_used(visits_of(@recruits, id), place, @today) <= 1 })
 
   recruit = @recruits[id]
   @calendar.release(recruit.schedule.visits)
@@ -433,6 +434,7 @@ fn Desk.rebook_in_free_places(edit self, id: RecruitId, booked: [Visit], held: C
 
   planner.keep(edit plan, booked, edit @effort)
   proof free_days_have_room(released, plan.visits)
+  proof promises.each_place_is_used_once(plan.visits, @today)
   if recruit.gains_by(plan) { @book(id, plan) }
 }
 
@@ -539,7 +541,9 @@ fn without(visits: [Visit], lost: [Visit]) -> List<Visit> {
 pub fn Desk.adapt_to_step(edit self, step: StepId) {
   claim if succeeds {
     every id: RecruitId {
-      @has_terms_of(step, id) and @spares_unless(old self, id, (old self).is_booked_for(step, id))
+      @has_terms_of(step, id)
+        and (@spares_unless(old self, id, (old self).is_booked_for(step, id))
+          or @only_drops_for(old self, id))
     }
   }
 
@@ -552,7 +556,7 @@ pub fn Desk.adapt_to_step(edit self, step: StepId) {
         old self,
         other,
         ids[..at].has(other) and (old self).is_booked_for(step, other),
-      )
+      ) or (ids[..at].has(other) and @only_drops_for(old self, other))
     }
 
     visits = @recruits[id].schedule.visits
@@ -602,9 +606,10 @@ fn Desk.adapt(edit self, id: RecruitId, take visits: List<Visit>) {
 // renew one loses that appointment, and the departure that may have waited for it.
 fn Desk.drop_again(edit self, id: RecruitId) {
   claim @differs_only_in(old self, id)
-  claim if succeeds {
-    is_part_of(visits_of(@recruits, id), visits_of(old @recruits, id), @today + 1)
-  }
+  claim (old self).could_have(id, visits_of(@recruits, id))
+  claim every visit in visits_of(@recruits, id) { visits_of(old @recruits, id).has(visit) }
+  claim promises.keeps_past((old @recruits)[id], @recruits[id], @today)
+  claim if (old @recruits)[id].schedule.departure is none { @only_drops_for(old self, id) }
 
   if @recruits[id].needed_again.is_empty() { return }
   was = @recruits[id].schedule

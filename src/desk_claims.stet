@@ -91,12 +91,57 @@ pub spec fn Desk.spares_everyone(self, earlier: Desk) -> Bool {
   }
 }
 
+// The same, but those who have a turn may be booked again. A new plan has a place once at most.
+spec fn Desk.only_books(self, earlier: Desk, turns: Turns) -> Bool {
+  every id: RecruitId {
+    match (earlier.recruits.get(id), @recruits.get(id)) {
+      (some(was), some(now)) => now.schedule == was.schedule
+        or ((was.schedule.departure is none or turns.has(id))
+          and now.schedule.departure is not none
+          and promises.keeps_past(was, now, @today)
+          and every place: Place { places_used(now.schedule.visits, place, @today) <= 1 })
+      (was, now) => was is none and now is none
+    }
+  }
+}
+
+// Each recruit is as they were or as they are in that `round`, and a new turn is only for one who
+// was waiting.
+spec fn Desk.has_moved_as(
+  self,
+  round: Desk,
+  earlier: Desk,
+  turns: Turns,
+  had_turns: Turns,
+) -> Bool {
+  every id: RecruitId {
+    (@recruits.get(id) == earlier.recruits.get(id) or @recruits.get(id) == round.recruits.get(id))
+      and (turns.has(id) == had_turns.has(id)
+        or earlier.recruits.get(id)?.schedule.departure is none)
+  }
+}
+
+spec fn Desk.are_waiting(self, turns: Turns) -> Bool {
+  every id: RecruitId {
+    not turns.has(id) or @recruits.get(id)?.schedule.departure is none
+  }
+}
+
 // The recruit is as they were, or if they're upset, at least their past is.
 pub spec fn Desk.spares_unless(self, earlier: Desk, id: RecruitId, is_upset: Bool) -> Bool {
   match (earlier.recruits.get(id), @recruits.get(id)) {
     (some(was), some(now)) => now == was or (is_upset and promises.keeps_past(was, now, @today))
     (was, now) => was is none and now is none
   }
+}
+
+// The recruit is still waiting, and has lost nothing but appointments for dropped steps.
+pub spec fn Desk.only_drops_for(self, earlier: Desk, id: RecruitId) -> Bool {
+  earlier.recruits.get(id) is some(was)
+    and @recruits.get(id) is some(now)
+    and now.schedule.departure is none
+    and promises.gives_up_renewals(was, now)
+    and promises.keeps_past(was, now, @today)
 }
 
 pub spec fn Desk.keeps_passport_away(self, earlier: Desk, id: RecruitId) -> Bool {

@@ -22,7 +22,8 @@ type Turns = Map<RecruitId, Turn>
 pub fn Desk.work_through_queue(edit self, budget: Int = queue_budget) {
   claim @spares_everyone(old self)
 
-  displaced = replace(edit @displaced, Map())
+  var displaced = replace(edit @displaced, Map())
+  displaced.retain((id, _) => @recruits[id].schedule.departure is none)  // not booked since
   if not displaced.is_empty() { @rebook_displaced(displaced, budget) }
   @queue_waiting()
   if @recruits.any((_, recruit) => recruit.is_queued(@today)) {
@@ -43,6 +44,7 @@ pub fn Desk.work_through_queue_for(edit self, id: RecruitId) {
 // A long queue mustn't use up the time that the displaced need. So they're rebooked alone first,
 // and that stands unless there's time to do it again with those who are waiting.
 fn Desk.rebook_displaced(edit self, displaced: Turns, budget: Int) {
+  proved require @are_waiting(displaced)
   claim @spares_everyone(old self)
 
   if @recruits.all((id, recruit) => displaced.has(id) or recruit.schedule.departure is not none) {
@@ -61,11 +63,17 @@ fn Desk.rebook_displaced(edit self, displaced: Turns, budget: Int) {
 // Returns false if time ran out first, and then the last whole round stands, or as much of the
 // first as there was time for.
 fn Desk.share_out(edit self, take turns: Turns, with_queue: Bool, budget: Int) -> Bool {
+  proved require @are_waiting(turns)
   claim @spares_everyone(old self)
 
   var last = copy self
   var is_whole = last.take_turns(turns, with_queue, budget)
   while is_whole and (last.release_unused(edit turns) or @make_moves(last, edit turns)) {
+    invariant @soundly_follows(old self) and @spares_everyone(old self)
+    invariant last.soundly_follows(old self) and last.spares_everyone(old self)
+    invariant (old self).are_waiting(turns)
+    invariant if is_whole { last.soundly_follows(self) and last.only_books(self, turns) }
+
     @effort.spent = last.effort.spent + copy_effort * @visit_count()
     var next = copy self
     is_whole = next.take_turns(turns, with_queue, budget)
@@ -86,24 +94,32 @@ fn Desk.visit_count(self) -> Int {
 // Plans for each in order of hiring. Whenever that frees a place, the queue starts again from the
 // earliest hire. Returns false if time ran out first.
 fn Desk.take_turns(edit self, turns: Turns, with_queue: Bool, budget: Int) -> Bool {
+  claim @only_books(old self, turns)
+
   var held = Calendar(@today)
   for _, turn in turns { held.book(turn.held) }
 
-  var is_left = @recruits.map((id, _) => turns.has(id))
+  var left = Set.of(turns.keys())
   loop {
+    invariant @soundly_follows(old self) and @only_books(old self, turns)
+    invariant every id in left { turns.has(id) }
+
     if with_queue { @queue_waiting() }
-    at = @next_in_line(is_left, with_queue) else return true
+    id = @next_in_line(left, with_queue) else return true
     if @effort.spent >= budget { return false }
-    id = copy @recruits.key_at(at)
     turn = turns.get(id) else Turn { booked: @recruits[id].upcoming(@today) }
-    if replace(edit is_left[at], false) { held.release(turn.held) }
+    if left.swap_remove(id) { held.release(turn.held) }
     @rebook_in_free_places(id, turn.booked, held)
   }
 }
 
-fn Desk.next_in_line(self, is_left: [Bool], with_queue: Bool) -> Size? {
-  for at in 0..@recruits.size {
-    if is_left[at] or (with_queue and @recruits.value_at(at).is_queued(@today)) { return at }
+fn Desk.next_in_line(self, left: Set<RecruitId>, with_queue: Bool) -> RecruitId? {
+  claim if result is some(id) {
+    left.has(id) or @recruits.get(id)?.schedule.departure is none
+  }
+
+  for id, recruit in @recruits {
+    if (with_queue and recruit.is_queued(@today)) or left.has(id) { return id }
   }
 
   none
@@ -112,8 +128,12 @@ fn Desk.next_in_line(self, is_left: [Bool], with_queue: Bool) -> Size? {
 // Stops holding the appointments that this desk's plans do without. Returns false if there are
 // none.
 fn Desk.release_unused(self, edit turns: Turns) -> Bool {
+  claim every id: RecruitId { turns.has(id) == (old turns).has(id) }
+
   var has_released = false
   for id in turns.keys() {
+    invariant every other: RecruitId { turns.has(other) == (old turns).has(other) }
+
     used = turns[id].held.filter(visit => @recruits[id].schedule.visits.has(visit))
     has_released = has_released or used.size < turns[id].held.size
     turns[id].held = used
@@ -126,23 +146,33 @@ fn Desk.release_unused(self, edit turns: Turns) -> Bool {
 // each plan of that `round` which gives one up, unless it takes a place that another such plan
 // frees, since earlier hires have yet to be offered those. Returns false if it books none.
 fn Desk.make_moves(edit self, round: Desk, edit turns: Turns) -> Bool {
-  var freed = Calendar(@today), has_moved = false
-  for id, recruit in round.recruits {
-    if @recruits[id].schedule == recruit.schedule { continue }
-    (was, now) = (@recruits[id].upcoming(@today), recruit.upcoming(@today))
-    given_up = was.filter(visit => not now.has(visit))
-    fits = now.all(visit => {
-      was.has(visit) or @calendar.free_places(visit.place()) + freed.free_places(visit.place()) > 0
+  proved require round.soundly_follows(self) and round.only_books(self, turns)
+  claim @has_moved_as(round, old self, turns, old turns)
+
+  var freed = Map<Place, Size>()
+  for id in @recruits.keys() {
+    invariant @soundly_follows(old self) and @has_moved_as(round, old self, turns, old turns)
+
+    (was, now) = (@recruits[id], round.recruits[id])
+    if was.schedule == now.schedule { continue }
+    given_up = was.upcoming(@today).filter(visit => not now.schedule.visits.has(visit))
+    fits = now.schedule.visits.all(visit => {
+      was.schedule.visits.has(visit)
+        or @calendar.free_places(visit.place()) > (freed.get(visit.place()) else 0)
     })
 
     if given_up.is_empty() or not fits { continue }
-    freed.book(given_up)
-    turns.get_or_insert(id, Turn { booked: was }).held.clear()
-    @set_schedule(id, recruit.schedule)
-    has_moved = true
+    proof calendar.swap_fits(@calendar, was.schedule.visits, now.schedule.visits)
+    for visit in given_up { freed.get_or_insert(visit.place(), 0) += 1 }
+
+    turns.get_or_insert(id, Turn { booked: was.upcoming(@today) }).held.clear()
+    @calendar.release(was.schedule.visits)
+    @calendar.book(now.schedule.visits)
+    @recruits[id] = now
+    @has_new_chances = true
   }
 
-  has_moved
+  not freed.is_empty()
 }
 
 fn Desk.queue_waiting(edit self) {

@@ -55,6 +55,10 @@ fn in_force(recruit: Recruit, visits: [Visit]) -> List<StepId> {
 
 // Returns the steps that a list dropped, and that no edit would make needed with these visits.
 pub fn still_dropped(catalog: Catalog, recruit: Recruit, visits: [Visit]) -> List<StepId> {
+  claim every step in result {
+    recruit.schedule.dropped.has(step) or recruit.needed_again.has(step)
+  }
+
   unlisted = recruit.unlisted()
   if unlisted.is_empty() { return [] }
   needed = needed_for(catalog, in_force(recruit, visits), visits)

@@ -57,13 +57,14 @@ pub fn keeps_appointments(was: Recruit, now: Recruit, may_move: Bool) -> Bool {
     or gives_up_renewals(was, now)
 }
 
-// The recruit was waiting, and has at most lost visits for dropped steps that an edit had made
-// needed.
+// The recruit was waiting, and has at most lost visits for steps that a list dropped.
 pub fn gives_up_renewals(was: Recruit, now: Recruit) -> Bool {
   was.schedule.departure is none
     and now.schedule.visits.all(visit => was.schedule.visits.has(visit))
     and was.schedule.visits.all(visit => {
-      now.schedule.visits.has(visit) or was.needed_again.has(visit.step)
+      now.schedule.visits.has(visit)
+        or was.needed_again.has(visit.step)
+        or was.schedule.dropped.has(visit.step)
     })
 }
 
@@ -204,6 +205,11 @@ pub spec fn places_used(visits: [Visit], place: Place, today: Day) -> Int {
   visits.count(visit => {
     visit.step == place.0 and visit.on == place.1 and visit.on > today and not visit.is_confirmed
   })
+}
+
+pub proof fn each_place_is_used_once(visits: [Visit], today: Day) {
+  require visits.all_distinct(visit => visit.step)
+  claim every place: Place { places_used(visits, place, today) <= 1 }
 }
 
 pub spec fn are_appointments(visits: [Visit], catalog: Catalog, today: Day) -> Bool {
