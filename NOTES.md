@@ -4,6 +4,8 @@
 - **Should `expiry_needed` also apply once a dropped step's passport was due back?** We assume not, since
   the ticket leaves other reports as they were. By then the visa counts, like any result that nobody
   reported on, so a passport that was fetched and is reported that late has to be reported as a refusal.
+- **If one request closes a day and opens another, who gets the new place?** We assume the earlier hire, even
+  if they were waiting and the other has just lost their appointment.
 
 ## Rules that must always hold
 1. Nobody is sent to an appointment without the documents that it needs, valid on that day.
@@ -61,8 +63,8 @@
   wait. One with the same steps is saved in its new order, and moves nothing.
 - A step is dropped when the old list called for it and the new one doesn't. A list calls for its steps,
   what they need, and what the recruit's visits for them needed before a step was edited.
-- A step that a new list only calls for through a visit that didn't need it, as after an edit or for a
-  document got elsewhere, is dropped too. But its past visits stay, in case that step is done again.
+- A step is dropped too if the new list only calls for it through one that the recruit has done without it,
+  as before an edit or elsewhere. Its past visits stay, in case they have to do that one again.
 - A document that no list called for isn't dropped, so its result is still awaited. But a visit that an edit
   left over is dropped by the next new list if it needed other documents.
 - A dropped step's upcoming appointments are canceled. A visit that's only waiting for its result is taken
@@ -105,9 +107,9 @@
 - When a day loses places, waiting recruits give theirs up first, and then the latest hired.
 - Editing a step changes its upcoming appointments, and no past ones, so a course that has begun keeps
   its length. Saving a step as it is does nothing.
-- A visit that's put off only so that its document lasts isn't blamed for the wait. The critical path
-  counts its days as if it were as early as it could be. If that would bring the departure forward, it
-  has documents last only as long as it takes to explain the date.
+- A visit that's put off only so that its document lasts isn't blamed for the wait, except after days off
+  as above. The critical path counts its days as if it were as early as it could be. If that would bring
+  the departure forward, it has documents last only as long as it takes to explain the date.
 - A step that only has to see the passport before an embassy takes it has no result days on the path.
   Nor has a short appointment that only has to be over before a course starts.
 - A course that an appointment waits to end comes before it on the path, with its days attended as its
@@ -116,8 +118,8 @@
 - The reply to removing a recruit lists only what that changed for others.
 - If a closure or an edit upsets more plans than one request can redo, the rest lose the appointments
   that no longer work, and are queued like anyone who's waiting.
-- If it only has time to redo them once or twice, those plans stand, even if they pass over a freed place or
-  take one that an earlier hire is waiting for. A request to rebook may then gain days.
+- If it runs out of time while it shares places out, the plans so far stand, even if they pass over a freed
+  place or take one that an earlier hire is waiting for. A request to rebook may then gain days.
 - A change that a reply lists leaves no notice. Nor does a try that changes no appointment or departure.
 - A notice stays as it was made, through later changes and the departure, until it's deleted or its
   recruit is removed. Its id is never used again.

@@ -64,7 +64,8 @@ visit. Confirm it or mark it as missed, and then try again.
 A step is dropped when the old list called for it and the new one doesn't. Its upcoming appointments are
 canceled, a visit that only waits for its result is taken off the record, and a document in hand stays
 but isn't renewed. A visit that has the passport stays, and the recruit waits for the passport. So does a
-course that's under way, which keeps them only until it ends.
+course that's under way, which keeps them only until it ends. If an edit makes a dropped step needed, it
+counts again only for a recruit who's booked on the new terms, and undoing the edit cancels the renewals.
 
 While a dropped step's visit has the passport, a report that brings its `ready_on` forward and gives no
 `valid_until` gets 409 `expiry_needed`. Give the visa's expiry, or a day before `ready_on` if none was
@@ -129,7 +130,7 @@ request fails if it doesn't.
   appointments, or took places from its day.
 - Apart from such an edit or loss of places, their appointments only move in a request about a recruit.
   Anyone else who's waiting keeps their appointments until they get a departure, apart from any for a
-  dropped step that an edit had made needed.
+  step that a list of theirs dropped. That they only lose those once nothing needs them is only tested.
 
 It's proved too that every route but the health check needs a token.
 

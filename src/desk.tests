@@ -431,6 +431,11 @@ fn expect_workable(recruit: Recruit, today: Day) {
   expect departure >= passport_back and departure >= recruit.available_from
   expect documents.all(document => has_in_hand(visits, document, departure))
 
+  // Nobody who's due to depart renews a dropped document that none of their visits needs.
+  expect recruit.upcoming(today).all(visit => {
+    not recruit.unlisted().has(visit.step) or documents.has(visit.step)
+  })
+
   // The explanation accounts for every day until the departure.
   chain =
     critical_path.of(recruit, today, (_, from, before) => if from < before { from } else { none })

@@ -227,6 +227,40 @@ def courses_and_days_off():
     assert all(r["held_up_by"]["reason"] == "no_place" for r in once_queue_is_empty())
 
 
+# A closure breaks every plan. The first half leave soon, in the places that the rest lose.
+def freed_places():
+    def open_days(i, places):
+        slots = [{"on": day(n), "places": count} for n, count in places.items()]
+        return call("set places", "PUT", f"/steps/{name(i)}/slots", {"slots": slots})
+
+    define_same_day(0, [])
+    define_same_day(1, [0])
+    open_days(0, {2: 1000, 4: 500})
+    open_days(1, {3: 500, 5: 500, 30: 1000})
+    for _ in range(1000):
+        call("hire", "POST", "/recruits", {"name": "Ann", "requires": [name(1)]}, 201)
+    changes = open_days(0, {2: 0})["changes"]
+    assert [change["departure"] for change in changes] == [day(5)] * 500 + [None] * 500
+
+
+# An edit makes everyone need the steps that their lists dropped, and the next undoes it.
+def undone_edit():
+    last, count = (39, 1000) if LARGEST else (9, 200)
+    for i in range(last + 1):
+        define_same_day(i, range(max(0, i - 10), i) if i < last else [])
+        set_places(i, 8)
+
+    expired = [{"step": name(i), "ready_on": day(-9), "valid_until": day(-1)} for i in range(last)]
+    body = {"name": "Ann", "requires": [name(last - 1)], "documents": expired}
+    for _ in range(count):
+        hired = call("hire", "POST", "/recruits", body, 201)
+        call("set a list", "PUT", f"/recruits/{hired['id']}/requires", {"requires": [name(last)]})
+    for needs, appointments in [([last - 1], last + 1), ([], 1)]:
+        define_same_day(last, needs)
+        for recruit in once_queue_is_empty():
+            assert recruit["status"] == "scheduled" and len(recruit["visits"]) == last + appointments
+
+
 def on_new_server(scene):
     with tempfile.TemporaryDirectory() as data:
         settings = dict(os.environ, DATA=data, COORDINATOR_TOKENS=f"desk:{TOKEN}")
@@ -243,6 +277,8 @@ on_new_server(full_desk)
 on_new_server(too_many_steps)
 on_new_server(courses_and_days_off)
 on_new_server(new_lists)
+on_new_server(freed_places)
+on_new_server(undone_edit)
 if LARGEST:
     on_new_server(full_records)
 for label, seconds in slowest.items():
