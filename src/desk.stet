@@ -598,7 +598,7 @@ fn Desk.adapt(edit self, id: RecruitId, take visits: List<Visit>) {
   @drop_again(id)
   now = @recruits[id].schedule
   if now.departure == before.schedule.departure { return }
-  held = visits.filter(visit => not now.visits.has(visit))
+  held = visits.filter(visit => visit.is_upcoming(@today) and not now.visits.has(visit))
   @displaced[id] = Turn { booked: before.upcoming(@today), held }
 }
 

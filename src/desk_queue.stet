@@ -26,7 +26,7 @@ pub fn Desk.work_through_queue(edit self, budget: Int = queue_budget) {
   displaced.retain((id, _) => @recruits[id].schedule.departure is none)  // not booked since
   if not displaced.is_empty() { @rebook_displaced(displaced, budget) }
   @queue_waiting()
-  if @recruits.any((_, recruit) => recruit.is_queued(@today)) {
+  if @effort.spent < budget and @recruits.any((_, recruit) => recruit.is_queued(@today)) {
     _ = @share_out(Map(), with_queue: true, budget)
   }
 }

@@ -235,17 +235,18 @@ def freed_places():
 
     define_same_day(0, [])
     define_same_day(1, [0])
-    open_days(0, {2: 1000, 4: 500})
-    open_days(1, {3: 500, 5: 500, 30: 1000})
-    for _ in range(1000):
+    half = 500 if LARGEST else 50
+    open_days(0, {2: 2 * half, 4: half})
+    open_days(1, {3: half, 5: half, 30: 2 * half})
+    for _ in range(2 * half):
         call("hire", "POST", "/recruits", {"name": "Ann", "requires": [name(1)]}, 201)
     changes = open_days(0, {2: 0})["changes"]
-    assert [change["departure"] for change in changes] == [day(5)] * 500 + [None] * 500
+    assert [change["departure"] for change in changes] == [day(5)] * half + [None] * half
 
 
 # An edit makes everyone need the steps that their lists dropped, and the next undoes it.
 def undone_edit():
-    last, count = (39, 1000) if LARGEST else (9, 200)
+    last, count = (39, 1000) if LARGEST else (9, 50)
     for i in range(last + 1):
         define_same_day(i, range(max(0, i - 10), i) if i < last else [])
         set_places(i, 8)
