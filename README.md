@@ -103,7 +103,8 @@ recruit, or about five courses or more among other steps, it may settle for a de
 earliest, or move an appointment that could have stayed. With as few as four embassies, it may give up
 and leave the recruit waiting though a plan exists. It may also miss a chance to take another's
 appointment. A closure or an edit that upsets hundreds of plans, or meets a long queue, may have no time
-to offer everyone the places that it frees. At every limit at once, a closure can hold other writes up for about 3 s.
+to offer everyone the places that it frees. At every limit at once, a closure can hold other writes up
+for about 3 s.
 
 ## What's proved, and what's tested
 **Checked whenever a schedule is made.** It's proved that the check accepts just the schedules that keep
@@ -175,15 +176,16 @@ none of the program's functions:
   which moves no appointment that could have stayed, and after edits that bring dropped steps back.
 - Another's appointment is taken only if that saves time, for three steps and four recruits. A chance that
   moves just one other recruit is missed about once in 130, and only for someone who requires several steps.
-- Whoever a closure or an edit rebooks gets the earliest departure that the places left free allow, and no
-  freed place goes to a later hire while an earlier one who could depart with it waits. That's for three steps
-  and seven recruits who have days off.
+- Whoever a closure or an edit rebooks gets the earliest departure that the places left free allow. No
+  waiting recruit gets a freed place that an earlier hire, who goes on waiting, could have departed with.
+  Both are for three steps and seven recruits who may have days off, and the second has no courses.
 - The step that stops a waiting recruit really does, though for 3 recruits of 9,000 more places for it
   wouldn't be enough. The critical path has no slack, unless a step could change places with a course, or
-  its last result could have come during days off. It ends with a result that's due on departure day, even
-  after places open.
-  Where an expiry is what delays the departure, under 1 path in 100 follows a document that isn't the
-  cause. That's compared only for recruits who start with no documents, courses or days off.
+  its last result could have come during days off. Where an expiry is what delays the departure, under 1
+  path in 100 follows a document that isn't the cause. That's compared only for recruits who start with
+  no documents, courses or days off.
+- If a result is due on departure day from an earlier appointment, the path ends with one that's due that
+  day, whatever places open afterward.
 
 Random records test that `passport_may_be_away`, `expiry_needed` and `already_departed` refuse just what
 they should.

@@ -60,6 +60,7 @@ pub fn Desk.new(
   claim every place: Place { result.places(place) == (old calendar).free_places(place) }
 
   for at in 0..recruits.size {
+    // A place is either still free, or used by one of the recruits so far.
     invariant every place: Place {
       calendar.free_places(place)
           + recruits.values()[..at].sum(each => places_used(each.schedule.visits, place, today))
