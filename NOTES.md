@@ -1,12 +1,5 @@
 # Notes
 
-## Open questions
-- **Should `expiry_needed` also apply once a dropped step's passport was due back?** We assume not, since
-  the ticket leaves other reports as they were. By then the visa counts, like any result that nobody
-  reported on, so a passport that was fetched and is reported that late has to be reported as a refusal.
-- **If one request closes a day and opens another, who gets the new place?** We assume the earlier hire, even
-  if they were waiting and the other has just lost their appointment.
-
 ## Rules that must always hold
 1. Nobody is sent to an appointment without the documents that it needs, valid on that day.
 2. Nobody is given a departure date on which a required document is missing or has expired.
@@ -73,6 +66,8 @@
 - A dropped step's other visits stay. They hold a departure up only while one has the passport or is a
   course that's under way, even if a result is later reported as late or recorded as still to come.
 - A recruit waits for a passport at a dropped step's embassy until it's due, or a report says that it's back.
+- `expiry_needed` only applies while the passport is still due to be away. After that the visa counts, like
+  any result that nobody reported on, so a passport that was fetched has to be reported as a refusal.
 - They finish a dropped course that's under way, unless it's marked as missed, but don't wait for its result.
 - A dropped step's document isn't renewed, and nor is one that only it needed. They count again once a new
   list adds a step that calls for them, or for as long as a visit that's booked on an edit's terms needs them.
@@ -97,7 +92,8 @@
 - A broken plan may be remade to leave sooner, since the reply or a notice says so.
 - Whoever a closure, an edit or the queue books gets the earliest departure that they can, counting the places
   that the same change frees and leaves free. Where two want one place the earlier hire gets it, whether they
-  were waiting or have just lost their plan. But an appointment that its holder's new plan keeps isn't freed,
+  were waiting or have just lost their plan, and even if that request opened it.
+  But an appointment that its holder's new plan keeps isn't freed,
   and a place that they take in exchange for one that they could still attend stays theirs.
 - A rebooking keeps each appointment that it can without leaving later.
 - Appointments are taken only for the recruit that a request names, only if that gets them out sooner,

@@ -3,7 +3,7 @@
 An HTTP service that books relief workers' predeparture appointments around expiring certificates and
 a passport that can be at only one embassy at a time, and around their courses and days off. It gives
 each recruit the earliest departure that it can, names the step that holds it up, and rebooks when a
-document is late or a posting changes. NOTES.md has the rules and the open questions.
+document is late or a posting changes. NOTES.md has the rules.
 
 ## Running it
 
