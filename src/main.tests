@@ -4,6 +4,7 @@ import json
 import tasks
 import server/access_test { Customer }
 import server/request_search
+import ./days
 import server/scenarios {
   Reply, TestClient, anonymous, as_user, becomes_true, day, kill, move_clock, power_loss, start,
   wait,
@@ -1937,4 +1938,134 @@ test "every route is for coordinators only, who share everything" with scenarios
 test "no sequence of requests breaks a rule" (seed: request_search.Seed) with scenarios {
   set_time_limit(5m)
   request_search.run(with_notices, seed, set_up_coordinator)
+}
+
+test "a revoked visa is applied for again, and a stay at another embassy stands" with scenarios {
+  with_server(() => {
+    define("chad", `{"result_days":2,"passport":"kept"}`)
+    define("sudan", `{"result_days":10,"passport":"kept"}`)
+    open("chad", [13])
+    open("sudan", [2])
+    ann = path_of(hire_with(["chad", "sudan"], [document("chad", "2027-02-19")]))
+    expect plan_of(ann) == "chad 2027-02-19, sudan 2 => 12"
+    move_clock(day * 3)
+    revoked = `{"ready_on":"2027-02-19","valid_until":"2027-03-03"}`
+    expect desk().put("{ann}/visits/chad/2027-02-19", revoked).status() == 200
+    expect plan_of(ann) == "chad 2027-02-19, sudan 2, chad 13 => 15"
+  })
+}
+
+test "a dropped step's visa needs no expiry once the passport was due back" with scenarios {
+  with_server(() => {
+    define("chad", `{"result_days":10,"passport":"kept"}`)
+    define("medical", `{"result_days":1}`)
+    open("chad", [2])
+    open("medical", [15])
+    ann = hire("Ann", ["chad"])
+    move_clock(day * 2)
+    expect give_list(ann, ["medical"]).text_at("departure") == march(16)
+    move_clock(day * 8)
+    expect is_refused(report(ann, "chad", 2, ready_on: 10), 409, "expiry_needed")
+    move_clock(day)
+    taken = report(ann, "chad", 2, ready_on: 10)
+    expect taken.status() == 200 and taken.json_at("changes") == "[]"
+    expect plan_of(ann) == "chad 2, medical 15 => 16"
+  })
+}
+
+test "when a day loses places, one who's waiting gives theirs up before a later hire does"
+    with scenarios {
+  with_server(() => {
+    for step in ["medical", "visa"] { define(step, `{"result_days":1}`) }
+
+    _ = set_places("medical", [2], 2)
+    open("medical", [6])
+    open("visa", [4])
+    (amina, ben) = (hire("Amina", ["medical", "visa"]), hire("Ben", ["medical"]))
+    _ = set_places("visa", [4], 0)
+    expect plan_of(amina) == "medical 2 => no_place visa" and plan_of(ben) == "medical 2 => 3"
+    cut = set_places("medical", [2], 1)
+    expect cut.int_at("changes.size") == 1 and cut.text_at("changes.0.name") == "Amina"
+    expect plan_of(amina) == " => no_place visa" and plan_of(ben) == "medical 2 => 3"
+  })
+}
+
+test "two who are waiting keep their appointments, even if they block each other" with scenarios {
+  with_server(() => {
+    for step in ["medical", "visa"] { define(step, `{"result_days":1}`) }
+
+    open("medical", [2, 3])
+    open("visa", [4, 5])
+    (amina, ben) = (hire("Amina", ["medical", "visa"]), hire("Ben", ["medical", "visa"]))
+    _ = set_places("medical", [2], 0)
+    _ = set_places("visa", [5], 0)
+    for recruit in [amina, ben] {
+      expect desk().post("{recruit}/rebook", "").json_at("changes") == "[]"
+    }
+
+    expect plan_of(amina) == "visa 4 => no_place medical"
+    expect plan_of(ben) == "medical 3 => no_place visa"
+    removed = desk().delete(ben)
+    expect removed.int_at("changes.size") == 1 and removed.text_at("changes.0.name") == "Amina"
+    expect plan_of(amina) == "medical 3, visa 4 => 5"
+  })
+}
+
+test "confirming a result that's on time can bring the departure forward" with scenarios {
+  with_server(() => {
+    define("photo", `{"result_days":1}`)
+    define("visa", `{"needs":["photo"],"result_days":2}`)
+    open("photo", [2])
+    open("visa", [21])
+    ann = hire("Ann", ["visa"])
+    expect set_places("visa", [3], 1).json_at("changes") == "[]"
+    expect plan_of(ann) == "photo 2, visa 21 => 23"
+    move_clock(day)
+    expect report(ann, "photo", 2, ready_on: 3).status() == 200
+    expect plan_of(ann) == "photo 2, visa 3 => 5"
+  })
+}
+
+test "a dropped step can be removed, and defined and required again" with scenarios {
+  with_server(() => {
+    define("chad", `{"result_days":10,"passport":"kept"}`)
+    define("medical", `{"result_days":1}`)
+    open("chad", [3])
+    open("medical", [2])
+    ann = hire("Ann", ["chad"])
+    expect give_list(ann, ["medical"]).text_at("departure") == march(3)
+    expect desk().delete("/steps/chad").status() == 204
+    kill()
+    start([])
+    define("chad", `{"result_days":4,"passport":"kept"}`)
+    open("chad", [4])
+    expect plan_of(ann) == "medical 2 => 3"
+    expect give_list(ann, ["medical", "chad"]).json_at("changes.0.canceled") == "[]"
+    expect plan_of(ann) == "medical 2, chad 4 => 8"
+  })
+}
+
+test "an edit that only changes a booked course's length isn't listed in changes" with scenarios {
+  with_server(() => {
+    define("course", `{"result_days":10,"attend_days":2}`)
+    open("course", [2])
+    ann = hire("Ann", ["course"])
+    expect plan_of(ann) == "course 2-3 => 12"
+    edited = desk().put("/steps/course", `{"result_days":10,"attend_days":8}`)
+    expect edited.json_at("changes") == "[]" and plan_of(ann) == "course 2-9 => 12"
+  })
+}
+
+test "a record with 80 visits takes no more documents" with scenarios {
+  with_server(() => {
+    define("photo", `{"result_days":0}`)
+    today = days.day_of(Clock.now())
+    photos = List.filled_by(80, i => document("photo", "{days.date_of(today - 80 + i)}"))
+    ann = path_of(hire_with(["photo"], photos))
+    record = desk().get(ann)
+    expect record.text_at("departure") == march(1) and record.int_at("visits.size") == 80
+    another = desk().post("{ann}/documents", document("photo", march(1)))
+    expect is_refused(another, 409, "too_many_visits")
+    expect desk().get(ann).body == record.body
+  })
 }
