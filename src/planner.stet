@@ -1,7 +1,7 @@
 // Plans one recruit's appointments, given what they've done so far and the days that are open to
 // them. It only proposes: a plan counts once a Schedule has been made of it.
 import ./days { Day, DaysOff }
-import ./postings
+import ./needs
 import ./promises
 import ./search { Effort, Plan, Task }
 import ./steps { Catalog, StepId }
@@ -62,7 +62,7 @@ pub fn Planner.of(
   counted = as_counted(history, dropped)
   wanted = requires + counted.flat_map(visit => visit.needs)
   set_aside = history.filter(visit => dropped.has(visit.step))
-  order = steps.in_working_order(catalog, postings.called_for(catalog, wanted, set_aside).keys())
+  order = steps.in_working_order(catalog, needs.to_redo(catalog, wanted, set_aside).keys())
   if order.size > max_steps_each { return none }
 
   // A visit that has begun ends after today if it's a course, or if the clock was set back.
@@ -87,8 +87,8 @@ pub fn Planner.of(
     // Nobody applies again for a result that they're still waiting for.
     var first = last_ready(history, start, visit => visit.step == id)
     if step.passport is not :not_needed { first = max(first, passport_back) }
-    relied_on = postings.relied_on(step.needs, set_aside)
-    counts_again = set_aside.filter(visit => relied_on.has(visit.step))
+    needed = needs.so_far(step.needs, set_aside)
+    counts_again = set_aside.filter(visit => needed.has(visit.step))
     tasks.push(Task {
       id,
       step,

@@ -1,45 +1,9 @@
 // Which steps a recruit's list calls for, and what a new list leaves behind.
 import ./days { Day }
+import ./needs
 import ./recruits { Recruit }
 import ./steps { Catalog, StepId }
 import ./visits { Visit }
-
-// Returns `wanted` and all that they need by `needs_of`, or needed at one of these visits.
-fn with_needs(
-  wanted: [StepId],
-  visits: [Visit],
-  needs_of: fn(StepId) -> List<StepId>,
-) -> Set<StepId> {
-  var found = Set.of(wanted), at = 0
-  while at < found.size {
-    step = copy found.key_at(at)
-    found.extend(needs_of(step))
-    for visit in visits {
-      if visit.step == step { found.extend(visit.needs) }
-    }
-
-    at += 1
-  }
-
-  found
-}
-
-// Returns `wanted` and all that these visits rest on.
-pub fn relied_on(wanted: [StepId], visits: [Visit]) -> Set<StepId> {
-  with_needs(wanted, visits, _ => [])
-}
-
-// The same, with what the steps that have no visit yet are going to need.
-fn needed_for(catalog: Catalog, wanted: [StepId], visits: [Visit]) -> Set<StepId> {
-  with_needs(wanted, visits, step => {
-    if visits.any(visit => visit.step == step) { [] } else { catalog[step].needs }
-  })
-}
-
-// The same, with what any of them would need if it were done again.
-pub fn called_for(catalog: Catalog, wanted: [StepId], visits: [Visit]) -> Set<StepId> {
-  with_needs(wanted, visits, step => catalog[step].needs)
-}
 
 // The steps that count even if nothing needs them. An edit can leave a visit that the list no
 // longer calls for, and what that needed still has to last.
@@ -61,14 +25,14 @@ pub fn still_dropped(catalog: Catalog, recruit: Recruit, visits: [Visit]) -> Lis
 
   unlisted = recruit.unlisted()
   if unlisted.is_empty() { return [] }
-  needed = needed_for(catalog, in_force(recruit, visits), visits)
+  needed = needs.to_finish(catalog, in_force(recruit, visits), visits)
   unlisted.filter(step => not needed.has(step))
 }
 
 // True if a list dropped the step, and the recruit isn't booked on any terms that need it.
 pub fn is_dropped(recruit: Recruit, step: StepId) -> Bool {
   visits = recruit.schedule.visits
-  recruit.unlisted().has(step) and not relied_on(in_force(recruit, visits), visits).has(step)
+  recruit.unlisted().has(step) and not needs.so_far(in_force(recruit, visits), visits).has(step)
 }
 
 // The steps that are unlisted under a new list are either in `all`, or `needed_again`. `newly` is
@@ -78,13 +42,13 @@ pub data Dropped { newly: Set<StepId>, all: List<StepId>, needed_again: List<Ste
 pub fn dropped_by(catalog: Catalog, recruit: Recruit, requires: [StepId]) -> Dropped {
   visits = recruit.schedule.visits
   was = in_force(recruit, visits) + recruit.needed_again
-  newly = called_for(catalog, was, visits).difference(called_for(catalog, requires, visits))
+  newly = needs.to_redo(catalog, was, visits).difference(needs.to_redo(catalog, requires, visits))
 
   // An edit neither keeps a step for one that's done, nor lists one again, since it may be undone.
-  needed = needed_for(catalog, requires, visits)
-  unneeded = needed_for(catalog, was, visits).difference(needed)
+  needed = needs.to_finish(catalog, requires, visits)
+  unneeded = needs.to_finish(catalog, was, visits).difference(needed)
   added = requires.filter(step => not recruit.schedule.requires.has(step))
-  stay_unlisted = Set.of(recruit.unlisted()).difference(needed_for(catalog, added, visits))
+  stay_unlisted = Set.of(recruit.unlisted()).difference(needs.to_finish(catalog, added, visits))
   unlisted =
     catalog.keys().filter(step => newly.has(step) or unneeded.has(step) or stay_unlisted.has(step))
   Dropped {
