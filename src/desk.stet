@@ -5,7 +5,7 @@ part desk_claims, desk_queue
 import error
 import ./calendar { Calendar, free_days_have_room }
 import ./days { Day, DaysOff }
-import ./postings
+import ./dropped_steps { Dropped }
 import ./promises { are_appointments, places_booked, places_used, visits_of }
 import ./recruits { Recruit, RecruitId }
 import ./schedule { Schedule, is_part_of }
@@ -139,7 +139,9 @@ pub fn Desk.report(edit self, id: RecruitId, place: Place, ready_on: Day, valid_
 
   // The passport may just have been fetched back, with no visa in it.
   is_fetched = visits[at].holds_passport_on(@today) and ready_on < visits[at].ready_on
-  if is_fetched and valid_until is none and postings.is_dropped(@recruits[id], place.0) {
+  if is_fetched
+      and valid_until is none
+      and not dropped_steps.has_use_for(@recruits[id].schedule, place.0) {
     fail error.conflict(
       "give the visa's expiry as valid_until, or a day before ready_on if none was issued",
       code: "expiry_needed",
@@ -183,7 +185,8 @@ fn Desk.correct_and_rebook(edit self, id: RecruitId, take visits: List<Visit>) {
   }
 
   booked = @recruits[id].upcoming(@today)
-  @correct_visits(id, without_early_renewals(visits, @today), from: days.first_day)
+  kept = without_early_renewals(visits, @today)
+  @correct_visits(id, kept, @recruits[id].schedule.dropped, from: days.first_day)
   @rebook_keeping(id, booked)
 }
 
@@ -205,13 +208,14 @@ fn Desk.correct_visits(
   edit self,
   id: RecruitId,
   take visits: List<Visit>,
+  dropped: Dropped,
   from: Day,
-  needed_again: [StepId] = [],
 ) {
   claim @differs_only_in(old self, id)
   claim if (old self).could_attend(id, old visits) { @keeps_clear(old self, id) }
   claim promises.keeps_requirements((old @recruits).get(id), @recruits.get(id))
-  claim if (old @recruits)[id].schedule.works_with(old visits) and needed_again.is_empty() {
+  claim if (old @recruits)[id].schedule.works_with(old visits)
+      and dropped == (old @recruits)[id].schedule.dropped {
     @keeps_passed_departure(old self, id)
   }
 
@@ -221,7 +225,7 @@ fn Desk.correct_visits(
     is_part_of(visits_of(@recruits, id), old visits, from) and @keeps_passport_away(old self, id)
   }
 
-  schedule = @recruits[id].schedule.salvage(visits, from, needed_again)
+  schedule = @recruits[id].schedule.salvage(visits, dropped, from)
     else fail error.conflict("the passport would be in two places", code: "passport_elsewhere")
   if @recruits[id].schedule.stay_lost_in(schedule, @today) is some(stay) {
     fail passport_may_be_away(stay)
@@ -256,41 +260,31 @@ pub fn Desk.set_requires(edit self, id: RecruitId, requires: [StepId]) {
 
   steps.check_known(@catalog, requires, "requires")
   @check_not_departed(id)
-  was = @recruits[id]
-  if Set.of(requires) == Set.of(was.schedule.requires) {
-    return @relist(id, requires, was.schedule.dropped, was.needed_again)
-  }
-
-  dropped = postings.dropped_by(@catalog, was, requires)
-  @relist(id, requires, dropped.all, dropped.needed_again)
-  @give_up(id, dropped.newly)
+  was = @recruits[id].schedule
+  if Set.of(requires) == Set.of(was.requires) { return @relist(id, requires, was.dropped) }
+  (dropped, left_behind) = dropped_steps.under_new_list(@catalog, was, requires)
+  @relist(id, requires, dropped)
+  @give_up(id, left_behind)
 }
 
-fn Desk.relist(
-  edit self,
-  id: RecruitId,
-  requires: [StepId],
-  dropped: [StepId],
-  needed_again: [StepId],
-) {
+fn Desk.relist(edit self, id: RecruitId, requires: [StepId], dropped: Dropped) {
   claim @differs_only_in(old self, id) and @soundly_relists(old self, id)
   claim @recruits[id].schedule.requires == requires
   claim @recruits[id].schedule.visits == (old @recruits)[id].schedule.visits
 
   @recruits[id].schedule = @recruits[id].schedule.requiring(requires, dropped)
-  @recruits[id].needed_again = needed_again
 }
 
 // Takes what it can of these steps off the recruit's record, cancels the appointments for any other
-// that's dropped, and rebooks them.
-fn Desk.give_up(edit self, id: RecruitId, newly: Set<StepId>) {
+// that's set aside, and rebooks them.
+fn Desk.give_up(edit self, id: RecruitId, left_behind: Set<StepId>) {
   claim @spares_others(old self, except: id)
   claim if succeeds { @keeps_passport_away(old self, id) }
 
   schedule = @recruits[id].schedule
   visits = schedule.visits.filter(visit => {
-    if newly.has(visit.step) { return not postings.can_be_given_up(visit, @today) }
-    not (visit.is_upcoming(@today) and schedule.dropped.has(visit.step))
+    if left_behind.has(visit.step) { return not dropped_steps.comes_off_record(visit, @today) }
+    not (visit.is_upcoming(@today) and schedule.dropped.set_aside.has(visit.step))
   })
 
   prove @could_have(id, visits) and @could_attend(id, visits)
@@ -323,7 +317,7 @@ fn Desk.cancel_for(edit self, id: RecruitId, days_off: DaysOff) {
 
   visits = clear_of(days_off, @recruits[id].schedule.visits, @today)
   if visits != @recruits[id].schedule.visits {
-    @correct_visits(id, visits, from: days.first_bookable(@today))
+    @correct_visits(id, visits, @recruits[id].schedule.dropped, from: days.first_bookable(@today))
   }
 
   prove @soundly_follows(old self)
@@ -593,9 +587,11 @@ fn Desk.adapt(edit self, id: RecruitId, take visits: List<Visit>) {
   claim if succeeds { @has_adapted(old self, id, old visits) } else { identical(self, old self) }
 
   before = @recruits[id]
-  still_dropped = postings.still_dropped(@catalog, before, visits)
-  needed_again = before.schedule.dropped.filter(step => not still_dropped.has(step))
-  @correct_visits(id, visits, days.first_bookable(@today), needed_again)
+
+  // No step is set aside yet, since its renewals have to be canceled first.
+  needed_again = dropped_steps.with_visits(@catalog, before.schedule, visits).needed_again
+  dropped = before.schedule.dropped.also_needing(needed_again)
+  @correct_visits(id, visits, dropped, from: days.first_bookable(@today))
   @drop_again(id)
   now = @recruits[id].schedule
   if now.departure == before.schedule.departure { return }
@@ -603,7 +599,7 @@ fn Desk.adapt(edit self, id: RecruitId, take visits: List<Visit>) {
   @displaced[id] = Turn { booked: before.upcoming(@today), held }
 }
 
-// Drops the steps that an edit had made needed, if they no longer are. A recruit who was booked to
+// Sets aside the steps that were needed again, if they no longer are. A recruit who was booked to
 // renew one loses that appointment, and the departure that may have waited for it.
 fn Desk.drop_again(edit self, id: RecruitId) {
   claim @differs_only_in(old self, id)
@@ -612,14 +608,16 @@ fn Desk.drop_again(edit self, id: RecruitId) {
   claim promises.keeps_past((old @recruits)[id], @recruits[id], @today)
   claim if (old @recruits)[id].schedule.departure is none { @only_drops_for(old self, id) }
 
-  if @recruits[id].needed_again.is_empty() { return }
   was = @recruits[id].schedule
-  dropped = postings.still_dropped(@catalog, @recruits[id], was.visits)
-  if not @recruits[id].needed_again.any(step => dropped.has(step)) { return }
-  visits = was.visits.filter(visit => not (visit.is_upcoming(@today) and dropped.has(visit.step)))
+  if was.dropped.needed_again.is_empty() { return }
+  dropped = dropped_steps.with_visits(@catalog, was, was.visits)
+  if not was.dropped.needed_again.any(step => dropped.set_aside.has(step)) { return }
+  visits = was.visits.filter(
+    visit => not (visit.is_upcoming(@today) and dropped.set_aside.has(visit.step))
+  )
   departure = if visits.size == was.visits.size { was.departure } else { none }
   schedule = Schedule.of(was.requires, visits, departure, dropped)
-    else panic("nothing that's left rests on a dropped step")
+    else panic("nothing that's left rests on a step that's set aside")
   @set_schedule(id, schedule)
 }
 

@@ -346,7 +346,7 @@ fn Desk.give_list(edit self, id: RecruitId, edit rng: random.Rng) {
   expect now.schedule.requires == requires
   for visit in was.history(@today) {
     if now.schedule.visits.has(visit) { continue }
-    expect now.schedule.dropped.has(visit.step) and visit.ready_on > @today
+    expect now.schedule.dropped.set_aside.has(visit.step) and visit.ready_on > @today
     expect visit.passport is not :kept and not visit.fills(@today)
   }
 }
@@ -408,7 +408,7 @@ fn expect_workable(recruit: Recruit, today: Day) {
     is_kept = visit.passport is :kept and visit.ready_on > visit.on
     if is_kept or visit.passport is :shown { expect visit.on >= passport_back }
     if is_kept { passport_back = visit.ready_on }
-    if recruit.schedule.dropped.has(visit.step) {
+    if recruit.schedule.dropped.set_aside.has(visit.step) {
       expect visit.on <= today
     } else {
       documents += visit.needs
@@ -433,7 +433,7 @@ fn expect_workable(recruit: Recruit, today: Day) {
 
   // Nobody who's due to depart renews a dropped document that none of their visits needs.
   expect recruit.upcoming(today).all(visit => {
-    not recruit.unlisted().has(visit.step) or documents.has(visit.step)
+    not recruit.schedule.dropped.has(visit.step) or documents.has(visit.step)
   })
 
   // The explanation accounts for every day until the departure.
@@ -644,8 +644,9 @@ test "only a report with an expiry gives a visa sooner from a dropped step that 
       visit = copy (rng.choice(was.history(today)) else break)
       ready_on = visit.on + rng.below(8)
       valid_until: Day? = if rng.below(3) == 0 { rng.below(20) } else { none }
-      is_at_dropped_embassy =
-        was.schedule.dropped.has(visit.step) and visit.passport is :kept and today < visit.ready_on
+      is_at_dropped_embassy = was.schedule.dropped.set_aside.has(visit.step)
+        and visit.passport is :kept
+        and today < visit.ready_on
       desk.report("ann", visit.place(), ready_on, valid_until) catch e {
         expect desk.recruits["ann"] == was
         if e.code != "expiry_needed" { continue }

@@ -13,7 +13,7 @@ pub data World {
   history: List<Visit> = [],
   available_from: Day = 0,
   days_off: DaysOff = [],
-  dropped: List<StepId> = [],  // by a list, whether or not a visit needs them since an edit
+  dropped: List<StepId> = [],  // whether they're set aside or needed again
 }
 
 pub fn is_off(days_off: DaysOff, day: Day) -> Bool {
@@ -74,20 +74,20 @@ pub fn leaves_courses_alone(visits: [Visit]) -> Bool {
 // True if the recruit could attend these appointments, and then leave on that day.
 pub fn World.allows(self, booked: [Visit], departure: Day) -> Bool {
   visits = @history + booked
-  unneeded = @unneeded(booked)
+  set_aside = @set_aside(booked)
   departure >= @available_from
     and not is_off(@days_off, departure)
-    and not booked.any(visit => unneeded.has(visit.step))
+    and not booked.any(visit => set_aside.has(visit.step))
     and has_all(visits, @requires, departure)
     and visits.all(visit => {
-      waits_until(visit, unneeded) <= departure
-        and (unneeded.has(visit.step) or has_all(visits, visit.needs, departure))
+      waits_until(visit, set_aside) <= departure
+        and (set_aside.has(visit.step) or has_all(visits, visit.needs, departure))
     })
     and @can_attend(booked)
 }
 
-// A dropped step only counts again while a visit that counts needs it.
-pub fn World.unneeded(self, booked: [Visit]) -> List<StepId> {
+// A dropped step is only needed again while a visit that counts needs it.
+pub fn World.set_aside(self, booked: [Visit]) -> List<StepId> {
   var left = @dropped
   for _ in @dropped {
     needed = (@history + booked).filter(visit => not left.has(visit.step)).flat_map(it => it.needs)
@@ -97,9 +97,9 @@ pub fn World.unneeded(self, booked: [Visit]) -> List<StepId> {
   left
 }
 
-// A dropped step's result isn't awaited, unless the passport comes back with it.
-fn waits_until(visit: Visit, unneeded: [StepId]) -> Day {
-  if not unneeded.has(visit.step) or visit.passport is :kept { return visit.ready_on }
+// The result of a step that's set aside isn't awaited, unless the passport comes back with it.
+fn waits_until(visit: Visit, set_aside: [StepId]) -> Day {
+  if not set_aside.has(visit.step) or visit.passport is :kept { return visit.ready_on }
   if visit.attend_days is some(count) { visit.on + count } else { visit.on }
 }
 
@@ -133,8 +133,8 @@ pub fn has_all(visits: [Visit], documents: [StepId], day: Day) -> Bool {
 // The first day on which the recruit is free, and has every result that they need.
 pub fn World.last_result(self, booked: [Visit]) -> Day {
   var day = max(0, @available_from)
-  unneeded = @unneeded(booked)
-  for visit in @history { day = max(day, waits_until(visit, unneeded)) }
+  set_aside = @set_aside(booked)
+  for visit in @history { day = max(day, waits_until(visit, set_aside)) }
 
   for visit in booked { day = max(day, visit.ready_on) }
 

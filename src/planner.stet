@@ -1,11 +1,12 @@
 // Plans one recruit's appointments, given what they've done so far and the days that are open to
 // them. It only proposes: a plan counts once a Schedule has been made of it.
 import ./days { Day, DaysOff }
+import ./dropped_steps
 import ./needs
 import ./promises
 import ./search { Effort, Plan, Task }
 import ./steps { Catalog, StepId }
-import ./visits { Visit, as_counted }
+import ./visits { Visit }
 
 // The most steps that one recruit can need, counting those that other steps need.
 pub const max_steps_each = 40
@@ -37,9 +38,9 @@ pub spec fn Planner.offers_no_more_than(self, other: Planner) -> Bool {
   }
 }
 
-// `history` is the visits that can't be moved. Those for `dropped` steps only count if something
-// that's booked needs them. `open_days` lists the days after today on which a step could see this
-// recruit, in order. Returns none if they need too many steps.
+// `history` is the visits that can't be moved. Those whose steps are `set_aside` only count if
+// something that's booked needs them. `open_days` lists the days after today on which a step could
+// see this recruit, in order. Returns none if they need too many steps.
 pub fn Planner.of(
   catalog: Catalog,
   requires: [StepId],
@@ -47,7 +48,7 @@ pub fn Planner.of(
   available_from: Day,
   days_off: DaysOff,
   today: Day,
-  dropped: [StepId],
+  set_aside: [StepId],
   open_days: fn(StepId) -> List<Day>,
 ) -> Planner? {
   claim if result is some(planner) { planner.has_days_off(days_off) }
@@ -59,10 +60,10 @@ pub fn Planner.of(
     }
   }
 
-  counted = as_counted(history, dropped)
+  counted = dropped_steps.as_counted(history, set_aside)
   wanted = requires + counted.flat_map(visit => visit.needs)
-  set_aside = history.filter(visit => dropped.has(visit.step))
-  order = steps.in_working_order(catalog, needs.to_redo(catalog, wanted, set_aside).keys())
+  uncounted = history.filter(visit => set_aside.has(visit.step))
+  order = steps.in_working_order(catalog, needs.to_redo(catalog, wanted, uncounted).keys())
   if order.size > max_steps_each { return none }
 
   // A visit that has begun ends after today if it's a course, or if the clock was set back.
@@ -87,14 +88,13 @@ pub fn Planner.of(
     // Nobody applies again for a result that they're still waiting for.
     var first = last_ready(history, start, visit => visit.step == id)
     if step.passport is not :not_needed { first = max(first, passport_back) }
-    needed = needs.so_far(step.needs, set_aside)
-    counts_again = set_aside.filter(visit => needed.has(visit.step))
+    needed_again = dropped_steps.needed_again_by(step, uncounted)
     tasks.push(Task {
       id,
       step,
       needs: positions_in(order, step.needs),
-      brings_back: positions_in(order, counts_again.flat_map(visit => visit.needs)),
-      awaits: last_ready(counts_again, today, _ => true),
+      also_wants: positions_in(order, needed_again.flat_map(visit => visit.needs)),
+      awaits: last_ready(needed_again, today, _ => true),
       is_wanted: wanted.has(id),
       held: history.filter(visit => visit.step == id),
       days: open_days(id).filter(day => {

@@ -63,8 +63,8 @@ pub fn gives_up_renewals(was: Recruit, now: Recruit) -> Bool {
     and now.schedule.visits.all(visit => was.schedule.visits.has(visit))
     and was.schedule.visits.all(visit => {
       now.schedule.visits.has(visit)
-        or was.needed_again.has(visit.step)
-        or was.schedule.dropped.has(visit.step)
+        or was.schedule.dropped.needed_again.has(visit.step)
+        or was.schedule.dropped.set_aside.has(visit.step)
     })
 }
 

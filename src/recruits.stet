@@ -1,18 +1,18 @@
 // A relief worker who is being readied to fly.
+import server/store
 import ./days { Day, DaysOff }
+import ./dropped_steps
 import ./planner { Obstacle, Planner }
-import ./postings
 import ./promises { places_used }
-import ./schedule { Schedule }
+import ./schedule { RecruitV1, Schedule }
 import ./search { Plan }
 import ./steps { Catalog, StepId }
-import ./visits { Place, Visit, as_counted }
+import ./visits { Place, Visit }
 
 pub type RecruitId = Text
 
 // `obstacle` says why the schedule had no departure when it was last planned, and `retry_on` when
-// it's next worth trying. `needed_again` has the steps that a list dropped but that the schedule
-// counts for now, since an edit has made them needed.
+// it's next worth trying.
 pub data Recruit {
   name: Text,
   available_from: Day,
@@ -20,8 +20,12 @@ pub data Recruit {
   obstacle: Obstacle? = none,
   retry_on: Day? = none,
   days_off: DaysOff = [],
-  needed_again: List<StepId> = [],
 } where schedule.departure is none or retry_on is none
+
+pub Recruit is store.Row {
+  version = 2
+  fn upgrade(take old: RecruitV1) -> Recruit { old.upgraded() }
+}
 
 pub fn Recruit.is_queued(self, today: Day) -> Bool { @retry_on is some(day) and day <= today }
 
@@ -37,7 +41,7 @@ pub fn Recruit.first_day_to_leave(self, today: Day) -> Day {
 }
 
 pub fn Recruit.counted_visits(self) -> List<Visit> {
-  as_counted(@schedule.visits, @schedule.dropped)
+  dropped_steps.as_counted(@schedule.visits, @schedule.dropped.set_aside)
 }
 
 pub fn Recruit.upcoming(self, today: Day) -> List<Visit> {
@@ -65,12 +69,7 @@ pub fn Recruit.steps_named(self) -> Set<StepId> {
   named
 }
 
-// All the steps that lists have dropped, whether or not they're needed again.
-pub fn Recruit.unlisted(self) -> List<StepId> { @schedule.dropped + @needed_again }
-
-// Keeps track of the unlisted steps that the new schedule counts.
 pub fn Recruit.set_schedule(edit self, take schedule: Schedule) {
-  @needed_again = @unlisted().filter(step => not schedule.dropped.has(step))
   @retry_on = none
   @schedule = schedule
   @obstacle = none
@@ -91,7 +90,7 @@ pub fn Recruit.planner(
     @available_from,
     @days_off,
     today,
-    postings.still_dropped(catalog, self, history),
+    dropped_steps.with_visits(catalog, @schedule, history).set_aside,
     open_days,
   )
 }
@@ -124,7 +123,7 @@ pub fn Recruit.schedule_for(self, plan: Plan, catalog: Catalog, today: Day) -> S
   }
 
   visits = (@history(today) + plan.visits).sorted_by(visit => visit.on)
-  dropped = postings.still_dropped(catalog, self, visits)
+  dropped = dropped_steps.with_visits(catalog, @schedule, visits)
   Schedule.of(@schedule.requires, visits, plan.departure, dropped)
     else panic("the planner proposed a schedule that breaks a rule")
 }

@@ -1,19 +1,19 @@
 // One recruit's visits and departure date. Only this module can make a Schedule, so its claims hold
 // for every recruit, whatever the planner or a route proposes.
+part schedule_upgrade
+
 import server/store
 import ./days { Day }
+import ./dropped_steps { Dropped }
 import ./promises { places_used }
 import ./steps { StepId }
 import ./visits { Place, Visit }
 
-// `dropped` has the steps that only an earlier list called for. Their results aren't awaited, and
-// their documents needn't last. It's a List since the proofs need equal rows to be identical, and
-// equal Sets may differ in order.
 pub type Schedule {
   pub readonly requires: List<StepId>,
   pub readonly visits: List<Visit>,
   pub readonly departure: Day?,
-  pub readonly dropped: List<StepId> = [],
+  pub readonly dropped: Dropped = Dropped {},
 }
   // A booked appointment has all of its documents, valid on its day.
   // allow(slow-guard): a recruit has few visits.
@@ -34,10 +34,10 @@ pub type Schedule {
   }
 
   // On departure day every result is back, and both the required documents and those that they
-  // needed are valid. A step that none of those is may be dropped, and then its visit only has to
+  // needed are valid. A step that none of those is may be set aside, and then its visit only has to
   // be over, with the passport back.
   // allow(slow-guard): a recruit has few visits.
-  claim if @departure is some(day) { is_ready_on(@requires, @dropped, @visits, day) }
+  claim if @departure is some(day) { is_ready_on(@requires, @dropped.set_aside, @visits, day) }
 
 pub Schedule is store.Row
 
@@ -65,33 +65,33 @@ spec fn is_booked_during(course: Visit, other: Visit) -> Bool {
   not other.is_confirmed and is_attending(course, other.on)
 }
 
-spec fn is_ready_on(requires: [StepId], dropped: [StepId], visits: [Visit], day: Int) -> Bool {
-  all_count(requires, dropped, visits, day) and every visit in visits {
-    if dropped.has(visit.step) {
+spec fn is_ready_on(requires: [StepId], set_aside: [StepId], visits: [Visit], day: Int) -> Bool {
+  all_count(requires, set_aside, visits, day) and every visit in visits {
+    if set_aside.has(visit.step) {
       visit.on <= day and not is_attending(visit, day) and not is_away(visit, day)
     } else {
-      visit.ready_on <= day and all_count(visit.needs, dropped, visits, day)
+      visit.ready_on <= day and all_count(visit.needs, set_aside, visits, day)
     }
   }
 }
 
-spec fn all_count(documents: [StepId], dropped: [StepId], visits: [Visit], day: Int) -> Bool {
-  every step in documents { not dropped.has(step) and has_valid(visits, step, day) }
+spec fn all_count(documents: [StepId], set_aside: [StepId], visits: [Visit], day: Int) -> Bool {
+  every step in documents { not set_aside.has(step) and has_valid(visits, step, day) }
 }
 
 // The same four rules, of what may not be a Schedule yet.
 spec fn is_workable(
   requires: [StepId],
-  dropped: [StepId],
+  set_aside: [StepId],
   visits: [Visit],
   departure: Day?,
 ) -> Bool {
   (every at in 0..visits.size { is_attendable(visits, at) })
-    and (departure is not some(day) or is_ready_on(requires, dropped, visits, day))
+    and (departure is not some(day) or is_ready_on(requires, set_aside, visits, day))
 }
 
 pub spec fn Schedule.works_with(self, visits: [Visit]) -> Bool {
-  is_workable(@requires, @dropped, visits, @departure)
+  is_workable(@requires, @dropped.set_aside, visits, @departure)
 }
 
 spec fn is_attendable(visits: [Visit], at: Int) -> Bool {
@@ -139,9 +139,9 @@ pub fn Schedule.of(
   requires: [StepId],
   visits: [Visit],
   departure: Day?,
-  dropped: [StepId] = [],
+  dropped: Dropped = Dropped {},
 ) -> Schedule? {
-  claim (result is not none) == is_workable(requires, dropped, visits, departure)
+  claim (result is not none) == is_workable(requires, dropped.set_aside, visits, departure)
   claim if result is some(made) {
     made.requires == requires
       and made.visits == visits
@@ -150,7 +150,10 @@ pub fn Schedule.of(
   }
 
   if not every at in 0..visits.size { can_attend(visits, at) } { return none }
-  if departure is some(day) and not can_depart(requires, dropped, visits, day) { return none }
+  if departure is some(day) and not can_depart(requires, dropped.set_aside, visits, day) {
+    return none
+  }
+
   Schedule { requires, visits, departure, dropped }
 }
 
@@ -161,29 +164,30 @@ pub fn Schedule.without_departure(self) -> Schedule {
 }
 
 // The same visits under another list. The departure stays if it still works.
-pub fn Schedule.requiring(self, requires: [StepId], dropped: [StepId]) -> Schedule {
+pub fn Schedule.requiring(self, requires: [StepId], dropped: Dropped) -> Schedule {
   claim result.requires == requires and result.visits == @visits
   claim result.departure is none or result.departure == @departure
 
-  still_works = @departure is some(day) and can_depart(requires, dropped, @visits, day)
+  still_works = @departure is some(day) and can_depart(requires, dropped.set_aside, @visits, day)
   Schedule { ..self, requires, dropped, departure: if still_works { @departure } else { none } }
 }
 
 // Returns what's left of a schedule after its visits were edited. Appointments that can no longer
 // be attended are removed, and so is the departure if it no longer works. Returns none if the facts
-// themselves put the passport in two places. Visits before the day `from` are all kept. The steps
-// that are `needed_again` stop being dropped.
+// themselves put the passport in two places. Visits before the day `from` are all kept.
 pub fn Schedule.salvage(
   self,
   take visits: List<Visit>,
+  dropped: Dropped,
   from: Day = days.first_day,
-  needed_again: [StepId] = [],
 ) -> Schedule? {
   claim if result is some(left) {
-    left.requires == @requires and is_part_of(left.visits, old visits, from)
+    left.requires == @requires
+      and left.dropped == dropped
+      and is_part_of(left.visits, old visits, from)
   }
 
-  claim if @works_with(old visits) and needed_again.is_empty() {
+  claim if @works_with(old visits) and dropped == @dropped {
     result is some(left) and left.departure == @departure
   }
 
@@ -204,8 +208,7 @@ pub fn Schedule.salvage(
     }
   }
 
-  dropped = @dropped.filter(step => not needed_again.has(step))
-  still_works = @departure is some(day) and can_depart(@requires, dropped, visits, day)
+  still_works = @departure is some(day) and can_depart(@requires, dropped.set_aside, visits, day)
   Schedule.of(@requires, visits, if still_works { @departure } else { none }, dropped)
 }
 
@@ -249,19 +252,19 @@ fn can_attend(visits: [Visit], at: Size) -> Bool {
   true
 }
 
-fn can_depart(requires: [StepId], dropped: [StepId], visits: [Visit], day: Day) -> Bool {
-  claim result == is_ready_on(requires, dropped, visits, day)
+fn can_depart(requires: [StepId], set_aside: [StepId], visits: [Visit], day: Day) -> Bool {
+  claim result == is_ready_on(requires, set_aside, visits, day)
 
-  can_rely_on(requires, dropped, visits, day) and visits.all(visit => {
-    if dropped.has(visit.step) { return visit.frees_on() <= day }
-    visit.ready_on <= day and can_rely_on(visit.needs, dropped, visits, day)
+  can_rely_on(requires, set_aside, visits, day) and visits.all(visit => {
+    if set_aside.has(visit.step) { return visit.frees_on() <= day }
+    visit.ready_on <= day and can_rely_on(visit.needs, set_aside, visits, day)
   })
 }
 
-fn can_rely_on(documents: [StepId], dropped: [StepId], visits: [Visit], day: Day) -> Bool {
-  claim result == all_count(documents, dropped, visits, day)
+fn can_rely_on(documents: [StepId], set_aside: [StepId], visits: [Visit], day: Day) -> Bool {
+  claim result == all_count(documents, set_aside, visits, day)
 
-  not documents.any(step => dropped.has(step)) and are_valid(visits, documents, day)
+  not documents.any(step => set_aside.has(step)) and are_valid(visits, documents, day)
 }
 
 fn are_valid(visits: [Visit], documents: [StepId], day: Day) -> Bool {

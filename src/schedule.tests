@@ -53,18 +53,18 @@ test "nothing else is booked on a day of a course, but a document may turn up" {
   expect works([course(4), confirmed(photo(day))], none)
 }
 
-fn works_without(dropped: [StepId], requires: [StepId], visits: [Visit], departure: Day) -> Bool {
-  Schedule.of(requires, visits, departure, dropped) is not none
+fn works_without(set_aside: [StepId], requires: [StepId], visits: [Visit], departure: Day) -> Bool {
+  Schedule.of(requires, visits, departure, Dropped { set_aside }) is not none
 }
 
-test "a dropped step only keeps a recruit while it has their passport or they're on its course" {
+test "a step that's set aside only keeps a recruit while it has their passport or they're on its course" {
   day = each(0..14)
   expect works_without(["photo"], [], [photo(3)], day) == (day >= 3)
   expect works_without(["course"], [], [course(3)], day) == (day >= 6)
   expect works_without(["photo", "a"], [], [photo(0), visa("a", 3)], day) == (day >= 8)
 }
 
-test "nobody departs if a step that they still need is taken to be dropped" {
+test "nobody departs if a step that they still need is set aside" {
   visits = [photo(0), visa("a", 1)]
   expect works_without([], ["a"], visits, 6)
   expect not works_without([each(StepId("a"), "photo")], ["a"], visits, 6)
@@ -76,23 +76,24 @@ fn two_visas() -> Schedule {
 
 test "salvage drops what a late passport rules out, and keeps the rest" {
   late = Visit { ..confirmed(visa("a", 1)), ready_on: 7 }
-  left = two_visas().salvage([id_check(7), visa("b", 6), late, photo(0)])
+  left = two_visas().salvage([id_check(7), visa("b", 6), late, photo(0)], Dropped {})
   expect left?.visits == [photo(0), late, id_check(7)]
 }
 
 test "of two that overlap, salvage keeps the one that starts first, or else the short one" {
   day = each(4, 5)
-  expect two_visas().salvage([id_check(day), course(4), photo(6)])?.visits
+  expect two_visas().salvage([id_check(day), course(4), photo(6)], Dropped {})?.visits
     == if day == 4 { [id_check(4), photo(6)].list() } else { [course(4)].list() }
 }
 
 test "salvage keeps the departure only if it still works" {
   schedule = Schedule.of(["photo"], [photo(0)], 3) else panic("it works")
-  expect schedule.salvage([photo(2)]) is some(kept) and kept.departure == 3
-  expect schedule.salvage([photo(3)]) is some(lost) and lost.departure is none
+  expect schedule.salvage([photo(2)], Dropped {}) is some(kept) and kept.departure == 3
+  expect schedule.salvage([photo(3)], Dropped {}) is some(lost) and lost.departure is none
 }
 
 test "salvage never drops a confirmed visit" {
-  expect two_visas().salvage([confirmed(visa("a", 1))])?.visits == [confirmed(visa("a", 1))]
-  expect two_visas().salvage([confirmed(visa("a", 1)), confirmed(visa("b", 2))]) is none
+  expect two_visas().salvage([confirmed(visa("a", 1))], Dropped {})?.visits
+    == [confirmed(visa("a", 1))]
+  expect two_visas().salvage([confirmed(visa("a", 1)), confirmed(visa("b", 2))], Dropped {}) is none
 }

@@ -20,9 +20,9 @@ pub data Task {
   held: List<Visit>,
   days: List<Day>,  // in order, clear of days off, and none before the held documents are ready
 
-  // Booking it may make past visits for dropped steps count again. Then what those needed is wanted
+  // Booking it may make dropped steps needed again. Then what their past visits needed is wanted
   // too, wherever it is in the list, and the departure awaits the last of their results.
-  brings_back: List<Size> = [],
+  also_wants: List<Size> = [],
   awaits: Day = days.first_day,
 }
 
@@ -156,19 +156,19 @@ spec fn Draft.is_on_open_days(self, tasks: [Task], count: Int) -> Bool {
 fn tasks_to_book(tasks: [Task], departure: Day) -> List<Bool> {
   var is_wanted = tasks.map(task => task.is_wanted), is_booked = List.filled(tasks.size, false)
   loop {
-    var has_brought_back = false
+    var wants_more = false
     for at, task in reverse tasks {
       if is_booked[at] or not is_wanted[at] { continue }
       if task.held.any(visit => visit.is_valid_on(max(departure, visit.ready_on))) { continue }
       is_booked[at] = true
       for need in task.needs { is_wanted[need] = true }
 
-      for need in task.brings_back { is_wanted[need] = true }
+      for need in task.also_wants { is_wanted[need] = true }
 
-      has_brought_back = has_brought_back or not task.brings_back.is_empty()
+      wants_more = wants_more or not task.also_wants.is_empty()
     }
 
-    if not has_brought_back { return is_booked }
+    if not wants_more { return is_booked }
   }
 }
 

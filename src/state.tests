@@ -1,4 +1,5 @@
 // These tests break each rule in `State.rules` on purpose, since no route does.
+import ./dropped_steps { Dropped }
 import ./schedule { Schedule }
 import ./visits { Visit }
 
@@ -140,7 +141,9 @@ test "appointments are taken only for a named recruit, and never from one who's 
 test "one who's waiting only gives up an appointment if a list dropped its step" {
   step = each(StepId("training"), "photo")
   var before = busy_desk()
-  before.recruits.put("ed", Recruit { ..trainee(6, none), needed_again: [step] })
+  ed = trainee(6, none)
+  schedule = ed.schedule.requiring(ed.schedule.requires, Dropped { needed_again: [step] })
+  before.recruits.put("ed", Recruit { ..ed, schedule })
   for visits in [List<Visit>(), [Visit.booked("training", training, 5)]] {
     broken = broken_at(before, none, state => state.recruits.put("ed", recruit_with(visits, none)))
     expect (broken == "") == (step == "training" and visits.is_empty())
@@ -316,7 +319,7 @@ test "a new list leaves no upcoming appointment for a dropped step" {
 }
 
 fn with_list(recruit: Recruit, step: StepId) -> Recruit {
-  Recruit { ..recruit, schedule: recruit.schedule.requiring([step], []) }
+  Recruit { ..recruit, schedule: recruit.schedule.requiring([step], Dropped {}) }
 }
 
 // What the job does when it moves Ed from day 6 to day 5, and so gives him a departure.

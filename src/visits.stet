@@ -132,15 +132,3 @@ pub fn Visit.reported(self, ready_on: Day, valid_until: Day?) -> Visit {
     attend_days,
   }
 }
-
-// Returns the visits as they bear on a departure. One for a dropped step needs nothing to last, and
-// is done as soon as it frees the recruit.
-pub fn as_counted(take visits: List<Visit>, dropped: [StepId]) -> List<Visit> {
-  for edit visit in visits {
-    if dropped.has(visit.step) {
-      visit = Visit { ..visit, needs: [], ready_on: visit.frees_on() }
-    }
-  }
-
-  visits
-}
