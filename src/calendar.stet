@@ -62,12 +62,12 @@ pub fn Calendar.free_days(self, step: StepId) -> List<Day> {
   counts.filter_map((day, count) => if count > 0 { day } else { none })
 }
 
-// The same, if what's booked in `held` were booked here too.
-pub fn Calendar.free_days_besides(self, step: StepId, held: Calendar) -> List<Day> {
+// The same, if what's booked in `reserved` were booked here too.
+pub fn Calendar.free_days_besides(self, step: StepId, reserved: Calendar) -> List<Day> {
   claim every day in result { @free_places((step, day)) > 0 }
 
   open = @free_days(step)
-  taken = held.free.get(step) else return open
+  taken = reserved.free.get(step) else return open
   open.filter(day => taken.get(day) is not some(count) or @free_places((step, day)) + count > 0)
 }
 

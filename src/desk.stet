@@ -28,16 +28,16 @@ pub type Desk {
   claim @calendar.today == @today
 
   // The helpers that are left out take one step of a change, which may overbook a day for a moment.
-  // `adapt_to_places` claims the same, but only if it succeeds, and so does `set_requires`, of all
-  // but one recruit's list.
+  // `cancel_overbooked` claims the same, but only if it succeeds, and so does `set_requires`, of
+  // all but one recruit's list.
   claim every method except [
-    adapt,
-    adapt_to_places,
     book,
+    cancel_overbooked,
     correct_and_rebook,
     correct_visits,
     release_overbooked,
     relist,
+    salvage_or_displace,
     set_requires,
     set_schedule,
   ] { @soundly_follows(old self) }
@@ -68,7 +68,8 @@ pub fn Desk.new(
   Desk { today, catalog, recruits, calendar }
 }
 
-// Replaces a recruit's visits, and cancels whatever no longer works.
+// Replaces a recruit's visits and dropped steps, and cancels whatever no longer works, from the day
+// `from` on.
 fn Desk.correct_visits(
   edit self,
   id: RecruitId,
@@ -114,24 +115,25 @@ fn Desk.check_not_departed(self, id: RecruitId) {
   }
 }
 
-// If the recruit loses their departure, `work_through_queue` rebooks them.
-fn Desk.adapt(edit self, id: RecruitId, take visits: List<Visit>) {
+// Gives the recruit what still works of the visits that a closure or an edit leaves them. If that
+// costs them their departure they're displaced, and `work_through_queue` rebooks them.
+fn Desk.salvage_or_displace(edit self, id: RecruitId, take visits: List<Visit>) {
   claim @differs_only_in(old self, id)
   claim if (old self).could_attend(id, old visits) { @keeps_clear(old self, id) }
   claim promises.keeps_requirements((old @recruits).get(id), @recruits.get(id))
-  claim if succeeds { @has_adapted(old self, id, old visits) } else { identical(self, old self) }
+  claim if succeeds { @has_salvaged(old self, id, old visits) } else { identical(self, old self) }
 
   before = @recruits[id]
 
-  // No step is set aside yet, since its renewals have to be canceled first.
+  // New terms may need a dropped step, which has to count before the departure is judged.
   needed_again = dropped_steps.with_visits(@catalog, before.schedule, visits).needed_again
   dropped = before.schedule.dropped.also_needing(needed_again)
   @correct_visits(id, visits, dropped, from: days.first_bookable(@today))
-  @drop_again(id)
+  @cancel_unneeded_renewals(id)
   now = @recruits[id].schedule
   if now.departure == before.schedule.departure { return }
-  held = visits.filter(visit => visit.is_upcoming(@today) and not now.visits.has(visit))
-  @displaced[id] = Turn { booked: before.upcoming(@today), held }
+  reserved = visits.filter(visit => visit.is_upcoming(@today) and not now.visits.has(visit))
+  @displaced[id] = Turn { booked: before.upcoming(@today), reserved }
 }
 
 fn Desk.set_schedule(edit self, id: RecruitId, take schedule: Schedule) {

@@ -14,7 +14,7 @@ test "recruits that a change has no time for stay queued, and are planned later 
 
   for day in 1..=2 { desk.calendar.open("training", day, 1) }
 
-  desk.adapt_to_places()
+  desk.cancel_overbooked()
   desk.work_through_queue(budget: desk.effort.spent + 1)
   expect desk.recruits.map((_, recruit) => recruit.is_queued(0)) == [false, true, true]
 
@@ -42,7 +42,7 @@ test "however little time there is, a broken plan is redone before the queue is 
   var departures = List<Day?>()
   for budget in 1..1_000 {
     desk = state.desk(0)
-    desk.adapt_to_places()
+    desk.cancel_overbooked()
     desk.work_through_queue(budget)
     departures.push(desk.recruits["bo"].schedule.departure)
     for id in ["ann", "cy"] {
@@ -116,7 +116,7 @@ test "a clock that's set back confirms nothing early, and an edit reaches both v
   state.steps.put("photo", Step { result_days: 0, valid_days: 9 })
   desk = state.desk(1)
   expect desk.report("ann", ("check", 2), 3, none) fails error.Error { status: 409, .. }
-  desk.adapt_to_step("photo")
+  desk.apply_new_terms("photo")
   expect desk.recruits["ann"].upcoming(1).map(visit => visit.valid_until) == [some(10), some(11)]
 }
 
@@ -176,7 +176,7 @@ test "no report or edit gives a document more days than it had, unless it's a ne
         _ = state.save(desk)
         state.steps.put("visa", Step { result_days: 0, valid_days })
         desk = state.desk(0)
-        desk.adapt_to_step("visa")
+        desk.apply_new_terms("visa")
       }
     }
 
@@ -262,7 +262,7 @@ test "after any edits, a dropped step counts just as far as the recruit's visits
       world.catalog[step] = terms
       desk.catalog[step] = terms
       had_renewal = desk.recruits["ann"].upcoming(0).any(visit => world.dropped.has(visit.step))
-      desk.adapt_to_step(step)
+      desk.apply_new_terms(step)
       desk.work_through_queue()
       now = desk.recruits["ann"]
       earliest = world.earliest()
@@ -307,7 +307,7 @@ fn random_offer(edit rng: random.Rng, kind: Kind = :plain) -> State {
   state
 }
 
-// Edits a step or its places. Returns the desk that has adapted to it.
+// Edits a step or its places. Returns the desk once that has taken effect.
 fn change_offer(edit state: State, edit rng: random.Rng, today: Day, kind: Kind) -> Desk {
   at = rng.below(step_ids.size)
   is_edit = rng.below(3) == 0
@@ -321,8 +321,8 @@ fn change_offer(edit state: State, edit rng: random.Rng, today: Day, kind: Kind)
   }
 
   var desk = state.desk(today)
-  if not is_edit { desk.adapt_to_places() }
-  if state.steps.get(step_ids[at]) != was { desk.adapt_to_step(step_ids[at]) }
+  if not is_edit { desk.cancel_overbooked() }
+  if state.steps.get(step_ids[at]) != was { desk.apply_new_terms(step_ids[at]) }
   desk
 }
 
@@ -462,7 +462,7 @@ fn expect_rules_hold(state: State, today: Day) {
     // Nobody is left waiting who could be booked.
     if recruit.schedule.departure is none {
       var desk = state.desk(today)
-      desk.rebook_in_free_places(id, [], held: Calendar(today))
+      desk.rebook_in_free_places(id, [], reserved: Calendar(today))
       expect recruit.obstacle is not none and desk.recruits[id].schedule.departure is none
     }
   }

@@ -15,7 +15,7 @@ fn Desk.rebook_keeping(edit self, id: RecruitId, booked: [Visit]) {
   claim promises.keeps_past((old @recruits)[id], @recruits[id], @today)
 
   if @recruits[id].departed_on(@today) is not none { return }
-  @rebook_in_free_places(id, booked, held: Calendar(@today))
+  @rebook_in_free_places(id, booked, reserved: Calendar(@today))
   latest = if @recruits[id].schedule.departure is some(day) { day - 1 } else { days.last_day }
   if latest < @today { return }
   trade = trades.find(@catalog, @recruits, @calendar, id, booked, latest, edit @effort) else return
@@ -65,8 +65,8 @@ fn Desk.book(edit self, id: RecruitId, plan: Plan) {
 }
 
 // Books the recruit's earliest plan, unless what they have is as good. If there's no plan, they
-// keep the appointments that they can still attend. What's booked in `held` isn't on offer.
-fn Desk.rebook_in_free_places(edit self, id: RecruitId, booked: [Visit], held: Calendar) {
+// keep the appointments that they can still attend. What's booked in `reserved` isn't on offer.
+fn Desk.rebook_in_free_places(edit self, id: RecruitId, booked: [Visit], reserved: Calendar) {
   claim @differs_only_in(old self, id)
   claim promises.keeps_past((old @recruits)[id], @recruits[id], @today)
   claim @recruits[id].schedule == (old @recruits)[id].schedule
@@ -76,7 +76,7 @@ fn Desk.rebook_in_free_places(edit self, id: RecruitId, booked: [Visit], held: C
   recruit = @recruits[id]
   @calendar.release(recruit.schedule.visits)
   spec released = @calendar
-  made = recruit.planner(@catalog, @today, step => @calendar.free_days_besides(step, held))
+  made = recruit.planner(@catalog, @today, step => @calendar.free_days_besides(step, reserved))
   @calendar.book(recruit.schedule.visits)
   var planner = made else return @recruits[id].note_obstacle(:too_many_steps, @today)
   var plan = planner.earliest(edit @effort) catch obstacle {

@@ -107,7 +107,7 @@ spec fn Desk.only_books(self, earlier: Desk, turns: Turns) -> Bool {
 
 // Each recruit is as they were or as they are in that `round`, and a new turn is only for one who
 // was waiting.
-spec fn Desk.has_moved_as(
+spec fn Desk.has_plans_from(
   self,
   round: Desk,
   earlier: Desk,
@@ -136,7 +136,7 @@ pub spec fn Desk.spares_unless(self, earlier: Desk, id: RecruitId, is_upset: Boo
 }
 
 // The recruit is still waiting, and has lost nothing but appointments for dropped steps.
-pub spec fn Desk.only_drops_for(self, earlier: Desk, id: RecruitId) -> Bool {
+pub spec fn Desk.only_loses_renewals(self, earlier: Desk, id: RecruitId) -> Bool {
   earlier.recruits.get(id) is some(was)
     and @recruits.get(id) is some(now)
     and now.schedule.departure is none
@@ -174,7 +174,7 @@ spec fn Desk.free_for(self, id: RecruitId, place: Place) -> Int {
 
 // The recruit has the past of these visits, and otherwise only some of them or new appointments in
 // free places.
-spec fn Desk.has_adapted(self, earlier: Desk, id: RecruitId, visits: [Visit]) -> Bool {
+spec fn Desk.has_salvaged(self, earlier: Desk, id: RecruitId, visits: [Visit]) -> Bool {
   now = visits_of(@recruits, id)
   (every visit in visits { visit.on > @today or now.has(visit) })
     and (every visit in now {
@@ -227,10 +227,10 @@ spec fn Desk.has_released(self, earlier: Desk, lost: [List<Visit>]) -> Bool {
     }
 }
 
-// The `lost` visits are still to come, and take no places but those that they did in `held`.
-spec fn are_among(lost: [Visit], held: [Visit], today: Day) -> Bool {
-  (every visit in lost { held.has(visit) and visit.on > today }) and every place: Place {
+// The `lost` visits are still to come, and take no places but those that they did in `had`.
+spec fn are_among(lost: [Visit], had: [Visit], today: Day) -> Bool {
+  (every visit in lost { had.has(visit) and visit.on > today }) and every place: Place {
     places_used(lost, place, today)
-      <= places_used(held.filter(visit => lost.has(visit)), place, today)
+      <= places_used(had.filter(visit => lost.has(visit)), place, today)
   }
 }

@@ -1,8 +1,9 @@
 // Takes appointments away where a day has lost places.
 part of desk
 
-// Call this when the desk was loaded with places that have just been set.
-pub fn Desk.adapt_to_places(edit self) {
+// Call this when the desk was loaded with places that have just been set. It cancels the
+// appointments that no longer fit, and whatever needed them.
+pub fn Desk.cancel_overbooked(edit self) {
   claim if succeeds { @soundly_follows(old self) }
   claim if succeeds {
     every place: Place { @calendar.free_places(place) >= min(0, @places(place)) }
@@ -28,12 +29,12 @@ pub fn Desk.adapt_to_places(edit self) {
     }
 
     if lost[at].is_empty() { continue }
-    spec held = @recruits[id].schedule.visits
+    spec had = @recruits[id].schedule.visits
     prove @recruits[id] == (old @recruits).values()[at]
-    prove are_among(lost[at], held, @today)
-    prove (old self).is_overbooked(id) by { prove held.has(lost[at][0]) }
+    prove are_among(lost[at], had, @today)
+    prove (old self).is_overbooked(id) by { prove had.has(lost[at][0]) }
     @calendar.book(lost[at])  // They're released again as they leave the schedule.
-    @adapt(id, without(@recruits[id].schedule.visits, lost[at]))
+    @salvage_or_displace(id, without(@recruits[id].schedule.visits, lost[at]))
 
     prove @keeps_clear(old self, id)
 

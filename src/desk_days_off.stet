@@ -8,7 +8,7 @@ pub fn Desk.set_days_off(edit self, id: RecruitId, days_off: DaysOff) {
 
   @check_not_departed(id)
   was = @recruits[id]
-  @cancel_for(id, days_off)
+  @cancel_on_days_off(id, days_off)
   @recruits[id].days_off = days_off
   prove @differs_only_in(old self, id) and promises.is_clear(@recruits[id], @today)
   prove @soundly_follows(old self)
@@ -18,7 +18,7 @@ pub fn Desk.set_days_off(edit self, id: RecruitId, days_off: DaysOff) {
 }
 
 // Cancels what would take up one of these days, and whatever then no longer works.
-fn Desk.cancel_for(edit self, id: RecruitId, days_off: DaysOff) {
+fn Desk.cancel_on_days_off(edit self, id: RecruitId, days_off: DaysOff) {
   claim @differs_only_in(old self, id)
   claim promises.keeps_past((old @recruits)[id], @recruits[id], @today)
   claim if succeeds {

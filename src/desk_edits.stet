@@ -3,12 +3,12 @@ part of desk
 
 // Call this when the desk was loaded with a step that has just been edited. Its upcoming
 // appointments take the new terms.
-pub fn Desk.adapt_to_step(edit self, step: StepId) {
+pub fn Desk.apply_new_terms(edit self, step: StepId) {
   claim if succeeds {
     every id: RecruitId {
       @has_terms_of(step, id)
         and (@spares_unless(old self, id, (old self).is_booked_for(step, id))
-          or @only_drops_for(old self, id))
+          or @only_loses_renewals(old self, id))
     }
   }
 
@@ -21,13 +21,13 @@ pub fn Desk.adapt_to_step(edit self, step: StepId) {
         old self,
         other,
         ids[..at].has(other) and (old self).is_booked_for(step, other),
-      ) or (ids[..at].has(other) and @only_drops_for(old self, other))
+      ) or (ids[..at].has(other) and @only_loses_renewals(old self, other))
     }
 
     visits = @recruits[id].schedule.visits
     if not visits.any(visit => visit.step == step and visit.is_upcoming(@today)) {
       // They may have kept a renewal for an appointment that they're waiting for.
-      if @recruits[id].schedule.departure is none { @drop_again(id) }
+      if @recruits[id].schedule.departure is none { @cancel_unneeded_renewals(id) }
       continue
     }
 
@@ -41,7 +41,7 @@ pub fn Desk.adapt_to_step(edit self, step: StepId) {
     prove @could_have(id, edited)
     kept = clear_of(@recruits[id].days_off, edited, @today)
     prove @could_have(id, kept)
-    @adapt(id, kept)
+    @salvage_or_displace(id, kept)
     prove @soundly_follows(before)
     prove promises.keeps_past(before.recruits[id], @recruits[id], @today)
   }
@@ -51,12 +51,12 @@ pub fn Desk.adapt_to_step(edit self, step: StepId) {
 
 // Sets aside the steps that were needed again, if they no longer are. A recruit who was booked to
 // renew one loses that appointment, and the departure that may have waited for it.
-fn Desk.drop_again(edit self, id: RecruitId) {
+fn Desk.cancel_unneeded_renewals(edit self, id: RecruitId) {
   claim @differs_only_in(old self, id)
   claim (old self).could_have(id, visits_of(@recruits, id))
   claim every visit in visits_of(@recruits, id) { visits_of(old @recruits, id).has(visit) }
   claim promises.keeps_past((old @recruits)[id], @recruits[id], @today)
-  claim if (old @recruits)[id].schedule.departure is none { @only_drops_for(old self, id) }
+  claim if (old @recruits)[id].schedule.departure is none { @only_loses_renewals(old self, id) }
 
   was = @recruits[id].schedule
   if was.dropped.needed_again.is_empty() { return }

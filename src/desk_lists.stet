@@ -16,7 +16,7 @@ pub fn Desk.set_requires(edit self, id: RecruitId, requires: [StepId]) {
   if Set.of(requires) == Set.of(was.requires) { return @relist(id, requires, was.dropped) }
   (dropped, left_behind) = dropped_steps.under_new_list(@catalog, was, requires)
   @relist(id, requires, dropped)
-  @give_up(id, left_behind)
+  @cancel_dropped_and_rebook(id, left_behind)
 }
 
 fn Desk.relist(edit self, id: RecruitId, requires: [StepId], dropped: Dropped) {
@@ -29,7 +29,7 @@ fn Desk.relist(edit self, id: RecruitId, requires: [StepId], dropped: Dropped) {
 
 // Takes what it can of these steps off the recruit's record, cancels the appointments for any other
 // that's set aside, and rebooks them.
-fn Desk.give_up(edit self, id: RecruitId, left_behind: Set<StepId>) {
+fn Desk.cancel_dropped_and_rebook(edit self, id: RecruitId, left_behind: Set<StepId>) {
   claim @spares_others(old self, except: id)
   claim if succeeds { @keeps_passport_away(old self, id) }
 

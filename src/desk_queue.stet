@@ -11,9 +11,9 @@ const queue_budget = 5_000_000
 const copy_effort = 10
 
 // A recruit whose plan this change may still remake. `booked` is the appointments that they've been
-// told of. `held` is those that are off their schedule, but that a new plan might keep, so nobody
-// else gets them yet.
-data Turn { booked: List<Visit>, held: List<Visit> = [] }
+// told of. `reserved` is those that are off their schedule, but that a new plan might keep, so
+// nobody else gets them yet.
+data Turn { booked: List<Visit>, reserved: List<Visit> = [] }
 
 type Turns = Map<RecruitId, Turn>
 
@@ -47,6 +47,7 @@ fn Desk.rebook_displaced(edit self, displaced: Turns, budget: Int) {
   proved require @are_waiting(displaced)
   claim @spares_everyone(old self)
 
+  // If nobody else is waiting there's no queue, and a second try would only repeat the first.
   if @recruits.all((id, recruit) => displaced.has(id) or recruit.schedule.departure is not none) {
     _ = @share_out(displaced, with_queue: false, budget)
     return
@@ -68,7 +69,8 @@ fn Desk.share_out(edit self, take turns: Turns, with_queue: Bool, budget: Int) -
 
   var last = copy self
   var is_whole = last.take_turns(turns, with_queue, budget)
-  while is_whole and (last.release_unused(edit turns) or @make_moves(last, edit turns)) {
+  while is_whole
+      and (last.release_unused(edit turns) or @book_plans_that_free_places(last, edit turns)) {
     invariant @soundly_follows(old self) and @spares_everyone(old self)
     invariant last.soundly_follows(old self) and last.spares_everyone(old self)
     invariant (old self).are_waiting(turns)
@@ -96,8 +98,8 @@ fn Desk.visit_count(self) -> Int {
 fn Desk.take_turns(edit self, turns: Turns, with_queue: Bool, budget: Int) -> Bool {
   claim @only_books(old self, turns)
 
-  var held = Calendar(@today)
-  for _, turn in turns { held.book(turn.held) }
+  var reserved = Calendar(@today)
+  for _, turn in turns { reserved.book(turn.reserved) }
 
   var left = Set.of(turns.keys())
   loop {
@@ -108,8 +110,8 @@ fn Desk.take_turns(edit self, turns: Turns, with_queue: Bool, budget: Int) -> Bo
     id = @next_in_line(left, with_queue) else return true
     if @effort.spent >= budget { return false }
     turn = turns.get(id) else Turn { booked: @recruits[id].upcoming(@today) }
-    if left.swap_remove(id) { held.release(turn.held) }
-    @rebook_in_free_places(id, turn.booked, held)
+    if left.swap_remove(id) { reserved.release(turn.reserved) }
+    @rebook_in_free_places(id, turn.booked, reserved)
   }
 }
 
@@ -125,7 +127,7 @@ fn Desk.next_in_line(self, left: Set<RecruitId>, with_queue: Bool) -> RecruitId?
   none
 }
 
-// Stops holding the appointments that this desk's plans do without. Returns false if there are
+// Stops reserving the appointments that this desk's plans do without. Returns false if there are
 // none.
 fn Desk.release_unused(self, edit turns: Turns) -> Bool {
   claim every id: RecruitId { turns.has(id) == (old turns).has(id) }
@@ -134,9 +136,9 @@ fn Desk.release_unused(self, edit turns: Turns) -> Bool {
   for id in turns.keys() {
     invariant every other: RecruitId { turns.has(other) == (old turns).has(other) }
 
-    used = turns[id].held.filter(visit => @recruits[id].schedule.visits.has(visit))
-    has_released = has_released or used.size < turns[id].held.size
-    turns[id].held = used
+    used = turns[id].reserved.filter(visit => @recruits[id].schedule.visits.has(visit))
+    has_released = has_released or used.size < turns[id].reserved.size
+    turns[id].reserved = used
   }
 
   has_released
@@ -145,13 +147,13 @@ fn Desk.release_unused(self, edit turns: Turns) -> Bool {
 // An appointment that's on a schedule is only given up for the plan that replaces it. So this books
 // each plan of that `round` which gives one up, unless it takes a place that another such plan
 // frees, since earlier hires have yet to be offered those. Returns false if it books none.
-fn Desk.make_moves(edit self, round: Desk, edit turns: Turns) -> Bool {
+fn Desk.book_plans_that_free_places(edit self, round: Desk, edit turns: Turns) -> Bool {
   proved require round.soundly_follows(self) and round.only_books(self, turns)
-  claim @has_moved_as(round, old self, turns, old turns)
+  claim @has_plans_from(round, old self, turns, old turns)
 
   var freed = Map<Place, Size>()
   for id in @recruits.keys() {
-    invariant @soundly_follows(old self) and @has_moved_as(round, old self, turns, old turns)
+    invariant @soundly_follows(old self) and @has_plans_from(round, old self, turns, old turns)
 
     (was, now) = (@recruits[id], round.recruits[id])
     if was.schedule == now.schedule { continue }
@@ -165,7 +167,7 @@ fn Desk.make_moves(edit self, round: Desk, edit turns: Turns) -> Bool {
     proof calendar.swap_fits(@calendar, was.schedule.visits, now.schedule.visits)
     for visit in given_up { freed.get_or_insert(visit.place(), 0) += 1 }
 
-    turns.get_or_insert(id, Turn { booked: was.upcoming(@today) }).held.clear()
+    turns.get_or_insert(id, Turn { booked: was.upcoming(@today) }).reserved.clear()
     @calendar.release(was.schedule.visits)
     @calendar.book(now.schedule.visits)
     @recruits[id] = now

@@ -165,7 +165,9 @@ pub fn World.with_lasting(self, ids: [StepId]) -> World {
 pub fn World.with_documents(self, ids: [StepId]) -> World {
   var world = copy self
   for id in ids {
-    world.history.push(held(id, Step { result_days: 0 }, on: -9, ready_on: -9, valid_until: 99))
+    world.history.push(
+      past_visit(id, Step { result_days: 0 }, on: -9, ready_on: -9, valid_until: 99)
+    )
     world.open[id] = []
   }
 
@@ -227,11 +229,13 @@ pub fn random_world(edit rng: random.Rng, kind: Kind = :plain) -> World {
 
     // A document in hand, and one that's still to come.
     if rng.below(4) == 0 {
-      world.history.push(held(id, step, on: -9, ready_on: -8, valid_until: rng.below(12)))
+      world.history.push(past_visit(id, step, on: -9, ready_on: -8, valid_until: rng.below(12)))
     }
 
     if rng.below(5) == 0 and not (passport_away and passport is not :not_needed) {
-      world.history.push(held(id, step, on: 0, ready_on: rng.below(6), valid_until: rng.below(16)))
+      world.history.push(
+        past_visit(id, step, on: 0, ready_on: rng.below(6), valid_until: rng.below(16))
+      )
       passport_away = passport_away or passport is not :not_needed
     }
   }
@@ -263,7 +267,7 @@ pub fn maybe_a_course(step: Step, edit rng: random.Rng) -> Step {
   Step { ..step, attend_days: 1 + rng.below(step.result_days) }
 }
 
-pub fn held(id: StepId, step: Step, on: Day, ready_on: Day, valid_until: Day) -> Visit {
+pub fn past_visit(id: StepId, step: Step, on: Day, ready_on: Day, valid_until: Day) -> Visit {
   passport: PassportUse = if on == 0 { step.passport } else { :not_needed }
   Visit { step: id, on, ready_on, valid_until, needs: step.needs, passport, is_confirmed: true }
 }

@@ -96,7 +96,7 @@ pub fn Planner.of(
       also_wants: positions_in(order, needed_again.flat_map(visit => visit.needs)),
       awaits: last_ready(needed_again, today, _ => true),
       is_wanted: wanted.has(id),
-      held: history.filter(visit => visit.step == id),
+      documents: history.filter(visit => visit.step == id),
       days: open_days(id).filter(day => {
         day >= first and days.are_free(days_off, day, day + step.length() - 1)
       }),

@@ -1,5 +1,5 @@
 import random
-import ./model { World, held, random_world, subsets }
+import ./model { World, past_visit, random_world, subsets }
 import ./schedule { Schedule }
 import ./steps { Step }
 
@@ -51,7 +51,9 @@ test "a document that turns out to need renewing doesn't delay its user more tha
   world.add("check", Step { result_days: 3 }, [2])
   world.add("photo", Step { result_days: 0 }, [4])
   world.add("visa", Step { needs: ["photo"], result_days: 2 }, [4, 5])
-  world.history = [held("photo", world.catalog["photo"], on: -9, ready_on: -9, valid_until: 2)]
+  world.history = [
+    past_visit("photo", world.catalog["photo"], on: -9, ready_on: -9, valid_until: 2),
+  ]
   expect world.plan().departure == 6
 }
 

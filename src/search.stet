@@ -11,14 +11,14 @@ import ./steps { Step, StepId }
 import ./visits { Visit }
 
 // A document that the recruit may have to get. It's booked only if it's wanted, or needed by one
-// that's booked, and none of those that they hold will last until they depart.
+// that's booked, and none of those that they have will last until they depart.
 pub data Task {
   id: StepId,
   step: Step,
   needs: List<Size>,  // positions in the list of tasks, all before this one's
   is_wanted: Bool,
-  held: List<Visit>,
-  days: List<Day>,  // in order, clear of days off, and none before the held documents are ready
+  documents: List<Visit>,  // the past visits for this step
+  days: List<Day>,         // in order, clear of days off, and none before those documents are ready
 
   // Booking it may make dropped steps needed again. Then what their past visits needed is wanted
   // too, wherever it is in the list, and the departure awaits the last of their results.
@@ -56,7 +56,7 @@ type Draft {
 type Fit = fits | no_place(Size) | too_late | gave_up
 
 // Returns the plan with the earliest departure from `earliest` through `latest`. After about
-// `budget` of effort it settles for the best so far. No held document may be ready after
+// `budget` of effort it settles for the best so far. No document that they have may be ready after
 // `earliest`, unless it's only wanted for tasks that await it.
 pub fn earliest_plan(
   tasks: [Task],
@@ -159,7 +159,7 @@ fn tasks_to_book(tasks: [Task], departure: Day) -> List<Bool> {
     var wants_more = false
     for at, task in reverse tasks {
       if is_booked[at] or not is_wanted[at] { continue }
-      if task.held.any(visit => visit.is_valid_on(max(departure, visit.ready_on))) { continue }
+      if task.documents.any(visit => visit.is_valid_on(max(departure, visit.ready_on))) { continue }
       is_booked[at] = true
       for need in task.needs { is_wanted[need] = true }
 
@@ -187,7 +187,7 @@ fn Draft.first_workable_day(self, tasks: [Task], at: Size, edit effort: Effort) 
     effort.spent += 1
     for need in task.needs {
       from = max(from, @first_usable_day(tasks[need], need, day))
-      effort.spent += 1 + tasks[need].held.size
+      effort.spent += 1 + tasks[need].documents.size
     }
 
     if from == day { return day }
@@ -198,13 +198,13 @@ fn Draft.first_workable_day(self, tasks: [Task], at: Size, edit effort: Effort) 
 // expiry is no concern here, since it has to last until departure.
 fn Draft.first_usable_day(self, task: Task, at: Size, day: Day) -> Int {
   var first: Day? = if @is_booked[at] { @days[at] + task.step.result_days } else { none }
-  for visit in task.held {
+  for visit in task.documents {
     if visit.is_valid_on(max(day, visit.ready_on)) {
       first = min(visit.ready_on, first else visit.ready_on)
     }
   }
 
-  // If there's none, what's held runs out before the departure, and the next pass books another.
+  // If there's none, what they have runs out before the departure, and the next pass books another.
   max(first else day, day)
 }
 

@@ -1,5 +1,5 @@
 fn task(id: StepId, step: Step, days: List<Day>, needs: List<Size> = []) -> Task {
-  Task { id, step, needs, is_wanted: true, held: [], days }
+  Task { id, step, needs, is_wanted: true, documents: [], days }
 }
 
 fn run(tasks: [Task], budget: Int = 100_000) -> Outcome {

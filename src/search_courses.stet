@@ -22,7 +22,7 @@ fn Draft.tails(self, tasks: [Task], edit effort: Effort) -> List<Int>? {
       }
 
       for need in task.needs {
-        if not tasks[need].held.is_empty() { continue }  // It may not wait for the new one.
+        if not tasks[need].documents.is_empty() { continue }  // It may not wait for the new one.
         tails[need] = max(tails[need], tasks[need].step.result_days + tails[at])
       }
     }

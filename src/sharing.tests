@@ -54,7 +54,7 @@ fn State.change_offer(edit self, edit rng: random.Rng, kind: Kind) {
   }
 
   var desk = @desk(0)
-  if is_edit { desk.adapt_to_step(step_ids[at]) } else { desk.adapt_to_places() }
+  if is_edit { desk.apply_new_terms(step_ids[at]) } else { desk.cancel_overbooked() }
   _ = @finish(edit desk)
 }
 

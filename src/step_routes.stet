@@ -32,7 +32,7 @@ fn define_step(caller: SignedIn<Text>, request: Request, step: StepId, new: Step
     is_edited = state.steps.get(step) != new
     state.steps.put(step, new)
     var desk = state.desk(days.day_of(tx.now))
-    if is_edited { desk.adapt_to_step(step) }
+    if is_edited { desk.apply_new_terms(step) }
     http.json_of(200, ChangesReply { changes: finish(edit state, edit desk) })
   })
 }
@@ -75,7 +75,7 @@ fn set_slots(caller: SignedIn<Text>, request: Request, step: StepId, new: NewSlo
     today = days.day_of(tx.now)
     save_slots(edit state, step, new.slots, today)
     var desk = state.desk(today)
-    desk.adapt_to_places()
+    desk.cancel_overbooked()
     http.json_of(200, ChangesReply { changes: finish(edit state, edit desk) })
   })
 }

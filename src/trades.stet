@@ -153,18 +153,18 @@ fn Market.hopeful_plan(
     all_avoid(plan.visits, taker.days_off) and not promises.is_off(plan.departure, taker.days_off)
   }
 
-  var held = Map<StepId, List<Day>>()
-  for (step, day), _ in @holders { held.get_or_insert(step, []).push(day) }
+  var holders_days = Map<StepId, List<Day>>()
+  for (step, day), _ in @holders { holders_days.get_or_insert(step, []).push(day) }
 
   effort.spent += @holders.size
   var planner = try taker.planner(@catalog, @calendar.today, step => {
     free = @calendar.free_days(step)
-    if held.get(step) is some(more) { (free + more).sorted() } else { free }
+    if holders_days.get(step) is some(more) { (free + more).sorted() } else { free }
   })
 
   var plan = try planner.between(@calendar.today, latest, edit effort)
   spec first_planner = planner
-  for step, _ in held {
+  for step, _ in holders_days {
     invariant planner.offers_no_more_than(first_planner) and first_planner.can_book(plan.visits)
 
     planner.prefer(edit plan, step, @calendar.free_days(step), edit effort)
