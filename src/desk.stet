@@ -79,7 +79,7 @@ fn Desk.correct_visits(
 ) {
   claim @differs_only_in(old self, id)
   claim if (old self).could_attend(id, old visits) { @keeps_clear(old self, id) }
-  claim promises.keeps_requirements((old @recruits).get(id), @recruits.get(id))
+  claim @keeps_list(old self, id)
   claim if (old @recruits)[id].schedule.works_with(old visits)
       and dropped == (old @recruits)[id].schedule.dropped {
     @keeps_passed_departure(old self, id)
@@ -120,7 +120,7 @@ fn Desk.check_not_departed(self, id: RecruitId) {
 fn Desk.salvage_or_displace(edit self, id: RecruitId, take visits: List<Visit>) {
   claim @differs_only_in(old self, id)
   claim if (old self).could_attend(id, old visits) { @keeps_clear(old self, id) }
-  claim promises.keeps_requirements((old @recruits).get(id), @recruits.get(id))
+  claim @keeps_list(old self, id)
   claim if succeeds { @has_salvaged(old self, id, old visits) } else { identical(self, old self) }
 
   before = @recruits[id]

@@ -394,7 +394,12 @@ fn make_request(
     return reposted
   }
 
-  var desk = state.desk_for_new(id, today)
+  var desk = if state.recruits.has(id) {
+    state.desk_for(id, today)
+  } else {
+    state.desk_for_hiring(id, today)
+  }
+
   desk.act_on(id, edit rng, kind)
   if not desk.recruits.has(id) { state.remove_recruit(id) }
   desk

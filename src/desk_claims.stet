@@ -7,32 +7,37 @@ pub spec fn Desk.places(self, place: Place) -> Int {
 }
 
 // What every change keeps true: it overbooks no day, and books nothing that isn't on offer.
-pub spec fn Desk.soundly_follows(self, earlier: Desk) -> Bool {
-  @is_consistent_with(earlier) and @calendar.is_no_worse_than(earlier.calendar)
+pub spec fn Desk.books_soundly(self, earlier: Desk) -> Bool {
+  @has_same_offer(earlier)
+    and @has_true_records(earlier)
+    and @calendar.is_no_worse_than(earlier.calendar)
 }
 
+// As well as that, nobody's list has changed.
+pub spec fn Desk.soundly_follows(self, earlier: Desk) -> Bool {
+  @books_soundly(earlier) and every id: RecruitId { @keeps_list(earlier, id) }
+}
+
+// Or only this recruit's has.
+pub spec fn Desk.soundly_relists(self, earlier: Desk, relisted: RecruitId) -> Bool {
+  @books_soundly(earlier) and every id: RecruitId { id == relisted or @keeps_list(earlier, id) }
+}
+
+// Like `soundly_follows`, but a day may be overbooked for the moment.
 pub spec fn Desk.is_consistent_with(self, earlier: Desk) -> Bool {
-  @has_same_offer(earlier) and @has_true_records(earlier)
+  @has_same_offer(earlier)
+    and @has_true_records(earlier)
+    and every id: RecruitId { @keeps_list(earlier, id) }
 }
 
 spec fn Desk.has_true_records(self, earlier: Desk) -> Bool {
   every id: RecruitId {
-    earlier.may_have(id, visits_of(@recruits, id))
-      and promises.keeps_requirements(earlier.recruits.get(id), @recruits.get(id))
-      and promises.stays_clear(earlier.recruits.get(id), @recruits.get(id), @today)
+    earlier.may_have(id, visits_of(@recruits, id)) and @keeps_clear(earlier, id)
   }
 }
 
-// The same as `soundly_follows`, except that this recruit's list may have changed.
-pub spec fn Desk.soundly_relists(self, earlier: Desk, relisted: RecruitId) -> Bool {
-  @has_same_offer(earlier)
-    and @calendar.is_no_worse_than(earlier.calendar)
-    and every id: RecruitId {
-      earlier.may_have(id, visits_of(@recruits, id))
-        and (id == relisted
-          or promises.keeps_requirements(earlier.recruits.get(id), @recruits.get(id)))
-        and promises.stays_clear(earlier.recruits.get(id), @recruits.get(id), @today)
-    }
+spec fn Desk.keeps_list(self, earlier: Desk, id: RecruitId) -> Bool {
+  promises.keeps_requirements(earlier.recruits.get(id), @recruits.get(id))
 }
 
 // The visits to come are on none of the recruit's days off, or those weren't clear anyway.

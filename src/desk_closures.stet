@@ -19,6 +19,7 @@ pub fn Desk.cancel_overbooked(edit self) {
   for at, id in ids {
     invariant @today == old @today and identical(@catalog, old @catalog)
     invariant @has_true_records(old self)
+      and every other: RecruitId { @keeps_list(old self, other) }
     invariant @calendar.is_no_worse_than(released.calendar)
     invariant every place: Place {
       @places(place) == (old self).places(place) + total_use(lost[at..], place, @today)

@@ -91,7 +91,7 @@ fn hire(caller: SignedIn<Text>, request: Request, new: NewRecruit) -> Response {
   database.write(request, caller, (state, tx) => {
     today = days.day_of(tx.now)
     id = tx.new_id()
-    var desk = state.desk_for_new(id, today)
+    var desk = state.desk_for_hiring(id, today)
     steps.check_known(desk.catalog, new.requires, "requires")
     available_from = if new.available_from is some(date) {
       checked_day(date, today, "available_from")

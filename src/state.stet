@@ -103,7 +103,8 @@ pub fn State.desk(self, today: Day) -> Desk { @load(today, none) }
 // Loads the desk for a change that's about this recruit, who may have departed, or fails with 404.
 pub fn State.desk_for(edit self, id: RecruitId, today: Day) -> Desk {
   if not @recruits.has(id) { fail error.not_found() }
-  @desk_for_new(id, today)
+  @name_subject(id)
+  @load(today, id)
 }
 
 // The same, for the one kind of change that may replace what they require.
@@ -113,10 +114,14 @@ pub fn State.desk_for_new_list(edit self, id: RecruitId, today: Day) -> Desk {
   desk
 }
 
-// Like `desk_for`, for a recruit who may not have been hired yet.
-pub fn State.desk_for_new(edit self, id: RecruitId, today: Day) -> Desk {
-  @subject = Subject { id, count: @subject.count + 1, has_new_list: false }
+// Loads the desk for the change that hires a recruit with this new id.
+pub fn State.desk_for_hiring(edit self, id: RecruitId, today: Day) -> Desk {
+  @name_subject(id)
   @load(today, id)
+}
+
+fn State.name_subject(edit self, id: RecruitId) {
+  @subject = Subject { id, count: @subject.count + 1, has_new_list: false }
 }
 
 fn State.load(self, today: Day, named: RecruitId?) -> Desk {
@@ -206,9 +211,9 @@ pub fn State.finish(edit self, edit desk: Desk) -> List<Update> {
   claim if succeeds and (old self).has_catalog_of(old desk) {
     every id: RecruitId {
       if (old desk.recruits).get(id) is some(was)
-          and (old self).has_true_visits((old @recruits).row(id), was, desk.today) {
+          and has_true_visits(old @steps, (old @recruits).row(id), was, desk.today) {
         @recruits.row(id) is some(now)
-          and @has_true_visits((old @recruits).row(id), now, desk.today)
+          and has_true_visits(@steps, (old @recruits).row(id), now, desk.today)
       }
     }
   }

@@ -40,7 +40,7 @@ fn broken_by(subject: RecruitId?, make_edit: fn(edit State)) -> Text {
 
 fn broken_at(before: State, subject: RecruitId?, make_edit: fn(edit State)) -> Text {
   broken_as("desk", before, state => {
-    if subject is some(id) { _ = state.desk_for_new(id, 0) }
+    if subject is some(id) { state.name_subject(id) }
     make_edit(edit state)
   })
 }

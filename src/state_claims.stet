@@ -49,11 +49,17 @@ spec fn State.has_catalog_of(self, desk: Desk) -> Bool {
   every step: StepId { desk.catalog.get(step) == @steps.row(step) }
 }
 
-spec fn State.has_true_visits(self, was: Recruit?, now: Recruit, today: Day) -> Bool {
+// It takes just the table of steps, so that it's known to hold still after an edit to any other.
+spec fn has_true_visits(
+  steps: store.Table<StepId, Step>,
+  was: Recruit?,
+  now: Recruit,
+  today: Day,
+) -> Bool {
   opaque
   every visit in now.schedule.visits {
     (was is some(earlier) and earlier.schedule.visits.has(visit))
-      or promises.may_be_added(visit, @steps.row(visit.step), today)
+      or promises.may_be_added(visit, steps.row(visit.step), today)
   }
 }
 
@@ -150,21 +156,11 @@ spec fn State.has_saved(self, earlier: State, desk: Desk) -> Bool {
 }
 
 proof fn sound_work_adds_true_visits(state: State, loaded: Desk, desk: Desk) {
-  about state.is_loaded_as(loaded), desk.soundly_follows(loaded)
-  claim if state.is_loaded_as(loaded) and desk.soundly_follows(loaded) {
+  about state.is_loaded_as(loaded), desk.books_soundly(loaded)
+  claim if state.is_loaded_as(loaded) and desk.books_soundly(loaded) {
     state.has_catalog_of(desk) and every id: RecruitId {
       desk.recruits.get(id) is not some(now)
-        or state.has_true_visits(state.recruits.row(id), now, desk.today)
-    }
-  }
-}
-
-proof fn new_list_adds_true_visits(state: State, loaded: Desk, desk: Desk, relisted: RecruitId) {
-  about state.is_loaded_as(loaded), desk.soundly_relists(loaded, relisted)
-  claim if state.is_loaded_as(loaded) and desk.soundly_relists(loaded, relisted) {
-    state.has_catalog_of(desk) and every id: RecruitId {
-      desk.recruits.get(id) is not some(now)
-        or state.has_true_visits(state.recruits.row(id), now, desk.today)
+        or has_true_visits(state.steps, state.recruits.row(id), now, desk.today)
     }
   }
 }

@@ -152,7 +152,7 @@ inline fn RecruitRule.allows(
 }
 
 fn State.adds_true_visits(self, was: Recruit?, now: Recruit, today: Day) -> Bool {
-  claim result == @has_true_visits(was, now, today)
+  claim result == has_true_visits(@steps, was, now, today)
 
   now.schedule.visits.all(visit => {
     (was is some(earlier) and earlier.schedule.visits.has(visit))
