@@ -405,6 +405,14 @@ fn make_request(
   desk
 }
 
+type AlwaysOpen {}
+
+AlwaysOpen is critical_path.FreePlaces {
+  fn first_free_place(self, _step: StepId, from: Day, before: Day) -> Day? {
+    if from < before { from } else { none }
+  }
+}
+
 // Follows one recruit through the days, as they'd live them.
 fn expect_workable(recruit: Recruit, today: Day) {
   visits = recruit.schedule.visits
@@ -442,8 +450,7 @@ fn expect_workable(recruit: Recruit, today: Day) {
   })
 
   // The explanation accounts for every day until the departure.
-  chain =
-    critical_path.of(recruit, today, (_, from, before) => if from < before { from } else { none })
+  chain = critical_path.of(recruit, today, AlwaysOpen {})
   if chain.first() is some(first)
       and recruit.history(today).all(visit => visit.step != first.step) {
     expect max(today + 1, recruit.available_from)

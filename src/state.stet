@@ -6,6 +6,7 @@ import server/saved_state { Tx }
 import server/store
 import ./calendar { Calendar }
 import ./changes { Change, Notice, NoticeId }
+import ./critical_path
 import ./days { Day }
 import ./desk { Desk }
 import ./promises { places_booked, places_used }
@@ -89,12 +90,14 @@ fn State.places(self, place: Place) -> Int { @slots.get(place) else 0 }
 
 pub fn State.free_places(self, place: Place) -> Int { @places(place) - @booked(place) }
 
-pub fn State.first_free_place(self, step: StepId, from: Day, before: Day) -> Day? {
-  for row in @slots.all().under(step).from((step, from)).before((step, before)) {
-    if row.value() > @booked(row.key()) { return row.key().1 }
-  }
+pub State is critical_path.FreePlaces {
+  fn first_free_place(self, step: StepId, from: Day, before: Day) -> Day? {
+    for row in @slots.all().under(step).from((step, from)).before((step, before)) {
+      if row.value() > @booked(row.key()) { return row.key().1 }
+    }
 
-  none
+    none
+  }
 }
 
 // Loads the recruits who are yet to depart, for a change that isn't about any one of them.

@@ -48,11 +48,7 @@ pub data RecruitView {
 pub RecruitView is Json { writes_null = true }
 
 pub fn recruit_view(state: State, id: RecruitId, recruit: Recruit, today: Day) -> RecruitView {
-  chain = critical_path.of(
-    recruit,
-    today,
-    (step, from, before) => state.first_free_place(step, from, before),
-  )
+  chain = critical_path.of(recruit, today, state)
   schedule = recruit.schedule
   RecruitView {
     id,
