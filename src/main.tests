@@ -1,10 +1,11 @@
 // These tests run the real server on a simulated network, disk and clock. Each starts on Monday
 // 2027-03-01.
-import json
+import json { Json }
 import tasks
+import time
 import server/access_test { Customer }
 import server/request_search
-import ./days
+import ./steps { Step, ValidDays }
 import server/scenarios {
   Reply, TestClient, anonymous, as_user, becomes_true, day, kill, move_clock, power_loss, start,
   wait,
@@ -27,7 +28,12 @@ fn desk() -> TestClient { coordinator("desk") }
 
 fn define(step: Str, body: Str) { expect desk().put("/steps/{step}", body).status() == 200 }
 
-fn march(n: Int) -> Text { "2027-03-{n.zero_pad(2)}" }
+// Tests give a day by its number in March 2027, which runs on past both ends. So 0 is February 28,
+// and 32 is April 1.
+fn march(n: Int) -> Text {
+  date = time.Date { year: 2027, month: 3, day: 1 }.plus_days(n - 1) else panic("it's a date")
+  date.text()
+}
 
 // Gives each of these days in March that many places.
 fn slots_body(days: [Int], places: Int) -> Text {
@@ -111,16 +117,68 @@ test "a stranger can't read or write" with scenarios {
   })
 }
 
-fn hire_body(name: Str, requires: List<Text>) -> Text {
-  json.object().put("name", name).put("requires", requires).finish()
+data Document is Json { step: Text, ready_on: Text, valid_until: Text? = none }
+
+fn document(step: Str, ready_on: Int, valid_until: Int? = none) -> Document {
+  Document { step, ready_on: march(ready_on), valid_until: valid_until.map(march) }
 }
 
-// Returns the new recruit's path.
-fn hire(name: Str, requires: List<Text>) -> Text {
-  reply = desk().post("/recruits", hire_body(name, requires))
+data Range is Json { from: Text, through: Text }
+
+fn ranges(days_off: [(Int, Int)]) -> List<Range> {
+  days_off.map(((from, through)) => Range { from: march(from), through: march(through) })
+}
+
+data NewRecruit is Json {
+  name: Text,
+  requires: List<Text>,
+  documents: List<Document>? = none,
+  days_off: List<Range>? = none,
+}
+
+// What isn't given is left out.
+fn hire_body(
+  name: Str,
+  requires: List<Text>,
+  documents: List<Document>? = none,
+  days_off: List<(Int, Int)>? = none,
+) -> Text {
+  json.encode(NewRecruit { name, requires, documents, days_off: days_off.map(off => ranges(off)) })
+}
+
+fn send_hire(
+  name: Str,
+  requires: List<Text>,
+  documents: List<Document>? = none,
+  days_off: List<(Int, Int)>? = none,
+) -> Reply {
+  desk().post("/recruits", hire_body(name, requires, documents, days_off))
+}
+
+// The same, for a hire that has to succeed. Returns the new recruit's path.
+fn hire(
+  name: Str,
+  requires: List<Text>,
+  documents: List<Document>? = none,
+  days_off: List<(Int, Int)>? = none,
+) -> Text {
+  reply = send_hire(name, requires, documents, days_off)
   expect reply.status() == 201
   path_of(reply)
 }
+
+fn add_document(recruit: Str, added: Document) -> Reply {
+  desk().post("{recruit}/documents", json.encode(added))
+}
+
+data Report is Json { ready_on: Text, valid_until: Text? }
+
+fn report(recruit: Str, step: Str, on: Int, ready_on: Int, valid_until: Int? = none) -> Reply {
+  body = Report { ready_on: march(ready_on), valid_until: valid_until.map(march) }
+  desk().put("{recruit}/visits/{step}/{march(on)}", json.encode(body))
+}
+
+fn rebook(recruit: Str) -> Reply { desk().post("{recruit}/rebook", "") }
 
 // Sums up a recruit by days in March, as in "photo 2, course 3-6 => 8".
 fn plan_of(path: Str) -> Text {
@@ -180,18 +238,13 @@ test "nothing is booked before a recruit is available, or if there's no plan" wi
 
     first_page = desk().get("/recruits?limit=1")
     expect desk().get("/recruits?from={first_page.text_at("next")}").text_at("recruits.0.id") == bo
-    expect is_refused(desk().post("/recruits", hire_body("Cy", ["x-ray"])), 400, "unknown_step")
+    expect is_refused(send_hire("Cy", ["x-ray"]), 400, "unknown_step")
     expect is_refused(
       desk().post("/recruits", body.replace("2027", "9999")),
       400,
       "day_out_of_range",
     )
   })
-}
-
-fn report(recruit: Str, step: Str, on: Int, ready_on: Int) -> Reply {
-  body = json.object().put("ready_on", march(ready_on)).finish()
-  desk().put("{recruit}/visits/{step}/{march(on)}", body)
 }
 
 test "a late passport moves the next embassy, and a photo that would expire is retaken"
@@ -227,8 +280,8 @@ test "a late result keeps its expiry unless it's given one, and an early one exp
     move_clock(day)
     expect report(ann, "medical", 2, ready_on: 9).text_at("visits.0.valid_until") == march(15)
     expect report(ann, "medical", 2, ready_on: 3).text_at("visits.0.valid_until") == march(12)
-    dated = `{"ready_on":"2027-03-20","valid_until":"2027-03-25"}`
-    expect desk().put("{ann}/visits/medical/{march(2)}", dated).text_at("departure") == march(20)
+    expect report(ann, "medical", 2, ready_on: 20, valid_until: 25).text_at("departure")
+      == march(20)
   })
 }
 
@@ -237,8 +290,7 @@ test "a refused visa is applied for again once the passport is back" with scenar
     set_up_visas()
     ann = hire("Ann", ["transit"])
     move_clock(day * 3)
-    refused = `{"ready_on":"2027-03-07","valid_until":"2027-03-03"}`
-    _ = desk().put("{ann}/visits/transit/{march(3)}", refused)
+    _ = report(ann, "transit", 3, ready_on: 7, valid_until: 3)
     expect plan_of(ann) == "photo 2, transit 3, transit 7 => 10"
   })
 }
@@ -248,8 +300,7 @@ test "a refusal stands when the passport comes back early" with scenarios {
     set_up_visas()
     ann = hire("Ann", ["transit"])
     move_clock(day * 3)
-    refused = `{"ready_on":"2027-03-08","valid_until":"2027-03-07"}`
-    _ = desk().put("{ann}/visits/transit/{march(3)}", refused)
+    _ = report(ann, "transit", 3, ready_on: 8, valid_until: 7)
     _ = report(ann, "transit", 3, ready_on: 6)
     expect plan_of(ann) == "photo 2, transit 3, transit 6 => 9"
   })
@@ -280,8 +331,8 @@ test "a report that comes after the fact cancels what couldn't have happened" wi
   })
 }
 
-// Ann is due to hand her passport to Chad on the 3rd, for ten days.
-fn hire_ann_for_chad() -> Text {
+// Ann is due to hand her passport to Chad on the 3rd, for ten days, and then to Sudan.
+fn hire_for_both_embassies() -> Text {
   define("photo", `{"result_days":1}`)
   define("chad", `{"needs":["photo"],"result_days":10,"passport":"kept"}`)
   define("sudan", `{"result_days":5,"passport":"kept"}`)
@@ -301,7 +352,7 @@ test "a late or missed document is refused if it would free a passport that may 
     with scenarios {
   today = each(3, 4, 12)
   with_server(() => {
-    ann = hire_ann_for_chad()
+    ann = hire_for_both_embassies()
     move_clock(day * (today - 1))
     record = desk().get(ann).body
     for reply in [report(ann, "photo", 2, ready_on: 5), report_missed(ann, "photo", 2)] {
@@ -316,7 +367,7 @@ test "a late or missed document is refused if it would free a passport that may 
 
 test "the late document is taken once the embassy visit is confirmed" with scenarios {
   with_server(() => {
-    ann = hire_ann_for_chad()
+    ann = hire_for_both_embassies()
     move_clock(day * 3)
     expect report(ann, "chad", 3, ready_on: 13).status() == 200
     expect report(ann, "photo", 2, ready_on: 5).status() == 200
@@ -326,7 +377,7 @@ test "the late document is taken once the embassy visit is confirmed" with scena
 
 test "the late document is taken once the embassy visit is marked as missed" with scenarios {
   with_server(() => {
-    ann = hire_ann_for_chad()
+    ann = hire_for_both_embassies()
     move_clock(day * 3)
     expect report_missed(ann, "chad", 3).status() == 200
     expect plan_of(ann) == "photo 2, sudan 7, chad 12 => 22"
@@ -337,7 +388,7 @@ test "the late document is taken once the embassy visit is marked as missed" wit
 
 test "an embassy visit is still canceled if the passport was at another on its day" with scenarios {
   with_server(() => {
-    ann = hire_ann_for_chad()
+    ann = hire_for_both_embassies()
     move_clock(day * 13)
     late = report(ann, "chad", 3, ready_on: 16)
     expect late.json_at("changes.0.canceled") == `[{"step":"sudan","on":"2027-03-13"}]`
@@ -347,7 +398,7 @@ test "an embassy visit is still canceled if the passport was at another on its d
 
 test "an embassy visit is still canceled if the passport is due back by today" with scenarios {
   with_server(() => {
-    ann = hire_ann_for_chad()
+    ann = hire_for_both_embassies()
     move_clock(day * 12)
     late = report(ann, "photo", 2, ready_on: 5)
     expect late.json_at("changes.0.canceled") == `[{"step":"chad","on":"2027-03-03"}]`
@@ -391,7 +442,7 @@ test "a missed appointment is booked again, along with what needed it" with scen
     ann = hire("Ann", ["entry", "briefing"])
     open("briefing", [3])
     move_clock(day)
-    expect desk().delete("{ann}/visits/photo/{march(2)}").status() == 200
+    expect report_missed(ann, "photo", 2).status() == 200
     expect plan_of(ann) == "photo 3, entry 4, briefing 5 => 9"
   })
 }
@@ -401,21 +452,12 @@ test "a recruit moves to new places only when asked, and only to leave sooner" w
     define("training", `{"result_days":0}`)
     open("training", [9])
     ann = hire("Ann", ["training"])
-    expect desk().post("{ann}/rebook", "").int_at("changes.size") == 0
+    expect rebook(ann).int_at("changes.size") == 0
     open("training", [4])
     expect plan_of(ann) == "training 9 => 9"
-    expect desk().post("{ann}/rebook", "").text_at("departure") == march(4)
+    expect rebook(ann).text_at("departure") == march(4)
     expect desk().post("/recruits/nobody/rebook", "").status() == 404
   })
-}
-
-fn document(step: Str, ready_on: Str) -> Text {
-  json.object().put("step", step).put("ready_on", ready_on).finish()
-}
-
-fn hire_with(requires: List<Text>, documents: List<Text>) -> Reply {
-  start_of_body = hire_body("Ann", requires).trim_suffix("}") + `,"documents":[`
-  desk().post("/recruits", start_of_body + documents.join(",") + "]}")
 }
 
 fn path_of(hired: Reply) -> Text { "/recruits/{hired.text_at("id")}" }
@@ -423,12 +465,12 @@ fn path_of(hired: Reply) -> Text { "/recruits/{hired.text_at("id")}" }
 test "a document that a recruit brings is used, and renewed if it won't last" with scenarios {
   with_server(() => {
     set_up_visas()
-    lasting = hire_with(["entry"], [document("photo", march(1))])
-    expect plan_of(path_of(lasting)) == "photo 1, entry 2 => 7"
-    expiring = hire_with(["transit"], [document("photo", "2027-02-21")])
-    expect plan_of(path_of(expiring)) == "photo 2027-02-21, photo 2, transit 2 => 5"
-    ready = hire_with(["entry"], [document("entry", "2026-01-01")])
-    expect plan_of(path_of(ready)) == "entry 2026-01-01 => 1"
+    lasting = hire("Ann", ["entry"], [document("photo", 1)])
+    expect plan_of(lasting) == "photo 1, entry 2 => 7"
+    expiring = hire("Bo", ["transit"], [document("photo", -7)])
+    expect plan_of(expiring) == "photo 2027-02-21, photo 2, transit 2 => 5"
+    ready = hire("Cy", ["entry"], [document("entry", -423)])
+    expect plan_of(ready) == "entry 2026-01-01 => 1"
   })
 }
 
@@ -437,7 +479,7 @@ test "a renewal is put off while the result before it is still awaited" with sce
     define("photo", `{"result_days":1,"valid_days":3}`)
     define("check", `{"result_days":8}`)
     for step in ["photo", "check"] { open(step, every_day()) }
-    ann = path_of(hire_with(["photo", "check"], [document("photo", march(1))]))
+    ann = hire("Ann", ["photo", "check"], [document("photo", 1)])
     expect plan_of(ann) == "photo 1, check 2, photo 7 => 10"
     _ = report(ann, "photo", 1, ready_on: 8)
     expect plan_of(ann) == "photo 1, check 2, photo 8 => 10"
@@ -447,12 +489,12 @@ test "a renewal is put off while the result before it is still awaited" with sce
 test "a recruit may come with their passport at one embassy, but not two" with scenarios {
   with_server(() => {
     set_up_visas()
-    away = document("transit", march(6))
-    expect plan_of(path_of(hire_with(["entry"], [away]))) == "transit 1, photo 2, entry 6 => 11"
-    twice = hire_with(["entry"], [away, document("entry", march(9))])
+    away = document("transit", 6)
+    expect plan_of(hire("Ann", ["entry"], [away])) == "transit 1, photo 2, entry 6 => 11"
+    twice = send_hire("Bo", ["entry"], [away, document("entry", 9)])
     expect is_refused(twice, 409, "passport_elsewhere")
-    expect is_refused(hire_with(["entry"], [away, away]), 409, "already_recorded")
-    expect is_refused(hire_with(["entry"], [document("x-ray", march(1))]), 400, "unknown_step")
+    expect is_refused(send_hire("Bo", ["entry"], [away, away]), 409, "already_recorded")
+    expect is_refused(send_hire("Bo", ["entry"], [document("x-ray", 1)]), 400, "unknown_step")
   })
 }
 
@@ -463,19 +505,18 @@ test "a document that turns up frees its appointment, unless it can't be true" w
     open("briefing", [7])
     ann = hire("Ann", ["entry", "briefing"])
     move_clock(day * 3)
-    expect desk().post("{ann}/documents", document("briefing", march(1))).status() == 201
+    expect add_document(ann, document("briefing", 1)).status() == 201
     expect plan_of(ann) == "briefing 1, photo 2, entry 3 => 8"
-    elsewhere = desk().post("{ann}/documents", document("transit", march(9)))
+    elsewhere = add_document(ann, document("transit", 9))
     expect is_refused(elsewhere, 409, "passport_elsewhere")
   })
 }
 
 // Ann has her medical on the 2nd, and leaves on the 4th. The only other place is on April 1.
-fn hire_ann_for_medical() -> Text {
+fn hire_for_medical() -> Text {
   define("photo", `{"result_days":0}`)
   define("medical", `{"result_days":2,"valid_days":10}`)
-  open("medical", [2])
-  _ = desk().put("/steps/medical/slots", `{"slots":[{"on":"2027-04-01","places":1}]}`)
+  open("medical", [2, 32])
   ann = hire("Ann", ["medical"])
   expect plan_of(ann) == "medical 2 => 4"
   ann
@@ -484,16 +525,16 @@ fn hire_ann_for_medical() -> Text {
 test "a recruit who has departed can only be given a document that was ready by then"
     with scenarios {
   with_server(() => {
-    ann = hire_ann_for_medical()
+    ann = hire_for_medical()
     move_clock(day * 30)
     record = desk().get(ann).body
-    for ready_on in ["2027-03-29", "2027-03-05", "2027-04-09"] {
-      late = desk().post("{ann}/documents", document("photo", ready_on))
+    for ready_on in [29, 5, 40] {
+      late = add_document(ann, document("photo", ready_on))
       expect is_refused(late, 409, "already_departed")
     }
 
     expect desk().get(ann).body == record
-    expect desk().post("{ann}/documents", document("photo", march(4))).status() == 201
+    expect add_document(ann, document("photo", 4)).status() == 201
     expect plan_of(ann) == "medical 2, photo 4 => 4"
     expect desk().get(ann).text_at("status") == "departed"
     expect desk().get("/steps/medical/slots").json_at("slots")
@@ -503,7 +544,7 @@ test "a recruit who has departed can only be given a document that was ready by 
 
 test "a late or missed visit still shows that a recruit couldn't have left" with scenarios {
   with_server(() => {
-    ann = hire_ann_for_medical()
+    ann = hire_for_medical()
     move_clock(day * 4)
     late = report(ann, "medical", 2, ready_on: 7)
     expect late.text_at("status") == "scheduled" and late.text_at("departure") == march(7)
@@ -516,16 +557,16 @@ test "a late or missed visit still shows that a recruit couldn't have left" with
 
 test "a document that's recorded on departure day still puts the departure off" with scenarios {
   with_server(() => {
-    ann = hire_ann_for_medical()
+    ann = hire_for_medical()
     move_clock(day * 3)
-    added = desk().post("{ann}/documents", document("photo", march(6)))
+    added = add_document(ann, document("photo", 6))
     expect added.status() == 201
     expect added.text_at("status") == "scheduled" and added.text_at("departure") == march(6)
   })
 }
 
 // Ann has the training on the 2nd, but can't leave until her check is back on the 12th.
-fn hire_ann_with_slack(other_training_day: Int) -> Text {
+fn hire_with_slack(other_training_day: Int) -> Text {
   define("training", `{"result_days":1}`)
   define("check", `{"result_days":10}`)
   open("training", [2, other_training_day])
@@ -535,8 +576,8 @@ fn hire_ann_with_slack(other_training_day: Int) -> Text {
 
 test "an appointment is taken if its holder can still leave on the same day" with scenarios {
   with_server(() => {
-    ann = hire_ann_with_slack(11)
-    bo = desk().post("/recruits", hire_body("Bo", ["training"]))
+    ann = hire_with_slack(11)
+    bo = send_hire("Bo", ["training"])
     expect plan_of(path_of(bo)) == "training 2 => 3"
     expect plan_of(ann) == "check 2, training 11 => 12"
     expect bo.text_at("changes.0.name") == "Ann"
@@ -546,7 +587,7 @@ test "an appointment is taken if its holder can still leave on the same day" wit
 
 test "an appointment isn't taken if its holder would leave even a day later" with scenarios {
   with_server(() => {
-    ann = hire_ann_with_slack(12)
+    ann = hire_with_slack(12)
     expect plan_of(hire("Bo", ["training"])) == "training 12 => 13"
     expect plan_of(ann) == "training 2, check 2 => 12"
   })
@@ -554,7 +595,7 @@ test "an appointment isn't taken if its holder would leave even a day later" wit
 
 test "an appointment isn't taken if that saves no time" with scenarios {
   with_server(() => {
-    ann = hire_ann_with_slack(5)
+    ann = hire_with_slack(5)
     define("course", `{"result_days":6}`)
     open("course", [2])
     expect plan_of(hire("Bo", ["training", "course"])) == "course 2, training 5 => 8"
@@ -564,14 +605,14 @@ test "an appointment isn't taken if that saves no time" with scenarios {
 
 test "a recruit who needs too many steps waits, whatever appointments others hold" with scenarios {
   with_server(() => {
-    _ = hire_ann_with_slack(11)
+    _ = hire_with_slack(11)
     for i in 0..=40 {
       needs: List<Text> = if i == 0 { [] } else { ["step-{i - 1}"] }
       define("step-{i}", json.object().put("needs", needs).put("result_days", 0).finish())
       open("step-{i}", [2])
     }
 
-    bo = desk().post("/recruits", hire_body("Bo", ["step-40"]))
+    bo = send_hire("Bo", ["step-40"])
     expect bo.text_at("held_up_by.reason") == "too_many_steps"
   })
 }
@@ -613,7 +654,7 @@ test "a place that one waiting recruit frees goes to the earliest hire who can u
     define("visa", `{"result_days":1}`)
     open("medical", [2])
     open("visa", [4])
-    amina = path_of(hire_with_days_off(["medical", "photo"], [(11, 11)]))
+    amina = hire("Amina", ["medical", "photo"], days_off: [(11, 11)])
     ben = hire("Ben", ["medical", "visa"])
     open("photo", [3])
     _ = set_places("visa", [4], 0)
@@ -739,7 +780,8 @@ test "a recruit who's waiting and one who's rebooked get a place in order of hir
   with_server(() => {
     define("photo", `{"result_days":0}`)
     open("photo", [2])
-    first = path_of(hire_with_days_off(["photo"], if is_first_waiting { [(2, 2)] } else { [] }))
+    days_off: List<(Int, Int)> = if is_first_waiting { [(2, 2)] } else { [] }
+    first = hire("Amina", ["photo"], days_off: days_off)
     second = hire("Ben", ["photo"])
     moved = `{"slots":[{"on":"2027-03-02","places":0},{"on":"2027-03-06","places":1}]}`
     _ = desk().put("/steps/photo/slots", moved)
@@ -755,7 +797,7 @@ test "an appointment stays put if what it needs can be done again in time" with 
     ann = hire("Ann", ["entry", "training"])
     open("training", [5])
     move_clock(day)
-    _ = desk().delete("{ann}/visits/photo/{march(2)}")
+    _ = report_missed(ann, "photo", 2)
     expect plan_of(ann) == "photo 3, entry 4, training 7 => 9"
   })
 }
@@ -864,8 +906,8 @@ test "no step is blamed if the recruit isn't free any sooner" with scenarios {
 
 const four_day_course = `{"result_days":4,"attend_days":4}`
 
-// The ticket's day 0 is March 1, so its days are one less than these.
-fn hire_ann_for_course(course: Str) -> Text {
+// Ann requires a course with these terms, which starts on the 2nd, and two short steps.
+fn hire_for_course(course: Str) -> Text {
   define("course", course)
   define("photo", `{"result_days":0}`)
   define("medical", `{"result_days":2}`)
@@ -877,7 +919,7 @@ fn hire_ann_for_course(course: Str) -> Text {
 
 test "nothing else is booked during a course, which uses one place" with scenarios {
   with_server(() => {
-    ann = hire_ann_for_course(four_day_course)
+    ann = hire_for_course(four_day_course)
     expect plan_of(ann) == "course 2-5, photo 6, medical 6 => 8"
     expect desk().get("/steps/course/slots").int_at("slots.0.booked") == 1
   })
@@ -887,7 +929,7 @@ test "an appointment that waits for a course comes after the days attended" with
   result_days = each(4, 5)
   with_server(() => {
     course = json.object().put("result_days", result_days).put("attend_days", 4).finish()
-    expect desk().get(hire_ann_for_course(course)).json_at("critical_path")
+    expect desk().get(hire_for_course(course)).json_at("critical_path")
       == `[{"step":"course","waiting_days":0,"result_days":4},`
         + `{"step":"medical","waiting_days":0,"result_days":2}]`
   })
@@ -909,7 +951,7 @@ test "a course isn't blamed unless it's in the way of a place" with scenarios {
 
 test "making a step a course moves the appointments that fall in it" with scenarios {
   with_server(() => {
-    ann = hire_ann_for_course(`{"result_days":4}`)
+    ann = hire_for_course(`{"result_days":4}`)
     expect plan_of(ann) == "course 2, photo 3, medical 4 => 6"
     edited = desk().put("/steps/course", four_day_course)
     expect edited.json_at("changes.0.canceled")
@@ -923,9 +965,9 @@ test "making a step a course moves the appointments that fall in it" with scenar
 test "a course that's over early frees its days, and a later report doesn't take them back"
     with scenarios {
   with_server(() => {
-    ann = hire_ann_for_course(four_day_course)
+    ann = hire_for_course(four_day_course)
     move_clock(day)
-    expect desk().post("{ann}/rebook", "").int_at("changes.size") == 0
+    expect rebook(ann).int_at("changes.size") == 0
     _ = report(ann, "course", 2, ready_on: 4)
     expect plan_of(ann) == "course 2-3, medical 4, photo 6 => 6"
     _ = report(ann, "course", 2, ready_on: 10)
@@ -935,7 +977,7 @@ test "a course that's over early frees its days, and a later report doesn't take
 
 test "a course that's missed frees its days" with scenarios {
   with_server(() => {
-    ann = hire_ann_for_course(four_day_course)
+    ann = hire_for_course(four_day_course)
     move_clock(day)
     open("course", [5])
     _ = report_missed(ann, "course", 2)
@@ -946,12 +988,12 @@ test "a course that's missed frees its days" with scenarios {
 test "a document got elsewhere takes up no days, and can be recorded during a course"
     with scenarios {
   with_server(() => {
-    ann = hire_ann_for_course(four_day_course)
+    ann = hire_for_course(four_day_course)
     move_clock(day)
-    expect desk().post("{ann}/documents", document("photo", march(2))).status() == 201
+    expect add_document(ann, document("photo", 2)).status() == 201
     expect plan_of(ann) == "course 2-5, photo 2, medical 6 => 8"
-    bo = hire_with(["course", "photo"], [document("course", march(9))])
-    expect plan_of(path_of(bo)) == "course 2, photo 3 => 9"
+    bo = hire("Bo", ["course", "photo"], [document("course", 9)])
+    expect plan_of(bo) == "course 2, photo 3 => 9"
   })
 }
 
@@ -971,7 +1013,7 @@ test "a course needs the passport only on its first day, and only if it's shown"
 test "a recruit whose course leaves another step no day waits, and keeps the course"
     with scenarios {
   with_server(() => {
-    ann = hire_ann_for_course(`{"result_days":4}`)
+    ann = hire_for_course(`{"result_days":4}`)
     for (step, on) in [("course", 9), ("photo", 6)] { _ = set_places(step, [on], 0) }
 
     define("course", four_day_course)
@@ -980,18 +1022,18 @@ test "a recruit whose course leaves another step no day waits, and keeps the cou
 }
 
 // Ann has her photo on the 2nd, and could only move it to the 5th. Returns her path.
-fn hire_ann_with_slow_course(attend_days: Int, days_off: [(Int, Int)] = []) -> Text {
+fn hire_with_slow_course(attend_days: Int, days_off: List<(Int, Int)> = []) -> Text {
   define("photo", `{"result_days":0}`)
   define("course", json.object().put("result_days", 10).put("attend_days", attend_days).finish())
   open("photo", [2, 5])
   open("course", [3])
-  path_of(hire_with_days_off(["photo", "course"], days_off))
+  hire("Ann", ["photo", "course"], days_off: days_off)
 }
 
 test "nobody is moved into their course to make room" with scenarios {
   attend_days = each(2, 3)
   with_server(() => {
-    ann = hire_ann_with_slow_course(attend_days)
+    ann = hire_with_slow_course(attend_days)
     bo = hire("Bo", ["photo"])
     if attend_days == 2 {
       expect plan_of(ann) == "course 3-4, photo 5 => 13" and plan_of(bo) == "photo 2 => 2"
@@ -1019,25 +1061,11 @@ test "a course's length is edited until it begins, and after that only a result 
   })
 }
 
-// Each range is of days in March.
-fn ranges(days_off: [(Int, Int)]) -> Text {
-  listed = days_off.map(((from, through)) => {
-    json.object().put("from", march(from)).put("through", march(through)).finish()
-  })
-
-  "[{listed.join(",")}]"
-}
-
-fn hire_with_days_off(requires: List<Text>, days_off: [(Int, Int)]) -> Reply {
-  start_of_body = hire_body("Ann", requires).trim_suffix("}") + `,"days_off":`
-  desk().post("/recruits", start_of_body + ranges(days_off) + "}")
-}
-
 test "a course isn't booked over a day off, which survives a restart" with scenarios {
   with_server(() => {
     define("course", four_day_course)
     open("course", [2])
-    ann = path_of(hire_with_days_off(["course"], [(4, 4)]))
+    ann = hire("Ann", ["course"], days_off: [(4, 4)])
     expect plan_of(ann) == " => no_place course"
     kill()
     start([])
@@ -1050,7 +1078,7 @@ test "a course isn't booked over a day off, which survives a restart" with scena
 
 test "nobody is moved onto a day off to make room" with scenarios {
   with_server(() => {
-    ann = hire_ann_with_slow_course(2, days_off: [(5, 5)])
+    ann = hire_with_slow_course(2, days_off: [(5, 5)])
     expect plan_of(hire("Bo", ["photo"])) == "photo 5 => 5"
     expect plan_of(ann) == "photo 2, course 3-4 => 13"
   })
@@ -1060,7 +1088,7 @@ test "an edit, a closure and the background job all keep to days off" with scena
   with_server(() => {
     define("course", `{"result_days":4,"attend_days":2,"valid_days":30}`)
     open("course", [2, 5, 6, 8, 12])
-    ann = path_of(hire_with_days_off(["course"], [(5, 5), (11, 11), (16, 17)]))
+    ann = hire("Ann", ["course"], days_off: [(5, 5), (11, 11), (16, 17)])
     expect plan_of(ann) == "course 2-3 => 6"
     define("course", four_day_course)
     expect plan_of(ann) == "course 6-9 => 10"
@@ -1071,14 +1099,16 @@ test "an edit, a closure and the background job all keep to days off" with scena
     define("visa", `{"needs":["cert"],"result_days":5}`)
     open("cert", [2, 13, 14])
     open("visa", [3])
-    bo = path_of(hire_with_days_off(["visa"], [(13, 13), (18, 18)]))
+    bo = hire("Bo", ["visa"], days_off: [(13, 13), (18, 18)])
     define("visa", `{"needs":["cert"],"result_days":15}`)
     let_a_day_pass()
     expect plan_of(bo) == "cert 2, visa 3, cert 14 => 19"
   })
 }
 
-fn days_off_body(days_off: [(Int, Int)]) -> Text { `{"days_off":` + ranges(days_off) + "}" }
+fn days_off_body(days_off: [(Int, Int)]) -> Text {
+  json.object().put("days_off", ranges(days_off)).finish()
+}
 
 fn give_days_off(recruit: Str, days_off: [(Int, Int)]) -> Reply {
   desk().put("{recruit}/days-off", days_off_body(days_off))
@@ -1099,7 +1129,7 @@ test "days off move a plan that they break, and freeing them moves nothing" with
     freed = give_days_off(ann, [])
     expect freed.status() == 200 and freed.json_at("changes") == "[]"
     expect freed.json_at("days_off") == "[]" and plan_of(ann) == "visa 2, pcr 10 => 11"
-    _ = desk().post("{ann}/rebook", "")
+    _ = rebook(ann)
     expect plan_of(ann) == "visa 2, pcr 4 => 7"
   })
 }
@@ -1107,7 +1137,7 @@ test "days off move a plan that they break, and freeing them moves nothing" with
 test "days off move a departure of today, but no past visit, and come too late after that"
     with scenarios {
   with_server(() => {
-    ann = hire_ann_for_medical()
+    ann = hire_for_medical()
     move_clock(day * 3)
     expect give_days_off(ann, [(5, 2)]).status() == 400
     expect give_days_off(ann, [(2, 5)]).status() == 200
@@ -1121,7 +1151,7 @@ test "days off move a departure of today, but no past visit, and come too late a
 
 test "days off are blamed only if no result comes as late as the departure" with scenarios {
   with_server(() => {
-    ann = hire_ann_for_medical()
+    ann = hire_for_medical()
     expect give_days_off(ann, [(3, 3)]).text_at("held_up_by.step") == "medical"
     expect give_days_off(ann, [(6, 7), (4, 5)]).text_at("held_up_by.reason") == "not_available"
     expect plan_of(ann) == "medical 2 => 8"
@@ -1137,7 +1167,7 @@ test "a step that's put off only to outlast days off isn't blamed" with scenario
     define("swab", `{"result_days":0,"valid_days":2}`)
     for step in ["check", "swab"] { open(step, every_day()) }
 
-    ann = hire_with_days_off(["check", "swab"], [(6, 9)])
+    ann = send_hire("Ann", ["check", "swab"], days_off: [(6, 9)])
     expect plan_of(path_of(ann)) == "check 2, swab 10 => 10"
     expect ann.text_at("held_up_by.reason") == "not_available"
   })
@@ -1150,7 +1180,7 @@ test "a result that's due on departure day is still blamed once an earlier place
   with_server(() => {
     define("medical", medical)
     open("medical", [9])
-    ann = path_of(hire_with_days_off(["medical"], [(11, 13)]))
+    ann = hire("Ann", ["medical"], days_off: [(11, 13)])
     expect plan_of(ann) == "medical 9 => 14" and hold_up(ann) == "medical appointment"
     record = desk().get(ann)
     expect record.json_at("critical_path")
@@ -1162,12 +1192,12 @@ test "a result that's due on departure day is still blamed once an earlier place
 
 test "days off are kept as given, up to 50 ranges and 730 days ahead" with scenarios {
   with_server(() => {
-    ann = hire_ann_for_medical()
+    ann = hire_for_medical()
     given = List.filled_by(50, i => (20 - i % 9, 21))
-    expect give_days_off(ann, given).json_at("days_off") == ranges(given)
+    expect give_days_off(ann, given).json_at("days_off") == json.encode(ranges(given))
     expect give_days_off(ann, given + [(9, 9)]).status() == 400
-    expect hire_with_days_off(["medical"], given + [(9, 9)]).status() == 400
-    expect hire_with_days_off(["medical"], [(9, 8)]).status() == 400
+    expect send_hire("Bo", ["medical"], days_off: given + [(9, 9)]).status() == 400
+    expect send_hire("Bo", ["medical"], days_off: [(9, 8)]).status() == 400
     expect desk().put("{ann}/days-off", "\{}").status() == 400
 
     longest = `{"days_off":[{"from":"0000-01-01","through":"2029-02-28"}]}`
@@ -1183,7 +1213,7 @@ test "days off are kept as given, up to 50 ranges and 730 days ahead" with scena
 
 test "a course that's under way stays when its days are given off" with scenarios {
   with_server(() => {
-    ann = hire_ann_for_course(four_day_course)
+    ann = hire_for_course(four_day_course)
     move_clock(day)
     expect give_days_off(ann, [(2, 5)]).json_at("changes") == "[]"
     open("photo", [7])
@@ -1195,12 +1225,12 @@ test "a course that's under way stays when its days are given off" with scenario
 test "days off can take another's appointment, or hand one to someone who's waiting"
     with scenarios {
   with_server(() => {
-    ann = hire_ann_with_slack(11)
+    ann = hire_with_slack(11)
     _ = give_days_off(ann, [(4, 4)])
     open("training", [4])
-    bo = path_of(hire_with_days_off(["training"], [(2, 2)]))
+    bo = hire("Bo", ["training"], days_off: [(2, 2)])
     expect plan_of(bo) == "training 4 => 5"
-    cy = path_of(hire_with_days_off(["training"], [(2, 2), (11, 11)]))
+    cy = hire("Cy", ["training"], days_off: [(2, 2), (11, 11)])
     expect plan_of(cy) == " => no_place training"
 
     expect give_days_off(bo, [(4, 4)]).int_at("changes.size") == 3
@@ -1211,9 +1241,13 @@ test "days off can take another's appointment, or hand one to someone who's wait
 
 test "days off that race a hire never leave their recruit booked on one" with scenarios {
   with_server(() => {
-    ann = hire_ann_with_slack(11)
+    ann = hire_with_slack(11)
     _ = simulate(only: [], () => tasks.map_index(2, i => {
-      if i == 0 { give_days_off(ann, [(11, 11)]) } else { hire_with_days_off(["training"], []) }
+      if i == 0 {
+        give_days_off(ann, [(11, 11)])
+      } else {
+        send_hire("Bo", ["training"], days_off: [])
+      }
     }))
 
     bo = "/recruits/{desk().get("/recruits").text_at("recruits.1.id")}"
@@ -1230,7 +1264,9 @@ fn give_list(recruit: Str, requires: List<Text>) -> Reply {
   desk().put("{recruit}/requires", list_body(requires))
 }
 
-fn hire_amina_for_chad() -> Text {
+// Amina is due to hand her passport to Chad on the 4th. Sudan has places too, but she doesn't
+// require it.
+fn hire_for_one_of_two_embassies() -> Text {
   define("photo", `{"result_days":1}`)
   define("chad", `{"needs":["photo"],"result_days":10,"passport":"kept"}`)
   define("sudan", `{"needs":["photo"],"result_days":5,"passport":"kept"}`)
@@ -1245,7 +1281,7 @@ fn hire_amina_for_chad() -> Text {
 test "a new list cancels a dropped step, and keeps an appointment that's still needed"
     with scenarios {
   with_server(() => {
-    amina = hire_amina_for_chad()
+    amina = hire_for_one_of_two_embassies()
     changed = give_list(amina, ["sudan"])
     expect changed.status() == 200 and changed.json_at("requires") == `["sudan"]`
     expect plan_of(amina) == "photo 2, sudan 5 => 10"
@@ -1258,7 +1294,7 @@ test "a new list cancels a dropped step, and keeps an appointment that's still n
 test "a longer list keeps the appointments, and one of the same steps moves nothing"
     with scenarios {
   with_server(() => {
-    amina = hire_amina_for_chad()
+    amina = hire_for_one_of_two_embassies()
     _ = give_list(amina, ["chad", "sudan"])
     expect plan_of(amina) == "photo 2, chad 4, sudan 15 => 20"
     open("sudan", [14])
@@ -1306,12 +1342,12 @@ test "a visit that only waits for a dropped step's result is taken off the recor
 }
 
 // On the 4th Ann has her permit, and a certificate that lasts through the 6th. Her list then
-// becomes a medical.
-fn hire_ann_and_drop_permit() -> Text {
+// becomes a medical. The permit never expires, unless it has `valid_days`.
+fn hire_and_drop_permit(valid_days: ValidDays? = none, cert_open_on: List<Int> = [2, 10]) -> Text {
   define("cert", `{"result_days":0,"valid_days":5}`)
-  define("permit", `{"needs":["cert"],"result_days":1}`)
+  define("permit", json.encode(Step { needs: ["cert"], result_days: 1, valid_days }))
   define("medical", `{"result_days":2}`)
-  open("cert", [2, 10])
+  open("cert", cert_open_on)
   open("permit", [3])
   open("medical", [11])
   ann = hire("Ann", ["permit"])
@@ -1326,7 +1362,7 @@ fn hire_ann_and_drop_permit() -> Text {
 test "a dropped step's document may expire, and counts again if the step comes back"
     with scenarios {
   with_server(() => {
-    ann = hire_ann_and_drop_permit()
+    ann = hire_and_drop_permit()
     back = give_list(ann, ["permit"])
     expect back.json_at("changes.0.canceled") == `[{"step":"medical","on":"2027-03-11"}]`
     expect back.json_at("changes.0.booked") == "[]"
@@ -1357,7 +1393,7 @@ test "a new list stands if it leaves the recruit waiting" with scenarios {
 
 test "a new list is checked as on hiring, and comes too late after the departure" with scenarios {
   with_server(() => {
-    ann = hire_ann_for_medical()
+    ann = hire_for_medical()
     var record = desk().get(ann).body
     expect give_list(ann, []).status() == 400
     expect give_list(ann, List.filled(41, "photo")).status() == 400
@@ -1379,25 +1415,20 @@ test "a new list is checked as on hiring, and comes too late after the departure
 test "a passport that's at a dropped step's embassy is still away" with scenarios {
   today = each(4, 6)
   with_server(() => {
-    amina = hire_amina_for_chad()
+    amina = hire_for_one_of_two_embassies()
     open("sudan", [8])
     move_clock(day * (today - 1))
     _ = give_list(amina, ["sudan"])
     expect plan_of(amina) == "photo 2, chad 4, sudan 15 => 20"
     _ = give_list(amina, ["photo"])
     expect plan_of(amina) == "photo 2, chad 4 => 14" and hold_up(amina) == "chad result"
-    _ = report_with_expiry(amina, "chad", 4, 7, march(6))
+    _ = report(amina, "chad", 4, ready_on: 7, valid_until: 6)
     expect plan_of(amina) == "photo 2, chad 4 => 7"
   })
 }
 
-fn report_with_expiry(recruit: Str, step: Str, on: Int, ready_on: Int, valid_until: Str) -> Reply {
-  body = json.object().put("ready_on", march(ready_on)).put("valid_until", valid_until).finish()
-  desk().put("{recruit}/visits/{step}/{march(on)}", body)
-}
-
 // It's the 3rd, and Chad has Ann's passport from the 2nd until the 12th.
-fn hire_ann_and_hand_in_passport() -> Text {
+fn hire_and_hand_in_passport() -> Text {
   define("chad", `{"result_days":10,"passport":"kept"}`)
   define("medical", `{"result_days":1}`)
   open("chad", [2, 6])
@@ -1410,7 +1441,7 @@ fn hire_ann_and_hand_in_passport() -> Text {
 test "a passport that's fetched from a dropped step's embassy isn't taken for a visa"
     with scenarios {
   with_server(() => {
-    ann = hire_ann_and_hand_in_passport()
+    ann = hire_and_hand_in_passport()
     _ = give_list(ann, ["medical"])
     expect plan_of(ann) == "chad 2, medical 5 => 12"
     record = desk().get(ann).body
@@ -1420,7 +1451,7 @@ test "a passport that's fetched from a dropped step's embassy isn't taken for a 
       == "give the visa's expiry as valid_until, or a day before ready_on if none was issued"
     expect desk().get(ann).body == record
 
-    expect report_with_expiry(ann, "chad", 2, 3, march(2)).text_at("departure") == march(6)
+    expect report(ann, "chad", 2, ready_on: 3, valid_until: 2).text_at("departure") == march(6)
     back = give_list(ann, ["chad"])
     expect back.json_at("changes.0.canceled") == `[{"step":"medical","on":"2027-03-05"}]`
     expect plan_of(ann) == "chad 2, chad 6 => 16"
@@ -1429,10 +1460,10 @@ test "a passport that's fetched from a dropped step's embassy isn't taken for a 
 
 test "a dropped step's visa can come late, or early with its expiry" with scenarios {
   with_server(() => {
-    ann = hire_ann_and_hand_in_passport()
+    ann = hire_and_hand_in_passport()
     _ = give_list(ann, ["medical"])
     expect report(ann, "chad", 2, ready_on: 14).text_at("departure") == march(14)
-    expect report_with_expiry(ann, "chad", 2, 3, "2027-05-30").text_at("departure") == march(6)
+    expect report(ann, "chad", 2, ready_on: 3, valid_until: 91).text_at("departure") == march(6)
     expect give_list(ann, ["chad"]).json_at("changes.0.booked") == "[]"
     expect plan_of(ann) == "chad 2 => 3"
   })
@@ -1440,7 +1471,7 @@ test "a dropped step's visa can come late, or early with its expiry" with scenar
 
 test "a required visa can come early with no expiry" with scenarios {
   with_server(() => {
-    ann = hire_ann_and_hand_in_passport()
+    ann = hire_and_hand_in_passport()
     expect report(ann, "chad", 2, ready_on: 3).text_at("departure") == march(3)
   })
 }
@@ -1448,11 +1479,11 @@ test "a required visa can come early with no expiry" with scenarios {
 test "a dropped course that's under way keeps its days, but its result isn't awaited"
     with scenarios {
   with_server(() => {
-    ann = hire_ann_for_course(`{"result_days":20,"attend_days":4}`)
+    ann = hire_for_course(`{"result_days":20,"attend_days":4}`)
     move_clock(day)
     _ = give_list(ann, ["photo", "medical"])
     expect plan_of(ann) == "course 2-5, photo 6, medical 6 => 8"
-    _ = desk().post("{ann}/documents", document("photo", march(1)))
+    _ = add_document(ann, document("photo", 1))
     expect give_list(ann, ["photo"]).json_at("critical_path")
       == `[{"step":"course","waiting_days":0,"result_days":4}]`
     expect give_days_off(ann, [(6, 6)]).text_at("held_up_by.reason") == "not_available"
@@ -1464,7 +1495,7 @@ test "a dropped course that's under way keeps its days, but its result isn't awa
 
 test "a step stays dropped through a restart, another list and a late result" with scenarios {
   with_server(() => {
-    ann = hire_ann_and_drop_permit()
+    ann = hire_and_drop_permit()
     kill()
     start([])
     define("photo", `{"result_days":0}`)
@@ -1479,7 +1510,7 @@ test "a step stays dropped through a restart, another list and a late result" wi
 
 test "a dropped step counts again if an edit makes it needed" with scenarios {
   with_server(() => {
-    ann = hire_ann_and_drop_permit()
+    ann = hire_and_drop_permit()
     define("medical", `{"needs":["permit"],"result_days":2}`)
     expect plan_of(ann) == "cert 2, permit 3, cert 10, medical 11 => 13"
   })
@@ -1504,7 +1535,7 @@ test "an edit to a step that's done brings no dropped document back" with scenar
     define("medical", edited)
     if gets_another_list {
       define("photo", `{"result_days":0}`)
-      _ = desk().post("{ann}/documents", document("photo", march(1)))
+      _ = add_document(ann, document("photo", 1))
       _ = give_list(ann, ["medical", "visa", "photo"])
     }
 
@@ -1517,9 +1548,9 @@ test "an edit to a step that's done brings no dropped document back" with scenar
 
 test "a step that's done again after an edit needs the dropped documents" with scenarios {
   with_server(() => {
-    ann = hire_ann_and_drop_permit()
-    dated = `{"step":"medical","ready_on":"2027-03-01","valid_until":"2027-03-08"}`
-    expect desk().post("{ann}/documents", dated).text_at("departure") == march(4)
+    ann = hire_and_drop_permit()
+    dated = document("medical", 1, valid_until: 8)
+    expect add_document(ann, dated).text_at("departure") == march(4)
     define("medical", medical_with_permit)
     _ = give_days_off(ann, [(4, 7)])
     expect plan_of(ann) == "medical 1, cert 2, permit 3 => 8"
@@ -1528,22 +1559,9 @@ test "a step that's done again after an edit needs the dropped documents" with s
   })
 }
 
-// Like `hire_ann_and_drop_permit`, but her permit runs out too, and neither has a place to come.
-fn hire_ann_and_drop_short_permit() -> Text {
-  define("cert", `{"result_days":0,"valid_days":5}`)
-  define("permit", `{"needs":["cert"],"result_days":1,"valid_days":5}`)
-  define("medical", `{"result_days":2}`)
-  for (step, on) in [("cert", 2), ("permit", 3), ("medical", 11)] { open(step, [on]) }
-
-  ann = hire("Ann", ["permit"])
-  move_clock(day * 3)
-  expect give_list(ann, ["medical"]).text_at("departure") == march(13)
-  ann
-}
-
 test "an edit that's undone leaves no dropped document to renew" with scenarios {
   with_server(() => {
-    ann = hire_ann_and_drop_short_permit()
+    ann = hire_and_drop_permit(valid_days: 5, cert_open_on: [2])
     define("medical", medical_with_permit)
     expect plan_of(ann) == "cert 2, permit 3 => no_place cert"
     define("medical", `{"result_days":2}`)
@@ -1551,8 +1569,9 @@ test "an edit that's undone leaves no dropped document to renew" with scenarios 
   })
 }
 
-fn hire_ann_and_book_on_new_terms() -> Text {
-  ann = hire_ann_and_drop_short_permit()
+// An edit then makes the medical need the permit, so she's booked to renew both documents.
+fn hire_and_book_renewals() -> Text {
+  ann = hire_and_drop_permit(valid_days: 5, cert_open_on: [2])
   open("cert", [9])
   open("permit", [10])
   define("medical", medical_with_permit)
@@ -1563,7 +1582,7 @@ fn hire_ann_and_book_on_new_terms() -> Text {
 test "nor does it if the renewals were booked, or have taken place" with scenarios {
   has_renewed = each(false, true)
   with_server(() => {
-    ann = hire_ann_and_book_on_new_terms()
+    ann = hire_and_book_renewals()
     kill()
     start([])
     move_clock(day * if has_renewed { 6 } else { 0 })
@@ -1579,7 +1598,7 @@ test "nor does it if the renewals were booked, or have taken place" with scenari
 test "a departure that only waited for a renewal comes back when the edit is undone"
     with scenarios {
   with_server(() => {
-    ann = hire_ann_and_drop_permit()
+    ann = hire_and_drop_permit()
     _ = set_places("cert", [10], 0)
     open("cert", [30])
     define("medical", medical_with_permit)
@@ -1592,7 +1611,7 @@ test "a departure that only waited for a renewal comes back when the edit is und
 test "a recruit who waits for the edited step keeps the renewals until the edit is undone"
     with scenarios {
   with_server(() => {
-    ann = hire_ann_and_book_on_new_terms()
+    ann = hire_and_book_renewals()
     _ = set_places("medical", [11], 0)
     define("photo", `{"result_days":0}`)
     expect plan_of(ann) == "cert 2, permit 3, cert 9, permit 10 => no_place medical"
@@ -1604,7 +1623,7 @@ test "a recruit who waits for the edited step keeps the renewals until the edit 
 
 test "an edit that's undone doesn't let a fetched passport pass for a visa" with scenarios {
   with_server(() => {
-    ann = hire_ann_and_hand_in_passport()
+    ann = hire_and_hand_in_passport()
     open("medical", [12])
     _ = give_list(ann, ["medical"])
     define("medical", `{"needs":["chad"],"result_days":1}`)
@@ -1616,7 +1635,7 @@ test "an edit that's undone doesn't let a fetched passport pass for a visa" with
 
 test "a plan that still works doesn't come forward when an edit brings a step back" with scenarios {
   with_server(() => {
-    amina = hire_amina_for_chad()
+    amina = hire_for_one_of_two_embassies()
     define("medical", `{"result_days":0}`)
     open("medical", [9])
     move_clock(day * 2)
@@ -1631,14 +1650,14 @@ test "a result that no list called for isn't dropped" with scenarios {
   with_server(() => {
     set_up_visas()
     define("check", `{"result_days":20}`)
-    ann = path_of(hire_with(["photo"], [document("check", march(20))]))
+    ann = hire("Ann", ["photo"], [document("check", 20)])
     expect give_list(ann, ["transit"]).text_at("departure") == march(20)
   })
 }
 
 test "a new list can take another's appointment" with scenarios {
   with_server(() => {
-    ann = hire_ann_with_slack(11)
+    ann = hire_with_slack(11)
     bo = hire("Bo", ["check"])
     expect give_list(bo, ["training"]).int_at("changes.size") == 2
     expect plan_of(bo) == "training 2 => 3" and plan_of(ann) == "check 2, training 11 => 12"
@@ -1693,7 +1712,7 @@ test "whatever fails, a confirmed booking is kept and a retry doesn't book twice
 test "when two want the same appointment at once, one gets it and its holder loses no time"
     with scenarios {
   with_server(() => {
-    ann = hire_ann_with_slack(11)
+    ann = hire_with_slack(11)
     paths = simulate(only: [], () => tasks.map_index(2, i => hire("Recruit {i}", ["training"])))
     expect paths.map(path => plan_of(path)).sorted() == [" => no_place training", "training 2 => 3"]
     expect plan_of(ann) == "check 2, training 11 => 12"
@@ -1732,7 +1751,10 @@ test "every kind of write survives a power failure, and its retry gets the first
     photo = "{ann}/visits/photo/{march(2)}"
     expect_done_once("late", client => client.put(photo, `{"ready_on":"2027-03-05"}`))
     expect_done_once("missed", client => client.delete(photo))
-    expect_done_once("bring", client => client.post("{ann}/documents", document("photo", march(1))))
+    expect_done_once(
+      "bring",
+      client => client.post("{ann}/documents", json.encode(document("photo", 1))),
+    )
     expect_done_once("withdraw", client => client.delete(ann))
     expect_done_once("remove", client => client.delete("/steps/entry"))
   })
@@ -1883,7 +1905,7 @@ test "when a request races the job, the change is in its reply or in a notice, a
     replies = simulate(only: [], () => {
       move_clock(day)
       wait(delay)
-      tasks.map_index(2, _ => desk().post("{ann}/rebook", ""))
+      tasks.map_index(2, _ => rebook(ann))
     })
 
     wait(5s)
@@ -1922,7 +1944,7 @@ fn set_up_coordinator(name: Str) -> Customer {
   }
 
   recruit = path_of(client.post("/recruits", hire_body(name, ["visa"])))
-  _ = client.post("{recruit}/documents", document("photo", march(2)))
+  _ = client.post("{recruit}/documents", json.encode(document("photo", 2)))
   _ = client.put("{recruit}/visits/photo/{march(2)}", `{"ready_on":"2027-03-05"}`)
   _ = client.put("{recruit}/days-off", days_off_body([(4, 6), (12, 12)]))
   _ = client.put("{recruit}/requires", list_body(["photo"]))
@@ -1946,11 +1968,10 @@ test "a revoked visa is applied for again, and a stay at another embassy stands"
     define("sudan", `{"result_days":10,"passport":"kept"}`)
     open("chad", [13])
     open("sudan", [2])
-    ann = path_of(hire_with(["chad", "sudan"], [document("chad", "2027-02-19")]))
+    ann = hire("Ann", ["chad", "sudan"], [document("chad", -9)])
     expect plan_of(ann) == "chad 2027-02-19, sudan 2 => 12"
     move_clock(day * 3)
-    revoked = `{"ready_on":"2027-02-19","valid_until":"2027-03-03"}`
-    expect desk().put("{ann}/visits/chad/2027-02-19", revoked).status() == 200
+    expect report(ann, "chad", -9, ready_on: -9, valid_until: 3).status() == 200
     expect plan_of(ann) == "chad 2027-02-19, sudan 2, chad 13 => 15"
   })
 }
@@ -1999,9 +2020,7 @@ test "two who are waiting keep their appointments, even if they block each other
     (amina, ben) = (hire("Amina", ["medical", "visa"]), hire("Ben", ["medical", "visa"]))
     _ = set_places("medical", [2], 0)
     _ = set_places("visa", [5], 0)
-    for recruit in [amina, ben] {
-      expect desk().post("{recruit}/rebook", "").json_at("changes") == "[]"
-    }
+    for recruit in [amina, ben] { expect rebook(recruit).json_at("changes") == "[]" }
 
     expect plan_of(amina) == "visa 4 => no_place medical"
     expect plan_of(ben) == "medical 3 => no_place visa"
@@ -2059,12 +2078,11 @@ test "an edit that only changes a booked course's length isn't listed in changes
 test "a record with 80 visits takes no more documents" with scenarios {
   with_server(() => {
     define("photo", `{"result_days":0}`)
-    today = days.day_of(Clock.now())
-    photos = List.filled_by(80, i => document("photo", "{days.date_of(today - 80 + i)}"))
-    ann = path_of(hire_with(["photo"], photos))
+    photos = List.filled_by(80, i => document("photo", i - 79))
+    ann = hire("Ann", ["photo"], photos)
     record = desk().get(ann)
     expect record.text_at("departure") == march(1) and record.int_at("visits.size") == 80
-    another = desk().post("{ann}/documents", document("photo", march(1)))
+    another = add_document(ann, document("photo", 1))
     expect is_refused(another, 409, "too_many_visits")
     expect desk().get(ann).body == record.body
   })
