@@ -1,11 +1,13 @@
 import random
 import server/saved_state
 import ./critical_path
-import ./model { Kind, World }
+import ./draws { Kind, Odds }
+import ./fixtures { ChangeOdds, change_offer, random_offer }
+import ./model
 import ./recruit_routes
 import ./state { State }
 import ./views
-import ./steps { PassportUse, Step }
+import ./steps { Step }
 
 test "recruits that a change has no time for stay queued, and are planned later in order" {
   var desk =
@@ -186,23 +188,12 @@ test "no report or edit gives a document more days than it had, unless it's a ne
   }
 }
 
-fn World.desk(self) -> Desk {
-  var calendar = Calendar(0)
-  for step, open in @open {
-    for day in open { calendar.open(step, day, 1) }
-  }
-
-  schedule = Schedule.of(@requires, @history, none) else panic("what's past breaks no rule")
-  ann = Recruit { name: "Ann", available_from: @available_from, schedule, days_off: @days_off }
-  Desk(0, @catalog, calendar, Map.of_pairs([(RecruitId("ann"), ann)]))
-}
-
 test "each new list gets the earliest departure, and moves no appointment that could stay" {
   set_time_limit(2m)
   kind = each(Kind.all)
   var rng = random.new(4), taken_off = 0, not_awaited = 0
   for _ in 0..1_000 {
-    var world = model.random_world(edit rng, kind), desk = world.desk()
+    var world = draws.random_world(edit rng, kind), desk = fixtures.state_of(world).desk(0)
     desk.rebook("ann")
     for _ in 0..3 {
       was = desk.recruits["ann"]
@@ -241,10 +232,10 @@ test "after any edits, a dropped step counts just as far as the recruit's visits
   kind = each(Kind.plain, Kind.with_courses_and_days_off)
   var rng = random.new(6), renewed = 0, given_up = 0
   for _ in 0..1_000 {
-    var world = model.random_world(edit rng, kind)
+    var world = draws.random_world(edit rng, kind)
     (ids, first_terms) = (world.catalog.keys(), world.catalog)
     world.requires = ids
-    var desk = world.desk()
+    var desk = fixtures.state_of(world).desk(0)
     world = world.with_list(ids.filter(_ => rng.below(2) == 0))
     desk.set_requires("ann", world.requires)
     if rng.below(2) == 0 {
@@ -283,47 +274,21 @@ test "after any edits, a dropped step counts just as far as the recruit's visits
 // request with code of its own.
 const step_ids: List<StepId> = ["a", "b", "c", "d", "e"]
 
-fn random_step(edit rng: random.Rng, at: Size, kind: Kind) -> Step {
-  passport = PassportUse.all[rng.below(3)]
-  step = Step {
-    needs: step_ids[..at].filter(_ => rng.below(4) == 0),
-    result_days: rng.below(6) + if passport is :kept { 1 } else { 0 },
-    valid_days: if rng.below(3) == 0 { none } else { 3 + rng.below(25) },
-    passport,
-  }
-
-  if kind is :plain { step } else { model.maybe_a_course(step, edit rng) }
+const odds = Odds {
+  step_ids,
+  needs_chance: (1, 4),
+  result_days: (0, 5),
+  lasting_chance: (1, 3),
+  valid_days: (3, 27),
+  open_chance: (1, 2),
+  last_open_day: 39,
 }
 
-fn random_offer(edit rng: random.Rng, kind: Kind = :plain) -> State {
-  var state = State()
-  for at, step in step_ids {
-    state.steps.put(step, random_step(edit rng, at, kind))
-    for day in 1..40 {
-      if rng.below(2) == 0 { state.slots.put((step, day), 1) }
-    }
-  }
-
-  state
-}
-
-// Edits a step or its places. Returns the desk once that has taken effect.
-fn change_offer(edit state: State, edit rng: random.Rng, today: Day, kind: Kind) -> Desk {
-  at = rng.below(step_ids.size)
-  is_edit = rng.below(3) == 0
-  was = state.steps.get(step_ids[at])
-  if is_edit {
-    state.steps.put(step_ids[at], random_step(edit rng, at, kind))
-  } else {
-    for _ in 0..4 {
-      state.slots.put((step_ids[at], today + 1 + rng.below(20)), rng.below(3))
-    }
-  }
-
-  var desk = state.desk(today)
-  if not is_edit { desk.cancel_overbooked() }
-  if state.steps.get(step_ids[at]) != was { desk.apply_new_terms(step_ids[at]) }
-  desk
+const change_odds = ChangeOdds {
+  edit_chance: (1, 3),
+  day_count: 4,
+  days_ahead: 20,
+  places: [0, 1, 2],
 }
 
 // A plan stays as it is if the new days off leave it alone, and the past always does.
@@ -353,14 +318,15 @@ fn Desk.give_list(edit self, id: RecruitId, edit rng: random.Rng) {
 
 fn Desk.act_on(edit self, id: RecruitId, edit rng: random.Rng, kind: Kind) {
   (step, day) = (step_ids[rng.below(step_ids.size)], @today + rng.below(12) - 4)
-  has_days_off = kind is :with_courses_and_days_off
-  days_off: DaysOff = if has_days_off { model.random_days_off(edit rng, @today) } else { [] }
+  days_off = draws.random_days_off(edit rng, kind, @today)
   recruit = @recruits.get(id) else {
     requires = step_ids.filter(each => each == step or rng.below(3) == 0)
     return @hire(id, id, day, requires, [], days_off)
   }
 
-  if has_days_off and rng.below(4) == 0 { return @give_days_off(id, days_off) }
+  if kind is :with_courses_and_days_off and rng.below(4) == 0 {
+    return @give_days_off(id, days_off)
+  }
 
   // Most reports are of the latest visit.
   history = recruit.history(@today)
@@ -499,7 +465,7 @@ fn run_job(edit state: State, today: Day, turn: Int) {
 // Returns how many times a recruit was moved to make room for another, and how many notices are
 // left.
 fn play_a_month(seed: u64, kind: Kind, has_new_lists: Bool) -> (Int, Int) {
-  var rng = random.new(seed), state = random_offer(edit rng, kind), today: Day = 0, moved = 0
+  var rng = random.new(seed), state = random_offer(edit rng, odds, kind), today: Day = 0, moved = 0
   for turn in 0..120 {
     if rng.below(4) == 0 { today += 1 }
 
@@ -509,7 +475,7 @@ fn play_a_month(seed: u64, kind: Kind, has_new_lists: Bool) -> (Int, Int) {
     is_offer = rng.below(6) == 0
     saved = copy state
     var desk = if is_offer {
-      change_offer(edit state, edit rng, today, kind)
+      change_offer(edit state, edit rng, odds, change_odds, kind, today)
     } else {
       // A refused request saves nothing.
       make_request(edit state, id, edit rng, today, kind, has_new_lists) catch _ { continue }
@@ -555,14 +521,14 @@ test "no request panics or breaks a rule when the clock keeps going back" {
   set_time_limit(2m)
   (kind, has_new_lists) = each(busy_desks)
   for seed in 0..500 {
-    var rng = random.new(u64(seed)), state = random_offer(edit rng, kind), today: Day = 0
+    var rng = random.new(u64(seed)), state = random_offer(edit rng, odds, kind), today: Day = 0
     for turn in 0..120 {
       if rng.below(2) == 0 { today = rng.below(15) }
       if seed % 2 == 0 { run_job(edit state, today, turn) }
       saved = copy state
       var desk = if rng.below(6) == 0 {
         // An edit is refused if it would keep a passport through a visit that's confirmed.
-        change_offer(edit state, edit rng, today, kind) catch e {
+        change_offer(edit state, edit rng, odds, change_odds, kind, today) catch e {
           expect e.code == "passport_elsewhere"
           state = saved
           continue
@@ -605,7 +571,7 @@ test "a report is refused just when a missing document is all that would free th
   set_time_limit(2m)
   var rng = random.new(1), refused = 0
   for _ in 0..10_000 {
-    var state = random_offer(edit rng), desk = state.desk(0)
+    var state = random_offer(edit rng, odds), desk = state.desk(0)
     desk.hire("ann", "Ann", 0, step_ids, [])
     _ = state.save(desk)
     today = 1 + rng.below(15)
@@ -644,7 +610,7 @@ test "only a report with an expiry gives a visa sooner from a dropped step that 
   set_time_limit(2m)
   var rng = random.new(3), refused = 0, dated = 0
   for _ in 0..4_000 {
-    var state = random_offer(edit rng), desk = state.desk(0)
+    var state = random_offer(edit rng, odds), desk = state.desk(0)
     desk.hire("ann", "Ann", 0, step_ids, [])
     _ = state.save(desk)
     today = 1 + rng.below(10)
@@ -685,7 +651,7 @@ test "a recruit who has departed is given just the documents that were ready by 
   set_time_limit(2m)
   var rng = random.new(2), recorded = 0, refused = 0
   for _ in 0..3_000 {
-    var state = random_offer(edit rng), desk = state.desk(0)
+    var state = random_offer(edit rng, odds), desk = state.desk(0)
     desk.hire("ann", "Ann", 0, step_ids.filter(_ => rng.below(2) == 0), [])
     _ = state.save(desk)
     was = desk.recruits["ann"].schedule

@@ -1,7 +1,6 @@
 // A slow model of planning, which tries every choice of days. It's written from NOTES.md, and calls
 // none of the program's functions, so that a slip in those can't be in both.
-import random
-import ./days { Day, DayRange, DaysOff }
+import ./days { Day, DaysOff }
 import ./steps { Catalog, PassportUse, Step, StepId }
 import ./visits { Visit }
 
@@ -208,63 +207,6 @@ pub fn subsets(ids: [StepId]) -> List<List<StepId>> {
   for id in ids { found += found.map(subset => subset + [id]) }
 
   found
-}
-
-// In a plain world, the recruit is free every day.
-pub type Kind = plain | with_courses | with_courses_and_days_off
-
-pub fn random_world(edit rng: random.Rng, kind: Kind = :plain) -> World {
-  var world = World { available_from: rng.below(4) }, passport_away = false
-  for id in [StepId("a"), "b", "c", "d"] {
-    passport = PassportUse.all[rng.below(3)]
-    step = Step {
-      needs: world.catalog.keys().filter(_ => rng.below(3) == 0),
-      result_days: rng.below(4) + if passport is :kept { 1 } else { 0 },
-      valid_days: if rng.below(3) == 0 { none } else { 1 + rng.below(12) },
-      passport,
-    }
-
-    world.add(id, step, List.filled_by(14, i => Day(i + 1)).filter(_ => rng.below(5) < 2))
-    if rng.below(3) > 0 { world.requires.push(id) }
-
-    // A document in hand, and one that's still to come.
-    if rng.below(4) == 0 {
-      world.history.push(past_visit(id, step, on: -9, ready_on: -8, valid_until: rng.below(12)))
-    }
-
-    if rng.below(5) == 0 and not (passport_away and passport is not :not_needed) {
-      world.history.push(
-        past_visit(id, step, on: 0, ready_on: rng.below(6), valid_until: rng.below(16))
-      )
-      passport_away = passport_away or passport is not :not_needed
-    }
-  }
-
-  if kind is not :plain { world.add_courses(edit rng) }
-  if kind is :with_courses_and_days_off { world.days_off = random_days_off(edit rng, today: 0) }
-  world
-}
-
-// Makes some of the steps courses, one of which may have begun today.
-fn World.add_courses(edit self, edit rng: random.Rng) {
-  for id in @catalog.keys() { @catalog[id] = maybe_a_course(@catalog[id], edit rng) }
-
-  if edit @history.first_where(visit => visit.on == 0 and visit.ready_on > 0) is some(visit) {
-    if rng.below(2) == 0 { visit.attend_days = 1 + rng.below(visit.ready_on) }
-  }
-}
-
-// They may overlap, or have begun.
-pub fn random_days_off(edit rng: random.Rng, today: Day) -> DaysOff {
-  List.filled_by(rng.below(4), _ => {
-    from = Day(today + rng.below(18) - 2)
-    DayRange { from, through: from + rng.below(3) }
-  })
-}
-
-pub fn maybe_a_course(step: Step, edit rng: random.Rng) -> Step {
-  if step.result_days == 0 or rng.below(2) == 0 { return step }
-  Step { ..step, attend_days: 1 + rng.below(step.result_days) }
 }
 
 pub fn past_visit(id: StepId, step: Step, on: Day, ready_on: Day, valid_until: Day) -> Visit {

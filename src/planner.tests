@@ -1,5 +1,6 @@
 import random
-import ./model { World, past_visit, random_world, subsets }
+import ./draws { Kind, random_world }
+import ./model { World, past_visit, subsets }
 import ./schedule { Schedule }
 import ./steps { Step }
 
@@ -75,7 +76,7 @@ test "keeping appointments brings the departure forward if they turn out to allo
 
 test "the planner finds a plan whenever there is one, and none departs earlier" {
   set_time_limit(2m)
-  kind = each(model.Kind.all)
+  kind = each(Kind.all)
   var rng = random.new(1), planned = 0
   for _ in 0..3_000 {
     world = random_world(edit rng, kind)
@@ -128,7 +129,7 @@ fn World.is_stopped_by_places_of(self, id: StepId) -> Bool {
 
 test "the obstacle that's named is one that really stops the plan" {
   set_time_limit(2m)
-  kind = each(model.Kind.all)
+  kind = each(Kind.all)
   var rng = random.new(2), expiring = 0, short_of_places = 0, not_enough = 0
   for _ in 0..3_000 {
     world = random_world(edit rng, kind)

@@ -2,38 +2,38 @@
 import random
 import ./desk { Desk }
 import ./days { DaysOff }
-import ./model { Kind, World }
+import ./draws { Kind, Odds, random_days_off }
+import ./fixtures
+import ./model { World }
 import ./state { State }
-import ./steps { PassportUse, Step }
 
 const step_ids: List<StepId> = ["a", "b", "c"]
 
-fn days_off_in(kind: Kind, edit rng: random.Rng) -> DaysOff {
-  if kind is :with_courses_and_days_off { model.random_days_off(edit rng, today: 0) } else { [] }
+// The last step is slow, so that those who need it have time to spare for the others.
+const odds = Odds {
+  step_ids,
+  needs_chance: (1, 4),
+  result_days: (0, 2),
+  lasting_chance: (1, 2),
+  valid_days: (5, 16),
+  open_chance: (3, 5),
+  last_open_day: 10,
+  last_step_result_days: (0, 8),
 }
 
 // In half of these desks the taker has appointments already, and a few more places have opened
 // since.
 fn random_desk(edit rng: random.Rng, requires: [StepId], days_off: DaysOff, kind: Kind) -> State {
-  var state = State()
-  for at, id in step_ids {
-    passport = PassportUse.all[rng.below(3)]
-    step = Step {
-      needs: step_ids[..at].filter(_ => rng.below(4) == 0),
-      result_days: rng.below(if at == 2 { 9 } else { 3 }) + if passport is :kept { 1 } else { 0 },
-      valid_days: if rng.below(2) == 0 { none } else { 5 + rng.below(12) },
-      passport,
-    }
-
-    state.steps.put(id, if kind is :plain { step } else { model.maybe_a_course(step, edit rng) })
-    for day in 1..=10 {
-      if rng.below(5) < 3 { state.slots.put((id, day), 1) }
-    }
-  }
-
-  var desk = state.desk(0)
+  var state = fixtures.random_offer(edit rng, odds, kind), desk = state.desk(0)
   for id in ["ann", "bo", "cy"] {
-    desk.hire(id, id, 0, step_ids.filter(_ => rng.below(4) > 0), [], days_off_in(kind, edit rng))
+    desk.hire(
+      id,
+      id,
+      0,
+      step_ids.filter(_ => rng.below(4) > 0),
+      [],
+      random_days_off(edit rng, kind),
+    )
   }
 
   is_hired = rng.below(2) == 0
@@ -46,17 +46,13 @@ fn random_desk(edit rng: random.Rng, requires: [StepId], days_off: DaysOff, kind
   state
 }
 
-fn State.world(self, requires: [StepId], days_off: DaysOff, taken: [Visit]) -> World {
-  var world = World { requires, days_off }
-  for (id, step) in @steps.all().to_list() {
-    days_open = List.filled_by(10, i => Day(i + 1)).filter(day => {
-      @slots.has((id, day)) and not taken.any(visit => visit.step == id and visit.on == day)
-    })
+// A recruit's situation if they could have any place but those of these visits.
+fn State.world_without(self, requires: [StepId], days_off: DaysOff, taken: [Visit]) -> World {
+  places = fixtures.open_places(self).filter(place => {
+    not taken.any(visit => visit.step == place.0 and visit.on == place.1)
+  })
 
-    world.add(id, step, days_open)
-  }
-
-  world
+  fixtures.world_of(self, requires, days_off, places)
 }
 
 fn collide(some_visits: [Visit], others: [Visit]) -> Bool {
@@ -67,7 +63,7 @@ fn collide(some_visits: [Visit], others: [Visit]) -> Bool {
 fn State.can_move(self, movers: [Recruit], taken: [Visit]) -> Bool {
   mover = movers.first() else return true
   departure = mover.schedule.departure else return false
-  world = @world(mover.schedule.requires, mover.days_off, taken)
+  world = @world_without(mover.schedule.requires, mover.days_off, taken)
   world.choices().any(visits => {
     world.allows(visits, departure) and @can_move(movers[1..], taken + visits)
   })
@@ -78,7 +74,7 @@ const no_departure: Day = 99
 // The taker's earliest departure if up to `most` others give up their appointments.
 fn State.earliest_by_trading(self, requires: [StepId], days_off: DaysOff, most: Int) -> Day {
   everyone = @recruits.all().before("taker").values()
-  world = @world(requires, days_off, [])
+  world = @world_without(requires, days_off, [])
   var best = no_departure
   for visits in world.choices() {
     departure = world.departure_with(visits) else continue
@@ -100,7 +96,7 @@ fn State.expect_fair(self, desk: Desk) {
   var taken = List<Visit>()
   for id, recruit in desk.recruits {
     (visits, departure) = (recruit.schedule.visits, recruit.schedule.departure)
-    world = @world(recruit.schedule.requires, recruit.days_off, taken)
+    world = @world_without(recruit.schedule.requires, recruit.days_off, taken)
     expect visits.all(visit => world.open[visit.step].has(visit.on))
     expect departure is not some(day) or world.allows(visits, day)
     taken += visits
@@ -117,7 +113,7 @@ test "appointments are taken when that saves time and costs nobody any, and not 
   var rng = random.new(4), traded = 0, missed = 0
   for _ in 0..3_000 {
     requires = step_ids.filter(step => step == "a" or rng.below(3) == 0)
-    days_off = days_off_in(kind, edit rng)
+    days_off = random_days_off(edit rng, kind)
     state = random_desk(edit rng, requires, days_off, kind)
     var desk = state.desk(0)
     if desk.recruits.has("taker") {

@@ -1,24 +1,11 @@
 import random
-import ./model { World, random_world, subsets }
-import ./schedule { Schedule }
+import ./draws { Kind, random_world }
+import ./fixtures
+import ./model { World, subsets }
 
 // Books the world's recruit at a desk of their own, and shows them once these places have opened.
 fn World.view(self, opened: [Place] = []) -> RecruitView {
-  var state = State()
-  for id, step in @catalog {
-    state.steps.put(id, step)
-    for day in @open[id] { state.slots.put((id, day), 1) }
-  }
-
-  schedule = Schedule.of(@requires, @history, none) else panic("what's past breaks no rule")
-  state.recruits.put("ann", Recruit {
-    name: "Ann",
-    available_from: @available_from,
-    schedule,
-    days_off: @days_off,
-  })
-
-  var desk = state.desk(0)
+  var state = fixtures.state_of(self), desk = state.desk(0)
   desk.rebook("ann")
   _ = state.save(desk)
   for place in opened { state.slots.put(place, 1) }
@@ -137,7 +124,7 @@ fn World.has_only_costly_waits(self, path: [Link], departure: Day, replays: [Lis
 
 test "the critical path has no slack, and the step that's blamed takes most of it" {
   set_time_limit(2m)
-  kind = each(model.Kind.all)
+  kind = each(Kind.all)
   var rng = random.new(3), compared = 0
   for _ in 0..5_000 {
     world = random_world(edit rng, kind)
