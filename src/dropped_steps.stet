@@ -1,5 +1,5 @@
 // A step is *dropped* when a recruit's old list called for it and their new one doesn't. It stays
-// so until a list calls for it again, and meanwhile it's in one of two states:
+// so until a new list adds a step that calls for it, and meanwhile it's in one of two states:
 // - It's *set aside* while nothing needs it. Its result isn't awaited, and its document needn't
 //   last.
 // - It's *needed again* while an edit has made another of the recruit's steps need it. It then
@@ -43,6 +43,7 @@ pub fn Dropped.also_needing(self, steps: [StepId]) -> Dropped {
 }
 
 // True if the step isn't dropped, or one of the visits that count was booked on terms that need it.
+// A step can be needed again without that, while the recruit waits for a place on the new terms.
 pub fn has_use_for(schedule: Schedule, step: StepId) -> Bool {
   not schedule.dropped.has(step)
     or needs.so_far(wanted(schedule, schedule.visits), schedule.visits).has(step)
@@ -72,8 +73,8 @@ pub fn under_new_list(
   left_behind =
     needs.to_redo(catalog, was, visits).difference(needs.to_redo(catalog, requires, visits))
 
-  // An edit may be undone. So it neither keeps a step for one that's done, nor ends one's being
-  // dropped, which takes a step that's new to the list.
+  // An edit may be undone, so the needs that it adds count for less. They don't keep a step that
+  // only a finished one would need, and a dropped step stays so unless an added one needs it.
   needed = needs.to_finish(catalog, requires, visits)
   unneeded = needs.to_finish(catalog, was, visits).difference(needed)
   added = requires.filter(step => not schedule.requires.has(step))
